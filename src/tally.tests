@@ -1,0 +1,90 @@
+import random
+import ./units { Height, Level, Temperature }
+
+// The plain version checks each minute against one height.
+fn plain_counts(stretches: [Stretch], thresholds: Thresholds, height: Height) -> Counts {
+  var counts = Counts { submerged: 0, hot_dry: 0, workable: 0 }
+  for stretch in stretches {
+    for minute, level in stretch.levels {
+      is_submerged = level > 10 * height
+      if is_submerged { counts.submerged += 1 }
+      if not is_submerged and stretch.air[minute] >= thresholds.hot { counts.hot_dry += 1 }
+      if stretch.is_daylight and level <= 10 * (height - thresholds.clearance) {
+        counts.workable += 1
+      }
+    }
+  }
+
+  counts
+}
+
+const usual = Thresholds { hot: 2800, clearance: 10 }
+
+test "water that's level with the table leaves it dry, and air at the threshold is hot" {
+  levels: List<Level> = [2899, 2900, 2901, 2999, 3000, 3001]
+  air: List<Temperature> = [2799, 2800, 0, 2801, 2800, 4000]
+  tally = count([Stretch { levels, air, is_daylight: true }], usual)
+  expect tally.minutes == 6
+  expect tally.at(300) == Counts { submerged: 1, hot_dry: 3, workable: 2 }
+}
+
+test "nobody works in the dark" {
+  levels: List<Level> = [0]
+  air: List<Temperature> = [3000]
+  tally = count([Stretch { levels, air, is_daylight: false }], usual)
+  expect tally.at(300) == Counts { submerged: 0, hot_dry: 1, workable: 0 }
+}
+
+test "the extreme levels match the plain version at every height" {
+  levels: List<Level> = [-30_000, -29_999, -11, -10, -9, -1, 0, 1, 29_991, 30_000]
+  air: List<Temperature> = [32_767, -32_768, 0, 1, -1, 2800, 2799, 0, 0, 2800]
+  stretches = [Stretch { levels, air, is_daylight: true }]
+  thresholds = Thresholds { hot: each(-32_768, 2800), clearance: each(0, 7, 3000) }
+  tally = count(stretches, thresholds)
+  for height in lowest_height..=highest_height {
+    expect tally.at(height) == plain_counts(stretches, thresholds, height)
+  }
+}
+
+test "any minutes match the plain version" (
+  minutes: List<(Level, Temperature)>,
+  dusk: u8,
+  thresholds: Thresholds,
+  height: Height,
+) {
+  levels = minutes.map(minute => minute.0)
+  air = minutes.map(minute => minute.1)
+  cut = Int(dusk) % (minutes.size + 1)
+  stretches = [
+    Stretch { levels: levels[..cut], air: air[..cut], is_daylight: true },
+    Stretch { levels: levels[cut..], air: air[cut..], is_daylight: false },
+  ]
+  tally = count(stretches, thresholds)
+  expect tally.minutes == minutes.size
+  expect tally.at(height) == plain_counts(stretches, thresholds, height)
+
+  // A count changes at the heights beside each level, which a generated height seldom hits.
+  for level in levels {
+    for near in Int(level) / 10 - 1..=Int(level) / 10 + 1 {
+      for offset in [0, thresholds.clearance] {
+        other = Height.of(near + offset) else continue
+        expect tally.at(other) == plain_counts(stretches, thresholds, other)
+      }
+    }
+  }
+}
+
+test "stretches that end around a vector or a block match the plain version" {
+  size = each(0, 1, 15, 16, 17, 63, 64, 65, 1023, 1024, 1025, 2048, 2500)
+  var rng = random.new(u64(size))
+  levels = List.filled_by(size, _ => Level(rng.below(400) - 200))
+  air = List.filled_by(size, _ => Temperature(2795 + rng.below(10)))
+  stretches = [
+    Stretch { levels, air, is_daylight: true },
+    Stretch { levels: levels[size / 3..], air: air[size / 3..], is_daylight: false },
+  ]
+  tally = count(stretches, usual)
+  for height in -22..=32 {
+    expect tally.at(height) == plain_counts(stretches, usual, height)
+  }
+}

@@ -1,0 +1,18 @@
+// The quantities that the program measures. Levels and heights are above the same datum, which is
+// usually the chart datum.
+
+// A water level in millimetres. The range is over twice that of any tide on Earth, and fits a
+// 16-bit vector lane.
+pub type Level = i16 where -30_000 <= it <= 30_000
+
+// An air temperature in hundredths of a degree Celsius.
+pub type Temperature = i16
+
+pub const lowest_height = -3000
+pub const highest_height = 3000
+
+// The height of a table top or of the ground, in centimetres. It covers the same range as a Level.
+pub type Height = Int where lowest_height <= it <= highest_height
+
+// A distance up or down, in centimetres.
+pub type Depth = Int where 0 <= it <= highest_height
