@@ -21,8 +21,25 @@ const height_count = highest_height - lowest_height + 1
 
 pub type Tally { pub readonly minutes: Size, by_height: List<Counts> }
   where by_height.size == height_count
+  claim is_in_order(@by_height)
+
+// A higher table is submerged no longer, and is hot or workable no less.
+spec fn is_in_order(by_height: [Counts]) -> Bool {
+  every high in 0..by_height.size {
+    every low in 0..high { follows(by_height[low], by_height[high]) }
+  }
+}
+
+spec fn follows(low: Counts, high: Counts) -> Bool {
+  high.submerged <= low.submerged and high.hot_dry >= low.hot_dry and high.workable >= low.workable
+}
 
 pub fn Tally.at(self, height: Height) -> Counts { @by_height[height - lowest_height] }
+
+pub proof fn raising_never_adds_time_underwater(tally: Tally, low: Height, high: Height) {
+  require low <= high
+  claim tally.at(high).submerged <= tally.at(low).submerged
+}
 
 // Each height has a bin for mild minutes, and then one for hot minutes.
 const bin_count = 2 * height_count
@@ -66,6 +83,9 @@ fn add_up(day: [Size], night: [Size], minutes: Size, clearance: Depth) -> Tally 
 
   var by_height = List<Counts>(), counts = Counts { submerged: minutes, hot_dry: 0, workable: 0 }
   for at in 0..height_count {
+    invariant is_in_order(by_height)
+    invariant every lower in by_height { follows(lower, counts) }
+
     hot = day[2 * at + 1] + night[2 * at + 1]
     counts.submerged -= day[2 * at] + night[2 * at] + hot
     counts.hot_dry += hot
