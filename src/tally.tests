@@ -37,9 +37,9 @@ test "nobody works in the dark" {
 
 test "the extreme levels match the plain version at every height" {
   levels: List<Level> = [-30_000, -29_999, -11, -10, -9, -1, 0, 1, 29_991, 30_000]
-  air: List<Temperature> = [32_767, -32_768, 0, 1, -1, 2800, 2799, 0, 0, 2800]
+  air: List<Temperature> = [30_000, -30_000, 0, 1, -1, 2800, 2799, 0, 0, 2800]
   stretches = [Stretch { levels, air, is_daylight: true }]
-  thresholds = Thresholds { hot: each(-32_768, 2800), clearance: each(0, 7, 3000) }
+  thresholds = Thresholds { hot: each(-30_000, 2800), clearance: each(0, 7, 3000) }
   tally = count(stretches, thresholds)
   for height in lowest_height..=highest_height {
     expect tally.at(height) == plain_counts(stretches, thresholds, height)

@@ -1,12 +1,14 @@
 // The quantities that the program measures. Levels and heights are above the same datum, which is
 // usually the chart datum.
 
-// A water level in millimetres. The range is over twice that of any tide on Earth, and fits a
-// 16-bit vector lane.
-pub type Level = i16 where -30_000 <= it <= 30_000
+// A measurement that fits a 16-bit vector lane.
+pub type Sample = i16 where -30_000 <= it <= 30_000
+
+// A water level in millimetres. The range is several times that of any tide on Earth.
+pub type Level = Sample
 
 // An air temperature in hundredths of a degree Celsius.
-pub type Temperature = i16
+pub type Temperature = Sample
 
 pub const lowest_height = -3000
 pub const highest_height = 3000
