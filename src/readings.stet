@@ -1,0 +1,96 @@
+// Reads a file of water levels or air temperatures, a line at a time. These files run to millions
+// of lines of just a time and a number, so they don't go through a general CSV reader.
+import time
+import ./series { Gap, Reading, Run, Series }
+import ./units { Sample }
+
+// A value is kept to `places` decimals. Its range refuses markers such as -99.9 and 9999, which
+// some stations write for a missing reading.
+pub table Quantity | column: Str | places: Int | low: Sample | high: Sample | range: Str {
+  water            | "level_m"   | 3           | -30_000     | 30_000       | "-30 to 30 m"
+  air              | "air_c"     | 2           | -9000       | 6000         | "-90 to 60 °C"
+}
+
+pub type Problem = bad_header | bad_time | bad_number | out_of_range | out_of_order
+
+pub data BadLine { line: Size, problem: Problem }
+
+pub fn Problem.message(self, quantity: Quantity) -> Text {
+  match self {
+    :bad_header => "expected the header time,{quantity.column}"
+    :bad_time => "expected a time with its offset, such as 2024-07-01T14:30:00Z"
+    :bad_number => "expected one number after the time"
+    :out_of_range => "the value is outside {quantity.range} (leave a missing value empty)"
+    :out_of_order => "the time isn't later than the one before it"
+  }
+}
+
+pub type Parser {
+  quantity: Quantity,
+  series: Series,
+  line_count: Size = 0,
+  separator: u8? = none,  // This is known once the header has been read.
+}
+
+pub fn Parser.new(quantity: Quantity, max_gap: Gap) -> Parser {
+  Parser { quantity, series: Series.new(max_gap) }
+}
+
+pub fn Parser.add_line(edit self, line: [u8]) {
+  @line_count += 1
+  @parse_line(line) catch problem { fail BadLine { line: @line_count, problem } }
+}
+
+pub fn Parser.finish(take self) -> List<Run> { @series.runs }
+
+fn Parser.parse_line(edit self, line: [u8]) {
+  if line.starts_with("#") or line.trim().is_empty() { return }
+  separator = @separator else {
+    @separator = header_separator(line, @quantity) else fail Problem.bad_header
+    return
+  }
+
+  (stamp, rest) = line.cut(separator)
+  moment = time.parse(unwrap(stamp)) else fail Problem.bad_time
+  cell = unwrap(rest else fail Problem.bad_number)
+  if cell.is_empty() { return }  // The reading is missing.
+
+  value = parse_value(cell, @quantity, allows_comma: separator == ';')
+  @series.add(Reading { second: moment.seconds(), value }) catch _ { fail Problem.out_of_order }
+}
+
+fn unwrap(cell: [u8]) -> [u8] { cell.trim_chars(ascii_set(" \t\"")) }
+
+fn header_separator(line: [u8], quantity: Quantity) -> u8? {
+  separator: u8 = if line.has(';') { ';' } else { ',' }
+  (first, second) = line.cut(separator)
+  if unwrap(first) == "time" and unwrap(try second) == quantity.column { separator } else { none }
+}
+
+// Rounds extra decimals to the nearest, and a half away from zero.
+fn parse_value(cell: [u8], quantity: Quantity, allows_comma: Bool) -> Sample {
+  is_negative = cell.starts_with("-")
+  digits = if is_negative or cell.starts_with("+") { cell[1..] } else { cell }
+  (whole, after_mark) = digits.cut(if allows_comma and digits.has(',') { ',' } else { '.' })
+  fraction = after_mark else ""
+  if whole.size + fraction.size == 0 or not is_digits(whole) or not is_digits(fraction) {
+    fail Problem.bad_number
+  }
+
+  var units = 0
+  for digit in whole {
+    units = 10 * units + Int(digit - '0')
+    if units > quantity.high { fail Problem.out_of_range }
+  }
+
+  for place in 0..quantity.places {
+    units = 10 * units + Int((fraction.get(place) else '0') - '0')
+  }
+
+  if fraction.get(quantity.places) is some('5'..='9') { units += 1 }
+  value = if is_negative { -units } else { units }
+  if not quantity.low <= value <= quantity.high { fail Problem.out_of_range }
+  Sample(value)
+}
+
+fn is_digits(text: [u8]) -> Bool { text.all(byte => byte.is_digit()) }

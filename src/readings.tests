@@ -1,0 +1,85 @@
+import ./series { Run }
+import ./units { Level }
+
+fn parse(quantity: Quantity, text: Str) -> List<Run> {
+  var parser = Parser.new(quantity, 600)
+  for line in text.lines() { parser.add_line(line) }
+  parser.finish()
+}
+
+fn level(cell: Str) -> Level {
+  parse(:water, "time,level_m\n1970-01-01T00:00:00Z,{cell}")[0].values[0]
+}
+
+test level {
+  "4.217"              => 4217
+  "4"                  => 4000
+  "+.5"                => 500
+  "-0.04"              => -40
+  "3.1404999999999999" => 3140
+  "3.1405"             => 3141
+  "-3.1405"            => -3141
+  "-30.000"            => -30_000
+  "0030.0004"          => 30_000
+}
+
+test "every level reads back as it's written" (millimetres: Level) {
+  expect level("{F64(millimetres) / 1000.0}") == millimetres
+}
+
+test "comments, blank lines, quotes and offsets are understood" {
+  text = """
+    # Brest
+    "time","level_m"
+
+    "1970-01-01 01:00:00+01:00", 1.0
+    1970-01-01T00:02:00Z,2.0
+    """
+  expect parse(:water, text) == [Run { first_minute: 0, values: [1000, 1500, 2000] }]
+}
+
+test "a French spreadsheet's semicolons and decimal commas are understood" {
+  expect parse(:air, "time;air_c\n1970-01-01T00:00:00Z;-1,5\n1970-01-01T00:01:00Z;21.25")
+    == [Run { first_minute: 0, values: [-150, 2125] }]
+}
+
+test "an empty value is a missing reading, and not a zero" {
+  text = "time,air_c\n1970-01-01T00:00:00Z,9\n1970-01-01T00:01:00Z,\n1970-01-01T00:02:00Z,11"
+  expect parse(:air, text) == [Run { first_minute: 0, values: [900, 1000, 1100] }]
+}
+
+test "a file of the other quantity, or with no header, is refused" {
+  header = each("time,air_c", "time", "1970-01-01T00:00:00Z,1")
+  expect parse(:water, header) fails BadLine { line: 1, problem: :bad_header }
+}
+
+test "a time needs a real date and an offset" {
+  stamp = each("2024-07-01T14:30:00", "2023-02-29T00:00:00Z", "2024-07-01T24:00:00Z", "")
+  expect parse(:water, "time,level_m\n{stamp},1") fails BadLine { line: 2, problem: :bad_time }
+}
+
+test "what isn't one number is refused" {
+  expect level(each("-", ".", "1,5", "1.2.3", "NaN", "1e2", "1 m", "--1")) fails BadLine {
+    line: 2,
+    problem: :bad_number,
+  }
+}
+
+test "a station's marker for a missing value is refused" {
+  expect level(each("-99.999", "9999", "30.001", "99999999999999999999999")) fails BadLine {
+    line: 2,
+    problem: :out_of_range,
+  }
+
+  expect parse(:air, "time,air_c\n2024-07-01T14:30:00Z,{each("99.9", "-99.9")}") fails BadLine {
+    line: 2,
+    problem: :out_of_range,
+  }
+}
+
+test "the same moment twice is refused" {
+  expect parse(
+    :air,
+    "time,air_c\n2024-07-01T14:30:00Z,1\n2024-07-01T16:30:00+02:00,1",
+  ) fails BadLine { line: 3, problem: :out_of_order }
+}
