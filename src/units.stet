@@ -18,3 +18,15 @@ pub type Height = Int where lowest_height <= it <= highest_height
 
 // A distance up or down, in centimetres.
 pub type Depth = Int where 0 <= it <= highest_height
+
+// Heights and depths as people write them.
+pub type Metres = Decimal(2)
+pub type HeightInMetres = Metres where -30 <= it <= 30, "has to be from -30 to 30 m"
+pub type DepthInMetres = Metres where 0 <= it <= 30, "has to be from 0 to 30 m"
+
+pub fn in_metres(centimetres: Int) -> Metres { Metres.units(centimetres) }
+
+pub type Percent = Decimal(1)
+
+// A year of 365.25 days.
+pub const year_minutes = 525_960

@@ -1,0 +1,73 @@
+// Words the results.
+import time
+import unicode
+import ./record { Coverage }
+import ./tally { Counts, Tally }
+import ./units { Height, Percent, highest_height, in_metres, lowest_height, year_minutes }
+
+// What the counts are based on.
+pub fn summary(coverage: Coverage, tally: Tally) -> Text {
+  "Counted {tally.minutes.with_noun("minute")} from {coverage.first} to {coverage.last}, "
+    + "leaving out {coverage.missing_minutes.with_commas()} in gaps.\n"
+}
+
+pub fn season_warning(coverage: Coverage) -> Text? {
+  if coverage.thin_months.is_empty() { return none }
+  months = coverage.thin_months.map(month => time.month_names[month - 1]).join(", ")
+  "the records have little or nothing for {months}, so the yearly figures may mislead"
+}
+
+// A missing end is taken from the water, so that the rows go from always to never submerged.
+pub fn heights(tally: Tally, from: Height?, to: Height?, step: Int) -> Text {
+  require tally.minutes > 0, step > 0
+
+  (low_water, high_water) = water_range(tally, step)
+  first = from else min(low_water, to else low_water)
+  last = to else max(high_water, first)
+
+  var rows: List<List<Text>> = [["height_m", "submerged_min", "hot_dry_min", "workable_min"]]
+  rows[0].append(rate_titles())
+  for height in first..=last by step {
+    counts = tally.at(height)
+    totals: List<Text> = [
+      "{in_metres(height)}",
+      "{counts.submerged}",
+      "{counts.hot_dry}",
+      "{counts.workable}",
+    ]
+    rows.push(totals + rates(counts, tally.minutes))
+  }
+
+  unicode.format_table(rows, List.filled(7, unicode.Align.right))
+}
+
+// The multiples of `step` that are just outside the lowest and the highest water.
+fn water_range(tally: Tally, step: Int) -> (Height, Height) {
+  var low: Height = -(-lowest_height / step * step), high: Height = low
+  for height in low..=highest_height by step {
+    submerged = tally.at(height).submerged
+    if submerged == tally.minutes { low = height }
+    high = height
+    if submerged == 0 { break }
+  }
+
+  (low, high)
+}
+
+fn rate_titles() -> List<Text> { ["submerged_pct", "hot_min_per_year", "work_min_per_year"] }
+
+fn rates(counts: Counts, minutes: Size) -> List<Text> {
+  [
+    "{percent(counts.submerged, minutes)}",
+    "{hot_per_year(counts.hot_dry, minutes)}",
+    "{work_per_year(counts.workable, minutes)}",
+  ]
+}
+
+fn percent(count: Size, minutes: Size) -> Percent {
+  Percent.units((2000 * count + minutes) / (2 * minutes))
+}
+
+// Heat rounds up and work rounds down, so that a figure is within a limit just when the count is.
+fn hot_per_year(count: Size, minutes: Size) -> Int { (count * year_minutes).ceil_div(minutes) }
+fn work_per_year(count: Size, minutes: Size) -> Int { count * year_minutes / minutes }
