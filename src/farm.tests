@@ -1,0 +1,87 @@
+const plot_header = "plot,ground_m,min_legs_m,max_legs_m,bags\n"
+const batch_header = "batch,age_months,bags\n"
+
+const target_header = "from_months,to_months,min_submerged_pct,ideal_submerged_pct,"
+  + "max_submerged_pct,max_hot_min_per_year,min_work_min_per_year\n"
+
+const two_targets = target_header + "12,23,50,60,70,900,20000\n0,11,60,75.5,90,300,30000\n"
+
+test "a plot's tables stand on its ground" {
+  text = each(
+    plot_header + "Île Verte, 2.1, 0.4, 0.85, 500",
+    "\u{feff}bags;plot;note;ground_m;min_legs_m;max_legs_m\r\n500;Île Verte;mud;2,1;0,4;0,85\r\n",
+  )
+  expect parse_plots(text)
+    == [Plot { name: "Île Verte", ground: 210, lowest: 250, highest: 295, capacity: 500 }]
+}
+
+test "a target is read by its columns' names" {
+  expect parse_targets(two_targets)[1] == Target {
+    from_months: 0,
+    to_months: 11,
+    min_submerged: 60,
+    ideal_submerged: 75.5,
+    max_submerged: 90,
+    max_hot: 300,
+    min_work: 30_000,
+  }
+}
+
+test "each batch gets the target for its age" {
+  batches =
+    parse_batches(batch_header + "a,0,1\nb,11,2\nc,12,3\nd,23,4", parse_targets(two_targets))
+  expect batches.map(batch => (batch.bags, batch.target)) == [(1, 1), (2, 1), (3, 0), (4, 0)]
+}
+
+fn plot_mistake(lines: Str) -> Text {
+  _ = parse_plots(plot_header + lines) catch bad { return bad.message }
+  "none"
+}
+
+test plot_mistake {
+  ""                       => "expected a header and at least one row"
+  "a,1,0,1,5\n\na,2,0,1,5" => "line 4: there's already a plot called a"
+  "a,1,0.6,0.5,5"          => "line 2: min_legs_m is above max_legs_m"
+  "a,29.5,0,0.51,5"        => "line 2: the tables would be above 30 m"
+  "a,29.5,0,0.5,0"         => "none"
+  "a,1,-1,1,5"             => "line 2: min_legs_m: has to be from 0 to 30 m"
+  "a,1.005,0,1,5"          => "line 2: ground_m: must be a number with at most 2 decimal places"
+  "a,1,0,1,-5"             => "line 2: bags: has to be from 0 to a billion"
+  " ,1,0,1,5"              => "line 2: plot: can't be blank"
+  "a,1,0,1"                => "line 2: a row has a different number of cells than the header"
+}
+
+fn target_mistake(line: Str) -> Text {
+  _ = parse_targets(two_targets + line) catch bad { return bad.message }
+  "none"
+}
+
+test target_mistake {
+  "24,24,0,0,100,525960,0" => "none"
+  "23,30,0,50,100,0,0"     => "line 4: these ages overlap an earlier target's"
+  "0,99,0,50,100,0,0"      => "line 4: these ages overlap an earlier target's"
+  "30,24,0,50,100,0,0"     => "line 4: from_months is after to_months"
+  "24,30,60,50,100,0,0"    => "line 4: ideal_submerged_pct has to be between the min and the max"
+  "24,30,0,50,101,0,0"     => "line 4: max_submerged_pct: has to be from 0 to 100"
+  "24,30,0,50,100,,0"      => "line 4: max_hot_min_per_year: is empty, but must be a whole number"
+}
+
+fn batch_mistake(lines: Str) -> Text {
+  _ = parse_batches(batch_header + lines, parse_targets(two_targets)) catch bad {
+    return bad.message
+  }
+
+  "none"
+}
+
+test batch_mistake {
+  "a,1,5\na,2,5" => "line 3: there's already a batch called a"
+  "a,1,0"        => "line 2: a batch needs at least one bag"
+  "a,24,5"       => "line 2: no target covers an age of 24 months"
+}
+
+test "a missing column is named" {
+  expect parse_batches("batch,bags\na,5", parse_targets(two_targets)) fails BadSheet {
+    message: "line 2: age_months: there's no column with this name",
+  }
+}
