@@ -1,9 +1,10 @@
 // Words the results.
 import time
 import unicode
+import ./limits { Limit }
 import ./record { Coverage }
 import ./tally { Counts, Tally }
-import ./units { Height, Percent, highest_height, in_metres, lowest_height, year_minutes }
+import ./units { Height, Percent, highest_height, in_metres, lowest_height }
 
 // What the counts are based on.
 pub fn summary(coverage: Coverage, tally: Tally) -> Text {
@@ -59,15 +60,11 @@ fn rate_titles() -> List<Text> { ["submerged_pct", "hot_min_per_year", "work_min
 fn rates(counts: Counts, minutes: Size) -> List<Text> {
   [
     "{percent(counts.submerged, minutes)}",
-    "{hot_per_year(counts.hot_dry, minutes)}",
-    "{work_per_year(counts.workable, minutes)}",
+    "{Limit.max_hot.achieved(counts, minutes)}",
+    "{Limit.min_work.achieved(counts, minutes)}",
   ]
 }
 
 fn percent(count: Size, minutes: Size) -> Percent {
   Percent.units((2000 * count + minutes) / (2 * minutes))
 }
-
-// Heat rounds up and work rounds down, so that a figure is within a limit just when the count is.
-fn hot_per_year(count: Size, minutes: Size) -> Int { (count * year_minutes).ceil_div(minutes) }
-fn work_per_year(count: Size, minutes: Size) -> Int { count * year_minutes / minutes }

@@ -19,7 +19,7 @@ pub data Counts { submerged: Size, hot_dry: Size, workable: Size }
 
 const height_count = highest_height - lowest_height + 1
 
-pub type Tally { pub readonly minutes: Size, by_height: List<Counts> }
+pub type Tally { pub readonly minutes: Size, clearance: Depth, by_height: List<Counts> }
   where by_height.size == height_count
   claim is_in_order(@by_height)
 
@@ -35,6 +35,14 @@ spec fn follows(low: Counts, high: Counts) -> Bool {
 }
 
 pub fn Tally.at(self, height: Height) -> Counts { @by_height[height - lowest_height] }
+
+// The counts for a table that the farmer can only get to while the water is at or below
+// `wading_level`, which is in centimetres.
+pub fn Tally.when_wading(self, height: Height, wading_level: Int) -> Counts {
+  require wading_level >= lowest_height
+
+  Counts { ..@at(height), workable: @at(min(height, wading_level + @clearance)).workable }
+}
 
 pub proof fn raising_never_adds_time_underwater(tally: Tally, low: Height, high: Height) {
   require low <= high
@@ -95,5 +103,5 @@ fn add_up(day: [Size], night: [Size], minutes: Size, clearance: Depth) -> Tally 
     by_height.push(counts)
   }
 
-  Tally { minutes, by_height }
+  Tally { minutes, clearance, by_height }
 }

@@ -35,6 +35,14 @@ test "nobody works in the dark" {
   expect tally.at(300) == Counts { submerged: 0, hot_dry: 1, workable: 0 }
 }
 
+test "water that's too deep to wade stops work, however high the table" {
+  levels: List<Level> = [2700, 2701, 2900, 2901]
+  air: List<Temperature> = [0, 0, 0, 3000]
+  tally = count([Stretch { levels, air, is_daylight: true }], usual)
+  expect tally.when_wading(300, 270) == Counts { submerged: 0, hot_dry: 1, workable: 1 }
+  expect tally.when_wading(300, 6000) == Counts { submerged: 0, hot_dry: 1, workable: 3 }
+}
+
 test "the extreme levels match the plain version at every height" {
   levels: List<Level> = [-30_000, -29_999, -11, -10, -9, -1, 0, 1, 29_991, 30_000]
   air: List<Temperature> = [30_000, -30_000, 0, 1, -1, 2800, 2799, 0, 0, 2800]

@@ -1,0 +1,22 @@
+// A shore that's easy to work out by hand.
+import ./farm { Target }
+import ./tally { Stretch, Tally, Thresholds }
+import ./units { Level, Temperature }
+
+// The water spends one minute at each centimetre from 1 to 1,000, always in hot daylight. So a
+// table at h cm is submerged for 1,000 - h minutes, and is hot and workable for the other h.
+pub fn even_tide() -> Tally {
+  levels = List.filled_by(1000, minute => Level(10 * (minute + 1)))
+  air = List.filled(1000, Temperature(3000))
+  tally.count([Stretch { levels, air, is_daylight: true }], Thresholds { hot: 2800, clearance: 0 })
+}
+
+pub const no_limits = Target {
+  from_months: 0,
+  to_months: 99,
+  min_submerged: 0,
+  ideal_submerged: 50,
+  max_submerged: 100,
+  max_hot: 525_960,
+  min_work: 0,
+}
