@@ -1,0 +1,105 @@
+// Shares the plots' room between batches, as a flow of bags from targets to the plots that suit
+// them.
+import graph { Flow, Network }
+import ./farm { Bags, Batch }
+
+// A plot that suits a target, and the cost of each bag that's put there.
+pub data Choice { target: Size, plot: Size, cost: u32 }
+
+// Some of a batch's bags, on the plot of one of the choices.
+pub data Lot { batch: Size, choice: Size, bags: Bags }
+
+// Why a batch was turned away. It and its `rivals`, which are earlier batches, can only use these
+// `plots`, and they leave room there for only `room` of its bags.
+pub data Shortage { batch: Size, room: Bags, plots: List<Size>, rivals: List<Size> }
+
+// Both are in the order of the batches.
+pub data Allocation { lots: List<Lot>, shortages: List<Shortage> }
+
+pub data Problem { batches: [Batch], capacities: [Bags], choices: [Choice], target_count: Size }
+
+// Accepts each batch in turn if it fits beside the earlier ones, which may move to make room. Then
+// it places those at the least total cost.
+pub fn allocate(problem: Problem) -> Allocation {
+  network = problem.network()
+  var limits = problem.edge_limits(), shortages = List<Shortage>(), accepted = 0
+  for at, batch in problem.batches {
+    limits[problem.batch_edge(at)] = u32(batch.bags)
+    flow = network.max_flow(source, sink, limits)
+    if flow.total == accepted + batch.bags {
+      accepted = flow.total
+    } else {
+      limits[problem.batch_edge(at)] = 0
+      shortages.push(problem.shortage(at, flow.total - accepted, flow, limits))
+    }
+  }
+
+  var costs = problem.choices.map(choice => choice.cost)
+  costs.grow_to(limits.size, 0)
+  cheapest = network.min_cost_flow(source, sink, limits, costs, accepted)
+  Allocation { lots: problem.deal(cheapest), shortages }
+}
+
+// The nodes are the source, the sink, the targets and the plots.
+const source = 0
+const sink = 1
+
+fn target_node(target: Size) -> Int { 2 + target }
+fn Problem.plot_node(self, plot: Size) -> Int { 2 + @target_count + plot }
+
+// The edges are the choices, the plots' ways to the sink, and the batches' ways from the source.
+fn Problem.batch_edge(self, batch: Size) -> Int { @choices.size + @capacities.size + batch }
+
+fn Problem.network(self) -> Network {
+  var edges = @choices.map(choice => (target_node(choice.target), @plot_node(choice.plot)))
+  for plot in 0..@capacities.size { edges.push((@plot_node(plot), sink)) }
+  for batch in @batches { edges.push((source, target_node(batch.target))) }
+  Network.from_edges(@plot_node(@capacities.size), edges) else panic("each edge joins two nodes")
+}
+
+// A choice is never full, so a minimum cut can only blame plots. No batch is accepted yet.
+fn Problem.edge_limits(self) -> List<u32> {
+  List.filled(@choices.size, u32.max_value())
+    + @capacities.map(bags => u32(bags))
+    + List.filled(@batches.size, u32(0))
+}
+
+// The source's side of the minimum cut has the full plots, and the targets that are stuck on them.
+fn Problem.shortage(self, batch: Size, room: Bags, flow: Flow, limits: [u32]) -> Shortage {
+  var plots = List<Size>(), rivals = List<Size>()
+  for plot in 0..@capacities.size {
+    if flow.is_source_side[@plot_node(plot)] { plots.push(plot) }
+  }
+
+  for at, other in @batches[..batch] {
+    is_accepted = limits[@batch_edge(at)] > 0
+    if is_accepted and flow.is_source_side[target_node(other.target)] { rivals.push(at) }
+  }
+
+  Shortage { batch, room, plots, rivals }
+}
+
+// Divides each target's flow between its batches. The earlier ones get the cheaper plots.
+fn Problem.deal(self, flow: Flow) -> List<Lot> {
+  // Each target's places, as a choice and its bags, with the cheapest last.
+  var places = List.filled(@target_count, List<(Size, Bags)>())
+  for at, choice in reverse @choices {
+    if flow.edge_flows[at] > 0 { places[choice.target].push((at, flow.edge_flows[at])) }
+  }
+
+  for edit list in places { list.sort_by(place => -Int(@choices[place.0].cost)) }
+
+  var lots = List<Lot>()
+  for at, batch in @batches {
+    var left = Int(flow.edge_flows[@batch_edge(at)])
+    while left > 0 {
+      (choice, room) = places[batch.target].pop() else panic("what flows into a target flows out")
+      bags = min(left, room)
+      lots.push(Lot { batch: at, choice, bags })
+      left -= bags
+      if bags < room { places[batch.target].push((choice, room - bags)) }
+    }
+  }
+
+  lots
+}
