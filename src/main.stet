@@ -2,6 +2,8 @@
 import cli
 import io
 import system
+import ./farm { BadSheet, Farm }
+import ./plan
 import ./readings { BadLine, Parser, Quantity }
 import ./record { Record }
 import ./report
@@ -10,7 +12,7 @@ import ./sun { Latitude, Longitude, Site }
 import ./tally { Tally, Thresholds }
 import ./units { DepthInMetres, HeightInMetres, Metres }
 
-// Tallies years of water levels against the heights of oyster tables.
+// Tallies years of water levels against the heights of oyster tables, and plans where batches go.
 data Options {
   water: cli.File,                  // water levels, with the columns time,level_m
   air: cli.File,                    // air temperatures, with the columns time,air_c
@@ -33,6 +35,7 @@ Options is cli.Cli {
 
 type Command =
   | heights(Rows)  // print the minutes at each table height
+  | plan(Sheets)   // assign batches to plots and heights
 
 data Rows {
   from: HeightInMetres?,  // the lowest height, if not the lowest water
@@ -44,11 +47,21 @@ Rows is cli.Cli {
   from as "--from METRES", to as "--to METRES", step as "--step METRES"
 }
 
+data Sheets {
+  plots: cli.File,             // the surveyed plots
+  targets: cli.File,           // the limits for each range of ages
+  batches: cli.File,           // the batches, with the most important first
+  wade: DepthInMetres = 0.80,  // the deepest water that the farmer can work in
+}
+
+Sheets is cli.Cli { wade as "--wade METRES" }
+
 type Degrees = Decimal(2)
 type Celsius = Degrees where -90 <= it <= 60, "has to be from -90 to 60"
 type GapLength = Duration where 0s <= it <= 24h, "has to be from 0s to 24h"
 type Step = Metres where 0.01 <= it <= 30, "has to be from 0.01 to 30 m"
 
+const exit_not_placed: u8 = 1
 const exit_bad_input: u8 = 2
 const exit_lost_output: u8 = 3
 
@@ -66,6 +79,19 @@ fn read_runs(file: cli.File, quantity: Quantity, max_gap: GapLength) -> List<Run
   }
 
   parser.finish()
+}
+
+fn read_sheet<T: Owned>(file: cli.File, parse: fn(Str) -> T fails BadSheet) -> T {
+  bytes = io.reader(file.path()).read_all() catch e { fail BadInput { message: "{e.unquoted()}" } }
+  text = bytes.utf8() else fail BadInput { message: "{file.text()}: it has to be saved as UTF-8" }
+  parse(text) catch bad { fail BadInput { message: "{file.text()}: {bad.message}" } }
+}
+
+fn read_farm(sheets: Sheets) -> Farm {
+  plots = read_sheet(sheets.plots, farm.parse_plots)
+  targets = read_sheet(sheets.targets, farm.parse_targets)
+  batches = read_sheet(sheets.batches, text => farm.parse_batches(text, targets))
+  Farm { plots, targets, batches, wade: sheets.wade.units }
 }
 
 // The counts, and a line that says what they're based on.
@@ -98,9 +124,26 @@ fn run_heights(options: Options, rows: Rows) -> Outcome {
   Outcome { text: "{counted.summary}\n{table}" }
 }
 
+fn run_plan(options: Options, sheets: Sheets) -> Outcome {
+  stock = read_farm(sheets)
+  counted = count_records(options)
+  chosen = plan.make(stock, counted.tally)
+  sections = [
+    counted.summary,
+    report.placements(stock, chosen, counted.tally),
+    report.plot_use(stock, chosen),
+    report.verdict(stock, chosen),
+  ]
+  Outcome {
+    text: sections.join("\n"),
+    exit_code: if chosen.shortages.is_empty() { 0 } else { exit_not_placed },
+  }
+}
+
 fn run(options: Options) -> Outcome {
   match options.command {
     :heights(rows) => run_heights(options, rows)
+    :plan(sheets) => run_plan(options, sheets)
   }
 }
 

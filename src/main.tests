@@ -19,14 +19,39 @@ const air = """
   2024-07-01T17:00:00+02:00,31
   """
 
+const plots = """
+  plot,ground_m,min_legs_m,max_legs_m,bags
+  Le Bas,3.00,0.40,0.80,100
+  Le Haut,3.90,0.40,0.80,60
+  """
+
+const target_header = "from_months,to_months,min_submerged_pct,ideal_submerged_pct,"
+  + "max_submerged_pct,max_hot_min_per_year,min_work_min_per_year\n"
+
+const targets = target_header + "0,11,60,75,100,150000,100000\n12,48,0,25,70,525960,0\n"
+const batches = "batch,age_months,bags\nspat,4,70\nmarket,30,80\n"
+
 const records = "--water water --air air --latitude 48.39 --longitude -4.49"
+
+const plan_command = "plan {records} --plots plots --targets targets --batches batches"
 
 const only_july = "oysters: warning: the records have little or nothing for January, February, "
   + "March, April, May, June, August, September, October, November, December, so the yearly "
   + "figures may mislead\n"
 
 fn with_tool(scene: fn()) {
-  scenarios.run(main, autostart: false, files: [("water", water), ("air", air)], scene)
+  scenarios.run(
+    main,
+    autostart: false,
+    files: [
+      ("water", water),
+      ("air", air),
+      ("plots", plots),
+      ("targets", targets),
+      ("batches", batches),
+    ],
+    scene,
+  )
 }
 
 fn refusal(message: Str) -> CommandResult {
@@ -113,6 +138,47 @@ test "an option that's out of range is refused" with scenarios {
     result = run_command("heights {records} {option}")
     expect result.exit_code == 2 and result.stdout == ""
     expect result.stderr.contains(option.cut(' ').0)
+  })
+}
+
+test "plan places every batch that fits" with scenarios {
+  expected = """
+    Counted 201 minutes from 2024-07-01 to 2024-07-01, leaving out 0 in gaps.
+
+    batch   plot     bags  height_m  legs_m  submerged_pct  hot_min_per_year  work_min_per_year
+    spat    Le Bas     70      3.49    0.49           75.1            130836             104668
+    market  Le Haut    60      4.50    0.60           24.9            211955             368957
+    market  Le Bas     20      3.80    0.80           59.7            211955             185786
+
+    plot     bags  holds
+    Le Bas     90    100
+    Le Haut    60     60
+
+    Placed 2 of 2 batches.
+
+    """
+  with_tool(() => {
+    expect run_command(plan_command) == CommandResult { stdout: expected, stderr: only_july }
+  })
+}
+
+test "plan exits with 1 if a batch is left over" with scenarios {
+  with_tool(() => {
+    result = run_command("{plan_command} --wade 0.3")
+    expect result.exit_code == 1 and result.stdout.contains("Placed 1 of 2 batches.")
+  })
+}
+
+test "a mistake in the farm's files names its file and line" with scenarios {
+  with_tool(() => {
+    expect run_command("{plan_command} --plots gone") == refusal("gone: no such file or folder")
+
+    write_file("batches", "batch,age_months,bags\nancient,60,5\n")
+    expect run_command(plan_command)
+      == refusal("batches: line 2: no target covers an age of 60 months")
+
+    write_file("plots", [u8(0xce), 'l', 'e'])
+    expect run_command(plan_command) == refusal("plots: it has to be saved as UTF-8")
   })
 }
 

@@ -1,7 +1,9 @@
 // Words the results.
 import time
 import unicode
-import ./limits { Limit }
+import ./farm { Farm }
+import ./limits { Limit, Tables }
+import ./plan { Plan }
 import ./record { Coverage }
 import ./tally { Counts, Tally }
 import ./units { Height, Percent, highest_height, in_metres, lowest_height }
@@ -39,7 +41,7 @@ pub fn heights(tally: Tally, from: Height?, to: Height?, step: Int) -> Text {
     rows.push(totals + rates(counts, tally.minutes))
   }
 
-  unicode.format_table(rows, List.filled(7, unicode.Align.right))
+  format_table(rows, name_columns: 0)
 }
 
 // The multiples of `step` that are just outside the lowest and the highest water.
@@ -53,6 +55,46 @@ fn water_range(tally: Tally, step: Int) -> (Height, Height) {
   }
 
   (low, high)
+}
+
+pub fn placements(farm: Farm, plan: Plan, tally: Tally) -> Text {
+  var rows: List<List<Text>> = [["batch", "plot", "bags", "height_m", "legs_m"]]
+  rows[0].append(rate_titles())
+  for placed in plan.placements {
+    plot = farm.plots[placed.plot]
+    cells: List<Text> = [
+      farm.batches[placed.batch].name,
+      plot.name,
+      "{placed.bags}",
+      "{in_metres(placed.height)}",
+      "{in_metres(placed.height - plot.ground)}",
+    ]
+    counts = Tables.on(plot, farm.wade).counts(tally, placed.height)
+    rows.push(cells + rates(counts, tally.minutes))
+  }
+
+  format_table(rows, name_columns: 2)
+}
+
+pub fn plot_use(farm: Farm, plan: Plan) -> Text {
+  var used = List.filled(farm.plots.size, 0)
+  for placed in plan.placements { used[placed.plot] += placed.bags }
+
+  var rows: List<List<Text>> = [["plot", "bags", "holds"]]
+  for at, plot in farm.plots { rows.push([plot.name, "{used[at]}", "{plot.capacity}"]) }
+
+  format_table(rows, name_columns: 1)
+}
+
+pub fn verdict(farm: Farm, plan: Plan) -> Text {
+  placed = farm.batches.size - plan.shortages.size
+  "Placed {placed.with_commas()} of {farm.batches.size.with_noun("batch", "batches")}.\n"
+}
+
+// The first columns hold names, and the rest hold numbers.
+fn format_table(rows: [List<Text>], name_columns: Size) -> Text {
+  numbers = List.filled(rows[0].size - name_columns, unicode.Align.right)
+  unicode.format_table(rows, List.filled(name_columns, unicode.Align.left) + numbers)
 }
 
 fn rate_titles() -> List<Text> { ["submerged_pct", "hot_min_per_year", "work_min_per_year"] }
