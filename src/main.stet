@@ -2,6 +2,7 @@
 import cli
 import io
 import system
+import ./explain
 import ./farm { BadSheet, Farm }
 import ./plan
 import ./readings { BadLine, Parser, Quantity }
@@ -128,12 +129,14 @@ fn run_plan(options: Options, sheets: Sheets) -> Outcome {
   stock = read_farm(sheets)
   counted = count_records(options)
   chosen = plan.make(stock, counted.tally)
-  sections = [
+  var sections: List<Text> = [
     counted.summary,
     report.placements(stock, chosen, counted.tally),
     report.plot_use(stock, chosen),
     report.verdict(stock, chosen),
   ]
+  for short in chosen.shortages { sections.push(explain.shortage(stock, short, counted.tally)) }
+
   Outcome {
     text: sections.join("\n"),
     exit_code: if chosen.shortages.is_empty() { 0 } else { exit_not_placed },

@@ -162,10 +162,20 @@ test "plan places every batch that fits" with scenarios {
   })
 }
 
-test "plan exits with 1 if a batch is left over" with scenarios {
+test "plan exits with 1 if a batch is left over, and says why" with scenarios {
+  reasons = """
+    Placed 1 of 2 batches.
+
+    Not placed: spat (70 bags, 4 months old)
+      No plot suits it.
+      On Le Bas: it needs at least 100,000 workable min/year, but the highest table gets 81,118, wading in up to 0.30 m.
+      On Le Haut: it needs at least 60.0% submerged, but the lowest table gets 34.8%.
+      On Le Haut: it needs at most 150,000 hot min/year, but the lowest table gets 211,955.
+
+    """
   with_tool(() => {
     result = run_command("{plan_command} --wade 0.3")
-    expect result.exit_code == 1 and result.stdout.contains("Placed 1 of 2 batches.")
+    expect result.exit_code == 1 and result.stdout.ends_with(reasons)
   })
 }
 

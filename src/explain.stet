@@ -1,0 +1,94 @@
+// Tells the farmer why a batch wasn't placed, and so what could be relaxed.
+import printf
+import ./allocation { Shortage }
+import ./conflicts { Conflict }
+import ./farm { Farm, Plot, Target }
+import ./limits { Limit, Tables }
+import ./tally { Tally }
+import ./units { Depth, Percent, highest_height, in_metres, lowest_height }
+
+const any_table = Tables {
+  lowest: lowest_height,
+  highest: highest_height,
+  wading_level: highest_height,
+}
+
+pub fn shortage(farm: Farm, short: Shortage, tally: Tally) -> Text {
+  require tally.minutes > 0
+
+  batch = farm.batches[short.batch]
+  target = farm.targets[batch.target]
+  size = "{batch.bags.with_noun("bag")}, {batch.age_months.with_noun("month")} old"
+  var lines: List<Text> = ["Not placed: {batch.name} ({size})"]
+
+  // If the tide alone rules the target out, no plot is to blame.
+  everywhere = conflicts.find(any_table, target, tally)
+  for conflict in everywhere { lines.push("  On any plot: {describe(conflict, target)}.") }
+
+  if everywhere.is_empty() {
+    lines.append(lack_of_room(farm, short))
+    for plot in farm.plots { lines.append(plot_conflicts(plot, farm.wade, target, tally)) }
+  }
+
+  lines.map(line => "{printf.replace_control_chars(line)}\n").join("")
+}
+
+fn lack_of_room(farm: Farm, short: Shortage) -> List<Text> {
+  if short.plots.is_empty() { return ["  No plot suits it."] }
+
+  held = short.plots.sum(at => farm.plots[at].capacity)
+  plots = short.plots.map(at => farm.plots[at].name).join(", ")
+  var lines: List<Text> = [
+    "  There's room for {short.room.with_commas()} of its bags.",
+    "  Space for {held.with_noun("bag")}: {plots}.",
+  ]
+  if not short.rivals.is_empty() {
+    taken = short.rivals.sum(at => farm.batches[at].bags)
+    rivals = short.rivals.map(at => farm.batches[at].name).join(", ")
+    lines.push("  Earlier batches that fit nowhere else take {taken.with_commas()}: {rivals}.")
+  }
+
+  lines
+}
+
+fn plot_conflicts(plot: Plot, wade: Depth, target: Target, tally: Tally) -> List<Text> {
+  require tally.minutes > 0
+
+  is_met_without_wading = Limit.min_work.is_met(target, tally.at(plot.highest), tally.minutes)
+  conflicts.find(Tables.on(plot, wade), target, tally).map(conflict => {
+    is_too_deep = conflict is :out_of_reach(:min_work, _) and is_met_without_wading
+    cause = if is_too_deep { ", wading in up to {in_metres(wade)} m" } else { "" }
+    "  On {plot.name}: {describe(conflict, target)}{cause}."
+  })
+}
+
+fn describe(conflict: Conflict, target: Target) -> Text {
+  match conflict {
+    :out_of_reach(limit, best) => {
+      easiest = if limit.wants_lower { "lowest" } else { "highest" }
+      "it needs {demand(limit, target)}, but the {easiest} table gets {amount(limit, best)}"
+    }
+    :clash(lower, up_to, higher, from) => {
+      "{demand(lower, target)} needs {in_metres(up_to)} m or lower, "
+        + "but {demand(higher, target)} needs {in_metres(from)} m or higher"
+    }
+  }
+}
+
+fn demand(limit: Limit, target: Target) -> Text {
+  what = match limit {
+    :min_submerged | :max_submerged => "submerged"
+    :max_hot => "hot min/year"
+    :min_work => "workable min/year"
+  }
+
+  side = if limit.is_minimum { "at least" } else { "at most" }
+  "{side} {amount(limit, limit.bound(target))} {what}"
+}
+
+fn amount(limit: Limit, units: Int) -> Text {
+  match limit {
+    :min_submerged | :max_submerged => "{Percent.units(units)}%"
+    :max_hot | :min_work => units.with_commas()
+  }
+}

@@ -1,0 +1,62 @@
+import ./farm { Bags, Batch, Farm, Plot, Target }
+import ./fixtures { even_tide, no_limits }
+import ./plan
+
+fn batch(name: Str, bags: Bags) -> Batch { Batch { name, age_months: 18, bags, target: 0 } }
+
+// The lines about the last batch that's turned away.
+fn explained(target: Target, batches: [Batch]) -> List<Text> {
+  farm = Farm {
+    plots: [
+      Plot { name: "Low", ground: 300, lowest: 340, highest: 420, capacity: 1000 },
+      Plot { name: "High", ground: 600, lowest: 640, highest: 680, capacity: 50 },
+    ],
+    targets: [target],
+    batches,
+    wade: 80,
+  }
+
+  made = plan.make(farm, even_tide())
+  short = made.shortages.last() else return []
+  shortage(farm, short, even_tide()).lines().map(line => Text(line))
+}
+
+test "limits that clash at every height are blamed once" {
+  target = Target { ..no_limits, max_hot: 236_682, min_work: 289_278 }
+  expect explained(target, [batch("a", 1)]) == [
+    "Not placed: a (1 bag, 18 months old)",
+    "  On any plot: at most 236,682 hot min/year needs 4.50 m or lower, "
+      + "but at least 289,278 workable min/year needs 5.50 m or higher.",
+  ]
+}
+
+test "each plot says which limit it misses, and by how much" {
+  target = Target { ..no_limits, min_submerged: 45, max_submerged: 55 }
+  expect explained(target, [batch("a", 5)])[1..] == [
+    "  No plot suits it.",
+    "  On Low: it needs at most 55.0% submerged, but the highest table gets 58.0%.",
+    "  On High: it needs at least 45.0% submerged, but the lowest table gets 36.0%.",
+  ]
+}
+
+test "a full plot names the batches on it, and wading is blamed only if it's the cause" {
+  expect explained(Target { ..no_limits, min_work: 210_000 }, [batch("a", 30), batch("b", 30)]) == [
+    "Not placed: b (30 bags, 18 months old)",
+    "  There's room for 20 of its bags.",
+    "  Space for 50 bags: High.",
+    "  Earlier batches that fit nowhere else take 30: a.",
+    "  On Low: it needs at least 210,000 workable min/year, "
+      + "but the highest table gets 199,864, wading in up to 0.80 m.",
+  ]
+  expect explained(Target { ..no_limits, min_work: 230_000 }, [batch("a", 51)])[3]
+    == "  On Low: it needs at least 230,000 workable min/year, but the highest table gets 199,864."
+}
+
+test "a batch can be too large for the whole farm" {
+  expect explained(no_limits, [batch("a", 1051)])[1..]
+    == ["  There's room for 1,050 of its bags.", "  Space for 1,050 bags: Low, High."]
+}
+
+test "a name can't send codes to the terminal" {
+  expect not explained(no_limits, [batch("a\u{1b}[2J", 2000)])[0].contains("\u{1b}")
+}
