@@ -36,18 +36,17 @@ pub fn shortage(farm: Farm, short: Shortage, tally: Tally) -> Text {
 fn lack_of_room(farm: Farm, short: Shortage) -> List<Text> {
   if short.plots.is_empty() { return ["  No plot suits it."] }
 
-  held = short.plots.sum(at => farm.plots[at].capacity)
-  plots = short.plots.map(at => farm.plots[at].name).join(", ")
-  var lines: List<Text> = [
-    "  There's room for {short.room.with_commas()} of its bags.",
-    "  Space for {held.with_noun("bag")}: {plots}.",
-  ]
+  var lines: List<Text> = ["  There's room for {short.room.with_commas()} of its bags."]
   if not short.rivals.is_empty() {
     taken = short.rivals.sum(at => farm.batches[at].bags)
     rivals = short.rivals.map(at => farm.batches[at].name).join(", ")
-    lines.push("  Earlier batches that fit nowhere else take {taken.with_commas()}: {rivals}.")
+    lines.push("  It competes with earlier batches, which need {taken.with_commas()}: {rivals}.")
   }
 
+  whom = if short.rivals.is_empty() { "it" } else { "it or them" }
+  held = short.plots.sum(at => farm.plots[at].capacity)
+  plots = short.plots.map(at => farm.plots[at].name).join(", ")
+  lines.push("  The plots that suit {whom} hold {held.with_commas()}: {plots}.")
   lines
 }
 

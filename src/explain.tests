@@ -43,8 +43,8 @@ test "a full plot names the batches on it, and wading is blamed only if it's the
   expect explained(Target { ..no_limits, min_work: 210_000 }, [batch("a", 30), batch("b", 30)]) == [
     "Not placed: b (30 bags, 18 months old)",
     "  There's room for 20 of its bags.",
-    "  Space for 50 bags: High.",
-    "  Earlier batches that fit nowhere else take 30: a.",
+    "  It competes with earlier batches, which need 30: a.",
+    "  The plots that suit it or them hold 50: High.",
     "  On Low: it needs at least 210,000 workable min/year, "
       + "but the highest table gets 199,864, wading in up to 0.80 m.",
   ]
@@ -54,7 +54,7 @@ test "a full plot names the batches on it, and wading is blamed only if it's the
 
 test "a batch can be too large for the whole farm" {
   expect explained(no_limits, [batch("a", 1051)])[1..]
-    == ["  There's room for 1,050 of its bags.", "  Space for 1,050 bags: Low, High."]
+    == ["  There's room for 1,050 of its bags.", "  The plots that suit it hold 1,050: Low, High."]
 }
 
 test "a name can't send codes to the terminal" {
