@@ -1,6 +1,7 @@
 // Reads a file of water levels or air temperatures, a line at a time. These files run to millions
 // of lines of just a time and a number, so they don't go through a general CSV reader.
 import time
+import ./quick_lines { QuickReader }
 import ./series { Gap, Reading, Run, Series }
 import ./units { Sample }
 
@@ -29,7 +30,7 @@ pub type Parser {
   quantity: Quantity,
   series: Series,
   line_count: Size = 0,
-  separator: u8? = none,  // This is known once the header has been read.
+  rows: QuickReader? = none,  // This is made once the header has given the separator.
 }
 
 pub fn Parser.new(quantity: Quantity, max_gap: Gap) -> Parser {
@@ -44,19 +45,34 @@ pub fn Parser.add_line(edit self, line: [u8]) {
 pub fn Parser.finish(take self) -> List<Run> { @series.runs }
 
 fn Parser.parse_line(edit self, line: [u8]) {
-  if line.starts_with("#") or line.trim().is_empty() { return }
-  separator = @separator else {
-    @separator = header_separator(line, @quantity) else fail Problem.bad_header
+  edit rows = @rows else {
+    if is_ignored(line) { return }
+    separator = header_separator(line, @quantity) else fail Problem.bad_header
+    @rows = QuickReader.new(separator, @quantity.places)
     return
   }
 
+  reading = if rows.read(line) is some(quick) {
+    Reading { second: quick.second, value: in_range(quick.units, @quantity) }
+  } else {
+    parse_row(line, rows.separator, @quantity) else return
+  }
+
+  @series.add(reading) catch _ { fail Problem.out_of_order }
+}
+
+fn is_ignored(line: [u8]) -> Bool { line.starts_with("#") or line.trim().is_empty() }
+
+// Returns none if the line is ignored, or its reading is missing.
+fn parse_row(line: [u8], separator: u8, quantity: Quantity) -> Reading? {
+  if is_ignored(line) { return none }
   (stamp, rest) = line.cut(separator)
   moment = time.parse(unwrap(stamp)) else fail Problem.bad_time
   cell = unwrap(rest else fail Problem.bad_number)
-  if cell.is_empty() { return }  // The reading is missing.
+  if cell.is_empty() { return none }
 
-  value = parse_value(cell, @quantity, allows_comma: separator == ';')
-  @series.add(Reading { second: moment.seconds(), value }) catch _ { fail Problem.out_of_order }
+  value = parse_value(cell, quantity, allows_comma: separator == ';')
+  Reading { second: moment.seconds(), value }
 }
 
 fn unwrap(cell: [u8]) -> [u8] { cell.trim_chars(ascii_set(" \t\"")) }
@@ -88,9 +104,12 @@ fn parse_value(cell: [u8], quantity: Quantity, allows_comma: Bool) -> Sample {
   }
 
   if fraction.get(quantity.places) is some('5'..='9') { units += 1 }
-  value = if is_negative { -units } else { units }
-  if not quantity.low <= value <= quantity.high { fail Problem.out_of_range }
-  Sample(value)
+  in_range(if is_negative { -units } else { units }, quantity)
+}
+
+fn in_range(units: Int, quantity: Quantity) -> Sample {
+  if not quantity.low <= units <= quantity.high { fail Problem.out_of_range }
+  Sample(units)
 }
 
 fn is_digits(text: [u8]) -> Bool { text.all(byte => byte.is_digit()) }

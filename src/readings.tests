@@ -1,4 +1,5 @@
-import ./series { Run }
+import ./quick_lines { QuickReader }
+import ./series { Reading, Run }
 import ./units { Level }
 
 fn parse(quantity: Quantity, text: Str) -> List<Run> {
@@ -82,4 +83,44 @@ test "the same moment twice is refused" {
     :air,
     "time,air_c\n2024-07-01T14:30:00Z,1\n2024-07-01T16:30:00+02:00,1",
   ) fails BadLine { line: 3, problem: :out_of_order }
+}
+
+// Returns whether the fast path took the line.
+fn check_quick(edit reader: QuickReader, line: [u8], quantity: Quantity) -> Bool {
+  quick = reader.read(line) else return false
+  if quantity.low <= quick.units <= quantity.high {
+    expect parse_row(line, ',', quantity)
+      == Reading { second: quick.second, value: i16(quick.units) }
+  } else {
+    expect parse_row(line, ',', quantity) fails :out_of_range
+  }
+
+  true
+}
+
+test "the fast path agrees with the general one, whichever byte is changed or cut" {
+  quantity = each(Quantity.all)
+  sample =
+    each("2024-02-29T23:59:59Z,-12.35", "1970-01-01T10:00:00Z,4.2", "1969-12-31T09:08:07Z,0.07")
+  var reader = QuickReader.new(',', quantity.places)
+  for at in 0..sample.size {
+    expect check_quick(edit reader, sample, quantity)
+    _ = check_quick(edit reader, sample[..at], quantity)
+    for byte in 0..256 {
+      var line = copy sample.bytes
+      line[at] = u8(byte)
+      _ = check_quick(edit reader, line, quantity)
+      line.insert(at, u8(byte))
+      _ = check_quick(edit reader, line, quantity)
+    }
+  }
+}
+
+test "the fast path reads every second of a day" {
+  var reader = QuickReader.new(',', 3)
+  for second in 0..86_400 {
+    clock = [second / 3600, second / 60 % 60, second % 60].map(part => part.zero_pad(2)).join(":")
+    quick = reader.read("1970-01-02T{clock}Z,1.234") else panic("it's a usual line")
+    expect quick.second == 86_400 + second and quick.units == 1234
+  }
 }

@@ -45,6 +45,7 @@ pub fn Series.add(edit self, reading: Reading) {
 fn interpolate(from: Reading, to: Reading, second: Int) -> Sample {
   require from.second < second <= to.second
 
+  if second == to.second { return to.value }  // This saves a division for readings every minute.
   span = to.second - from.second
   rise = Int(to.value) - Int(from.value)
   Sample(Int(from.value) + (2 * rise * (second - from.second) + span).floor_div(2 * span))
