@@ -52,6 +52,20 @@ pub fn Tables.counts(self, tally: Tally, height: Height) -> Counts {
   tally.when_wading(height, @wading_level)
 }
 
+// The limits as the farmer states them, with no rounding. Percentages are in tenths.
+pub spec fn is_within(target: Target, counts: Counts, minutes: Int) -> Bool {
+  target.min_submerged.units * minutes <= 1000 * counts.submerged
+    and 1000 * counts.submerged <= target.max_submerged.units * minutes
+    and 525_960 * counts.hot_dry <= target.max_hot * minutes
+    and 525_960 * counts.workable >= target.min_work * minutes
+}
+
+// The tables can be set to this height, and it's within every limit.
+pub spec fn fits(tables: Tables, target: Target, tally: Tally, height: Height) -> Bool {
+  tables.lowest <= height <= tables.highest
+    and is_within(target, tables.counts(tally, height), tally.minutes)
+}
+
 // How far the time submerged is from the ideal, in thousandths of a minute.
 pub fn miss(target: Target, tally: Tally, height: Height) -> Int {
   (1000 * tally.at(height).submerged - target.ideal_submerged.units * tally.minutes).abs()
@@ -60,9 +74,12 @@ pub fn miss(target: Target, tally: Tally, height: Height) -> Int {
 // Of the heights that meet every limit, returns the lowest that's nearest to the ideal.
 pub fn best_height(tables: Tables, target: Target, tally: Tally) -> Height? {
   require tally.minutes > 0
+  claim is_best_below(tables.highest + 1, result, tables, target, tally)
 
   var best: Height? = none
   for height in tables.lowest..tables.highest + 1 {
+    invariant is_best_below(height, best, tables, target, tally)
+
     if not meets_all(target, tables.counts(tally, height), tally.minutes) { continue }
     if best is some(rival) and miss(target, tally, rival) <= miss(target, tally, height) {
       continue
@@ -74,8 +91,24 @@ pub fn best_height(tables: Tables, target: Target, tally: Tally) -> Height? {
   best
 }
 
+// `best` fits, and no height below `end` that fits is nearer the ideal. It's none if none fits.
+pub spec fn is_best_below(
+  end: Int,
+  best: Height?,
+  tables: Tables,
+  target: Target,
+  tally: Tally,
+) -> Bool {
+  (if best is some(chosen) { fits(tables, target, tally, chosen) }) and every other: Height {
+    if other < end and fits(tables, target, tally, other) {
+      best is some(chosen) and miss(target, tally, chosen) <= miss(target, tally, other)
+    }
+  }
+}
+
 fn meets_all(target: Target, counts: Counts, minutes: Size) -> Bool {
   require minutes > 0
+  claim result == is_within(target, counts, minutes)
 
   Limit.all.all(limit => limit.is_met(target, counts, minutes))
 }
