@@ -21,6 +21,8 @@ pub data Problem { batches: [Batch], capacities: [Bags], choices: [Choice], targ
 // Accepts each batch in turn if it fits beside the earlier ones, which may move to make room. Then
 // it places those at the least total cost.
 pub fn allocate(problem: Problem) -> Allocation {
+  claim every lot in result.lots { problem.allows(lot) }
+
   network = problem.network()
   var limits = problem.edge_limits(), shortages = List<Shortage>(), accepted = 0
   for at, batch in problem.batches {
@@ -38,6 +40,16 @@ pub fn allocate(problem: Problem) -> Allocation {
   costs.grow_to(limits.size, 0)
   cheapest = network.min_cost_flow(source, sink, limits, costs, accepted)
   Allocation { lots: problem.deal(cheapest), shortages }
+}
+
+// The lot is on a plot that suits its batch's target.
+pub spec fn Problem.allows(self, lot: Lot) -> Bool {
+  batch = @batches.get(lot.batch) else return false
+  @is_for(lot.choice, batch.target)
+}
+
+pub spec fn Problem.is_for(self, choice: Int, target: Int) -> Bool {
+  @choices.get(choice) is some(found) and found.target == target
 }
 
 // The nodes are the source, the sink, the targets and the plots.
@@ -81,18 +93,16 @@ fn Problem.shortage(self, batch: Size, room: Bags, flow: Flow, limits: [u32]) ->
 
 // Divides each target's flow between its batches. The earlier ones get the cheaper plots.
 fn Problem.deal(self, flow: Flow) -> List<Lot> {
-  // Each target's places, as a choice and its bags, with the cheapest last.
-  var places = List.filled(@target_count, List<(Size, Bags)>())
-  for at, choice in reverse @choices {
-    if flow.edge_flows[at] > 0 { places[choice.target].push((at, flow.edge_flows[at])) }
-  }
+  claim every lot in result { @allows(lot) }
 
-  for edit list in places { list.sort_by(place => -Int(@choices[place.0].cost)) }
-
-  var lots = List<Lot>()
+  var places = @places(flow), lots = List<Lot>()
   for at, batch in @batches {
+    invariant @are_by_target(places) and every lot in lots { @allows(lot) }
+
     var left = Int(flow.edge_flows[@batch_edge(at)])
     while left > 0 {
+      invariant @are_by_target(places) and every lot in lots { @allows(lot) }
+
       (choice, room) = places[batch.target].pop() else panic("what flows into a target flows out")
       bags = min(left, room)
       lots.push(Lot { batch: at, choice, bags })
@@ -102,4 +112,30 @@ fn Problem.deal(self, flow: Flow) -> List<Lot> {
   }
 
   lots
+}
+
+// Where each target's bags flow, as a choice and its bags, with the cheapest last.
+fn Problem.places(self, flow: Flow) -> List<List<(Size, Bags)>> {
+  claim @are_by_target(result)
+
+  var places = List.filled(@target_count, List<(Size, Bags)>())
+  for at, choice in reverse @choices {
+    invariant @are_by_target(places)
+
+    if flow.edge_flows[at] > 0 { places[choice.target].push((at, flow.edge_flows[at])) }
+  }
+
+  for target in 0..places.size {
+    invariant @are_by_target(places)
+
+    places[target].sort_by(place => -Int(@choices[place.0].cost))
+  }
+
+  places
+}
+
+spec fn Problem.are_by_target(self, places: [List<(Size, Bags)>]) -> Bool {
+  every target, list in places {
+    every place in list { @is_for(place.0, target) }
+  }
 }

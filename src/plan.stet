@@ -1,6 +1,6 @@
 // Assigns batches to plots and table heights.
 import ./allocation { Choice, Problem, Shortage }
-import ./farm { Bags, Farm }
+import ./farm { Bags, Batch, Farm, Plot }
 import ./limits { Tables }
 import ./tally { Tally }
 import ./units { Height }
@@ -12,6 +12,12 @@ pub data Plan { placements: List<Placement>, shortages: List<Shortage> }
 
 pub fn make(farm: Farm, tally: Tally) -> Plan {
   require tally.minutes > 0
+  claim every placed in result.placements { meets_its_limits(placed, farm, tally) }
+  claim every at, plot in farm.plots { bags_on(at, result.placements) <= plot.capacity }
+  claim every at, batch in farm.batches {
+    is_turned_away = result.shortages.any(short => short.batch == at)
+    bags_of(at, result.placements) == if is_turned_away { 0 } else { batch.bags }
+  }
 
   options = find_options(farm, tally)
   allocated = allocation.allocate(Problem {
@@ -23,6 +29,8 @@ pub fn make(farm: Farm, tally: Tally) -> Plan {
 
   var placements = List<Placement>()
   for lot in allocated.lots {
+    invariant every placed in placements { meets_its_limits(placed, farm, tally) }
+
     option = options[lot.choice]
     placements.push(Placement {
       batch: lot.batch,
@@ -32,18 +40,89 @@ pub fn make(farm: Farm, tally: Tally) -> Plan {
     })
   }
 
+  if not fits_the_plots(placements, farm.plots) { panic("the solver overfilled a plot") }
+  if not has_every_bag(placements, allocated.shortages, farm.batches) {
+    panic("the solver lost count of a batch's bags")
+  }
+
   Plan { placements, shortages: allocated.shortages }
+}
+
+spec fn meets_its_limits(placed: Placement, farm: Farm, tally: Tally) -> Bool {
+  plot = farm.plots.get(placed.plot) else return false
+  batch = farm.batches.get(placed.batch) else return false
+  target = farm.targets.get(batch.target) else return false
+  counts = tally.when_wading(placed.height, plot.ground + farm.wade)
+  plot.lowest <= placed.height <= plot.highest and limits.is_within(target, counts, tally.minutes)
+}
+
+spec fn bags_on(plot: Int, placements: [Placement]) -> Int {
+  placements.sum(placed => if placed.plot == plot { placed.bags } else { 0 })
+}
+
+spec fn bags_of(batch: Int, placements: [Placement]) -> Int {
+  placements.sum(placed => if placed.batch == batch { placed.bags } else { 0 })
+}
+
+// The flow library's answers aren't proved, so these two check every plan before it's shown.
+fn fits_the_plots(placements: [Placement], plots: [Plot]) -> Bool {
+  claim result == every at, plot in plots { bags_on(at, placements) <= plot.capacity }
+
+  var used = List.filled(plots.size, 0)
+  for done, placed in placements {
+    invariant every at, bags in used { bags == bags_on(at, placements[..done]) }
+
+    used[placed.plot] += placed.bags
+  }
+
+  for at, plot in plots {
+    if used[at] > plot.capacity { return false }
+  }
+
+  true
+}
+
+fn has_every_bag(placements: [Placement], shortages: [Shortage], batches: [Batch]) -> Bool {
+  claim result == every at, batch in batches {
+    bags_of(at, placements)
+      == if shortages.any(short => short.batch == at) { 0 } else { batch.bags }
+  }
+
+  var counted = List.filled(batches.size, 0)
+  for done, placed in placements {
+    invariant every at, bags in counted { bags == bags_of(at, placements[..done]) }
+
+    counted[placed.batch] += placed.bags
+  }
+
+  for at, batch in batches {
+    due = if shortages.any(short => short.batch == at) { 0 } else { batch.bags }
+    if counted[at] != due { return false }
+  }
+
+  true
 }
 
 // A plot that suits a target, with its tables at this height.
 data Option { choice: Choice, height: Height }
 
+spec fn is_suitable(option: Option, farm: Farm, tally: Tally) -> Bool {
+  plot = farm.plots.get(option.choice.plot) else return false
+  target = farm.targets.get(option.choice.target) else return false
+  limits.fits(Tables.on(plot, farm.wade), target, tally, option.height)
+}
+
 fn find_options(farm: Farm, tally: Tally) -> List<Option> {
   require tally.minutes > 0
+  claim every option in result { is_suitable(option, farm, tally) }
 
   var options = List<Option>()
   for target_at, target in farm.targets {
+    invariant every option in options { is_suitable(option, farm, tally) }
+
     for plot_at, plot in farm.plots {
+      invariant every option in options { is_suitable(option, farm, tally) }
+
       height = limits.best_height(Tables.on(plot, farm.wade), target, tally) else continue
 
       // A bag costs its distance from the ideal time submerged, in millionths of all the time.
