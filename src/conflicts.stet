@@ -14,10 +14,15 @@ pub type Conflict =
 // either one limit or a pair is to blame, and this returns each such limit and pair.
 pub fn find(tables: Tables, target: Target, tally: Tally) -> List<Conflict> {
   require tally.minutes > 0
+  claim every conflict in result { is_real(conflict, tables, target, tally) }
 
   var found = List<Conflict>()
   var ceilings = List<(Limit, Height)>(), floors = List<(Limit, Height)>()
   for limit in Limit.all {
+    invariant every conflict in found { is_real(conflict, tables, target, tally) }
+    invariant every end in ceilings { needs(end.0, tables.lowest, end.1, tables, target, tally) }
+    invariant every end in floors { needs(end.0, end.1, tables.highest, tables, target, tally) }
+
     if furthest_height(limit, tables, target, tally) is some(height) {
       if limit.wants_lower { ceilings.push((limit, height)) } else { floors.push((limit, height)) }
     } else {
@@ -27,7 +32,11 @@ pub fn find(tables: Tables, target: Target, tally: Tally) -> List<Conflict> {
   }
 
   for (lower, up_to) in ceilings {
+    invariant every conflict in found { is_real(conflict, tables, target, tally) }
+
     for (higher, from) in floors {
+      invariant every conflict in found { is_real(conflict, tables, target, tally) }
+
       if up_to < from { found.push(:clash(lower, up_to, higher, from)) }
     }
   }
@@ -35,12 +44,56 @@ pub fn find(tables: Tables, target: Target, tally: Tally) -> List<Conflict> {
   found
 }
 
+spec fn is_real(conflict: Conflict, tables: Tables, target: Target, tally: Tally) -> Bool {
+  match conflict {
+    :out_of_reach(limit, _) => every height: Height {
+      not meets(limit, height, tables, target, tally)
+    }
+    :clash(lower, up_to, higher, from) => {
+      up_to < from
+        and needs(lower, tables.lowest, up_to, tables, target, tally)
+        and needs(higher, from, tables.highest, tables, target, tally)
+    }
+  }
+}
+
+// The tables can be set to this height, and it meets this limit.
+spec fn meets(limit: Limit, height: Height, tables: Tables, target: Target, tally: Tally) -> Bool {
+  tables.lowest <= height <= tables.highest
+    and limit.holds(target, tables.counts(tally, height), tally.minutes)
+}
+
+// Only heights from `low` to `high` meet the limit.
+spec fn needs(
+  limit: Limit,
+  low: Int,
+  high: Int,
+  tables: Tables,
+  target: Target,
+  tally: Tally,
+) -> Bool {
+  every height: Height {
+    if meets(limit, height, tables, target, tally) { low <= height <= high }
+  }
+}
+
 // The highest height that meets a limit that wants lower tables, or else the lowest that meets it.
 fn furthest_height(limit: Limit, tables: Tables, target: Target, tally: Tally) -> Height? {
   require tally.minutes > 0
+  claim every other: Height {
+    if meets(limit, other, tables, target, tally) {
+      result is some(end) and if limit.wants_lower { other <= end } else { other >= end }
+    }
+  }
 
   var furthest: Height? = none
   for height in tables.lowest..tables.highest + 1 {
+    invariant every other: Height {
+      if other < height and meets(limit, other, tables, target, tally) {
+        limit.wants_lower and furthest is some(end) and other <= end
+      }
+    }
+
     if not limit.is_met(target, tables.counts(tally, height), tally.minutes) { continue }
     if not limit.wants_lower { return height }
     furthest = height

@@ -35,6 +35,7 @@ pub fn Limit.achieved(self, counts: Counts, minutes: Size) -> Int {
 
 pub fn Limit.is_met(self, target: Target, counts: Counts, minutes: Size) -> Bool {
   require minutes > 0
+  claim result == @holds(target, counts, minutes)
 
   achieved = @achieved(counts, minutes)
   if @is_minimum { achieved >= @bound(target) } else { achieved <= @bound(target) }
@@ -52,12 +53,21 @@ pub fn Tables.counts(self, tally: Tally, height: Height) -> Counts {
   tally.when_wading(height, @wading_level)
 }
 
-// The limits as the farmer states them, with no rounding. Percentages are in tenths.
+// The limit as the farmer states it, with no rounding. Percentages are in tenths.
+pub spec fn Limit.holds(self, target: Target, counts: Counts, minutes: Int) -> Bool {
+  match self {
+    :min_submerged => 1000 * counts.submerged >= target.min_submerged.units * minutes
+    :max_submerged => 1000 * counts.submerged <= target.max_submerged.units * minutes
+    :max_hot => 525_960 * counts.hot_dry <= target.max_hot * minutes
+    :min_work => 525_960 * counts.workable >= target.min_work * minutes
+  }
+}
+
 pub spec fn is_within(target: Target, counts: Counts, minutes: Int) -> Bool {
-  target.min_submerged.units * minutes <= 1000 * counts.submerged
-    and 1000 * counts.submerged <= target.max_submerged.units * minutes
-    and 525_960 * counts.hot_dry <= target.max_hot * minutes
-    and 525_960 * counts.workable >= target.min_work * minutes
+  Limit.min_submerged.holds(target, counts, minutes)
+    and Limit.max_submerged.holds(target, counts, minutes)
+    and Limit.max_hot.holds(target, counts, minutes)
+    and Limit.min_work.holds(target, counts, minutes)
 }
 
 // The tables can be set to this height, and it's within every limit.
