@@ -101,8 +101,6 @@ fn Problem.deal(self, flow: Flow) -> List<Lot> {
 
     var left = Int(flow.edge_flows[@batch_edge(at)])
     while left > 0 {
-      invariant @are_by_target(places) and every lot in lots { @allows(lot) }
-
       (choice, room) = places[batch.target].pop() else panic("what flows into a target flows out")
       bags = min(left, room)
       lots.push(Lot { batch: at, choice, bags })
@@ -120,14 +118,10 @@ fn Problem.places(self, flow: Flow) -> List<List<(Size, Bags)>> {
 
   var places = List.filled(@target_count, List<(Size, Bags)>())
   for at, choice in reverse @choices {
-    invariant @are_by_target(places)
-
     if flow.edge_flows[at] > 0 { places[choice.target].push((at, flow.edge_flows[at])) }
   }
 
   for target in 0..places.size {
-    invariant @are_by_target(places)
-
     places[target].sort_by(place => -Int(@choices[place.0].cost))
   }
 

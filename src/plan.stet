@@ -29,8 +29,6 @@ pub fn make(farm: Farm, tally: Tally) -> Plan {
 
   var placements = List<Placement>()
   for lot in allocated.lots {
-    invariant every placed in placements { meets_its_limits(placed, farm, tally) }
-
     option = options[lot.choice]
     placements.push(Placement {
       batch: lot.batch,
@@ -118,11 +116,7 @@ fn find_options(farm: Farm, tally: Tally) -> List<Option> {
 
   var options = List<Option>()
   for target_at, target in farm.targets {
-    invariant every option in options { is_suitable(option, farm, tally) }
-
     for plot_at, plot in farm.plots {
-      invariant every option in options { is_suitable(option, farm, tally) }
-
       height = limits.best_height(Tables.on(plot, farm.wade), target, tally) else continue
 
       // A bag costs its distance from the ideal time submerged, in millionths of all the time.

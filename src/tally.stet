@@ -91,6 +91,7 @@ fn add_up(day: [Size], night: [Size], minutes: Size, clearance: Depth) -> Tally 
 
   var by_height = List<Counts>(), counts = Counts { submerged: minutes, hot_dry: 0, workable: 0 }
   for at in 0..height_count {
+    // No bin is negative, so each height's counts move one way from those of all the lower ones.
     invariant is_in_order(by_height)
     invariant every lower in by_height { follows(lower, counts) }
 
