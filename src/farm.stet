@@ -126,7 +126,10 @@ fn rows<Row: csv.Csv + Owned>(text: Str) -> List<(Int, Row)> {
   var found = List<(Int, Row)>()
   {
     var reader = csv.named_reader(text, if is_french { ';' } else { ',' })
-    while reader.next() { found.push((reader.line, reader.decode<Row>(options))) }
+    while reader.next() {
+      if reader.row.all(cell => cell.is_blank()) { continue }
+      found.push((reader.line, reader.decode<Row>(options)))
+    }
   } catch e {
     fail match e {
       csv.ParseError(error) => at(error.line, "{error.kind.message()}")

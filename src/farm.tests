@@ -15,6 +15,10 @@ test "a plot's tables stand on its ground" {
     == [Plot { name: "Île Verte", ground: 210, lowest: 250, highest: 295, capacity: 500 }]
 }
 
+test "a spreadsheet's empty row is skipped" {
+  expect parse_plots(plot_header + "a,1,0,1,5\n,,,,\nb,1,0,1,5").size == 2
+}
+
 test "a target is read by its columns' names" {
   expect parse_targets(two_targets)[1] == Target {
     from_months: 0,
