@@ -17,3 +17,25 @@
 5. No bag goes missing: a batch is placed in full, or I'm told that it wasn't.
 6. A batch is only turned away if it really can't fit, and the conflict that I'm shown is real.
 7. A hole in the records is never counted as if it had been measured.
+
+## Other rules that a user would notice
+- Table heights are whole centimetres from -30 to 30 m. Levels are rounded to the millimetre, and
+  temperatures to a hundredth of a degree.
+- A level outside -30 to 30 m or a temperature outside -90 to 60 °C is refused, since it's most likely
+  a station's marker for a missing value. A marker inside those ranges can't be told from a reading.
+- A time needs `Z` or an offset. One that repeats or goes back is refused, and fractions of a second
+  are dropped. Blank lines and lines that start with `#` are skipped in the two records.
+- Interpolation is a straight line, so hourly levels shave up to about 3% of the tide's amplitude off
+  high and low water. A gap option can be at most 24 hours.
+- A year is 365.25 days. Yearly hot minutes are rounded up, and workable minutes down.
+- The warning names each month that has under three quarters of the best month's coverage.
+- `heights` goes from the lowest water to the highest in steps of 0.10 m, unless it's told otherwise.
+  It knows no ground, so its workable minutes ignore the wading depth.
+- Ages and limits include both their ends. Targets' ages can't overlap, every batch needs a target,
+  and no limit may be blank: write 0, 100 or 525960 for none. A batch keeps its age's target for
+  the whole plan.
+- Plots' names are unique, and so are batches'. Each has at most a billion bags, and only a plot may
+  have none. In these three files, columns may be in any order, and extra ones are ignored.
+- Of equally good heights, the lowest is used. Of batches with the same target, the earlier get the
+  better plots. Nothing tries to keep a batch on one plot.
+- The room that's reported for a batch is what the earlier batches left. Later ones may then take it.
