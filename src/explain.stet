@@ -4,6 +4,7 @@ import ./allocation { Shortage }
 import ./conflicts { Conflict }
 import ./farm { Farm, Plot, Target }
 import ./limits { Limit, Tables }
+import ./plan { Plan }
 import ./tally { Tally }
 import ./units { Depth, Percent, highest_height, in_metres, lowest_height }
 
@@ -13,23 +14,44 @@ const any_table = Tables {
   wading_level: highest_height,
 }
 
-pub fn shortage(farm: Farm, short: Shortage, tally: Tally) -> Text {
+// Passes `add` a paragraph for each batch that was turned away, each after a blank line. On a large
+// farm these run to many megabytes that mostly repeat, so what they share is worded only once.
+pub fn shortages<E>(farm: Farm, plan: Plan, tally: Tally, add: fn([u8]) fails E) {
   require tally.minutes > 0
 
-  batch = farm.batches[short.batch]
-  target = farm.targets[batch.target]
-  size = "{batch.bags.with_noun("bag")}, {batch.age_months.with_noun("month")} old"
-  var lines: List<Text> = ["Not placed: {batch.name} ({size})"]
+  var by_target = Map<Size, Reasons>()
+  for short in plan.shortages {
+    batch = farm.batches[short.batch]
+    reasons = by_target.get_or_insert_by(
+      batch.target,
+      () => reasons_for(farm.targets[batch.target], farm, tally),
+    )
 
-  // If the tide alone rules the target out, no plot is to blame.
+    size = "{batch.bags.with_noun("bag")}, {batch.age_months.with_noun("month")} old"
+    add("\nNot placed: {printf.replace_control_chars(batch.name)} ({size})\n")
+    if not reasons.is_hopeless { add(printable(lack_of_room(farm, short))) }
+    add(reasons.text)
+  }
+}
+
+// The conflicts that a target has. It's hopeless if the tide alone rules it out, and then no plot
+// is to blame.
+data Reasons { is_hopeless: Bool, text: Text }
+
+fn reasons_for(target: Target, farm: Farm, tally: Tally) -> Reasons {
+  require tally.minutes > 0
+
   everywhere = conflicts.find(any_table, target, tally)
-  for conflict in everywhere { lines.push("  On any plot: {describe(conflict, target)}.") }
-
-  if everywhere.is_empty() {
-    lines.append(lack_of_room(farm, short))
-    for plot in farm.plots { lines.append(plot_conflicts(plot, farm.wade, target, tally)) }
+  lines = if everywhere.is_empty() {
+    farm.plots.flat_map(plot => plot_conflicts(plot, farm.wade, target, tally))
+  } else {
+    everywhere.map(conflict => "  On any plot: {describe(conflict, target)}.")
   }
 
+  Reasons { is_hopeless: not everywhere.is_empty(), text: printable(lines) }
+}
+
+fn printable(lines: [Text]) -> Text {
   lines.map(line => "{printf.replace_control_chars(line)}\n").join("")
 }
 

@@ -16,9 +16,14 @@ fn explained(target: Target, batches: [Batch]) -> List<Text> {
     wade: 80,
   }
 
-  made = plan.make(farm, even_tide())
-  short = made.shortages.last() else return []
-  shortage(farm, short, even_tide()).lines().map(line => Text(line))
+  var printed = List<u8>()
+  shortages(farm, plan.make(farm, even_tide()), even_tide(), piece => printed.extend(piece))
+  printed.utf8_lossy()
+      .lines()
+      .split_where(line => line.is_empty())
+      .last()
+      .map(lines => lines.map(line => Text(line)))
+    else []
 }
 
 test "limits that clash at every height are blamed once" {

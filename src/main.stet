@@ -116,34 +116,29 @@ fn count_records(options: Options) -> Counted {
   Counted { tally: counts, summary: report.summary(coverage, counts) }
 }
 
-// What to print, and the code to exit with.
-data Outcome { text: Text, exit_code: u8 = 0 }
-
-fn run_heights(options: Options, rows: Rows) -> Outcome {
+fn run_heights(options: Options, rows: Rows) -> u8 {
   counted = count_records(options)
   table = report.heights(counted.tally, rows.from?.units, rows.to?.units, rows.step.units)
-  Outcome { text: "{counted.summary}\n{table}" }
+  io.with_stdout(add => add("{counted.summary}\n{table}"))
+  0
 }
 
-fn run_plan(options: Options, sheets: Sheets) -> Outcome {
+fn run_plan(options: Options, sheets: Sheets) -> u8 {
   stock = read_farm(sheets)
   counted = count_records(options)
   chosen = plan.make(stock, counted.tally)
-  var sections: List<Text> = [
-    counted.summary,
-    report.placements(stock, chosen, counted.tally),
-    report.plot_use(stock, chosen),
-    report.verdict(stock, chosen),
-  ]
-  for short in chosen.shortages { sections.push(explain.shortage(stock, short, counted.tally)) }
+  io.with_stdout(add => {
+    add("{counted.summary}\n")
+    add(report.placements(stock, chosen, counted.tally))
+    add("\n{report.plot_use(stock, chosen)}\n{report.verdict(stock, chosen)}")
+    explain.shortages(stock, chosen, counted.tally, add)
+  })
 
-  Outcome {
-    text: sections.join("\n"),
-    exit_code: if chosen.shortages.is_empty() { 0 } else { exit_not_placed },
-  }
+  if chosen.shortages.is_empty() { 0 } else { exit_not_placed }
 }
 
-fn run(options: Options) -> Outcome {
+// Returns the code to exit with. Input only fails with BadInput, so an io.Error is the output's.
+fn run(options: Options) -> u8 {
   match options.command {
     :heights(rows) => run_heights(options, rows)
     :plan(sheets) => run_plan(options, sheets)
@@ -152,13 +147,10 @@ fn run(options: Options) -> Outcome {
 
 fn main() -> u8 {
   options = cli.read<Options>("oysters") catch e { return cli.report(e) }
-  outcome = run(options) catch bad {
-    return io.report(exit_bad_input, "oysters: {system.unquoted_line(bad.message)}")
+  run(options) catch e {
+    match e {
+      BadInput(bad) => io.report(exit_bad_input, "oysters: {system.unquoted_line(bad.message)}")
+      io.Error(lost) => io.report(exit_lost_output, "oysters: the output is incomplete: {lost}")
+    }
   }
-
-  io.with_stdout(add => add(outcome.text)) catch e {
-    return io.report(exit_lost_output, "oysters: the output is incomplete: {e}")
-  }
-
-  outcome.exit_code
 }
