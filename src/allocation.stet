@@ -1,6 +1,7 @@
 // Shares the plots' room between batches, as a flow of bags from targets to the plots that suit
 // them.
 import graph { Flow, Network }
+import ./admission { Bottleneck, Shortage }
 import ./farm { Bags, Batch }
 
 // A plot that suits a target, and the cost of each bag that's put there.
@@ -9,12 +10,8 @@ pub data Choice { target: Size, plot: Size, cost: u32 }
 // Some of a batch's bags, on the plot of one of the choices.
 pub data Lot { batch: Size, choice: Size, bags: Bags }
 
-// Why a batch was turned away. It and its `rivals`, which are earlier batches, can only use these
-// `plots`, and they leave room there for only `room` of its bags.
-pub data Shortage { batch: Size, room: Bags, plots: List<Size>, rivals: List<Size> }
-
-// Both are in the order of the batches.
-pub data Allocation { lots: List<Lot>, shortages: List<Shortage> }
+// The lots and the shortages are in the order of the batches.
+pub data Allocation { lots: List<Lot>, shortages: List<Shortage>, bottlenecks: List<Bottleneck> }
 
 pub data Problem { batches: [Batch], capacities: [Bags], choices: [Choice], target_count: Size }
 
@@ -23,23 +20,25 @@ pub data Problem { batches: [Batch], capacities: [Bags], choices: [Choice], targ
 pub fn allocate(problem: Problem) -> Allocation {
   claim every lot in result.lots { problem.allows(lot) }
 
-  network = problem.network()
-  var limits = problem.edge_limits(), shortages = List<Shortage>(), accepted = 0
+  var suitors = List.filled(problem.capacities.size, List<Size>())
+  for choice in problem.choices { suitors[choice.plot].push(choice.target) }
+
+  verdicts = admission.decide(problem.batches, problem.capacities, suitors, problem.target_count)
+  var limits = problem.edge_limits(), accepted = 0
   for at, batch in problem.batches {
+    if not verdicts.is_accepted[at] { continue }
     limits[problem.batch_edge(at)] = u32(batch.bags)
-    flow = network.max_flow(source, sink, limits)
-    if flow.total == accepted + batch.bags {
-      accepted = flow.total
-    } else {
-      limits[problem.batch_edge(at)] = 0
-      shortages.push(problem.shortage(at, flow.total - accepted, flow, limits))
-    }
+    accepted += batch.bags
   }
 
   var costs = problem.choices.map(choice => choice.cost)
   costs.grow_to(limits.size, 0)
-  cheapest = network.min_cost_flow(source, sink, limits, costs, accepted)
-  Allocation { lots: problem.deal(cheapest), shortages }
+  cheapest = problem.network().min_cost_flow(source, sink, limits, costs, accepted)
+  Allocation {
+    lots: problem.deal(cheapest),
+    shortages: verdicts.shortages,
+    bottlenecks: verdicts.bottlenecks,
+  }
 }
 
 // The lot is on a plot that suits its batch's target.
@@ -69,26 +68,11 @@ fn Problem.network(self) -> Network {
   Network.from_edges(@plot_node(@capacities.size), edges) else panic("each edge joins two nodes")
 }
 
-// A choice is never full, so a minimum cut can only blame plots. No batch is accepted yet.
+// A choice is never full. No batch is accepted yet.
 fn Problem.edge_limits(self) -> List<u32> {
   List.filled(@choices.size, u32.max_value())
     + @capacities.map(bags => u32(bags))
     + List.filled(@batches.size, u32(0))
-}
-
-// The source's side of the minimum cut has the full plots, and the targets that are stuck on them.
-fn Problem.shortage(self, batch: Size, room: Bags, flow: Flow, limits: [u32]) -> Shortage {
-  var plots = List<Size>(), rivals = List<Size>()
-  for plot in 0..@capacities.size {
-    if flow.is_source_side[@plot_node(plot)] { plots.push(plot) }
-  }
-
-  for at, other in @batches[..batch] {
-    is_accepted = limits[@batch_edge(at)] > 0
-    if is_accepted and flow.is_source_side[target_node(other.target)] { rivals.push(at) }
-  }
-
-  Shortage { batch, room, plots, rivals }
 }
 
 // Divides each target's flow between its batches. The earlier ones get the cheaper plots.

@@ -1,6 +1,6 @@
 // Tells the farmer why a batch wasn't placed, and so what could be relaxed.
 import printf
-import ./allocation { Shortage }
+import ./admission { Bottleneck, Shortage }
 import ./conflicts { Conflict }
 import ./farm { Farm, Plot, Target }
 import ./limits { Limit, Tables }
@@ -19,7 +19,7 @@ const any_table = Tables {
 pub fn shortages<E>(farm: Farm, plan: Plan, tally: Tally, add: fn([u8]) fails E) {
   require tally.minutes > 0
 
-  var by_target = Map<Size, Reasons>()
+  var by_target = Map<Size, Reasons>(), by_bottleneck = Map<Size, Crowd>()
   for short in plan.shortages {
     batch = farm.batches[short.batch]
     reasons = by_target.get_or_insert_by(
@@ -29,7 +29,14 @@ pub fn shortages<E>(farm: Farm, plan: Plan, tally: Tally, add: fn([u8]) fails E)
 
     size = "{batch.bags.with_noun("bag")}, {batch.age_months.with_noun("month")} old"
     add("\nNot placed: {printf.replace_control_chars(batch.name)} ({size})\n")
-    if not reasons.is_hopeless { add(printable(lack_of_room(farm, short))) }
+    if not reasons.is_hopeless {
+      bottleneck = plan.bottlenecks[short.bottleneck]
+      edit crowd =
+        by_bottleneck.get_or_insert_by(short.bottleneck, () => Crowd.on(bottleneck, farm))
+      crowd.catch_up(bottleneck, short.batch, farm)
+      lack_of_room(short, crowd, add)
+    }
+
     add(reasons.text)
   }
 }
@@ -55,21 +62,52 @@ fn printable(lines: [Text]) -> Text {
   lines.map(line => "{printf.replace_control_chars(line)}\n").join("")
 }
 
-fn lack_of_room(farm: Farm, short: Shortage) -> List<Text> {
-  if short.plots.is_empty() { return ["  No plot suits it."] }
+// A bottleneck's plots, and the batches that have been accepted on them so far.
+data Crowd {
+  plot_names: Text,
+  held: Int,
+  rival_count: Size = 0,
+  rival_names: Text = "",
+  taken: Int = 0,
+}
 
-  var lines: List<Text> = ["  There's room for {short.room.with_commas()} of its bags."]
-  if not short.rivals.is_empty() {
-    taken = short.rivals.sum(at => farm.batches[at].bags)
-    rivals = short.rivals.map(at => farm.batches[at].name).join(", ")
-    lines.push("  It competes with earlier batches, which need {taken.with_commas()}: {rivals}.")
+fn Crowd.on(bottleneck: Bottleneck, farm: Farm) -> Crowd {
+  var plot_names = ""
+  for at in bottleneck.plots { add_name(edit plot_names, farm.plots[at].name) }
+
+  Crowd { plot_names, held: bottleneck.plots.sum(at => farm.plots[at].capacity) }
+}
+
+// Adds the rivals that come before this batch.
+fn Crowd.catch_up(edit self, bottleneck: Bottleneck, batch: Size, farm: Farm) {
+  while bottleneck.batches.get(@rival_count) is some(at) and at < batch {
+    add_name(edit @rival_names, farm.batches[at].name)
+    @taken += farm.batches[at].bags
+    @rival_count += 1
+  }
+}
+
+fn add_name(edit names: Text, name: Str) {
+  names.add("{if names.is_empty() { "" } else { ", " }}{printf.replace_control_chars(name)}")
+}
+
+fn lack_of_room<E>(short: Shortage, crowd: Crowd, add: fn([u8]) fails E) {
+  if crowd.plot_names.is_empty() {
+    add("  No plot suits it.\n")
+    return
   }
 
-  whom = if short.rivals.is_empty() { "it" } else { "it or them" }
-  held = short.plots.sum(at => farm.plots[at].capacity)
-  plots = short.plots.map(at => farm.plots[at].name).join(", ")
-  lines.push("  The plots that suit {whom} hold {held.with_commas()}: {plots}.")
-  lines
+  add("  There's room for {short.room.with_commas()} of its bags.\n")
+  if crowd.rival_count > 0 {
+    add("  It competes with earlier batches, which need {crowd.taken.with_commas()}: ")
+    add(crowd.rival_names)
+    add(".\n")
+  }
+
+  whom = if crowd.rival_count == 0 { "it" } else { "it or them" }
+  add("  The plots that suit {whom} hold {crowd.held.with_commas()}: ")
+  add(crowd.plot_names)
+  add(".\n")
 }
 
 fn plot_conflicts(plot: Plot, wade: Depth, target: Target, tally: Tally) -> List<Text> {

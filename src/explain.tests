@@ -65,3 +65,11 @@ test "a batch can be too large for the whole farm" {
 test "a name can't send codes to the terminal" {
   expect not explained(no_limits, [batch("a\u{1b}[2J", 2000)])[0].contains("\u{1b}")
 }
+
+test "each batch is only shown the rivals that came before it" {
+  batches = [batch("a", 1000), batch("b", 60), batch("c", 40), batch("d", 11), batch("e", 10)]
+  expect explained(no_limits, batches[..2])[2]
+    == "  It competes with earlier batches, which need 1,000: a."
+  expect explained(no_limits, batches)[2]
+    == "  It competes with earlier batches, which need 1,040: a, c."
+}

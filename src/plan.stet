@@ -1,5 +1,6 @@
 // Assigns batches to plots and table heights.
-import ./allocation { Choice, Problem, Shortage }
+import ./admission { Bottleneck, Shortage }
+import ./allocation { Choice, Problem }
 import ./farm { Bags, Batch, Farm, Plot }
 import ./limits { Tables }
 import ./tally { Tally }
@@ -8,7 +9,11 @@ import ./units { Height }
 // `batch` and `plot` are positions in the farm's lists.
 pub data Placement { batch: Size, plot: Size, height: Height, bags: Bags }
 
-pub data Plan { placements: List<Placement>, shortages: List<Shortage> }
+pub data Plan {
+  placements: List<Placement>,
+  shortages: List<Shortage>,
+  bottlenecks: List<Bottleneck>,
+}
 
 pub fn make(farm: Farm, tally: Tally) -> Plan {
   require tally.minutes > 0
@@ -43,7 +48,7 @@ pub fn make(farm: Farm, tally: Tally) -> Plan {
     panic("the solver lost count of a batch's bags")
   }
 
-  Plan { placements, shortages: allocated.shortages }
+  Plan { placements, shortages: allocated.shortages, bottlenecks: allocated.bottlenecks }
 }
 
 spec fn meets_its_limits(placed: Placement, farm: Farm, tally: Tally) -> Bool {

@@ -26,6 +26,7 @@ test "young oysters go low to feed, and old ones high to harden" {
       Placement { batch: 1, plot: 0, height: 650, bags: 100 },
     ],
     shortages: [],
+    bottlenecks: [],
   }
 }
 
