@@ -1,14 +1,15 @@
 // A shore that's easy to work out by hand.
 import ./farm { Target }
-import ./tally { Stretch, Tally, Thresholds }
-import ./units { Level, Temperature }
+import ./tally { Bins, Stretch, Tally }
+import ./units { Level }
 
 // The water spends one minute at each centimetre from 1 to 1,000, always in hot daylight. So a
 // table at h cm is submerged for 1,000 - h minutes, and is hot and workable for the other h.
 pub fn even_tide() -> Tally {
   levels = List.filled_by(1000, minute => Level(10 * (minute + 1)))
-  air = List.filled(1000, Temperature(3000))
-  tally.count([Stretch { levels, air, is_daylight: true }], Thresholds { hot: 2800, clearance: 0 })
+  var bins = Bins.new()
+  bins.add(Stretch { levels, is_hot: true, is_daylight: true })
+  bins.add_up(clearance: 0)
 }
 
 pub const no_limits = Target {

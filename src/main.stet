@@ -2,15 +2,16 @@
 import cli
 import io
 import system
+import ./weather { Air }
 import ./explain
 import ./farm { BadSheet, Farm }
 import ./plan
 import ./readings { BadLine, Parser, Quantity }
-import ./record { Record }
+import ./record { Counter, Record }
 import ./report
-import ./series { Run }
+import ./series { Kept, Sink }
 import ./sun { Latitude, Longitude, Site }
-import ./tally { Tally, Thresholds }
+import ./tally { Tally }
 import ./units { DepthInMetres, HeightInMetres, Metres }
 
 // Tallies years of water levels against the heights of oyster tables, and plans where batches go.
@@ -68,9 +69,19 @@ const exit_lost_output: u8 = 3
 
 data BadInput { message: Text }
 
-fn read_runs(file: cli.File, quantity: Quantity, max_gap: GapLength) -> List<Run> {
+fn open(file: cli.File) -> io.Reader {
+  io.reader(file.path()) catch e { fail BadInput { message: "{e.unquoted()}" } }
+}
+
+fn read_series(
+  file: cli.File,
+  take reader: io.Reader,
+  quantity: Quantity,
+  max_gap: GapLength,
+  edit sink: any Sink,
+) {
   var parser = Parser.new(quantity, max_gap.seconds())
-  io.reader(file.path()).each_line(line => parser.add_line(line)) catch e {
+  reader.each_line(line => parser.add_line(line, edit sink)) catch e {
     message = match e {
       BadLine(bad) => "{file.text()}: line {bad.line}: {bad.problem.message(quantity)}"
       io.Error(error) => "{error.unquoted()}"
@@ -78,8 +89,38 @@ fn read_runs(file: cli.File, quantity: Quantity, max_gap: GapLength) -> List<Run
 
     fail BadInput { message }
   }
+}
 
-  parser.finish()
+fn read_air(options: Options) -> Air {
+  var air = Air.new(i16(options.hot.units))
+  read_series(options.air, open(options.air), :air, options.air_gap, edit air)
+  air
+}
+
+fn read_record(options: Options) -> Record {
+  site = Site { latitude: options.latitude, longitude: options.longitude }
+  water = open(options.water)
+  if water.size() is none {
+    // The air may be a pipe too, which is only written once this one has been read.
+    var kept = Kept {}
+    read_series(options.water, water, :water, options.water_gap, edit kept)
+    air = read_air(options)
+    var counter = Counter.new(air, site)
+    for run in kept.runs { counter.count(run.first_minute, run.values) }
+    return counter.finish()
+  }
+
+  // The air is needed first, but a mistake in the water is reported first.
+  var mistake: BadInput? = none
+  air = read_air(options) catch bad {
+    mistake = bad
+    Air.new(0)
+  }
+
+  var counter = Counter.new(air, site)
+  read_series(options.water, water, :water, options.water_gap, edit counter)
+  if mistake is some(bad) { fail bad }
+  counter.finish()
 }
 
 fn read_sheet<T: Owned>(file: cli.File, parse: fn(Str) -> T fails BadSheet) -> T {
@@ -99,16 +140,11 @@ fn read_farm(sheets: Sheets) -> Farm {
 data Counted { tally: Tally, summary: Text }
 
 fn count_records(options: Options) -> Counted {
-  water = read_runs(options.water, :water, options.water_gap)
-  air = read_runs(options.air, :air, options.air_gap)
-  record = Record.of(water, air)
+  record = read_record(options)
+  coverage = record.coverage()
     else fail BadInput { message: "no minute has both a water level and an air temperature" }
 
-  site = Site { latitude: options.latitude, longitude: options.longitude }
-  thresholds = Thresholds { hot: i16(options.hot.units), clearance: options.clearance.units }
-  counts = tally.count(record.stretches(site), thresholds)
-
-  coverage = record.coverage()
+  counts = record.bins.add_up(options.clearance.units)
   if report.season_warning(coverage) is some(warning) {
     io.print_error("oysters: warning: {warning}")
   }

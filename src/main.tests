@@ -112,6 +112,9 @@ test "a mistake in the records names its file and line" with scenarios {
     expect run_command("heights {records} --water air")
       == refusal("air: line 1: expected the header time,level_m")
 
+    expect run_command("heights {records} --water plots --air {each("gone", "plots")}")
+      == refusal("plots: line 1: expected the header time,level_m")
+
     write_file("air", "time,air_c\n2024-07-01T10:00:00Z,-99.9\n")
     expect run_command("heights {records}")
       == refusal("air: line 2: the value is outside -90 to 60 °C (leave a missing value empty)")

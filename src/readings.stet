@@ -2,7 +2,7 @@
 // of lines of just a time and a number, so they don't go through a general CSV reader.
 import time
 import ./quick_lines { QuickReader }
-import ./series { Gap, Reading, Run, Series }
+import ./series { Gap, Reading, Series, Sink }
 import ./units { Sample }
 
 // A value is kept to `places` decimals. Its range refuses markers such as -99.9 and 9999, which
@@ -37,14 +37,12 @@ pub fn Parser.new(quantity: Quantity, max_gap: Gap) -> Parser {
   Parser { quantity, series: Series.new(max_gap) }
 }
 
-pub fn Parser.add_line(edit self, line: [u8]) {
+pub fn Parser.add_line(edit self, line: [u8], edit sink: any Sink) {
   @line_count += 1
-  @parse_line(line) catch problem { fail BadLine { line: @line_count, problem } }
+  @parse_line(line, edit sink) catch problem { fail BadLine { line: @line_count, problem } }
 }
 
-pub fn Parser.finish(take self) -> List<Run> { @series.runs }
-
-fn Parser.parse_line(edit self, line: [u8]) {
+fn Parser.parse_line(edit self, line: [u8], edit sink: any Sink) {
   edit rows = @rows else {
     if is_ignored(line) { return }
     separator = header_separator(line, @quantity) else fail Problem.bad_header
@@ -58,7 +56,7 @@ fn Parser.parse_line(edit self, line: [u8]) {
     parse_row(line, rows.separator, @quantity) else return
   }
 
-  @series.add(reading) catch _ { fail Problem.out_of_order }
+  @series.add(reading, edit sink) catch _ { fail Problem.out_of_order }
 }
 
 fn is_ignored(line: [u8]) -> Bool { line.starts_with("#") or line.trim().is_empty() }

@@ -1,11 +1,11 @@
 import ./quick_lines { QuickReader }
-import ./series { Reading, Run }
+import ./series { Kept, Reading, Run }
 import ./units { Level }
 
 fn parse(quantity: Quantity, text: Str) -> List<Run> {
-  var parser = Parser.new(quantity, 600)
-  for line in text.lines() { parser.add_line(line) }
-  parser.finish()
+  var parser = Parser.new(quantity, 600), kept = Kept {}
+  for line in text.lines() { parser.add_line(line, edit kept) }
+  kept.runs
 }
 
 fn level(cell: Str) -> Level {

@@ -1,60 +1,82 @@
 // Lines up the water, the air and the sun. Only minutes with both a level and a temperature count.
 import time
-import ./series { Run }
-import ./sun { Site }
-import ./tally { Stretch }
-import ./units { Level, Temperature }
+import ./weather { Air }
+import ./series { Bridge, Run, Sink }
+import ./spans { Span }
+import ./sun { Day, Site }
+import ./tally { Bins, Stretch }
+import ./units { Level }
 
-// Consecutive minutes for which both are known.
-data Overlap { first_minute: Int, levels: [Level], air: [Temperature] }
+// The minutes that count, and their levels.
+pub data Record { spans: List<Span>, bins: Bins }
 
-fn Overlap.end_minute(self) -> Int { @first_minute + @levels.size }
-
-pub type Record { overlaps: List<Overlap> } where not overlaps.is_empty()
-
-// Returns none if the two have no minute in common.
-pub fn Record.of(water: [Run], air: [Run]) -> Record? {
-  var overlaps = List<Overlap>(), water_at = 0, air_at = 0
-  while water_at < water.size and air_at < air.size {
-    levels = water[water_at]
-    temperatures = air[air_at]
-    first = max(levels.first_minute, temperatures.first_minute)
-    end = min(levels.end_minute(), temperatures.end_minute())
-    if first < end {
-      overlaps.push(Overlap {
-        first_minute: first,
-        levels: levels.values[first - levels.first_minute..end - levels.first_minute],
-        air: temperatures.values[
-          first - temperatures.first_minute..end - temperatures.first_minute
-        ],
-      })
-    }
-
-    if levels.end_minute() == end { water_at += 1 } else { air_at += 1 }
-  }
-
-  if overlaps.is_empty() { none } else { Record { overlaps } }
+// A sink for water levels, which counts them as they come.
+pub type Counter {
+  air: read Air,
+  site: Site,
+  day: Day,      // The latest one that was needed.
+  waiting: Run,  // Levels are counted some thousands at a time.
+  record: Record,
 }
 
-// Cuts the record at each sunrise and sunset.
-pub fn Record.stretches(self, site: Site) -> List<Stretch> {
-  var stretches = List<Stretch>()
-  for overlap in @overlaps {
-    var start = 0
-    while start < overlap.levels.size {
-      light = site.light_at(overlap.first_minute + start)
-      end = min(light.until - overlap.first_minute, overlap.levels.size)
-      stretches.push(Stretch {
-        levels: overlap.levels[start..end],
-        air: overlap.air[start..end],
-        is_daylight: light.is_daylight,
-      })
+const max_waiting = 4096
 
-      start = end
-    }
+pub fn Counter.new(air: read Air, site: Site) -> Counter {
+  Counter {
+    air,
+    site,
+    day: site.day_at(0),
+    waiting: Run { first_minute: 0, values: [] },
+    record: Record { spans: [], bins: Bins.new() },
   }
+}
 
-  stretches
+pub Counter is Sink {
+  fn add_bridge(edit self, bridge: Bridge) {
+    if bridge.minutes().first != @waiting.end_minute() or @waiting.values.size >= max_waiting {
+      @count_waiting()
+      @waiting.first_minute = bridge.minutes().first
+    }
+
+    @waiting.add_bridge(bridge)
+  }
+}
+
+pub fn Counter.finish(take self) -> Record {
+  @count_waiting()
+  @record
+}
+
+fn Counter.count_waiting(edit self) {
+  var levels = replace(edit @waiting.values, [])
+  @count(@waiting.first_minute, levels)
+  levels.clear()
+  @waiting.values = levels
+}
+
+// Cuts the levels at each sunrise and sunset, and wherever the air changes.
+pub fn Counter.count(edit self, first_minute: Int, levels: [Level]) {
+  var first = first_minute
+  while first < first_minute + levels.size {
+    known = spans.look_up(@air.known, first)
+    if not known.is_inside {
+      first = known.until
+      continue
+    }
+
+    if not @day.has(first) { @day = @site.day_at(first) }
+    light = @day.light_at(first)
+    heat = spans.look_up(@air.hot, first)
+    end = min(min(known.until, heat.until), min(light.until, first_minute + levels.size))
+    @record.bins.add(Stretch {
+      levels: levels[first - first_minute..end - first_minute],
+      is_hot: heat.is_inside,
+      is_daylight: light.is_daylight,
+    })
+
+    spans.add(edit @record.spans, Span { first, end })
+    first = end
+  }
 }
 
 // How much of the calendar the record covers, in UTC.
@@ -65,13 +87,14 @@ pub data Coverage {
   thin_months: List<time.Month>,
 }
 
-pub fn Record.coverage(self) -> Coverage {
-  first = @overlaps[0].first_minute
-  end = @overlaps[@overlaps.size - 1].end_minute()
+// Returns none if no minute counts.
+pub fn Record.coverage(self) -> Coverage? {
+  first = (try @spans.first()).first
+  end = (try @spans.last()).end
   Coverage {
     first: date_of(first),
     last: date_of(end - 1),
-    missing_minutes: end - first - @overlaps.sum(overlap => overlap.levels.size),
+    missing_minutes: end - first - @spans.sum(span => span.end - span.first),
     thin_months: @thin_months(),
   }
 }
@@ -82,12 +105,12 @@ fn date_of(minute: Int) -> time.Date { time.Date.from_day_number(minute.floor_di
 // them, so a record with no summer would make every table look safe from the heat.
 fn Record.thin_months(self) -> List<time.Month> {
   var covered = [0.0; 12]  // How many times over each month was recorded.
-  for overlap in @overlaps {
-    var minute = overlap.first_minute
-    while minute < overlap.end_minute() {
+  for span in @spans {
+    var minute = span.first
+    while minute < span.end {
       date = date_of(minute)
       days = time.days_in_month(date.year, date.month)
-      end = min(1440 * (date.day_number() - date.day + 1 + days), overlap.end_minute())
+      end = min(1440 * (date.day_number() - date.day + 1 + days), span.end)
       covered[date.month - 1] += F64(end - minute) / F64(1440 * days)
       minute = end
     }

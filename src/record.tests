@@ -1,16 +1,35 @@
 import time
-import ./series { Run }
+import ./weather { Air }
+import ./series { Reading, Run, Series, Sink }
 import ./sun { Site }
+import ./tally { Bins, Stretch }
 import ./units { Sample }
 
 const brest = Site { latitude: 48.39, longitude: -4.49 }
 
-// Each value is its minute's number times `sign`, so that a slip in lining them up shows.
-fn runs_of(gaps_and_sizes: [(u8, u8)], sign: Int) -> List<Run> {
+// Gives the sink a reading for each minute.
+fn replay(runs: [Run], edit sink: any Sink) {
+  var series = Series.new(0)
+  for run in runs {
+    for at, value in run.values {
+      series.add(Reading { second: 60 * (run.first_minute + at), value }, edit sink)
+    }
+  }
+}
+
+fn record_of(water: [Run], temperatures: [Run]) -> Record {
+  var air = Air.new(0)
+  replay(temperatures, edit air)
+  var counter = Counter.new(air, brest)
+  replay(water, edit counter)
+  counter.finish()
+}
+
+fn runs_of(gaps_and_sizes: [(u8, u8)], value_at: fn(Int) -> Int) -> List<Run> {
   var runs = List<Run>(), first_minute = -1000
   for (gap, size) in gaps_and_sizes {
     first_minute += gap
-    values = List.filled_by(3 * Int(size) + 1, at => Sample(sign * (first_minute + at)))
+    values = List.filled_by(3 * Int(size) + 1, at => Sample(value_at(first_minute + at)))
     runs.push(Run { first_minute, values })
     first_minute += values.size
   }
@@ -24,25 +43,27 @@ fn has_minute(runs: [Run], minute: Int) -> Bool {
   runs.any(run => run.first_minute <= minute < run.first_minute + run.values.size)
 }
 
+// For four days each minute has a bin of its own, so that a slip in lining them up shows.
+fn level_at(minute: Int) -> Int { 10 * (minute.floor_mod(6000) - 3000) }
+fn temperature_at(minute: Int) -> Int { minute.floor_mod(97) - 50 }
+
 test "just the minutes that both have are counted, each with its own light" (a: Layout, b: Layout) {
-  water = runs_of(a, 1)
-  air = runs_of(b, -1)
-  var expected = List<(Int, Int, Bool)>(), found = List<(Int, Int, Bool)>()
+  water = runs_of(a, level_at)
+  air = runs_of(b, temperature_at)
+  var expected = Record { spans: [], bins: Bins.new() }
   for minute in -1000..5200 {
-    if has_minute(water, minute) and has_minute(air, minute) {
-      expected.push((minute, -minute, brest.light_at(minute).is_daylight))
-    }
+    if not has_minute(water, minute) or not has_minute(air, minute) { continue }
+    spans.add(edit expected.spans, Span { first: minute, end: minute + 1 })
+    expected.bins.add(Stretch {
+      levels: [Sample(level_at(minute))],
+      is_hot: temperature_at(minute) >= 0,
+      is_daylight: brest.day_at(minute).light_at(minute).is_daylight,
+    })
   }
 
-  if Record.of(water, air) is some(record) {
-    for stretch in record.stretches(brest) {
-      for at, level in stretch.levels {
-        found.push((Int(level), Int(stretch.air[at]), stretch.is_daylight))
-      }
-    }
-  }
-
-  expect found == expected
+  found = record_of(water, air)
+  expect found.spans == expected.spans
+  expect found.bins.add_up(0) == expected.bins.add_up(0)
 }
 
 fn date(text: Str) -> time.Date { time.Date.parse(text) else panic("that's a date") }
@@ -54,7 +75,7 @@ fn days_from(first: Str, days: Int) -> Run {
 test "a year with no summer is noticed" {
   water = [days_from("2023-01-01", 365)]
   air = [days_from("2023-01-01", 181), days_from("2023-08-22", 140)]
-  expect Record.of(water, air)?.coverage() == Coverage {
+  expect record_of(water, air).coverage() == Coverage {
     first: date("2023-01-01"),
     last: date("2023-12-31"),
     missing_minutes: 52 * 1440,
@@ -64,9 +85,9 @@ test "a year with no summer is noticed" {
 
 test "a whole year has no thin month, wherever it starts" {
   runs = [days_from(each("2023-01-01", "2024-02-17"), 366)]
-  expect Record.of(runs, runs)?.coverage().thin_months.size == 0
+  expect record_of(runs, runs).coverage()?.thin_months.size == 0
 }
 
 test "records of different years have nothing in common" {
-  expect Record.of([days_from("2023-12-31", 1)], [days_from("2024-01-01", 1)]) is none
+  expect record_of([days_from("2023-12-31", 1)], [days_from("2024-01-01", 1)]).coverage() is none
 }

@@ -1,4 +1,5 @@
 // Turns readings at any spacing into one value for each minute.
+import ./spans { Span }
 import ./units { Sample }
 
 // The longest time between two readings that may be bridged, in seconds. A straight line across
@@ -8,20 +9,38 @@ pub type Gap = Int where 0 <= it <= 86_400
 // Times count from the start of 1970, in UTC.
 pub data Reading { second: Int, value: Sample }
 
-// Consecutive minutes that all have a value. A minute's value is the one at its start.
-pub data Run { first_minute: Int, values: List<Sample> }
+// A straight line between two readings. A minute's value is the one at its start.
+pub data Bridge { from: Reading, to: Reading }
 
-pub fn Run.end_minute(self) -> Int { @first_minute + @values.size }
+// The minutes that start after the first reading, up to and including the second.
+pub fn Bridge.minutes(self) -> Span {
+  Span { first: @from.second.floor_div(60) + 1, end: @to.second.floor_div(60) + 1 }
+}
 
-// The runs are in order of time, and none is empty.
-pub type Series { pub readonly runs: List<Run> = [], max_gap: Gap, latest: Reading? = none }
+// Rounds to the nearest, and a half up.
+pub fn Bridge.value_at(self, minute: Int) -> Sample {
+  require @from.second < 60 * minute <= @to.second
+
+  if 60 * minute == @to.second { return @to.value }  // This saves a division.
+  span = @to.second - @from.second
+  rise = Int(@to.value) - Int(@from.value)
+  Sample(Int(@from.value) + (2 * rise * (60 * minute - @from.second) + span).floor_div(2 * span))
+}
+
+// Takes a series' known minutes, in order of time.
+pub trait Sink {
+  // The bridge has at least one minute.
+  add_bridge(edit self, bridge: Bridge)
+}
+
+pub type Series { max_gap: Gap, latest: Reading? = none }
 
 pub data OutOfOrder {}
 
 pub fn Series.new(max_gap: Gap) -> Series { Series { max_gap } }
 
-// Adds the minutes up to this reading. Those in a gap that's too long stay unknown.
-pub fn Series.add(edit self, reading: Reading) {
+// Gives the sink the minutes up to this reading. Those in a gap that's too long stay unknown.
+pub inline fn Series.add(edit self, reading: Reading, edit sink: any Sink) {
   from = match @latest {
     some(latest) if reading.second <= latest.second => fail OutOfOrder {}
     some(latest) if reading.second - latest.second <= @max_gap => latest
@@ -30,23 +49,28 @@ pub fn Series.add(edit self, reading: Reading) {
   }
 
   @latest = reading
-  first_minute = from.second.floor_div(60) + 1
-  last_minute = reading.second.floor_div(60)
-  if first_minute > last_minute { return }
-
-  if @runs.last()?.end_minute() != first_minute { @runs.push(Run { first_minute, values: [] }) }
-  edit run = @runs[@runs.size - 1]
-  for minute in first_minute..=last_minute {
-    run.values.push(interpolate(from, reading, 60 * minute))
-  }
+  bridge = Bridge { from, to: reading }
+  if bridge.minutes().first < bridge.minutes().end { sink.add_bridge(bridge) }
 }
 
-// Rounds to the nearest, and a half up.
-fn interpolate(from: Reading, to: Reading, second: Int) -> Sample {
-  require from.second < second <= to.second
+// Consecutive minutes that all have a value.
+pub data Run { first_minute: Int, values: List<Sample> }
 
-  if second == to.second { return to.value }  // This saves a division for readings every minute.
-  span = to.second - from.second
-  rise = Int(to.value) - Int(from.value)
-  Sample(Int(from.value) + (2 * rise * (second - from.second) + span).floor_div(2 * span))
+pub fn Run.end_minute(self) -> Int { @first_minute + @values.size }
+
+// Adds the minutes of a bridge that starts where the run ends.
+pub fn Run.add_bridge(edit self, bridge: Bridge) {
+  for minute in @end_minute()..bridge.minutes().end { @values.push(bridge.value_at(minute)) }
+}
+
+// A sink that keeps every minute. The runs are in order of time, and none is empty.
+pub data Kept { runs: List<Run> = [] }
+
+pub Kept is Sink {
+  fn add_bridge(edit self, bridge: Bridge) { @run_up_to(bridge.minutes().first).add_bridge(bridge) }
+}
+
+fn Kept.run_up_to(edit self, minute: Int) -> edit Run {
+  if @runs.last()?.end_minute() != minute { @runs.push(Run { first_minute: minute, values: [] }) }
+  @runs[@runs.size - 1]
 }

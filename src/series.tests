@@ -1,9 +1,9 @@
 import ./units { Sample }
 
 fn runs_of(max_gap: Gap, readings: [(Int, Sample)]) -> List<Run> {
-  var series = Series.new(max_gap)
-  for (second, value) in readings { series.add(Reading { second, value }) }
-  series.runs
+  var series = Series.new(max_gap), kept = Kept {}
+  for (second, value) in readings { series.add(Reading { second, value }, edit kept) }
+  kept.runs
 }
 
 test "minutes between two readings lie on a straight line" {

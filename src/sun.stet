@@ -17,25 +17,38 @@ const epoch_minute = 10_957 * day_minutes + 720
 // At sunrise the sun's centre is below the horizon, because of its width and of refraction.
 const horizon_degrees = -0.833
 
-// Minutes count from the start of 1970, in UTC.
-pub fn Site.light_at(self, minute: Int) -> Light {
+// The site's day that ends before the minute `end`. Minutes count from the start of 1970, in UTC.
+pub data Day { sunrise: Int, sunset: Int, end: Int }
+
+pub fn Day.has(self, minute: Int) -> Bool { @end - day_minutes <= minute < @end }
+
+pub fn Day.light_at(self, minute: Int) -> Light {
+  require @has(minute)
   claim result.until > minute
+
+  if minute < @sunrise { return Light { is_daylight: false, until: @sunrise } }
+  if minute < @sunset { return Light { is_daylight: true, until: @sunset } }
+  Light { is_daylight: false, until: @end }
+}
+
+pub fn Site.day_at(self, minute: Int) -> Day {
+  claim result.has(minute)
 
   // Days are cut at the site's own midnight, so that each holds one whole period of daylight.
   ahead = to_minute(4.0 * @longitude)
   midnight = (minute + ahead).floor_div(day_minutes) * day_minutes - ahead
-  next_midnight = midnight + day_minutes
+  end = midnight + day_minutes
 
   sun = sun_at(midnight + day_minutes / 2)
   half_day = half_day_minutes(@latitude, sun.declination)
-  if half_day >= 720.0 { return Light { is_daylight: true, until: next_midnight } }
+  if half_day >= 720.0 { return Day { sunrise: midnight, sunset: end, end } }
 
   noon = F64(midnight + ahead) + 720.0 - 4.0 * @longitude - sun.minutes_fast
-  sunrise = min(to_minute(noon - half_day), next_midnight)
-  sunset = min(to_minute(noon + half_day), next_midnight)
-  if minute < sunrise { return Light { is_daylight: false, until: sunrise } }
-  if minute < sunset { return Light { is_daylight: true, until: sunset } }
-  Light { is_daylight: false, until: next_midnight }
+  Day {
+    sunrise: min(to_minute(noon - half_day), end),
+    sunset: min(to_minute(noon + half_day), end),
+    end,
+  }
 }
 
 // The declination is in radians, and `minutes_fast` is the equation of time.

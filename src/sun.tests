@@ -3,6 +3,8 @@ import time
 const brest = Site { latitude: 48.39, longitude: -4.49 }
 const tromso = Site { latitude: 69.65, longitude: 18.96 }
 
+fn Site.light_at(self, minute: Int) -> Light { @day_at(minute).light_at(minute) }
+
 fn minute_of(stamp: Str) -> Int {
   (time.parse(stamp) else panic("that's a time")).seconds() / 60
 }
@@ -40,9 +42,9 @@ fn plain_elevation(site: Site, minute: Int) -> F64 {
 }
 
 type Degrees = Int where -180 <= it <= 180
-type Day = Int where -30_000 <= it <= 40_000  // From 1887 to 2079.
+type Date = Int where -30_000 <= it <= 40_000  // From 1887 to 2079.
 
-test "it's daylight just when the sun is up, anywhere" (north: Degrees, east: Degrees, day: Day) {
+test "it's daylight just when the sun is up, anywhere" (north: Degrees, east: Degrees, day: Date) {
   site = Site { latitude: F64(north) / 2.0, longitude: F64(east) }
   for minute in 1440 * day..1440 * (day + 1) by 7 {
     light = site.light_at(minute)

@@ -3,16 +3,10 @@
 // A minute is dry for every table from some height up. So vector code finds that height for each
 // minute, the minute is added to that height's bin, and a running total over the bins gives the
 // counts at all heights. The work doesn't grow with the number of heights.
-import ./units { Depth, Height, Level, Temperature, highest_height, lowest_height }
+import ./units { Depth, Height, Level, highest_height, lowest_height }
 
-// Consecutive minutes that are all in daylight or all in the dark, with one item for each.
-pub data Stretch { levels: [Level], air: [Temperature], is_daylight: Bool }
-  where levels.size == air.size
-
-pub data Thresholds {
-  hot: Temperature,  // Air this warm or warmer is hot.
-  clearance: Depth,  // To work a table, the water has to be at least this far below its top.
-}
+// Consecutive minutes that are all hot or all mild, and all in daylight or all in the dark.
+pub data Stretch { levels: [Level], is_hot: Bool, is_daylight: Bool }
 
 // Minutes at one table height.
 pub data Counts { submerged: Size, hot_dry: Size, workable: Size }
@@ -49,60 +43,69 @@ pub proof fn raising_never_adds_time_underwater(tally: Tally, low: Height, high:
   claim tally.at(high).submerged <= tally.at(low).submerged
 }
 
-// Each height has a bin for mild minutes, and then one for hot minutes.
-const bin_count = 2 * height_count
+// There's a bin for each height in each of four rows, for mild and hot minutes by night and by day.
+pub type Bins { minutes: Size, counts: List<Size> } where counts.size == 4 * height_count
+
+fn row_start(is_hot: Bool, is_daylight: Bool) -> Int {
+  (2 * Int(is_daylight) + Int(is_hot)) * height_count
+}
+
+pub fn Bins.new() -> Bins {
+  Bins { minutes: 0, counts: List.filled(4 * height_count, Size(0)) }
+}
+
+pub fn Bins.add(edit self, stretch: Stretch) {
+  start = row_start(stretch.is_hot, stretch.is_daylight)
+  add_to_row(stretch.levels, edit @counts[start..start + height_count])
+  @minutes += stretch.levels.size
+}
 
 // A block's bin numbers stay in the first-level cache between the two loops.
 const block_size = 1024
 
-simd fn add_to_bins(levels: [Level], air: [Temperature], hot: Temperature, edit bins: [Size]) {
-  require air.size == levels.size, bins.size == bin_count
+simd fn add_to_row(levels: [Level], edit row: [Size]) {
+  require row.size == height_count
 
   var numbers = [u16(0); block_size], start: Size = 0
   while start < levels.size {
     size = min(block_size, levels.size - start)
     for lane in 0..size {
       // Rounding up gives the lowest height that the water doesn't cover.
-      first_dry = u16(Int(levels[start + lane]) - 10 * lowest_height + 9) / 10
-      numbers[lane] = 2 * first_dry + u16(air[start + lane] >= hot)
+      numbers[lane] = u16(Int(levels[start + lane]) - 10 * lowest_height + 9) / 10
     }
 
-    for number in numbers[..size] { bins[number] += 1 }
+    for number in numbers[..size] { row[number] += 1 }
 
     start += size
   }
 }
 
-pub fn count(stretches: [Stretch], thresholds: Thresholds) -> Tally {
-  var day = List.filled(bin_count, Size(0)), night = List.filled(bin_count, Size(0))
-  var minutes: Size = 0
-  for stretch in stretches {
-    edit bins = if stretch.is_daylight { day } else { night }
-    add_to_bins(stretch.levels, stretch.air, thresholds.hot, edit bins)
-    minutes += stretch.levels.size
-  }
-
-  add_up(day, night, minutes, thresholds.clearance)
-}
-
-// Goes up through the heights. At each one, its bins' minutes stop being submerged.
-fn add_up(day: [Size], night: [Size], minutes: Size, clearance: Depth) -> Tally {
-  require day.size == bin_count, night.size == bin_count
-
-  var by_height = List<Counts>(), counts = Counts { submerged: minutes, hot_dry: 0, workable: 0 }
+// Goes up through the heights. At each one, its bins' minutes stop being submerged. To work a
+// table, the water has to be at least `clearance` below its top.
+pub fn Bins.add_up(self, clearance: Depth) -> Tally {
+  var by_height = List<Counts>(), counts = Counts { submerged: @minutes, hot_dry: 0, workable: 0 }
   for at in 0..height_count {
     // No bin is negative, so each height's counts move one way from those of all the lower ones.
     invariant is_in_order(by_height)
     invariant every lower in by_height { follows(lower, counts) }
 
-    hot = day[2 * at + 1] + night[2 * at + 1]
-    counts.submerged -= day[2 * at] + night[2 * at] + hot
+    hot = @bin(at, is_hot: true, is_daylight: true) + @bin(at, is_hot: true, is_daylight: false)
+    mild = @bin(at, is_hot: false, is_daylight: true) + @bin(at, is_hot: false, is_daylight: false)
+    counts.submerged -= hot + mild
     counts.hot_dry += hot
 
     below = at - clearance
-    if below >= 0 { counts.workable += day[2 * below] + day[2 * below + 1] }
+    if below >= 0 {
+      counts.workable += @bin(below, is_hot: true, is_daylight: true)
+        + @bin(below, is_hot: false, is_daylight: true)
+    }
+
     by_height.push(counts)
   }
 
-  Tally { minutes, clearance, by_height }
+  Tally { minutes: @minutes, clearance, by_height }
+}
+
+fn Bins.bin(self, at: Int, is_hot: Bool, is_daylight: Bool) -> Size {
+  @counts[row_start(is_hot, is_daylight) + at]
 }

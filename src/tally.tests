@@ -1,8 +1,28 @@
 import random
-import ./units { Height, Level, Temperature }
+import ./units { Depth, Height, Level, Temperature }
+
+// Consecutive minutes that are all in daylight or all in the dark, with one item for each.
+data Minutes { levels: [Level], air: [Temperature], is_daylight: Bool }
+
+data Thresholds { hot: Temperature, clearance: Depth }
+
+// Cuts the minutes wherever the air crosses the threshold, and tallies them.
+fn count(stretches: [Minutes], thresholds: Thresholds) -> Tally {
+  var bins = Bins.new()
+  for Minutes { levels, air, is_daylight } in stretches {
+    var start: Size = 0
+    for spell in air.chunks_by(temperature => temperature >= thresholds.hot) {
+      is_hot = spell[0] >= thresholds.hot
+      bins.add(Stretch { levels: levels[start..start + spell.size], is_hot, is_daylight })
+      start += spell.size
+    }
+  }
+
+  bins.add_up(thresholds.clearance)
+}
 
 // The plain version checks each minute against one height.
-fn plain_counts(stretches: [Stretch], thresholds: Thresholds, height: Height) -> Counts {
+fn plain_counts(stretches: [Minutes], thresholds: Thresholds, height: Height) -> Counts {
   var counts = Counts { submerged: 0, hot_dry: 0, workable: 0 }
   for stretch in stretches {
     for minute, level in stretch.levels {
@@ -23,7 +43,7 @@ const usual = Thresholds { hot: 2800, clearance: 10 }
 test "water that's level with the table leaves it dry, and air at the threshold is hot" {
   levels: List<Level> = [2899, 2900, 2901, 2999, 3000, 3001]
   air: List<Temperature> = [2799, 2800, 0, 2801, 2800, 4000]
-  tally = count([Stretch { levels, air, is_daylight: true }], usual)
+  tally = count([Minutes { levels, air, is_daylight: true }], usual)
   expect tally.minutes == 6
   expect tally.at(300) == Counts { submerged: 1, hot_dry: 3, workable: 2 }
 }
@@ -31,14 +51,14 @@ test "water that's level with the table leaves it dry, and air at the threshold 
 test "nobody works in the dark" {
   levels: List<Level> = [0]
   air: List<Temperature> = [3000]
-  tally = count([Stretch { levels, air, is_daylight: false }], usual)
+  tally = count([Minutes { levels, air, is_daylight: false }], usual)
   expect tally.at(300) == Counts { submerged: 0, hot_dry: 1, workable: 0 }
 }
 
 test "water that's too deep to wade stops work, however high the table" {
   levels: List<Level> = [2700, 2701, 2900, 2901]
   air: List<Temperature> = [0, 0, 0, 3000]
-  tally = count([Stretch { levels, air, is_daylight: true }], usual)
+  tally = count([Minutes { levels, air, is_daylight: true }], usual)
   expect tally.when_wading(300, 270) == Counts { submerged: 0, hot_dry: 1, workable: 1 }
   expect tally.when_wading(300, 6000) == Counts { submerged: 0, hot_dry: 1, workable: 3 }
 }
@@ -46,7 +66,7 @@ test "water that's too deep to wade stops work, however high the table" {
 test "the extreme levels match the plain version at every height" {
   levels: List<Level> = [-30_000, -29_999, -11, -10, -9, -1, 0, 1, 29_991, 30_000]
   air: List<Temperature> = [30_000, -30_000, 0, 1, -1, 2800, 2799, 0, 0, 2800]
-  stretches = [Stretch { levels, air, is_daylight: true }]
+  stretches = [Minutes { levels, air, is_daylight: true }]
   thresholds = Thresholds { hot: each(-30_000, 2800), clearance: each(0, 7, 3000) }
   tally = count(stretches, thresholds)
   for height in lowest_height..=highest_height {
@@ -64,8 +84,8 @@ test "any minutes match the plain version" (
   air = minutes.map(minute => minute.1)
   cut = Int(dusk) % (minutes.size + 1)
   stretches = [
-    Stretch { levels: levels[..cut], air: air[..cut], is_daylight: true },
-    Stretch { levels: levels[cut..], air: air[cut..], is_daylight: false },
+    Minutes { levels: levels[..cut], air: air[..cut], is_daylight: true },
+    Minutes { levels: levels[cut..], air: air[cut..], is_daylight: false },
   ]
   tally = count(stretches, thresholds)
   expect tally.minutes == minutes.size
@@ -86,10 +106,11 @@ test "stretches that end around a vector or a block match the plain version" {
   size = each(0, 1, 15, 16, 17, 63, 64, 65, 1023, 1024, 1025, 2048, 2500)
   var rng = random.new(u64(size))
   levels = List.filled_by(size, _ => Level(rng.below(400) - 200))
-  air = List.filled_by(size, _ => Temperature(2795 + rng.below(10)))
+  spread = each(1, 10)  // With just one temperature, a stretch isn't cut.
+  air = List.filled_by(size, _ => Temperature(2795 + rng.below(spread)))
   stretches = [
-    Stretch { levels, air, is_daylight: true },
-    Stretch { levels: levels[size / 3..], air: air[size / 3..], is_daylight: false },
+    Minutes { levels, air, is_daylight: true },
+    Minutes { levels: levels[size / 3..], air: air[size / 3..], is_daylight: false },
   ]
   tally = count(stretches, usual)
   for height in -22..=32 {

@@ -25,6 +25,12 @@ site='--latitude 48.39 --longitude -4.49'
 expect_exit 0 "$PROGRAM" heights --water water --air air $site
 expect_text out '3.70             30           31            21'
 
+# One writer fills two pipes in turn, and the first has more than a pipe can hold.
+mkfifo water_pipe air_pipe
+{ { cat water; yes '# A comment' | head -n 20000; } > water_pipe; cat air > air_pipe; } &
+expect_exit 0 "$PROGRAM" heights --water water_pipe --air air_pipe $site
+expect_text out '3.70             30           31            21'
+
 expect_exit 2 "$PROGRAM" heights --water missing --air air $site
 expect_text err 'no such file or folder'
 
