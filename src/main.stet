@@ -1,8 +1,9 @@
-// The command line, and the reading of files. No other module uses a port.
+// The command line, and the reading of files.
 import cli
 import io
 import system
 import ./weather { Air }
+import ./blocks
 import ./explain
 import ./farm { BadSheet, Farm }
 import ./plan
@@ -81,7 +82,10 @@ fn read_series(
   edit sink: any Sink,
 ) {
   var parser = Parser.new(quantity, max_gap.seconds())
-  reader.each_line(line => parser.add_line(line, edit sink)) catch e {
+  {
+    blocks.skip_mark(edit reader)
+    blocks.each_block(edit reader, block => parser.add_lines(block, edit sink))
+  } catch e {
     message = match e {
       BadLine(bad) => "{file.text()}: line {bad.line}: {bad.problem.message(quantity)}"
       io.Error(error) => "{error.unquoted()}"

@@ -106,6 +106,15 @@ test "a gap that's too long is left out, and the summary says so" with scenarios
   })
 }
 
+test "records may have a byte-order mark, CR LF and very long lines" with scenarios {
+  with_tool(() => {
+    expected = run_command("heights {records}")
+    long_line = "#".repeat(each(1, 4096, 200_000))
+    write_file("water", "\u{feff}{water.replace("\n", "\r\n{long_line}\r\n")}{each("", "\r\n")}")
+    expect run_command("heights {records}") == expected
+  })
+}
+
 test "a mistake in the records names its file and line" with scenarios {
   with_tool(() => {
     expect run_command("heights {records} --air gone") == refusal("gone: no such file or folder")

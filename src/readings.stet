@@ -1,5 +1,5 @@
-// Reads a file of water levels or air temperatures, a line at a time. These files run to millions
-// of lines of just a time and a number, so they don't go through a general CSV reader.
+// Reads a file of water levels or air temperatures, some lines at a time. These files run to
+// millions of lines of just a time and a number, so they don't go through a general CSV reader.
 import time
 import ./quick_lines { QuickReader }
 import ./series { Gap, Reading, Series, Sink }
@@ -37,26 +37,44 @@ pub fn Parser.new(quantity: Quantity, max_gap: Gap) -> Parser {
   Parser { quantity, series: Series.new(max_gap) }
 }
 
-pub fn Parser.add_line(edit self, line: [u8], edit sink: any Sink) {
-  @line_count += 1
-  @parse_line(line, edit sink) catch problem { fail BadLine { line: @line_count, problem } }
+// The text is whole lines, each of which ends with LF or CR LF unless it's the file's last.
+pub fn Parser.add_lines(edit self, text: [u8], edit sink: any Sink) {
+  var rest = text
+  while not rest.is_empty() {
+    @line_count += 1
+    size = @add_first_line(rest, edit sink) catch problem {
+      fail BadLine { line: @line_count, problem }
+    }
+
+    rest = rest[size..]
+  }
 }
 
-fn Parser.parse_line(edit self, line: [u8], edit sink: any Sink) {
-  edit rows = @rows else {
-    if is_ignored(line) { return }
-    separator = header_separator(line, @quantity) else fail Problem.bad_header
-    @rows = QuickReader.new(separator, @quantity.places)
-    return
+// Returns the line's size.
+inline fn Parser.add_first_line(edit self, text: [u8], edit sink: any Sink) -> Size {
+  if edit @rows is some(rows) and rows.read(text) is some(quick) {
+    @add(Reading { second: quick.second, value: in_range(quick.units, @quantity) }, edit sink)
+    return quick.size
   }
 
-  reading = if rows.read(line) is some(quick) {
-    Reading { second: quick.second, value: in_range(quick.units, @quantity) }
-  } else {
-    parse_row(line, rows.separator, @quantity) else return
-  }
+  end = text.find_or_end('\n')
+  has_return = end < text.size and text[..end].ends_with("\r")
+  if @parse_line(text[..end - Int(has_return)]) is some(reading) { @add(reading, edit sink) }
+  min(end + 1, text.size)
+}
 
+inline fn Parser.add(edit self, reading: Reading, edit sink: any Sink) {
   @series.add(reading, edit sink) catch _ { fail Problem.out_of_order }
+}
+
+// The general parser, which takes any line without its ending.
+fn Parser.parse_line(edit self, line: [u8]) -> Reading? {
+  if @rows is some(rows) { return parse_row(line, rows.separator, @quantity) }
+  if is_ignored(line) { return none }
+
+  separator = header_separator(line, @quantity) else fail Problem.bad_header
+  @rows = QuickReader.new(separator, @quantity.places)
+  none
 }
 
 fn is_ignored(line: [u8]) -> Bool { line.starts_with("#") or line.trim().is_empty() }

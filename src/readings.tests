@@ -4,7 +4,7 @@ import ./units { Level }
 
 fn parse(quantity: Quantity, text: Str) -> List<Run> {
   var parser = Parser.new(quantity, 600), kept = Kept {}
-  for line in text.lines() { parser.add_line(line, edit kept) }
+  parser.add_lines(text, edit kept)
   kept.runs
 }
 
@@ -85,14 +85,20 @@ test "the same moment twice is refused" {
   ) fails BadLine { line: 3, problem: :out_of_order }
 }
 
-// Returns whether the fast path took the line.
-fn check_quick(edit reader: QuickReader, line: [u8], quantity: Quantity) -> Bool {
-  quick = reader.read(line) else return false
+const padding = "#".repeat(40)
+
+// Returns whether the fast path took the text's first line.
+fn check_quick(edit reader: QuickReader, text: [u8], quantity: Quantity) -> Bool {
+  padded = concat([text, "\n", padding])
+  quick = reader.read(padded) else return false
+  expect quick.size == padded.find_or_end('\n') + 1
+
+  line = padded.lines()[0]
   if quantity.low <= quick.units <= quantity.high {
-    expect parse_row(line, ',', quantity)
+    expect parse_row(line, reader.separator, quantity)
       == Reading { second: quick.second, value: i16(quick.units) }
   } else {
-    expect parse_row(line, ',', quantity) fails :out_of_range
+    expect parse_row(line, reader.separator, quantity) fails :out_of_range
   }
 
   true
@@ -100,9 +106,15 @@ fn check_quick(edit reader: QuickReader, line: [u8], quantity: Quantity) -> Bool
 
 test "the fast path agrees with the general one, whichever byte is changed or cut" {
   quantity = each(Quantity.all)
-  sample =
-    each("2024-02-29T23:59:59Z,-12.35", "1970-01-01T10:00:00Z,4.2", "1969-12-31T09:08:07Z,0.07")
-  var reader = QuickReader.new(',', quantity.places)
+  sample = each(
+    "2024-02-29T23:59:59Z,-12.35",
+    "1970-01-01T10:00:00Z,4.2",
+    "1969-12-31T09:08:07Z,0.07",
+    "2024-03-31T02:00:00+01:00;-1,25\r",
+    "0001-01-01 00:00:00+0330;14",
+    "9998-12-31T23:59:00-11,4.",
+  )
+  var reader = QuickReader.new(if sample.has(';') { ';' } else { ',' }, quantity.places)
   for at in 0..sample.size {
     expect check_quick(edit reader, sample, quantity)
     _ = check_quick(edit reader, sample[..at], quantity)
@@ -120,7 +132,7 @@ test "the fast path reads every second of a day" {
   var reader = QuickReader.new(',', 3)
   for second in 0..86_400 {
     clock = [second / 3600, second / 60 % 60, second % 60].map(part => part.zero_pad(2)).join(":")
-    quick = reader.read("1970-01-02T{clock}Z,1.234") else panic("it's a usual line")
+    quick = reader.read("1970-01-02T{clock}Z,1.234\n{padding}") else panic("it's a usual line")
     expect quick.second == 86_400 + second and quick.units == 1234
   }
 }
