@@ -1,13 +1,14 @@
 // A fast path for the lines that gauges write, such as 2024-07-01T14:30:00Z,4.217 and
-// 2024-07-01T15:30:00+01:00;4,217. It returns none for any other line, including a wrong one, and
-// leaves that to the general parser.
+// 2024-07-01T15:30:00+01:00;4,217. It stops at any other line, including a wrong one, and leaves
+// that to the general parser.
 import time
+import ./series { Second, Steady }
+import ./units { Sample }
 
-// `units` is the value times ten to the power of the reader's places. `size` includes the line's
-// end.
-pub data QuickLine { second: Int, units: Int, size: Size }
+// How a file writes its values. They're kept to `places` decimals.
+pub data Format { separator: u8, places: Places, low: Sample, high: Sample }
 
-pub type Places = Int where 0 <= it <= 3
+pub type Places = Int where 2 <= it <= 3
 
 // A line is read from a window of this many bytes, so the last one or two in a text aren't taken.
 const window_size = 40
@@ -16,40 +17,68 @@ const clock_at = 11
 const zone_at = 19
 
 // A line's Z or offset, and the separator after it. `mask` picks those from eight bytes.
-data Zone { bytes: u64, mask: u64, value_at: ValueAt, seconds_ahead: Int }
+data Zone { bytes: u64, mask: u64, value_at: ValueAt, seconds_ahead: Second }
 
 type ValueAt = Int where zone_at < it <= zone_at + 7
 
 // It remembers the latest date and zone, since many lines in a row have the same ones.
 pub type QuickReader {
-  pub readonly separator: u8,
-  decimal_mark: u8,  // A point is always allowed too.
-  places: Places,
+  pub readonly format: Format,
   date: (u64, u32) = date_bytes("1970-01-01T"),
-  midnight: Int = 0,
+  midnight: Second = 0,
   zone: Zone,
+  values: List<Sample> = List.filled(max_lines, Sample(0)),
 }
 
-pub fn QuickReader.new(separator: u8, places: Places) -> QuickReader {
-  QuickReader {
-    separator,
-    decimal_mark: if separator == ';' { ',' } else { '.' },
-    places,
-    zone: Zone {
-      bytes: u64('Z') | (u64(separator) << 8),
-      mask: 0xffff,
-      value_at: 21,
-      seconds_ahead: 0,
-    },
+// The most that are read in one call.
+const max_lines = 2048
+
+pub fn QuickReader.new(format: Format) -> QuickReader {
+  bytes = u64('Z') | (u64(format.separator) << 8)
+  QuickReader { format, zone: Zone { bytes, mask: 0xffff, value_at: 21, seconds_ahead: 0 } }
+}
+
+// `count` lines that are `step` seconds apart, and take up `size` bytes.
+pub data Lines { first: Second, step: Int, count: Size, size: Size }
+
+// The readings on the lines that were read last.
+pub fn QuickReader.readings(self, lines: Lines) -> Steady {
+  Steady { first: lines.first, step: lines.step, values: @values[..lines.count] }
+}
+
+// Reads the lines at the start of the text, for as long as they're evenly spaced in time.
+pub simd fn QuickReader.read(edit self, text: [u8]) -> Lines {
+  format = @format
+  var first: Second = 0, latest: Second = 0, step = 1, count: Size = 0, at: Size = 0
+  while count < max_lines and at + window_size <= text.size {
+    line = text[at..at + window_size]
+    second = @read_time(line) else break
+    (value, size) = read_value(line, @zone.value_at, format) else break
+    if count < 2 {
+      if count == 0 {
+        first = second
+      } else if second > latest {
+        step = second - latest
+      } else {
+        break
+      }
+    } else if second != latest + step {
+      break
+    }
+
+    @values[count] = value
+    (latest, count, at) = (second, count + 1, at + size)
   }
+
+  Lines { first, step, count, size: at }
 }
 
-// Reads the line at the start of the text.
-pub inline fn QuickReader.read(edit self, text: [u8]) -> QuickLine? {
-  line = try text.slice(0, window_size)
+inline fn QuickReader.read_time(edit self, line: [u8]) -> Second? {
+  require line.size == window_size
+
   clock = try second_of_day(line.load_le64(clock_at))
   if (line.load_le64(zone_at) & @zone.mask) != @zone.bytes {
-    @zone = try read_zone(line, @separator)
+    @zone = try read_zone(line, @format.separator)
   }
 
   if date_bytes(line) != @date {
@@ -57,8 +86,7 @@ pub inline fn QuickReader.read(edit self, text: [u8]) -> QuickLine? {
     @date = date_bytes(line)
   }
 
-  (units, size) = try @read_value(line)
-  QuickLine { second: @midnight + clock - @zone.seconds_ahead, units, size }
+  @midnight + clock - @zone.seconds_ahead
 }
 
 // The date, and the T after it.
@@ -68,7 +96,7 @@ fn date_bytes(line: [u8]) -> (u64, u32) {
   (line.load_le64(0), line.load_le32(7))
 }
 
-fn read_midnight(line: [u8]) -> Int? {
+fn read_midnight(line: [u8]) -> Second? {
   require line.size >= clock_at
 
   // In the first and last years, an offset can make a time invalid.
@@ -107,32 +135,39 @@ inline fn second_of_day(clock: u64) -> Int? {
   3600 * hour + 60 * Int((pairs >> 24) & 0xff) + Int((pairs >> 48) & 0xff)
 }
 
-// Takes one or two digits, no more decimals than are kept, and the line's end. Returns the units
-// and the line's size.
-inline fn QuickReader.read_value(self, line: [u8]) -> (Int, Size)? {
+// Takes one or two digits, no more decimals than are kept, and the line's end. Returns the value
+// and the line's size. The bytes are read at once, so that the next line needn't wait for each.
+inline fn read_value(line: [u8], value_at: ValueAt, format: Format) -> (Sample, Size)? {
   require line.size == window_size
 
-  is_negative = line[@zone.value_at] == '-'
-  var at = @zone.value_at + Int(is_negative)
-  var units = Int(try line[at].to_digit(10))
-  at += 1
-  if line[at].to_digit(10) is some(digit) { (units, at) = (10 * units + Int(digit), at + 1) }
-
-  if line[at] == @decimal_mark or line[at] == '.' {
-    at += 1
-  } else if line[at].is_digit() {
-    return none
+  // A sign, a digit and a decimal mark all have this bit, and CR and LF don't.
+  cell = line.load_le64(value_at)
+  cell_size = (~cell & 0x20_20_20_20_20_20_20_20).trailing_zeros() / 8
+  if cell_size == 8 { return none }
+  var end = value_at + cell_size
+  if line[end] != '\n' {
+    if line.load_le16(end) != "\r\n".load_le16(0) { return none }
+    end += 1
   }
 
-  for _ in 0..@places {
-    units *= 10
-    if line[at].to_digit(10) is some(digit) { (units, at) = (units + Int(digit), at + 1) }
-  }
+  // This lines the number up as 00.000, with zeros for any digits that it lacks.
+  is_negative = (cell & 0xff) == '-'
+  sign_size = Int(is_negative)
+  unsigned =
+    ((cell ^ 0x30_30_30_30_30_30_30_30) & ((u64(1) << (8 * cell_size)) - 1)) >> (8 * sign_size)
+  padding = Int(((cell >> (8 * sign_size)) & 0x10_00) == 0)  // Only a digit has this bit.
+  digits = unsigned <<% (8 * padding)
+  size = cell_size - sign_size + padding
+  if size < 2 or size > 3 + format.places { return none }
 
-  if line[at] != '\n' {
-    if line[at] != '\r' or line[at + 1] != '\n' { return none }
-    at += 1
-  }
+  mark = u8((digits >> 16) & 0xff) ^ '0'
+  if size > 2 and mark != '.' and (mark != ',' or format.separator != ';') { return none }
+  if ((digits | (digits +% 0x76_76_76_00_76_76)) & 0x80_80_80_00_80_80) != 0 { return none }
 
-  (if is_negative { -units } else { units }, at + 1)
+  pairs = (digits *% 10) +% (digits >> 8)
+  hundredths =
+    100 * Int(pairs & 0xff) + 10 * Int((digits >> 24) & 0xff) + Int((digits >> 32) & 0xff)
+  units = if format.places == 2 { hundredths } else { 10 * hundredths + Int((digits >> 40) & 0xff) }
+  value = if is_negative { -units } else { units }
+  if format.low <= value <= format.high { (Sample(value), end + 1) } else { none }
 }

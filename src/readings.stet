@@ -1,15 +1,19 @@
 // Reads a file of water levels or air temperatures, some lines at a time. These files run to
 // millions of lines of just a time and a number, so they don't go through a general CSV reader.
 import time
-import ./quick_lines { QuickReader }
+import ./quick_lines { Format, Places, QuickReader }
 import ./series { Gap, Reading, Series, Sink }
 import ./units { Sample }
 
 // A value is kept to `places` decimals. Its range refuses markers such as -99.9 and 9999, which
 // some stations write for a missing reading.
-pub table Quantity | column: Str | places: Int | low: Sample | high: Sample | range: Str {
-  water            | "level_m"   | 3           | -30_000     | 30_000       | "-30 to 30 m"
-  air              | "air_c"     | 2           | -9000       | 6000         | "-90 to 60 °C"
+pub table Quantity | column: Str | places: Places | low: Sample | high: Sample | range: Str {
+  water            | "level_m"   | 3              | -30_000     | 30_000       | "-30 to 30 m"
+  air              | "air_c"     | 2              | -9000       | 6000         | "-90 to 60 °C"
+}
+
+fn Quantity.format(self, separator: u8) -> Format {
+  Format { separator, places: @places, low: @low, high: @high }
 }
 
 pub type Problem = bad_header | bad_time | bad_number | out_of_range | out_of_order
@@ -41,39 +45,42 @@ pub fn Parser.new(quantity: Quantity, max_gap: Gap) -> Parser {
 pub fn Parser.add_lines(edit self, text: [u8], edit sink: any Sink) {
   var rest = text
   while not rest.is_empty() {
-    @line_count += 1
-    size = @add_first_line(rest, edit sink) catch problem {
-      fail BadLine { line: @line_count, problem }
+    size = @add_some_lines(rest, edit sink) catch problem {
+      fail BadLine { line: @line_count + 1, problem }
     }
 
     rest = rest[size..]
   }
 }
 
-// Returns the line's size.
-inline fn Parser.add_first_line(edit self, text: [u8], edit sink: any Sink) -> Size {
-  if edit @rows is some(rows) and rows.read(text) is some(quick) {
-    @add(Reading { second: quick.second, value: in_range(quick.units, @quantity) }, edit sink)
-    return quick.size
+// Adds at least one line, and returns how many bytes it took. A problem is on the first line.
+fn Parser.add_some_lines(edit self, text: [u8], edit sink: any Sink) -> Size {
+  if edit @rows is some(rows) {
+    lines = rows.read(text)
+    if lines.count > 0 {
+      @series.add_steady(rows.readings(lines), edit sink) catch _ { fail Problem.out_of_order }
+      @line_count += lines.count
+      return lines.size
+    }
   }
 
   end = text.find_or_end('\n')
   has_return = end < text.size and text[..end].ends_with("\r")
-  if @parse_line(text[..end - Int(has_return)]) is some(reading) { @add(reading, edit sink) }
-  min(end + 1, text.size)
-}
+  if @parse_line(text[..end - Int(has_return)]) is some(reading) {
+    @series.add(reading, edit sink) catch _ { fail Problem.out_of_order }
+  }
 
-inline fn Parser.add(edit self, reading: Reading, edit sink: any Sink) {
-  @series.add(reading, edit sink) catch _ { fail Problem.out_of_order }
+  @line_count += 1
+  min(end + 1, text.size)
 }
 
 // The general parser, which takes any line without its ending.
 fn Parser.parse_line(edit self, line: [u8]) -> Reading? {
-  if @rows is some(rows) { return parse_row(line, rows.separator, @quantity) }
+  if @rows is some(rows) { return parse_row(line, rows.format.separator, @quantity) }
   if is_ignored(line) { return none }
 
   separator = header_separator(line, @quantity) else fail Problem.bad_header
-  @rows = QuickReader.new(separator, @quantity.places)
+  @rows = QuickReader.new(@quantity.format(separator))
   none
 }
 

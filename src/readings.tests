@@ -1,5 +1,7 @@
+import random
+import time
 import ./quick_lines { QuickReader }
-import ./series { Kept, Reading, Run }
+import ./series { Gap, Kept, Reading, Run, Series }
 import ./units { Level }
 
 fn parse(quantity: Quantity, text: Str) -> List<Run> {
@@ -90,17 +92,12 @@ const padding = "#".repeat(40)
 // Returns whether the fast path took the text's first line.
 fn check_quick(edit reader: QuickReader, text: [u8], quantity: Quantity) -> Bool {
   padded = concat([text, "\n", padding])
-  quick = reader.read(padded) else return false
-  expect quick.size == padded.find_or_end('\n') + 1
+  lines = reader.read(padded)
+  if lines.count == 0 { return false }
 
-  line = padded.lines()[0]
-  if quantity.low <= quick.units <= quantity.high {
-    expect parse_row(line, reader.separator, quantity)
-      == Reading { second: quick.second, value: i16(quick.units) }
-  } else {
-    expect parse_row(line, reader.separator, quantity) fails :out_of_range
-  }
-
+  expect lines.count == 1 and lines.size == padded.find_or_end('\n') + 1
+  expect parse_row(padded.lines()[0], reader.format.separator, quantity)
+    == reader.readings(lines).at(0)
   true
 }
 
@@ -114,7 +111,7 @@ test "the fast path agrees with the general one, whichever byte is changed or cu
     "0001-01-01 00:00:00+0330;14",
     "9998-12-31T23:59:00-11,4.",
   )
-  var reader = QuickReader.new(if sample.has(';') { ';' } else { ',' }, quantity.places)
+  var reader = QuickReader.new(quantity.format(if sample.has(';') { ';' } else { ',' }))
   for at in 0..sample.size {
     expect check_quick(edit reader, sample, quantity)
     _ = check_quick(edit reader, sample[..at], quantity)
@@ -129,10 +126,76 @@ test "the fast path agrees with the general one, whichever byte is changed or cu
 }
 
 test "the fast path reads every second of a day" {
-  var reader = QuickReader.new(',', 3)
+  var reader = QuickReader.new(Quantity.water.format(','))
   for second in 0..86_400 {
     clock = [second / 3600, second / 60 % 60, second % 60].map(part => part.zero_pad(2)).join(":")
-    quick = reader.read("1970-01-02T{clock}Z,1.234\n{padding}") else panic("it's a usual line")
-    expect quick.second == 86_400 + second and quick.units == 1234
+    lines = reader.read("1970-01-02T{clock}Z,1.234\n{padding}")
+    expect reader.readings(lines).at(0) == Reading { second: 86_400 + second, value: 1234 }
   }
+}
+
+// The runs in a file that starts with its header, or else its first mistake.
+type Outcome = parsed(List<Run>) | refused(BadLine)
+
+// The plain version gives each line to the general parser, and adds each reading by itself.
+fn plain_outcome(text: [u8], quantity: Quantity, max_gap: Gap) -> Outcome {
+  separator: u8 = if text.lines()[0].has(';') { ';' } else { ',' }
+  var series = Series.new(max_gap), kept = Kept {}
+  for at, line in text.lines()[1..] {
+    row = parse_row(line, separator, quantity) catch problem {
+      return :refused(BadLine { line: at + 2, problem })
+    }
+
+    series.add(row else continue, edit kept) catch _ {
+      return :refused(BadLine { line: at + 2, problem: :out_of_order })
+    }
+  }
+
+  :parsed(kept.runs)
+}
+
+fn outcome(text: [u8], quantity: Quantity, max_gap: Gap) -> Outcome {
+  var parser = Parser.new(quantity, max_gap), kept = Kept {}
+  parser.add_lines(text, edit kept) catch bad { return :refused(bad) }
+  :parsed(kept.runs)
+}
+
+fn one_of<T: Copy>(edit rng: random.Rng, choices: [T]) -> T { choices[rng.below(choices.size)] }
+
+// Makes up a file whose lines are mostly alike, though now and then their form or spacing changes.
+fn any_file(edit rng: random.Rng, quantity: Quantity) -> List<u8> {
+  (separator, mark) = one_of(edit rng, [(",", "."), (";", ","), (";", ".")])
+  var text = "time{separator}{quantity.column}\n"
+  var second = 86_400 * one_of(edit rng, [0, 11_016, 19_723]) - 60 * rng.below(200)
+  var thousandths = one_of(edit rng, [4000, 9900, 100, -9900, 19_900, 29_000])
+  for _ in 0..1 + rng.below(5) {
+    (zone, ahead) = one_of(edit rng, [("Z", 0), ("+01:00", 3600), ("-0945", -35_100)])
+    ending = one_of(edit rng, ["\n", "\r\n"])
+    step = one_of(edit rng, [60, 60, 60, 60, 60, 20, 90, 600, 3600])
+    decimals = one_of(edit rng, [3, 3, 2, 2, 1, 0, 4])
+    drift = rng.below(11) - 5
+    second += one_of(edit rng, [0, 0, 0, 0, 3600, 86_400, 7])
+    for _ in 0..rng.below(150) {
+      second += step
+      thousandths += drift + rng.below(7) - 3
+      stamp = time.format(Moment.from_seconds(second + ahead))[..19]
+      cell = (F64(thousandths) / 1000.0).to_fixed(decimals).replace(".", mark)
+      text.add("{stamp}{zone}{separator}{if rng.below(300) == 0 { "" } else { cell }}{ending}")
+    }
+  }
+
+  text.into_bytes()
+}
+
+test "a file gives the plain version's minutes, or its first mistake" (seed: u64) {
+  var rng = random.new(seed)
+  quantity = one_of(edit rng, Quantity.all)
+  max_gap = Gap(one_of(edit rng, [0, 59, 60, 600, 3600]))
+  var text = any_file(edit rng, quantity)
+  expect outcome(text, quantity, max_gap) == plain_outcome(text, quantity, max_gap)
+
+  body = text.find_or_end('\n') + 1
+  if body == text.size { return }
+  text[body + rng.below(text.size - body)] = one_of(edit rng, "0159:-.,;Z \r\n#".bytes)
+  expect outcome(text, quantity, max_gap) == plain_outcome(text, quantity, max_gap)
 }

@@ -1,7 +1,7 @@
 // Lines up the water, the air and the sun. Only minutes with both a level and a temperature count.
 import time
 import ./weather { Air }
-import ./series { Bridge, Run, Sink }
+import ./series { Run, Sink, Steady }
 import ./spans { Span }
 import ./sun { Day, Site }
 import ./tally { Bins, Stretch }
@@ -32,13 +32,14 @@ pub fn Counter.new(air: read Air, site: Site) -> Counter {
 }
 
 pub Counter is Sink {
-  fn add_bridge(edit self, bridge: Bridge) {
-    if bridge.minutes().first != @waiting.end_minute() or @waiting.values.size >= max_waiting {
+  fn add(edit self, readings: Steady) {
+    first_minute = readings.minutes().first
+    if first_minute != @waiting.end_minute() or @waiting.values.size >= max_waiting {
       @count_waiting()
-      @waiting.first_minute = bridge.minutes().first
+      @waiting.first_minute = first_minute
     }
 
-    @waiting.add_bridge(bridge)
+    @waiting.add(readings)
   }
 }
 

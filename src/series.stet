@@ -6,19 +6,40 @@ import ./units { Sample }
 // more than a day says nothing about either the tide or the heat.
 pub type Gap = Int where 0 <= it <= 86_400
 
-// Times count from the start of 1970, in UTC.
-pub data Reading { second: Int, value: Sample }
+// Times count from the start of 1970, in UTC. The range covers the years 0 to 9999.
+pub type Second = Int where -(1 << 38) <= it <= 1 << 38
+
+pub data Reading { second: Second, value: Sample }
+
+// Readings that are `step` seconds apart.
+pub data Steady { first: Second, step: Int, values: [Sample] } where step > 0
+
+pub fn Steady.at(self, number: Size) -> Reading {
+  Reading { second: @first + number * @step, value: @values[number] }
+}
+
+// The minutes that start after the first reading, up to and including the last.
+pub fn Steady.minutes(self) -> Span {
+  Span { first: minute_after(@first), end: minute_after(@at(@values.size - 1).second) }
+}
+
+// The line that leads to one of the readings, from the one before it.
+pub fn Steady.bridge_to(self, number: Size) -> Bridge {
+  Bridge { from: @at(number - 1), to: @at(number) }
+}
 
 // A straight line between two readings. A minute's value is the one at its start.
 pub data Bridge { from: Reading, to: Reading }
 
 // The minutes that start after the first reading, up to and including the second.
 pub fn Bridge.minutes(self) -> Span {
-  Span { first: @from.second.floor_div(60) + 1, end: @to.second.floor_div(60) + 1 }
+  Span { first: minute_after(@from.second), end: minute_after(@to.second) }
 }
 
+fn minute_after(second: Second) -> Int { second.floor_div(60) + 1 }
+
 // Rounds to the nearest, and a half up.
-pub fn Bridge.value_at(self, minute: Int) -> Sample {
+pub inline fn Bridge.value_at(self, minute: Int) -> Sample {
   require @from.second < 60 * minute <= @to.second
 
   if 60 * minute == @to.second { return @to.value }  // This saves a division.
@@ -29,8 +50,8 @@ pub fn Bridge.value_at(self, minute: Int) -> Sample {
 
 // Takes a series' known minutes, in order of time.
 pub trait Sink {
-  // The bridge has at least one minute.
-  add_bridge(edit self, bridge: Bridge)
+  // The readings are close enough to be bridged, and have at least one minute.
+  add(edit self, readings: Steady)
 }
 
 pub type Series { max_gap: Gap, latest: Reading? = none }
@@ -40,7 +61,7 @@ pub data OutOfOrder {}
 pub fn Series.new(max_gap: Gap) -> Series { Series { max_gap } }
 
 // Gives the sink the minutes up to this reading. Those in a gap that's too long stay unknown.
-pub inline fn Series.add(edit self, reading: Reading, edit sink: any Sink) {
+pub fn Series.add(edit self, reading: Reading, edit sink: any Sink) {
   from = match @latest {
     some(latest) if reading.second <= latest.second => fail OutOfOrder {}
     some(latest) if reading.second - latest.second <= @max_gap => latest
@@ -49,8 +70,23 @@ pub inline fn Series.add(edit self, reading: Reading, edit sink: any Sink) {
   }
 
   @latest = reading
-  bridge = Bridge { from, to: reading }
-  if bridge.minutes().first < bridge.minutes().end { sink.add_bridge(bridge) }
+  values = [from.value, reading.value]
+  offer(Steady { first: from.second, step: reading.second - from.second, values }, edit sink)
+}
+
+// Does the same as adding each in turn. Only the first can be out of order.
+pub fn Series.add_steady(edit self, readings: Steady, edit sink: any Sink) {
+  @add(readings.at(0), edit sink)
+  if readings.step <= @max_gap {
+    offer(readings, edit sink)
+    @latest = readings.at(readings.values.size - 1)
+  } else {
+    for number in 1..readings.values.size { @add(readings.at(number), edit sink) }
+  }
+}
+
+fn offer(readings: Steady, edit sink: any Sink) {
+  if readings.minutes().first < readings.minutes().end { sink.add(readings) }
 }
 
 // Consecutive minutes that all have a value.
@@ -58,19 +94,26 @@ pub data Run { first_minute: Int, values: List<Sample> }
 
 pub fn Run.end_minute(self) -> Int { @first_minute + @values.size }
 
-// Adds the minutes of a bridge that starts where the run ends.
-pub fn Run.add_bridge(edit self, bridge: Bridge) {
-  for minute in @end_minute()..bridge.minutes().end { @values.push(bridge.value_at(minute)) }
+// Adds the minutes of readings that start where the run ends.
+pub fn Run.add(edit self, readings: Steady) {
+  if readings.step == 60 and readings.first % 60 == 0 {
+    @values.extend(readings.values[1..])
+    return
+  }
+
+  for number in 1..readings.values.size {
+    bridge = readings.bridge_to(number)
+    for minute in @end_minute()..bridge.minutes().end { @values.push(bridge.value_at(minute)) }
+  }
 }
 
 // A sink that keeps every minute. The runs are in order of time, and none is empty.
 pub data Kept { runs: List<Run> = [] }
 
 pub Kept is Sink {
-  fn add_bridge(edit self, bridge: Bridge) { @run_up_to(bridge.minutes().first).add_bridge(bridge) }
-}
-
-fn Kept.run_up_to(edit self, minute: Int) -> edit Run {
-  if @runs.last()?.end_minute() != minute { @runs.push(Run { first_minute: minute, values: [] }) }
-  @runs[@runs.size - 1]
+  fn add(edit self, readings: Steady) {
+    first_minute = readings.minutes().first
+    if @runs.last()?.end_minute() != first_minute { @runs.push(Run { first_minute, values: [] }) }
+    @runs[@runs.size - 1].add(readings)
+  }
 }

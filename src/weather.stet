@@ -1,5 +1,5 @@
 // Keeps all that the counts need of the air: which minutes have a temperature, and which are hot.
-import ./series { Bridge, Sink }
+import ./series { Bridge, Sink, Steady }
 import ./spans { Span }
 import ./units { Temperature }
 
@@ -12,23 +12,20 @@ pub type Air {
 pub fn Air.new(threshold: Temperature) -> Air { Air { threshold } }
 
 pub Air is Sink {
-  fn add_bridge(edit self, bridge: Bridge) {
-    var minutes = bridge.minutes()
-    spans.add(edit @known, minutes)
-
-    starts_hot = bridge.from.value >= @threshold
-    ends_hot = bridge.to.value >= @threshold
-    if not starts_hot and not ends_hot { return }
-
-    // A straight line crosses the threshold only once, so this trims the mild end.
-    while minutes.first < minutes.end and bridge.value_at(minutes.first) < @threshold {
-      minutes.first += 1
+  fn add(edit self, readings: Steady) {
+    spans.add(edit @known, readings.minutes())
+    for number in 1..readings.values.size {
+      if max(readings.values[number - 1], readings.values[number]) >= @threshold {
+        @add_hot_minutes(readings.bridge_to(number))
+      }
     }
-
-    while minutes.first < minutes.end and bridge.value_at(minutes.end - 1) < @threshold {
-      minutes.end -= 1
-    }
-
-    if minutes.first < minutes.end { spans.add(edit @hot, minutes) }
   }
+}
+
+// A straight line crosses the threshold only once, so this trims the mild end.
+fn Air.add_hot_minutes(edit self, bridge: Bridge) {
+  var first = bridge.minutes().first, end = bridge.minutes().end
+  while first < end and bridge.value_at(first) < @threshold { first += 1 }
+  while first < end and bridge.value_at(end - 1) < @threshold { end -= 1 }
+  if first < end { spans.add(edit @hot, Span { first, end }) }
 }
