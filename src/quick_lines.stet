@@ -2,6 +2,7 @@
 // 2024-07-01T15:30:00+01:00;4,217. It stops at any other line, including a wrong one, and leaves
 // that to the general parser.
 import time
+import ./minute_lines { Layout, OnesAt, Tens, day_lines, group_lines }
 import ./series { Second, Steady }
 import ./units { Sample }
 
@@ -28,10 +29,11 @@ pub type QuickReader {
   midnight: Second = 0,
   zone: Zone,
   values: List<Sample> = List.filled(max_lines, Sample(0)),
+  words: List<u8> = List.filled(8 * day_lines, u8(0)),
 }
 
 // The most that are read in one call.
-const max_lines = 2048
+const max_lines = 4 * day_lines
 
 pub fn QuickReader.new(format: Format) -> QuickReader {
   bytes = u64('Z') | (u64(format.separator) << 8)
@@ -66,11 +68,50 @@ pub simd fn QuickReader.read(edit self, text: [u8]) -> Lines {
       break
     }
 
+    // Most lines are read here, up to a day's at a time.
+    if (count == 0 or step == 60) and line[15] == '0' {
+      taken = @read_alike(text[at..], size, second, count)
+      if taken > 0 {
+        (step, latest, count, at) =
+          (60, second + 60 * (taken - 1), count + taken, at + taken * size)
+        continue
+      }
+    }
+
     @values[count] = value
     (latest, count, at) = (second, count + 1, at + size)
   }
 
   Lines { first, step, count, size: at }
+}
+
+// Gives the vector code the lines that are like the text's first, which is valid. Their values go
+// after the `count` that have been read. Returns how many it took.
+fn QuickReader.read_alike(edit self, text: [u8], size: Size, second: Second, count: Size) -> Size {
+  layout = layout_of(text[..size], @zone.value_at, @format) else return 0
+  minute = (second + @zone.seconds_ahead - @midnight) / 60
+  minute_lines.read(text, layout, minute, edit @words, edit @values[count..])
+}
+
+// Returns none unless every value with the line's sign and tens digit is in range.
+fn layout_of(line: [u8], value_at: ValueAt, format: Format) -> Layout? {
+  is_negative = line[value_at] == '-'
+  digits_at = value_at + Int(is_negative)
+  has_tens = line[digits_at + 1].is_digit()
+  ten = if format.places == 3 { 10_000 } else { 1000 }
+  tens = try Tens.of(if has_tens { ten * Int(line[digits_at] - '0') } else { 0 })
+  if -(tens + ten) < format.low or tens + ten > format.high { return none }
+
+  ones_at = try OnesAt.of(digits_at + Int(has_tens))
+  value_end = line.size - 1 - Int(line[line.size - 2] == '\r')
+  Layout {
+    line_size: line.size,
+    ones_at,
+    digit_count: max(value_end - ones_at - 1, 1),
+    is_negative,
+    tens,
+    has_thousandths: format.places == 3,
+  }
 }
 
 inline fn QuickReader.read_time(edit self, line: [u8]) -> Second? {

@@ -134,6 +134,38 @@ test "the fast path reads every second of a day" {
   }
 }
 
+// Lines a minute apart, from 23:40 to 00:20.
+fn minutes_like(sample: Str) -> Text {
+  var text = ""
+  for minute in -20..=20 {
+    stamp = time.format(Moment.from_seconds(86_400 * 19_723 + 60 * minute))[..16]
+    text.add("{stamp}{sample.replace("7", "{(minute + 20) * 7 % 10}")}")
+  }
+
+  text
+}
+
+test "the vector code agrees with the plain version, whichever byte is changed" {
+  (quantity, sample) = each(
+    (Quantity.water, ":00Z,4.277\n"),
+    (Quantity.water, ":00+01:00;7,717\r\n"),
+    (Quantity.water, ":00+01:00;17,707\r\n"),
+    (Quantity.water, ":30Z,-7\n"),
+    (Quantity.air, ":00-03;-57,7\n"),
+  )
+  header = "time{if sample.has(';') { ";" } else { "," }}{quantity.column}\n"
+  text = concat([header, minutes_like(sample)])
+  line_size = 16 + sample.size
+  start = header.size + each(0, 9, 20, 35) * line_size
+  for at in start..start + line_size {
+    for byte in [text[at], text[at] - 1, text[at] + 1, text[at] ^ 0x80, '/', '9', ':', '\n'] {
+      var changed = copy text
+      changed[at] = byte
+      expect outcome(changed, quantity, 600) == plain_outcome(changed, quantity, 600)
+    }
+  }
+}
+
 // The runs in a file that starts with its header, or else its first mistake.
 type Outcome = parsed(List<Run>) | refused(BadLine)
 
