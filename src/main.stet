@@ -1,16 +1,12 @@
-// The command line, and the reading of files.
+// The command line, and the reading of the farm's files.
 import cli
 import io
 import system
-import ./weather { Air }
-import ./blocks
 import ./explain
 import ./farm { BadSheet, Farm }
 import ./plan
-import ./readings { BadLine, Parser, Quantity }
-import ./record { Counter, Record }
+import ./record_files { BadInput, Source }
 import ./report
-import ./series { Kept, Sink }
 import ./sun { Latitude, Longitude, Site }
 import ./tally { Tally }
 import ./units { DepthInMetres, HeightInMetres, Metres }
@@ -68,65 +64,6 @@ const exit_not_placed: u8 = 1
 const exit_bad_input: u8 = 2
 const exit_lost_output: u8 = 3
 
-data BadInput { message: Text }
-
-fn open(file: cli.File) -> io.Reader {
-  io.reader(file.path()) catch e { fail BadInput { message: "{e.unquoted()}" } }
-}
-
-fn read_series(
-  file: cli.File,
-  take reader: io.Reader,
-  quantity: Quantity,
-  max_gap: GapLength,
-  edit sink: any Sink,
-) {
-  var parser = Parser.new(quantity, max_gap.seconds())
-  {
-    blocks.skip_mark(edit reader)
-    blocks.each_block(edit reader, block => parser.add_lines(block, edit sink))
-  } catch e {
-    message = match e {
-      BadLine(bad) => "{file.text()}: line {bad.line}: {bad.problem.message(quantity)}"
-      io.Error(error) => "{error.unquoted()}"
-    }
-
-    fail BadInput { message }
-  }
-}
-
-fn read_air(options: Options) -> Air {
-  var air = Air.new(i16(options.hot.units))
-  read_series(options.air, open(options.air), :air, options.air_gap, edit air)
-  air
-}
-
-fn read_record(options: Options) -> Record {
-  site = Site { latitude: options.latitude, longitude: options.longitude }
-  water = open(options.water)
-  if water.size() is none {
-    // The air may be a pipe too, which is only written once this one has been read.
-    var kept = Kept {}
-    read_series(options.water, water, :water, options.water_gap, edit kept)
-    air = read_air(options)
-    var counter = Counter.new(air, site)
-    for run in kept.runs { counter.count(run.first_minute, run.values) }
-    return counter.finish()
-  }
-
-  // The air is needed first, but a mistake in the water is reported first.
-  var mistake: BadInput? = none
-  air = read_air(options) catch bad {
-    mistake = bad
-    Air.new(0)
-  }
-
-  var counter = Counter.new(air, site)
-  read_series(options.water, water, :water, options.water_gap, edit counter)
-  if mistake is some(bad) { fail bad }
-  counter.finish()
-}
-
 fn read_sheet<T: Owned>(file: cli.File, parse: fn(Str) -> T fails BadSheet) -> T {
   bytes = io.reader(file.path()).read_all() catch e { fail BadInput { message: "{e.unquoted()}" } }
   text = bytes.utf8() else fail BadInput { message: "{file.text()}: it has to be saved as UTF-8" }
@@ -144,7 +81,13 @@ fn read_farm(sheets: Sheets) -> Farm {
 data Counted { tally: Tally, summary: Text }
 
 fn count_records(options: Options) -> Counted {
-  record = read_record(options)
+  record = record_files.read(
+    Source { file: options.water, quantity: :water, max_gap: options.water_gap.seconds() },
+    Source { file: options.air, quantity: :air, max_gap: options.air_gap.seconds() },
+    i16(options.hot.units),
+    Site { latitude: options.latitude, longitude: options.longitude },
+  )
+
   coverage = record.coverage()
     else fail BadInput { message: "no minute has both a water level and an air temperature" }
 

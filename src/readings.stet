@@ -34,6 +34,7 @@ pub type Parser {
   quantity: Quantity,
   series: Series,
   line_count: Size = 0,
+  first_reading_line: Size = 0,
   rows: QuickReader? = none,  // This is made once the header has given the separator.
 }
 
@@ -41,10 +42,38 @@ pub fn Parser.new(quantity: Quantity, max_gap: Gap) -> Parser {
   Parser { quantity, series: Series.new(max_gap) }
 }
 
+pub fn Parser.has_header(self) -> Bool { @rows is not none }
+
+// What was found in a part of a file, whose lines count from the part's start.
+pub type Part { series: Series, line_count: Size, first_reading_line: Size, mistake: BadLine? }
+
+// Forgets all but the header, to read a part from anywhere after it.
+pub fn Parser.start_part(edit self) { (@series, @line_count) = (@series.later_part(), 0) }
+
+pub fn Parser.part(self, mistake: BadLine?) -> Part {
+  Part {
+    series: @series,
+    line_count: @line_count,
+    first_reading_line: @first_reading_line,
+    mistake,
+  }
+}
+
+// Goes on as if it had read the part that comes next itself.
+pub fn Parser.join(edit self, part: Part, edit sink: any Sink) {
+  @series.join(part.series, edit sink) catch _ {
+    fail BadLine { line: @line_count + part.first_reading_line, problem: :out_of_order }
+  }
+
+  if part.mistake is some(bad) { fail BadLine { ..bad, line: @line_count + bad.line } }
+  @line_count += part.line_count
+}
+
 // The text is whole lines, each of which ends with LF or CR LF unless it's the file's last.
 pub fn Parser.add_lines(edit self, text: [u8], edit sink: any Sink) {
   var rest = text
   while not rest.is_empty() {
+    if @series.latest is none { @first_reading_line = @line_count + 1 }
     size = @add_some_lines(rest, edit sink) catch problem {
       fail BadLine { line: @line_count + 1, problem }
     }

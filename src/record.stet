@@ -12,7 +12,7 @@ pub data Record { spans: List<Span>, bins: Bins }
 
 // A sink for water levels, which counts them as they come.
 pub type Counter {
-  air: read Air,
+  air: Air,
   site: Site,
   day: Day,      // The latest one that was needed.
   waiting: Run,  // Levels are counted some thousands at a time.
@@ -21,7 +21,7 @@ pub type Counter {
 
 const max_waiting = 4096
 
-pub fn Counter.new(air: read Air, site: Site) -> Counter {
+pub fn Counter.new(take air: Air, site: Site) -> Counter {
   Counter {
     air,
     site,
@@ -43,9 +43,18 @@ pub Counter is Sink {
   }
 }
 
-pub fn Counter.finish(take self) -> Record {
-  @count_waiting()
-  @record
+// Puts together the counts of one file's parts.
+pub fn Record.of(take counters: List<Counter>) -> Record {
+  for edit counter in counters { counter.count_waiting() }
+
+  var record = (counters.pop() else panic("a file has a part")).record
+  for counter in counters {
+    record.spans.extend(counter.record.spans)
+    record.bins.add_all(counter.record.bins)
+  }
+
+  record.spans = spans.join(take record.spans)
+  record
 }
 
 fn Counter.count_waiting(edit self) {

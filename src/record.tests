@@ -22,7 +22,7 @@ fn record_of(water: [Run], temperatures: [Run]) -> Record {
   replay(temperatures, edit air)
   var counter = Counter.new(air, brest)
   replay(water, edit counter)
-  counter.finish()
+  Record.of([counter])
 }
 
 fn runs_of(gaps_and_sizes: [(u8, u8)], value_at: fn(Int) -> Int) -> List<Run> {

@@ -48,20 +48,40 @@ pub inline fn Bridge.value_at(self, minute: Int) -> Sample {
   Sample(Int(@from.value) + (2 * rise * (60 * minute - @from.second) + span).floor_div(2 * span))
 }
 
-// Takes a series' known minutes, in order of time.
+// Takes a series' known minutes, each of them once. Each part of a file comes in order of time.
 pub trait Sink {
   // The readings are close enough to be bridged, and have at least one minute.
   add(edit self, readings: Steady)
 }
 
-pub type Series { max_gap: Gap, latest: Reading? = none }
+pub type Series {
+  max_gap: Gap,
+  pub readonly latest: Reading? = none,
+
+  // A later part of a file can't tell what leads up to its first reading, so it holds that back.
+  is_later_part: Bool = false,
+  pub readonly held_back: Reading? = none,
+}
 
 pub data OutOfOrder {}
 
 pub fn Series.new(max_gap: Gap) -> Series { Series { max_gap } }
 
+pub fn Series.later_part(self) -> Series { Series { max_gap: @max_gap, is_later_part: true } }
+
+// Bridges to the part that comes next, and goes on from its end.
+pub fn Series.join(edit self, part: Series, edit sink: any Sink) {
+  @add(part.held_back else return, edit sink)
+  @latest = part.latest
+}
+
 // Gives the sink the minutes up to this reading. Those in a gap that's too long stay unknown.
 pub fn Series.add(edit self, reading: Reading, edit sink: any Sink) {
+  if @is_later_part and @latest is none {
+    (@held_back, @latest) = (reading, reading)
+    return
+  }
+
   from = match @latest {
     some(latest) if reading.second <= latest.second => fail OutOfOrder {}
     some(latest) if reading.second - latest.second <= @max_gap => latest

@@ -12,6 +12,15 @@ pub inline fn add(edit spans: List<Span>, span: Span) {
   }
 }
 
+// Puts spans that don't overlap in order, and joins those that touch.
+pub fn join(take parts: List<Span>) -> List<Span> {
+  parts.sort_by(span => span.first)
+  var joined = List<Span>()
+  for span in parts { add(edit joined, span) }
+
+  joined
+}
+
 // Whether a minute is in a set, which stays so up to the minute `until`.
 pub data Lookup { is_inside: Bool, until: Int }
 

@@ -60,6 +60,13 @@ pub fn Bins.add(edit self, stretch: Stretch) {
   @minutes += stretch.levels.size
 }
 
+pub fn Bins.add_all(edit self, other: Bins) {
+  @minutes += other.minutes
+  for at, count in other.counts {
+    if count > 0 { @counts[at] += count }
+  }
+}
+
 // A block's bin numbers stay in the first-level cache between the two loops.
 const block_size = 1024
 

@@ -11,6 +11,15 @@ pub type Air {
 
 pub fn Air.new(threshold: Temperature) -> Air { Air { threshold } }
 
+// Puts together the parts of one file.
+pub fn Air.join(parts: [Air]) -> Air {
+  Air {
+    threshold: parts[0].threshold,
+    known: spans.join(parts.flat_map(part => part.known)),
+    hot: spans.join(parts.flat_map(part => part.hot)),
+  }
+}
+
 pub Air is Sink {
   fn add(edit self, readings: Steady) {
     spans.add(edit @known, readings.minutes())
