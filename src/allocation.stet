@@ -1,11 +1,8 @@
 // Shares the plots' room between batches, as a flow of bags from targets to the plots that suit
 // them.
-import graph { Flow, Network }
 import ./admission { Bottleneck, Shortage }
+import ./cheapest { Choice, Order }
 import ./farm { Bags, Batch }
-
-// A plot that suits a target, and the cost of each bag that's put there.
-pub data Choice { target: Size, plot: Size, cost: u32 }
 
 // Some of a batch's bags, on the plot of one of the choices.
 pub data Lot { batch: Size, choice: Size, bags: Bags }
@@ -24,18 +21,16 @@ pub fn allocate(problem: Problem) -> Allocation {
   for choice in problem.choices { suitors[choice.plot].push(choice.target) }
 
   verdicts = admission.decide(problem.batches, problem.capacities, suitors, problem.target_count)
-  var limits = problem.edge_limits(), accepted = 0
+  var orders = List<Order>()
   for at, batch in problem.batches {
-    if not verdicts.is_accepted[at] { continue }
-    limits[problem.batch_edge(at)] = u32(batch.bags)
-    accepted += batch.bags
+    if verdicts.is_accepted[at] {
+      orders.push(Order { target: batch.target, bags: batch.bags })
+    }
   }
 
-  var costs = problem.choices.map(choice => choice.cost)
-  costs.grow_to(limits.size, 0)
-  cheapest = problem.network().min_cost_flow(source, sink, limits, costs, accepted)
+  flows = cheapest.flows(orders, problem.capacities, problem.choices, problem.target_count)
   Allocation {
-    lots: problem.deal(cheapest),
+    lots: problem.deal(verdicts.is_accepted, flows),
     shortages: verdicts.shortages,
     bottlenecks: verdicts.bottlenecks,
   }
@@ -51,39 +46,15 @@ pub spec fn Problem.is_for(self, choice: Int, target: Int) -> Bool {
   @choices.get(choice) is some(found) and found.target == target
 }
 
-// The nodes are the source, the sink, the targets and the plots.
-const source = 0
-const sink = 1
-
-fn target_node(target: Size) -> Int { 2 + target }
-fn Problem.plot_node(self, plot: Size) -> Int { 2 + @target_count + plot }
-
-// The edges are the choices, the plots' ways to the sink, and the batches' ways from the source.
-fn Problem.batch_edge(self, batch: Size) -> Int { @choices.size + @capacities.size + batch }
-
-fn Problem.network(self) -> Network {
-  var edges = @choices.map(choice => (target_node(choice.target), @plot_node(choice.plot)))
-  for plot in 0..@capacities.size { edges.push((@plot_node(plot), sink)) }
-  for batch in @batches { edges.push((source, target_node(batch.target))) }
-  Network.from_edges(@plot_node(@capacities.size), edges) else panic("each edge joins two nodes")
-}
-
-// A choice is never full. No batch is accepted yet.
-fn Problem.edge_limits(self) -> List<u32> {
-  List.filled(@choices.size, u32.max_value())
-    + @capacities.map(bags => u32(bags))
-    + List.filled(@batches.size, u32(0))
-}
-
 // Divides each target's flow between its batches. The earlier ones get the cheaper plots.
-fn Problem.deal(self, flow: Flow) -> List<Lot> {
+fn Problem.deal(self, is_accepted: [Bool], flows: [Bags]) -> List<Lot> {
   claim every lot in result { @allows(lot) }
 
-  var places = @places(flow), lots = List<Lot>()
+  var places = @places(flows), lots = List<Lot>()
   for at, batch in @batches {
     invariant @are_by_target(places) and every lot in lots { @allows(lot) }
 
-    var left = Int(flow.edge_flows[@batch_edge(at)])
+    var left = if is_accepted[at] { Int(batch.bags) } else { 0 }
     while left > 0 {
       (choice, room) = places[batch.target].pop() else panic("what flows into a target flows out")
       bags = min(left, room)
@@ -97,12 +68,12 @@ fn Problem.deal(self, flow: Flow) -> List<Lot> {
 }
 
 // Where each target's bags flow, as a choice and its bags, with the cheapest last.
-fn Problem.places(self, flow: Flow) -> List<List<(Size, Bags)>> {
+fn Problem.places(self, flows: [Bags]) -> List<List<(Size, Bags)>> {
   claim @are_by_target(result)
 
   var places = List.filled(@target_count, List<(Size, Bags)>())
   for at, choice in reverse @choices {
-    if flow.edge_flows[at] > 0 { places[choice.target].push((at, flow.edge_flows[at])) }
+    if flows[at] > 0 { places[choice.target].push((at, flows[at])) }
   }
 
   for target in 0..places.size {

@@ -154,7 +154,8 @@ fn plain_solution(problem: Problem) -> Solution {
 
   var costs = choices.map(each => each.cost)
   costs.grow_to(limits.size, 0)
-  Solution { lots: problem.deal(network.min_cost_flow(0, 1, limits, costs, accepted)), shortages }
+  flows = network.min_cost_flow(0, 1, limits, costs, accepted).edge_flows.map(bags => Bags(bags))
+  Solution { lots: problem.deal(limits[first_batch..].map(bags => bags > 0), flows), shortages }
 }
 
 fn positions(count: Size) -> List<Size> { List.filled_by(count, at => Size(at)) }
@@ -162,7 +163,7 @@ fn positions(count: Size) -> List<Size> { List.filled_by(count, at => Size(at)) 
 // There are few prices, so most farms have many plans that are equally good.
 test "it gives the plain version's very plan and reasons, on larger farms" (seed: u64) {
   var rng = random.new(seed)
-  target_count = 1 + rng.below(8)
+  target_count = if rng.below(8) == 0 { 63 + rng.below(4) } else { 1 + rng.below(8) }
   capacities = List.filled_by(1 + rng.below(25), _ => Bags(rng.below(30)))
   largest = 1 + rng.below(25)
   batches =

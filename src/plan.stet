@@ -1,6 +1,7 @@
 // Assigns batches to plots and table heights.
 import ./admission { Bottleneck, Shortage }
-import ./allocation { Choice, Problem }
+import ./allocation { Problem }
+import ./cheapest { Choice }
 import ./farm { Bags, Batch, Farm, Plot }
 import ./limits { Tables }
 import ./tally { Tally }
@@ -67,7 +68,7 @@ spec fn bags_of(batch: Int, placements: [Placement]) -> Int {
   placements.sum(placed => if placed.batch == batch { placed.bags } else { 0 })
 }
 
-// The flow library's answers aren't proved, so these two check every plan before it's shown.
+// The solver's answers aren't proved, so these two check every plan before it's shown.
 fn fits_the_plots(placements: [Placement], plots: [Plot]) -> Bool {
   claim result == every at, plot in plots { bags_on(at, placements) <= plot.capacity }
 
