@@ -1,6 +1,6 @@
 // Says why no table height meets a target.
 import ./farm { Target }
-import ./limits { Limit, Tables }
+import ./limits { Limit, Reach, Tables }
 import ./tally { Tally }
 import ./units { Height }
 
@@ -12,10 +12,11 @@ pub type Conflict =
 
 // Each limit cuts off the heights either above or below some point. So if no height meets them all,
 // either one limit or a pair is to blame, and this returns each such limit and pair.
-pub fn find(tables: Tables, target: Target, tally: Tally) -> List<Conflict> {
-  require tally.minutes > 0
-  claim every conflict in result { is_real(conflict, tables, target, tally) }
+pub fn find(tables: Tables, reach: Reach) -> List<Conflict> {
+  tested claim every conflict in result { is_real(conflict, tables, reach.target, reach.tally) }
 
+  target = reach.target
+  tally = reach.tally
   var found = List<Conflict>()
   var ceilings = List<(Limit, Height)>(), floors = List<(Limit, Height)>()
   for limit in Limit.all {
@@ -23,7 +24,7 @@ pub fn find(tables: Tables, target: Target, tally: Tally) -> List<Conflict> {
     invariant every end in ceilings { needs(end.0, tables.lowest, end.1, tables, target, tally) }
     invariant every end in floors { needs(end.0, end.1, tables.highest, tables, target, tally) }
 
-    if furthest_height(limit, tables, target, tally) is some(height) {
+    if reach.furthest(limit, tables) is some(height) {
       if limit.wants_lower { ceilings.push((limit, height)) } else { floors.push((limit, height)) }
     } else {
       easiest = if limit.wants_lower { tables.lowest } else { tables.highest }
@@ -75,29 +76,4 @@ spec fn needs(
   every height: Height {
     if meets(limit, height, tables, target, tally) { low <= height <= high }
   }
-}
-
-// The highest height that meets a limit that wants lower tables, or else the lowest that meets it.
-fn furthest_height(limit: Limit, tables: Tables, target: Target, tally: Tally) -> Height? {
-  require tally.minutes > 0
-  claim every other: Height {
-    if meets(limit, other, tables, target, tally) {
-      result is some(end) and if limit.wants_lower { other <= end } else { other >= end }
-    }
-  }
-
-  var furthest: Height? = none
-  for height in tables.lowest..tables.highest + 1 {
-    invariant every other: Height {
-      if other < height and meets(limit, other, tables, target, tally) {
-        limit.wants_lower and furthest is some(end) and other <= end
-      }
-    }
-
-    if not limit.is_met(target, tables.counts(tally, height), tally.minutes) { continue }
-    if not limit.wants_lower { return height }
-    furthest = height
-  }
-
-  furthest
 }

@@ -1,24 +1,24 @@
 import ./farm { Share, Target }
 import ./fixtures { even_tide, no_limits }
-import ./limits { Limit, Tables }
+import ./limits { Limit, Reach, Tables }
 import ./units { Percent }
 
 const tables = Tables { lowest: 400, highest: 600, wading_level: 1000 }
 
 test "limits that leave even one height don't conflict" {
   target = Target { ..no_limits, max_hot: 236_682, min_work: 236_682 }
-  expect find(tables, target, even_tide()).is_empty()
+  expect find(tables, Reach.of(target, even_tide())).is_empty()
 }
 
 test "heat and access pull in opposite directions" {
   target = Target { ..no_limits, max_hot: 236_682, min_work: 236_683 }
-  expect find(tables, target, even_tide()) == [:clash(:max_hot, 450, :min_work, 451)]
+  expect find(tables, Reach.of(target, even_tide())) == [:clash(:max_hot, 450, :min_work, 451)]
 }
 
 test "a limit that the plot can't reach is blamed alone, with the best that it offers" {
   target = Target { ..no_limits, min_submerged: 60.1, min_work: 289_278 }
-  expect find(tables, target, even_tide()) == [:out_of_reach(:min_submerged, 600)]
-  expect find(Tables { ..tables, wading_level: 450 }, target, even_tide())
+  expect find(tables, Reach.of(target, even_tide())) == [:out_of_reach(:min_submerged, 600)]
+  expect find(Tables { ..tables, wading_level: 450 }, Reach.of(target, even_tide()))
     == [:out_of_reach(:min_submerged, 600), :out_of_reach(:min_work, 236_682)]
 }
 
@@ -43,8 +43,8 @@ test "there's a conflict just when no height fits, and each one is real" (
     min_work: 525 * access,
   }
 
-  found = find(plot, target, tide)
-  expect found.is_empty() == (limits.best_height(plot, target, tide) is not none)
+  found = find(plot, Reach.of(target, tide))
+  expect found.is_empty() == (Reach.of(target, tide).best_height(plot) is not none)
   for height in plot.lowest..=plot.highest {
     met = Limit.all.filter(limit => limit.is_met(target, plot.counts(tide, height), 1000))
     for conflict in found {

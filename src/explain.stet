@@ -3,7 +3,7 @@ import printf
 import ./admission { Bottleneck, Shortage }
 import ./conflicts { Conflict }
 import ./farm { Farm, Plot, Target }
-import ./limits { Limit, Tables }
+import ./limits { Limit, Reach, Tables }
 import ./plan { Plan }
 import ./tally { Tally }
 import ./units { Depth, Percent, highest_height, in_metres, lowest_height }
@@ -48,9 +48,10 @@ data Reasons { is_hopeless: Bool, text: Text }
 fn reasons_for(target: Target, farm: Farm, tally: Tally) -> Reasons {
   require tally.minutes > 0
 
-  everywhere = conflicts.find(any_table, target, tally)
+  reach = Reach.of(target, tally)
+  everywhere = conflicts.find(any_table, reach)
   lines = if everywhere.is_empty() {
-    farm.plots.flat_map(plot => plot_conflicts(plot, farm.wade, target, tally))
+    farm.plots.flat_map(plot => plot_conflicts(plot, farm.wade, target, reach, tally))
   } else {
     everywhere.map(conflict => "  On any plot: {describe(conflict, target)}.")
   }
@@ -110,11 +111,17 @@ fn lack_of_room<E>(short: Shortage, crowd: Crowd, add: fn([u8]) fails E) {
   add(".\n")
 }
 
-fn plot_conflicts(plot: Plot, wade: Depth, target: Target, tally: Tally) -> List<Text> {
+fn plot_conflicts(
+  plot: Plot,
+  wade: Depth,
+  target: Target,
+  reach: Reach,
+  tally: Tally,
+) -> List<Text> {
   require tally.minutes > 0
 
   is_met_without_wading = Limit.min_work.is_met(target, tally.at(plot.highest), tally.minutes)
-  conflicts.find(Tables.on(plot, wade), target, tally).map(conflict => {
+  conflicts.find(Tables.on(plot, wade), reach).map(conflict => {
     is_too_deep = conflict is :out_of_reach(:min_work, _) and is_met_without_wading
     cause = if is_too_deep { ", wading in up to {in_metres(wade)} m" } else { "" }
     "  On {plot.name}: {describe(conflict, target)}{cause}."

@@ -1,7 +1,7 @@
 // Decides which table heights meet a target's limits, and which of them is best.
 import ./farm { Plot, Target }
 import ./tally { Counts, Tally }
-import ./units { Depth, Height, lowest_height, year_minutes }
+import ./units { Depth, Height, highest_height, lowest_height, year_minutes }
 
 // Each limit is easier to meet with a lower table, or else with a higher one.
 pub table Limit | wants_lower: Bool | is_minimum: Bool {
@@ -81,24 +81,79 @@ pub fn miss(target: Target, tally: Tally, height: Height) -> Int {
   (1000 * tally.at(height).submerged - target.ideal_submerged.units * tally.minutes).abs()
 }
 
-// Of the heights that meet every limit, returns the lowest that's nearest to the ideal.
-pub fn best_height(tables: Tables, target: Target, tally: Tally) -> Height? {
+// Where a target's limits are met on the whole shore, if wading is no object. The counts only move
+// one way as a table rises, so each limit has one end, and no plot needs a search of its own.
+pub type Reach {
+  pub readonly target: Target,
+  pub readonly tally: read Tally,
+  ends: [End; 4],  // By limit: the highest height that meets it if it wants lower, else the lowest.
+  ideal: Height,   // The lowest of the heights that are nearest to the ideal.
+} where tally.minutes > 0
+
+// It's just off the shore for a limit that's met nowhere.
+type End = Int where lowest_height - 1 <= it <= highest_height + 1
+
+pub fn Reach.of(target: Target, tally: read Tally) -> Reach {
   require tally.minutes > 0
-  claim is_best_below(tables.highest + 1, result, tables, target, tally)
 
-  var best: Height? = none
-  for height in tables.lowest..tables.highest + 1 {
-    invariant is_best_below(height, best, tables, target, tally)
-
-    if not meets_all(target, tables.counts(tally, height), tally.minutes) { continue }
-    if best is some(rival) and miss(target, tally, rival) <= miss(target, tally, height) {
-      continue
-    }
-
-    best = height
+  var ends = [End(0); 4]
+  for limit in Limit.all {
+    change = first_height(
+      height => limit.is_met(target, tally.at(height), tally.minutes) != limit.wants_lower
+    )
+    ends[Int(limit)] = change - Int(limit.wants_lower)
   }
 
-  best
+  // The nearest is on one side or the other of where the time submerged passes the ideal.
+  ideal = target.ideal_submerged.units * tally.minutes
+  above = min(first_height(height => 1000 * tally.at(height).submerged <= ideal), highest_height)
+  below = max(above - 1, lowest_height)
+  nearest = if miss(target, tally, below) <= miss(target, tally, above) { below } else { above }
+  Reach { target, tally, ends, ideal: lowest_like(nearest, lowest_height, tally) }
+}
+
+// The first height that passes a test which all the higher ones pass too, or else one past the
+// last.
+inline fn first_height(passes: fn(Height) -> Bool) -> Int {
+  var low = lowest_height, high = highest_height + 1
+  while low < high {
+    middle = low + (high - low) / 2
+    if passes(middle) { high = middle } else { low = middle + 1 }
+  }
+
+  low
+}
+
+// The lowest height from `floor` up that's submerged just as long as this one.
+fn lowest_like(height: Height, floor: Height, tally: Tally) -> Height {
+  var lowest = height
+  while lowest > floor and tally.at(lowest - 1).submerged == tally.at(height).submerged {
+    lowest -= 1
+  }
+
+  lowest
+}
+
+// The highest of the tables that meets a limit that wants lower ones, or else the lowest that does.
+pub inline fn Reach.furthest(self, limit: Limit, tables: Tables) -> Height? {
+  end = @ends[Int(limit)]
+  if limit.wants_lower {
+    return if end >= tables.lowest { min(end, tables.highest) } else { none }
+  }
+
+  if end > tables.highest { return none }
+  if limit is :min_work and end > tables.wading_level + @tally.clearance { return none }
+  max(end, tables.lowest)
+}
+
+// Of the heights that meet every limit, returns the lowest that's nearest to the ideal.
+pub fn Reach.best_height(self, tables: Tables) -> Height? {
+  tested claim is_best_below(tables.highest + 1, result, tables, @target, @tally)
+
+  low = max(try @furthest(:max_submerged, tables), try @furthest(:min_work, tables))
+  high = min(try @furthest(:min_submerged, tables), try @furthest(:max_hot, tables))
+  if low > high { return none }
+  if @ideal > high { lowest_like(high, low, @tally) } else { max(@ideal, low) }
 }
 
 // `best` fits, and no height below `end` that fits is nearer the ideal. It's none if none fits.
@@ -114,11 +169,4 @@ pub spec fn is_best_below(
       best is some(chosen) and miss(target, tally, chosen) <= miss(target, tally, other)
     }
   }
-}
-
-fn meets_all(target: Target, counts: Counts, minutes: Size) -> Bool {
-  require minutes > 0
-  claim result == is_within(target, counts, minutes)
-
-  Limit.all.all(limit => limit.is_met(target, counts, minutes))
 }

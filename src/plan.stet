@@ -3,7 +3,7 @@ import ./admission { Bottleneck, Shortage }
 import ./allocation { Problem }
 import ./cheapest { Choice }
 import ./farm { Bags, Batch, Farm, Plot }
-import ./limits { Tables }
+import ./limits { Reach, Tables }
 import ./tally { Tally }
 import ./units { Height }
 
@@ -122,8 +122,9 @@ fn find_options(farm: Farm, tally: Tally) -> List<Option> {
 
   var options = List<Option>()
   for target_at, target in farm.targets {
+    reach = Reach.of(target, tally)
     for plot_at, plot in farm.plots {
-      height = limits.best_height(Tables.on(plot, farm.wade), target, tally) else continue
+      height = reach.best_height(Tables.on(plot, farm.wade)) else continue
 
       // A bag costs its distance from the ideal time submerged, in millionths of all the time.
       cost = u32(1000 * limits.miss(target, tally, height) / tally.minutes)

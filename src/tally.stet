@@ -13,8 +13,11 @@ pub data Counts { submerged: Size, hot_dry: Size, workable: Size }
 
 const height_count = highest_height - lowest_height + 1
 
-pub type Tally { pub readonly minutes: Size, clearance: Depth, by_height: List<Counts> }
-  where by_height.size == height_count
+pub type Tally {
+  pub readonly minutes: Size,
+  pub readonly clearance: Depth,
+  by_height: List<Counts>,
+} where by_height.size == height_count
   claim is_in_order(@by_height)
 
 // A higher table is submerged no longer, and is hot or workable no less.
