@@ -6,7 +6,7 @@ import ./farm { Farm, Plot, Target }
 import ./limits { Limit, Reach, Tables }
 import ./plan { Plan }
 import ./tally { Tally }
-import ./units { Depth, Percent, highest_height, in_metres, lowest_height }
+import ./units { Percent, highest_height, in_metres, lowest_height }
 
 const any_table = Tables {
   lowest: lowest_height,
@@ -19,12 +19,15 @@ const any_table = Tables {
 pub fn shortages<E>(farm: Farm, plan: Plan, tally: Tally, add: fn([u8]) fails E) {
   require tally.minutes > 0
 
+  if plan.shortages.is_empty() { return }
+
+  names = farm.plots.map(plot => printf.replace_control_chars(plot.name))
   var by_target = Map<Size, Reasons>(), by_bottleneck = Map<Size, Crowd>()
   for short in plan.shortages {
     batch = farm.batches[short.batch]
     reasons = by_target.get_or_insert_by(
       batch.target,
-      () => reasons_for(farm.targets[batch.target], farm, tally),
+      () => reasons_for(Reach.of(farm.targets[batch.target], tally), farm, names),
     )
 
     size = "{batch.bags.with_noun("bag")}, {batch.age_months.with_noun("month")} old"
@@ -32,7 +35,7 @@ pub fn shortages<E>(farm: Farm, plan: Plan, tally: Tally, add: fn([u8]) fails E)
     if not reasons.is_hopeless {
       bottleneck = plan.bottlenecks[short.bottleneck]
       edit crowd =
-        by_bottleneck.get_or_insert_by(short.bottleneck, () => Crowd.on(bottleneck, farm))
+        by_bottleneck.get_or_insert_by(short.bottleneck, () => Crowd.on(bottleneck, farm, names))
       crowd.catch_up(bottleneck, short.batch, farm)
       lack_of_room(short, crowd, add)
     }
@@ -45,22 +48,35 @@ pub fn shortages<E>(farm: Farm, plan: Plan, tally: Tally, add: fn([u8]) fails E)
 // is to blame.
 data Reasons { is_hopeless: Bool, text: Text }
 
-fn reasons_for(target: Target, farm: Farm, tally: Tally) -> Reasons {
-  require tally.minutes > 0
-
-  reach = Reach.of(target, tally)
-  everywhere = conflicts.find(any_table, reach)
-  lines = if everywhere.is_empty() {
-    farm.plots.flat_map(plot => plot_conflicts(plot, farm.wade, target, reach, tally))
-  } else {
-    everywhere.map(conflict => "  On any plot: {describe(conflict, target)}.")
+// `names` has the plots' names, made safe to print.
+fn reasons_for(reach: Reach, farm: Farm, names: [Text]) -> Reasons {
+  demands = Limit.all.map(limit => demand(limit, reach.target))
+  var text = ""
+  for conflict in conflicts.find(any_table, reach) {
+    text.add("  On any plot: ")
+    describe(edit text, conflict, demands)
+    text.add(".\n")
   }
 
-  Reasons { is_hopeless: not everywhere.is_empty(), text: printable(lines) }
+  if not text.is_empty() { return Reasons { is_hopeless: true, text } }
+
+  wading = ", wading in up to {in_metres(farm.wade)} m"
+  for at, plot in farm.plots {
+    for conflict in conflicts.find(Tables.on(plot, farm.wade), reach) {
+      text.add("  On {names[at]}: ")
+      describe(edit text, conflict, demands)
+      if is_too_deep(conflict, plot, reach) { text.add(wading) }
+      text.add(".\n")
+    }
+  }
+
+  Reasons { is_hopeless: false, text }
 }
 
-fn printable(lines: [Text]) -> Text {
-  lines.map(line => "{printf.replace_control_chars(line)}\n").join("")
+// The plot would give enough time to work, if the farmer could wade out to it.
+fn is_too_deep(conflict: Conflict, plot: Plot, reach: Reach) -> Bool {
+  conflict is :out_of_reach(:min_work, _)
+    and Limit.min_work.is_met(reach.target, reach.tally.at(plot.highest), reach.tally.minutes)
 }
 
 // A bottleneck's plots, and the batches that have been accepted on them so far.
@@ -72,9 +88,9 @@ data Crowd {
   taken: Int = 0,
 }
 
-fn Crowd.on(bottleneck: Bottleneck, farm: Farm) -> Crowd {
+fn Crowd.on(bottleneck: Bottleneck, farm: Farm, names: [Text]) -> Crowd {
   var plot_names = ""
-  for at in bottleneck.plots { add_name(edit plot_names, farm.plots[at].name) }
+  for at in bottleneck.plots { add_name(edit plot_names, names[at]) }
 
   Crowd { plot_names, held: bottleneck.plots.sum(at => farm.plots[at].capacity) }
 }
@@ -82,14 +98,15 @@ fn Crowd.on(bottleneck: Bottleneck, farm: Farm) -> Crowd {
 // Adds the rivals that come before this batch.
 fn Crowd.catch_up(edit self, bottleneck: Bottleneck, batch: Size, farm: Farm) {
   while bottleneck.batches.get(@rival_count) is some(at) and at < batch {
-    add_name(edit @rival_names, farm.batches[at].name)
+    add_name(edit @rival_names, printf.replace_control_chars(farm.batches[at].name))
     @taken += farm.batches[at].bags
     @rival_count += 1
   }
 }
 
 fn add_name(edit names: Text, name: Str) {
-  names.add("{if names.is_empty() { "" } else { ", " }}{printf.replace_control_chars(name)}")
+  if not names.is_empty() { names.add(", ") }
+  names.add(name)
 }
 
 fn lack_of_room<E>(short: Shortage, crowd: Crowd, add: fn([u8]) fails E) {
@@ -111,32 +128,16 @@ fn lack_of_room<E>(short: Shortage, crowd: Crowd, add: fn([u8]) fails E) {
   add(".\n")
 }
 
-fn plot_conflicts(
-  plot: Plot,
-  wade: Depth,
-  target: Target,
-  reach: Reach,
-  tally: Tally,
-) -> List<Text> {
-  require tally.minutes > 0
-
-  is_met_without_wading = Limit.min_work.is_met(target, tally.at(plot.highest), tally.minutes)
-  conflicts.find(Tables.on(plot, wade), reach).map(conflict => {
-    is_too_deep = conflict is :out_of_reach(:min_work, _) and is_met_without_wading
-    cause = if is_too_deep { ", wading in up to {in_metres(wade)} m" } else { "" }
-    "  On {plot.name}: {describe(conflict, target)}{cause}."
-  })
-}
-
-fn describe(conflict: Conflict, target: Target) -> Text {
+// `demands` has the words for each limit.
+fn describe(edit text: Text, conflict: Conflict, demands: [Text]) {
   match conflict {
     :out_of_reach(limit, best) => {
       easiest = if limit.wants_lower { "lowest" } else { "highest" }
-      "it needs {demand(limit, target)}, but the {easiest} table gets {amount(limit, best)}"
+      text.add("it needs {demands[Int(limit)]}, but the {easiest} table gets {amount(limit, best)}")
     }
     :clash(lower, up_to, higher, from) => {
-      "{demand(lower, target)} needs {in_metres(up_to)} m or lower, "
-        + "but {demand(higher, target)} needs {in_metres(from)} m or higher"
+      text.add("{demands[Int(lower)]} needs {in_metres(up_to)} m or lower, ")
+      text.add("but {demands[Int(higher)]} needs {in_metres(from)} m or higher")
     }
   }
 }

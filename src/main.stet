@@ -99,10 +99,37 @@ fn count_records(options: Options) -> Counted {
   Counted { tally: counts, summary: report.summary(coverage, counts) }
 }
 
+// A file or a pipe takes a long output fastest in large writes of one size.
+const write_size = 1 << 17
+
+fn print(fill: fn(fn([u8]) fails io.Error) fails io.Error) {
+  io.with_stdout(write => {
+    var buffer = List<u8>()
+    fill(piece => {
+      var rest = piece
+      while buffer.size + rest.size >= write_size {
+        room = write_size - buffer.size
+        buffer.extend(rest[..room])
+        write(buffer)
+        buffer.clear()
+        rest = rest[room..]
+      }
+
+      buffer.extend(rest)
+    })
+
+    write(buffer)
+  })
+}
+
 fn run_heights(options: Options, rows: Rows) -> u8 {
   counted = count_records(options)
   table = report.heights(counted.tally, rows.from?.units, rows.to?.units, rows.step.units)
-  io.with_stdout(add => add("{counted.summary}\n{table}"))
+  print(add => {
+    add("{counted.summary}\n")
+    table.print(add)
+  })
+
   0
 }
 
@@ -110,10 +137,12 @@ fn run_plan(options: Options, sheets: Sheets) -> u8 {
   stock = read_farm(sheets)
   counted = count_records(options)
   chosen = plan.make(stock, counted.tally)
-  io.with_stdout(add => {
+  print(add => {
     add("{counted.summary}\n")
-    add(report.placements(stock, chosen, counted.tally))
-    add("\n{report.plot_use(stock, chosen)}\n{report.verdict(stock, chosen)}")
+    report.placements(stock, chosen, counted.tally).print(add)
+    add("\n")
+    report.plot_use(stock, chosen).print(add)
+    add("\n{report.verdict(stock, chosen)}")
     explain.shortages(stock, chosen, counted.tally, add)
   })
 

@@ -1,10 +1,10 @@
 // Words the results.
 import time
-import unicode
 import ./farm { Farm }
 import ./limits { Limit, Tables }
 import ./plan { Plan }
 import ./record { Coverage }
+import ./tables { Name, Table }
 import ./tally { Counts, Tally }
 import ./units { Height, Percent, highest_height, in_metres, lowest_height }
 
@@ -21,27 +21,26 @@ pub fn season_warning(coverage: Coverage) -> Text? {
 }
 
 // A missing end is taken from the water, so that the rows go from always to never submerged.
-pub fn heights(tally: Tally, from: Height?, to: Height?, step: Int) -> Text {
+pub fn heights(tally: Tally, from: Height?, to: Height?, step: Int) -> Table {
   require tally.minutes > 0, step > 0
 
   (low_water, high_water) = water_range(tally, step)
   first = from else min(low_water, to else low_water)
   last = to else max(high_water, first)
 
-  var rows: List<List<Text>> = [["height_m", "submerged_min", "hot_dry_min", "workable_min"]]
-  rows[0].append(rate_titles())
+  var table = Table.new(
+    ["height_m", "submerged_min", "hot_dry_min", "workable_min"] + rate_titles,
+    name_columns: 0,
+  )
   for height in first..=last by step {
     counts = tally.at(height)
-    totals: List<Text> = [
-      "{in_metres(height)}",
-      "{counts.submerged}",
-      "{counts.hot_dry}",
-      "{counts.workable}",
-    ]
-    rows.push(totals + rates(counts, tally.minutes))
+    table.add_decimal(in_metres(height))
+    for minutes in [counts.submerged, counts.hot_dry, counts.workable] { table.add_int(minutes) }
+
+    add_rates(edit table, counts, tally.minutes)
   }
 
-  format_table(rows, name_columns: 0)
+  table
 }
 
 // The multiples of `step` that are just outside the lowest and the highest water.
@@ -57,33 +56,35 @@ fn water_range(tally: Tally, step: Int) -> (Height, Height) {
   (low, high)
 }
 
-pub fn placements(farm: Farm, plan: Plan, tally: Tally) -> Text {
-  var rows: List<List<Text>> = [["batch", "plot", "bags", "height_m", "legs_m"]]
-  rows[0].append(rate_titles())
+pub fn placements(farm: Farm, plan: Plan, tally: Tally) -> Table {
+  plot_names = farm.plots.map(plot => Name.of(plot.name))
+  var table =
+    Table.new(["batch", "plot", "bags", "height_m", "legs_m"] + rate_titles, name_columns: 2)
   for placed in plan.placements {
     plot = farm.plots[placed.plot]
-    cells: List<Text> = [
-      farm.batches[placed.batch].name,
-      plot.name,
-      "{placed.bags}",
-      "{in_metres(placed.height)}",
-      "{in_metres(placed.height - plot.ground)}",
-    ]
-    counts = Tables.on(plot, farm.wade).counts(tally, placed.height)
-    rows.push(cells + rates(counts, tally.minutes))
+    table.add_name(Name.of(farm.batches[placed.batch].name))
+    table.add_name(plot_names[placed.plot])
+    table.add_int(placed.bags)
+    table.add_decimal(in_metres(placed.height))
+    table.add_decimal(in_metres(placed.height - plot.ground))
+    add_rates(edit table, Tables.on(plot, farm.wade).counts(tally, placed.height), tally.minutes)
   }
 
-  format_table(rows, name_columns: 2)
+  table
 }
 
-pub fn plot_use(farm: Farm, plan: Plan) -> Text {
+pub fn plot_use(farm: Farm, plan: Plan) -> Table {
   var used = List.filled(farm.plots.size, 0)
   for placed in plan.placements { used[placed.plot] += placed.bags }
 
-  var rows: List<List<Text>> = [["plot", "bags", "holds"]]
-  for at, plot in farm.plots { rows.push([plot.name, "{used[at]}", "{plot.capacity}"]) }
+  var table = Table.new(["plot", "bags", "holds"], name_columns: 1)
+  for at, plot in farm.plots {
+    table.add_name(Name.of(plot.name))
+    table.add_int(used[at])
+    table.add_int(plot.capacity)
+  }
 
-  format_table(rows, name_columns: 1)
+  table
 }
 
 pub fn verdict(farm: Farm, plan: Plan) -> Text {
@@ -91,20 +92,12 @@ pub fn verdict(farm: Farm, plan: Plan) -> Text {
   "Placed {placed.with_commas()} of {farm.batches.size.with_noun("batch", "batches")}.\n"
 }
 
-// The first columns hold names, and the rest hold numbers.
-fn format_table(rows: [List<Text>], name_columns: Size) -> Text {
-  numbers = List.filled(rows[0].size - name_columns, unicode.Align.right)
-  unicode.format_table(rows, List.filled(name_columns, unicode.Align.left) + numbers)
-}
+const rate_titles: List<Str> = ["submerged_pct", "hot_min_per_year", "work_min_per_year"]
 
-fn rate_titles() -> List<Text> { ["submerged_pct", "hot_min_per_year", "work_min_per_year"] }
-
-fn rates(counts: Counts, minutes: Size) -> List<Text> {
-  [
-    "{percent(counts.submerged, minutes)}",
-    "{Limit.max_hot.achieved(counts, minutes)}",
-    "{Limit.min_work.achieved(counts, minutes)}",
-  ]
+fn add_rates(edit table: Table, counts: Counts, minutes: Size) {
+  table.add_decimal(percent(counts.submerged, minutes))
+  table.add_int(Limit.max_hot.achieved(counts, minutes))
+  table.add_int(Limit.min_work.achieved(counts, minutes))
 }
 
 fn percent(count: Size, minutes: Size) -> Percent {
