@@ -49,7 +49,7 @@ pub simd fn read(
   require text.size >= 40,
     minute % group_lines == 0,
     minute < day_lines,
-    words.size == 8 * day_lines
+    words.size == 4 * day_lines
 
   Layout { line_size, ones_at, digit_count, .. } = layout
   first_group = minute / group_lines
@@ -57,23 +57,25 @@ pub simd fn read(
   // A byte has to be from the one that's expected up to `slack` above it.
   var midnight = [u8(0); row_size], slack = [u8(0); row_size]
   (ones, digits_end, line_end) = (u8(ones_at), u8(ones_at + digit_count + 1), u8(line_size))
+  for k in 0..row_size { midnight[k] = text[k] -% group_clocks[first_group][k] }
+
   for k in 0..row_size {
     is_digit = (u8(k) >= ones) & (u8(k) < digits_end) & (u8(k) != ones + 1)
-    midnight[k] = if is_digit { '0' } else { text[k] -% group_clocks[first_group][k] }
-    slack[k] = if is_digit { 9 } else if u8(k) >= line_end { 255 } else { 0 }
+    past_end: u8 = if u8(k) >= line_end { 255 } else { 0 }
+    midnight[k] = if is_digit { '0' } else { midnight[k] }
+    slack[k] = if is_digit { 9 } else { past_end }
   }
 
-  // The eight bytes from the ones digit on have the other digits, and any ending past the row.
-  first_word = text.load_le64(ones_at)
-  var ending_mask: u64 = 0
-  for at in row_size..line_size { ending_mask |= u64(0xff) << (8 * (at - ones_at)) }
+  // Only a line's CR or LF can be past the row.
+  is_long = line_size > row_size
+  ending = text.load_le16(line_size - 2)
 
   groups = min(min(day_lines - minute, values.size), (text.size - 16) / line_size) / group_lines
   var count: Size = 0
   for group in 0..groups {
     lines = text[count * line_size..(count + group_lines) * line_size + 16]
-    edit group_words = words[8 * count..8 * (count + group_lines)]
-    var expected = [u8(0); row_size], worst = [u8(0); row_size], changed: u64 = 0
+    edit group_words = words[4 * count..4 * (count + group_lines)]
+    var expected = [u8(0); row_size], worst = [u8(0); row_size]
     for k in 0..row_size {
       expected[k] = midnight[k] +% group_clocks[first_group + group][k]
     }
@@ -83,9 +85,9 @@ pub simd fn read(
         worst[k] = max(worst[k], lines[line * line_size + k] -% expected[k] -% line_clocks[line][k])
       }
 
-      word = lines.load_le64(line * line_size + ones_at)
-      group_words.store_le64(8 * line, word)
-      changed |= word ^ first_word
+      // The ones digit is mixed into the decimal mark, which puts all four digits in four bytes.
+      digits = line * line_size + ones_at
+      group_words.store_le32(4 * line, lines.load_le32(digits + 1) ^ u32(lines[digits]))
     }
 
     var wrong: u32 = 0
@@ -93,27 +95,31 @@ pub simd fn read(
       wrong |= if worst[k] > slack[k] { u32(1) << k } else { 0 }
     }
 
-    if wrong != 0 or (changed & ending_mask) != 0 { break }
+    if is_long {
+      for line in 1..=group_lines { wrong |= u32(lines.load_le16(line * line_size - 2) ^ ending) }
+    }
+
+    if wrong != 0 { break }
     count += group_lines
   }
 
-  convert(words[..8 * count], layout, edit values[..count])
+  convert(words[..4 * count], layout, text[ones_at + 1], edit values[..count])
   count
 }
 
-inline fn convert(words: [u8], layout: Layout, edit values: [Sample]) {
-  require words.size == 8 * values.size
+// Each word has the ones digit mixed with `mark`, and then the three bytes that came after those.
+inline fn convert(words: [u8], layout: Layout, mark: u8, edit values: [Sample]) {
+  require words.size == 4 * values.size
 
   scale: i16 = if layout.has_thousandths { 10 } else { 1 }
   sign: i16 = if layout.is_negative { -1 } else { 1 }
   tens = i16(layout.tens)
-  tenth: u8 = if layout.digit_count > 1 { 15 } else { 0 }
-  hundredth: u8 = if layout.digit_count > 2 { 15 } else { 0 }
-  thousandth: u8 = if layout.digit_count > 3 { 15 } else { 0 }
+  tenth: u16 = if layout.digit_count > 1 { 15 } else { 0 }
+  hundredth: u16 = if layout.digit_count > 2 { 15 } else { 0 }
+  thousandth: u16 = if layout.digit_count > 3 { 15 } else { 0 }
   for line in 0..values.size {
-    hundredths = 100 * i16(words[8 * line] & 15)
-      + 10 * i16(words[8 * line + 2] & tenth)
-      + i16(words[8 * line + 3] & hundredth)
-    values[line] = sign * (tens + scale * hundredths + i16(words[8 * line + 4] & thousandth))
+    (low, high) = (words.load_le16(4 * line), words.load_le16(4 * line + 2))
+    hundredths = 100 * ((low ^ u16(mark)) & 15) + 10 * ((low >> 8) & tenth) + (high & hundredth)
+    values[line] = sign * (tens + scale * i16(hundredths) + i16((high >> 8) & thousandth))
   }
 }

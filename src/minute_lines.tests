@@ -19,7 +19,7 @@ test "it takes a whole day of lines that are alike, and stops at midnight" {
   }
 
   first = each(0, 10, 1430)
-  var words = List.filled(8 * day_lines, u8(0)), values = List.filled(2000, Sample(0))
+  var words = List.filled(4 * day_lines, u8(0)), values = List.filled(2000, Sample(0))
   count = read(text.bytes[first * layout.line_size..], layout, first, edit words, edit values)
   expect values[..count] == List.filled_by(day_lines - first, line => Sample(6 * (first + line)))
 }

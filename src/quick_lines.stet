@@ -29,7 +29,7 @@ pub type QuickReader {
   midnight: Second = 0,
   zone: Zone,
   values: List<Sample> = List.filled(max_lines, Sample(0)),
-  words: List<u8> = List.filled(8 * day_lines, u8(0)),
+  words: List<u8> = List.filled(4 * day_lines, u8(0)),
 }
 
 // The most that are read in one call.
@@ -197,7 +197,7 @@ inline fn read_value(line: [u8], value_at: ValueAt, format: Format) -> (Sample, 
   unsigned =
     ((cell ^ 0x30_30_30_30_30_30_30_30) & ((u64(1) << (8 * cell_size)) - 1)) >> (8 * sign_size)
   padding = Int(((cell >> (8 * sign_size)) & 0x10_00) == 0)  // Only a digit has this bit.
-  digits = unsigned <<% (8 * padding)
+  digits = unsigned << (8 * padding)
   size = cell_size - sign_size + padding
   if size < 2 or size > 3 + format.places { return none }
 

@@ -2,7 +2,7 @@
 import time
 import ./weather { Air }
 import ./series { Run, Sink, Steady }
-import ./spans { Span }
+import ./spans { Span, Spell }
 import ./sun { Day, Site }
 import ./tally { Bins, Stretch }
 import ./units { Level }
@@ -14,9 +14,13 @@ pub data Record { spans: List<Span>, bins: Bins }
 pub type Counter {
   air: Air,
   site: Site,
-  day: Day,      // The latest one that was needed.
-  waiting: Run,  // Levels are counted some thousands at a time.
+  waiting: Run,  // Levels that come a few at a time are gathered, and counted together.
   record: Record,
+
+  // The latest of each that was needed.
+  day: Day,
+  known: Spell = Spell {},
+  heat: Spell = Spell {},
 }
 
 const max_waiting = 4096
@@ -34,6 +38,12 @@ pub fn Counter.new(take air: Air, site: Site) -> Counter {
 pub Counter is Sink {
   fn add(edit self, readings: Steady) {
     first_minute = readings.minutes().first
+    if readings.is_by_minute() and readings.values.size > 100 {
+      @count_waiting()
+      @count(first_minute, readings.values[1..])
+      return
+    }
+
     if first_minute != @waiting.end_minute() or @waiting.values.size >= max_waiting {
       @count_waiting()
       @waiting.first_minute = first_minute
@@ -68,19 +78,19 @@ fn Counter.count_waiting(edit self) {
 pub fn Counter.count(edit self, first_minute: Int, levels: [Level]) {
   var first = first_minute
   while first < first_minute + levels.size {
-    known = spans.look_up(@air.known, first)
-    if not known.is_inside {
-      first = known.until
+    @known.move_to(first, @air.known)
+    if not @known.is_inside {
+      first = @known.end
       continue
     }
 
     if not @day.has(first) { @day = @site.day_at(first) }
     light = @day.light_at(first)
-    heat = spans.look_up(@air.hot, first)
-    end = min(min(known.until, heat.until), min(light.until, first_minute + levels.size))
+    @heat.move_to(first, @air.hot)
+    end = min(min(@known.end, @heat.end), min(light.until, first_minute + levels.size))
     @record.bins.add(Stretch {
       levels: levels[first - first_minute..end - first_minute],
-      is_hot: heat.is_inside,
+      is_hot: @heat.is_inside,
       is_daylight: light.is_daylight,
     })
 

@@ -18,6 +18,9 @@ pub fn Steady.at(self, number: Size) -> Reading {
   Reading { second: @first + number * @step, value: @values[number] }
 }
 
+// Each reading is a minute's value as it stands.
+pub fn Steady.is_by_minute(self) -> Bool { @step == 60 and @first % 60 == 0 }
+
 // The minutes that start after the first reading, up to and including the last.
 pub fn Steady.minutes(self) -> Span {
   Span { first: minute_after(@first), end: minute_after(@at(@values.size - 1).second) }
@@ -116,7 +119,7 @@ pub fn Run.end_minute(self) -> Int { @first_minute + @values.size }
 
 // Adds the minutes of readings that start where the run ends.
 pub fn Run.add(edit self, readings: Steady) {
-  if readings.step == 60 and readings.first % 60 == 0 {
+  if readings.is_by_minute() {
     @values.extend(readings.values[1..])
     return
   }

@@ -21,12 +21,17 @@ pub fn join(take parts: List<Span>) -> List<Span> {
   joined
 }
 
-// Whether a minute is in a set, which stays so up to the minute `until`.
-pub data Lookup { is_inside: Bool, until: Int }
+// Consecutive minutes that are all in a set, or all outside it.
+pub data Spell { first: Int = 0, end: Int = 0, is_inside: Bool = false }
 
-pub fn look_up(spans: [Span], minute: Int) -> Lookup {
-  next = spans.get(spans.partition_point(span => span.end <= minute))
-    else return Lookup { is_inside: false, until: Int.max_value() }
-  is_inside = next.first <= minute
-  Lookup { is_inside, until: if is_inside { next.end } else { next.first } }
+// Moves to the rest of the spell that has this minute, unless it's there already.
+pub inline fn Spell.move_to(edit self, minute: Int, spans: [Span]) {
+  if not @first <= minute < @end { self = spell_from(minute, spans) }
+}
+
+fn spell_from(first: Int, spans: [Span]) -> Spell {
+  next = spans.get(spans.partition_point(span => span.end <= first))
+    else return Spell { first, end: Int.max_value() }
+  is_inside = next.first <= first
+  Spell { first, end: if is_inside { next.end } else { next.first }, is_inside }
 }

@@ -47,14 +47,14 @@ pub proof fn raising_never_adds_time_underwater(tally: Tally, low: Height, high:
 }
 
 // There's a bin for each height in each of four rows, for mild and hot minutes by night and by day.
-pub type Bins { minutes: Size, counts: List<Size> } where counts.size == 4 * height_count
+pub type Bins { minutes: Size, counts: List<u64> } where counts.size == 4 * height_count
 
 fn row_start(is_hot: Bool, is_daylight: Bool) -> Int {
   (2 * Int(is_daylight) + Int(is_hot)) * height_count
 }
 
 pub fn Bins.new() -> Bins {
-  Bins { minutes: 0, counts: List.filled(4 * height_count, Size(0)) }
+  Bins { minutes: 0, counts: List.filled(4 * height_count, u64(0)) }
 }
 
 pub fn Bins.add(edit self, stretch: Stretch) {
@@ -73,10 +73,16 @@ pub fn Bins.add_all(edit self, other: Bins) {
 // A block's bin numbers stay in the first-level cache between the two loops.
 const block_size = 1024
 
-simd fn add_to_row(levels: [Level], edit row: [Size]) {
+// The tide often stays in one bin for a while, and each addition to it would wait for the last. So
+// this many parts of a block take turns.
+const ways = 8
+
+type BinNumber = u16 where it < height_count
+
+simd fn add_to_row(levels: [Level], edit row: [u64]) {
   require row.size == height_count
 
-  var numbers = [u16(0); block_size], start: Size = 0
+  var numbers = [BinNumber(0); block_size], start: Size = 0
   while start < levels.size {
     size = min(block_size, levels.size - start)
     for lane in 0..size {
@@ -84,7 +90,12 @@ simd fn add_to_row(levels: [Level], edit row: [Size]) {
       numbers[lane] = u16(Int(levels[start + lane]) - 10 * lowest_height + 9) / 10
     }
 
-    for number in numbers[..size] { row[number] += 1 }
+    part = size / ways
+    for at in 0..part {
+      for way in 0..ways { row[numbers[way * part + at]] += 1 }
+    }
+
+    for number in numbers[ways * part..size] { row[number] += 1 }
 
     start += size
   }
@@ -117,5 +128,5 @@ pub fn Bins.add_up(self, clearance: Depth) -> Tally {
 }
 
 fn Bins.bin(self, at: Int, is_hot: Bool, is_daylight: Bool) -> Size {
-  @counts[row_start(is_hot, is_daylight) + at]
+  Size(@counts[row_start(is_hot, is_daylight) + at])
 }
