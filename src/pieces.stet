@@ -7,7 +7,7 @@ import ./readings { Parser, Part }
 import ./series { Sink }
 
 // In bytes. A block stays in the second-level cache while it's parsed.
-pub data Sizes { piece: Size = 1 << 20, block: Size = 1 << 17 } where piece > 0, block > 0
+pub data Sizes { piece: Size = 1 << 20, block: Size = 1 << 18 } where piece > 0, block > 0
 
 // Hands out the pieces' numbers.
 type Queue { next: Size = 0, count: Size }
@@ -22,32 +22,35 @@ fn Queue.close(edit self) { @count = 0 }
 
 locked port Pieces = Queue { take_next, close }
 
-// Returns copies of `empty`, which have each been given some of the minutes. One was given them
-// all, in order, if the file is small or is a pipe.
+// Returns new sinks, which have each been given some of the minutes. One was given them all, in
+// order, if the file is small or is a pipe.
 pub fn read<S: Sink + Copy + Owned>(
   file: io.File,
   take parser: Parser,
-  take empty: S,
-  sizes: Sizes = Sizes {},
+  sizes: Sizes,
+  new_sink: concurrent fn() -> S,
 ) -> List<S> {
   var reader = file.reader()
   blocks.skip_mark(edit reader)
   size = reader.size() else 0
   if size <= sizes.piece {
-    blocks.each_block(edit reader, block => parser.add_lines(block, edit empty))
-    return [empty]
+    var sink = new_sink()
+    blocks.each_block(edit reader, block => parser.add_lines(block, edit sink))
+    return [sink]
   }
 
   while not parser.has_header() {
-    line = reader.read_line() else return [empty]
-    parser.add_lines(concat([line, "\r\n"]), edit empty)
+    line = reader.read_line() else return [new_sink()]
+    parser.add_before_header(line)
   }
 
-  start = reader.position() - 1  // The header's LF is the first that a line follows.
-  count = (size - start).ceil_div(sizes.piece)
+  // The header's LF is the first that a line follows. With many pieces, the cores end together.
+  body = Piece { start: reader.position() - 1, end: size, file_size: size }
+  fitted = Sizes { ..sizes, piece: min(sizes.piece, max(size / 64, sizes.block / 2 + 1)) }
+  count = (body.end - body.start).ceil_div(fitted.piece)
   workers = List.filled(min(cores.count(), count), 0)
   var shares = with Pieces = Queue { count } {
-    cores.map(workers, _ => read_share(file, start, size, parser, empty, sizes))
+    cores.map(workers, _ => read_share(file, body, fitted, parser, new_sink()))
   }
 
   var sinks = List<S>(), parts = List<(Size, Part)>()
@@ -67,16 +70,15 @@ data Share<S> { sink: S, parts: List<(Size, Part)> }
 
 fn read_share<S: Sink + Owned>(
   file: io.File,
-  start: Size,
-  size: Size,
+  body: Piece,
+  sizes: Sizes,
   take parser: Parser,
   take sink: S,
-  sizes: Sizes,
 ) -> Share<S> {
   var buffer = List.filled(sizes.block, u8(0)), parts = List<(Size, Part)>()
   while Pieces.take_next() is some(number) {
-    from = start + number * sizes.piece
-    piece = Piece { start: from, end: min(from + sizes.piece, size), file_size: size }
+    start = body.start + number * sizes.piece
+    piece = Piece { ..body, start, end: min(start + sizes.piece, body.end) }
     parser.start_part()
     var mistake: readings.BadLine? = none
     blocks.each_block_in(

@@ -12,7 +12,12 @@ type Outcome = parsed(List<(Int, Int)>) | refused(BadLine)
 
 fn outcome(text: [u8], quantity: Quantity, max_gap: Gap, sizes: Sizes) -> Outcome {
   Fs.files["file"] = copy text
-  sinks = read(io.open("file"), Parser.new(quantity, max_gap), Kept {}, sizes) catch BadLine(bad) {
+  sinks = read(
+    io.open("file"),
+    Parser.new(quantity, max_gap),
+    sizes,
+    () => Kept {},
+  ) catch BadLine(bad) {
     return :refused(bad)
   }
 

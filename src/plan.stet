@@ -99,8 +99,17 @@ fn has_every_bag(placements: [Placement], shortages: [Shortage], batches: [Batch
     counted[placed.batch] += placed.bags
   }
 
+  var is_turned_away = List.filled(batches.size, false)
+  for done, short in shortages {
+    invariant every at, is_listed in is_turned_away {
+      is_listed == shortages[..done].any(each => each.batch == at)
+    }
+
+    is_turned_away[short.batch] = true
+  }
+
   for at, batch in batches {
-    due = if shortages.any(short => short.batch == at) { 0 } else { batch.bags }
+    due = if is_turned_away[at] { 0 } else { batch.bags }
     if counted[at] != due { return false }
   }
 

@@ -44,6 +44,14 @@ pub fn Parser.new(quantity: Quantity, max_gap: Gap) -> Parser {
 
 pub fn Parser.has_header(self) -> Bool { @rows is not none }
 
+// Takes a line without its ending, which is the header unless it's to be ignored.
+pub fn Parser.add_before_header(edit self, line: [u8]) {
+  require not @has_header()
+
+  @line_count += 1
+  _ = @parse_line(line) catch problem { fail BadLine { line: @line_count, problem } }
+}
+
 // What was found in a part of a file, whose lines count from the part's start.
 pub type Part { series: Series, line_count: Size, first_reading_line: Size, mistake: BadLine? }
 

@@ -18,7 +18,7 @@ pub fn read(water: Source, temperatures: Source, hot: Temperature, site: Site) -
   file = water.open()
   if file.reader().size() is none {
     // The air may be a pipe too, which is only written once this one has been read.
-    runs = water.read(file, Kept {}).flat_map(kept => kept.runs)
+    runs = water.read(file, () => Kept {}).flat_map(kept => kept.runs)
     var counter = Counter.new(read_air(temperatures, hot), site)
     for run in runs { counter.count(run.first_minute, run.values) }
 
@@ -26,23 +26,27 @@ pub fn read(water: Source, temperatures: Source, hot: Temperature, site: Site) -
   }
 
   air = read_air(temperatures, hot) catch bad {
-    _ = water.read(file, Air.new(hot))
+    _ = water.read(file, () => Air.new(hot))
     fail bad
   }
 
-  Record.of(water.read(file, Counter.new(air, site)))
+  Record.of(water.read(file, () => Counter.new(air, site)))
 }
 
 fn read_air(source: Source, hot: Temperature) -> Air {
-  Air.join(source.read(source.open(), Air.new(hot)))
+  Air.join(source.read(source.open(), () => Air.new(hot)))
 }
 
 fn Source.open(self) -> io.File {
   io.open(@file.path()) catch e { fail BadInput { message: "{e.unquoted()}" } }
 }
 
-fn Source.read<S: Sink + Copy + Owned>(self, file: io.File, take empty: S) -> List<S> {
-  pieces.read(file, Parser.new(@quantity, @max_gap), empty) catch e {
+fn Source.read<S: Sink + Copy + Owned>(
+  self,
+  file: io.File,
+  new_sink: concurrent fn() -> S,
+) -> List<S> {
+  pieces.read(file, Parser.new(@quantity, @max_gap), pieces.Sizes {}, new_sink) catch e {
     message = match e {
       BadLine(bad) => "{@file.text()}: line {bad.line}: {bad.problem.message(@quantity)}"
       io.Error(error) => "{error.unquoted()}"

@@ -105,6 +105,7 @@ simd fn add_to_row(levels: [Level], edit row: [u64]) {
 // table, the water has to be at least `clearance` below its top.
 pub fn Bins.add_up(self, clearance: Depth) -> Tally {
   var by_height = List<Counts>(), counts = Counts { submerged: @minutes, hot_dry: 0, workable: 0 }
+  by_height.reserve(height_count)
   for at in 0..height_count {
     // No bin is negative, so each height's counts move one way from those of all the lower ones.
     invariant is_in_order(by_height)
