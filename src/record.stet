@@ -12,7 +12,7 @@ pub data Record { spans: List<Span>, bins: Bins }
 
 // A sink for water levels, which counts them as they come.
 pub type Counter {
-  air: Air,
+  air: Frozen<Air>,
   site: Site,
   waiting: Run,  // Levels that come a few at a time are gathered, and counted together.
   record: Record,
@@ -25,7 +25,7 @@ pub type Counter {
 
 const max_waiting = 4096
 
-pub fn Counter.new(take air: Air, site: Site) -> Counter {
+pub fn Counter.new(take air: Frozen<Air>, site: Site) -> Counter {
   Counter {
     air,
     site,

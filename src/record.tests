@@ -20,7 +20,7 @@ fn replay(runs: [Run], edit sink: any Sink) {
 fn record_of(water: [Run], temperatures: [Run]) -> Record {
   var air = Air.new(0)
   replay(temperatures, edit air)
-  var counter = Counter.new(air, brest)
+  var counter = Counter.new(Frozen.of(air), brest)
   replay(water, edit counter)
   Record.of([counter])
 }

@@ -26,15 +26,16 @@ pub fn read(water: Source, temperatures: Source, hot: Temperature, site: Site) -
   }
 
   air = read_air(temperatures, hot) catch bad {
-    _ = water.read(file, () => Air.new(hot))
+    // Nothing is counted without any air, so this only checks the water.
+    _ = water.read(file, () => Counter.new(Frozen.of(Air.new(hot)), site))
     fail bad
   }
 
   Record.of(water.read(file, () => Counter.new(air, site)))
 }
 
-fn read_air(source: Source, hot: Temperature) -> Air {
-  Air.join(source.read(source.open(), () => Air.new(hot)))
+fn read_air(source: Source, hot: Temperature) -> Frozen<Air> {
+  Frozen.of(Air.join(source.read(source.open(), () => Air.new(hot))))
 }
 
 fn Source.open(self) -> io.File {

@@ -1,11 +1,11 @@
 #!/usr/bin/env python3
-"""Runs the built program on twenty years of records, and checks it against a plain count."""
+"""Runs the built program on years of records, and checks it against a plain count."""
 import csv
 import os
 import subprocess
 import sys
 from collections import Counter
-from datetime import datetime
+from datetime import datetime, timedelta, timezone
 from pathlib import Path
 
 EXAMPLE = Path(__file__).resolve().parent.parent / "example"
@@ -57,6 +57,20 @@ def check_every_height():
     assert 0.505 < int(row[3]) / sum(seen.values()) < 0.515, row
 
 
+def check_french_form():
+    expected = run(["heights", "--step", "0.01"], 0)
+    paris = timezone(timedelta(hours=1))
+    for path in Path("water.csv"), Path("air.csv"):
+        header, *rows = (line.split(",") for line in path.read_text().splitlines())
+        with open(path, "w", newline="\r\n") as french:
+            print(*header, sep=";", file=french)
+            for stamp, cell in rows:
+                local = datetime.fromisoformat(stamp.replace("Z", "+00:00")).astimezone(paris)
+                french.write(f"{local.isoformat()};{cell.replace('.', ',')}\n")
+
+    assert run(["heights", "--step", "0.01"], 0) == expected
+
+
 def plan(folder, exit_code):
     sheets = [f"--{name}={folder}/{name}.csv" for name in ("plots", "targets", "batches")]
     return run(["plan", *sheets], exit_code)
@@ -88,3 +102,8 @@ subprocess.run([sys.executable, EXAMPLE / "make_records.py", "20"], check=True)
 check_every_height()
 assert "Placed 3 of 4 batches." in plan(EXAMPLE, 1)
 check_large_farm()
+
+# Levels at every minute are read by other code than those at every ten.
+subprocess.run([sys.executable, EXAMPLE / "make_records.py", "3", "1"], check=True)
+check_every_height()
+check_french_form()
