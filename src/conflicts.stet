@@ -13,7 +13,7 @@ pub type Conflict =
 // Each limit cuts off the heights either above or below some point. So if no height meets them all,
 // either one limit or a pair is to blame, and this returns each such limit and pair.
 pub fn find(tables: Tables, reach: Reach) -> List<Conflict> {
-  tested claim every conflict in result { is_real(conflict, tables, reach.target, reach.tally) }
+  claim every conflict in result { is_real(conflict, tables, reach.target, reach.tally) }
 
   target = reach.target
   tally = reach.tally

@@ -89,6 +89,16 @@ pub type Reach {
   ends: [End; 4],  // By limit: the highest height that meets it if it wants lower, else the lowest.
   ideal: Height,   // The lowest of the heights that are nearest to the ideal.
 } where tally.minutes > 0
+  claim every limit: Limit { is_end(@ends[Int(limit)], limit, @target, @tally) }
+  claim every height: Height { miss(@target, @tally, @ideal) <= miss(@target, @tally, height) }
+
+// The limit is met at just the heights on its own side of `end`, including that one.
+spec fn is_end(end: Int, limit: Limit, target: Target, tally: Tally) -> Bool {
+  every height: Height {
+    limit.holds(target, tally.at(height), tally.minutes)
+      == if limit.wants_lower { height <= end } else { height >= end }
+  }
+}
 
 // It's just off the shore for a limit that's met nowhere.
 type End = Int where lowest_height - 1 <= it <= highest_height + 1
@@ -96,20 +106,34 @@ type End = Int where lowest_height - 1 <= it <= highest_height + 1
 pub fn Reach.of(target: Target, tally: read Tally) -> Reach {
   require tally.minutes > 0
 
-  var ends = [End(0); 4]
-  for limit in Limit.all {
-    change = first_height(
-      height => limit.is_met(target, tally.at(height), tally.minutes) != limit.wants_lower
-    )
-    ends[Int(limit)] = change - Int(limit.wants_lower)
-  }
+  ends = [
+    end_of(:min_submerged, target, tally),
+    end_of(:max_submerged, target, tally),
+    end_of(:max_hot, target, tally),
+    end_of(:min_work, target, tally),
+  ]
+  Reach { target, tally, ends, ideal: nearest_to_ideal(target, tally) }
+}
 
-  // The nearest is on one side or the other of where the time submerged passes the ideal.
+fn end_of(limit: Limit, target: Target, tally: Tally) -> End {
+  require tally.minutes > 0
+  claim is_end(result, limit, target, tally)
+
+  change = first_height(
+    height => limit.is_met(target, tally.at(height), tally.minutes) != limit.wants_lower
+  )
+  change - Int(limit.wants_lower)
+}
+
+// It's on one side or the other of where the time submerged passes the ideal.
+fn nearest_to_ideal(target: Target, tally: Tally) -> Height {
+  claim every height: Height { miss(target, tally, result) <= miss(target, tally, height) }
+
   ideal = target.ideal_submerged.units * tally.minutes
   above = min(first_height(height => 1000 * tally.at(height).submerged <= ideal), highest_height)
   below = max(above - 1, lowest_height)
   nearest = if miss(target, tally, below) <= miss(target, tally, above) { below } else { above }
-  Reach { target, tally, ends, ideal: lowest_like(nearest, lowest_height, tally) }
+  lowest_like(nearest, lowest_height, tally)
 }
 
 // The first height that passes a test which all the higher ones pass too, or else one past the
@@ -117,6 +141,10 @@ pub fn Reach.of(target: Target, tally: read Tally) -> Reach {
 inline fn first_height(passes: fn(Height) -> Bool) -> Int {
   var low = lowest_height, high = highest_height + 1
   while low < high {
+    invariant lowest_height <= low <= high <= highest_height + 1
+    invariant low == lowest_height or not passes(low - 1)
+    invariant high > highest_height or passes(high)
+
     middle = low + (high - low) / 2
     if passes(middle) { high = middle } else { low = middle + 1 }
   }
@@ -126,6 +154,9 @@ inline fn first_height(passes: fn(Height) -> Bool) -> Int {
 
 // The lowest height from `floor` up that's submerged just as long as this one.
 fn lowest_like(height: Height, floor: Height, tally: Tally) -> Height {
+  require floor <= height
+  claim floor <= result <= height and tally.at(result).submerged == tally.at(height).submerged
+
   var lowest = height
   while lowest > floor and tally.at(lowest - 1).submerged == tally.at(height).submerged {
     lowest -= 1
@@ -136,6 +167,14 @@ fn lowest_like(height: Height, floor: Height, tally: Tally) -> Height {
 
 // The highest of the tables that meets a limit that wants lower ones, or else the lowest that does.
 pub inline fn Reach.furthest(self, limit: Limit, tables: Tables) -> Height? {
+  claim if result is some(end) { tables.lowest <= end <= tables.highest }
+  claim every height: Height {
+    if tables.lowest <= height <= tables.highest {
+      limit.holds(@target, tables.counts(@tally, height), @tally.minutes)
+        == (result is some(end) and if limit.wants_lower { height <= end } else { height >= end })
+    }
+  }
+
   end = @ends[Int(limit)]
   if limit.wants_lower {
     return if end >= tables.lowest { min(end, tables.highest) } else { none }
@@ -148,7 +187,7 @@ pub inline fn Reach.furthest(self, limit: Limit, tables: Tables) -> Height? {
 
 // Of the heights that meet every limit, returns the lowest that's nearest to the ideal.
 pub fn Reach.best_height(self, tables: Tables) -> Height? {
-  tested claim is_best_below(tables.highest + 1, result, tables, @target, @tally)
+  claim is_best_below(tables.highest + 1, result, tables, @target, @tally)
 
   low = max(try @furthest(:max_submerged, tables), try @furthest(:min_work, tables))
   high = min(try @furthest(:min_submerged, tables), try @furthest(:max_hot, tables))
