@@ -90,7 +90,9 @@ pub type Reach {
   ideal: Height,   // The lowest of the heights that are nearest to the ideal.
 } where tally.minutes > 0
   claim every limit: Limit { is_end(@ends[Int(limit)], limit, @target, @tally) }
-  claim every height: Height { miss(@target, @tally, @ideal) <= miss(@target, @tally, height) }
+  claim every height: Height {
+    miss(@target, @tally, @ideal) <= miss(@target, @tally, height)
+  }
 
 // The limit is met at just the heights on its own side of `end`, including that one.
 spec fn is_end(end: Int, limit: Limit, target: Target, tally: Tally) -> Bool {

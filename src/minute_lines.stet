@@ -10,7 +10,8 @@ pub const day_lines = 1440
 const row_size = 32
 
 // What the lines have in common. `ones_at` is where the digit before the decimal mark is, and
-// `digit_count` includes that digit and the decimals. Each digit is worth its weight.
+// `digit_count` includes that digit and the decimals. `tens` is what the digit before those is
+// worth.
 pub data Layout {
   line_size: LineSize,
   ones_at: OnesAt,
@@ -54,7 +55,8 @@ pub simd fn read(
   Layout { line_size, ones_at, digit_count, .. } = layout
   first_group = minute / group_lines
 
-  // A byte has to be from the one that's expected up to `slack` above it.
+  // A byte has to be from the one that's expected up to `slack` above it. The subtractions are
+  // meant to wrap, so that a byte that's too low comes out too high.
   var midnight = [u8(0); row_size], slack = [u8(0); row_size]
   (ones, digits_end, line_end) = (u8(ones_at), u8(ones_at + digit_count + 1), u8(line_size))
   for k in 0..row_size { midnight[k] = text[k] -% group_clocks[first_group][k] }

@@ -44,7 +44,8 @@ pub fn read<S: Sink + Copy + Owned>(
     parser.add_before_header(line)
   }
 
-  // The header's LF is the first that a line follows. With many pieces, the cores end together.
+  // The header's LF is the first that a line follows.
+  // A smaller file has smaller pieces, so that the cores still end together.
   body = Piece { start: reader.position() - 1, end: size, file_size: size }
   fitted = Sizes { ..sizes, piece: min(sizes.piece, max(size / 64, sizes.block / 2 + 1)) }
   count = (body.end - body.start).ceil_div(fitted.piece)

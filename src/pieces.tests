@@ -63,3 +63,17 @@ test "a file may end at or before its header" {
   expect outcome("time,air_c\r", :air, 600, Sizes { piece: 2 })
     == :refused(BadLine { line: 1, problem: :bad_header })
 }
+
+test "the cores may take the pieces in any order, and the first mistake is still the one shown" {
+  var text = "time,air_c\n"
+  for minute in 0..30 {
+    text.add("1970-01-01T00:{minute.zero_pad(2)}:00Z,{minute}\n")
+  }
+
+  sizes = Sizes { piece: 60, block: 128 }
+  simulate(only: [], () => {
+    expect outcome(text, :air, 600, sizes) == :parsed(List.filled_by(30, at => (at, 100 * at)))
+    expect outcome(text.replace(",11", ",x").replace(",15", ",99"), :air, 600, sizes)
+      == :refused(BadLine { line: 13, problem: :bad_number })
+  })
+}

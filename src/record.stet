@@ -25,6 +25,9 @@ pub type Counter {
 
 const max_waiting = 4096
 
+// This many levels at every minute are worth counting where they are.
+const min_direct = 100
+
 pub fn Counter.new(take air: Frozen<Air>, site: Site) -> Counter {
   Counter {
     air,
@@ -38,7 +41,7 @@ pub fn Counter.new(take air: Frozen<Air>, site: Site) -> Counter {
 pub Counter is Sink {
   fn add(edit self, readings: Steady) {
     first_minute = readings.minutes().first
-    if readings.is_by_minute() and readings.values.size > 100 {
+    if readings.is_by_minute() and readings.values.size >= min_direct {
       @count_waiting()
       @count(first_minute, readings.values[1..])
       return

@@ -107,8 +107,9 @@ pub fn Bins.add_up(self, clearance: Depth) -> Tally {
   var by_height = List<Counts>(), counts = Counts { submerged: @minutes, hot_dry: 0, workable: 0 }
   by_height.reserve(height_count)
   for at in 0..height_count {
-    // No bin is negative, so each height's counts move one way from those of all the lower ones.
     invariant is_in_order(by_height)
+
+    // No bin is negative, so each height's counts move one way from those of all the lower ones.
     invariant every lower in by_height { follows(lower, counts) }
 
     hot = @bin(at, is_hot: true, is_daylight: true) + @bin(at, is_hot: true, is_daylight: false)
