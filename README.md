@@ -80,10 +80,20 @@ to be measured from the same datum.
   be split between plots, and one plot can have tables at several heights. The accepted bags go as
   near to their ideal time submerged as they can, in total.
 
-Vector code finds each minute's lowest dry height, and a running total then gives every centimetre
-at once. Thirty years of levels at every minute (426 MB) take about 0.7 s and 70 MB, nearly all of
-it for reading them. Planning 2,000 batches on 500 plots takes under a second, and 10,000 on 2,000
-takes six.
+## Speed
+
+Vector code checks and reads lines that are a minute apart, and finds each minute's lowest dry
+height. A running total then gives every centimetre at once. A large file is read on every core,
+unless `STET_CORES` says to use fewer.
+
+On four cores, thirty years of levels at every minute (426 MB, already in the system's cache) take
+under 20 ms and 5 MB. Over half of that time is the system's, to hand over the bytes. Planning 2,000
+batches on 500 plots adds about 4 ms, and 10,000 on 2,000 adds 20, plus the time to write the output.
+Lines with quotes or extra decimals take a few times longer. Water that comes from a pipe is read on
+one core and kept in memory, at about 2 MB a year.
+
+`python3 bench/season.py FOLDER ROUNDS PROGRAM...` times builds on such a load, and checks that they
+print the same.
 
 ## What's proved and what's tested
 
@@ -101,8 +111,11 @@ takes six.
 
 **Only tested:**
 - The minute counts match a plain version exactly, on generated minutes. Submerged and hot minutes
-  also match a separate count of twenty years of files, at every centimetre.
+  also match a separate count of twenty years of files, and of three at every minute, at every centimetre.
+- The fast ways to read a file, and reading it in pieces, give the same minutes or the same first
+  mistake as reading it a line at a time.
 - A batch is only turned away if it can't fit, the batches and plots that are blamed are the right
-  ones, and the plan is the nearest to the ideals. These are compared with trying every way on small farms.
+  ones, and the plan is the nearest to the ideals. These are compared with trying every way on small
+  farms, and with a general network-flow library on larger ones.
 - A plot that's ruled out always has a conflict to show.
 - Reading the files, interpolation, gaps, sunrise and sunset, the wading depth, and the printed text.
