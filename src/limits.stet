@@ -50,6 +50,8 @@ pub fn Tables.on(plot: Plot, wade: Depth) -> Tables {
 }
 
 pub fn Tables.counts(self, tally: Tally, height: Height) -> Counts {
+  claim never panics
+
   tally.when_wading(height, @wading_level)
 }
 
@@ -77,7 +79,14 @@ pub spec fn fits(tables: Tables, target: Target, tally: Tally, height: Height) -
 }
 
 // How far the time submerged is from the ideal, in thousandths of a minute.
+pub spec fn off_ideal(target: Target, tally: Tally, height: Height) -> Int {
+  excess = 1000 * tally.at(height).submerged - target.ideal_submerged.units * tally.minutes
+  max(excess, -excess)
+}
+
 pub fn miss(target: Target, tally: Tally, height: Height) -> Int {
+  claim result == off_ideal(target, tally, height)
+
   (1000 * tally.at(height).submerged - target.ideal_submerged.units * tally.minutes).abs()
 }
 
@@ -91,7 +100,7 @@ pub type Reach {
 } where tally.minutes > 0
   claim every limit: Limit { is_end(@ends[Int(limit)], limit, @target, @tally) }
   claim every height: Height {
-    miss(@target, @tally, @ideal) <= miss(@target, @tally, height)
+    off_ideal(@target, @tally, @ideal) <= off_ideal(@target, @tally, height)
   }
 
 // The limit is met at just the heights on its own side of `end`, including that one.
@@ -129,7 +138,9 @@ fn end_of(limit: Limit, target: Target, tally: Tally) -> End {
 
 // It's on one side or the other of where the time submerged passes the ideal.
 fn nearest_to_ideal(target: Target, tally: Tally) -> Height {
-  claim every height: Height { miss(target, tally, result) <= miss(target, tally, height) }
+  claim every height: Height {
+    off_ideal(target, tally, result) <= off_ideal(target, tally, height)
+  }
 
   ideal = target.ideal_submerged.units * tally.minutes
   above = min(first_height(height => 1000 * tally.at(height).submerged <= ideal), highest_height)
@@ -207,7 +218,7 @@ pub spec fn is_best_below(
 ) -> Bool {
   (if best is some(chosen) { fits(tables, target, tally, chosen) }) and every other: Height {
     if other < end and fits(tables, target, tally, other) {
-      best is some(chosen) and miss(target, tally, chosen) <= miss(target, tally, other)
+      best is some(chosen) and off_ideal(target, tally, chosen) <= off_ideal(target, tally, other)
     }
   }
 }

@@ -2,7 +2,7 @@ import time
 import ./weather { Air }
 import ./series { Reading, Run, Series, Sink }
 import ./sun { Site }
-import ./tally { Bins, Stretch }
+import ./tally { Bins, Counts, Stretch }
 import ./units { Sample }
 
 const brest = Site { latitude: 48.39, longitude: -4.49 }
@@ -63,7 +63,12 @@ test "just the minutes that both have are counted, each with its own light" (a: 
 
   found = record_of(water, air)
   expect found.spans == expected.spans
-  expect found.bins.add_up(0) == expected.bins.add_up(0)
+  expect all_counts(found.bins) == all_counts(expected.bins)
+}
+
+fn all_counts(bins: Bins) -> (Size, List<Counts>) {
+  tally = bins.add_up(0)
+  (tally.minutes, List.filled_by(6001, at => tally.at(at - 3000)))
 }
 
 fn date(text: Str) -> time.Date { time.Date.parse(text) else panic("that's a date") }

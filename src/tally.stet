@@ -3,22 +3,43 @@
 // A minute is dry for every table from some height up. So vector code finds that height for each
 // minute, the minute is added to that height's bin, and a running total over the bins gives the
 // counts at all heights. The work doesn't grow with the number of heights.
+part proofs/tally
+
+import ./plain { Minute }
 import ./units { Depth, Height, Level, highest_height, lowest_height }
 
 // Consecutive minutes that are all hot or all mild, and all in daylight or all in the dark.
 pub data Stretch { levels: [Level], is_hot: Bool, is_daylight: Bool }
+
+pub spec fn Stretch.minutes(self) -> [Minute] {
+  @levels.map(level => Minute { level, is_hot: @is_hot, is_daylight: @is_daylight })
+}
 
 // Minutes at one table height.
 pub data Counts { submerged: Size, hot_dry: Size, workable: Size }
 
 const height_count = highest_height - lowest_height + 1
 
+// The counts at every height, which are the plain version's for the minutes in `counted`.
 pub type Tally {
+  pub readonly counted: ProofOnly<List<Minute>>,
   pub readonly minutes: Size,
   pub readonly clearance: Depth,
   by_height: List<Counts>,
 } where by_height.size == height_count
   claim is_in_order(@by_height)
+  claim @minutes == @counted.size
+  claim every at, counts in @by_height {
+    counts.are_plain(@counted, lowest_height + at, @clearance)
+  }
+
+pub spec fn Counts.are_plain(self, minutes: [Minute], height: Int, clearance: Int) -> Bool {
+  opaque
+
+  @submerged == plain.submerged(minutes, height)
+    and @hot_dry == plain.hot_dry(minutes, height)
+    and @workable == plain.workable(minutes, height, clearance)
+}
 
 // A higher table is submerged no longer, and is hot or workable no less.
 spec fn is_in_order(by_height: [Counts]) -> Bool {
@@ -31,14 +52,19 @@ spec fn follows(low: Counts, high: Counts) -> Bool {
   high.submerged <= low.submerged and high.hot_dry >= low.hot_dry and high.workable >= low.workable
 }
 
-pub fn Tally.at(self, height: Height) -> Counts { @by_height[height - lowest_height] }
+pub fn Tally.at(self, height: Height) -> Counts {
+  claim result.are_plain(@counted, height, @clearance)
+
+  @by_height[height - lowest_height]
+}
 
 // The counts for a table that the farmer can only get to while the water is at or below
 // `wading_level`, which is in centimetres.
 pub fn Tally.when_wading(self, height: Height, wading_level: Int) -> Counts {
   require wading_level >= lowest_height
 
-  Counts { ..@at(height), workable: @at(min(height, wading_level + @clearance)).workable }
+  highest_useful = min(wading_level, height - @clearance) + @clearance
+  Counts { ..@at(height), workable: @at(highest_useful).workable }
 }
 
 pub proof fn raising_never_adds_time_underwater(tally: Tally, low: Height, high: Height) {
@@ -47,25 +73,42 @@ pub proof fn raising_never_adds_time_underwater(tally: Tally, low: Height, high:
 }
 
 // There's a bin for each height in each of four rows, for mild and hot minutes by night and by day.
-pub type Bins { minutes: Size, counts: List<u64> } where counts.size == 4 * height_count
+// `added` has the minutes that went in.
+pub type Bins { pub readonly added: ProofOnly<List<Minute>>, minutes: Size, counts: List<u64> }
+  where counts.size == 4 * height_count
+  claim @minutes == @added.size
+  claim every minute in @added { 10 * lowest_height <= minute.level <= 10 * highest_height }
+  claim every bin, count in @counts { count == in_bin(@added, bin) }
 
 fn row_start(is_hot: Bool, is_daylight: Bool) -> Int {
   (2 * Int(is_daylight) + Int(is_hot)) * height_count
 }
 
 pub fn Bins.new() -> Bins {
-  Bins { minutes: 0, counts: List.filled(4 * height_count, u64(0)) }
+  claim result.added == []
+
+  Bins { added: proof_only([]), minutes: 0, counts: List.filled(4 * height_count, u64(0)) }
 }
 
 pub fn Bins.add(edit self, stretch: Stretch) {
+  claim @added == old @added + stretch.minutes()
+
   start = row_start(stretch.is_hot, stretch.is_daylight)
   add_to_row(stretch.levels, edit @counts[start..start + height_count])
   @minutes += stretch.levels.size
+  @added = proof_only(@added + stretch.minutes())
 }
 
 pub fn Bins.add_all(edit self, other: Bins) {
+  claim @added == old @added + other.added
+
   @minutes += other.minutes
+  @added = proof_only(@added + other.added)
   for at, count in other.counts {
+    invariant every bin, total in @counts {
+      total == (old @counts)[bin] + if bin < at { other.counts[bin] } else { 0 }
+    }
+
     if count > 0 { @counts[at] += count }
   }
 }
@@ -81,32 +124,80 @@ type BinNumber = u16 where it < height_count
 
 simd fn add_to_row(levels: [Level], edit row: [u64]) {
   require row.size == height_count
+  claim every at, count in row { count == (old row)[at] + in_column(levels, at) }
 
   var numbers = [BinNumber(0); block_size], start: Size = 0
   while start < levels.size {
+    invariant start <= levels.size
+    invariant every at, count in row { count == (old row)[at] + in_column(levels[..start], at) }
+
     size = min(block_size, levels.size - start)
     for lane in 0..size {
+      invariant every done in 0..lane { numbers[done] == column(levels[start + done]) }
+
       // Rounding up gives the lowest height that the water doesn't cover.
       numbers[lane] = u16(Int(levels[start + lane]) - 10 * lowest_height + 9) / 10
     }
 
-    part = size / ways
-    for at in 0..part {
-      for way in 0..ways { row[numbers[way * part + at]] += 1 }
+    add_ones(numbers[..size], edit row)
+    prove every at in 0..height_count {
+      among(numbers, 0, size, at) == in_column(levels[start..start + size], at)
     }
 
-    for number in numbers[ways * part..size] { row[number] += 1 }
-
     start += size
+  }
+}
+
+// Adds one to each of these bins.
+inline fn add_ones(numbers: [BinNumber], edit row: [u64]) {
+  require row.size == height_count
+  claim every bin, count in row {
+    count == (old row)[bin] + among(numbers, 0, numbers.size, bin)
+  }
+
+  part = numbers.size / ways
+  for at in 0..part {
+    invariant every bin, count in row {
+      count == (old row)[bin] + in_parts(numbers, part, ways, at, bin)
+    }
+
+    for way in 0..ways {
+      invariant every bin, count in row {
+        count
+          == (old row)[bin]
+            + in_parts(numbers, part, ways, at, bin)
+            + in_parts(numbers, part, way, at + 1, bin)
+            - in_parts(numbers, part, way, at, bin)
+      }
+
+      row[numbers[way * part + at]] += 1
+    }
+  }
+
+  prove every bin in 0..height_count {
+    in_parts(numbers, part, ways, part, bin) == among(numbers, 0, ways * part, bin)
+  }
+
+  for at in ways * part..numbers.size {
+    invariant every bin, count in row { count == (old row)[bin] + among(numbers, 0, at, bin) }
+
+    row[numbers[at]] += 1
   }
 }
 
 // Goes up through the heights. At each one, its bins' minutes stop being submerged. To work a
 // table, the water has to be at least `clearance` below its top.
 pub fn Bins.add_up(self, clearance: Depth) -> Tally {
+  claim result.counted == @added and result.clearance == clearance
+
   var by_height = List<Counts>(), counts = Counts { submerged: @minutes, hot_dry: 0, workable: 0 }
   by_height.reserve(height_count)
   for at in 0..height_count {
+    invariant counts.are_plain(@added, lowest_height + at - 1, clearance)
+    invariant every done, each in by_height {
+      each.are_plain(@added, lowest_height + done, clearance)
+    }
+
     invariant is_in_order(by_height)
 
     // No bin is negative, so each height's counts move one way from those of all the lower ones.
@@ -123,12 +214,16 @@ pub fn Bins.add_up(self, clearance: Depth) -> Tally {
         + @bin(below, is_hot: false, is_daylight: true)
     }
 
+    proof one_higher(@added, at, clearance)
     by_height.push(counts)
   }
 
-  Tally { minutes: @minutes, clearance, by_height }
+  Tally { counted: @added, minutes: @minutes, clearance, by_height }
 }
 
 fn Bins.bin(self, at: Int, is_hot: Bool, is_daylight: Bool) -> Size {
+  require 0 <= at < height_count
+  claim result == alike(@added, at, is_hot, is_daylight)
+
   Size(@counts[row_start(is_hot, is_daylight) + at])
 }

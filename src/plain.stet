@@ -1,0 +1,17 @@
+// What the counts mean, by checking each minute against a height. Only claims use this, and it
+// shares no code with what it describes. Levels are in millimetres, and the rest in centimetres.
+
+pub spec data Minute { level: Int, is_hot: Bool, is_daylight: Bool }
+
+pub spec fn submerged(minutes: [Minute], height: Int) -> Int {
+  minutes.count(minute => minute.level > 10 * height)
+}
+
+pub spec fn hot_dry(minutes: [Minute], height: Int) -> Int {
+  minutes.count(minute => minute.is_hot and minute.level <= 10 * height)
+}
+
+// It's daylight, and the water is at least `clearance` below the table's top.
+pub spec fn workable(minutes: [Minute], height: Int, clearance: Int) -> Int {
+  minutes.count(minute => minute.is_daylight and 10 * height - minute.level >= 10 * clearance)
+}
