@@ -15,3 +15,18 @@ pub spec fn hot_dry(minutes: [Minute], height: Int) -> Int {
 pub spec fn workable(minutes: [Minute], height: Int, clearance: Int) -> Int {
   minutes.count(minute => minute.is_daylight and 10 * height - minute.level >= 10 * clearance)
 }
+
+// The same, while the water on the ground is at most `wade` deep.
+pub spec fn workable_on_foot(
+  minutes: [Minute],
+  height: Int,
+  clearance: Int,
+  ground: Int,
+  wade: Int,
+) -> Int {
+  minutes.count(minute => {
+    minute.is_daylight
+      and 10 * height - minute.level >= 10 * clearance
+      and minute.level - 10 * ground <= 10 * wade
+  })
+}

@@ -2,10 +2,11 @@
 import ./admission { Bottleneck, Shortage }
 import ./allocation { Problem }
 import ./cheapest { Choice }
-import ./farm { Bags, Batch, Farm, Plot }
+import ./farm { Bags, Batch, Farm, Plot, Target }
 import ./limits { Reach, Tables }
-import ./tally { Tally }
-import ./units { Height }
+import ./plain
+import ./tally { Tally, wading_is_plain }
+import ./units { Depth, Height }
 
 // `batch` and `plot` are positions in the farm's lists.
 pub data Placement { batch: Size, plot: Size, height: Height, bags: Bags }
@@ -56,8 +57,39 @@ spec fn meets_its_limits(placed: Placement, farm: Farm, tally: Tally) -> Bool {
   plot = farm.plots.get(placed.plot) else return false
   batch = farm.batches.get(placed.batch) else return false
   target = farm.targets.get(batch.target) else return false
-  counts = tally.when_wading(placed.height, plot.ground + farm.wade)
-  plot.lowest <= placed.height <= plot.highest and limits.is_within(target, counts, tally.minutes)
+  suits(plot, placed.height, target, farm.wade, tally)
+}
+
+// The plot's tables can be set to this height, and there the minutes themselves meet every limit.
+// It calls none of the code that chooses heights. Percentages are in tenths.
+spec fn suits(plot: Plot, height: Height, target: Target, wade: Depth, tally: Tally) -> Bool {
+  opaque
+
+  minutes = tally.counted
+  submerged = plain.submerged(minutes, height)
+  workable = plain.workable_on_foot(minutes, height, tally.clearance, plot.ground, wade)
+  plot.lowest <= height <= plot.highest
+    and 1000 * submerged >= target.min_submerged.units * minutes.size
+    and 1000 * submerged <= target.max_submerged.units * minutes.size
+    and 525_960 * plain.hot_dry(minutes, height) <= target.max_hot * minutes.size
+    and 525_960 * workable >= target.min_work * minutes.size
+}
+
+// Returns the height that's nearest to the ideal, or none if no height suits the target.
+fn height_on(plot: Plot, wade: Depth, reach: Reach) -> Height? {
+  claim if result is some(height) { suits(plot, height, reach.target, wade, reach.tally) }
+  claim if result is none {
+    every height: Height { not suits(plot, height, reach.target, wade, reach.tally) }
+  }
+
+  prove every height: Height {
+    suits(plot, height, reach.target, wade, reach.tally)
+      == limits.fits(Tables.on(plot, wade), reach.target, reach.tally, height)
+  } by {
+    wading_is_plain(reach.tally, height, plot.ground, wade)
+  }
+
+  reach.best_height(Tables.on(plot, wade))
 }
 
 spec fn bags_on(plot: Int, placements: [Placement]) -> Int {
@@ -122,7 +154,7 @@ data Option { choice: Choice, height: Height }
 spec fn is_suitable(option: Option, farm: Farm, tally: Tally) -> Bool {
   plot = farm.plots.get(option.choice.plot) else return false
   target = farm.targets.get(option.choice.target) else return false
-  limits.fits(Tables.on(plot, farm.wade), target, tally, option.height)
+  suits(plot, option.height, target, farm.wade, tally)
 }
 
 fn find_options(farm: Farm, tally: Tally) -> List<Option> {
@@ -133,7 +165,7 @@ fn find_options(farm: Farm, tally: Tally) -> List<Option> {
   for target_at, target in farm.targets {
     reach = Reach.of(target, tally)
     for plot_at, plot in farm.plots {
-      height = reach.best_height(Tables.on(plot, farm.wade)) else continue
+      height = height_on(plot, farm.wade, reach) else continue
 
       // A bag costs its distance from the ideal time submerged, in millionths of all the time.
       cost = u32(1000 * limits.miss(target, tally, height) / tally.minutes)

@@ -67,6 +67,14 @@ pub fn Tally.when_wading(self, height: Height, wading_level: Int) -> Counts {
   Counts { ..@at(height), workable: @at(highest_useful).workable }
 }
 
+pub proof fn wading_is_plain(tally: Tally, height: Height, ground: Height, wade: Depth) {
+  spec counts = tally.when_wading(height, ground + wade)
+  claim counts.submerged == plain.submerged(tally.counted, height)
+  claim counts.hot_dry == plain.hot_dry(tally.counted, height)
+  claim counts.workable
+    == plain.workable_on_foot(tally.counted, height, tally.clearance, ground, wade)
+}
+
 pub proof fn raising_never_adds_time_underwater(tally: Tally, low: Height, high: Height) {
   require low <= high
   claim tally.at(high).submerged <= tally.at(low).submerged

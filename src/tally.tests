@@ -63,6 +63,21 @@ test "water that's too deep to wade stops work, however high the table" {
   expect tally.when_wading(300, 6000) == Counts { submerged: 0, hot_dry: 1, workable: 3 }
 }
 
+test "wading and clearance each rule out their own minutes" {
+  levels = List.filled_by(200, at => Level(at - 100))
+  tally = count(
+    [Minutes { levels, air: List.filled(200, Temperature(0)), is_daylight: true }],
+    Thresholds { hot: 1, clearance: each(0, 3) },
+  )
+  for height in -12..=15 {
+    for wading_level in -12..=12 {
+      expect tally.when_wading(height, wading_level).workable == levels.count(
+        level => level <= 10 * wading_level and level + 10 * tally.clearance <= 10 * height
+      )
+    }
+  }
+}
+
 test "the extreme levels match the plain version at every height" {
   levels: List<Level> = [-30_000, -29_999, -11, -10, -9, -1, 0, 1, 29_991, 30_000]
   air: List<Temperature> = [30_000, -30_000, 0, 1, -1, 2800, 2799, 0, 0, 2800]
