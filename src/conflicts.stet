@@ -1,4 +1,6 @@
 // Says why no table height meets a target.
+part proofs/conflicts
+
 import ./farm { Target }
 import ./limits { Limit, Reach, Tables }
 import ./tally { Tally }
@@ -15,47 +17,123 @@ pub type Conflict =
 pub fn find(tables: Tables, reach: Reach) -> List<Conflict> {
   claim every conflict in result { is_real(conflict, tables, reach.target, reach.tally) }
 
-  target = reach.target
-  tally = reach.tally
+  // A plot is never ruled out without a reason, nor blamed if it suits.
+  claim result.is_empty()
+    == any height: Height { limits.fits(tables, reach.target, reach.tally, height) }
+
+  // Nothing that's to blame is left out.
+  claim every limit: Limit {
+    if reach.furthest(limit, tables) is none { blames(result, limit) }
+  }
+
+  claim every lower: Limit {
+    every higher: Limit {
+      if clashes(lower, higher, tables, reach) { blames_both(result, lower, higher) }
+    }
+  }
+
   var found = List<Conflict>()
   var ceilings = List<(Limit, Height)>(), floors = List<(Limit, Height)>()
-  for limit in Limit.all {
-    invariant every conflict in found { is_real(conflict, tables, target, tally) }
-    invariant every end in ceilings { needs(end.0, tables.lowest, end.1, tables, target, tally) }
-    invariant every end in floors { needs(end.0, end.1, tables.highest, tables, target, tally) }
+  for at, limit in Limit.all {
+    invariant every conflict in found { is_real(conflict, tables, reach.target, reach.tally) }
+    invariant every end in ceilings { end.0.wants_lower and reach.furthest(end.0, tables) == end.1 }
+    invariant every end in floors {
+      not end.0.wants_lower and reach.furthest(end.0, tables) == end.1
+    }
+
+    invariant every done: Limit {
+      if Int(done) < at {
+        if reach.furthest(done, tables) is some(height) {
+          if done.wants_lower { ceilings.has((done, height)) } else { floors.has((done, height)) }
+        } else {
+          blames(found, done)
+        }
+      }
+    }
 
     if reach.furthest(limit, tables) is some(height) {
       if limit.wants_lower { ceilings.push((limit, height)) } else { floors.push((limit, height)) }
     } else {
-      easiest = if limit.wants_lower { tables.lowest } else { tables.highest }
-      found.push(:out_of_reach(limit, limit.achieved(tables.counts(tally, easiest), tally.minutes)))
+      found.push(:out_of_reach(limit, best_on(tables, limit, reach.tally)))
     }
   }
 
-  for (lower, up_to) in ceilings {
-    invariant every conflict in found { is_real(conflict, tables, target, tally) }
+  spec alone = found
+  for done, (lower, up_to) in ceilings {
+    invariant every conflict in found { is_real(conflict, tables, reach.target, reach.tally) }
+    invariant alone.is_prefix_of(found)
+    invariant every ceiling in ceilings[..done] {
+      every floor in floors {
+        if ceiling.1 < floor.1 { blames_both(found, ceiling.0, floor.0) }
+      }
+    }
 
-    for (higher, from) in floors {
-      invariant every conflict in found { is_real(conflict, tables, target, tally) }
+    spec before = found
+    for tried, (higher, from) in floors {
+      invariant every conflict in found { is_real(conflict, tables, reach.target, reach.tally) }
+      invariant before.is_prefix_of(found)
+      invariant every floor in floors[..tried] {
+        if up_to < floor.1 { blames_both(found, lower, floor.0) }
+      }
 
       if up_to < from { found.push(:clash(lower, up_to, higher, from)) }
     }
   }
 
+  proof empty_if_one_fits(found, tables, reach)
   found
+}
+
+fn best_on(tables: Tables, limit: Limit, tally: Tally) -> Int {
+  require tally.minutes > 0
+  claim is_best(result, limit, tables, tally)
+
+  easiest = if limit.wants_lower { tables.lowest } else { tables.highest }
+  limit.achieved(tables.counts(tally, easiest), tally.minutes)
 }
 
 spec fn is_real(conflict: Conflict, tables: Tables, target: Target, tally: Tally) -> Bool {
   match conflict {
-    :out_of_reach(limit, _) => every height: Height {
-      not meets(limit, height, tables, target, tally)
-    }
+    :out_of_reach(limit, best) => is_best(best, limit, tables, tally)
+      and every height: Height { not meets(limit, height, tables, target, tally) }
     :clash(lower, up_to, higher, from) => {
-      up_to < from
+      tables.lowest <= up_to < from <= tables.highest
         and needs(lower, tables.lowest, up_to, tables, target, tally)
         and needs(higher, from, tables.highest, tables, target, tally)
     }
   }
+}
+
+// The lowest or the highest table would meet the limit if its bound were `best`, and no table would
+// if it were any stricter.
+spec fn is_best(best: Int, limit: Limit, tables: Tables, tally: Tally) -> Bool {
+  opaque
+
+  easiest = if limit.wants_lower { tables.lowest } else { tables.highest }
+  limit.allows(best, tables.counts(tally, easiest), tally.minutes) and every height: Height {
+    if tables.lowest <= height <= tables.highest {
+      not limit.allows(limit.stricter(best), tables.counts(tally, height), tally.minutes)
+    }
+  }
+}
+
+spec fn blames(conflicts: [Conflict], limit: Limit) -> Bool {
+  any conflict in conflicts { conflict is :out_of_reach(named, _) and named == limit }
+}
+
+spec fn blames_both(conflicts: [Conflict], lower: Limit, higher: Limit) -> Bool {
+  any conflict in conflicts {
+    conflict is :clash(first, _, second, _) and first == lower and second == higher
+  }
+}
+
+// Each is met on the tables, but never at the same height.
+spec fn clashes(lower: Limit, higher: Limit, tables: Tables, reach: Reach) -> Bool {
+  lower.wants_lower
+    and not higher.wants_lower
+    and reach.furthest(lower, tables) is some(up_to)
+    and reach.furthest(higher, tables) is some(from)
+    and up_to < from
 }
 
 // The tables can be set to this height, and it meets this limit.
@@ -64,7 +142,7 @@ spec fn meets(limit: Limit, height: Height, tables: Tables, target: Target, tall
     and limit.holds(target, tables.counts(tally, height), tally.minutes)
 }
 
-// Only heights from `low` to `high` meet the limit.
+// Just the heights from `low` to `high` meet the limit.
 spec fn needs(
   limit: Limit,
   low: Int,
@@ -74,6 +152,6 @@ spec fn needs(
   tally: Tally,
 ) -> Bool {
   every height: Height {
-    if meets(limit, height, tables, target, tally) { low <= height <= high }
+    meets(limit, height, tables, target, tally) == (low <= height <= high)
   }
 }

@@ -6,12 +6,18 @@ import ./farm { Farm, Plot, Target }
 import ./limits { Limit, Reach, Tables }
 import ./plan { Plan }
 import ./tally { Tally }
-import ./units { Percent, highest_height, in_metres, lowest_height }
+import ./units { Height, Percent, highest_height, in_metres, lowest_height }
 
 const any_table = Tables {
   lowest: lowest_height,
   highest: highest_height,
   wading_level: highest_height,
+}
+
+// A target that's called hopeless on any plot really is.
+pub proof fn any_table_is_easiest(tables: Tables, target: Target, tally: Tally, height: Height) {
+  require limits.fits(tables, target, tally, height)
+  claim limits.fits(any_table, target, tally, height)
 }
 
 // Passes `add` a paragraph for each batch that was turned away, each after a blank line. On a large

@@ -24,6 +24,7 @@ pub fn Limit.bound(self, target: Target) -> Int {
 // In the bound's units. It's rounded against the limit, so that rounding never lets a table pass.
 pub fn Limit.achieved(self, counts: Counts, minutes: Size) -> Int {
   require minutes > 0
+  claim @allows(result, counts, minutes) and not @allows(@stricter(result), counts, minutes)
 
   match self {
     :min_submerged => 1000 * counts.submerged / minutes
@@ -43,7 +44,7 @@ pub fn Limit.is_met(self, target: Target, counts: Counts, minutes: Size) -> Bool
 
 // The heights to choose from, and the highest water at which the farmer can get to them.
 pub data Tables { lowest: Height, highest: Height, wading_level: Int }
-  where lowest <= highest, wading_level >= lowest_height
+  where lowest <= highest, lowest_height <= wading_level <= 2 * highest_height
 
 pub fn Tables.on(plot: Plot, wade: Depth) -> Tables {
   Tables { lowest: plot.lowest, highest: plot.highest, wading_level: plot.ground + wade }
@@ -63,6 +64,20 @@ pub spec fn Limit.holds(self, target: Target, counts: Counts, minutes: Int) -> B
     :max_hot => 525_960 * counts.hot_dry <= target.max_hot * minutes
     :min_work => 525_960 * counts.workable >= target.min_work * minutes
   }
+}
+
+// The limit would hold if its bound were this one.
+pub spec fn Limit.allows(self, bound: Int, counts: Counts, minutes: Int) -> Bool {
+  match self {
+    :min_submerged => 1000 * counts.submerged >= bound * minutes
+    :max_submerged => 1000 * counts.submerged <= bound * minutes
+    :max_hot => 525_960 * counts.hot_dry <= bound * minutes
+    :min_work => 525_960 * counts.workable >= bound * minutes
+  }
+}
+
+pub spec fn Limit.stricter(self, bound: Int) -> Int {
+  if self is :min_submerged | :min_work { bound + 1 } else { bound - 1 }
 }
 
 pub spec fn is_within(target: Target, counts: Counts, minutes: Int) -> Bool {
@@ -180,6 +195,7 @@ fn lowest_like(height: Height, floor: Height, tally: Tally) -> Height {
 
 // The highest of the tables that meets a limit that wants lower ones, or else the lowest that does.
 pub inline fn Reach.furthest(self, limit: Limit, tables: Tables) -> Height? {
+  claim never panics
   claim if result is some(end) { tables.lowest <= end <= tables.highest }
   claim every height: Height {
     if tables.lowest <= height <= tables.highest {

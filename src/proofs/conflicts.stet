@@ -1,0 +1,30 @@
+part of conflicts
+
+// With no limit out of reach and no clash, the lowest height that the floors allow meets them all.
+proof fn empty_if_one_fits(found: [Conflict], tables: Tables, reach: Reach) {
+  require every conflict in found { is_real(conflict, tables, reach.target, reach.tally) }
+  require every limit: Limit {
+    if reach.furthest(limit, tables) is none { blames(found, limit) }
+  }
+
+  require every lower: Limit {
+    every higher: Limit {
+      if clashes(lower, higher, tables, reach) { blames_both(found, lower, higher) }
+    }
+  }
+
+  claim found.is_empty()
+    == any height: Height { limits.fits(tables, reach.target, reach.tally, height) }
+
+  if found.is_empty() {
+    prove not clashes(:min_submerged, :max_submerged, tables, reach)
+    prove not clashes(:min_submerged, :min_work, tables, reach)
+    prove not clashes(:max_hot, :max_submerged, tables, reach)
+    prove not clashes(:max_hot, :min_work, tables, reach)
+    spec low =
+      max(reach.furthest(:max_submerged, tables) else 0, reach.furthest(:min_work, tables) else 0)
+    prove limits.fits(tables, reach.target, reach.tally, low)
+  } else {
+    prove is_real(found[0], tables, reach.target, reach.tally)
+  }
+}
