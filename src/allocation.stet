@@ -3,6 +3,7 @@
 import ./admission { Bottleneck, Shortage }
 import ./cheapest { Choice, Order }
 import ./farm { Bags, Batch }
+import ./shortages
 
 // Some of a batch's bags, on the plot of one of the choices.
 pub data Lot { batch: Size, choice: Size, bags: Bags }
@@ -16,11 +17,19 @@ pub data Problem { batches: [Batch], capacities: [Bags], choices: [Choice], targ
 // it places those at the least total cost.
 pub fn allocate(problem: Problem) -> Allocation {
   claim every lot in result.lots { problem.allows(lot) }
+  claim every short in result.shortages {
+    result.bottlenecks.get(short.bottleneck) is some(found)
+      and shortages.is_real(short, found, result.shortages, problem)
+  }
 
   var suitors = List.filled(problem.capacities.size, List<Size>())
   for choice in problem.choices { suitors[choice.plot].push(choice.target) }
 
   verdicts = admission.decide(problem.batches, problem.capacities, suitors, problem.target_count)
+  if not shortages.are_real(verdicts.shortages, verdicts.bottlenecks, problem) {
+    panic("the solver turned a batch away without a real reason")
+  }
+
   var orders = List<Order>()
   for at, batch in problem.batches {
     if verdicts.is_accepted[at] {

@@ -5,6 +5,7 @@ import ./cheapest { Choice }
 import ./farm { Bags, Batch, Farm, Plot, Target }
 import ./limits { Reach, Tables }
 import ./plain
+import ./shortages { turned_away }
 import ./tally { Tally, wading_is_plain }
 import ./units { Depth, Height }
 
@@ -131,15 +132,7 @@ fn has_every_bag(placements: [Placement], shortages: [Shortage], batches: [Batch
     counted[placed.batch] += placed.bags
   }
 
-  var is_turned_away = List.filled(batches.size, false)
-  for done, short in shortages {
-    invariant every at, is_listed in is_turned_away {
-      is_listed == shortages[..done].any(each => each.batch == at)
-    }
-
-    is_turned_away[short.batch] = true
-  }
-
+  is_turned_away = turned_away(shortages, batches.size)
   for at, batch in batches {
     due = if is_turned_away[at] { 0 } else { batch.bags }
     if counted[at] != due { return false }
