@@ -1,11 +1,13 @@
 // Assigns batches to plots and table heights.
+part proofs/plan
+
 import ./admission { Bottleneck, Shortage }
 import ./allocation { Problem }
 import ./cheapest { Choice }
 import ./farm { Bags, Batch, Farm, Plot, Target }
 import ./limits { Reach, Tables }
 import ./plain
-import ./shortages { turned_away }
+import ./shortages { adds_up, is_turned_away, turned_away }
 import ./tally { Tally, wading_is_plain }
 import ./units { Depth, Height }
 
@@ -23,17 +25,43 @@ pub fn make(farm: Farm, tally: Tally) -> Plan {
   claim every placed in result.placements { meets_its_limits(placed, farm, tally) }
   claim every at, plot in farm.plots { bags_on(at, result.placements) <= plot.capacity }
   claim every at, batch in farm.batches {
-    is_turned_away = result.shortages.any(short => short.batch == at)
-    bags_of(at, result.placements) == if is_turned_away { 0 } else { batch.bags }
+    bags_of(at, result.placements)
+      == if is_turned_away(at, result.shortages) { 0 } else { batch.bags }
+  }
+
+  // A batch is only turned away if it can't fit, and what's blamed is real.
+  claim every short in result.shortages { cannot_fit(short, result.shortages, farm, tally) }
+  claim every short in result.shortages {
+    result.bottlenecks.get(short.bottleneck) is some(found)
+      and is_to_blame(found, short, result.shortages, farm, tally)
   }
 
   options = find_options(farm, tally)
-  allocated = allocation.allocate(Problem {
-    batches: farm.batches,
-    capacities: farm.plots.map(plot => plot.capacity),
-    choices: options.map(option => option.choice),
-    target_count: farm.targets.size,
-  })
+  capacities = farm.plots.map(plot => plot.capacity)
+  choices = options.map(option => option.choice)
+  problem = Problem { batches: farm.batches, capacities, choices, target_count: farm.targets.size }
+  allocated = allocation.allocate(problem)
+  prove every short in allocated.shortages {
+    is_to_blame(allocated.bottlenecks[short.bottleneck], short, allocated.shortages, farm, tally)
+      and cannot_fit(short, allocated.shortages, farm, tally)
+  } by {
+    blame_carries_over(
+      allocated.bottlenecks[short.bottleneck],
+      short,
+      allocated.shortages,
+      problem,
+      options,
+      farm,
+      tally,
+    )
+    no_plan_does_better(
+      allocated.bottlenecks[short.bottleneck],
+      short,
+      allocated.shortages,
+      farm,
+      tally,
+    )
+  }
 
   var placements = List<Placement>()
   for lot in allocated.lots {
@@ -93,6 +121,56 @@ fn height_on(plot: Plot, wade: Depth, reach: Reach) -> Height? {
   reach.best_height(Tables.on(plot, wade))
 }
 
+// No way of placing the earlier accepted batches, at any heights that meet their limits, leaves
+// room for more of this one than is stated, and that's less than all of it.
+spec fn cannot_fit(short: Shortage, shortages: [Shortage], farm: Farm, tally: Tally) -> Bool {
+  opaque
+
+  batch = farm.batches.get(short.batch) else return false
+  short.room < batch.bags and every other: List<Placement> {
+    if is_allowed(other, farm, tally) and keeps_earlier(other, short.batch, shortages, farm) {
+      bags_of(short.batch, other) <= short.room
+    }
+  }
+}
+
+spec fn is_allowed(placements: [Placement], farm: Farm, tally: Tally) -> Bool {
+  (every placed in placements { meets_its_limits(placed, farm, tally) })
+    and every at, plot in farm.plots { bags_on(at, placements) <= plot.capacity }
+}
+
+spec fn keeps_earlier(
+  placements: [Placement],
+  end: Int,
+  shortages: [Shortage],
+  farm: Farm,
+) -> Bool {
+  every at, batch in farm.batches {
+    if at < end and not is_turned_away(at, shortages) { bags_of(at, placements) == batch.bags }
+  }
+}
+
+// The batch and its rivals can only use the bottleneck's plots, and the figures add up.
+spec fn is_to_blame(
+  bottleneck: Bottleneck,
+  short: Shortage,
+  shortages: [Shortage],
+  farm: Farm,
+  tally: Tally,
+) -> Bool {
+  opaque
+
+  adds_up(short, bottleneck, shortages, farm.batches, farm.plots.map(plot => plot.capacity))
+    and only_suits(short.batch, bottleneck.plots, farm, tally)
+    and every rival in bottleneck.batches { only_suits(rival, bottleneck.plots, farm, tally) }
+}
+
+spec fn only_suits(batch: Int, plots: [Size], farm: Farm, tally: Tally) -> Bool {
+  every placed: Placement {
+    if placed.batch == batch and meets_its_limits(placed, farm, tally) { plots.has(placed.plot) }
+  }
+}
+
 spec fn bags_on(plot: Int, placements: [Placement]) -> Int {
   placements.sum(placed => if placed.plot == plot { placed.bags } else { 0 })
 }
@@ -121,8 +199,7 @@ fn fits_the_plots(placements: [Placement], plots: [Plot]) -> Bool {
 
 fn has_every_bag(placements: [Placement], shortages: [Shortage], batches: [Batch]) -> Bool {
   claim result == every at, batch in batches {
-    bags_of(at, placements)
-      == if shortages.any(short => short.batch == at) { 0 } else { batch.bags }
+    bags_of(at, placements) == if is_turned_away(at, shortages) { 0 } else { batch.bags }
   }
 
   var counted = List.filled(batches.size, 0)
@@ -132,9 +209,9 @@ fn has_every_bag(placements: [Placement], shortages: [Shortage], batches: [Batch
     counted[placed.batch] += placed.bags
   }
 
-  is_turned_away = turned_away(shortages, batches.size)
+  is_refused = turned_away(shortages, batches.size)
   for at, batch in batches {
-    due = if is_turned_away[at] { 0 } else { batch.bags }
+    due = if is_refused[at] { 0 } else { batch.bags }
     if counted[at] != due { return false }
   }
 
@@ -150,14 +227,37 @@ spec fn is_suitable(option: Option, farm: Farm, tally: Tally) -> Bool {
   suits(plot, option.height, target, farm.wade, tally)
 }
 
+// If any height on the plot suits the target, that's one of the options.
+spec fn is_offered(target: Int, plot: Int, options: [Option], farm: Farm, tally: Tally) -> Bool {
+  require 0 <= target < farm.targets.size, 0 <= plot < farm.plots.size
+
+  options.any(option => option.choice.target == target and option.choice.plot == plot)
+    or every height: Height {
+      not suits(farm.plots[plot], height, farm.targets[target], farm.wade, tally)
+    }
+}
+
 fn find_options(farm: Farm, tally: Tally) -> List<Option> {
   require tally.minutes > 0
   claim every option in result { is_suitable(option, farm, tally) }
+  claim every target in 0..farm.targets.size {
+    every plot in 0..farm.plots.size { is_offered(target, plot, result, farm, tally) }
+  }
 
   var options = List<Option>()
   for target_at, target in farm.targets {
+    invariant every option in options { is_suitable(option, farm, tally) }
+    invariant every done in 0..target_at {
+      every plot in 0..farm.plots.size { is_offered(done, plot, options, farm, tally) }
+    }
+
     reach = Reach.of(target, tally)
+    spec before = options
     for plot_at, plot in farm.plots {
+      invariant every option in options { is_suitable(option, farm, tally) }
+      invariant before.is_prefix_of(options)
+      invariant every done in 0..plot_at { is_offered(target_at, done, options, farm, tally) }
+
       height = height_on(plot, farm.wade, reach) else continue
 
       // A bag costs its distance from the ideal time submerged, in millionths of all the time.

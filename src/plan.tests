@@ -34,6 +34,26 @@ type Tenth = Int where 0 <= it <= 9
 type Plots = List<(Tenth, Tenth)> where it.size <= 6
 type Orders = List<(Bool, Tenth)> where it.size <= 6
 
+// On the even tide, a table at h cm is submerged for 1,000 - h minutes of 1,000.
+fn is_good(site: Plot, height: Height, target: Target, wade: Int) -> Bool {
+  target.min_submerged.units <= 1000 - height <= target.max_submerged.units
+    and 525_960 * height <= 1000 * target.max_hot
+    and 525_960 * min(height, site.ground + wade) >= 1000 * target.min_work
+}
+
+// The room on the plots that suit any of these targets.
+fn room_for(targets: [Target], farm: Farm) -> Int {
+  var room = 0
+  for site in farm.plots {
+    heights = List.filled_by(site.highest - site.lowest + 1, at => Height(site.lowest + at))
+    if heights.any(height => targets.any(target => is_good(site, height, target, farm.wade))) {
+      room += site.capacity
+    }
+  }
+
+  room
+}
+
 fn target_of(tenths: [Tenth; 4]) -> Target {
   Target {
     ..no_limits,
@@ -44,7 +64,7 @@ fn target_of(tenths: [Tenth; 4]) -> Target {
   }
 }
 
-test "any plan keeps within every limit and every plot, and loses no bag" (
+test "any plan keeps within every limit and every plot, and loses or refuses no bag that fits" (
   plots: Plots,
   orders: Orders,
   young: [Tenth; 4],
@@ -75,5 +95,17 @@ test "any plan keeps within every limit and every plot, and loses no bag" (
   for at, order in farm.batches {
     placed = plan.placements.filter(each => each.batch == at).sum(each => each.bags)
     expect placed == if plan.shortages.any(each => each.batch == at) { 0 } else { order.bags }
+  }
+
+  // With two targets, bags fit just when each target's do, and both together do.
+  var accepted = [0, 0]
+  for at, order in farm.batches {
+    room = min(
+      room_for([farm.targets[order.target]], farm) - accepted[order.target],
+      room_for(farm.targets, farm) - accepted.sum(),
+    )
+    expect plan.shortages.first_where(each => each.batch == at)?.room
+      == if room < order.bags { room } else { none }
+    if room >= order.bags { accepted[order.target] += order.bags }
   }
 }
