@@ -2,7 +2,7 @@
 import time
 import ./weather { Air }
 import ./series { Run, Sink, Steady }
-import ./spans { Span, Spell }
+import ./spans { Span, SpanSet, Spell }
 import ./sun { Day, Site }
 import ./tally { Bins, Stretch }
 import ./units { Level }
@@ -22,6 +22,7 @@ pub type Counter {
   known: Spell = Spell {},
   heat: Spell = Spell {},
 }
+  claim @known.is_of(@air.known) and @heat.is_of(@air.hot)
 
 const max_waiting = 4096
 
@@ -66,7 +67,7 @@ pub fn Record.of(take counters: List<Counter>) -> Record {
     record.bins.add_all(counter.record.bins)
   }
 
-  record.spans = spans.join(take record.spans)
+  record.spans = SpanSet.of(take record.spans).spans
   record
 }
 

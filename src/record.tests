@@ -1,5 +1,5 @@
 import time
-import ./weather { Air }
+import ./weather { Air, AirPart }
 import ./series { Reading, Run, Series, Sink }
 import ./sun { Site }
 import ./tally { Bins, Counts, Stretch }
@@ -18,9 +18,9 @@ fn replay(runs: [Run], edit sink: any Sink) {
 }
 
 fn record_of(water: [Run], temperatures: [Run]) -> Record {
-  var air = Air.new(0)
+  var air = AirPart.new(0)
   replay(temperatures, edit air)
-  var counter = Counter.new(Frozen.of(air), brest)
+  var counter = Counter.new(Frozen.of(Air.join([air])), brest)
   replay(water, edit counter)
   Record.of([counter])
 }

@@ -7,7 +7,7 @@ import ./record { Counter, Record }
 import ./series { Gap, Kept, Sink }
 import ./sun { Site }
 import ./units { Temperature }
-import ./weather { Air }
+import ./weather { Air, AirPart }
 
 pub data BadInput { message: Text }
 
@@ -27,7 +27,7 @@ pub fn read(water: Source, temperatures: Source, hot: Temperature, site: Site) -
 
   air = read_air(temperatures, hot) catch bad {
     // Nothing is counted without any air, so this only checks the water.
-    _ = water.read(file, () => Counter.new(Frozen.of(Air.new(hot)), site))
+    _ = water.read(file, () => Counter.new(Frozen.of(Air.join([])), site))
     fail bad
   }
 
@@ -35,7 +35,7 @@ pub fn read(water: Source, temperatures: Source, hot: Temperature, site: Site) -
 }
 
 fn read_air(source: Source, hot: Temperature) -> Frozen<Air> {
-  Frozen.of(Air.join(source.read(source.open(), () => Air.new(hot))))
+  Frozen.of(Air.join(source.read(source.open(), () => AirPart.new(hot))))
 }
 
 fn Source.open(self) -> io.File {

@@ -8,7 +8,7 @@ fn add_readings(readings: [(Int, Temperature)], max_gap: Gap, edit sink: any Sin
 }
 
 test "air at the threshold is hot" {
-  var air = Air.new(2800)
+  var air = AirPart.new(2800)
   add_readings([(0, 2798), (240, 2802), (480, 2798), (6000, 2800)], 240, edit air)
   expect air.known == [Span { first: 0, end: 9 }, Span { first: 100, end: 101 }]
   expect air.hot == [Span { first: 2, end: 7 }, Span { first: 100, end: 101 }]
@@ -22,7 +22,7 @@ test "the spans are those of checking every minute" (steps: List<(u8, i8)>, gap:
   }
 
   threshold = Temperature(Int(hot) % 9)
-  var air = Air.new(threshold), kept = Kept {}
+  var air = AirPart.new(threshold), kept = Kept {}
   add_readings(readings, 4 * Int(gap), edit air)
   add_readings(readings, 4 * Int(gap), edit kept)
 
