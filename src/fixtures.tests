@@ -8,7 +8,7 @@ import ./units { Level }
 pub fn even_tide() -> Tally {
   levels = List.filled_by(1000, minute => Level(10 * (minute + 1)))
   var bins = Bins.new()
-  bins.add(Stretch { levels, is_hot: true, is_daylight: true })
+  bins.add(Stretch { first_minute: 0, levels, is_hot: true, is_daylight: true })
   bins.add_up(clearance: 0)
 }
 

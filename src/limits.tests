@@ -63,7 +63,12 @@ test "it finds the plain version's heights, even at the ends of the shore" (seed
   bottom = [lowest_height, 400, highest_height - 20][rng.below(3)]
   for _ in 0..1 + rng.below(10) {
     levels = [Level(10 * bottom + rng.below(201))]
-    bins.add(Stretch { levels, is_hot: rng.below(2) == 0, is_daylight: rng.below(4) > 0 })
+    bins.add(Stretch {
+      first_minute: 0,
+      levels,
+      is_hot: rng.below(2) == 0,
+      is_daylight: rng.below(4) > 0,
+    })
   }
 
   tally = bins.add_up(rng.below(4))

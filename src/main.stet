@@ -86,11 +86,9 @@ fn count_records(options: Options) -> Counted {
     Source { file: options.air, quantity: :air, max_gap: options.air_gap.seconds() },
     i16(options.hot.units),
     Site { latitude: options.latitude, longitude: options.longitude },
-  )
+  ) else fail BadInput { message: "no minute has both a water level and an air temperature" }
 
   coverage = record.coverage()
-    else fail BadInput { message: "no minute has both a water level and an air temperature" }
-
   counts = record.bins.add_up(options.clearance.units)
   if report.season_warning(coverage) is some(warning) {
     io.print_error("oysters: warning: {warning}")

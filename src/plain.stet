@@ -1,7 +1,23 @@
 // What the counts mean, by checking each minute against a height. Only claims use this, and it
 // shares no code with what it describes. Levels are in millimetres, and the rest in centimetres.
+import ./units { Sample }
 
-pub spec data Minute { level: Int, is_hot: Bool, is_daylight: Bool }
+// A level or a temperature at the start of a minute. Minutes are numbered from 1970.
+pub spec data Point { minute: Int, value: Int }
+
+pub spec fn by_minute(first: Int, values: [Sample]) -> [Point] {
+  claim result.size == values.size
+  claim every at, point in result { point == Point { minute: first + at, value: values[at] } }
+
+  range_list(0, values.size).map(at => Point { minute: first + at, value: values.get(at) else 0 })
+}
+
+pub spec data Minute { number: Int, level: Int, is_hot: Bool, is_daylight: Bool }
+
+// How many times the minute with this number is among them.
+pub spec fn times_counted(minutes: [Minute], number: Int) -> Int {
+  minutes.count(minute => minute.number == number)
+}
 
 pub spec fn submerged(minutes: [Minute], height: Int) -> Int {
   minutes.count(minute => minute.level > 10 * height)

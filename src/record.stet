@@ -1,5 +1,8 @@
 // Lines up the water, the air and the sun. Only minutes with both a level and a temperature count.
+part proofs/record
+
 import time
+import ./plain { Minute, Point }
 import ./weather { Air }
 import ./series { Run, Sink, Steady }
 import ./spans { Span, SpanSet, Spell }
@@ -7,22 +10,53 @@ import ./sun { Day, Site }
 import ./tally { Bins, Stretch }
 import ./units { Level }
 
-// The minutes that count, and their levels.
-pub data Record { spans: List<Span>, bins: Bins }
+// The minutes that count, and their levels. There's at least one.
+pub type Record { pub readonly covered: SpanSet, pub readonly bins: Bins }
+  claim @bins.added.size > 0 and @bins.added.size == spans.total(@covered.spans)
+  // Each minute in the spans is in the bins just once, and no other is there at all.
+  claim every number: Int {
+    plain.times_counted(@bins.added, number) == Int(@covered.has(number))
+  }
+
+// The minutes are just those of the water that have a temperature too, each with its own level,
+// heat and light.
+pub spec fn are_lined_up(minutes: [Minute], water: [Point], air: Air, site: Site) -> Bool {
+  minutes.map(minute => Point { minute: minute.number, value: minute.level })
+      == water.filter(point => air.known.has(point.minute))
+    and every minute in minutes {
+      minute.is_hot == air.hot.has(minute.number) and site.agrees(minute.number, minute.is_daylight)
+    }
+}
 
 // A sink for water levels, which counts them as they come.
 pub type Counter {
-  air: Frozen<Air>,
-  site: Site,
+  pub readonly air: Frozen<Air>,
+  pub readonly site: Site,
   waiting: Run,  // Levels that come a few at a time are gathered, and counted together.
-  record: Record,
+  passed: ProofOnly<List<Point>>,  // All the levels that came before those.
+  bins: Bins,
+  spans: List<Span> = [],
 
   // The latest of each that was needed.
   day: Day,
   known: Spell = Spell {},
   heat: Spell = Spell {},
 }
-  claim @known.is_of(@air.known) and @heat.is_of(@air.hot)
+  claim @day.is_of(@site) and @known.is_of(@air.known) and @heat.is_of(@air.hot)
+  claim are_lined_up(@bins.added, @passed, @air, @site)
+  claim match_up(@spans, @bins.added)
+  claim every method { @air == old @air and identical(@site, old @site) }
+
+spec fn match_up(counted: [Span], minutes: [Minute]) -> Bool {
+  minutes.size == spans.total(counted) and every number: Int {
+    plain.times_counted(minutes, number) == spans.times(counted, number)
+  }
+}
+
+// Every level that it has been given.
+pub spec fn Counter.levels(self) -> [Point] {
+  @passed + plain.by_minute(@waiting.first_minute, @waiting.values)
+}
 
 const max_waiting = 4096
 
@@ -30,12 +64,16 @@ const max_waiting = 4096
 const min_direct = 100
 
 pub fn Counter.new(take air: Frozen<Air>, site: Site) -> Counter {
+  claim result.levels() == [] and result.air == old air and identical(result.site, site)
+
+  proof sun.day_can_be_kept(site, 0)
   Counter {
     air,
     site,
     day: site.day_at(0),
     waiting: Run { first_minute: 0, values: [] },
-    record: Record { spans: [], bins: Bins.new() },
+    passed: proof_only([]),
+    bins: Bins.new(),
   }
 }
 
@@ -57,21 +95,36 @@ pub Counter is Sink {
   }
 }
 
-// Puts together the counts of one file's parts.
-pub fn Record.of(take counters: List<Counter>) -> Record {
-  for edit counter in counters { counter.count_waiting() }
-
-  var record = (counters.pop() else panic("a file has a part")).record
-  for counter in counters {
-    record.spans.extend(counter.record.spans)
-    record.bins.add_all(counter.record.bins)
+// Puts together the counts of one file's parts. Returns none if no minute counts.
+pub fn Record.of(take counters: List<Counter>) -> Record? {
+  require not counters.is_empty()
+  spec air = (old counters)[0].air
+  spec site = (old counters)[0].site
+  spec water = (old counters).flat_map(counter => counter.levels())
+  claim if every counter in old counters { counter.air == air and identical(counter.site, site) } {
+    are_lined_up(result?.bins.added else [], water, air, site)
   }
 
-  record.spans = SpanSet.of(take record.spans).spans
-  record
+  var bins = Bins.new(), counted = List<Span>()
+  for done, counter in take counters {
+    invariant match_up(counted, bins.added)
+    invariant if every each in old counters { each.air == air and identical(each.site, site) } {
+      are_lined_up(bins.added, (old counters)[..done].flat_map(each => each.levels()), air, site)
+    }
+
+    var part = counter
+    part.count_waiting()
+    counted.extend(part.spans)
+    bins.add_all(part.bins)
+  }
+
+  if bins.minutes == 0 { return none }
+  Record { covered: SpanSet.of(counted), bins }
 }
 
 fn Counter.count_waiting(edit self) {
+  claim @passed == old @levels() and @waiting.values.is_empty()
+
   var levels = replace(edit @waiting.values, [])
   @count(@waiting.first_minute, levels)
   levels.clear()
@@ -80,25 +133,51 @@ fn Counter.count_waiting(edit self) {
 
 // Cuts the levels at each sunrise and sunset, and wherever the air changes.
 pub fn Counter.count(edit self, first_minute: Int, levels: [Level]) {
+  claim @passed == old @passed + plain.by_minute(first_minute, levels)
+
+  spec points = plain.by_minute(first_minute, levels)
+  last_end = first_minute + levels.size
   var first = first_minute
-  while first < first_minute + levels.size {
+  while first < last_end {
+    invariant first_minute <= first <= last_end
+    invariant @passed == old @passed + points[..first - first_minute]
+
     @known.move_to(first, @air.known)
-    if not @known.is_inside {
-      first = @known.end
-      continue
+    var end = min(@known.end, last_end)
+    if @known.is_inside {
+      if not @day.has(first) {
+        @day = @site.day_at(first)
+        proof sun.day_can_be_kept(@site, first)
+      }
+
+      light = @day.light_at(first)
+      @heat.move_to(first, @air.hot)
+      end = min(end, min(@heat.end, light.until))
+      stretch = Stretch {
+        first_minute: first,
+        levels: levels[first - first_minute..end - first_minute],
+        is_hot: @heat.is_inside,
+        is_daylight: light.is_daylight,
+      }
+
+      proof one_more_stretch(
+        @bins.added,
+        @passed,
+        stretch,
+        points[first - first_minute..end - first_minute],
+        @air,
+        @site,
+      )
+      proof each_once(stretch)
+      @bins.add(stretch)
+      spans.add(edit @spans, Span { first, end })
+    } else {
+      prove points[first - first_minute..end - first_minute].filter(
+        point => @air.known.has(point.minute)
+      ) == []
     }
 
-    if not @day.has(first) { @day = @site.day_at(first) }
-    light = @day.light_at(first)
-    @heat.move_to(first, @air.hot)
-    end = min(min(@known.end, @heat.end), min(light.until, first_minute + levels.size))
-    @record.bins.add(Stretch {
-      levels: levels[first - first_minute..end - first_minute],
-      is_hot: @heat.is_inside,
-      is_daylight: light.is_daylight,
-    })
-
-    spans.add(edit @record.spans, Span { first, end })
+    @passed = proof_only(@passed + points[first - first_minute..end - first_minute])
     first = end
   }
 }
@@ -111,14 +190,13 @@ pub data Coverage {
   thin_months: List<time.Month>,
 }
 
-// Returns none if no minute counts.
-pub fn Record.coverage(self) -> Coverage? {
-  first = (try @spans.first()).first
-  end = (try @spans.last()).end
+pub fn Record.coverage(self) -> Coverage {
+  all = @covered.spans
+  (first, end) = (all[0].first, all[all.size - 1].end)
   Coverage {
     first: date_of(first),
     last: date_of(end - 1),
-    missing_minutes: end - first - @spans.sum(span => span.end - span.first),
+    missing_minutes: end - first - @bins.minutes,
     thin_months: @thin_months(),
   }
 }
@@ -129,7 +207,7 @@ fn date_of(minute: Int) -> time.Date { time.Date.from_day_number(minute.floor_di
 // them, so a record with no summer would make every table look safe from the heat.
 fn Record.thin_months(self) -> List<time.Month> {
   var covered = [0.0; 12]  // How many times over each month was recorded.
-  for span in @spans {
+  for span in @covered.spans {
     var minute = span.first
     while minute < span.end {
       date = date_of(minute)

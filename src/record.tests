@@ -17,7 +17,7 @@ fn replay(runs: [Run], edit sink: any Sink) {
   }
 }
 
-fn record_of(water: [Run], temperatures: [Run]) -> Record {
+fn record_of(water: [Run], temperatures: [Run]) -> Record? {
   var air = AirPart.new(0)
   replay(temperatures, edit air)
   var counter = Counter.new(Frozen.of(Air.join([air])), brest)
@@ -50,11 +50,12 @@ fn temperature_at(minute: Int) -> Int { minute.floor_mod(97) - 50 }
 test "just the minutes that both have are counted, each with its own light" (a: Layout, b: Layout) {
   water = runs_of(a, level_at)
   air = runs_of(b, temperature_at)
-  var expected = Record { spans: [], bins: Bins.new() }
+  var counted = List<Span>(), bins = Bins.new()
   for minute in -1000..5200 {
     if not has_minute(water, minute) or not has_minute(air, minute) { continue }
-    spans.add(edit expected.spans, Span { first: minute, end: minute + 1 })
-    expected.bins.add(Stretch {
+    spans.add(edit counted, Span { first: minute, end: minute + 1 })
+    bins.add(Stretch {
+      first_minute: minute,
       levels: [Sample(level_at(minute))],
       is_hot: temperature_at(minute) >= 0,
       is_daylight: brest.day_at(minute).light_at(minute).is_daylight,
@@ -62,8 +63,11 @@ test "just the minutes that both have are counted, each with its own light" (a: 
   }
 
   found = record_of(water, air)
-  expect found.spans == expected.spans
-  expect all_counts(found.bins) == all_counts(expected.bins)
+  expect (found is none) == counted.is_empty()
+  if found is some(record) {
+    expect record.covered.spans == counted
+    expect all_counts(record.bins) == all_counts(bins)
+  }
 }
 
 fn all_counts(bins: Bins) -> (Size, List<Counts>) {
@@ -80,7 +84,7 @@ fn days_from(first: Str, days: Int) -> Run {
 test "a year with no summer is noticed" {
   water = [days_from("2023-01-01", 365)]
   air = [days_from("2023-01-01", 181), days_from("2023-08-22", 140)]
-  expect record_of(water, air).coverage() == Coverage {
+  expect record_of(water, air)?.coverage() == Coverage {
     first: date("2023-01-01"),
     last: date("2023-12-31"),
     missing_minutes: 52 * 1440,
@@ -90,9 +94,9 @@ test "a year with no summer is noticed" {
 
 test "a whole year has no thin month, wherever it starts" {
   runs = [days_from(each("2023-01-01", "2024-02-17"), 366)]
-  expect record_of(runs, runs).coverage()?.thin_months.size == 0
+  expect record_of(runs, runs)?.coverage().thin_months.size == 0
 }
 
 test "records of different years have nothing in common" {
-  expect record_of([days_from("2023-12-31", 1)], [days_from("2024-01-01", 1)]).coverage() is none
+  expect record_of([days_from("2023-12-31", 1)], [days_from("2024-01-01", 1)]) is none
 }

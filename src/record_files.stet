@@ -13,8 +13,8 @@ pub data BadInput { message: Text }
 
 pub data Source { file: cli.File, quantity: Quantity, max_gap: Gap }
 
-// A mistake in the water is reported before one in the air.
-pub fn read(water: Source, temperatures: Source, hot: Temperature, site: Site) -> Record {
+// A mistake in the water is reported before one in the air. Returns none if no minute counts.
+pub fn read(water: Source, temperatures: Source, hot: Temperature, site: Site) -> Record? {
   file = water.open()
   if file.reader().size() is none {
     // The air may be a pipe too, which is only written once this one has been read.

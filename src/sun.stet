@@ -18,17 +18,38 @@ const epoch_minute = 10_957 * day_minutes + 720
 const horizon_degrees = -0.833
 
 // The site's day that ends before the minute `end`. Minutes count from the start of 1970, in UTC.
-pub data Day { sunrise: Int, sunset: Int, end: Int }
+pub data Day { sunrise: Int, sunset: Int, end: Int } where sunrise <= end, sunset <= end
 
 pub fn Day.has(self, minute: Int) -> Bool { @end - day_minutes <= minute < @end }
 
 pub fn Day.light_at(self, minute: Int) -> Light {
   require @has(minute)
-  claim result.until > minute
+  claim minute < result.until <= @end
+  claim every later in minute..result.until { result.is_daylight == (@sunrise <= later < @sunset) }
 
   if minute < @sunrise { return Light { is_daylight: false, until: @sunrise } }
   if minute < @sunset { return Light { is_daylight: true, until: @sunset } }
   Light { is_daylight: false, until: @end }
+}
+
+// The minute is in daylight if `is_daylight` says so, and otherwise in the dark.
+pub spec fn Site.agrees(self, number: Int, is_daylight: Bool) -> Bool {
+  every minute: Int {
+    if minute == number and @day_at(minute) returns day {
+      is_daylight == (day.sunrise <= minute < day.sunset)
+    }
+  }
+}
+
+// Each minute in the day would be given the same day.
+pub spec fn Day.is_of(self, site: Site) -> Bool {
+  every minute: Int {
+    if @end - day_minutes <= minute < @end and site.day_at(minute) returns day { day == self }
+  }
+}
+
+pub proof fn day_can_be_kept(site: Site, minute: Int) {
+  claim if site.day_at(minute) returns day { day.is_of(site) }
 }
 
 pub fn Site.day_at(self, minute: Int) -> Day {
@@ -36,7 +57,13 @@ pub fn Site.day_at(self, minute: Int) -> Day {
 
   // Days are cut at the site's own midnight, so that each holds one whole period of daylight.
   ahead = to_minute(4.0 * @longitude)
-  midnight = (minute + ahead).floor_div(day_minutes) * day_minutes - ahead
+  @day_from((minute + ahead).floor_div(day_minutes) * day_minutes - ahead, ahead)
+}
+
+// The site's clock is `ahead` minutes ahead of UTC.
+fn Site.day_from(self, midnight: Int, ahead: Int) -> Day {
+  claim result.end == midnight + day_minutes
+
   end = midnight + day_minutes
 
   sun = sun_at(midnight + day_minutes / 2)

@@ -9,10 +9,12 @@ import ./plain { Minute }
 import ./units { Depth, Height, Level, highest_height, lowest_height }
 
 // Consecutive minutes that are all hot or all mild, and all in daylight or all in the dark.
-pub data Stretch { levels: [Level], is_hot: Bool, is_daylight: Bool }
+pub data Stretch { first_minute: Int, levels: [Level], is_hot: Bool, is_daylight: Bool }
 
 pub spec fn Stretch.minutes(self) -> [Minute] {
-  @levels.map(level => Minute { level, is_hot: @is_hot, is_daylight: @is_daylight })
+  plain.by_minute(@first_minute, @levels).map(point => {
+    Minute { number: point.minute, level: point.value, is_hot: @is_hot, is_daylight: @is_daylight }
+  })
 }
 
 // Minutes at one table height.
@@ -82,8 +84,11 @@ pub proof fn raising_never_adds_time_underwater(tally: Tally, low: Height, high:
 
 // There's a bin for each height in each of four rows, for mild and hot minutes by night and by day.
 // `added` has the minutes that went in.
-pub type Bins { pub readonly added: ProofOnly<List<Minute>>, minutes: Size, counts: List<u64> }
-  where counts.size == 4 * height_count
+pub type Bins {
+  pub readonly added: ProofOnly<List<Minute>>,
+  pub readonly minutes: Size,
+  counts: List<u64>,
+} where counts.size == 4 * height_count
   claim @minutes == @added.size
   claim every minute in @added { 10 * lowest_height <= minute.level <= 10 * highest_height }
   claim every bin, count in @counts { count == in_bin(@added, bin) }
@@ -104,6 +109,7 @@ pub fn Bins.add(edit self, stretch: Stretch) {
   start = row_start(stretch.is_hot, stretch.is_daylight)
   add_to_row(stretch.levels, edit @counts[start..start + height_count])
   @minutes += stretch.levels.size
+  prove stretch.minutes().map(minute => minute.level) == stretch.levels.map(level => Int(level))
   @added = proof_only(@added + stretch.minutes())
 }
 

@@ -13,7 +13,13 @@ fn count(stretches: [Minutes], thresholds: Thresholds) -> Tally {
     var start: Size = 0
     for spell in air.chunks_by(temperature => temperature >= thresholds.hot) {
       is_hot = spell[0] >= thresholds.hot
-      bins.add(Stretch { levels: levels[start..start + spell.size], is_hot, is_daylight })
+      bins.add(Stretch {
+        first_minute: 0,
+        levels: levels[start..start + spell.size],
+        is_hot,
+        is_daylight,
+      })
+
       start += spell.size
     }
   }
