@@ -1,4 +1,6 @@
 // Turns readings at any spacing into one value for each minute.
+import ./plain { Point }
+import ./plain_series
 import ./spans { Span }
 import ./units { Sample }
 
@@ -11,10 +13,44 @@ pub type Second = Int where -(1 << 38) <= it <= 1 << 38
 
 pub data Reading { second: Second, value: Sample }
 
+pub spec fn Reading.plain(self) -> plain_series.Reading {
+  plain_series.Reading { second: @second, value: @value }
+}
+
 // Readings that are `step` seconds apart.
-pub data Steady { first: Second, step: Int, values: [Sample] } where step > 0
+pub data Steady { first: Second, step: Int, values: [Sample] } where step > 0, not values.is_empty()
+
+pub spec fn Steady.plain(self, number: Int) -> plain_series.Reading {
+  plain_series.Reading { second: @first + number * @step, value: @values.get(number) else 0 }
+}
+
+// The minutes on the lines that join the readings, as far as the one with this number.
+pub spec fn Steady.points_to(self, number: Int) -> [Point] {
+  decreases number
+  claim if number >= 0 {
+    result.size == @plain(number).second.floor_div(60) - @first.floor_div(60)
+  }
+
+  claim every at, point in result { point.minute == @first.floor_div(60) + 1 + at }
+
+  if number <= 0 { return [] }
+  @points_to(number - 1) + plain_series.line(@plain(number - 1), @plain(number))
+}
+
+pub spec fn Steady.points(self) -> [Point] { @points_to(@values.size - 1) }
+
+pub proof fn by_minute_as_it_stands(readings: Steady, number: Int) {
+  require readings.step == 60 and readings.first % 60 == 0, 0 <= number < readings.values.size
+  claim readings.points_to(number)
+    == plain.by_minute(readings.first / 60 + 1, readings.values[1..number + 1])
+  decreases number
+
+  if number > 0 { by_minute_as_it_stands(readings, number - 1) }
+}
 
 pub fn Steady.at(self, number: Size) -> Reading {
+  claim result.plain() == @plain(number)
+
   Reading { second: @first + number * @step, value: @values[number] }
 }
 
@@ -23,6 +59,8 @@ pub fn Steady.is_by_minute(self) -> Bool { @step == 60 and @first % 60 == 0 }
 
 // The minutes that start after the first reading, up to and including the last.
 pub fn Steady.minutes(self) -> Span {
+  claim result.first == @first.floor_div(60) + 1 and result.end == result.first + @points().size
+
   Span { first: minute_after(@first), end: minute_after(@at(@values.size - 1).second) }
 }
 
@@ -44,6 +82,7 @@ fn minute_after(second: Second) -> Int { second.floor_div(60) + 1 }
 // Rounds to the nearest, and a half up.
 pub inline fn Bridge.value_at(self, minute: Int) -> Sample {
   require @from.second < 60 * minute <= @to.second
+  claim result == plain_series.on_line(@from.plain(), @to.plain(), 60 * minute)
 
   if 60 * minute == @to.second { return @to.value }  // This saves a division.
   span = @to.second - @from.second
@@ -117,16 +156,31 @@ pub data Run { first_minute: Int, values: List<Sample> }
 
 pub fn Run.end_minute(self) -> Int { @first_minute + @values.size }
 
+pub spec fn Run.points(self) -> [Point] { plain.by_minute(@first_minute, @values) }
+
 // Adds the minutes of readings that start where the run ends.
 pub fn Run.add(edit self, readings: Steady) {
+  proved require @first_minute + @values.size == readings.first.floor_div(60) + 1
+  claim @points() == old @points() + readings.points()
+
   if readings.is_by_minute() {
+    proof by_minute_as_it_stands(readings, readings.values.size - 1)
     @values.extend(readings.values[1..])
     return
   }
 
   for number in 1..readings.values.size {
+    invariant @points() == old @points() + readings.points_to(number - 1)
+
     bridge = readings.bridge_to(number)
-    for minute in @end_minute()..bridge.minutes().end { @values.push(bridge.value_at(minute)) }
+    spec before = @points()
+    spec line = plain_series.line(bridge.from.plain(), bridge.to.plain())
+    first = @end_minute()
+    for minute in first..bridge.minutes().end {
+      invariant @points() == before + line[..minute - first]
+
+      @values.push(bridge.value_at(minute))
+    }
   }
 }
 
