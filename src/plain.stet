@@ -12,6 +12,15 @@ pub spec fn by_minute(first: Int, values: [Sample]) -> [Point] {
   range_list(0, values.size).map(at => Point { minute: first + at, value: values.get(at) else 0 })
 }
 
+// How many of the points are for this minute, and how many of those are at least `least`.
+pub spec fn times_given(points: [Point], minute: Int) -> Int {
+  points.count(point => point.minute == minute)
+}
+
+pub spec fn times_at_least(points: [Point], minute: Int, least: Int) -> Int {
+  points.count(point => point.minute == minute and point.value >= least)
+}
+
 pub spec data Minute { number: Int, level: Int, is_hot: Bool, is_daylight: Bool }
 
 // How many times the minute with this number is among them.

@@ -53,18 +53,13 @@ spec fn match_up(counted: [Span], minutes: [Minute]) -> Bool {
   }
 }
 
-// Every level that it has been given.
-pub spec fn Counter.levels(self) -> [Point] {
-  @passed + plain.by_minute(@waiting.first_minute, @waiting.values)
-}
-
 const max_waiting = 4096
 
 // This many levels at every minute are worth counting where they are.
 const min_direct = 100
 
 pub fn Counter.new(take air: Frozen<Air>, site: Site) -> Counter {
-  claim result.levels() == [] and result.air == old air and identical(result.site, site)
+  claim result.given() == [] and result.air == old air and identical(result.site, site)
 
   proof sun.day_can_be_kept(site, 0)
   Counter {
@@ -78,11 +73,14 @@ pub fn Counter.new(take air: Frozen<Air>, site: Site) -> Counter {
 }
 
 pub Counter is Sink {
+  spec fn given(self) -> [Point] { @passed + @waiting.points() }
+
   fn add(edit self, readings: Steady) {
     first_minute = readings.minutes().first
     if readings.is_by_minute() and readings.values.size >= min_direct {
       @count_waiting()
       @count(first_minute, readings.values[1..])
+      proof series.by_minute_as_it_stands(readings, readings.values.size - 1)
       return
     }
 
@@ -100,7 +98,7 @@ pub fn Record.of(take counters: List<Counter>) -> Record? {
   require not counters.is_empty()
   spec air = (old counters)[0].air
   spec site = (old counters)[0].site
-  spec water = (old counters).flat_map(counter => counter.levels())
+  spec water = (old counters).flat_map(counter => counter.given())
   claim if every counter in old counters { counter.air == air and identical(counter.site, site) } {
     are_lined_up(result?.bins.added else [], water, air, site)
   }
@@ -109,7 +107,7 @@ pub fn Record.of(take counters: List<Counter>) -> Record? {
   for done, counter in take counters {
     invariant match_up(counted, bins.added)
     invariant if every each in old counters { each.air == air and identical(each.site, site) } {
-      are_lined_up(bins.added, (old counters)[..done].flat_map(each => each.levels()), air, site)
+      are_lined_up(bins.added, (old counters)[..done].flat_map(each => each.given()), air, site)
     }
 
     var part = counter
@@ -123,7 +121,7 @@ pub fn Record.of(take counters: List<Counter>) -> Record? {
 }
 
 fn Counter.count_waiting(edit self) {
-  claim @passed == old @levels() and @waiting.values.is_empty()
+  claim @passed == old @given() and @waiting.values.is_empty()
 
   var levels = replace(edit @waiting.values, [])
   @count(@waiting.first_minute, levels)

@@ -92,8 +92,12 @@ pub inline fn Bridge.value_at(self, minute: Int) -> Sample {
 
 // Takes a series' known minutes, each of them once. Each part of a file comes in order of time.
 pub trait Sink {
+  // All that it has taken.
+  spec given(self) -> [Point]
+
   // The readings are close enough to be bridged, and have at least one minute.
   add(edit self, readings: Steady)
+    claim @given() == old @given() + readings.points()
 }
 
 pub type Series {
@@ -188,6 +192,8 @@ pub fn Run.add(edit self, readings: Steady) {
 pub data Kept { runs: List<Run> = [] }
 
 pub Kept is Sink {
+  spec fn given(self) -> [Point] { @runs.flat_map(run => run.points()) }
+
   fn add(edit self, readings: Steady) {
     first_minute = readings.minutes().first
     if @runs.last()?.end_minute() != first_minute { @runs.push(Run { first_minute, values: [] }) }

@@ -1,4 +1,8 @@
 // Keeps all that the counts need of the air: which minutes have a temperature, and which are hot.
+part proofs/weather
+
+import ./plain { Point }
+import ./plain_series
 import ./series { Bridge, Sink, Steady }
 import ./spans { Span, SpanSet }
 import ./units { Temperature }
@@ -7,15 +11,40 @@ pub data Air { known: SpanSet, hot: SpanSet }
 
 // A sink for temperatures. It may be given the pieces of a file in any order.
 pub type AirPart {
-  threshold: Temperature,  // Air this warm or warmer is hot.
+  pub readonly threshold: Temperature,  // Air this warm or warmer is hot.
+  temperatures: ProofOnly<List<Point>> = proof_only([]),
   pub readonly known: List<Span> = [],
   pub readonly hot: List<Span> = [],
 }
+  claim every minute: Int {
+    spans.times(@known, minute) == plain.times_given(@temperatures, minute)
+  }
+  claim every minute: Int {
+    spans.times(@hot, minute) == plain.times_at_least(@temperatures, minute, @threshold)
+  }
+  claim every method { @threshold == old @threshold }
 
-pub fn AirPart.new(threshold: Temperature) -> AirPart { AirPart { threshold } }
+pub fn AirPart.new(threshold: Temperature) -> AirPart {
+  claim result.given() == [] and result.threshold == threshold
+
+  AirPart { threshold }
+}
 
 // Puts together the parts of one file.
 pub fn Air.join(parts: [AirPart]) -> Air {
+  claim every minute: Int {
+    Int(result.known.has(minute)) == parts.sum(part => plain.times_given(part.given(), minute))
+  } by {
+    parts_add_up(parts, minute)
+  }
+
+  claim every minute: Int {
+    Int(result.hot.has(minute))
+      == parts.sum(part => plain.times_at_least(part.given(), minute, part.threshold))
+  } by {
+    parts_add_up(parts, minute)
+  }
+
   Air {
     known: SpanSet.of(parts.flat_map(part => part.known)),
     hot: SpanSet.of(parts.flat_map(part => part.hot)),
@@ -23,20 +52,72 @@ pub fn Air.join(parts: [AirPart]) -> Air {
 }
 
 pub AirPart is Sink {
+  spec fn given(self) -> [Point] { @temperatures }
+
   fn add(edit self, readings: Steady) {
     spans.add(edit @known, readings.minutes())
+    prove every minute: Int {
+      plain.times_given(readings.points(), minute)
+        == Int(readings.minutes().first <= minute < readings.minutes().end)
+    } by {
+      consecutive(readings.points(), readings.minutes().first, minute)
+    }
+
     for number in 1..readings.values.size {
+      invariant every minute: Int {
+        spans.times(@hot, minute)
+          == spans.times(old @hot, minute)
+            + plain.times_at_least(readings.points_to(number - 1), minute, @threshold)
+      }
+
       if max(readings.values[number - 1], readings.values[number]) >= @threshold {
-        @add_hot_minutes(readings.bridge_to(number))
+        add_hot_minutes(readings.bridge_to(number), @threshold, edit @hot)
+      } else {
+        proof stays_mild(readings.plain(number - 1), readings.plain(number), @threshold)
       }
     }
+
+    @temperatures = proof_only(@temperatures + readings.points())
   }
 }
 
 // A straight line crosses the threshold only once, so this trims the mild end.
-fn AirPart.add_hot_minutes(edit self, bridge: Bridge) {
-  var first = bridge.minutes().first, end = bridge.minutes().end
-  while first < end and bridge.value_at(first) < @threshold { first += 1 }
-  while first < end and bridge.value_at(end - 1) < @threshold { end -= 1 }
-  if first < end { spans.add(edit @hot, Span { first, end }) }
+fn add_hot_minutes(bridge: Bridge, threshold: Temperature, edit hot: List<Span>) {
+  spec from = bridge.from.plain()
+  spec to = bridge.to.plain()
+  claim every minute: Int {
+    spans.times(hot, minute)
+      == spans.times(old hot, minute)
+        + plain.times_at_least(plain_series.line(from, to), minute, threshold)
+  }
+
+  Span { first: start, end: stop } = bridge.minutes()
+  var first = start, end = stop
+  while first < end and bridge.value_at(first) < threshold {
+    invariant start <= first <= end
+    invariant every minute in start..first {
+      plain_series.on_line(from, to, 60 * minute) < threshold
+    }
+
+    first += 1
+  }
+
+  while first < end and bridge.value_at(end - 1) < threshold {
+    invariant first <= end <= stop
+    invariant every minute in end..stop { plain_series.on_line(from, to, 60 * minute) < threshold }
+
+    end -= 1
+  }
+
+  prove every minute: Int {
+    plain.times_at_least(plain_series.line(from, to), minute, threshold)
+      == Int(first <= minute < end)
+  } by {
+    on_a_line(from, to, minute, threshold)
+    if first <= minute < end {
+      crosses_once(from, to, 60 * first, 60 * minute, 60 * (end - 1))
+    }
+  }
+
+  if first < end { spans.add(edit hot, Span { first, end }) }
 }
