@@ -21,6 +21,19 @@ pub spec fn times_at_least(points: [Point], minute: Int, least: Int) -> Int {
   points.count(point => point.minute == minute and point.value >= least)
 }
 
+pub proof fn consecutive(points: [Point], first: Int, minute: Int) {
+  require every at, point in points { point.minute == first + at }
+  claim times_given(points, minute) == Int(first <= minute < first + points.size)
+  claim every least: Int {
+    times_at_least(points, minute, least)
+      == Int(first <= minute < first + points.size and points[minute - first].value >= least)
+  }
+
+  decreases points.size
+
+  if points.size > 0 { consecutive(points[..points.size - 1], first, minute) }
+}
+
 pub spec data Minute { number: Int, level: Int, is_hot: Bool, is_daylight: Bool }
 
 // How many times the minute with this number is among them.

@@ -1,4 +1,6 @@
 // Turns readings at any spacing into one value for each minute.
+part proofs/series
+
 import ./plain { Point }
 import ./plain_series
 import ./spans { Span }
@@ -24,6 +26,12 @@ pub spec fn Steady.plain(self, number: Int) -> plain_series.Reading {
   plain_series.Reading { second: @first + number * @step, value: @values.get(number) else 0 }
 }
 
+pub spec fn Steady.all(self) -> [plain_series.Reading] {
+  claim result.size == @values.size and every at, reading in result { reading == @plain(at) }
+
+  range_list(0, @values.size).map(number => @plain(number))
+}
+
 // The minutes on the lines that join the readings, as far as the one with this number.
 pub spec fn Steady.points_to(self, number: Int) -> [Point] {
   decreases number
@@ -38,15 +46,6 @@ pub spec fn Steady.points_to(self, number: Int) -> [Point] {
 }
 
 pub spec fn Steady.points(self) -> [Point] { @points_to(@values.size - 1) }
-
-pub proof fn by_minute_as_it_stands(readings: Steady, number: Int) {
-  require readings.step == 60 and readings.first % 60 == 0, 0 <= number < readings.values.size
-  claim readings.points_to(number)
-    == plain.by_minute(readings.first / 60 + 1, readings.values[1..number + 1])
-  decreases number
-
-  if number > 0 { by_minute_as_it_stands(readings, number - 1) }
-}
 
 pub fn Steady.at(self, number: Size) -> Reading {
   claim result.plain() == @plain(number)
@@ -101,28 +100,72 @@ pub trait Sink {
 }
 
 pub type Series {
-  max_gap: Gap,
+  pub readonly max_gap: Gap,
   pub readonly latest: Reading? = none,
 
   // A later part of a file can't tell what leads up to its first reading, so it holds that back.
   is_later_part: Bool = false,
   pub readonly held_back: Reading? = none,
 }
+  claim (@held_back is not none) == (@is_later_part and @latest is not none)
+  claim every method {
+    @max_gap == old @max_gap and @is_later_part == old @is_later_part
+  }
+
+spec fn Series.is_holding(self) -> Bool { @is_later_part and @latest is none }
+
+spec fn Series.refuses(self, second: Int) -> Bool {
+  @latest is some(latest) and second <= latest.second
+}
+
+// The minutes that these readings would make known, if they came next.
+spec fn Series.gives(self, readings: [plain_series.Reading]) -> [Point] {
+  if @is_holding() and readings.first() is some(first) {
+    return plain_series.known(first, readings[1..], @max_gap)
+  }
+
+  plain_series.known(@latest?.plain(), readings, @max_gap)
+}
 
 pub data OutOfOrder {}
 
-pub fn Series.new(max_gap: Gap) -> Series { Series { max_gap } }
+pub fn Series.new(max_gap: Gap) -> Series {
+  claim result.max_gap == max_gap and result.latest is none and not result.is_holding()
 
-pub fn Series.later_part(self) -> Series { Series { max_gap: @max_gap, is_later_part: true } }
+  Series { max_gap }
+}
+
+pub fn Series.later_part(self) -> Series {
+  claim result.max_gap == @max_gap and result.is_holding()
+
+  Series { max_gap: @max_gap, is_later_part: true }
+}
 
 // Bridges to the part that comes next, and goes on from its end.
 pub fn Series.join(edit self, part: Series, edit sink: any Sink) {
+  require part.is_later_part, part.max_gap == @max_gap
+  claim fails == (part.held_back is some(first) and (old self).refuses(first.second))
+  claim if succeeds {
+    @latest == (part.latest else old @latest)
+      and sink.given()
+        == old sink.given()
+          + if part.held_back is some(first) { (old self).gives([first.plain()]) } else { [] }
+  }
+
   @add(part.held_back else return, edit sink)
   @latest = part.latest
 }
 
 // Gives the sink the minutes up to this reading. Those in a gap that's too long stay unknown.
 pub fn Series.add(edit self, reading: Reading, edit sink: any Sink) {
+  claim fails == (old self).refuses(reading.second)
+  claim if succeeds {
+    sink.given() == old sink.given() + (old self).gives([reading.plain()])
+  }
+
+  claim if succeeds { @latest == reading }
+  claim @held_back == if (old self).is_holding() { reading } else { old @held_back }
+
   if @is_later_part and @latest is none {
     (@held_back, @latest) = (reading, reading)
     return
@@ -137,21 +180,49 @@ pub fn Series.add(edit self, reading: Reading, edit sink: any Sink) {
 
   @latest = reading
   values = [from.value, reading.value]
-  offer(Steady { first: from.second, step: reading.second - from.second, values }, edit sink)
+  pair = Steady { first: from.second, step: reading.second - from.second, values }
+  prove pair.points() == plain_series.line(from.plain(), reading.plain())
+  prove pair.points() == plain_series.step((old @latest)?.plain(), reading.plain(), @max_gap)
+  offer(pair, edit sink)
 }
 
 // Does the same as adding each in turn. Only the first can be out of order.
 pub fn Series.add_steady(edit self, readings: Steady, edit sink: any Sink) {
+  claim fails == (old self).refuses(readings.first)
+  claim if succeeds {
+    sink.given() == old sink.given() + (old self).gives(readings.all())
+  }
+
+  claim if succeeds { @latest?.plain() == readings.all().last() }
+  claim @held_back?.plain()
+    == if (old self).is_holding() { readings.plain(0) } else { (old @held_back)?.plain() }
+
+  spec all = readings.all()
+  proof plain_series.pieces_add_up(@latest?.plain(), [all[0]], all[1..], @max_gap)
+  prove all == [all[0]] + all[1..]
   @add(readings.at(0), edit sink)
+  spec before = sink.given()
   if readings.step <= @max_gap {
+    proof all_bridged(readings, all.size - 1, @max_gap)
     offer(readings, edit sink)
     @latest = readings.at(readings.values.size - 1)
   } else {
-    for number in 1..readings.values.size { @add(readings.at(number), edit sink) }
+    for number in 1..readings.values.size {
+      invariant @latest?.plain() == all[number - 1]
+        and @max_gap == old @max_gap
+        and @is_later_part == old @is_later_part
+      invariant @held_back?.plain()
+        == if (old self).is_holding() { readings.plain(0) } else { (old @held_back)?.plain() }
+      invariant sink.given() == before + plain_series.known(all[0], all[1..number], @max_gap)
+
+      @add(readings.at(number), edit sink)
+    }
   }
 }
 
 fn offer(readings: Steady, edit sink: any Sink) {
+  claim sink.given() == old sink.given() + readings.points()
+
   if readings.minutes().first < readings.minutes().end { sink.add(readings) }
 }
 

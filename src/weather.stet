@@ -60,7 +60,7 @@ pub AirPart is Sink {
       plain.times_given(readings.points(), minute)
         == Int(readings.minutes().first <= minute < readings.minutes().end)
     } by {
-      consecutive(readings.points(), readings.minutes().first, minute)
+      plain.consecutive(readings.points(), readings.minutes().first, minute)
     }
 
     for number in 1..readings.values.size {

@@ -1,19 +1,6 @@
 // Why the hot minutes on a line are one span.
 part of weather
 
-proof fn consecutive(points: [Point], first: Int, minute: Int) {
-  require every at, point in points { point.minute == first + at }
-  claim plain.times_given(points, minute) == Int(first <= minute < first + points.size)
-  claim every least: Int {
-    plain.times_at_least(points, minute, least)
-      == Int(first <= minute < first + points.size and points[minute - first].value >= least)
-  }
-
-  decreases points.size
-
-  if points.size > 0 { consecutive(points[..points.size - 1], first, minute) }
-}
-
 proof fn on_a_line(
   from: plain_series.Reading,
   to: plain_series.Reading,
@@ -24,7 +11,7 @@ proof fn on_a_line(
     from.second < 60 * minute <= to.second and plain_series.on_line(from, to, 60 * minute) >= least
   )
 
-  consecutive(plain_series.line(from, to), from.second.floor_div(60) + 1, minute)
+  plain.consecutive(plain_series.line(from, to), from.second.floor_div(60) + 1, minute)
 }
 
 proof fn crosses_once(
