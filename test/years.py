@@ -1,74 +1,11 @@
 #!/usr/bin/env python3
 """Runs the built program on years of records, and checks it against a plain count."""
-import csv
-import os
 import subprocess
 import sys
 from collections import Counter
-from datetime import datetime, timedelta, timezone
 from pathlib import Path
 
-EXAMPLE = Path(__file__).resolve().parent.parent / "example"
-RECORDS = "--water water.csv --air air.csv --latitude 48.39 --longitude -4.49".split()
-
-
-def run(arguments, exit_code):
-    done = subprocess.run([os.environ["PROGRAM"], *arguments, *RECORDS], capture_output=True, text=True)
-    # A development build's runtime says so when it skips a library's slow check.
-    errors = [line for line in done.stderr.splitlines() if not line.startswith("note: Testing a `require`")]
-    assert (done.returncode, errors) == (exit_code, []), (arguments, done.returncode, errors)
-    return done.stdout
-
-
-def by_minute(path, scale, max_gap):
-    """Yields each known minute with its value."""
-    start = first = None
-    with open(path) as lines:
-        for stamp, cell in list(csv.reader(lines))[1:]:
-            end = int(datetime.fromisoformat(stamp.replace("Z", "+00:00")).timestamp()) // 60
-            last = round(float(cell) * scale)
-            if start is not None and end - start <= max_gap:
-                span = end - start
-                for step in range(1, span):
-                    yield start + step, (2 * (first * (span - step) + last * step) + span) // (2 * span)
-            yield end, last
-            start, first = end, last
-
-
-def check_every_height():
-    air = by_minute("air.csv", 100, 180)
-    seen = Counter()
-    for minute, level in by_minute("water.csv", 1000, 60):
-        for air_minute, temperature in air:  # The air has no gaps, but ends a little sooner.
-            if air_minute == minute:
-                seen[level, temperature >= 2800] += 1
-                break
-
-    rows = [line.split() for line in run(["heights", "--step", "0.01"], 0).splitlines()[3:]]
-    assert len(rows) > 600
-    for row in rows:
-        top = round(float(row[0]) * 1000)
-        submerged = sum(count for (level, _), count in seen.items() if level > top)
-        hot_dry = sum(count for (level, hot), count in seen.items() if hot and level <= top)
-        assert (int(row[1]), int(row[2])) == (submerged, hot_dry), row
-
-    # The sun is up for a little over half the time, and a table above the tide is always workable.
-    row = run(["heights", "--from", "9"], 0).split()[-7:]
-    assert 0.505 < int(row[3]) / sum(seen.values()) < 0.515, row
-
-
-def check_french_form():
-    expected = run(["heights", "--step", "0.01"], 0)
-    paris = timezone(timedelta(hours=1))
-    for path in Path("water.csv"), Path("air.csv"):
-        header, *rows = (line.split(",") for line in path.read_text().splitlines())
-        with open(path, "w", newline="\r\n") as french:
-            print(*header, sep=";", file=french)
-            for stamp, cell in rows:
-                local = datetime.fromisoformat(stamp.replace("Z", "+00:00")).astimezone(paris)
-                french.write(f"{local.isoformat()};{cell.replace('.', ',')}\n")
-
-    assert run(["heights", "--step", "0.01"], 0) == expected
+from plain import EXAMPLE, Count, run
 
 
 def plan(folder, exit_code):
@@ -99,11 +36,7 @@ def check_large_farm():
 
 
 subprocess.run([sys.executable, EXAMPLE / "make_records.py", "20"], check=True)
-check_every_height()
+count = Count()
+count.check_every_height()
 assert "Placed 3 of 4 batches." in plan(EXAMPLE, 1)
 check_large_farm()
-
-# Levels at every minute are read by other code than those at every ten.
-subprocess.run([sys.executable, EXAMPLE / "make_records.py", "3", "1"], check=True)
-check_every_height()
-check_french_form()

@@ -1,0 +1,136 @@
+"""A plain count of water.csv and air.csv, for the scripts to check the built program against."""
+import csv
+import os
+import subprocess
+from collections import Counter
+from datetime import datetime
+from functools import cache
+from math import acos, asin, ceil, cos, degrees, radians, sin, tan
+from pathlib import Path
+
+EXAMPLE = Path(__file__).resolve().parent.parent / "example"
+LATITUDE, LONGITUDE = 48.39, -4.49
+RECORDS = f"--water water.csv --air air.csv --latitude {LATITUDE} --longitude {LONGITUDE}".split()
+YEAR = 525960
+
+
+def run(arguments, exit_code, **options):
+    done = subprocess.run([os.environ["PROGRAM"], *arguments, *RECORDS], capture_output=True, text=True, **options)
+    # A development build's runtime says so when it skips a library's slow check.
+    errors = [line for line in done.stderr.splitlines() if not line.startswith("note: Testing a `require`")]
+    assert (done.returncode, errors) == (exit_code, []), (arguments, done.returncode, errors)
+    return done.stdout
+
+
+def by_minute(path, scale, max_gap):
+    """Yields each known minute with its value. The gap is in seconds."""
+    start = first = None
+    with open(path) as lines:
+        for stamp, cell in list(csv.reader(lines))[1:]:
+            if not cell:
+                continue
+            end = int(datetime.fromisoformat(stamp.replace("Z", "+00:00")).timestamp())
+            last = round(float(cell) * scale)
+            if start is not None and end - start <= max_gap:
+                span = end - start
+                for step in range(60 - start % 60, span, 60):
+                    yield (start + step) // 60, (2 * (first * (span - step) + last * step) + span) // (2 * span)
+            if end % 60 == 0:
+                yield end // 60, last
+            start, first = end, last
+
+
+def sun_times(day, declination, minutes_fast):
+    north = radians(LATITUDE)
+    half_day = 4 * degrees(acos(sin(radians(-0.833)) / (cos(north) * cos(declination)) - tan(north) * tan(declination)))
+    noon = 1440 * day + 720 - 4 * LONGITUDE - minutes_fast
+    return noon - half_day, noon + half_day
+
+
+def almanac_sun(minute):
+    """The program's own formulas, since no others would agree with it to the minute on every day."""
+    days = minute / 1440 - 10957.5
+    anomaly = radians(357.528 + 0.9856003 * days)
+    lead = 1.915 * sin(anomaly) + 0.020 * sin(2 * anomaly)
+    along = radians(280.460 + 0.9856474 * days + lead)
+    declination = asin(sin(radians(23.439 - 0.0000004 * days)) * sin(along))
+    return declination, 4 * (2.466 * sin(2 * along) - 0.053 * sin(4 * along) - lead)
+
+
+def noaa_sun(minute):
+    """NOAA's formulas, which keep those honest."""
+    centuries = (minute / 1440 - 10957.5) / 36525
+    mean = radians(280.46646 + 36000.76983 * centuries)
+    anomaly = radians(357.52911 + 35999.05029 * centuries)
+    oval = 0.016708634 - 0.000042037 * centuries
+    along = mean + radians(1.914602 * sin(anomaly) + 0.019993 * sin(2 * anomaly) - 0.00569)
+    tilt = radians(23.439291 - 0.0130042 * centuries)
+    y = tan(tilt / 2) ** 2
+    fast = (y * sin(2 * mean) - 2 * oval * sin(anomaly) + 4 * oval * y * sin(anomaly) * cos(2 * mean)
+            - y * y / 2 * sin(4 * mean) - 1.25 * oval * oval * sin(2 * anomaly))
+    return asin(sin(tilt) * sin(along)), 4 * degrees(fast)
+
+
+@cache
+def daylight(day):
+    """The day's minutes that start in daylight. At Brest, they're all within the same day in UTC."""
+    times = sun_times(day, *almanac_sun(1440 * day + 720 - ceil(4 * LONGITUDE)))
+    for event, time in enumerate(times):
+        assert abs(time - sun_times(day, *noaa_sun(time))[event]) < 1, day
+    return range(ceil(times[0]), ceil(times[1]))
+
+
+class Count:
+    """Levels, heights and depths are all in millimetres."""
+
+    def __init__(self, water_gap=3600, air_gap=10800):
+        self.levels, self.hot, self.lit = Counter(), Counter(), Counter()
+        self.first = None
+        air = by_minute("air.csv", 100, air_gap)
+        air_minute, temperature = next(air)
+        for minute, level in by_minute("water.csv", 1000, water_gap):
+            while air_minute < minute:
+                air_minute, temperature = next(air, (float("inf"), None))
+            if air_minute == minute:
+                self.first, self.last = self.first or minute, minute
+                self.levels[level] += 1
+                if temperature >= 2800:
+                    self.hot[level] += 1
+                if minute in daylight(minute // 1440):
+                    self.lit[level] += 1
+        self.minutes = sum(self.levels.values())
+
+    @cache
+    def submerged(self, top):
+        return sum(count for level, count in self.levels.items() if level > top)
+
+    @cache
+    def hot_dry(self, top):
+        return sum(count for level, count in self.hot.items() if level <= top)
+
+    @cache
+    def lit_up_to(self, highest):
+        return sum(count for level, count in self.lit.items() if level <= highest)
+
+    def rates(self, top, workable):
+        """The last three columns of a row."""
+        tenths = (2000 * self.submerged(top) + self.minutes) // (2 * self.minutes)
+        hot = -(-YEAR * self.hot_dry(top) // self.minutes)
+        return [f"{tenths / 10:.1f}", str(hot), str(YEAR * workable // self.minutes)]
+
+    def check_every_height(self, *options, clearance=100):
+        """Checks every figure that `heights` prints."""
+        printed = run(["heights", "--step", "0.01", "--to", "9", f"--clearance={clearance / 1000}", *options], 0)
+        summary, _, _, *rows = printed.splitlines()
+        missing = self.last + 1 - self.first - self.minutes
+        assert summary.startswith(f"Counted {self.minutes:,} minutes "), summary
+        assert summary.endswith(f" leaving out {missing:,} in gaps."), summary
+        assert len(rows) > 600
+        for height, *figures in map(str.split, rows):
+            top = round(float(height) * 1000)
+            workable = self.lit_up_to(top - clearance)
+            counts = [str(self.submerged(top)), str(self.hot_dry(top)), str(workable)]
+            assert figures == counts + self.rates(top, workable), (height, figures, counts)
+
+        # The sun is up for a little over half the time, and a table above the tide is always workable.
+        assert 0.505 < int(rows[-1].split()[3]) / self.minutes < 0.515, rows[-1]
