@@ -25,5 +25,6 @@ def check_french_form():
 subprocess.run([sys.executable, EXAMPLE / "make_records.py", "3", "1"], check=True)
 count = Count()
 count.check_every_height()
+count.check_daylight_share()
 count.check_every_height(clearance=370)
 check_french_form()

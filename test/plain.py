@@ -1,9 +1,10 @@
 """A plain count of water.csv and air.csv, for the scripts to check the built program against."""
+import calendar
 import csv
 import os
 import subprocess
 from collections import Counter
-from datetime import datetime
+from datetime import date, datetime, timedelta
 from functools import cache
 from math import acos, asin, ceil, cos, degrees, radians, sin, tan
 from pathlib import Path
@@ -14,11 +15,11 @@ RECORDS = f"--water water.csv --air air.csv --latitude {LATITUDE} --longitude {L
 YEAR = 525960
 
 
-def run(arguments, exit_code, **options):
+def run(arguments, exit_code, warnings=(), **options):
     done = subprocess.run([os.environ["PROGRAM"], *arguments, *RECORDS], capture_output=True, text=True, **options)
     # A development build's runtime says so when it skips a library's slow check.
     errors = [line for line in done.stderr.splitlines() if not line.startswith("note: Testing a `require`")]
-    assert (done.returncode, errors) == (exit_code, []), (arguments, done.returncode, errors)
+    assert (done.returncode, errors) == (exit_code, list(warnings)), (arguments, done.returncode, errors)
     return done.stdout
 
 
@@ -84,7 +85,7 @@ class Count:
     """Levels, heights and depths are all in millimetres."""
 
     def __init__(self, water_gap=3600, air_gap=10800):
-        self.levels, self.hot, self.lit = Counter(), Counter(), Counter()
+        self.levels, self.hot, self.lit, self.days = Counter(), Counter(), Counter(), Counter()
         self.first = None
         air = by_minute("air.csv", 100, air_gap)
         air_minute, temperature = next(air)
@@ -94,6 +95,7 @@ class Count:
             if air_minute == minute:
                 self.first, self.last = self.first or minute, minute
                 self.levels[level] += 1
+                self.days[minute // 1440] += 1
                 if temperature >= 2800:
                     self.hot[level] += 1
                 if minute in daylight(minute // 1440):
@@ -118,10 +120,19 @@ class Count:
         hot = -(-YEAR * self.hot_dry(top) // self.minutes)
         return [f"{tenths / 10:.1f}", str(hot), str(YEAR * workable // self.minutes)]
 
+    def warnings(self):
+        covered = [0] * 12
+        for number, minutes in self.days.items():
+            day = date(1970, 1, 1) + timedelta(number)
+            covered[day.month - 1] += minutes / calendar.monthrange(day.year, day.month)[1]
+        thin = ", ".join(calendar.month_name[at + 1] for at in range(12) if covered[at] < 0.75 * max(covered))
+        warning = f"oysters: warning: the records have little or nothing for {thin}, so the yearly figures may mislead"
+        return [warning] if thin else []
+
     def check_every_height(self, *options, clearance=100):
         """Checks every figure that `heights` prints."""
-        printed = run(["heights", "--step", "0.01", "--to", "9", f"--clearance={clearance / 1000}", *options], 0)
-        summary, _, _, *rows = printed.splitlines()
+        arguments = ["heights", "--step", "0.01", "--to", "9", f"--clearance={clearance / 1000}", *options]
+        summary, _, _, *rows = run(arguments, 0, self.warnings()).splitlines()
         missing = self.last + 1 - self.first - self.minutes
         assert summary.startswith(f"Counted {self.minutes:,} minutes "), summary
         assert summary.endswith(f" leaving out {missing:,} in gaps."), summary
@@ -132,5 +143,8 @@ class Count:
             counts = [str(self.submerged(top)), str(self.hot_dry(top)), str(workable)]
             assert figures == counts + self.rates(top, workable), (height, figures, counts)
 
-        # The sun is up for a little over half the time, and a table above the tide is always workable.
-        assert 0.505 < int(rows[-1].split()[3]) / self.minutes < 0.515, rows[-1]
+    def check_daylight_share(self):
+        """Over whole years the sun is up for a little over half the time, and a table above the tide
+        is always workable."""
+        row = run(["heights", "--from", "9"], 0).split()[-7:]
+        assert 0.505 < int(row[3]) / self.minutes < 0.515, row

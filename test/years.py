@@ -38,5 +38,6 @@ def check_large_farm():
 subprocess.run([sys.executable, EXAMPLE / "make_records.py", "20"], check=True)
 count = Count()
 count.check_every_height()
+count.check_daylight_share()
 assert "Placed 3 of 4 batches." in plan(EXAMPLE, 1)
 check_large_farm()
