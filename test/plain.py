@@ -3,10 +3,10 @@ import calendar
 import csv
 import os
 import subprocess
-from collections import Counter
+from collections import defaultdict
 from datetime import date, datetime, timedelta
 from functools import cache
-from math import acos, asin, ceil, cos, degrees, radians, sin, tan
+from math import acos, asin, ceil, cos, degrees, inf, radians, sin, tan
 from pathlib import Path
 
 EXAMPLE = Path(__file__).resolve().parent.parent / "example"
@@ -74,33 +74,40 @@ def noaa_sun(minute):
 
 @cache
 def daylight(day):
-    """The day's minutes that start in daylight. At Brest, they're all within the same day in UTC."""
+    """The first minute of daylight and the first of dark. At Brest, both are within the same day in UTC."""
     times = sun_times(day, *almanac_sun(1440 * day + 720 - ceil(4 * LONGITUDE)))
     for event, time in enumerate(times):
         assert abs(time - sun_times(day, *noaa_sun(time))[event]) < 1, day
-    return range(ceil(times[0]), ceil(times[1]))
+    return ceil(times[0]), ceil(times[1])
 
 
 class Count:
     """Levels, heights and depths are all in millimetres."""
 
     def __init__(self, water_gap=3600, air_gap=10800):
-        self.levels, self.hot, self.lit, self.days = Counter(), Counter(), Counter(), Counter()
-        self.first = None
+        levels, hot, lit, days = (defaultdict(int) for _ in range(4))
+        first = day = None
         air = by_minute("air.csv", 100, air_gap)
         air_minute, temperature = next(air)
         for minute, level in by_minute("water.csv", 1000, water_gap):
             while air_minute < minute:
-                air_minute, temperature = next(air, (float("inf"), None))
-            if air_minute == minute:
-                self.first, self.last = self.first or minute, minute
-                self.levels[level] += 1
-                self.days[minute // 1440] += 1
-                if temperature >= 2800:
-                    self.hot[level] += 1
-                if minute in daylight(minute // 1440):
-                    self.lit[level] += 1
-        self.minutes = sum(self.levels.values())
+                air_minute, temperature = next(air, (inf, None))
+            if air_minute != minute:
+                continue
+            if minute // 1440 != day:
+                day = minute // 1440
+                sunrise, sunset = daylight(day)
+                first = minute if first is None else first
+            last = minute
+            levels[level] += 1
+            days[day] += 1
+            if temperature >= 2800:
+                hot[level] += 1
+            if sunrise <= minute < sunset:
+                lit[level] += 1
+        self.levels, self.hot, self.lit, self.days = levels, hot, lit, days
+        self.minutes = sum(levels.values())
+        self.missing = last + 1 - first - self.minutes
 
     @cache
     def submerged(self, top):
@@ -133,9 +140,8 @@ class Count:
         """Checks every figure that `heights` prints."""
         arguments = ["heights", "--step", "0.01", "--to", "9", f"--clearance={clearance / 1000}", *options]
         summary, _, _, *rows = run(arguments, 0, self.warnings()).splitlines()
-        missing = self.last + 1 - self.first - self.minutes
         assert summary.startswith(f"Counted {self.minutes:,} minutes "), summary
-        assert summary.endswith(f" leaving out {missing:,} in gaps."), summary
+        assert summary.endswith(f" leaving out {self.missing:,} in gaps."), summary
         assert len(rows) > 600
         for height, *figures in map(str.split, rows):
             top = round(float(height) * 1000)

@@ -1,38 +1,81 @@
 #!/usr/bin/env python3
 """Runs the built program on years of records, and checks it against a plain count."""
+import re
 import subprocess
 import sys
 from collections import Counter
+from itertools import combinations
 from pathlib import Path
 
-from plain import EXAMPLE, Count, run
+from plain import EXAMPLE, YEAR, Count, run
 
 
-def plan(folder, exit_code):
+def plan(folder, exit_code, *options):
     sheets = [f"--{name}={folder}/{name}.csv" for name in ("plots", "targets", "batches")]
-    return run(["plan", *sheets], exit_code)
+    return run(["plan", *sheets, *options], exit_code)
 
 
-def check_large_farm():
-    """500 plots and 2,000 batches, which is more than they hold."""
+def workable(count, top, ground, wade):
+    return count.lit_up_to(min(top - 100, ground + wade))
+
+
+def suits(count, target, top, ground, wade):
+    _, _, least, _, most, hot, work = target
+    return (least * count.minutes <= 100 * count.submerged(top) <= most * count.minutes
+            and YEAR * count.hot_dry(top) <= hot * count.minutes
+            and YEAR * workable(count, top, ground, wade) >= work * count.minutes)
+
+
+def plain_shortages(holds, suitors, bags, target_of):
+    """Returns the room for each batch that doesn't fit. Bags fit just when no set of targets needs
+    more than the plots that suit them hold."""
+    sets = [set(each) for size in (1, 2, 3) for each in combinations(range(3), size)]
+    left = [sum(holds[plot] for plot in holds if suitors[plot] & each) for each in sets]
+    shortages = {}
+    for batch, wanted in bags.items():
+        tight = [at for at, each in enumerate(sets) if target_of[batch] in each]
+        room = min(left[at] for at in tight)
+        if room < wanted:
+            shortages[batch] = room
+        else:
+            for at in tight:
+                left[at] -= wanted
+    return shortages
+
+
+def check_large_farm(count, wade):
+    """500 plots and 2,000 batches, which is more than they hold. Lengths are in millimetres."""
     holds = {f"p{at}": 200 + at * 37 % 900 for at in range(500)}
+    grounds = {name: 1000 + at * 7 % 280 * 10 for at, name in enumerate(holds)}
     bags = {f"b{at}": 20 + at * 53 % 300 for at in range(2000)}
+    ages = {name: at * 11 % 49 for at, name in enumerate(bags)}
     Path("targets.csv").write_text((EXAMPLE / "targets.csv").read_text())
     Path("plots.csv").write_text("plot,ground_m,min_legs_m,max_legs_m,bags\n" + "".join(
-        f"{name},{1 + at * 7 % 280 / 100:.2f},0.4,1,{holds[name]}\n" for at, name in enumerate(holds)))
+        f"{name},{grounds[name] / 1000:.2f},0.4,1,{holds[name]}\n" for name in holds))
     Path("batches.csv").write_text("batch,age_months,bags\n" + "".join(
-        f"{name},{at * 11 % 49},{bags[name]}\n" for at, name in enumerate(bags)))
+        f"{name},{ages[name]},{bags[name]}\n" for name in bags))
+    targets = [list(map(int, line.split(","))) for line in Path("targets.csv").read_text().splitlines()[1:]]
+    target_of = {name: at for name in bags for at, target in enumerate(targets) if target[0] <= ages[name] <= target[1]}
 
-    _, placements, _, _, *refusals = plan(".", 1).split("\n\n")
+    _, placements, _, _, *refusals = plan(".", 1, f"--wade={wade / 1000}").split("\n\n")
     on_plot, of_batch = Counter(), Counter()
-    for batch, plot, count, *_ in map(str.split, placements.splitlines()[1:]):
-        on_plot[plot] += int(count)
-        of_batch[batch] += int(count)
+    for batch, plot, placed, height, legs, *rates in map(str.split, placements.splitlines()[1:]):
+        on_plot[plot] += int(placed)
+        of_batch[batch] += int(placed)
+        top, ground = round(1000 * float(height)), grounds[plot]
+        assert 400 <= top - ground == round(1000 * float(legs)) <= 1000, (batch, plot)
+        assert suits(count, targets[target_of[batch]], top, ground, wade), (batch, plot)
+        assert rates == count.rates(top, workable(count, top, ground, wade)), (batch, plot)
 
-    refused = {text.split()[2] for text in refusals}
+    refused = {text.split()[2]: int(re.search(r"room for (\d+) of", text)[1]) for text in refusals}
     assert len(of_batch) > 1000
     assert all(on_plot[name] <= holds[name] for name in holds)
     assert all(of_batch[name] == (0 if name in refused else bags[name]) for name in bags)
+
+    suitors = {plot: {at for at, target in enumerate(targets)
+                      if any(suits(count, target, ground + legs, ground, wade) for legs in range(400, 1001, 10))}
+               for plot, ground in grounds.items()}
+    assert refused == plain_shortages(holds, suitors, bags, target_of)
 
 
 subprocess.run([sys.executable, EXAMPLE / "make_records.py", "20"], check=True)
@@ -40,4 +83,5 @@ count = Count()
 count.check_every_height()
 count.check_daylight_share()
 assert "Placed 3 of 4 batches." in plan(EXAMPLE, 1)
-check_large_farm()
+check_large_farm(count, wade=800)
+check_large_farm(count, wade=450)
