@@ -134,6 +134,18 @@ test "a mistake in the records names its file and line" with scenarios {
   })
 }
 
+test "a line that can't be trusted is refused, and says why" with scenarios {
+  (line, problem) = each(
+    ("2024-07-01T14:00:00,3", "expected a time with its offset, such as 2024-07-01T14:30:00Z"),
+    ("2024-07-01T14:00:00Z,low", "expected one number after the time"),
+    ("2024-07-01T15:20:00+02:00,3", "the time isn't later than the one before it"),
+  )
+  with_tool(() => {
+    write_file("water", "{water}\n{line}\n")
+    expect run_command("heights {records}") == refusal("water: line 7: {problem}")
+  })
+}
+
 test "an option that's out of range is refused" with scenarios {
   option = each(
     "--latitude 91",

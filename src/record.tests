@@ -1,6 +1,7 @@
+import random
 import time
 import ./weather { Air, AirPart }
-import ./series { Reading, Run, Series, Sink }
+import ./series { Reading, Run, Series, Sink, Steady }
 import ./sun { Site }
 import ./tally { Bins, Counts, Stretch }
 import ./units { Sample }
@@ -68,6 +69,48 @@ test "just the minutes that both have are counted, each with its own light" (a: 
     expect record.covered.spans == counted
     expect all_counts(record.bins) == all_counts(bins)
   }
+}
+
+// Long runs are counted where they are, and short ones wait. Each counter stands for a core.
+test "it makes no difference how the levels are cut up and shared out" (
+  a: Layout,
+  b: Layout,
+  seed: u64,
+) {
+  water = runs_of(a, level_at)
+  temperatures = runs_of(b, temperature_at)
+  var air = AirPart.new(0), rng = random.new(seed)
+  replay(temperatures, edit air)
+
+  var pieces = List<Run>()
+  for run in water {
+    var at: Size = 0
+    while at < run.values.size {
+      size = min([1, 2, min_direct - 2, min_direct - 1, 300][rng.below(5)], run.values.size - at)
+
+      // The first reading only starts the line, so its level is never counted.
+      values: List<Sample> = [30_000]
+      pieces.push(Run {
+        first_minute: run.first_minute + at - 1,
+        values: values + copy run.values[at..at + size],
+      })
+
+      at += size
+    }
+  }
+
+  if rng.below(2) == 0 { rng.shuffle(edit pieces) }
+  var counters = List.filled(1 + rng.below(3), Counter.new(Frozen.of(Air.join([air])), brest))
+  for piece in pieces {
+    core = rng.below(counters.size)
+    counters[core].add(Steady { first: 60 * piece.first_minute, step: 60, values: piece.values })
+  }
+
+  expect Record.of(counters).map(contents) == record_of(water, temperatures).map(contents)
+}
+
+fn contents(record: Record) -> (List<Span>, (Size, List<Counts>)) {
+  (record.covered.spans, all_counts(record.bins))
 }
 
 fn all_counts(bins: Bins) -> (Size, List<Counts>) {
