@@ -17,6 +17,7 @@ pub data Problem { batches: [Batch], capacities: [Bags], choices: [Choice], targ
 // it places those at the least total cost.
 pub fn allocate(problem: Problem) -> Allocation {
   claim every lot in result.lots { problem.allows(lot) }
+  claim shortages.is_rising(result.shortages.map(short => short.batch), problem.batches.size)
   claim every short in result.shortages {
     result.bottlenecks.get(short.bottleneck) is some(found)
       and shortages.is_real(short, found, result.shortages, problem)

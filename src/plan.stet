@@ -29,6 +29,9 @@ pub fn make(farm: Farm, tally: Tally) -> Plan {
       == if is_turned_away(at, result.shortages) { 0 } else { batch.bags }
   }
 
+  // The report counts the batches that are turned away, and explains them in order.
+  claim shortages.is_rising(result.shortages.map(short => short.batch), farm.batches.size)
+
   // A batch is only turned away if it can't fit, and what's blamed is real.
   claim every short in result.shortages { cannot_fit(short, result.shortages, farm, tally) }
   claim every short in result.shortages {

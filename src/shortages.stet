@@ -62,11 +62,16 @@ pub spec fn is_real(
 
 pub fn are_real(shortages: [Shortage], bottlenecks: [Bottleneck], problem: Problem) -> Bool {
   claim if result {
+    is_rising(shortages.map(short => short.batch), problem.batches.size)
+  }
+
+  claim if result {
     every short in shortages {
       bottlenecks.get(short.bottleneck) is some(found) and is_real(short, found, shortages, problem)
     }
   }
 
+  if not rises(shortages.map(short => short.batch), problem.batches.size) { return false }
   if shortages.any(short => short.bottleneck >= bottlenecks.size) { return false }
   is_refused = turned_away(shortages, problem.batches.size)
   for number, bottleneck in bottlenecks {

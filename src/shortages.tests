@@ -48,3 +48,7 @@ test "a rival can't be counted twice, and a shortage needs a bottleneck" {
   expect not accepts([short(3, 2)], [0, 1, 2], [0, 0, 1])
   expect not accepts([Shortage { batch: 2, room: 2, bottleneck: 1 }], [0, 1], [0])
 }
+
+test "the shortages have to be in order, with no batch twice" {
+  expect not accepts([short(3, 2), short(each(2, 3), 2)], [0, 1], [0])
+}
