@@ -35,7 +35,6 @@ pub fn find(tables: Tables, reach: Reach) -> List<Conflict> {
   var found = List<Conflict>()
   var ceilings = List<(Limit, Height)>(), floors = List<(Limit, Height)>()
   for at, limit in Limit.all {
-    invariant every conflict in found { is_real(conflict, tables, reach.target, reach.tally) }
     invariant every end in ceilings { end.0.wants_lower and reach.furthest(end.0, tables) == end.1 }
     invariant every end in floors {
       not end.0.wants_lower and reach.furthest(end.0, tables) == end.1
@@ -58,20 +57,14 @@ pub fn find(tables: Tables, reach: Reach) -> List<Conflict> {
     }
   }
 
-  spec alone = found
   for done, (lower, up_to) in ceilings {
-    invariant every conflict in found { is_real(conflict, tables, reach.target, reach.tally) }
-    invariant alone.is_prefix_of(found)
     invariant every ceiling in ceilings[..done] {
       every floor in floors {
         if ceiling.1 < floor.1 { blames_both(found, ceiling.0, floor.0) }
       }
     }
 
-    spec before = found
     for tried, (higher, from) in floors {
-      invariant every conflict in found { is_real(conflict, tables, reach.target, reach.tally) }
-      invariant before.is_prefix_of(found)
       invariant every floor in floors[..tried] {
         if up_to < floor.1 { blames_both(found, lower, floor.0) }
       }

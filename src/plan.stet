@@ -48,22 +48,10 @@ pub fn make(farm: Farm, tally: Tally) -> Plan {
     is_to_blame(allocated.bottlenecks[short.bottleneck], short, allocated.shortages, farm, tally)
       and cannot_fit(short, allocated.shortages, farm, tally)
   } by {
-    blame_carries_over(
-      allocated.bottlenecks[short.bottleneck],
-      short,
-      allocated.shortages,
-      problem,
-      options,
-      farm,
-      tally,
-    )
-    no_plan_does_better(
-      allocated.bottlenecks[short.bottleneck],
-      short,
-      allocated.shortages,
-      farm,
-      tally,
-    )
+    // A shortage among the solver's choices is one on the farm, and so rules out every plan.
+    spec bottleneck = allocated.bottlenecks[short.bottleneck]
+    blame_carries_over(bottleneck, short, allocated.shortages, problem, options, farm, tally)
+    no_plan_does_better(bottleneck, short, allocated.shortages, farm, tally)
   }
 
   var placements = List<Placement>()
@@ -249,11 +237,6 @@ fn find_options(farm: Farm, tally: Tally) -> List<Option> {
 
   var options = List<Option>()
   for target_at, target in farm.targets {
-    invariant every option in options { is_suitable(option, farm, tally) }
-    invariant every done in 0..target_at {
-      every plot in 0..farm.plots.size { is_offered(done, plot, options, farm, tally) }
-    }
-
     reach = Reach.of(target, tally)
     spec before = options
     for plot_at, plot in farm.plots {

@@ -61,7 +61,6 @@ const min_direct = 100
 pub fn Counter.new(take air: Frozen<Air>, site: Site) -> Counter {
   claim result.given() == [] and result.air == old air and identical(result.site, site)
 
-  proof sun.day_can_be_kept(site, 0)
   Counter {
     air,
     site,
@@ -138,7 +137,6 @@ pub fn Counter.count(edit self, first_minute: Int, levels: [Level]) {
   var first = first_minute
   while first < last_end {
     invariant first_minute <= first <= last_end
-    invariant @passed == old @passed + points[..first - first_minute]
 
     @known.move_to(first, @air.known)
     var end = min(@known.end, last_end)

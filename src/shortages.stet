@@ -94,11 +94,7 @@ pub fn turned_away(shortages: [Shortage], batch_count: Size) -> List<Bool> {
   claim every at, is_listed in result { is_listed == is_turned_away(at, shortages) }
 
   var listed = List.filled(batch_count, false)
-  for done, short in shortages {
-    invariant every at, is_listed in listed { is_listed == is_turned_away(at, shortages[..done]) }
-
-    listed[short.batch] = true
-  }
+  for short in shortages { listed[short.batch] = true }
 
   listed
 }
@@ -119,11 +115,7 @@ fn explains(number: Size, bottleneck: Bottleneck, shortages: [Shortage], problem
   if rivals.any(rival => has_way_out[batches[rival].target]) { return false }
 
   rooms = rooms_left(bottleneck, problem)
-  for done, short in shortages {
-    invariant every each in shortages[..done] {
-      if each.bottleneck == number { is_real(each, bottleneck, shortages, problem) }
-    }
-
+  for short in shortages {
     if short.bottleneck != number { continue }
     batch = batches[short.batch]
     earlier = rivals.partition_point(rival => rival < short.batch)
@@ -141,18 +133,12 @@ proof fn only_earlier_count(rivals: [Size], earlier: Int, batch: Int, batches: [
   require 0 <= earlier <= rivals.size
   require every at, rival in rivals { (rival < batch) == (at < earlier) }
   claim needed(rivals, batch, batches) == rivals[..earlier].sum(at => bags(at, batches))
-
-  prove rivals == rivals[..earlier] + rivals[earlier..]
-  prove needed(rivals[earlier..], batch, batches) == 0
-  prove needed(rivals[..earlier], batch, batches) == rivals[..earlier].sum(at => bags(at, batches))
 }
 
 fn rises(positions: [Size], end: Size) -> Bool {
   claim result == is_rising(positions, end)
 
   for at, position in positions {
-    invariant is_rising(positions[..at], end)
-
     if position >= end or (at > 0 and positions[at - 1] >= position) { return false }
   }
 
@@ -174,12 +160,7 @@ fn ways_out(plots: [Size], problem: Problem) -> List<Bool> {
   }
 
   var found = List.filled(problem.target_count, false)
-  for done, choice in problem.choices {
-    invariant every target, has_way_out in found {
-      has_way_out
-        == problem.choices[..done].any(each => each.target == target and not plots.has(each.plot))
-    }
-
+  for choice in problem.choices {
     if not is_named[choice.plot] { found[choice.target] = true }
   }
 
@@ -205,11 +186,6 @@ fn rooms_left(bottleneck: Bottleneck, problem: Problem) -> List<Int> {
   var rooms: List<Int> = [room]
   for done, rival in bottleneck.batches {
     invariant rooms.size == done + 1 and rooms[done] == room
-    invariant every count, left in rooms {
-      left
-        == held(bottleneck.plots, problem.capacities)
-          - bottleneck.batches[..count].sum(at => bags(at, problem.batches))
-    }
 
     room -= problem.batches[rival].bags
     rooms.push(room)

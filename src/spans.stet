@@ -57,16 +57,8 @@ pub fn SpanSet.of(take parts: List<Span>) -> SpanSet {
     add(edit joined, span)
   }
 
-  prove every minute: Int { times(joined, minute) <= 1 } by { at_most_once(joined, minute) }
+  prove every minute: Int { times(joined, minute) <= 1 }
   SpanSet { spans: joined }
-}
-
-proof fn at_most_once(spans: [Span], minute: Int) {
-  require is_in_order(spans)
-  claim times(spans, minute) <= 1
-  decreases spans.size
-
-  if spans.size > 0 { at_most_once(spans[..spans.size - 1], minute) }
 }
 
 // Consecutive minutes that are all in a set, or all outside it.

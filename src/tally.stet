@@ -109,7 +109,6 @@ pub fn Bins.add(edit self, stretch: Stretch) {
   start = row_start(stretch.is_hot, stretch.is_daylight)
   add_to_row(stretch.levels, edit @counts[start..start + height_count])
   @minutes += stretch.levels.size
-  prove stretch.minutes().map(minute => minute.level) == stretch.levels.map(level => Int(level))
   @added = proof_only(@added + stretch.minutes())
 }
 
@@ -142,21 +141,15 @@ simd fn add_to_row(levels: [Level], edit row: [u64]) {
 
   var numbers = [BinNumber(0); block_size], start: Size = 0
   while start < levels.size {
-    invariant start <= levels.size
     invariant every at, count in row { count == (old row)[at] + in_column(levels[..start], at) }
 
     size = min(block_size, levels.size - start)
     for lane in 0..size {
-      invariant every done in 0..lane { numbers[done] == column(levels[start + done]) }
-
       // Rounding up gives the lowest height that the water doesn't cover.
       numbers[lane] = u16(Int(levels[start + lane]) - 10 * lowest_height + 9) / 10
     }
 
     add_ones(numbers[..size], edit row)
-    prove every at in 0..height_count {
-      among(numbers, 0, size, at) == in_column(levels[start..start + size], at)
-    }
 
     start += size
   }
@@ -208,11 +201,6 @@ pub fn Bins.add_up(self, clearance: Depth) -> Tally {
   by_height.reserve(height_count)
   for at in 0..height_count {
     invariant counts.are_plain(@added, lowest_height + at - 1, clearance)
-    invariant every done, each in by_height {
-      each.are_plain(@added, lowest_height + done, clearance)
-    }
-
-    invariant is_in_order(by_height)
 
     // No bin is negative, so each height's counts move one way from those of all the lower ones.
     invariant every lower in by_height { follows(lower, counts) }

@@ -94,7 +94,6 @@ fn add_hot_minutes(bridge: Bridge, threshold: Temperature, edit hot: List<Span>)
   Span { first: start, end: stop } = bridge.minutes()
   var first = start, end = stop
   while first < end and bridge.value_at(first) < threshold {
-    invariant start <= first <= end
     invariant every minute in start..first {
       plain_series.on_line(from, to, 60 * minute) < threshold
     }
@@ -103,7 +102,7 @@ fn add_hot_minutes(bridge: Bridge, threshold: Temperature, edit hot: List<Span>)
   }
 
   while first < end and bridge.value_at(end - 1) < threshold {
-    invariant first <= end <= stop
+    // Like those before `first`, the minutes that have been trimmed are mild.
     invariant every minute in end..stop { plain_series.on_line(from, to, 60 * minute) < threshold }
 
     end -= 1

@@ -17,10 +17,6 @@ proof fn empty_if_one_fits(found: [Conflict], tables: Tables, reach: Reach) {
     == any height: Height { limits.fits(tables, reach.target, reach.tally, height) }
 
   if found.is_empty() {
-    prove not clashes(:min_submerged, :max_submerged, tables, reach)
-    prove not clashes(:min_submerged, :min_work, tables, reach)
-    prove not clashes(:max_hot, :max_submerged, tables, reach)
-    prove not clashes(:max_hot, :min_work, tables, reach)
     spec low =
       max(reach.furthest(:max_submerged, tables) else 0, reach.furthest(:min_work, tables) else 0)
     prove limits.fits(tables, reach.target, reach.tally, low)

@@ -33,6 +33,7 @@ proof fn blame_carries_over(
   }
 }
 
+// The plots hold all that the batch and its earlier rivals place, and the rivals place everything.
 proof fn no_plan_does_better(
   bottleneck: Bottleneck,
   short: Shortage,
@@ -51,9 +52,6 @@ proof fn no_plan_does_better(
     }
   } by {
     all_land_there(other, short.batch, rivals, plots, farm.batches.size)
-    prove on_plots(plots, other) <= shortages.held(plots, farm.plots.map(plot => plot.capacity))
-    prove of_earlier(rivals, short.batch, other)
-      == shortages.needed(rivals, short.batch, farm.batches)
   }
 }
 
@@ -85,9 +83,7 @@ proof fn all_land_there(
   if placements.last() is some(last) {
     spec rest = placements[..placements.size - 1]
     all_land_there(rest, batch, rivals, plots, end)
-    prove placements == rest + [last]
     one_more_on_plots(plots, rest, last)
-    one_more_of_earlier(rivals, batch, rest, last, end)
   }
 }
 
@@ -97,22 +93,4 @@ proof fn one_more_on_plots(plots: [Size], rest: [Placement], last: Placement) {
   decreases plots.size
 
   if plots.size > 0 { one_more_on_plots(plots[..plots.size - 1], rest, last) }
-}
-
-proof fn one_more_of_earlier(
-  rivals: [Size],
-  batch: Int,
-  rest: [Placement],
-  last: Placement,
-  end: Int,
-) {
-  require shortages.is_rising(rivals, end)
-  claim of_earlier(rivals, batch, rest + [last])
-    == of_earlier(rivals, batch, rest)
-      + if last.batch < batch and rivals.has(last.batch) { last.bags } else { 0 }
-  decreases rivals.size
-
-  if rivals.size > 0 {
-    one_more_of_earlier(rivals[..rivals.size - 1], batch, rest, last, end)
-  }
 }

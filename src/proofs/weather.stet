@@ -44,8 +44,11 @@ proof fn one_way(from: plain_series.Reading, to: plain_series.Reading, early: In
   spec span = to.second - from.second
   spec x = 2 * (from.value * (to.second - early) + to.value * (early - from.second)) + span
   spec y = 2 * (from.value * (to.second - late) + to.value * (late - from.second)) + span
+
+  // Before rounding, the value moves at a steady rate.
   prove y - x == 2 * (to.value - from.value) * (late - early)
   if span > 0 {
+    // Rounding keeps that order, whether the line rises or falls.
     if from.value <= to.value {
       division_keeps_order(x, y, 2 * span)
     } else {
