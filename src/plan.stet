@@ -98,8 +98,12 @@ spec fn suits(plot: Plot, height: Height, target: Target, wade: Depth, tally: Ta
 // Returns the height that's nearest to the ideal, or none if no height suits the target.
 fn height_on(plot: Plot, wade: Depth, reach: Reach) -> Height? {
   claim if result is some(height) { suits(plot, height, reach.target, wade, reach.tally) }
-  claim if result is none {
-    every height: Height { not suits(plot, height, reach.target, wade, reach.tally) }
+  claim every other: Height {
+    if suits(plot, other, reach.target, wade, reach.tally) {
+      result is some(height)
+        and limits.off_ideal(reach.target, reach.tally, height)
+          <= limits.off_ideal(reach.target, reach.tally, other)
+    }
   }
 
   prove every height: Height {
