@@ -16,7 +16,8 @@
    tables can be set to.
 5. No bag goes missing: a batch is placed in full, or I'm told that it wasn't.
 6. A batch is only turned away if it really can't fit, and the conflict that I'm shown is real.
-7. A hole in the records is never counted as if it had been measured.
+7. A hole in the records is never counted as if it had been measured, and a minute that has both a
+   level and a temperature is counted just once.
 
 ## Other rules that a user would notice
 - Table heights are whole centimetres from -30 to 30 m. Levels are rounded to the millimetre, and

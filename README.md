@@ -97,25 +97,50 @@ print the same.
 
 ## What's proved and what's tested
 
-**Proved,** taking the minute counts as given:
-- Raising a table never increases its counted time underwater.
-- Every assigned batch meets all four of its limits, with no rounding, at a height that its plot allows.
+The plain version that the proofs refer to is in src/plain.stet and src/plain_series.stet.
+
+**Proved of the counting,** a stage at a time. The proofs start at the readings that were parsed, and
+take each day's sunrise and sunset as given.
+- Readings in order of time give each measured minute once, with its value on the line between them,
+  and no minute in a hole. Where two parts of a file are joined, the gap between them is bridged by
+  the same rule.
+- Of the water's minutes, just those that have a temperature are counted, each with its own level,
+  heat and light. They're the same minutes that the summary and the warning are worked out from, and
+  there's at least one.
+- At every height, the submerged, hot dry and workable counts are exactly those of checking each
+  counted minute, with the clearance and any wading depth.
+- Raising a table never increases its time underwater.
+
+**Proved of the planning,** up to the plan and the conflicts that are handed over for printing:
+- Every assigned batch meets all four of its limits, with no rounding, at a height that its plot
+  allows. That's stated of the counted minutes themselves, with the clearance and the wading depth.
 - A plot is only ruled out for a target if none of its heights meets the limits. Otherwise no height
   there that meets them is nearer the ideal than the one that's found.
-- A limit that's found to be out of reach is met at no height there. Two that are found to clash are
-  only met on opposite sides of the heights that are named.
+- A plot has a conflict just when no height there meets the limits, and every limit or pair that's
+  to blame is found.
+- A limit that's out of reach is met at no height there, and its figure is the strictest bound that
+  a table would meet. Two that clash are met just on opposite sides of the heights that are named.
 
-**Checked on every run,** by checks that are proved right, before a plan is printed:
+**Checked on every run,** by checks that are proved right. If one failed, the program would stop with
+exit code 101 before it printed a result. That they never fail is only tested.
+- No minute is counted twice, however the files were shared between the cores.
 - No plot receives more bags than it holds.
-- Each batch is placed in full, or else has no bags placed and is listed as turned away.
+- Each batch is placed in full, or else has no bags placed and is listed once as turned away.
+- A batch is only turned away if it can't fit. No way of placing the earlier accepted batches, on any
+  plots and at any heights that meet their limits, leaves it more room than is reported.
+- That batch and the rivals that are blamed can only use the plots that are named, and the room is
+  what those plots hold less what the rivals need.
 
 **Only tested:**
-- The minute counts match a plain version exactly, on generated minutes. Submerged and hot minutes
-  also match a separate count of twenty years of files, and of three at every minute, at every centimetre.
-- The fast ways to read a file, and reading it in pieces, give the same minutes or the same first
-  mistake as reading it a line at a time.
-- A batch is only turned away if it can't fit, the batches and plots that are blamed are the right
-  ones, and the plan is the nearest to the ideals. These are compared with trying every way on small
-  farms, and with a general network-flow library on larger ones.
-- A plot that's ruled out always has a conflict to show.
-- Reading the files, interpolation, gaps, sunrise and sunset, the wading depth, and the printed text.
+- Parsing the files, cutting them into pieces, and passing the pieces and the options from one stage
+  to the next. The fast ways to read a file, and reading it in pieces, give the same minutes or the
+  same first mistake as reading it a line at a time.
+- Sunrise and sunset, against an almanac and against other formulas.
+- All the room that's reported can really be had, no bystander is blamed, and the plan is the nearest
+  to the ideals. These are compared with trying every way on small farms, and with a general
+  network-flow library on larger ones.
+- The printed text, including when wading is named as the cause of a conflict.
+- The whole program, against a separate count in test/plain.py. Every figure in the rows of `heights`
+  matches at every centimetre up to 9 m, on twenty years of files, on three at every minute, and on
+  two that are full of holes. That count uses the same formulas for the sun, and checks them against
+  NOAA's to a minute. A plan of 2,000 batches is checked against it too, for its limits and refusals.
