@@ -121,8 +121,8 @@ take each day's sunrise and sunset as given.
 - A limit that's out of reach is met at no height there, and its figure is the strictest bound that
   a table would meet. Two that clash are met just on opposite sides of the heights that are named.
 
-**Checked on every run,** by checks that are proved right. If one failed, the program would stop with
-exit code 101 before it printed a result. That they never fail is only tested.
+**Checked on every run,** by checks that are proved to miss nothing. If one failed, the program would
+stop with exit code 101 before it printed a result. That they never fail is only tested.
 - No minute is counted twice, however the files were shared between the cores.
 - No plot receives more bags than it holds.
 - Each batch is placed in full, or else has no bags placed and is listed once as turned away.
