@@ -1,4 +1,5 @@
 // These tests run the real main on a simulated machine.
+import time
 import server/scenarios { CommandResult, run_command, start_command, write_file }
 
 // The tide falls a centimetre a minute from 5 m to 3 m, in 201 minutes that are all in daylight.
@@ -103,6 +104,28 @@ test "a gap that's too long is left out, and the summary says so" with scenarios
     expect run_command("heights {records} --water-gap 59m").stdout
       .starts_with("Counted 24 minutes from 2024-07-01 to 2024-07-01, leaving out 177 in gaps.")
     expect run_command("heights {records} --air-gap 2h").stdout.starts_with("Counted 1 minute ")
+  })
+}
+
+// A year with the same value at each hour that `is_measured` picks. Hours count from its start.
+fn hourly_year(column: Str, value: Int, is_measured: fn(Int) -> Bool) -> Text {
+  var text = "time,{column}\n"
+  for hour in 0..365 * 24 {
+    if is_measured(hour) {
+      text.add("{time.format(Moment.from_seconds(3600 * hour))},{value}\n")
+    }
+  }
+
+  text
+}
+
+test "a station that only reports by day is warned of" with scenarios {
+  with_tool(() => {
+    write_file("water", hourly_year("level_m", 4, _ => true))
+    write_file("air", hourly_year("air_c", 20, hour => 6 <= hour % 24 <= 18))
+    expect run_command("heights {records}").stderr
+      == "oysters: warning: the records have little or nothing for 00:00 to 06:00, "
+        + "18:00 to 24:00 UTC, so the yearly figures may mislead\n"
   })
 }
 
