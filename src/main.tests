@@ -129,6 +129,18 @@ test "a station that only reports by day is warned of" with scenarios {
   })
 }
 
+// Above the water, a table is workable whenever the sun is up: about 268,000 minutes a year.
+test "holes at one time of day can't skew a yearly figure by a third unannounced" with scenarios {
+  (start, hours, period) = (each(0, 6, 12, 18), each(4, 8, 12, 23), each(24, 48))
+  with_tool(() => {
+    write_file("water", hourly_year("level_m", 4, _ => true))
+    write_file("air", hourly_year("air_c", 20, hour => (hour + period - start) % period >= hours))
+    result = run_command("heights {records} --from 9")
+    workable = result.stdout.words().last()?.to_int() else panic("a row ends with a number")
+    expect result.stderr.contains("warning") or 178_000 < workable < 358_000
+  })
+}
+
 test "records may have a byte-order mark, CR LF and very long lines" with scenarios {
   with_tool(() => {
     expected = run_command("heights {records}")
