@@ -29,7 +29,8 @@
 - Interpolation is a straight line, so hourly levels shave up to about 3% of the tide's amplitude off
   high and low water. A gap option can be at most 24 hours.
 - A year is 365.25 days. Yearly hot minutes are rounded up, and workable minutes down.
-- The warning names each month that has under three quarters of the best month's coverage.
+- A warning names each month that has under three quarters of the best month's coverage. Another does
+  the same for the hours of the day, in UTC. Neither changes the figures or the exit code.
 - `heights` goes from the lowest water to the highest in steps of 0.10 m, unless it's told otherwise.
   It knows no ground, so its workable minutes ignore the wading depth.
 - Ages and limits include both their ends. Targets' ages can't overlap, every batch needs a target,

@@ -90,9 +90,7 @@ fn count_records(options: Options) -> Counted {
 
   coverage = record.coverage()
   counts = record.bins.add_up(options.clearance.units)
-  if report.season_warning(coverage) is some(warning) {
-    io.print_error("oysters: warning: {warning}")
-  }
+  for warning in report.warnings(coverage) { io.print_error("oysters: warning: {warning}") }
 
   Counted { tally: counts, summary: report.summary(coverage, counts) }
 }

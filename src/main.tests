@@ -36,9 +36,12 @@ const records = "--water water --air air --latitude 48.39 --longitude -4.49"
 
 const plan_command = "plan {records} --plots plots --targets targets --batches batches"
 
-const only_july = "oysters: warning: the records have little or nothing for January, February, "
-  + "March, April, May, June, August, September, October, November, December, so the yearly "
-  + "figures may mislead\n"
+const only_a_july_noon =
+  "oysters: warning: the records have little or nothing for January, February, "
+    + "March, April, May, June, August, September, October, November, December, so the yearly "
+    + "figures may mislead\n"
+    + "oysters: warning: the records have little or nothing for 00:00 to 10:00, 13:00 to 24:00 UTC, "
+    + "so the yearly figures may mislead\n"
 
 fn with_tool(scene: fn()) {
   scenarios.run(
@@ -74,7 +77,7 @@ test "heights goes from always submerged to never" with scenarios {
     """
   with_tool(() => {
     expect run_command("heights {records} --step 0.5")
-      == CommandResult { stdout: expected, stderr: only_july }
+      == CommandResult { stdout: expected, stderr: only_a_july_noon }
   })
 }
 
@@ -217,7 +220,7 @@ test "plan places every batch that fits" with scenarios {
 
     """
   with_tool(() => {
-    expect run_command(plan_command) == CommandResult { stdout: expected, stderr: only_july }
+    expect run_command(plan_command) == CommandResult { stdout: expected, stderr: only_a_july_noon }
   })
 }
 

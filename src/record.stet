@@ -184,6 +184,7 @@ pub data Coverage {
   last: time.Date,
   missing_minutes: Size,  // Those between the first minute and the last that don't count.
   thin_months: List<time.Month>,
+  thin_hours: List<Span>,  // In minutes from midnight.
 }
 
 pub fn Record.coverage(self) -> Coverage {
@@ -194,13 +195,17 @@ pub fn Record.coverage(self) -> Coverage {
     last: date_of(end - 1),
     missing_minutes: end - first - @bins.minutes,
     thin_months: @thin_months(),
+    thin_hours: @thin_hours(),
   }
 }
 
 fn date_of(minute: Int) -> time.Date { time.Date.from_day_number(minute.floor_div(1440)) }
 
-// The months with under three quarters of the best month's coverage. Yearly figures lean away from
-// them, so a record with no summer would make every table look safe from the heat.
+// Yearly figures lean away from a part of the year or the day that has under three quarters of the
+// best part's coverage.
+fn is_thin(share: F64, all: [F64]) -> Bool { all.any(other => share < 0.75 * other) }
+
+// A record with no summer would make every table look safe from the heat.
 fn Record.thin_months(self) -> List<time.Month> {
   var covered = [0.0; 12]  // How many times over each month was recorded.
   for span in @covered.spans {
@@ -216,8 +221,32 @@ fn Record.thin_months(self) -> List<time.Month> {
 
   var thin = List<time.Month>()
   for at, share in covered {
-    if covered.any(other => share < 0.75 * other) { thin.push(at + 1) }
+    if is_thin(share, covered) { thin.push(at + 1) }
   }
 
   thin
+}
+
+// So would one with no afternoons, and one with no nights would double the time to work.
+fn Record.thin_hours(self) -> List<Span> {
+  var covered = [0.0; 24]  // How many minutes were recorded in each hour of the day.
+  for span in @covered.spans {
+    for hour in 0..24 {
+      covered[hour] += F64(minutes_in_hour(hour, span.end) - minutes_in_hour(hour, span.first))
+    }
+  }
+
+  var thin = List<Span>()
+  for hour, share in covered {
+    if is_thin(share, covered) {
+      spans.add(edit thin, Span { first: 60 * hour, end: 60 * hour + 60 })
+    }
+  }
+
+  thin
+}
+
+// How many minutes fall in this hour of the day, from 1970 up to `end`. It's negative before then.
+fn minutes_in_hour(hour: Int, end: Int) -> Int {
+  60 * end.floor_div(1440) + (end.floor_mod(1440) - 60 * hour).clamp(0, 60)
 }

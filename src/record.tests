@@ -132,12 +132,28 @@ test "a year with no summer is noticed" {
     last: date("2023-12-31"),
     missing_minutes: 52 * 1440,
     thin_months: [7, 8],
+    thin_hours: [],
   }
 }
 
 test "a whole year has no thin month, wherever it starts" {
   runs = [days_from(each("2023-01-01", "2024-02-17"), 366)]
   expect record_of(runs, runs)?.coverage().thin_months.size == 0
+}
+
+test "the thin hours are those of counting each minute, before 1970 and after" (layout: Layout) {
+  runs = [days_from("1969-12-27", 2)] + runs_of(layout, level_at)
+  var counts = [0; 24]
+  for run in runs {
+    for minute in run.first_minute..run.end_minute() { counts[minute.floor_mod(1440) / 60] += 1 }
+  }
+
+  record = record_of(runs, runs) else panic("it has two days")
+  thin = record.coverage().thin_hours
+  for hour, count in counts {
+    expect thin.any(span => span.first <= 60 * hour < span.end)
+      == counts.any(other => 4 * count < 3 * other)
+  }
 }
 
 test "records of different years have nothing in common" {

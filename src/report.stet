@@ -14,11 +14,20 @@ pub fn summary(coverage: Coverage, tally: Tally) -> Text {
     + "leaving out {coverage.missing_minutes.with_commas()} in gaps.\n"
 }
 
-pub fn season_warning(coverage: Coverage) -> Text? {
-  if coverage.thin_months.is_empty() { return none }
+// One for the months that the records mostly miss, and one for the times of day.
+pub fn warnings(coverage: Coverage) -> List<Text> {
   months = coverage.thin_months.map(month => time.month_names[month - 1]).join(", ")
-  "the records have little or nothing for {months}, so the yearly figures may mislead"
+  hours = coverage.thin_hours.map(span => "{clock(span.first)} to {clock(span.end)}").join(", ")
+
+  var missed = List<Text>()
+  if not months.is_empty() { missed.push(months) }
+  if not hours.is_empty() { missed.push("{hours} UTC") }
+  missed.map(
+    part => "the records have little or nothing for {part}, so the yearly figures may mislead"
+  )
 }
+
+fn clock(minute: Int) -> Text { "{(minute / 60).zero_pad(2)}:{(minute % 60).zero_pad(2)}" }
 
 // A missing end is taken from the water, so that the rows go from always to never submerged.
 pub fn heights(tally: Tally, from: Height?, to: Height?, step: Int) -> Table {
