@@ -84,6 +84,19 @@ test batch_mistake {
   "a,24,5"       => "line 2: no target covers an age of 24 months"
 }
 
+test "a name can't be repeated or left blank by typing it another way" {
+  again = each("La Gre\u{300}ve", "La Grève\u{a0}", "La\u{a0}Grève", "La  Grève", "la grève")
+  expect plot_mistake("La Grève,1,0,1,5\n{again},1,0,1,5")
+    == "line 3: there's already a plot called {again}"
+  expect batch_mistake("La Grève,1,5\n{again},1,5")
+    == "line 3: there's already a batch called {again}"
+  expect plot_mistake("\u{a0},1,0,1,5") == "line 2: plot: can't be blank"
+}
+
+test "names that differ by an accent or a space are different" {
+  expect plot_mistake("Pré 1,1,0,1,5\nPre 1,1,0,1,5\nPré1,1,0,1,5") == "none"
+}
+
 test "a missing column is named" {
   expect parse_batches("batch,bags\na,5", parse_targets(two_targets)) fails BadSheet {
     message: "line 2: age_months: there's no column with this name",
