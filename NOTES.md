@@ -36,8 +36,9 @@
 - Ages and limits include both their ends. Targets' ages can't overlap, every batch needs a target,
   and no limit may be blank: write 0, 100 or 525960 for none. A batch keeps its age's target for
   the whole plan.
-- Plots' names are unique, and so are batches'. Each has at most a billion bags, and only a plot may
-  have none. In these three files, columns may be in any order, and extra ones are ignored.
+- Plots' names are unique, and so are batches', whatever their case, the width of their spaces or the
+  way an accent was typed. Each has at most a billion bags, and only a plot may have none.
+- In the farm's three files, columns may be in any order, and extra ones are ignored.
 - Of equally good heights, the lowest is used. Of batches with the same target, the earlier get the
   better plots. Nothing tries to keep a batch on one plot.
 - The room that's reported for a batch is what the earlier batches left. Later ones may then take it.

@@ -1,5 +1,6 @@
 // The farmer's plots, targets and batches, and the CSV files that they come from.
 import csv
+import unicode
 import ./units {
   Depth, DepthInMetres, Height, HeightInMetres, Percent, highest_height, year_minutes,
 }
@@ -12,7 +13,7 @@ pub type MinutesAYear = Int
   where 0 <= it <= year_minutes, "has to be from 0 to 525960, a whole year"
 
 type Months = Int where it >= 0, "can't be negative"
-type Name = Text where not it.is_empty(), "can't be blank"
+type Name = Text where not unicode.trim(it).is_empty(), "can't be blank"
 
 // Its tables can be set to any height from `lowest` to `highest`.
 pub data Plot { name: Text, ground: Height, lowest: Height, highest: Height, capacity: Bags }
@@ -63,14 +64,16 @@ BatchRow is csv.Csv
 pub fn parse_plots(text: Str) -> List<Plot> {
   var plots = List<Plot>(), names = Set<Text>()
   for (line, row) in rows<PlotRow>(text) {
-    if names.has(row.plot) { fail at(line, "there's already a plot called {row.plot}") }
+    if not names.add(name_key(row.plot)) {
+      fail at(line, "there's already a plot called {row.plot}")
+    }
+
     if row.min_legs_m > row.max_legs_m { fail at(line, "min_legs_m is above max_legs_m") }
 
     ground = row.ground_m.units
     highest = ground + row.max_legs_m.units
     if highest > highest_height { fail at(line, "the tables would be above 30 m") }
 
-    names.add(row.plot)
     lowest = ground + row.min_legs_m.units
     plots.push(Plot { name: row.plot, ground, lowest, highest, capacity: row.bags })
   }
@@ -101,17 +104,22 @@ fn Target.covers(self, age_months: Int) -> Bool { @from_months <= age_months <= 
 pub fn parse_batches(text: Str, targets: [Target]) -> List<Batch> {
   var batches = List<Batch>(), names = Set<Text>()
   for (line, row) in rows<BatchRow>(text) {
-    if names.has(row.batch) { fail at(line, "there's already a batch called {row.batch}") }
+    if not names.add(name_key(row.batch)) {
+      fail at(line, "there's already a batch called {row.batch}")
+    }
+
     if row.bags == 0 { fail at(line, "a batch needs at least one bag") }
     target = targets.find_where(each => each.covers(row.age_months))
       else fail at(line, "no target covers an age of {row.age_months.with_noun("month")}")
 
-    names.add(row.batch)
     batches.push(Batch { name: row.batch, age_months: row.age_months, bags: row.bags, target })
   }
 
   batches
 }
+
+// Names are the same if they only differ in case, in spacing or in how an accent was typed.
+fn name_key(name: Str) -> Text { unicode.name_key(unicode.words(name).join(" ")) }
 
 fn at(line: Int, problem: Str) -> BadSheet { BadSheet { message: "line {line}: {problem}" } }
 
