@@ -15,6 +15,16 @@ test "a plot's tables stand on its ground" {
     == [Plot { name: "Île Verte", ground: 210, lowest: 250, highest: 295, capacity: 500 }]
 }
 
+test "extra columns may share a heading, or have a semicolon or a line break in one" {
+  text = each(
+    "batch,age_months,bags,note,note\na,1,5,x,y",
+    "batch,age_months,bags,origin; size\na,1,5,x",
+    "\"sorted\non\";batch;age_months;bags\nx;a;1;5",
+  )
+  expect parse_batches(text, parse_targets(two_targets))
+    == [Batch { name: "a", age_months: 1, bags: 5, target: 1 }]
+}
+
 test "a spreadsheet's empty row is skipped" {
   expect parse_plots(plot_header + "a,1,0,1,5\n,,,,\nb,1,0,1,5").size == 2
 }
