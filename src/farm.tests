@@ -1,3 +1,7 @@
+import csv
+import random
+import ./made_up { one_of }
+
 const plot_header = "plot,ground_m,min_legs_m,max_legs_m,bags\n"
 const batch_header = "batch,age_months,bags\n"
 
@@ -23,6 +27,39 @@ test "extra columns may share a heading, or have a semicolon or a line break in 
   )
   expect parse_batches(text, parse_targets(two_targets))
     == [Batch { name: "a", age_months: 1, bags: 5, target: 1 }]
+}
+
+// Anything that a person might put in a column of their own.
+fn any_note(edit rng: random.Rng) -> Text {
+  parts: List<Text> = ["note", "é", "1,5", ",", ";", " ", "\"", "\n", "\r\n", ";bags;", ",plot,"]
+  List.filled_by(rng.below(4), _ => one_of(edit rng, parts)).join("")
+}
+
+test "no extra column, and no order of columns, changes what a sheet says" (seed: u64) {
+  var rng = random.new(seed)
+  is_french = rng.below(2) == 0
+  var columns: List<(Text, Text)> = [
+    ("plot", "Île Verte"),
+    ("ground_m", if is_french { "2,1" } else { "2.1" }),
+    ("min_legs_m", "0"),
+    ("max_legs_m", "1"),
+    ("bags", "500"),
+  ]
+  for _ in 0..rng.below(6) { columns.push((any_note(edit rng), any_note(edit rng))) }
+
+  rng.shuffle(edit columns)
+  var sheet = csv.Writer.for_programs(if is_french { ';' } else { ',' })
+  sheet.write_row(columns.map(column => column.0))
+  sheet.write_row(columns.map(column => column.1))
+  expect parse_plots(sheet.take_text())
+    == [Plot { name: "Île Verte", ground: 210, lowest: 210, highest: 310, capacity: 500 }]
+}
+
+test "a column that's needed can't be there twice" {
+  expect parse_batches(
+    "batch,age_months,bags,bags\na,1,5,6",
+    parse_targets(two_targets),
+  ) fails BadSheet { message: "line 1: two columns have the same name" }
 }
 
 test "a spreadsheet's empty row is skipped" {
