@@ -123,28 +123,59 @@ fn name_key(name: Str) -> Text { unicode.name_key(unicode.words(name).join(" "))
 
 fn at(line: Int, problem: Str) -> BadSheet { BadSheet { message: "line {line}: {problem}" } }
 
+fn unreadable(line: Int, kind: csv.ErrorKind) -> BadSheet { at(line, "{kind.message()}") }
+
+// A sheet's first row, as it reads with this separator. It has no names if it can't be read so.
+data Header { separator: csv.Separator, line: Int, names: List<Text> }
+
+fn Header.read(text: Str, separator: csv.Separator) -> Header {
+  var reader = csv.reader(text, separator)
+  has_row = reader.next() catch _ { false }
+  names: List<Text> = if has_row { reader.row.map(name => Text(name.trim())) } else { [] }
+  Header { separator, line: reader.line, names }
+}
+
+// The separator is the one that finds the columns, since an extra heading may contain the other.
+fn Header.find(text: Str, columns: [Text]) -> Header {
+  [Header.read(text, ','), Header.read(text, ';')].max_by(
+    header => (columns.count(column => header.names.has(column)), header.names.size)
+  ) else panic("there are two")
+}
+
 // Returns each row with its line number. A French spreadsheet writes semicolons and decimal commas.
 fn rows<Row: csv.Csv + Owned>(text: Str) -> List<(Int, Row)> {
-  is_french = text.trim().cut('\n').0.has(';')
+  columns = csv.column_names<Row>()
+  header = Header.find(text, columns)
+
+  // Only extra columns may share a name.
+  if columns.any(column => header.names.count(name => name == column) > 1) {
+    fail unreadable(header.line, :duplicate_column)
+  }
+
+  var reader = csv.named_line_reader_with(csv.Options {
+    separator: header.separator,
+    header_rules: csv.HeaderRules { duplicate_names: :first },
+  })
+
   options = csv.RecordOptions {
     trim_cells: true,
-    decimal_mark: if is_french { :comma } else { :point },
+    decimal_mark: if header.separator == ';' { :comma } else { :point },
   }
 
   var found = List<(Int, Row)>()
-  {
-    var reader = csv.named_reader(text, if is_french { ';' } else { ',' })
-    while reader.next() {
-      if reader.row.all(cell => cell.is_blank()) { continue }
-      found.push((reader.line, reader.decode<Row>(options)))
-    }
-  } catch e {
-    fail match e {
-      csv.ParseError(error) => at(error.line, "{error.kind.message()}")
-      csv.RecordError(error) => at(error.line, "{error.column}: {error.message}")
+  for line in text.split_inclusive('\n') {
+    match reader.add_line(line) {
+      :need_input => {}
+      :invalid(kind) => fail unreadable(reader.error_line(), kind)
+      :row if reader.row.all(cell => cell.is_blank()) => {}
+      :row => {
+        row = reader.decode<Row>(options) catch e { fail at(e.line, "{e.column}: {e.message}") }
+        found.push((reader.line, row))
+      }
     }
   }
 
+  if reader.end() is :invalid(kind) { fail unreadable(reader.error_line(), kind) }
   if found.is_empty() {
     fail BadSheet { message: "expected a header and at least one row" }
   }

@@ -90,16 +90,18 @@ fn plot_mistake(lines: Str) -> Text {
 }
 
 test plot_mistake {
-  ""                       => "expected a header and at least one row"
-  "a,1,0,1,5\n\na,2,0,1,5" => "line 4: there's already a plot called a"
-  "a,1,0.6,0.5,5"          => "line 2: min_legs_m is above max_legs_m"
-  "a,29.5,0,0.51,5"        => "line 2: the tables would be above 30 m"
-  "a,29.5,0,0.5,0"         => "none"
-  "a,1,-1,1,5"             => "line 2: min_legs_m: has to be from 0 to 30 m"
-  "a,1.005,0,1,5"          => "line 2: ground_m: must be a number with at most 2 decimal places"
-  "a,1,0,1,-5"             => "line 2: bags: has to be from 0 to a billion"
-  " ,1,0,1,5"              => "line 2: plot: can't be blank"
-  "a,1,0,1"                => "line 2: a row has a different number of cells than the header"
+  ""                            => "expected a header and at least one row"
+  "a,1,0,1,5\n\na,2,0,1,5"      => "line 4: there's already a plot called a"
+  "a,1,0.6,0.5,5"               => "line 2: min_legs_m is above max_legs_m"
+  "a,29.5,0,0.51,5"             => "line 2: the tables would be above 30 m"
+  "a,29.5,0,0.5,0"              => "none"
+  "a,1,-1,1,5"                  => "line 2: min_legs_m: has to be from 0 to 30 m"
+  "a,1.005,0,1,5"               => "line 2: ground_m: must be a number with at most 2 decimal places"
+  "a,1,0,1,-5"                  => "line 2: bags: has to be from 0 to a billion"
+  " ,1,0,1,5"                   => "line 2: plot: can't be blank"
+  "a,1,0,1,5\n\"b,1,0,1,5\nc"   => "line 3: a quote isn't closed"
+  "\"a\nb\",1,0,1,5\nc,1,1,0,5" => "line 4: min_legs_m is above max_legs_m"
+  "a,1,0,1"                     => "line 2: a row has a different number of cells than the header"
 }
 
 fn target_mistake(line: Str) -> Text {
