@@ -96,6 +96,13 @@ test "options choose the rows, and what's hot or workable" with scenarios {
   })
 }
 
+test "heights reaches the highest water from a start that's between steps" with scenarios {
+  with_tool(() => {
+    expect counted_rows("--from 3.5 --step 1")
+      == ["3.50 150 51 41", "4.50 50 81 141", "5.50 0 81 201"]
+  })
+}
+
 test "the farm's position decides the daylight" with scenarios {
   with_tool(() => {
     expect counted_rows("--from 6 --longitude 180") == ["6.00 0 81 0"]
