@@ -103,6 +103,15 @@ test "heights reaches the highest water from a start that's between steps" with 
   })
 }
 
+test "without --to, the last row is the first that's never submerged" with scenarios {
+  start = each("", "--from -0.01", "--from 3.33", "--from 4.99", "--from 5", "--from 7")
+  step = each("0.07", "0.5", "3", "20")
+  with_tool(() => {
+    rows = counted_rows("{start} --step {step}")
+    expect rows.find_where(row => row.words().get(1) == "0") == rows.size - 1
+  })
+}
+
 test "the farm's position decides the daylight" with scenarios {
   with_tool(() => {
     expect counted_rows("--from 6 --longitude 180") == ["6.00 0 81 0"]
