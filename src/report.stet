@@ -33,9 +33,8 @@ fn clock(minute: Int) -> Text { "{(minute / 60).zero_pad(2)}:{(minute % 60).zero
 pub fn heights(tally: Tally, from: Height?, to: Height?, step: Int) -> Table {
   require tally.minutes > 0, step > 0
 
-  (low_water, high_water) = water_range(tally, step)
-  first = from else min(low_water, to else low_water)
-  last = to else max(high_water, first)
+  last = to else highest_height
+  first = from else min(below_low_water(tally, step), last)
 
   var table = Table.new(
     ["height_m", "submerged_min", "hot_dry_min", "workable_min"] + rate_titles,
@@ -47,22 +46,20 @@ pub fn heights(tally: Tally, from: Height?, to: Height?, step: Int) -> Table {
     for minutes in [counts.submerged, counts.hot_dry, counts.workable] { table.add_int(minutes) }
 
     add_rates(edit table, counts, tally.minutes)
+    if to is none and counts.submerged == 0 { break }
   }
 
   table
 }
 
-// The multiples of `step` that are just outside the lowest and the highest water.
-fn water_range(tally: Tally, step: Int) -> (Height, Height) {
-  var low: Height = -(-lowest_height / step * step), high: Height = low
-  for height in low..=highest_height by step {
-    submerged = tally.at(height).submerged
-    if submerged == tally.minutes { low = height }
-    high = height
-    if submerged == 0 { break }
+// The multiple of `step` that's just below the lowest water.
+fn below_low_water(tally: Tally, step: Int) -> Height {
+  var low: Height = -(-lowest_height / step * step)
+  while low + step <= highest_height and tally.at(low + step).submerged == tally.minutes {
+    low += step
   }
 
-  (low, high)
+  low
 }
 
 pub fn placements(farm: Farm, plan: Plan, tally: Tally) -> Table {
