@@ -23,6 +23,7 @@ pub data Plan {
 pub fn make(farm: Farm, tally: Tally) -> Plan {
   require tally.minutes > 0
   claim every placed in result.placements { meets_its_limits(placed, farm, tally) }
+  claim every placed in result.placements { is_at_best_height(placed, farm, tally) }
   claim every at, plot in farm.plots { bags_on(at, result.placements) <= plot.capacity }
   claim every at, batch in farm.batches {
     bags_of(at, result.placements)
@@ -80,6 +81,24 @@ spec fn meets_its_limits(placed: Placement, farm: Farm, tally: Tally) -> Bool {
   suits(plot, placed.height, target, farm.wade, tally)
 }
 
+spec fn is_at_best_height(placed: Placement, farm: Farm, tally: Tally) -> Bool {
+  plot = farm.plots.get(placed.plot) else return false
+  batch = farm.batches.get(placed.batch) else return false
+  target = farm.targets.get(batch.target) else return false
+  is_nearest(plot, placed.height, target, farm.wade, tally)
+}
+
+// No height on the plot that suits the target is nearer to its ideal than this one.
+spec fn is_nearest(plot: Plot, height: Height, target: Target, wade: Depth, tally: Tally) -> Bool {
+  opaque
+
+  every other: Height {
+    if suits(plot, other, target, wade, tally) {
+      limits.off_ideal(target, tally, height) <= limits.off_ideal(target, tally, other)
+    }
+  }
+}
+
 // The plot's tables can be set to this height, and there the minutes themselves meet every limit.
 // It calls none of the code that chooses heights. Percentages are in tenths.
 spec fn suits(plot: Plot, height: Height, target: Target, wade: Depth, tally: Tally) -> Bool {
@@ -98,12 +117,9 @@ spec fn suits(plot: Plot, height: Height, target: Target, wade: Depth, tally: Ta
 // Returns the height that's nearest to the ideal, or none if no height suits the target.
 fn height_on(plot: Plot, wade: Depth, reach: Reach) -> Height? {
   claim if result is some(height) { suits(plot, height, reach.target, wade, reach.tally) }
+  claim if result is some(height) { is_nearest(plot, height, reach.target, wade, reach.tally) }
   claim every other: Height {
-    if suits(plot, other, reach.target, wade, reach.tally) {
-      result is some(height)
-        and limits.off_ideal(reach.target, reach.tally, height)
-          <= limits.off_ideal(reach.target, reach.tally, other)
-    }
+    if suits(plot, other, reach.target, wade, reach.tally) { result is not none }
   }
 
   prove every height: Height {
@@ -220,6 +236,7 @@ spec fn is_suitable(option: Option, farm: Farm, tally: Tally) -> Bool {
   plot = farm.plots.get(option.choice.plot) else return false
   target = farm.targets.get(option.choice.target) else return false
   suits(plot, option.height, target, farm.wade, tally)
+    and is_nearest(plot, option.height, target, farm.wade, tally)
 }
 
 // If any height on the plot suits the target, that's one of the options.
