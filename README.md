@@ -114,8 +114,9 @@ take each day's sunrise and sunset as given.
 **Proved of the planning,** up to the plan and the conflicts that are handed over for printing:
 - Every assigned batch meets all four of its limits, with no rounding, at a height that its plot
   allows. That's stated of the counted minutes themselves, with the clearance and the wading depth.
-- A plot is only ruled out for a target if none of its heights meets the limits. Otherwise no height
-  there that meets them is nearer the ideal than the one that's found.
+  It's their average that meets a limit: one year may not, and holes in the records can skew it.
+- No other height on a batch's plot that meets its limits is nearer its ideal.
+- A plot is only ruled out for a target if none of its heights meets the limits.
 - A plot has a conflict just when no height there meets the limits, and every limit or pair that's
   to blame is found.
 - A limit that's out of reach is met at no height there, and its figure is the strictest bound that
@@ -135,6 +136,8 @@ stop with exit code 101 before it printed a result. That they never fail is only
 - Parsing the files, cutting them into pieces, and passing the pieces and the options from one stage
   to the next. The fast ways to read a file, and reading it in pieces, give the same minutes or the
   same first mistake as reading it a line at a time.
+- Giving each batch the target for its age, and refusing a plot or a batch that's listed twice.
+- Which months and hours are warned of, and which heights get a row.
 - Sunrise and sunset, against an almanac and against other formulas.
 - All the room that's reported can really be had, no bystander is blamed, and the plan is the nearest
   to the ideals. These are compared with trying every way on small farms, and with a general
