@@ -72,7 +72,8 @@ to be measured from the same datum.
 - Readings are interpolated to each minute, across up to an hour for water (`--water-gap`) and three
   for air (`--air-gap`). A minute only counts if both are known. Yearly figures are averages over
   those minutes, and there's a warning if some months or hours of the day have far fewer than the
-  others.
+  others. Holes that follow the heat or the tide may pass unwarned: a thermometer that drops out from
+  28 °C makes every table look safe from the heat.
 - A table is **submerged** when the water is above its top, and **hot and dry** when it isn't and the
   air is at least 28 °C (`--hot`). It's **workable** from sunrise to sunset while the water is at
   least 0.10 m below its top (`--clearance`). In a plan, the water on the plot also has to be at most
