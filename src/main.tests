@@ -219,6 +219,21 @@ test "an option that's out of range is refused" with scenarios {
   })
 }
 
+test "a second file for an option is refused, and doesn't replace the first" with scenarios {
+  with_tool(() => {
+    write_file("later", water.replace("07-01", "07-02"))
+    expect run_command("heights --water later {records}")
+      == refusal("--water was given twice (see --help)")
+
+    write_file("market", "batch,age_months,bags\nmarket,32,30\n")
+    expect run_command("{plan_command} --batches=market")
+      == refusal("--batches was given twice (see --help)")
+
+    expect run_command("--hot 25 heights {records} --hot 25")
+      == refusal("--hot was given twice (see --help)")
+  })
+}
+
 test "plan places every batch that fits" with scenarios {
   expected = """
     Counted 201 minutes from 2024-07-01 to 2024-07-01, leaving out 0 in gaps.
