@@ -234,6 +234,49 @@ test "a second file for an option is refused, and doesn't replace the first" wit
   })
 }
 
+// The options that a help page shows with a value, each with a value that would do.
+fn options_in(help: Str) -> List<(Text, Text)> {
+  var options = List<(Text, Text)>()
+  for line in run_command(help).stdout.lines() {
+    [name, kind, ..] = line.words().list() else continue
+    if not name.starts_with("--") or kind != kind.upper_ascii() { continue }
+    options.push(
+      (
+        name,
+        match kind {
+          "PATH" => name[2..]
+          "TIME" => "3h"
+          else => "1"
+        },
+      )
+    )
+  }
+
+  options
+}
+
+// The options come from the help, so one that's added later is tried too.
+test "every option with a value is taken once, and refused twice" with scenarios {
+  command = each("heights", "plan")
+  (first_form, second_form) = (each(" ", "="), each(" ", "="))
+  with_tool(() => {
+    (common, options) = (options_in("--help"), options_in("{command} --help"))
+    expect options.size > common.size >= 8
+
+    once = options.map(((name, value)) => "{name}{first_form}{value}").join(" ")
+    expect run_command("{command} {once}").stdout.starts_with("Counted 201 minutes")
+    for (name, value) in options {
+      (again, refused) =
+        ("{name}{second_form}{value}", refusal("{name} was given twice (see --help)"))
+      expect run_command("{command} {once} {again}") == refused
+      if common.has((name, value)) {
+        expect run_command("{again} {command} {once}") == refused
+        expect run_command("{again} {again} {command}") == refused
+      }
+    }
+  })
+}
+
 test "plan places every batch that fits" with scenarios {
   expected = """
     Counted 201 minutes from 2024-07-01 to 2024-07-01, leaving out 0 in gaps.
