@@ -13,8 +13,11 @@ None.
 6. A batch is only turned away if it really can't fit, and the conflict that I'm shown is real.
 7. A hole in the records is never counted as if it had been measured, and a minute that has both a
    level and a temperature is counted just once.
+8. Every file that I name is read, or the run is refused.
 
 ## Other rules that a user would notice
+- An option that takes a value is refused if it's given twice, even with the same value, in either
+  form, and before or after the command.
 - Table heights are whole centimetres from -30 to 30 m. Levels are rounded to the millimetre, and
   temperatures to a hundredth of a degree.
 - A level outside -30 to 30 m or a temperature outside -90 to 60 °C is refused, since it's most likely

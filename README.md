@@ -67,6 +67,13 @@ to be measured from the same datum.
 | `--targets` | `from_months,to_months,min_submerged_pct,ideal_submerged_pct,max_submerged_pct,max_hot_min_per_year,min_work_min_per_year` |
 | `--batches` | `batch,age_months,bags`, with the most important first |
 
+Each option takes one file or value, and is refused if it's given twice. To join yearly files into
+one, name them in order of time, and keep just the first one's header:
+
+    awk 'NR == 1 || FNR > 1' 2001.csv 2002.csv 2003.csv > water.csv
+
+They need the same separator, and each needs its header on its first line.
+
 ## How it counts and plans
 
 - Readings are interpolated to each minute, across up to an hour for water (`--water-gap`) and three

@@ -154,7 +154,7 @@ fn run(options: Options) -> u8 {
 }
 
 fn main() -> u8 {
-  options = cli.read<Options>("oysters") catch e { return cli.report(e) }
+  options = cli.read<Options>("oysters", reject_repeats: true) catch e { return cli.report(e) }
   run(options) catch e {
     match e {
       BadInput(bad) => io.report(exit_bad_input, "oysters: {system.unquoted_line(bad.message)}")

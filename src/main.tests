@@ -58,6 +58,16 @@ fn with_tool(scene: fn()) {
   )
 }
 
+// Puts these options in place of those with the same names, since none may be given twice.
+fn changed(command: Str, options: Str) -> Text {
+  var words = command.words().map(word => "{word}")
+  for name in options.words() {
+    if name.starts_with("--") and words.find(name) is some(at) { words.remove_range(at, at + 2) }
+  }
+
+  "{words.join(" ")} {options}"
+}
+
 fn refusal(message: Str) -> CommandResult {
   CommandResult { exit_code: 2, stderr: "oysters: {message}\n" }
 }
@@ -83,7 +93,7 @@ test "heights goes from always submerged to never" with scenarios {
 
 // The heights command's rows, with just their heights and counts.
 fn counted_rows(options: Str) -> List<Text> {
-  lines = run_command("heights {records} {options}").stdout.lines()
+  lines = run_command(changed("heights {records}", options)).stdout.lines()
   lines[3..].map(line => line.words().list()[..4].join(" "))
 }
 
@@ -171,11 +181,12 @@ test "records may have a byte-order mark, CR LF and very long lines" with scenar
 
 test "a mistake in the records names its file and line" with scenarios {
   with_tool(() => {
-    expect run_command("heights {records} --air gone") == refusal("gone: no such file or folder")
-    expect run_command("heights {records} --water air")
+    expect run_command(changed("heights {records}", "--air gone"))
+      == refusal("gone: no such file or folder")
+    expect run_command(changed("heights {records}", "--water air"))
       == refusal("air: line 1: expected the header time,level_m")
 
-    expect run_command("heights {records} --water plots --air {each("gone", "plots")}")
+    expect run_command(changed("heights {records}", "--water plots --air {each("gone", "plots")}"))
       == refusal("plots: line 1: expected the header time,level_m")
 
     write_file("air", "time,air_c\n2024-07-01T10:00:00Z,-99.9\n")
@@ -213,9 +224,9 @@ test "an option that's out of range is refused" with scenarios {
     "--from 4 --to 3",
   )
   with_tool(() => {
-    result = run_command("heights {records} {option}")
+    result = run_command(changed("heights {records}", option))
     expect result.exit_code == 2 and result.stdout == ""
-    expect result.stderr.contains(option.cut(' ').0)
+    expect result.stderr.contains(option.cut(' ').0) and not result.stderr.contains("twice")
   })
 }
 
@@ -317,7 +328,8 @@ test "plan exits with 1 if a batch is left over, and says why" with scenarios {
 
 test "a mistake in the farm's files names its file and line" with scenarios {
   with_tool(() => {
-    expect run_command("{plan_command} --plots gone") == refusal("gone: no such file or folder")
+    expect run_command(changed(plan_command, "--plots gone"))
+      == refusal("gone: no such file or folder")
 
     write_file("batches", "batch,age_months,bags\nancient,60,5\n")
     expect run_command(plan_command)

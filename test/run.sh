@@ -31,6 +31,13 @@ mkfifo water_pipe air_pipe
 expect_exit 0 "$PROGRAM" heights --water water_pipe --air air_pipe $site
 expect_text out '3.70             30           31            21'
 
+# Files are joined as README.md says, even if one's last line has no end.
+printf 'time,level_m\n2024-07-01T12:00:00Z,4' > earlier
+printf 'time,level_m\n2024-07-01T13:00:00Z,3.4\n' > later
+awk 'NR == 1 || FNR > 1' earlier later > joined
+expect_exit 0 "$PROGRAM" heights --water joined --air air $site
+expect_text out '3.70             30           31            21'
+
 expect_exit 2 "$PROGRAM" heights --water missing --air air $site
 expect_text err 'no such file or folder'
 
