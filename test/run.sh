@@ -43,3 +43,7 @@ expect_text err 'no such file or folder'
 
 expect_exit 0 "$PROGRAM" --help
 expect_text out usage
+
+# Output that's lost to a full disk exits with 3.
+to_full_disk() { "$PROGRAM" "$@" > /dev/full; }
+expect_exit 3 to_full_disk --help
