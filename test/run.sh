@@ -44,6 +44,17 @@ expect_text err 'no such file or folder'
 expect_exit 0 "$PROGRAM" --help
 expect_text out usage
 
-# Output that's lost to a full disk exits with 3.
+# Whatever is printed, losing it exits with 3 and says so.
 to_full_disk() { "$PROGRAM" "$@" > /dev/full; }
-expect_exit 3 to_full_disk --help
+to_closed_output() { "$PROGRAM" "$@" >&-; }
+printf 'plot,ground_m,min_legs_m,max_legs_m,bags\nPenfoul,3,0.4,1,100\n' > plots
+printf 'batch,age_months,bags\nspat,6,60\n' > batches
+cp "$(dirname "$0")/../example/targets.csv" targets
+records="--water water --air air $site"
+for lose in to_full_disk to_closed_output; do
+  for arguments in "heights $records" "plan $records --plots plots --targets targets --batches batches" \
+    --help -h help 'heights --help' 'heights -h' 'help heights' 'plan --help' 'plan -h' 'help plan'; do
+    expect_exit 3 $lose $arguments
+    expect_text err 'oysters: the output is incomplete'
+  done
+done
