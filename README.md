@@ -52,7 +52,8 @@ This builds the program, makes up ten years of records like Brest's, and plans t
       On La Grève: it needs at least 70.0% submerged, but the lowest table gets 50.6%.
       On La Grève: it needs at most 800 hot min/year, but the lowest table gets 1,407.
 
-The exit code is 0 on success, 1 if a batch wasn't placed, 2 for bad input and 3 if output was lost.
+The exit code is 0 on success, 1 if a batch wasn't placed, 2 for bad input and 3 if output was lost,
+even if that was just the help.
 
 ## The files
 

@@ -146,7 +146,15 @@ fn run_plan(options: Options, sheets: Sheets) -> u8 {
 }
 
 // Returns the code to exit with. Input only fails with BadInput, so an io.Error is the output's.
-fn run(options: Options) -> u8 {
+fn run() -> u8 {
+  options = cli.read<Options>("oysters", reject_repeats: true, prints_help: false) catch e {
+    if e.reason is not :help { return cli.report(e) }
+
+    // The library would exit with 101 if it printed the help and that was lost.
+    print(add => for line in e.help { add("{line}\n") })
+    return 0
+  }
+
   match options.command {
     :heights(rows) => run_heights(options, rows)
     :plan(sheets) => run_plan(options, sheets)
@@ -154,8 +162,7 @@ fn run(options: Options) -> u8 {
 }
 
 fn main() -> u8 {
-  options = cli.read<Options>("oysters", reject_repeats: true) catch e { return cli.report(e) }
-  run(options) catch e {
+  run() catch e {
     match e {
       BadInput(bad) => io.report(exit_bad_input, "oysters: {system.unquoted_line(bad.message)}")
       io.Error(lost) => io.report(exit_lost_output, "oysters: the output is incomplete: {lost}")
