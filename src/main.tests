@@ -170,6 +170,108 @@ test "holes at one time of day can't skew a yearly figure by a third unannounced
   })
 }
 
+fn still_warning(level: Str, first: Str, last: Str) -> Text {
+  "oysters: warning: the water stays at {level} m from {first}Z to {last}Z, "
+    + "so the gauge may have failed\n"
+}
+
+// Checks the row for 2.50 m, and that these warnings come just before those of thin records.
+fn expect_still(options: Str, row: Str, warnings: [Text]) {
+  result = run_command("heights {records} --from 2.5 --to 2.5 {options}")
+  expect result.exit_code == 0 and result.stdout.lines()[3].words().list().join(" ") == row
+  expect result.stderr.cut_text("oysters: warning: the records have").0 == warnings.join("")
+  expect result.stderr.ends_with("so the yearly figures may mislead\n")
+}
+
+test "a day of a station's marker is warned of, and still counted" with scenarios {
+  with_tool(() => {
+    write_file("water", "time,level_m\n2024-07-01T00:00:00Z,-9.999\n2024-07-01T23:59:00Z,-9.999\n")
+    write_file("air", "time,air_c\n2024-07-01T00:00:00Z,20\n2024-07-02T00:00:00Z,20\n")
+    expect_still("--water-gap 24h --air-gap 24h", "2.50 0 0 961 0.0 0 351005", [
+      still_warning("-9.999", "2024-07-01T00:00", "2024-07-01T23:59"),
+    ])
+  })
+}
+
+test "still water is given in UTC, with the minutes that have no temperature" with scenarios {
+  levels = """
+    time;level_m
+    2024-07-01T00:00:00+02:00;4,000
+    2024-07-01T01:00:00+02:00;0,000
+    2024-07-01T13:00:00+02:00;0
+    2024-07-02T01:00:00+02:00;0,0
+    2024-07-02T07:00:00+02:00;0,000
+    2024-07-02T08:00:00+02:00;4,000
+    """
+  with_tool(() => {
+    write_file("water", levels)
+    write_file("air", "time,air_c\n2024-07-02T04:00:00Z,20\n2024-07-02T07:00:00Z,20\n")
+    expect_still("--water-gap 12h", "2.50 23 0 75 19.0 0 326008", [
+      still_warning("0.000", "2024-06-30T23:00", "2024-07-02T05:00"),
+    ])
+  })
+}
+
+test "a hole ends still water, and 1,439 minutes get no warning" with scenarios {
+  levels = """
+    time,level_m
+    2024-07-01T00:00:00Z,3.100
+    2024-07-01T23:58:00Z,3.100
+    2024-07-03T00:00:00Z,3.100
+    2024-07-04T00:00:00Z,3.100
+    """
+  with_tool(() => {
+    write_file("water", levels)
+    write_file("air", "time,air_c\n2024-07-03T10:00:00Z,20\n2024-07-03T12:00:00Z,20\n")
+    expect_still("--water-gap 24h", "2.50 121 0 0 100.0 0 0", [
+      still_warning("3.100", "2024-07-03T00:00", "2024-07-04T00:00"),
+    ])
+  })
+}
+
+test "a millimetre ends still water" with scenarios {
+  levels = """
+    time,level_m
+    2024-07-01T00:00:00Z,2.500
+    2024-07-01T23:59:00Z,2.500
+    2024-07-02T00:00:00Z,2.501
+    2024-07-02T23:59:00Z,2.501
+    """
+  with_tool(() => {
+    write_file("water", levels)
+    write_file("air", "time,air_c\n2024-07-01T23:00:00Z,29\n2024-07-02T01:00:00Z,29\n")
+    expect_still("--water-gap 24h", "2.50 61 60 0 50.4 260807 0", [
+      still_warning("2.500", "2024-07-01T00:00", "2024-07-01T23:59"),
+      still_warning("2.501", "2024-07-02T00:00", "2024-07-02T23:59"),
+    ])
+  })
+}
+
+test "plan warns of still water too, but a run that's refused prints only its error"
+    with scenarios {
+  with_tool(() => {
+    expected = run_command(plan_command)
+    dead = "{water}\n2024-07-05T00:00:00Z,0\n2024-07-06T00:00:00Z,0\n"
+    write_file("water", dead)
+    command = "{plan_command} --water-gap 24h"
+    warning = still_warning("0.000", "2024-07-05T00:00", "2024-07-06T00:00")
+    expect run_command(command) == CommandResult { ..expected, stderr: warning + expected.stderr }
+
+    (file, text, message) = each(
+      (
+        "water",
+        "{dead}2024-07-07T00:00:00Z,x",
+        "water: line 9: expected one number after the time",
+      ),
+      ("air", "time,air_c\n", "no minute has both a water level and an air temperature"),
+      ("air", "x", "air: line 1: expected the header time,air_c"),
+      ("batches", "{batches}old,60,5", "batches: line 4: no target covers an age of 60 months"),
+    )
+    write_file(file, text)
+    expect run_command(command) == refusal(message)
+  })
+}
+
 test "records may have a byte-order mark, CR LF and very long lines" with scenarios {
   with_tool(() => {
     expected = run_command("heights {records}")
