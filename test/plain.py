@@ -6,6 +6,7 @@ import subprocess
 from collections import defaultdict
 from datetime import date, datetime, timedelta
 from functools import cache
+from itertools import groupby
 from math import acos, asin, ceil, cos, degrees, inf, radians, sin, tan
 from pathlib import Path
 
@@ -39,6 +40,19 @@ def by_minute(path, scale, max_gap):
             if end % 60 == 0:
                 yield end // 60, last
             start, first = end, last
+
+
+def still_warnings(water_gap):
+    """Looks at every minute of water.csv. Minutes in a row have the same number less their place."""
+    warnings = []
+    minutes = enumerate(by_minute("water.csv", 1000, water_gap))
+    for (_, level), stretch in groupby(minutes, lambda each: (each[1][0] - each[0], each[1][1])):
+        numbers = [minute for _, (minute, _) in stretch]
+        if len(numbers) >= 1440:
+            first, last = (datetime(1970, 1, 1) + timedelta(minutes=numbers[at]) for at in (0, -1))
+            warnings.append(f"oysters: warning: the water stays at {level / 1000:.3f} m from {first:%Y-%m-%dT%H:%MZ} "
+                            f"to {last:%Y-%m-%dT%H:%MZ}, so the gauge may have failed")
+    return warnings
 
 
 def sun_times(day, declination, minutes_fast):
