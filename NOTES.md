@@ -14,6 +14,8 @@ None.
 7. A hole in the records is never counted as if it had been measured, and a minute that has both a
    level and a temperature is counted just once.
 8. Every file that I name is read, or the run is refused.
+9. I'm warned of every still stretch of a day or more, just once, with its true ends, and of nothing
+   shorter.
 
 ## Other rules that a user would notice
 - An option that takes a value is refused if it's given twice, even with the same value, in either
@@ -35,6 +37,10 @@ None.
   quarters of the best month's coverage. Another does the same for the hours of the day, in UTC.
   Neither changes the figures or the exit code. Holes that follow the heat or the tide may pass
   unwarned.
+- Still water counts measured and interpolated minutes alike, and a hole in the water or a different
+  level ends it. Each stretch gets one line on standard error, with its level and its first and last
+  minutes in UTC. These come in order of time, before the other warnings, and change neither the
+  figures nor the exit code. A run that's refused prints only its error.
 - Short low tides count in the workable minutes, on any day of the week.
 - `heights` goes from the lowest water to the highest in steps of 0.10 m, unless it's told otherwise.
   It knows no ground, so its workable minutes ignore the wading depth.

@@ -82,6 +82,10 @@ They need the same separator, and each needs its header on its first line.
   those minutes, and there's a warning if some months or hours of the day have far fewer than the
   others. Holes that follow the heat or the tide may pass unwarned: a thermometer that drops out from
   28 °C makes every table look safe from the heat.
+- The water is **still** when it has the same level, to the millimetre, at 1,440 or more minutes in a
+  row, whether or not they have a temperature. Each such stretch gets a warning, since the gauge may
+  have failed, but it's still counted. So if your gauge writes a marker such as 0.000 or -9.999, leave
+  those values empty. Markers that last less than a day are counted as levels, unannounced.
 - A table is **submerged** when the water is above its top, and **hot and dry** when it isn't and the
   air is at least 28 °C (`--hot`). It's **workable** from sunrise to sunset while the water is at
   least 0.10 m below its top (`--clearance`). In a plan, the water on the plot also has to be at most

@@ -90,7 +90,9 @@ fn count_records(options: Options) -> Counted {
 
   coverage = record.coverage()
   counts = record.bins.add_up(options.clearance.units)
-  for warning in report.warnings(coverage) { io.print_error("oysters: warning: {warning}") }
+  for warning in record.still_water.map(report.still_warning) + report.warnings(coverage) {
+    io.print_error("oysters: warning: {warning}")
+  }
 
   Counted { tally: counts, summary: report.summary(coverage, counts) }
 }

@@ -136,12 +136,13 @@ test "a gap that's too long is left out, and the summary says so" with scenarios
   })
 }
 
-// A year with the same value at each hour that `is_measured` picks. Hours count from its start.
-fn hourly_year(column: Str, value: Int, is_measured: fn(Int) -> Bool) -> Text {
+// A year with these values in turn, at each hour that `is_measured` picks. Hours count from its
+// start.
+fn hourly_year(column: Str, values: [Int], is_measured: fn(Int) -> Bool) -> Text {
   var text = "time,{column}\n"
   for hour in 0..365 * 24 {
     if is_measured(hour) {
-      text.add("{time.format(Moment.from_seconds(3600 * hour))},{value}\n")
+      text.add("{time.format(Moment.from_seconds(3600 * hour))},{values[hour % values.size]}\n")
     }
   }
 
@@ -150,8 +151,8 @@ fn hourly_year(column: Str, value: Int, is_measured: fn(Int) -> Bool) -> Text {
 
 test "a station that only reports by day is warned of" with scenarios {
   with_tool(() => {
-    write_file("water", hourly_year("level_m", 4, _ => true))
-    write_file("air", hourly_year("air_c", 20, hour => 6 <= hour % 24 <= 18))
+    write_file("water", hourly_year("level_m", [4, 5], _ => true))
+    write_file("air", hourly_year("air_c", [20], hour => 6 <= hour % 24 <= 18))
     expect run_command("heights {records}").stderr
       == "oysters: warning: the records have little or nothing for 00:00 to 06:00, "
         + "18:00 to 24:00 UTC, so the yearly figures may mislead\n"
@@ -162,11 +163,11 @@ test "a station that only reports by day is warned of" with scenarios {
 test "holes at one time of day can't skew a yearly figure by a third unannounced" with scenarios {
   (start, hours, period) = (each(0, 6, 12, 18), each(4, 8, 12, 23), each(24, 48))
   with_tool(() => {
-    write_file("water", hourly_year("level_m", 4, _ => true))
-    write_file("air", hourly_year("air_c", 20, hour => (hour + period - start) % period >= hours))
+    write_file("water", hourly_year("level_m", [4, 5], _ => true))
+    write_file("air", hourly_year("air_c", [20], hour => (hour + period - start) % period >= hours))
     result = run_command("heights {records} --from 9")
     workable = result.stdout.words().last()?.to_int() else panic("a row ends with a number")
-    expect result.stderr.contains("warning") or 178_000 < workable < 358_000
+    expect result.stderr.contains("little or nothing") or 178_000 < workable < 358_000
   })
 }
 

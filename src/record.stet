@@ -6,12 +6,17 @@ import ./plain { Minute, Point }
 import ./weather { Air }
 import ./series { Run, Sink, Steady }
 import ./spans { Span, SpanSet, Spell }
+import ./still { Flat, Watch }
 import ./sun { Day, Site }
 import ./tally { Bins, Stretch }
 import ./units { Level }
 
 // The minutes that count, and their levels. There's at least one.
-pub type Record { pub readonly covered: SpanSet, pub readonly bins: Bins }
+pub type Record {
+  pub readonly covered: SpanSet,
+  pub readonly bins: Bins,
+  pub readonly still_water: List<Flat>,  // This includes minutes that have no temperature.
+}
   claim @bins.added.size > 0 and @bins.added.size == spans.total(@covered.spans)
   // Each minute in the spans is in the bins just once, and no other is there at all.
   claim every number: Int {
@@ -36,6 +41,7 @@ pub type Counter {
   passed: ProofOnly<List<Point>>,  // All the levels that came before those.
   bins: Bins,
   spans: List<Span> = [],
+  watch: Watch = Watch.new(),
 
   // The latest of each that was needed.
   day: Day,
@@ -102,7 +108,7 @@ pub fn Record.of(take counters: List<Counter>) -> Record? {
     are_lined_up(result?.bins.added else [], water, air, site)
   }
 
-  var bins = Bins.new(), counted = List<Span>()
+  var bins = Bins.new(), counted = List<Span>(), watch = Watch.new()
   for done, counter in take counters {
     invariant match_up(counted, bins.added)
     invariant if every each in old counters { each.air == air and identical(each.site, site) } {
@@ -113,10 +119,11 @@ pub fn Record.of(take counters: List<Counter>) -> Record? {
     part.count_waiting()
     counted.extend(part.spans)
     bins.add_all(part.bins)
+    watch.add_all(take part.watch)
   }
 
   if bins.minutes == 0 { return none }
-  Record { covered: SpanSet.of(counted), bins }
+  Record { covered: SpanSet.of(counted), bins, still_water: watch.stretches() }
 }
 
 fn Counter.count_waiting(edit self) {
@@ -131,6 +138,8 @@ fn Counter.count_waiting(edit self) {
 // Cuts the levels at each sunrise and sunset, and wherever the air changes.
 pub fn Counter.count(edit self, first_minute: Int, levels: [Level]) {
   claim @passed == old @passed + plain.by_minute(first_minute, levels)
+
+  @watch.add(first_minute, levels)
 
   spec points = plain.by_minute(first_minute, levels)
   last_end = first_minute + levels.size
@@ -199,7 +208,7 @@ pub fn Record.coverage(self) -> Coverage {
   }
 }
 
-fn date_of(minute: Int) -> time.Date { time.Date.from_day_number(minute.floor_div(1440)) }
+pub fn date_of(minute: Int) -> time.Date { time.Date.from_day_number(minute.floor_div(1440)) }
 
 // Yearly figures lean away from a part of the year or the day that has under three quarters of the
 // best part's coverage.

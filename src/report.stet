@@ -3,7 +3,8 @@ import time
 import ./farm { Farm }
 import ./limits { Limit, Tables }
 import ./plan { Plan }
-import ./record { Coverage }
+import ./record { Coverage, date_of }
+import ./still { Flat }
 import ./tables { Name, Table }
 import ./tally { Counts, Tally }
 import ./units { Height, Percent, highest_height, in_metres, lowest_height }
@@ -13,6 +14,15 @@ pub fn summary(coverage: Coverage, tally: Tally) -> Text {
   "Counted {tally.minutes.with_noun("minute")} from {coverage.first} to {coverage.last}, "
     + "leaving out {coverage.missing_minutes.with_commas()} in gaps.\n"
 }
+
+type ToTheMillimetre = Decimal(3)
+
+pub fn still_warning(stretch: Flat) -> Text {
+  "the water stays at {ToTheMillimetre.units(stretch.level)} m "
+    + "from {in_utc(stretch.first)} to {in_utc(stretch.end - 1)}, so the gauge may have failed"
+}
+
+fn in_utc(minute: Int) -> Text { "{date_of(minute)}T{clock(minute.floor_mod(1440))}Z" }
 
 // One for the months that the records mostly miss, and one for the times of day.
 pub fn warnings(coverage: Coverage) -> List<Text> {

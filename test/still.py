@@ -53,7 +53,7 @@ THIN = Count().warnings() + [
 
 ABOUT_A_DAY = [1, 2, 99, 101, 719, 721, 1438, 1439, 1439, 1440, 1440, 1441, 2879, 2880, 6000]
 found = 0
-for _ in range(40):
+for _ in range(80):
     write_water(rng.choice([100, 3000, 10_000]), ABOUT_A_DAY)
     found += check(rng.choice([0, 60, 3600, 3600, 86400]))
 assert found > 40, found
