@@ -124,6 +124,9 @@ take each day's sunrise and sunset as given.
 - At every height, the submerged, hot dry and workable counts are exactly those of checking each
   counted minute, with the clearance and any wading depth.
 - Raising a table never increases its time underwater.
+- Every still stretch in the water's minutes is found just once, in order of time and with its true
+  ends, and nothing shorter is. That holds however the minutes are shared between the cores, so long
+  as none is given two levels. Printing a warning for each is only tested.
 
 **Proved of the planning,** up to the plan and the conflicts that are handed over for printing:
 - Every assigned batch meets all four of its limits, with no rounding, at a height that its plot
@@ -151,7 +154,10 @@ stop with exit code 101 before it printed a result. That they never fail is only
   to the next. The fast ways to read a file, and reading it in pieces, give the same minutes or the
   same first mistake as reading it a line at a time.
 - Giving each batch the target for its age, and refusing a plot or a batch that's listed twice.
+- Refusing an option that's given twice, and the exit code for lost output.
 - Which months and hours are warned of, and which heights get a row.
+- The warnings of still water, against a look at every minute, from a pipe and from a file on one
+  core or several.
 - Sunrise and sunset, against an almanac and against other formulas.
 - All the room that's reported can really be had, no bystander is blamed, and the plan is the nearest
   to the ideals. These are compared with trying every way on small farms, and with a general

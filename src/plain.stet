@@ -34,6 +34,23 @@ pub proof fn consecutive(points: [Point], first: Int, minute: Int) {
   if points.size > 0 { consecutive(points[..points.size - 1], first, minute) }
 }
 
+// The water is known at this minute, and has this level.
+pub spec fn is_at(water: [Point], minute: Int, level: Int) -> Bool {
+  water.has(Point { minute, value: level })
+}
+
+pub spec fn stays_at(water: [Point], first: Int, end: Int, level: Int) -> Bool {
+  every minute in first..end { is_at(water, minute, level) }
+}
+
+pub spec fn has_one_level_a_minute(water: [Point]) -> Bool {
+  every one in water {
+    every other in water {
+      if one.minute == other.minute { one.value == other.value }
+    }
+  }
+}
+
 pub spec data Minute { number: Int, level: Int, is_hot: Bool, is_daylight: Bool }
 
 // How many times the minute with this number is among them.

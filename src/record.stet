@@ -51,6 +51,7 @@ pub type Counter {
   claim @day.is_of(@site) and @known.is_of(@air.known) and @heat.is_of(@air.hot)
   claim are_lined_up(@bins.added, @passed, @air, @site)
   claim match_up(@spans, @bins.added)
+  claim @watch.seen == @passed
   claim every method { @air == old @air and identical(@site, old @site) }
 
 spec fn match_up(counted: [Span], minutes: [Minute]) -> Bool {
@@ -108,9 +109,14 @@ pub fn Record.of(take counters: List<Counter>) -> Record? {
     are_lined_up(result?.bins.added else [], water, air, site)
   }
 
+  claim if result is some(record) and plain.has_one_level_a_minute(water) {
+    still.are_stretches_of(record.still_water, water)
+  }
+
   var bins = Bins.new(), counted = List<Span>(), watch = Watch.new()
   for done, counter in take counters {
     invariant match_up(counted, bins.added)
+    invariant watch.seen == (old counters)[..done].flat_map(each => each.given())
     invariant if every each in old counters { each.air == air and identical(each.site, site) } {
       are_lined_up(bins.added, (old counters)[..done].flat_map(each => each.given()), air, site)
     }
@@ -138,8 +144,6 @@ fn Counter.count_waiting(edit self) {
 // Cuts the levels at each sunrise and sunset, and wherever the air changes.
 pub fn Counter.count(edit self, first_minute: Int, levels: [Level]) {
   claim @passed == old @passed + plain.by_minute(first_minute, levels)
-
-  @watch.add(first_minute, levels)
 
   spec points = plain.by_minute(first_minute, levels)
   last_end = first_minute + levels.size
@@ -185,6 +189,8 @@ pub fn Counter.count(edit self, first_minute: Int, levels: [Level]) {
     @passed = proof_only(@passed + points[first - first_minute..end - first_minute])
     first = end
   }
+
+  @watch.add(first_minute, levels)
 }
 
 // How much of the calendar the record covers, in UTC.
