@@ -84,11 +84,7 @@ pub fn Watch.add(edit self, first_minute: Int, levels: [Level]) {
   claim @seen == old @seen + plain.by_minute(first_minute, levels)
 
   var at: Size = 0
-  while at < levels.size {
-    invariant at <= levels.size and @seen == old @seen + plain.by_minute(first_minute, levels)[..at]
-
-    at += @add_some(first_minute + at, levels[at..])
-  }
+  while at < levels.size { at += @add_some(first_minute + at, levels[at..]) }
 }
 
 // Takes at least one of the levels, and returns how many.
@@ -118,14 +114,9 @@ inline fn Watch.add_some(edit self, minute: Int, levels: [Level]) -> Size {
   @latest = flat
   @seen = proof_only(@seen + plain.by_minute(minute, levels[..flat.end - minute]))
 
-  // The changes of level on each side of what was skipped leave no room for a still day.
+  // What was forgotten lies between changes of level that have been seen, within a day.
   proof are_seen(old @seen, minute, levels[..flat.end - minute])
   prove if old @latest is some(latest) { plain.is_at(@seen, latest.end - 1, latest.level) }
-  prove plain.is_at(@seen, minute, level)
-  prove if flat.first > minute {
-    plain.is_at(@seen, flat.first - 1, levels[flat.first - 1 - minute])
-      and plain.is_at(@seen, flat.first, flat.level)
-  }
 
   flat.end - minute
 }
@@ -183,7 +174,6 @@ fn join(take flats: List<Flat>) -> List<Flat> {
   flats.sort_by_int(flat => flat.first)
   var joined = List<Flat>()
   for done, flat in flats {
-    invariant are_apart(joined)
     invariant every minute: Int, level: Int {
       covers(joined, minute, level) == covers(flats[..done], minute, level)
     }

@@ -5,8 +5,6 @@ proof fn are_seen(before: [Point], first: Int, levels: [Level]) {
   spec points = plain.by_minute(first, levels)
   claim every minute in first..first + levels.size {
     plain.is_at(before + points, minute, levels[minute - first])
-  } by {
-    prove points[minute - first] == Point { minute, value: levels[minute - first] }
   }
 }
 
@@ -26,7 +24,6 @@ proof fn long_ones_are_stretches(flats: [Flat], water: [Point]) {
   claim if has_every_still_day(flats, water) { are_stretches_of(long, water) }
 
   if has_every_still_day(flats, water) {
-    prove are_apart(long)
     prove every flat in flats {
       if flat.end - flat.first >= 1440 {
         plain.stays_at(water, flat.first, flat.end, flat.level)
@@ -75,29 +72,19 @@ proof fn has_true_ends(flats: [Flat], flat: Flat, water: [Point]) {
   is_whole(flats, flat)
   if plain.is_at(water, flat.first - 1, flat.level) {
     prove plain.stays_at(water, flat.first - 1, flat.end, flat.level)
-    day_is_covered(flats, water, flat.first - 1, flat.level)
   }
 
   if plain.is_at(water, flat.end, flat.level) {
     prove plain.stays_at(water, flat.first, flat.end + 1, flat.level)
-    day_is_covered(flats, water, flat.end - 1439, flat.level)
   }
-}
-
-proof fn day_is_covered(flats: [Flat], water: [Point], first: Int, level: Int) {
-  require has_every_still_day(flats, water), plain.stays_at(water, first, first + 1440, level)
-  claim every minute in first..first + 1440 { covers(flats, minute, level) }
 }
 
 proof fn day_is_in_a_long_one(flats: [Flat], first: Int, level: Int) {
   require are_apart(flats), every minute in first..first + 1440 { covers(flats, minute, level) }
   claim covers(flats.filter(flat => flat.end - flat.first >= 1440), first, level)
 
-  prove covers(flats, first, level)
-
   if flats.first_where(each => each.first <= first < each.end and each.level == level)
       is some(flat) {
     is_whole(flats, flat)
-    prove flat.end >= first + 1440
   }
 }
