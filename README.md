@@ -81,7 +81,7 @@ They need the same separator, and each needs its header on its first line.
   for air (`--air-gap`). A minute only counts if both are known. Yearly figures are averages over
   those minutes, and there's a warning if some months or hours of the day have far fewer than the
   others. Holes that follow the heat or the tide may pass unwarned: a thermometer that drops out from
-  28 °C makes every table look safe from the heat.
+  28 °C can make every table look safe from the heat.
 - The water is **still** when it has the same level, to the millimetre, at 1,440 or more minutes in a
   row, whether or not they have a temperature. Each such stretch gets a warning, since the gauge may
   have failed, but it's still counted. So if your gauge writes a marker such as 0.000 or -9.999, leave
