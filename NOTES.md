@@ -1,21 +1,28 @@
 # Notes
 
 ## Open questions about the spec
-None.
+- In what order should pairs of limits come? "The new limits follow the old" is taken as an order of
+  the limits. Pairs go by the limit that needs a lower table and then by the other, as they did. So
+  the least time submerged against the wait comes before the yearly heat against workable minutes,
+  though the second pair has only old limits.
 
 ## Rules that must always hold
-1. The minute counts are exactly what I'd get by checking each minute against each height.
-2. Raising a table never increases its time underwater.
+1. The minute counts, the worst year, the hot spell and the wait are exactly what I'd get by checking
+   each minute against each height, from a pipe or a file, on any number of cores.
+2. Raising a table never increases its time underwater, never lowers its worst year or its hot spell,
+   and never lengthens its wait.
 3. No plot receives more bags than it holds.
-4. Every batch that's assigned meets its exposure and access limits, at a height that its plot's
-   tables can be set to.
+4. Every batch that's assigned meets all its limits, at a height that its plot's tables can be set
+   to.
 5. No bag goes missing: a batch is placed in full, or I'm told that it wasn't.
-6. A batch is only turned away if it really can't fit, and the conflict that I'm shown is real.
+6. A batch is only turned away if it really can't fit, and every conflict that I'm shown is real.
 7. A hole in the records is never counted as if it had been measured, and a minute that has both a
    level and a temperature is counted just once.
 8. Every file that I name is read, or the run is refused.
 9. I'm warned of every still stretch of a day or more, just once, with its true ends, and of nothing
    shorter.
+10. A misspelt limit isn't dropped: the targets are refused if they have an unknown column that begins
+    with `max_` or `min_`, in any case.
 
 ## Other rules that a user would notice
 - An option that takes a value is refused if it's given twice, even with the same value, in either
@@ -31,8 +38,8 @@ None.
 - Interpolation is a straight line, so hourly levels shave up to about 3% of the tide's amplitude off
   high and low water. A gap option can be at most 24 hours.
 - A year is 365.25 days. Yearly hot minutes are rounded up, and workable minutes down.
-- The limits are for an average year of the record, so one hot summer can pass a limit that the
-  average meets. To plan for that summer, give just its year.
+- The limits on time submerged and on minutes per year are for an average year of the record. Only
+  those on the worst year, the hot spell and the wait guard against one bad summer or one long wait.
 - Uneven records get a warning, and don't stop a plan. One names each month that has under three
   quarters of the best month's coverage. Another does the same for the hours of the day, in UTC.
   Neither changes the figures or the exit code. Holes that follow the heat or the tide may pass
@@ -41,18 +48,24 @@ None.
   level ends it. Each stretch gets one line on standard error, with its level and its first and last
   minutes in UTC. These come in order of time, before the other warnings, and change neither the
   figures nor the exit code. A run that's refused prints only its error.
-- Short low tides count in the workable minutes, on any day of the week.
+- Short low tides count in the workable minutes, even if they're too short for a visit. Both can be
+  on any day of the week.
+- A run that the records' start, their end or a hole cuts short is only a visit if what's left is long
+  enough. A wait is 0.0 days if every counted minute is in a visit. Days are printed without commas.
 - `heights` goes from the lowest water to the highest in steps of 0.10 m, unless it's told otherwise.
-  It knows no ground, so its workable minutes ignore the wading depth.
+  It knows no ground, so its workable minutes and its waits ignore the wading depth.
 - Ages and limits include both their ends. Targets' ages can't overlap, every batch needs a target,
-  and no limit may be blank: write 0, 100 or 525960 for none.
+  and no limit may be blank. For no limit on an average, write 0, 100 or 525960. For no limit on the
+  worst year, the hot spell or the wait, write `none`, in lower case. Those three have no upper bound.
+- `plan` shows the worst year, the hot spell and the wait if the targets have a column for any of
+  them, even if it says `none` in every row.
 - A batch keeps its age's target for the whole plan, even if it's a month from the next range.
 - A batch may be split between plots. When there isn't room for every batch, the one that's listed
   later gives way.
 - Plots' names are unique, and so are batches', whatever their case, the width of their spaces or the
   way an accent was typed. Each has at most a billion bags, and only a plot may have none.
-- In the farm's three files, columns may be in any order, and extra ones are ignored. A row can be
-  at most 1 MiB.
+- In the farm's three files, columns may be in any order, and extra ones are ignored, apart from
+  misspelt limits. A limit's name in upper case counts as misspelt. A row can be at most 1 MiB.
 - Of equally good heights, the lowest is used. Of batches with the same target, the earlier get the
   better plots. Nothing tries to keep a batch on one plot.
 - The room that's reported for a batch is what the earlier batches left. Later ones may then take it.
