@@ -6,7 +6,7 @@
 part proofs/tally
 
 import ./plain { Minute }
-import ./units { Depth, Height, Level, highest_height, lowest_height }
+import ./units { Depth, Height, Level, height_count, highest_height, lowest_height }
 
 // Consecutive minutes that are all hot or all mild, and all in daylight or all in the dark.
 pub data Stretch { first_minute: Int, levels: [Level], is_hot: Bool, is_daylight: Bool }
@@ -19,8 +19,6 @@ pub spec fn Stretch.minutes(self) -> [Minute] {
 
 // Minutes at one table height.
 pub data Counts { submerged: Size, hot_dry: Size, workable: Size }
-
-const height_count = highest_height - lowest_height + 1
 
 // The counts at every height, which are the plain version's for the minutes in `counted`.
 pub type Tally {

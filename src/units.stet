@@ -12,6 +12,7 @@ pub type Temperature = Sample
 
 pub const lowest_height = -3000
 pub const highest_height = 3000
+pub const height_count = highest_height - lowest_height + 1
 
 // The height of a table top or of the ground, in centimetres. It covers the same range as a Level.
 pub type Height = Int where lowest_height <= it <= highest_height
