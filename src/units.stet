@@ -31,3 +31,6 @@ pub type Percent = Decimal(1)
 
 // A year of 365.25 days.
 pub const year_minutes = 525_960
+
+// The fewest workable minutes in a row that make a visit.
+pub type Visit = Int where 1 <= it <= 1440
