@@ -21,6 +21,8 @@ data Options {
   clearance: DepthInMetres = 0.10,  // a table is workable when the water is this far below its top
   water_gap: GapLength = 1h,        // the longest time between two levels to interpolate across
   air_gap: GapLength = 3h,          // the same for temperatures
+  worst: Bool,                      // add each height's worst year, hot spell and wait
+  visit: VisitLength = 1h,          // a wait ends with this much workable time in a row
   command: Command,
 }
 
@@ -58,6 +60,10 @@ Sheets is cli.Cli { wade as "--wade METRES" }
 type Degrees = Decimal(2)
 type Celsius = Degrees where -90 <= it <= 60, "has to be from -90 to 60"
 type GapLength = Duration where 0s <= it <= 24h, "has to be from 0s to 24h"
+
+type VisitLength = Duration
+  where 1m <= it <= 24h and it == it.round_down(1m), "has to be whole minutes from 1m to 24h"
+
 type Step = Metres where 0.01 <= it <= 30, "has to be from 0.01 to 30 m"
 
 const exit_not_placed: u8 = 1
@@ -80,12 +86,13 @@ fn read_farm(sheets: Sheets) -> Farm {
 // The counts, and a line that says what they're based on.
 data Counted { tally: Tally, summary: Text }
 
-fn count_records(options: Options) -> Counted {
+fn count_records(options: Options, with_worst: Bool) -> Counted {
   record = record_files.read(
     Source { file: options.water, quantity: :water, max_gap: options.water_gap.seconds() },
     Source { file: options.air, quantity: :air, max_gap: options.air_gap.seconds() },
     i16(options.hot.units),
     Site { latitude: options.latitude, longitude: options.longitude },
+    if with_worst { options.visit / 1m } else { none },
   ) else fail BadInput { message: "no minute has both a water level and an air temperature" }
 
   coverage = record.coverage()
@@ -121,7 +128,7 @@ fn print(fill: fn(fn([u8]) fails io.Error) fails io.Error) {
 }
 
 fn run_heights(options: Options, rows: Rows) -> u8 {
-  counted = count_records(options)
+  counted = count_records(options, with_worst: options.worst)
   table = report.heights(counted.tally, rows.from?.units, rows.to?.units, rows.step.units)
   print(add => {
     add("{counted.summary}\n")
@@ -133,7 +140,7 @@ fn run_heights(options: Options, rows: Rows) -> u8 {
 
 fn run_plan(options: Options, sheets: Sheets) -> u8 {
   stock = read_farm(sheets)
-  counted = count_records(options)
+  counted = count_records(options, with_worst: options.worst)
   chosen = plan.make(stock, counted.tally)
   print(add => {
     add("{counted.summary}\n")

@@ -322,6 +322,13 @@ test "an option that's out of range is refused" with scenarios {
     "--hot 61",
     "--clearance -1",
     "--water-gap 25h",
+    "--visit 0m",
+    "--visit 59s",
+    "--visit 90s",
+    "--visit 60.5s",
+    "--visit 1441m",
+    "--visit -1h",
+    "--visit 60",
     "--step 0",
     "--to 30.01",
     "--from 4 --to 3",
@@ -440,6 +447,181 @@ test "a mistake in the farm's files names its file and line" with scenarios {
 
     write_file("plots", [u8(0xce), 'l', 'e'])
     expect run_command(plan_command) == refusal("plots: it has to be saved as UTF-8")
+  })
+}
+
+// Four low tides at noon, to 2, 3, 4 and 2.5 m, each in the heat of the day.
+const four_tides = """
+  time,level_m
+  2024-07-01T00:00:00Z,6.000
+  2024-07-01T12:00:00Z,2.000
+  2024-07-02T00:00:00Z,6.000
+  2024-07-02T12:00:00Z,3.000
+  2024-07-03T00:00:00Z,6.000
+  2024-07-03T12:00:00Z,4.000
+  2024-07-04T00:00:00Z,6.000
+  2024-07-04T12:00:00Z,2.500
+  2024-07-05T00:00:00Z,6.000
+  """
+
+const four_hot_days = """
+  time,air_c
+  2024-07-01T00:00:00Z,16
+  2024-07-01T12:00:00Z,32
+  2024-07-02T00:00:00Z,16
+  2024-07-02T12:00:00Z,32
+  2024-07-03T00:00:00Z,16
+  2024-07-03T12:00:00Z,32
+  2024-07-04T00:00:00Z,16
+  2024-07-04T12:00:00Z,32
+  2024-07-05T00:00:00Z,16
+  """
+
+const long_gaps = "--water-gap 24h --air-gap 24h"
+
+fn with_four_tides(scene: fn()) {
+  with_tool(() => {
+    write_file("water", four_tides)
+    write_file("air", four_hot_days)
+    scene()
+  })
+}
+
+test "--worst adds the worst year, the hot spell and the wait" with scenarios {
+  expected = """
+    Counted 5,761 minutes from 2024-07-01 to 2024-07-05, leaving out 0 in gaps.
+
+    height_m  submerged_min  hot_dry_min  workable_min  submerged_pct  hot_min_per_year  work_min_per_year  worst_year_hot_min  hot_spell_min  wait_days
+        2.00           5760            1             0          100.0                92                  0                   1              1      never
+        2.50           5579          182           145           96.8             16616              13238                 182            181        3.5
+        3.00           5194          567           490           90.2             51766              44735                 567            361        2.9
+        3.50           4568          963          1069           79.3             87919              97596                 963            361        1.9
+        4.00           3941         1084          1695           68.4             98966             154747                1084            361        1.7
+        4.50           2955         1444          2608           51.3            131833             238101                1444            361        0.7
+
+    """
+  with_four_tides(() => {
+    result = run_command("heights {records} {long_gaps} --worst --from 2 --to 4.5 --step 0.5")
+    expect result.exit_code == 0 and result.stdout == expected
+  })
+}
+
+fn worst_rows(options: Str) -> List<Text> {
+  lines = run_command(changed("heights {records} --worst", options)).stdout.lines()
+  lines[3..].map(line => line.words().list().join(" "))
+}
+
+test "a spell goes on into the new year, until the air cools" with scenarios {
+  levels = """
+    time,level_m
+    2023-12-31T22:00:00Z,1.000
+    2024-01-01T02:00:00Z,1.000
+    2024-01-01T02:01:00Z,3.000
+    2024-01-01T03:00:00Z,3.000
+    """
+  temperatures = """
+    time,air_c
+    2023-12-31T22:00:00Z,30
+    2024-01-01T00:29:00Z,30
+    2024-01-01T00:30:00Z,27.99
+    2024-01-01T00:31:00Z,28
+    2024-01-01T03:00:00Z,28
+    """
+  with_tool(() => {
+    write_file("water", levels)
+    write_file("air", temperatures)
+    expect worst_rows("{long_gaps} --latitude -42.8 --longitude 147.5 --from 2 --to 3 --step 1")
+      == [
+        "2.00 60 240 241 19.9 419371 421117 120 150 0.1",
+        "3.00 0 300 241 0.0 524213 421117 180 150 0.1",
+      ]
+  })
+}
+
+test "a hole in either record ends a spell and a run, but not a wait" with scenarios {
+  levels = """
+    time,level_m
+    2024-07-01T10:00:00Z,2.000
+    2024-07-01T12:00:00Z,2.000
+    2024-07-01T12:01:00Z,5.000
+    2024-07-01T15:00:00Z,5.000
+    2024-07-03T06:00:00Z,5.000
+    2024-07-03T09:59:00Z,5.000
+    2024-07-03T10:00:00Z,2.000
+    2024-07-03T14:00:00Z,2.000
+    """
+  temperatures = """
+    time,air_c
+    2024-07-01T10:00:00Z,20
+    2024-07-01T11:00:00Z,20
+    2024-07-01T12:00:00Z,20
+    2024-07-01T13:00:00Z,20
+    2024-07-01T14:00:00Z,20
+    2024-07-01T15:00:00Z,20
+    2024-07-03T06:00:00Z,20
+    2024-07-03T07:00:00Z,20
+    2024-07-03T08:00:00Z,20
+    2024-07-03T09:00:00Z,20
+    2024-07-03T09:59:00Z,20
+    2024-07-03T10:00:00Z,30
+    2024-07-03T10:49:00Z,30
+    2024-07-03T12:00:00Z,30
+    2024-07-03T12:39:00Z,30
+    """
+  with_tool(() => {
+    write_file("water", levels)
+    write_file("air", temperatures)
+    expect worst_rows("--water-gap 4h --air-gap 1h --from 3 --to 3")
+      == ["3.00 420 90 211 66.6 75019 175875 90 50 0.4"]
+  })
+}
+
+test "a run has to last for --visit, though a shorter one is still workable" with scenarios {
+  levels = """
+    time,level_m
+    2024-07-01T06:00:00Z,5.000
+    2024-07-01T10:47:00Z,5.000
+    2024-07-01T10:48:00Z,2.000
+    2024-07-01T12:16:00Z,2.000
+    2024-07-01T12:17:00Z,2.100
+    2024-07-01T12:18:00Z,5.000
+    2024-07-01T14:00:00Z,5.000
+    """
+  temperatures = """
+    time,air_c
+    2024-07-01T06:00:00Z,20
+    2024-07-01T14:00:00Z,20
+    """
+  with_tool(() => {
+    write_file("water", levels)
+    write_file("air", temperatures)
+    expect worst_rows("{long_gaps} --visit 90m --from 2.1 --to 2.2")
+      == ["2.10 391 0 89 81.3 0 97319 0 0 never", "2.20 391 0 90 81.3 0 98412 0 0 0.2"]
+  })
+}
+
+test "a visit is an hour unless it's given, and alone it changes nothing" with scenarios {
+  with_tool(() => {
+    expect worst_rows("--from 3.68 --to 3.69 --step 0.01").map(row => row.cut_last(' ').1 else "")
+      == ["never", "0.1"]
+    command = each("heights {records}", plan_command)
+    expect run_command("{command} --visit {each("1m", "120s", "1.5h", "24h")}")
+      == run_command(command)
+  })
+}
+
+test "--worst adds the same columns to a plan, where wading applies" with scenarios {
+  with_tool(() => {
+    lines = run_command("{plan_command} --worst --visit 90m").stdout.lines()
+    expect lines[2..6].map(line => line.words().list().last_items(3).join(" "))
+      == ["worst_year_hot_min hot_spell_min wait_days", "50 50 never", "81 81 0.1", "81 81 never"]
+
+    // The water at Le Haut is at most 10 cm deep for the last 101 minutes.
+    write_file("batches", "batch,age_months,bags\nmarket,30,60\n")
+    (visit, wait) = each(("101m", " 0.1"), ("102m", " never"))
+    expect run_command("{plan_command} --worst --wade 0.1 --visit {visit}").stdout
+      .lines()[3]
+      .ends_with(wait)
   })
 }
 

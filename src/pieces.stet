@@ -9,6 +9,9 @@ import ./series { Sink }
 // In bytes. A block stays in the second-level cache while it's parsed.
 pub data Sizes { piece: Size = 1 << 20, block: Size = 1 << 18 } where piece > 0, block > 0
 
+// No file is large enough to be cut up.
+pub const whole_file = Sizes { piece: Size.max_items() }
+
 // Hands out the pieces' numbers.
 type Queue { next: Size = 0, count: Size }
 

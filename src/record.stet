@@ -9,7 +9,7 @@ import ./spans { Span, SpanSet, Spell }
 import ./still { Flat, Watch }
 import ./sun { Day, Site }
 import ./tally { Bins, Stretch }
-import ./units { Level }
+import ./units { Level, Visit }
 
 // The minutes that count, and their levels. There's at least one.
 pub type Record {
@@ -65,7 +65,8 @@ const max_waiting = 4096
 // This many levels at every minute are worth counting where they are.
 const min_direct = 100
 
-pub fn Counter.new(take air: Frozen<Air>, site: Site) -> Counter {
+// With a `visit`, it finds the worst cases too, and has to be given the whole file in order.
+pub fn Counter.new(take air: Frozen<Air>, site: Site, visit: Visit? = none) -> Counter {
   claim result.given() == [] and result.air == old air and identical(result.site, site)
 
   Counter {
@@ -74,7 +75,7 @@ pub fn Counter.new(take air: Frozen<Air>, site: Site) -> Counter {
     day: site.day_at(0),
     waiting: Run { first_minute: 0, values: [] },
     passed: proof_only([]),
-    bins: Bins.new(),
+    bins: Bins.new(visit),
   }
 }
 
@@ -124,7 +125,7 @@ pub fn Record.of(take counters: List<Counter>) -> Record? {
     var part = counter
     part.count_waiting()
     counted.extend(part.spans)
-    bins.add_all(part.bins)
+    if done == 0 { bins = take part.bins } else { bins.add_all(part.bins) }
     watch.add_all(take part.watch)
   }
 

@@ -7,7 +7,7 @@ import ./record { Coverage, date_of }
 import ./still { Flat }
 import ./tables { Name, Table }
 import ./tally { Counts, Tally }
-import ./units { Height, Percent, highest_height, in_metres, lowest_height }
+import ./units { Days, Height, Percent, highest_height, in_metres, lowest_height, tenths_of_a_day }
 
 // What the counts are based on.
 pub fn summary(coverage: Coverage, tally: Tally) -> Text {
@@ -47,7 +47,7 @@ pub fn heights(tally: Tally, from: Height?, to: Height?, step: Int) -> Table {
   first = from else min(below_low_water(tally, step), last)
 
   var table = Table.new(
-    ["height_m", "submerged_min", "hot_dry_min", "workable_min"] + rate_titles,
+    ["height_m", "submerged_min", "hot_dry_min", "workable_min"] + figure_titles(tally),
     name_columns: 0,
   )
   for height in first..=last by step {
@@ -55,7 +55,7 @@ pub fn heights(tally: Tally, from: Height?, to: Height?, step: Int) -> Table {
     table.add_decimal(in_metres(height))
     for minutes in [counts.submerged, counts.hot_dry, counts.workable] { table.add_int(minutes) }
 
-    add_rates(edit table, counts, tally.minutes)
+    add_figures(edit table, counts, tally.minutes)
     if to is none and counts.submerged == 0 { break }
   }
 
@@ -74,8 +74,10 @@ fn below_low_water(tally: Tally, step: Int) -> Height {
 
 pub fn placements(farm: Farm, plan: Plan, tally: Tally) -> Table {
   plot_names = farm.plots.map(plot => Name.of(plot.name))
-  var table =
-    Table.new(["batch", "plot", "bags", "height_m", "legs_m"] + rate_titles, name_columns: 2)
+  var table = Table.new(
+    ["batch", "plot", "bags", "height_m", "legs_m"] + figure_titles(tally),
+    name_columns: 2,
+  )
   for placed in plan.placements {
     plot = farm.plots[placed.plot]
     table.add_name(Name.of(farm.batches[placed.batch].name))
@@ -83,7 +85,7 @@ pub fn placements(farm: Farm, plan: Plan, tally: Tally) -> Table {
     table.add_int(placed.bags)
     table.add_decimal(in_metres(placed.height))
     table.add_decimal(in_metres(placed.height - plot.ground))
-    add_rates(edit table, Tables.on(plot, farm.wade).counts(tally, placed.height), tally.minutes)
+    add_figures(edit table, Tables.on(plot, farm.wade).counts(tally, placed.height), tally.minutes)
   }
 
   table
@@ -109,11 +111,24 @@ pub fn verdict(farm: Farm, plan: Plan) -> Text {
 }
 
 const rate_titles: List<Str> = ["submerged_pct", "hot_min_per_year", "work_min_per_year"]
+const worst_titles: List<Str> = ["worst_year_hot_min", "hot_spell_min", "wait_days"]
 
-fn add_rates(edit table: Table, counts: Counts, minutes: Size) {
+fn figure_titles(tally: Tally) -> List<Str> {
+  if tally.visit is none { rate_titles } else { rate_titles + worst_titles }
+}
+
+fn add_figures(edit table: Table, counts: Counts, minutes: Size) {
   table.add_decimal(percent(counts.submerged, minutes))
   table.add_int(Limit.max_hot.achieved(counts, minutes))
   table.add_int(Limit.min_work.achieved(counts, minutes))
+
+  worst = counts.worst else return
+  table.add_int(worst.hot_year)
+  table.add_int(worst.hot_spell)
+  match worst.wait {
+    some(wait) => table.add_decimal(Days.units(tenths_of_a_day(wait)))
+    none => table.add_name(Name.of("never"))
+  }
 }
 
 fn percent(count: Size, minutes: Size) -> Percent {

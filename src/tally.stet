@@ -6,7 +6,8 @@
 part proofs/tally
 
 import ./plain { Minute }
-import ./units { Depth, Height, Level, height_count, highest_height, lowest_height }
+import ./timeline { Timeline, Worst }
+import ./units { Depth, Height, Level, Visit, height_count, highest_height, lowest_height }
 
 // Consecutive minutes that are all hot or all mild, and all in daylight or all in the dark.
 pub data Stretch { first_minute: Int, levels: [Level], is_hot: Bool, is_daylight: Bool }
@@ -17,14 +18,15 @@ pub spec fn Stretch.minutes(self) -> [Minute] {
   })
 }
 
-// Minutes at one table height.
-pub data Counts { submerged: Size, hot_dry: Size, workable: Size }
+// Minutes at one table height. The worst cases are only there if they were asked for.
+pub data Counts { submerged: Size, hot_dry: Size, workable: Size, worst: Worst? = none }
 
 // The counts at every height, which are the plain version's for the minutes in `counted`.
 pub type Tally {
   pub readonly counted: ProofOnly<List<Minute>>,
   pub readonly minutes: Size,
   pub readonly clearance: Depth,
+  pub readonly visit: Visit?,  // It's none if the worst cases weren't asked for.
   by_height: List<Counts>,
 } where by_height.size == height_count
   claim is_in_order(@by_height)
@@ -64,7 +66,10 @@ pub fn Tally.when_wading(self, height: Height, wading_level: Int) -> Counts {
   require wading_level >= lowest_height
 
   highest_useful = min(wading_level, height - @clearance) + @clearance
-  Counts { ..@at(height), workable: @at(highest_useful).workable }
+  reached = @at(highest_useful)
+  var counts = Counts { ..@at(height), workable: reached.workable }
+  if edit counts.worst is some(worst) { worst.wait = reached.worst?.wait }
+  counts
 }
 
 pub proof fn wading_is_plain(tally: Tally, height: Height, ground: Height, wade: Depth) {
@@ -81,11 +86,13 @@ pub proof fn raising_never_adds_time_underwater(tally: Tally, low: Height, high:
 }
 
 // There's a bin for each height in each of four rows, for mild and hot minutes by night and by day.
-// `added` has the minutes that went in.
+// `added` has the minutes that went in. The worst cases depend on their order, so those need a
+// timeline too.
 pub type Bins {
   pub readonly added: ProofOnly<List<Minute>>,
   pub readonly minutes: Size,
   counts: List<u64>,
+  timeline: Timeline?,
 } where counts.size == 4 * height_count
   claim @minutes == @added.size
   claim every minute in @added { 10 * lowest_height <= minute.level <= 10 * highest_height }
@@ -95,10 +102,16 @@ fn row_start(is_hot: Bool, is_daylight: Bool) -> Int {
   (2 * Int(is_daylight) + Int(is_hot)) * height_count
 }
 
-pub fn Bins.new() -> Bins {
+// With a `visit`, it finds the worst cases too, and has to be given all the minutes in order.
+pub fn Bins.new(visit: Visit? = none) -> Bins {
   claim result.added == []
 
-  Bins { added: proof_only([]), minutes: 0, counts: List.filled(4 * height_count, u64(0)) }
+  Bins {
+    added: proof_only([]),
+    minutes: 0,
+    counts: List.filled(4 * height_count, u64(0)),
+    timeline: visit.map(length => Timeline.new(length)),
+  }
 }
 
 pub fn Bins.add(edit self, stretch: Stretch) {
@@ -106,13 +119,21 @@ pub fn Bins.add(edit self, stretch: Stretch) {
 
   start = row_start(stretch.is_hot, stretch.is_daylight)
   add_to_row(stretch.levels, edit @counts[start..start + height_count])
+  if edit @timeline is some(timeline) { add_in_order(stretch, edit timeline) }
   @minutes += stretch.levels.size
   @added = proof_only(@added + stretch.minutes())
+}
+
+fn add_in_order(stretch: Stretch, edit timeline: Timeline) {
+  for at, level in stretch.levels {
+    timeline.add(stretch.first_minute + at, level, stretch.is_hot, stretch.is_daylight)
+  }
 }
 
 pub fn Bins.add_all(edit self, other: Bins) {
   claim @added == old @added + other.added
 
+  if @timeline is not none or other.timeline is not none { panic("a timeline can't be shared out") }
   @minutes += other.minutes
   @added = proof_only(@added + other.added)
   for at, count in other.counts {
@@ -195,6 +216,7 @@ inline fn add_ones(numbers: [BinNumber], edit row: [u64]) {
 pub fn Bins.add_up(self, clearance: Depth) -> Tally {
   claim result.counted == @added and result.clearance == clearance
 
+  worst = @timeline?.worst(clearance)
   var by_height = List<Counts>(), counts = Counts { submerged: @minutes, hot_dry: 0, workable: 0 }
   by_height.reserve(height_count)
   for at in 0..height_count {
@@ -214,11 +236,12 @@ pub fn Bins.add_up(self, clearance: Depth) -> Tally {
         + @bin(below, is_hot: false, is_daylight: true)
     }
 
+    counts.worst = worst.map(cases => cases[at])
     proof one_higher(@added, at, clearance)
     by_height.push(counts)
   }
 
-  Tally { counted: @added, minutes: @minutes, clearance, by_height }
+  Tally { counted: @added, minutes: @minutes, clearance, visit: @timeline?.visit(), by_height }
 }
 
 fn Bins.bin(self, at: Int, is_hot: Bool, is_daylight: Bool) -> Size {

@@ -23,6 +23,8 @@ pub fn Timeline.new(visit: Visit) -> Timeline {
   }
 }
 
+pub fn Timeline.visit(self) -> Visit { @waits.visit }
+
 pub fn Timeline.add(edit self, number: Int, level: Level, is_hot: Bool, is_daylight: Bool) {
   if number < @end { panic("the minutes came out of order") }
   follows_hole = number > @end

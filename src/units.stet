@@ -29,6 +29,11 @@ pub fn in_metres(centimetres: Int) -> Metres { Metres.units(centimetres) }
 
 pub type Percent = Decimal(1)
 
+pub type Days = Decimal(1)
+
+// Rounds up.
+pub fn tenths_of_a_day(minutes: Size) -> Size { minutes.ceil_div(144) }
+
 // A year of 365.25 days.
 pub const year_minutes = 525_960
 
