@@ -7,8 +7,9 @@ import ./tally { Tally }
 import ./units { Height }
 
 pub type Conflict =
-  // No height meets this limit, even by itself. `best` is the nearest that any comes.
-  | out_of_reach(limit: Limit, best: Int)
+  // No height meets this limit, even by itself. `best` is the nearest that any comes, or none
+  // if no height gets a visit.
+  | out_of_reach(limit: Limit, best: Int?)
   // One limit is only met up to a height, and the other only from a greater one.
   | clash(lower: Limit, up_to: Height, higher: Limit, from: Height)
 
@@ -77,7 +78,7 @@ pub fn find(tables: Tables, reach: Reach) -> List<Conflict> {
   found
 }
 
-fn best_on(tables: Tables, limit: Limit, tally: Tally) -> Int {
+fn best_on(tables: Tables, limit: Limit, tally: Tally) -> Int? {
   require tally.minutes > 0
   claim is_best(result, limit, tables, tally)
 
@@ -98,14 +99,18 @@ spec fn is_real(conflict: Conflict, tables: Tables, target: Target, tally: Tally
 }
 
 // The lowest or the highest table would meet the limit if its bound were `best`, and no table would
-// if it were any stricter.
-spec fn is_best(best: Int, limit: Limit, tables: Tables, tally: Tally) -> Bool {
+// if it were any stricter. If there's no best, no table would meet any bound.
+spec fn is_best(best: Int?, limit: Limit, tables: Tables, tally: Tally) -> Bool {
   opaque
 
   easiest = if limit.wants_lower { tables.lowest } else { tables.highest }
-  limit.allows(best, tables.counts(tally, easiest), tally.minutes) and every height: Height {
+  limit.is_strictest(best, tables.counts(tally, easiest), tally.minutes) and every height: Height {
     if tables.lowest <= height <= tables.highest {
-      not limit.allows(limit.stricter(best), tables.counts(tally, height), tally.minutes)
+      counts = tables.counts(tally, height)
+      match best {
+        some(bound) => not limit.allows(limit.stricter(bound), counts, tally.minutes)
+        none => limit.is_strictest(none, counts, tally.minutes)
+      }
     }
   }
 }

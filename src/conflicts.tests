@@ -1,4 +1,4 @@
-import ./farm { Share, Target }
+import ./farm { Share, Target, WorstLimits }
 import ./fixtures { even_tide, no_limits }
 import ./limits { Limit, Reach, Tables }
 import ./units { Percent }
@@ -22,6 +22,19 @@ test "a limit that the plot can't reach is blamed alone, with the best that it o
     == [:out_of_reach(:min_submerged, 600), :out_of_reach(:min_work, 236_682)]
 }
 
+test "single limits come before pairs, and the worst cases follow the averages" {
+  max_worst = WorstLimits { hot_year: 399, hot_spell: 410, wait: 0.3 }
+  target = Target { ..no_limits, max_submerged: 39, max_hot: 236_682, min_work: 289_278, max_worst }
+  expect find(tables, Reach.of(target, even_tide(60))) == [
+    :out_of_reach(:max_submerged, 400),
+    :out_of_reach(:max_hot_year, 400),
+    :clash(:max_hot, 450, :min_work, 550),
+    :clash(:max_hot, 450, :max_wait, 568),
+    :clash(:max_hot_spell, 410, :min_work, 550),
+    :clash(:max_hot_spell, 410, :max_wait, 568),
+  ]
+}
+
 // On the even tide, each of these is the height at which a limit starts to bite.
 type Near = Int where 495 <= it <= 505
 
@@ -32,8 +45,12 @@ test "there's a conflict just when no height fits, and each one is real" (
   access: Near,
   wading_level: Near,
   ends: (Near, Near),
+  year: Near?,
+  spell: Near?,
+  visit: Near,
+  needs_visit: Bool,
 ) {
-  tide = even_tide()
+  tide = even_tide(visit)
   plot = Tables { lowest: min(ends.0, ends.1), highest: max(ends.0, ends.1), wading_level }
   target = Target {
     ..no_limits,
@@ -41,6 +58,11 @@ test "there's a conflict just when no height fits, and each one is real" (
     max_submerged: Share(Percent.units(1000 - drying)),
     max_hot: 526 * heat,
     min_work: 525 * access,
+    max_worst: WorstLimits {
+      hot_year: year,
+      hot_spell: spell,
+      wait: if needs_visit { 1 } else { none },
+    },
   }
 
   found = find(plot, Reach.of(target, tide))

@@ -6,7 +6,7 @@ import ./farm { Farm, Plot, Target }
 import ./limits { Limit, Reach, Tables }
 import ./plan { Plan }
 import ./tally { Tally }
-import ./units { Height, Percent, highest_height, in_metres, lowest_height }
+import ./units { Days, Height, Percent, highest_height, in_metres, lowest_height }
 
 const any_table = Tables {
   lowest: lowest_height,
@@ -79,10 +79,12 @@ fn reasons_for(reach: Reach, farm: Farm, names: [Text]) -> Reasons {
   Reasons { is_hopeless: false, text }
 }
 
-// The plot would give enough time to work, if the farmer could wade out to it.
+// The plot would give enough time to work, or visits often enough, if the farmer could wade out to
+// it.
 fn is_too_deep(conflict: Conflict, plot: Plot, reach: Reach) -> Bool {
-  conflict is :out_of_reach(:min_work, _)
-    and Limit.min_work.is_met(reach.target, reach.tally.at(plot.highest), reach.tally.minutes)
+  conflict is :out_of_reach(limit, _)
+    and limit is :min_work | :max_wait
+    and limit.is_met(reach.target, reach.tally.at(plot.highest), reach.tally.minutes)
 }
 
 // A bottleneck's plots, and the batches that have been accepted on them so far.
@@ -139,7 +141,8 @@ fn describe(edit text: Text, conflict: Conflict, demands: [Text]) {
   match conflict {
     :out_of_reach(limit, best) => {
       easiest = if limit.wants_lower { "lowest" } else { "highest" }
-      text.add("it needs {demands[Int(limit)]}, but the {easiest} table gets {amount(limit, best)}")
+      text.add("it needs {demands[Int(limit)]}, but the {easiest} table gets ")
+      text.add(best.map(units => amount(limit, units)) else "no visit")
     }
     :clash(lower, up_to, higher, from) => {
       text.add("{demands[Int(lower)]} needs {in_metres(up_to)} m or lower, ")
@@ -149,19 +152,24 @@ fn describe(edit text: Text, conflict: Conflict, demands: [Text]) {
 }
 
 fn demand(limit: Limit, target: Target) -> Text {
+  bound = limit.bound(target) else return "no limit"
   what = match limit {
     :min_submerged | :max_submerged => "submerged"
     :max_hot => "hot min/year"
     :min_work => "workable min/year"
+    :max_hot_year => "hot min in any year"
+    :max_hot_spell => "hot min in a spell"
+    :max_wait => "days between visits"
   }
 
   side = if limit.is_minimum { "at least" } else { "at most" }
-  "{side} {amount(limit, limit.bound(target))} {what}"
+  "{side} {amount(limit, bound)} {what}"
 }
 
 fn amount(limit: Limit, units: Int) -> Text {
   match limit {
     :min_submerged | :max_submerged => "{Percent.units(units)}%"
-    :max_hot | :min_work => units.with_commas()
+    :max_hot | :min_work | :max_hot_year | :max_hot_spell => units.with_commas()
+    :max_wait => "{Days.units(units)}"
   }
 }

@@ -1,11 +1,12 @@
-import ./farm { Bags, Batch, Farm, Plot, Target }
+import ./farm { Bags, Batch, Farm, Plot, Target, WorstLimits }
 import ./fixtures { even_tide, no_limits }
 import ./plan
+import ./units { Visit }
 
 fn batch(name: Str, bags: Bags) -> Batch { Batch { name, age_months: 18, bags, target: 0 } }
 
 // The lines about the last batch that's turned away.
-fn explained(target: Target, batches: [Batch]) -> List<Text> {
+fn explained(target: Target, batches: [Batch], visit: Visit? = none) -> List<Text> {
   farm = Farm {
     plots: [
       Plot { name: "Low", ground: 300, lowest: 340, highest: 420, capacity: 1000 },
@@ -17,7 +18,12 @@ fn explained(target: Target, batches: [Batch]) -> List<Text> {
   }
 
   var printed = List<u8>()
-  shortages(farm, plan.make(farm, even_tide()), even_tide(), piece => printed.extend(piece))
+  shortages(
+    farm,
+    plan.make(farm, even_tide(visit)),
+    even_tide(visit),
+    piece => printed.extend(piece),
+  )
   printed.utf8_lossy()
       .lines()
       .split_where(line => line.is_empty())
@@ -55,6 +61,36 @@ test "a full plot names the batches on it, and wading is blamed only if it's the
   ]
   expect explained(Target { ..no_limits, min_work: 230_000 }, [batch("a", 51)])[3]
     == "  On Low: it needs at least 230,000 workable min/year, but the highest table gets 199,864."
+}
+
+fn explained_worst(max_worst: WorstLimits, visit: Visit) -> List<Text> {
+  explained(Target { ..no_limits, max_worst }, [batch("a", 2000)], visit)
+    .filter(line => line.starts_with("  On "))
+}
+
+test "the worst year and the hot spell have words of their own" {
+  expect explained_worst(WorstLimits { hot_year: 639, hot_spell: 339 }, 60) == [
+    "  On Low: it needs at most 339 hot min in a spell, but the lowest table gets 340.",
+    "  On High: it needs at most 639 hot min in any year, but the lowest table gets 640.",
+    "  On High: it needs at most 339 hot min in a spell, but the lowest table gets 640.",
+  ]
+}
+
+test "wading is only blamed for a wait if the highest table would meet the limit without it" {
+  low = "  On Low: it needs at most"
+  expect explained_worst(WorstLimits { wait: 0.4 }, 60)
+    == ["{low} 0.4 days between visits, but the highest table gets 0.5."]
+  expect explained_worst(WorstLimits { wait: 0.5 }, 420) == [
+    "{low} 0.5 days between visits, but the highest table gets no visit, wading in up to 0.80 m.",
+  ]
+  expect explained_worst(WorstLimits { wait: 1000 }, 421)
+    == ["{low} 1000.0 days between visits, but the highest table gets no visit."]
+}
+
+test "a wait that no table on the shore could meet is blamed once" {
+  expect explained_worst(WorstLimits { wait: 16 }, 1001) == [
+    "  On any plot: it needs at most 16.0 days between visits, but the highest table gets no visit.",
+  ]
 }
 
 test "a batch can be too large for the whole farm" {

@@ -2,7 +2,7 @@
 import csv
 import unicode
 import ./units {
-  Depth, DepthInMetres, Height, HeightInMetres, Percent, highest_height, year_minutes,
+  Days, Depth, DepthInMetres, Height, HeightInMetres, Percent, highest_height, year_minutes,
 }
 
 // The solver carries bags in 32 bits, and needs a number that's larger than any count.
@@ -11,6 +11,9 @@ pub type Share = Percent where 0 <= it <= 100, "has to be from 0 to 100"
 
 pub type MinutesAYear = Int
   where 0 <= it <= year_minutes, "has to be from 0 to 525960, a whole year"
+
+pub type Minutes = Int where it >= 0, "can't be negative"
+pub type Wait = Days where it >= 0, "can't be negative"
 
 type Months = Int where it >= 0, "can't be negative"
 type Name = Text where not unicode.trim(it).is_empty(), "can't be blank"
@@ -28,15 +31,11 @@ pub data Target {
   max_submerged: Share,
   max_hot: MinutesAYear,
   min_work: MinutesAYear,
+  max_worst: WorstLimits? = none,  // It's none if the sheet has no column for any of them.
 }
 
-Target is csv.Csv {
-  min_submerged as "min_submerged_pct",
-  ideal_submerged as "ideal_submerged_pct",
-  max_submerged as "max_submerged_pct",
-  max_hot as "max_hot_min_per_year",
-  min_work as "min_work_min_per_year"
-}
+// Each is none if there's no limit.
+pub data WorstLimits { hot_year: Minutes? = none, hot_spell: Minutes? = none, wait: Wait? = none }
 
 // `target` is a position in the farm's targets.
 pub data Batch { name: Text, age_months: Months, bags: Bags, target: Size } where bags > 0
@@ -44,6 +43,8 @@ pub data Batch { name: Text, age_months: Months, bags: Bags, target: Size } wher
 // Batches are in order of priority. The farmer can work in water that's up to `wade` deep.
 pub data Farm { plots: List<Plot>, targets: List<Target>, batches: List<Batch>, wade: Depth }
   where batches.all(batch => batch.target < targets.size)
+
+pub fn Farm.needs_worst(self) -> Bool { @targets.any(target => target.max_worst is not none) }
 
 pub data BadSheet { message: Text }
 
@@ -56,6 +57,18 @@ data PlotRow {
 }
 
 PlotRow is csv.Csv
+
+data TargetRow {
+  from_months: Months,
+  to_months: Months,
+  min_submerged_pct: Share,
+  ideal_submerged_pct: Share,
+  max_submerged_pct: Share,
+  max_hot_min_per_year: MinutesAYear,
+  min_work_min_per_year: MinutesAYear,
+}
+
+TargetRow is csv.Csv
 
 data BatchRow { batch: Name, age_months: Months, bags: Bags }
 
@@ -83,7 +96,17 @@ pub fn parse_plots(text: Str) -> List<Plot> {
 
 pub fn parse_targets(text: Str) -> List<Target> {
   var targets = List<Target>()
-  for (line, target) in rows<Target>(text) {
+  for (line, row) in rows<TargetRow>(text) {
+    target = Target {
+      from_months: row.from_months,
+      to_months: row.to_months,
+      min_submerged: row.min_submerged_pct,
+      ideal_submerged: row.ideal_submerged_pct,
+      max_submerged: row.max_submerged_pct,
+      max_hot: row.max_hot_min_per_year,
+      min_work: row.min_work_min_per_year,
+    }
+
     if target.from_months > target.to_months { fail at(line, "from_months is after to_months") }
     if not target.min_submerged <= target.ideal_submerged <= target.max_submerged {
       fail at(line, "ideal_submerged_pct has to be between the min and the max")

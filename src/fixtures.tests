@@ -1,13 +1,14 @@
 // A shore that's easy to work out by hand.
 import ./farm { Target }
 import ./tally { Bins, Stretch, Tally }
-import ./units { Level }
+import ./units { Level, Visit }
 
 // The water spends one minute at each centimetre from 1 to 1,000, always in hot daylight. So a
 // table at h cm is submerged for 1,000 - h minutes, and is hot and workable for the other h.
-pub fn even_tide() -> Tally {
+// Those are one spell and one run, so if it's long enough for a visit, the wait is 1,000 - h.
+pub fn even_tide(visit: Visit? = none) -> Tally {
   levels = List.filled_by(1000, minute => Level(10 * (minute + 1)))
-  var bins = Bins.new()
+  var bins = Bins.new(visit)
   bins.add(Stretch { first_minute: 0, levels, is_hot: true, is_daylight: true })
   bins.add_up(clearance: 0)
 }

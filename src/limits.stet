@@ -1,7 +1,8 @@
 // Decides which table heights meet a target's limits, and which of them is best.
 import ./farm { Plot, Target }
 import ./tally { Counts, Tally }
-import ./units { Depth, Height, highest_height, lowest_height, year_minutes }
+import ./timeline { Worst }
+import ./units { Depth, Height, highest_height, lowest_height, tenths_of_a_day, year_minutes }
 
 // Each limit is easier to meet with a lower table, or else with a higher one.
 pub table Limit | wants_lower: Bool | is_minimum: Bool {
@@ -9,37 +10,51 @@ pub table Limit | wants_lower: Bool | is_minimum: Bool {
   max_submerged | false             | false
   max_hot       | true              | false
   min_work      | false             | true
+  max_hot_year  | true              | false
+  max_hot_spell | true              | false
+  max_wait      | false             | false
 }
 
-// In tenths of a percent for time submerged, and otherwise in minutes a year.
-pub fn Limit.bound(self, target: Target) -> Int {
+// In tenths of a percent for time submerged, in tenths of a day for the wait, and otherwise in
+// minutes. It's none if the target sets no limit.
+pub fn Limit.bound(self, target: Target) -> Int? {
   match self {
     :min_submerged => target.min_submerged.units
     :max_submerged => target.max_submerged.units
     :max_hot => target.max_hot
     :min_work => target.min_work
+    :max_hot_year => target.max_worst?.hot_year
+    :max_hot_spell => target.max_worst?.hot_spell
+    :max_wait => target.max_worst?.wait?.units
   }
 }
 
 // In the bound's units. It's rounded against the limit, so that rounding never lets a table pass.
-pub fn Limit.achieved(self, counts: Counts, minutes: Size) -> Int {
+// It's none for a wait with no visit at all.
+pub fn Limit.achieved(self, counts: Counts, minutes: Size) -> Int? {
   require minutes > 0
-  claim @allows(result, counts, minutes) and not @allows(@stricter(result), counts, minutes)
+  claim @is_strictest(result, counts, minutes)
 
   match self {
     :min_submerged => 1000 * counts.submerged / minutes
     :max_submerged => (1000 * counts.submerged).ceil_div(minutes)
     :max_hot => (year_minutes * counts.hot_dry).ceil_div(minutes)
     :min_work => year_minutes * counts.workable / minutes
+    :max_hot_year => worst_of(counts).hot_year
+    :max_hot_spell => worst_of(counts).hot_spell
+    :max_wait => tenths_of_a_day(try worst_of(counts).wait)
   }
 }
+
+fn worst_of(counts: Counts) -> Worst { counts.worst else panic("the worst cases were asked for") }
 
 pub fn Limit.is_met(self, target: Target, counts: Counts, minutes: Size) -> Bool {
   require minutes > 0
   claim result == @holds(target, counts, minutes)
 
-  achieved = @achieved(counts, minutes)
-  if @is_minimum { achieved >= @bound(target) } else { achieved <= @bound(target) }
+  bound = @bound(target) else return true
+  achieved = @achieved(counts, minutes) else return false
+  if @is_minimum { achieved >= bound } else { achieved <= bound }
 }
 
 // The heights to choose from, and the highest water at which the farmer can get to them.
@@ -63,6 +78,21 @@ pub spec fn Limit.holds(self, target: Target, counts: Counts, minutes: Int) -> B
     :max_submerged => 1000 * counts.submerged <= target.max_submerged.units * minutes
     :max_hot => 525_960 * counts.hot_dry <= target.max_hot * minutes
     :min_work => 525_960 * counts.workable >= target.min_work * minutes
+    :max_hot_year => if target.max_worst?.hot_year is some(most) {
+      @allows(most, counts, minutes)
+    } else {
+      true
+    }
+    :max_hot_spell => if target.max_worst?.hot_spell is some(most) {
+      @allows(most, counts, minutes)
+    } else {
+      true
+    }
+    :max_wait => if target.max_worst?.wait is some(most) {
+      @allows(most.units, counts, minutes)
+    } else {
+      true
+    }
   }
 }
 
@@ -73,7 +103,17 @@ pub spec fn Limit.allows(self, bound: Int, counts: Counts, minutes: Int) -> Bool
     :max_submerged => 1000 * counts.submerged <= bound * minutes
     :max_hot => 525_960 * counts.hot_dry <= bound * minutes
     :min_work => 525_960 * counts.workable >= bound * minutes
+    :max_hot_year => counts.worst is some(worst) and worst.hot_year <= bound
+    :max_hot_spell => counts.worst is some(worst) and worst.hot_spell <= bound
+    :max_wait => counts.worst?.wait is some(wait) and 10 * wait <= 1440 * bound
   }
+}
+
+// This is the strictest bound that the counts would meet, or none if they'd meet no bound at all.
+pub spec fn Limit.is_strictest(self, figure: Int?, counts: Counts, minutes: Int) -> Bool {
+  bound =
+    figure else return self is :max_wait and counts.worst is some(worst) and worst.wait is none
+  @allows(bound, counts, minutes) and not @allows(@stricter(bound), counts, minutes)
 }
 
 pub spec fn Limit.stricter(self, bound: Int) -> Int {
@@ -85,6 +125,9 @@ pub spec fn is_within(target: Target, counts: Counts, minutes: Int) -> Bool {
     and Limit.max_submerged.holds(target, counts, minutes)
     and Limit.max_hot.holds(target, counts, minutes)
     and Limit.min_work.holds(target, counts, minutes)
+    and Limit.max_hot_year.holds(target, counts, minutes)
+    and Limit.max_hot_spell.holds(target, counts, minutes)
+    and Limit.max_wait.holds(target, counts, minutes)
 }
 
 // The tables can be set to this height, and it's within every limit.
@@ -110,9 +153,9 @@ pub fn miss(target: Target, tally: Tally, height: Height) -> Int {
 pub type Reach {
   pub readonly target: Target,
   pub readonly tally: read Tally,
-  ends: [End; 4],  // By limit: the highest height that meets it if it wants lower, else the lowest.
+  ends: [End; 7],  // By limit: the highest height that meets it if it wants lower, else the lowest.
   ideal: Height,   // The lowest of the heights that are nearest to the ideal.
-} where tally.minutes > 0
+} where tally.minutes > 0, target.max_worst is none or tally.visit is not none
   claim every limit: Limit { is_end(@ends[Int(limit)], limit, @target, @tally) }
   claim every height: Height {
     off_ideal(@target, @tally, @ideal) <= off_ideal(@target, @tally, height)
@@ -137,6 +180,9 @@ pub fn Reach.of(target: Target, tally: read Tally) -> Reach {
     end_of(:max_submerged, target, tally),
     end_of(:max_hot, target, tally),
     end_of(:min_work, target, tally),
+    end_of(:max_hot_year, target, tally),
+    end_of(:max_hot_spell, target, tally),
+    end_of(:max_wait, target, tally),
   ]
   Reach { target, tally, ends, ideal: nearest_to_ideal(target, tally) }
 }
@@ -210,7 +256,7 @@ pub inline fn Reach.furthest(self, limit: Limit, tables: Tables) -> Height? {
   }
 
   if end > tables.highest { return none }
-  if limit is :min_work and end > tables.wading_level + @tally.clearance { return none }
+  if limit is :min_work | :max_wait and end > tables.wading_level + @tally.clearance { return none }
   max(end, tables.lowest)
 }
 
@@ -218,8 +264,11 @@ pub inline fn Reach.furthest(self, limit: Limit, tables: Tables) -> Height? {
 pub fn Reach.best_height(self, tables: Tables) -> Height? {
   claim is_best_below(tables.highest + 1, result, tables, @target, @tally)
 
-  low = max(try @furthest(:max_submerged, tables), try @furthest(:min_work, tables))
-  high = min(try @furthest(:min_submerged, tables), try @furthest(:max_hot, tables))
+  access = max(try @furthest(:min_work, tables), try @furthest(:max_wait, tables))
+  worst_heat = min(try @furthest(:max_hot_year, tables), try @furthest(:max_hot_spell, tables))
+  heat = min(try @furthest(:max_hot, tables), worst_heat)
+  low = max(try @furthest(:max_submerged, tables), access)
+  high = min(try @furthest(:min_submerged, tables), heat)
   if low > high { return none }
   if @ideal > high { lowest_like(high, low, @tally) } else { max(@ideal, low) }
 }

@@ -1,8 +1,8 @@
 import random
-import ./farm { Plot, Share, Target }
+import ./farm { Minutes, Plot, Share, Target, Wait, WorstLimits }
 import ./fixtures { even_tide, no_limits }
 import ./tally { Bins, Counts, Stretch, Tally }
-import ./units { Height, Level, Percent }
+import ./units { Days, Height, Level, Percent, Visit }
 
 fn best_between(lowest: Height, highest: Height, target: Target) -> Height? {
   Reach.of(target, even_tide()).best_height(Tables { lowest, highest, wading_level: 1000 })
@@ -27,6 +27,30 @@ test "a limit can be met exactly" {
   expect best_between(400, 600, Target { ..no_limits, max_hot: 236_681 }) == 449
   expect best_between(400, 600, Target { ..no_limits, min_work: 289_278 }) == 550
   expect best_between(400, 600, Target { ..no_limits, min_work: 289_279 }) == 551
+}
+
+fn best_within(max_worst: WorstLimits, visit: Visit = 60, wading_level: Int = 1000) -> Height? {
+  Reach.of(Target { ..no_limits, max_worst }, even_tide(visit))
+    .best_height(Tables { lowest: 400, highest: 600, wading_level })
+}
+
+test "a limit on a worst case can be met exactly" {
+  expect best_within(WorstLimits {}) == 500
+  expect best_within(WorstLimits { hot_year: 450 }) == 450
+  expect best_within(WorstLimits { hot_spell: 400 }) == 400
+  expect best_within(WorstLimits { hot_spell: 399 }) is none
+
+  // 0.3 days is 432 minutes.
+  expect best_within(WorstLimits { wait: 0.3 }) == 568
+  expect best_within(WorstLimits { wait: 0.3 }, wading_level: 568) == 568
+  expect best_within(WorstLimits { wait: 0.3 }, wading_level: 567) is none
+}
+
+test "a table with no visit meets no limit on the wait, however long" {
+  longest = WorstLimits { wait: Wait(Days.units(Int.max_value())) }
+  expect best_within(longest, visit: 600) == 600
+  expect best_within(longest, visit: 601) is none
+  expect best_within(WorstLimits {}, visit: 601) == 500
 }
 
 test "long legs don't help if the farmer can't wade out to them" {
@@ -57,14 +81,20 @@ fn plain_best_height(tables: Tables, target: Target, tally: Tally) -> Height? {
   best
 }
 
-// With so few minutes, many heights tie.
+fn up_to(edit rng: random.Rng, most: Int) -> Minutes? {
+  if rng.below(2) == 0 { none } else { rng.below(most + 1) }
+}
+
+// With so few levels, many heights tie.
 test "it finds the plain version's heights, even at the ends of the shore" (seed: u64) {
-  var rng = random.new(seed), bins = Bins.new()
+  var rng = random.new(seed)
+  with_worst = rng.below(3) > 0
+  var bins = Bins.new(if with_worst { [1, 100, 150][rng.below(3)] } else { none })
   bottom = [lowest_height, 400, highest_height - 20][rng.below(3)]
-  for _ in 0..1 + rng.below(10) {
-    levels = [Level(10 * bottom + rng.below(201))]
+  for at in 0..1 + rng.below(10) {
+    levels = List.filled(100, Level(10 * bottom + rng.below(201)))
     bins.add(Stretch {
-      first_minute: 0,
+      first_minute: 100 * at - 300,
       levels,
       is_hot: rng.below(2) == 0,
       is_daylight: rng.below(4) > 0,
@@ -73,8 +103,15 @@ test "it finds the plain version's heights, even at the ends of the shore" (seed
 
   tally = bins.add_up(rng.below(4))
   for _ in 0..50 {
+    max_worst = WorstLimits {
+      hot_year: up_to(edit rng, 5).map(hundreds => Minutes(100 * hundreds)),
+      hot_spell: up_to(edit rng, 3).map(hundreds => Minutes(100 * hundreds)),
+      wait: up_to(edit rng, 7).map(tenths => Wait(Days.units(tenths))),
+    }
+
     target = Target {
       ..no_limits,
+      max_worst: if with_worst { max_worst } else { none },
       min_submerged: Share(Percent.units(50 * rng.below(21) * rng.below(2))),
       ideal_submerged: Share(Percent.units(50 * rng.below(21))),
       max_submerged: Share(Percent.units(1000 - 50 * rng.below(21) * rng.below(2))),

@@ -7,7 +7,7 @@ import ./record { Coverage, date_of }
 import ./still { Flat }
 import ./tables { Name, Table }
 import ./tally { Counts, Tally }
-import ./units { Days, Height, Percent, highest_height, in_metres, lowest_height, tenths_of_a_day }
+import ./units { Days, Height, Percent, highest_height, in_metres, lowest_height }
 
 // What the counts are based on.
 pub fn summary(coverage: Coverage, tally: Tally) -> Text {
@@ -119,14 +119,18 @@ fn figure_titles(tally: Tally) -> List<Str> {
 
 fn add_figures(edit table: Table, counts: Counts, minutes: Size) {
   table.add_decimal(percent(counts.submerged, minutes))
-  table.add_int(Limit.max_hot.achieved(counts, minutes))
-  table.add_int(Limit.min_work.achieved(counts, minutes))
+  for limit in [Limit.max_hot, :min_work] { add_achieved(edit table, limit, counts, minutes) }
 
-  worst = counts.worst else return
-  table.add_int(worst.hot_year)
-  table.add_int(worst.hot_spell)
-  match worst.wait {
-    some(wait) => table.add_decimal(Days.units(tenths_of_a_day(wait)))
+  if counts.worst is none { return }
+  for limit in [Limit.max_hot_year, :max_hot_spell, :max_wait] {
+    add_achieved(edit table, limit, counts, minutes)
+  }
+}
+
+inline fn add_achieved(edit table: Table, limit: Limit, counts: Counts, minutes: Size) {
+  match limit.achieved(counts, minutes) {
+    some(tenths) if limit is :max_wait => table.add_decimal(Days.units(tenths))
+    some(figure) => table.add_int(figure)
     none => table.add_name(Name.of("never"))
   }
 }
