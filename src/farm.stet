@@ -70,6 +70,15 @@ data TargetRow {
 
 TargetRow is csv.Csv
 
+// Each of these columns may be left out or say "none", so it's read by itself.
+data HotYearCell { max_worst_year_hot_min: Minutes }
+data HotSpellCell { max_hot_spell_min: Minutes }
+data WaitCell { max_wait_days: Wait }
+
+HotYearCell is csv.Csv
+HotSpellCell is csv.Csv
+WaitCell is csv.Csv
+
 data BatchRow { batch: Name, age_months: Months, bags: Bags }
 
 BatchRow is csv.Csv
@@ -96,17 +105,7 @@ pub fn parse_plots(text: Str) -> List<Plot> {
 
 pub fn parse_targets(text: Str) -> List<Target> {
   var targets = List<Target>()
-  for (line, row) in rows<TargetRow>(text) {
-    target = Target {
-      from_months: row.from_months,
-      to_months: row.to_months,
-      min_submerged: row.min_submerged_pct,
-      ideal_submerged: row.ideal_submerged_pct,
-      max_submerged: row.max_submerged_pct,
-      max_hot: row.max_hot_min_per_year,
-      min_work: row.min_work_min_per_year,
-    }
-
+  for (line, target) in target_rows(text) {
     if target.from_months > target.to_months { fail at(line, "from_months is after to_months") }
     if not target.min_submerged <= target.ideal_submerged <= target.max_submerged {
       fail at(line, "ideal_submerged_pct has to be between the min and the max")
@@ -120,6 +119,42 @@ pub fn parse_targets(text: Str) -> List<Target> {
   }
 
   targets
+}
+
+fn target_rows(text: Str) -> List<(Int, Target)> {
+  worst_columns = csv.column_names<HotYearCell>()
+    + csv.column_names<HotSpellCell>()
+    + csv.column_names<WaitCell>()
+  header = Header.find(text, csv.column_names<TargetRow>() + worst_columns)
+  has_worst = worst_columns.any(column => header.names.has(column))
+  read_rows(text, header, reader => {
+    row = header.decode<TargetRow>(reader)
+    max_worst = WorstLimits {
+      hot_year: header.limit<HotYearCell>(reader)?.max_worst_year_hot_min,
+      hot_spell: header.limit<HotSpellCell>(reader)?.max_hot_spell_min,
+      wait: header.limit<WaitCell>(reader)?.max_wait_days,
+    }
+
+    Target {
+      from_months: row.from_months,
+      to_months: row.to_months,
+      min_submerged: row.min_submerged_pct,
+      ideal_submerged: row.ideal_submerged_pct,
+      max_submerged: row.max_submerged_pct,
+      max_hot: row.max_hot_min_per_year,
+      min_work: row.min_work_min_per_year,
+      max_worst: if has_worst { max_worst } else { none },
+    }
+  })
+}
+
+// Returns none if the sheet has no such column, or the row sets no limit.
+fn Header.limit<Cell: csv.Csv + Owned>(self, reader: csv.LineReader) -> Cell? {
+  column = try @names.find(csv.column_names<Cell>()[0])
+  if reader.row[column].trim() == "none" { return none }
+  @decode<Cell>(reader) catch bad {
+    fail BadSheet { message: "{bad.message} (write none for no limit)" }
+  }
 }
 
 fn Target.covers(self, age_months: Int) -> Bool { @from_months <= age_months <= @to_months }
@@ -160,30 +195,43 @@ fn Header.read(text: Str, separator: csv.Separator) -> Header {
 
 // The separator is the one that finds the columns, since an extra heading may contain the other.
 fn Header.find(text: Str, columns: [Text]) -> Header {
-  [Header.read(text, ','), Header.read(text, ';')].max_by(
-    header => (columns.count(column => header.names.has(column)), header.names.size)
+  header = [Header.read(text, ','), Header.read(text, ';')].max_by(
+    each => (columns.count(column => each.names.has(column)), each.names.size)
   ) else panic("there are two")
-}
-
-// Returns each row with its line number. A French spreadsheet writes semicolons and decimal commas.
-fn rows<Row: csv.Csv + Owned>(text: Str) -> List<(Int, Row)> {
-  columns = csv.column_names<Row>()
-  header = Header.find(text, columns)
 
   // Only extra columns may share a name.
   if columns.any(column => header.names.count(name => name == column) > 1) {
     fail unreadable(header.line, :duplicate_column)
   }
 
+  header
+}
+
+// Reads the current row. A French spreadsheet writes semicolons and decimal commas.
+fn Header.decode<Row: csv.Csv + Owned>(self, reader: csv.LineReader) -> Row {
+  options = csv.RecordOptions {
+    trim_cells: true,
+    decimal_mark: if @separator == ';' { :comma } else { :point },
+  }
+
+  reader.decode<Row>(options) catch e { fail at(e.line, "{e.column}: {e.message}") }
+}
+
+fn rows<Row: csv.Csv + Owned>(text: Str) -> List<(Int, Row)> {
+  header = Header.find(text, csv.column_names<Row>())
+  read_rows(text, header, reader => header.decode<Row>(reader))
+}
+
+// Returns each row with its line number.
+fn read_rows<Row: Owned>(
+  text: Str,
+  header: Header,
+  read: fn(csv.LineReader) -> Row fails BadSheet,
+) -> List<(Int, Row)> {
   var reader = csv.named_line_reader_with(csv.Options {
     separator: header.separator,
     header_rules: csv.HeaderRules { duplicate_names: :first },
   })
-
-  options = csv.RecordOptions {
-    trim_cells: true,
-    decimal_mark: if header.separator == ';' { :comma } else { :point },
-  }
 
   var found = List<(Int, Row)>()
   for line in text.split_inclusive('\n') {
@@ -191,10 +239,7 @@ fn rows<Row: csv.Csv + Owned>(text: Str) -> List<(Int, Row)> {
       :need_input => {}
       :invalid(kind) => fail unreadable(reader.error_line(), kind)
       :row if reader.row.all(cell => cell.is_blank()) => {}
-      :row => {
-        row = reader.decode<Row>(options) catch e { fail at(e.line, "{e.column}: {e.message}") }
-        found.push((reader.line, row))
-      }
+      :row => found.push((reader.line, read(reader)))
     }
   }
 

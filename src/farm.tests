@@ -119,6 +119,47 @@ test target_mistake {
   "24,30,0,50,100,,0"      => "line 4: max_hot_min_per_year: is empty, but must be a whole number"
 }
 
+// A sheet with one target, and these further columns.
+fn target_with(names: Str, cells: Str) -> Text {
+  "{target_header.trim()},{names}\n0,99,0,50,100,525960,0,{cells}\n"
+}
+
+fn worst_limits(sheet: Str) -> WorstLimits? { parse_targets(sheet)[0].max_worst }
+
+test "a target may limit any of the worst cases" {
+  all = "max_wait_days, max_hot_spell_min ,max_worst_year_hot_min"
+  expect worst_limits(target_with(all, "16.5,0,600000"))
+    == WorstLimits { hot_year: 600_000, hot_spell: 0, wait: 16.5 }
+  expect worst_limits(target_with(all, "16, none ,none")) == WorstLimits { wait: 16 }
+  expect worst_limits(target_with("max_hot_spell_min", "none")) == WorstLimits {}
+  expect worst_limits(target_with("note", "none")) is none
+
+  french = target_with("max_wait_days", "2.5").replace(",", ";").replace(".", ",")
+  expect worst_limits(french) == WorstLimits { wait: 2.5 }
+}
+
+fn limit_mistake(names: Str, cells: Str) -> Text {
+  _ = parse_targets(target_with(names, cells)) catch bad {
+    return bad.message.trim_suffix(" (write none for no limit)")
+  }
+
+  "none"
+}
+
+test limit_mistake {
+  "max_wait_days", ""                     => "line 2: max_wait_days: is empty, but must be a number with at most 1 decimal places"
+  "max_wait_days", "2.05"                 => "line 2: max_wait_days: must be a number with at most 1 decimal places"
+  "max_wait_days", "\"2,5\""              => "line 2: max_wait_days: must be a number with at most 1 decimal places"
+  "max_wait_days", "never"                => "line 2: max_wait_days: must be a number with at most 1 decimal places"
+  "max_wait_days", "-0.1"                 => "line 2: max_wait_days: can't be negative"
+  "max_hot_spell_min", " "                => "line 2: max_hot_spell_min: is empty, but must be a whole number"
+  "max_hot_spell_min", "1.5"              => "line 2: max_hot_spell_min: must be a whole number"
+  "max_hot_spell_min", "-1"               => "line 2: max_hot_spell_min: can't be negative"
+  "max_worst_year_hot_min", ""            => "line 2: max_worst_year_hot_min: is empty, but must be a whole number"
+  "max_worst_year_hot_min", "-1"          => "line 2: max_worst_year_hot_min: can't be negative"
+  "max_wait_days,max_wait_days", "none,1" => "line 1: two columns have the same name"
+}
+
 fn batch_mistake(lines: Str) -> Text {
   _ = parse_batches(batch_header + lines, parse_targets(two_targets)) catch bad {
     return bad.message

@@ -140,7 +140,7 @@ fn run_heights(options: Options, rows: Rows) -> u8 {
 
 fn run_plan(options: Options, sheets: Sheets) -> u8 {
   stock = read_farm(sheets)
-  counted = count_records(options, with_worst: options.worst)
+  counted = count_records(options, with_worst: options.worst or stock.needs_worst())
   chosen = plan.make(stock, counted.tally)
   print(add => {
     add("{counted.summary}\n")

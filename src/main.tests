@@ -479,14 +479,6 @@ const four_hot_days = """
 
 const long_gaps = "--water-gap 24h --air-gap 24h"
 
-fn with_four_tides(scene: fn()) {
-  with_tool(() => {
-    write_file("water", four_tides)
-    write_file("air", four_hot_days)
-    scene()
-  })
-}
-
 test "--worst adds the worst year, the hot spell and the wait" with scenarios {
   expected = """
     Counted 5,761 minutes from 2024-07-01 to 2024-07-05, leaving out 0 in gaps.
@@ -500,7 +492,9 @@ test "--worst adds the worst year, the hot spell and the wait" with scenarios {
         4.50           2955         1444          2608           51.3            131833             238101                1444            361        0.7
 
     """
-  with_four_tides(() => {
+  with_tool(() => {
+    write_file("water", four_tides)
+    write_file("air", four_hot_days)
     result = run_command("heights {records} {long_gaps} --worst --from 2 --to 4.5 --step 0.5")
     expect result.exit_code == 0 and result.stdout == expected
   })
@@ -622,6 +616,106 @@ test "--worst adds the same columns to a plan, where wading applies" with scenar
     expect run_command("{plan_command} --worst --wade 0.1 --visit {visit}").stdout
       .lines()[3]
       .ends_with(wait)
+  })
+}
+
+const three_ages = "batch,age_months,bags\nspat,6,30\nhalf-grown,18,30\nmarket,30,30\n"
+
+const spell_and_wait = """
+  from_months,to_months,min_submerged_pct,ideal_submerged_pct,max_submerged_pct,max_hot_min_per_year,min_work_min_per_year,max_wait_days,max_hot_spell_min
+  0,11,0,80,100,525960,0,none,299
+  12,23,0,95,100,525960,0,2.0,none
+  24,35,0,90,100,525960,0,none,none
+  """
+
+fn plan_four_tides(plot_rows: Str, target_sheet: Str) -> CommandResult {
+  write_file("water", four_tides)
+  write_file("air", four_hot_days)
+  write_file("plots", "plot,ground_m,min_legs_m,max_legs_m,bags\n{plot_rows}")
+  write_file("targets", target_sheet)
+  write_file("batches", three_ages)
+  run_command("{plan_command} {long_gaps}")
+}
+
+const penfoul = "Penfoul,2.50,0.20,1.20,100"
+
+test "a limit on the spell lowers a table, and one on the wait raises it" with scenarios {
+  expected = """
+    Counted 5,761 minutes from 2024-07-01 to 2024-07-05, leaving out 0 in gaps.
+
+    batch       plot     bags  height_m  legs_m  submerged_pct  hot_min_per_year  work_min_per_year  worst_year_hot_min  hot_spell_min  wait_days
+    spat        Penfoul    30      2.83    0.33           92.5             39623              32684                 434            299        2.9
+    half-grown  Penfoul    30      3.23    0.73           85.2             70573              66555                 773            361        1.9
+    market      Penfoul    30      3.01    0.51           89.9             52679              45283                 577            361        2.9
+
+    plot     bags  holds
+    Penfoul    90    100
+
+    Placed 3 of 3 batches.
+
+    """
+  with_tool(() => {
+    result = plan_four_tides(penfoul, spell_and_wait)
+    expect result.exit_code == 0 and result.stdout == expected
+  })
+}
+
+test "conflicts name the limits on the worst cases" with scenarios {
+  three_plots = """
+    Le Chenal,1.10,0.40,0.80,100
+    Penfoul,2.20,0.40,1.20,100
+    La Greve,3.60,0.50,0.50,100
+    """
+  strict = """
+    from_months,to_months,min_submerged_pct,ideal_submerged_pct,max_submerged_pct,max_hot_min_per_year,min_work_min_per_year,max_worst_year_hot_min,max_hot_spell_min,max_wait_days
+    0,11,0,90,100,525960,0,none,none,none
+    12,23,0,90,100,525960,0,1000,none,2.0
+    24,35,90,90,100,525960,0,none,240,1.5
+    """
+  expected = """
+    Counted 5,761 minutes from 2024-07-01 to 2024-07-05, leaving out 0 in gaps.
+
+    batch  plot     bags  height_m  legs_m  submerged_pct  hot_min_per_year  work_min_per_year  worst_year_hot_min  hot_spell_min  wait_days
+    spat   Penfoul    30      3.01    0.81           89.9             52679              45283                 577            361        2.9
+
+    plot       bags  holds
+    Le Chenal     0    100
+    Penfoul      30    100
+    La Greve      0    100
+
+    Placed 1 of 3 batches.
+
+    Not placed: half-grown (30 bags, 18 months old)
+      No plot suits it.
+      On Le Chenal: it needs at most 2.0 days between visits, but the highest table gets no visit.
+      On Penfoul: it needs at most 2.0 days between visits, but the highest table gets 2.9, wading in up to 0.80 m.
+      On La Greve: it needs at most 1,000 hot min in any year, but the lowest table gets 1,156.
+
+    Not placed: market (30 bags, 30 months old)
+      On any plot: at least 90.0% submerged needs 3.00 m or lower, but at most 1.5 days between visits needs 4.19 m or higher.
+      On any plot: at most 240 hot min in a spell needs 2.66 m or lower, but at most 1.5 days between visits needs 4.19 m or higher.
+
+    """
+  with_tool(() => {
+    result = plan_four_tides(three_plots, strict)
+    expect result.exit_code == 1 and result.stdout == expected
+  })
+}
+
+test "a column for a worst case shows all three, even if it sets no limit" with scenarios {
+  column = each("max_worst_year_hot_min", "max_hot_spell_min", "max_wait_days")
+  with_tool(() => {
+    expected = run_command("{plan_command} --worst")
+    write_file("targets", targets.replace("0\n", "0,none\n").replace("year\n", "year,{column}\n"))
+    expect run_command(plan_command) == expected
+  })
+}
+
+test "a blank limit on a worst case is refused" with scenarios {
+  with_tool(() => {
+    expect plan_four_tides(penfoul, spell_and_wait.replace("none,299", ",299")) == refusal(
+      "targets: line 2: max_wait_days: is empty, but must be a number with at most 1 decimal places (write none for no limit)"
+    )
   })
 }
 
