@@ -125,7 +125,13 @@ fn target_rows(text: Str) -> List<(Int, Target)> {
   worst_columns = csv.column_names<HotYearCell>()
     + csv.column_names<HotSpellCell>()
     + csv.column_names<WaitCell>()
-  header = Header.find(text, csv.column_names<TargetRow>() + worst_columns)
+  columns = csv.column_names<TargetRow>() + worst_columns
+  header = Header.find(text, columns)
+  if header.names.first_where(name => looks_like_limit(name) and not columns.has(name))
+      is some(name) {
+    fail at(header.line, "{name}: there's no limit with this name")
+  }
+
   has_worst = worst_columns.any(column => header.names.has(column))
   read_rows(text, header, reader => {
     row = header.decode<TargetRow>(reader)
@@ -146,6 +152,11 @@ fn target_rows(text: Str) -> List<(Int, Target)> {
       max_worst: if has_worst { max_worst } else { none },
     }
   })
+}
+
+fn looks_like_limit(column: Str) -> Bool {
+  name = unicode.trim(column).lower_ascii()
+  name.starts_with("max_") or name.starts_with("min_")
 }
 
 // Returns none if the sheet has no such column, or the row sets no limit.

@@ -160,6 +160,34 @@ test limit_mistake {
   "max_wait_days,max_wait_days", "none,1" => "line 1: two columns have the same name"
 }
 
+test "an unknown column that looks like a limit is refused by name" {
+  name = each(
+    "max_wait_day",
+    "MAX_WAIT_DAYS",
+    "Min_visits",
+    "max_",
+    "min_submerged",
+    "\u{a0}max_wait_days",
+  )
+  sheet = target_with("note, {name}", "x,{each("", "none", "5")}").replace(",", each(",", ";"))
+  expect parse_targets(sheet) fails BadSheet {
+    message: "line 1: {name}: there's no limit with this name",
+  }
+}
+
+test "a misspelt limit is named even if it takes the place of one that's needed" {
+  expect parse_targets(two_targets.replace("max_hot_min_per_year", "max_hot")) fails BadSheet {
+    message: "line 1: max_hot: there's no limit with this name",
+  }
+}
+
+test "other extra columns are ignored, and so are any in the other sheets" {
+  expect worst_limits(target_with("minimum,max,tide_max_m,wait_days", "a,b,c,d")) is none
+  expect parse_plots("{plot_header.trim()},max_load\na,1,0,1,5,x").size == 1
+  expect parse_batches("{batch_header.trim()},min_size\na,1,5,x", parse_targets(two_targets)).size
+    == 1
+}
+
 fn batch_mistake(lines: Str) -> Text {
   _ = parse_batches(batch_header + lines, parse_targets(two_targets)) catch bad {
     return bad.message

@@ -719,6 +719,13 @@ test "a blank limit on a worst case is refused" with scenarios {
   })
 }
 
+test "a misspelt limit is refused, and isn't dropped" with scenarios {
+  with_tool(() => {
+    expect plan_four_tides(penfoul, spell_and_wait.replace("max_wait_days", "max_wait_day"))
+      == refusal("targets: line 1: max_wait_day: there's no limit with this name")
+  })
+}
+
 test "a reader that goes away ends the tool with 141" with scenarios {
   with_tool(() => {
     process = start_command("heights {records}")
