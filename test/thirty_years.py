@@ -1,0 +1,45 @@
+#!/usr/bin/env python3
+"""Plans for the worst cases on 500 plots, with thirty years of levels at every minute."""
+import time
+from datetime import date, timedelta
+from pathlib import Path
+
+from plain import EXAMPLE, run
+
+FIRST, END = date(2001, 1, 1), date(2031, 1, 1)
+
+
+def lines(cell_at):
+    return "".join(f"DAYT{minute // 60:02}:{minute % 60:02}:00Z,{cell_at(minute)}\n" for minute in range(1440))
+
+
+# The water is at 1 m from 11:00 to 13:59, and otherwise jumps about above 4 m. It doesn't go out for
+# the 20 days from 1 March 2020. The air is only hot in 2024, which has 366 days, and in July.
+tide = lines(lambda minute: "1.000" if 660 <= minute < 840 else f"{4 + minute * 7919 % 26000 / 1000:.3f}")
+no_tide = lines(lambda minute: f"{4 + minute / 1000:.3f}")
+with open("water.csv", "w") as water, open("air.csv", "w") as air:
+    water.write("time,level_m\n")
+    air.write("time,air_c\n")
+    for day in (FIRST + timedelta(number) for number in range((END - FIRST).days)):
+        water.write((no_tide if date(2020, 3, 1) <= day <= date(2020, 3, 20) else tide).replace("DAY", str(day)))
+        air.writelines(f"{day}T{hour:02}:00:00Z,{30 if day.year == 2024 or day.month == 7 else 10}\n" for hour in range(24))
+
+# That wait is 21 days less three hours.
+WORST = [str(366 * 180), "180", "20.9"]
+
+Path("plots.csv").write_text("plot,ground_m,min_legs_m,max_legs_m,bags\n" + "".join(
+    f"p{at},{1 + at % 200 / 100:.2f},0.4,1,4\n" for at in range(500)))
+Path("targets.csv").write_text((EXAMPLE / "targets.csv").read_text().splitlines()[0]
+                               + ",max_worst_year_hot_min,max_hot_spell_min,max_wait_days\n"
+                               + f"0,99,0,50,100,525960,0,{','.join(WORST)}\n")
+Path("batches.csv").write_text("batch,age_months,bags\n" + "".join(f"b{at},1,1\n" for at in range(2000)))
+
+start = time.perf_counter()
+output = run(["plan", *(f"--{name}={name}.csv" for name in ("plots", "targets", "batches"))], 0)
+seconds = time.perf_counter() - start
+rows = output.split("\n\n")[1].splitlines()[1:]
+assert len(rows) == 2000 and all(row.split()[-3:] == WORST for row in rows), rows[0]
+
+# A release takes under a second. This leaves room for a development build on a busy machine, but not
+# for work that grows with the number of heights or plots.
+assert seconds < 30, seconds
