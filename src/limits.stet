@@ -194,7 +194,43 @@ fn end_of(limit: Limit, target: Target, tally: Tally) -> End {
   change = first_height(
     height => limit.is_met(target, tally.at(height), tally.minutes) != limit.wants_lower
   )
+  prove change > highest_height
+      or limit.holds(target, tally.at(change), tally.minutes) != limit.wants_lower by {
+    cases limit
+  }
+
+  prove change == lowest_height
+      or limit.holds(target, tally.at(change - 1), tally.minutes) == limit.wants_lower by {
+    cases limit
+  }
+
+  prove every height: Height {
+    (limit.holds(target, tally.at(height), tally.minutes) != limit.wants_lower)
+      == (height >= change)
+  } by {
+    if height >= change {
+      is_one_way(limit, target, tally, change, height)
+    } else {
+      is_one_way(limit, target, tally, height, change - 1)
+    }
+  }
+
   change - Int(limit.wants_lower)
+}
+
+// A limit that's met at one height is met at all those on its easier side.
+proof fn is_one_way(limit: Limit, target: Target, tally: Tally, low: Height, high: Height) {
+  require low <= high
+
+  spec is_met_low = limit.holds(target, tally.at(low), tally.minutes)
+  spec is_met_high = limit.holds(target, tally.at(high), tally.minutes)
+  claim if limit.wants_lower {
+    is_met_low or not is_met_high
+  } else {
+    is_met_high or not is_met_low
+  } by {
+    cases limit
+  }
 }
 
 // It's on one side or the other of where the time submerged passes the ideal.

@@ -4,9 +4,10 @@ part proofs/plan
 import ./admission { Bottleneck, Shortage }
 import ./allocation { Problem }
 import ./cheapest { Choice }
-import ./farm { Bags, Batch, Farm, Plot, Target }
+import ./farm { Bags, Batch, Farm, Plot, Target, WorstLimits }
 import ./limits { Reach, Tables }
 import ./plain
+import ./plain_worst
 import ./shortages { adds_up, is_turned_away, turned_away }
 import ./tally { Tally, wading_is_plain }
 import ./units { Depth, Height }
@@ -112,6 +113,22 @@ spec fn suits(plot: Plot, height: Height, target: Target, wade: Depth, tally: Ta
     and 1000 * submerged <= target.max_submerged.units * minutes.size
     and 525_960 * plain.hot_dry(minutes, height) <= target.max_hot * minutes.size
     and 525_960 * workable >= target.min_work * minutes.size
+    and if target.max_worst is some(most) {
+      is_never_worse(most, height, plot.ground + wade, tally)
+    } else {
+      true
+    }
+}
+
+// A wait with no visit at all meets no limit. The limit on it is in tenths of a day.
+spec fn is_never_worse(most: WorstLimits, height: Height, wading_level: Int, tally: Tally) -> Bool {
+  visit = tally.visit else return false
+  wait = plain_worst.longest_wait(tally.counted, visit, min(height - tally.clearance, wading_level))
+  (if most.hot_year is some(limit) { plain_worst.worst_year(tally.counted, height) <= limit })
+    and (if most.hot_spell is some(limit) { plain_worst.hot_spell(tally.counted, height) <= limit })
+    and (if most.wait is some(limit) {
+      wait is some(minutes) and 10 * minutes <= 1440 * limit.units
+    })
 }
 
 // Returns the height that's nearest to the ideal, or none if no height suits the target.

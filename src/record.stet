@@ -116,7 +116,7 @@ pub fn Record.of(take counters: List<Counter>) -> Record? {
 
   var bins = Bins.new(), counted = List<Span>(), watch = Watch.new()
   for done, counter in take counters {
-    invariant match_up(counted, bins.added)
+    invariant match_up(counted, bins.added) and (done > 0 or bins.added == [])
     invariant watch.seen == (old counters)[..done].flat_map(each => each.given())
     invariant if every each in old counters { each.air == air and identical(each.site, site) } {
       are_lined_up(bins.added, (old counters)[..done].flat_map(each => each.given()), air, site)

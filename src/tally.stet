@@ -6,6 +6,7 @@
 part proofs/tally
 
 import ./plain { Minute }
+import ./plain_worst
 import ./timeline { Timeline, Worst }
 import ./units { Depth, Height, Level, Visit, height_count, highest_height, lowest_height }
 
@@ -34,6 +35,14 @@ pub type Tally {
   claim every at, counts in @by_height {
     counts.are_plain(@counted, lowest_height + at, @clearance)
   }
+  claim @visit is none or plain_worst.is_in_time_order(@counted)
+  claim every counts in @by_height { (counts.worst is none) == (@visit is none) }
+  claim every at, counts in @by_height {
+    counts.has_plain_worst(@counted, lowest_height + at, @clearance, @visit)
+  }
+  claim every high in 0..height_count {
+    every low in 0..high { worst_follows(@by_height[low], @by_height[high]) }
+  }
 
 pub spec fn Counts.are_plain(self, minutes: [Minute], height: Int, clearance: Int) -> Bool {
   opaque
@@ -41,6 +50,22 @@ pub spec fn Counts.are_plain(self, minutes: [Minute], height: Int, clearance: In
   @submerged == plain.submerged(minutes, height)
     and @hot_dry == plain.hot_dry(minutes, height)
     and @workable == plain.workable(minutes, height, clearance)
+}
+
+pub spec fn Counts.has_plain_worst(
+  self,
+  minutes: [Minute],
+  height: Int,
+  clearance: Int,
+  visit: Visit?,
+) -> Bool {
+  opaque
+
+  if visit is some(length) {
+    @worst is some(worst) and worst.is_plain(minutes, height, clearance, length)
+  } else {
+    true
+  }
 }
 
 // A higher table is submerged no longer, and is hot or workable no less.
@@ -54,8 +79,13 @@ spec fn follows(low: Counts, high: Counts) -> Bool {
   high.submerged <= low.submerged and high.hot_dry >= low.hot_dry and high.workable >= low.workable
 }
 
+spec fn worst_follows(low: Counts, high: Counts) -> Bool {
+  if low.worst is some(lower) and high.worst is some(higher) { higher.follows(lower) } else { true }
+}
+
 pub fn Tally.at(self, height: Height) -> Counts {
   claim result.are_plain(@counted, height, @clearance)
+  claim result.has_plain_worst(@counted, height, @clearance, @visit)
 
   @by_height[height - lowest_height]
 }
@@ -78,11 +108,34 @@ pub proof fn wading_is_plain(tally: Tally, height: Height, ground: Height, wade:
   claim counts.hot_dry == plain.hot_dry(tally.counted, height)
   claim counts.workable
     == plain.workable_on_foot(tally.counted, height, tally.clearance, ground, wade)
+  claim if tally.visit is some(visit) {
+    counts.worst is some(worst)
+      and worst.hot_year == plain_worst.worst_year(tally.counted, height)
+      and worst.hot_spell == plain_worst.hot_spell(tally.counted, height)
+      and worst.wait == plain_worst.longest_wait(
+        tally.counted,
+        visit,
+        min(height - tally.clearance, ground + wade),
+      )
+  }
 }
 
 pub proof fn raising_never_adds_time_underwater(tally: Tally, low: Height, high: Height) {
   require low <= high
   claim tally.at(high).submerged <= tally.at(low).submerged
+}
+
+// The heat is no less and the wait is no longer, however deep the farmer can wade.
+pub proof fn raising_trades_heat_for_visits(
+  tally: Tally,
+  low: Height,
+  high: Height,
+  wading_level: Int,
+) {
+  require low <= high, wading_level >= lowest_height, tally.visit is not none
+  claim tally.when_wading(low, wading_level).worst is some(lower)
+    and tally.when_wading(high, wading_level).worst is some(higher)
+    and higher.follows(lower)
 }
 
 // There's a bin for each height in each of four rows, for mild and hot minutes by night and by day.
@@ -97,6 +150,7 @@ pub type Bins {
   claim @minutes == @added.size
   claim every minute in @added { 10 * lowest_height <= minute.level <= 10 * highest_height }
   claim every bin, count in @counts { count == in_bin(@added, bin) }
+  claim if @timeline is some(timeline) { timeline.added == @added }
 
 fn row_start(is_hot: Bool, is_daylight: Bool) -> Int {
   (2 * Int(is_daylight) + Int(is_hot)) * height_count
@@ -125,7 +179,11 @@ pub fn Bins.add(edit self, stretch: Stretch) {
 }
 
 fn add_in_order(stretch: Stretch, edit timeline: Timeline) {
+  claim timeline.added == old timeline.added + stretch.minutes()
+
   for at, level in stretch.levels {
+    invariant timeline.added == old timeline.added + stretch.minutes()[..at]
+
     timeline.add(stretch.first_minute + at, level, stretch.is_hot, stretch.is_daylight)
   }
 }
@@ -224,6 +282,7 @@ pub fn Bins.add_up(self, clearance: Depth) -> Tally {
 
     // No bin is negative, so each height's counts move one way from those of all the lower ones.
     invariant every lower in by_height { follows(lower, counts) }
+    invariant every done, lower in by_height { lower.worst == worst.map(cases => cases[done]) }
 
     hot = @bin(at, is_hot: true, is_daylight: true) + @bin(at, is_hot: true, is_daylight: false)
     mild = @bin(at, is_hot: false, is_daylight: true) + @bin(at, is_hot: false, is_daylight: false)
@@ -236,9 +295,8 @@ pub fn Bins.add_up(self, clearance: Depth) -> Tally {
         + @bin(below, is_hot: false, is_daylight: true)
     }
 
-    counts.worst = worst.map(cases => cases[at])
     proof one_higher(@added, at, clearance)
-    by_height.push(counts)
+    by_height.push(Counts { ..counts, worst: worst.map(cases => cases[at]) })
   }
 
   Tally { counted: @added, minutes: @minutes, clearance, visit: @timeline?.visit(), by_height }

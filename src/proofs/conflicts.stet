@@ -17,8 +17,9 @@ proof fn empty_if_one_fits(found: [Conflict], tables: Tables, reach: Reach) {
     == any height: Height { limits.fits(tables, reach.target, reach.tally, height) }
 
   if found.is_empty() {
-    spec low =
-      max(reach.furthest(:max_submerged, tables) else 0, reach.furthest(:min_work, tables) else 0)
+    spec access =
+      max(reach.furthest(:min_work, tables) else 0, reach.furthest(:max_wait, tables) else 0)
+    spec low = max(reach.furthest(:max_submerged, tables) else 0, access)
     prove limits.fits(tables, reach.target, reach.tally, low)
   } else {
     prove is_real(found[0], tables, reach.target, reach.tally)
