@@ -1,6 +1,8 @@
 // What the worst cases mean, by checking each minute against a height. Only claims use this, and it
 // shares no code with what it describes, apart from the library's calendar. The minutes are the
 // counted ones, in order of time, so there's a hole wherever their numbers skip.
+part proofs/plain_worst
+
 import time
 import ./plain { Minute }
 
@@ -49,6 +51,22 @@ pub spec fn hot_spell(minutes: [Minute], height: Int) -> Int {
 
   if minutes.size == 0 { return 0 }
   max(hot_spell(minutes[..minutes.size - 1], height), spell_so_far(minutes, height))
+}
+
+// No hot spell is hidden: any hot dry minutes in a row are within the figure.
+pub proof fn no_spell_is_longer(minutes: [Minute], height: Int, first: Int, end: Int) {
+  require 0 <= first <= end <= minutes.size
+  require every at in first..end {
+    is_hot_dry(minutes[at], height) and minutes[at].number == minutes[first].number + at - first
+  }
+
+  claim end - first <= hot_spell(minutes, height)
+  claim end < minutes.size or end - first <= spell_so_far(minutes, height)
+  decreases minutes.size
+
+  if first < end {
+    no_spell_is_longer(minutes[..minutes.size - 1], height, first, min(end, minutes.size - 1))
+  }
 }
 
 pub proof fn raising_never_lowers_the_heat(minutes: [Minute], low: Int, high: Int) {
@@ -107,6 +125,35 @@ pub spec fn longest_wait(minutes: [Minute], visit: Int, highest_water: Int) -> I
   max(longest_ended(minutes, visit, highest_water), since_visit(minutes, visit, highest_water))
 }
 
+// The minutes from this position on are enough for a visit, with no hole among them.
+spec fn allows_visit(minutes: [Minute], start: Int, visit: Int, highest_water: Int) -> Bool {
+  0 <= start <= minutes.size - visit and every at in start..start + visit {
+    is_workable(minutes[at], highest_water)
+      and minutes[at].number == minutes[start].number + at - start
+  }
+}
+
+// No wait is hidden: any minutes from `first` up to `end` that no visit touches are within the
+// figure.
+pub proof fn no_wait_is_longer(
+  minutes: [Minute],
+  visit: Int,
+  highest_water: Int,
+  first: Int,
+  end: Int,
+) {
+  require visit >= 1, 0 <= first < end <= minutes.size
+  require every start in first - visit + 1..end {
+    not allows_visit(minutes, start, visit, highest_water)
+  }
+
+  claim if longest_wait(minutes, visit, highest_water) is some(wait) { end - first <= wait }
+
+  spec stop = min(end + visit - 1, minutes.size)
+  still_waiting(minutes, visit, highest_water, first, stop)
+  wait_is_kept(minutes, visit, highest_water, stop)
+}
+
 pub proof fn no_visit_under_water(minutes: [Minute], visit: Int, highest_water: Int) {
   require visit >= 1, every minute in minutes { minute.level > 10 * highest_water }
   claim not has_visit(minutes, visit, highest_water)
@@ -121,17 +168,4 @@ pub proof fn raising_never_lengthens_the_wait(minutes: [Minute], visit: Int, low
   claim is_no_longer(longest_wait(minutes, visit, high), longest_wait(minutes, visit, low))
 
   higher_is_sooner(minutes, visit, low, high)
-}
-
-proof fn higher_is_sooner(minutes: [Minute], visit: Int, low: Int, high: Int) {
-  require visit >= 1, low <= high
-  claim run_so_far(minutes, high) >= run_so_far(minutes, low)
-  claim since_visit(minutes, visit, high) <= since_visit(minutes, visit, low)
-  claim longest_ended(minutes, visit, high)
-    <= max(longest_ended(minutes, visit, low), since_visit(minutes, visit, low) + 1 - visit)
-  decreases minutes.size
-
-  if minutes.size > 0 {
-    higher_is_sooner(minutes[..minutes.size - 1], visit, low, high)
-  }
 }
