@@ -195,24 +195,16 @@ fn end_of(limit: Limit, target: Target, tally: Tally) -> End {
     height => limit.is_met(target, tally.at(height), tally.minutes) != limit.wants_lower
   )
   prove change > highest_height
-      or limit.holds(target, tally.at(change), tally.minutes) != limit.wants_lower by {
-    cases limit
-  }
+    or limit.holds(target, tally.at(change), tally.minutes) != limit.wants_lower
 
   prove change == lowest_height
-      or limit.holds(target, tally.at(change - 1), tally.minutes) == limit.wants_lower by {
-    cases limit
-  }
+    or limit.holds(target, tally.at(change - 1), tally.minutes) == limit.wants_lower
 
   prove every height: Height {
     (limit.holds(target, tally.at(height), tally.minutes) != limit.wants_lower)
       == (height >= change)
   } by {
-    if height >= change {
-      is_one_way(limit, target, tally, change, height)
-    } else {
-      is_one_way(limit, target, tally, height, change - 1)
-    }
+    if height >= change { is_one_way(limit, target, tally, change, height) }
   }
 
   change - Int(limit.wants_lower)
@@ -228,8 +220,6 @@ proof fn is_one_way(limit: Limit, target: Target, tally: Tally, low: Height, hig
     is_met_low or not is_met_high
   } else {
     is_met_high or not is_met_low
-  } by {
-    cases limit
   }
 }
 

@@ -63,7 +63,6 @@ pub inline fn Streaks.add(edit self, key: Key) {
   var first = @minutes
   while @steps.last() is some(last) and last.key <= key {
     invariant are_in_order(@steps, first) and first <= @minutes
-    invariant every step in @steps { step.is_of(@keys) }
     invariant every height: Int {
       if height >= key { latest_in(@keys, height) >= @minutes - first }
     }

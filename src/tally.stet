@@ -182,8 +182,6 @@ fn add_in_order(stretch: Stretch, edit timeline: Timeline) {
   claim timeline.added == old timeline.added + stretch.minutes()
 
   for at, level in stretch.levels {
-    invariant timeline.added == old timeline.added + stretch.minutes()[..at]
-
     timeline.add(stretch.first_minute + at, level, stretch.is_hot, stretch.is_daylight)
   }
 }

@@ -86,6 +86,7 @@ pub fn Timeline.worst(self, clearance: Depth) -> List<Worst> {
   claim every high in 0..height_count {
     every low in 0..high { result[high].follows(result[low]) }
   } by {
+    // The figures are the plain version's, and each of those only moves one way.
     plain_worst.raising_never_lowers_the_heat(@added, lowest_height + low, lowest_height + high)
     plain_worst.raising_never_lengthens_the_wait(
       @added,

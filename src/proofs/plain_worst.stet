@@ -37,8 +37,6 @@ proof fn still_waiting(minutes: [Minute], visit: Int, highest_water: Int, first:
   if stop > first {
     still_waiting(minutes, visit, highest_water, first, stop - 1)
     run_is_unbroken(minutes[..stop], highest_water)
-    prove not allows_visit(minutes, stop - visit, visit, highest_water)
-    prove run_so_far(minutes[..stop], highest_water) < visit
   }
 }
 
