@@ -1,8 +1,9 @@
 # Oyster Table Heights
 
 `oysters` tallies years of water levels against trestle heights. For each height it counts the
-minutes submerged (feeding), dry in hot air, and workable in daylight. It then assigns batches to
-plots and heights, and says which requirements conflict when one won't fit.
+minutes submerged (feeding), dry in hot air, and workable in daylight, and can find the worst year,
+hot spell and wait. It then assigns batches to plots and heights, and says which requirements conflict
+when one won't fit.
 
 ## Try it
 
@@ -55,6 +56,48 @@ This builds the program, makes up ten years of records like Brest's, and plans t
 The exit code is 0 on success, 1 if a batch wasn't placed, 2 for bad input and 3 if output was lost,
 even if that was just the help.
 
+## The worst summer and the longest wait
+
+Averages hide one bad summer. With `--worst`, both commands add three columns:
+
+    ./oysters heights $records --from 2 --to 3 --step 0.5 --worst
+
+    height_m  ...  hot_min_per_year  work_min_per_year  worst_year_hot_min  hot_spell_min  wait_days
+        2.00  ...               332              21153                 953            201       23.8
+        2.50  ...               581              43822                1533            237        9.8
+        3.00  ...               845              71854                2204            275        6.8
+
+- `worst_year_hot_min` is the most hot dry minutes in one calendar year, in UTC. A part year isn't
+  scaled up.
+- `hot_spell_min` is the most hot dry minutes in a row, even across a new year.
+- `wait_days` is the longest wait between two visits, before the first or after the last. A visit is
+  a run of workable minutes that lasts at least an hour (`--visit`, in whole minutes from 1m to 24h).
+  The wait is rounded up to a tenth of a day, and is `never` if there's no visit at all.
+
+**A hole in the records can hide a spell, a hot summer or a visit.** It ends a spell or a run of
+workable minutes, and its own heat isn't counted, so both heat figures may be too low. It neither
+ends a wait nor adds to it, so the real wait may have been shorter or longer.
+
+To limit these, give the targets any of the columns `max_worst_year_hot_min`, `max_hot_spell_min` and
+`max_wait_days`, with `none` in a row that has no limit. `plan` then shows all three figures. A figure
+that equals its limit meets it, and `never` meets only `none`. This allows spat 1,500 minutes in a
+year and 240 in a spell, and half-grown oysters a wait of 16 days:
+
+    ./oysters plan $records --plots example/plots.csv --targets example/worst_targets.csv --batches example/batches.csv
+
+Now spat-26 goes 20 cm lower, and Le Chenal no longer suits half-grown-25:
+
+    batch      plot      bags  height_m  ...  worst_year_hot_min  hot_spell_min  wait_days
+    spat-26    Penfoul   1400      2.47  ...                1487            234        9.9
+    market-24  Ar Roc'h  1300      3.70  ...                2805            334        2.7
+    ...
+    Not placed: half-grown-25 (1,600 bags, 18 months old)
+      There's room for 600 of its bags.
+      It competes with earlier batches, which need 1,400: spat-26.
+      The plots that suit it or them hold 2,000: Penfoul.
+      On Le Chenal: it needs at most 16.0 days between visits, but the highest table gets 24.8.
+      ...
+
 ## The files
 
 All are CSV in UTF-8, with a header. Semicolons with decimal commas work too. Water and ground have
@@ -65,8 +108,11 @@ to be measured from the same datum.
 | `--water` | `time,level_m`, in order of time, as in `2024-07-01T14:30:00Z,4.217` |
 | `--air` | `time,air_c`, likewise. In both, leave a missing value empty |
 | `--plots` | `plot,ground_m,min_legs_m,max_legs_m,bags`. A table's height is the ground plus its legs |
-| `--targets` | `from_months,to_months,min_submerged_pct,ideal_submerged_pct,max_submerged_pct,max_hot_min_per_year,min_work_min_per_year` |
+| `--targets` | `from_months,to_months,min_submerged_pct,ideal_submerged_pct,max_submerged_pct,max_hot_min_per_year,min_work_min_per_year`, and any of `max_worst_year_hot_min,max_hot_spell_min,max_wait_days` |
 | `--batches` | `batch,age_months,bags`, with the most important first |
+
+Extra columns are ignored. But one in the targets that begins with `max_` or `min_`, in any case, is
+refused, since it may be a misspelt limit.
 
 Each option takes one file or value, and is refused if it's given twice. To join yearly files into
 one, name them in order of time, and keep just the first one's header:
@@ -106,12 +152,17 @@ batches on 500 plots adds about 4 ms, and 10,000 on 2,000 adds 20, plus the time
 Lines with quotes or extra decimals take a few times longer. Water that comes from a pipe is read on
 one core and kept in memory, at about 2 MB a year.
 
+The worst cases need the minutes in order, so for those the water is read on one core, and a file
+still isn't kept in memory. Thirty years then take about 0.6 s, even on 500 plots. Levels that jump
+about in constant heat take 0.9 s, and lines with quotes or extra decimals 1.7 s.
+
 `python3 bench/season.py FOLDER ROUNDS PROGRAM...` times builds on such a load, and checks that they
 print the same.
 
 ## What's proved and what's tested
 
-The plain version that the proofs refer to is in src/plain.stet and src/plain_series.stet.
+The plain version that the proofs refer to is in src/plain.stet, src/plain_series.stet and
+src/plain_worst.stet.
 
 **Proved of the counting,** a stage at a time. The proofs start at the readings that were parsed, and
 take each day's sunrise and sunset as given.
@@ -123,25 +174,31 @@ take each day's sunrise and sunset as given.
   there's at least one.
 - At every height, the submerged, hot dry and workable counts are exactly those of checking each
   counted minute, with the clearance and any wading depth.
-- Raising a table never increases its time underwater.
+- So are the worst year, the hot spell and the wait, taking the library's calendar as given. No hot dry
+  minutes in a row are longer than the spell, and no minutes without a visit are longer than the wait.
+- Raising a table never increases its time underwater, never lowers its worst year or its hot spell,
+  and never lengthens its wait.
 - Every still stretch in the water's minutes is found just once, in order of time and with its true
   ends, and nothing shorter is. That holds however the minutes are shared between the cores, so long
   as none is given two levels. Printing a warning for each is only tested.
 
 **Proved of the planning,** up to the plan and the conflicts that are handed over for printing:
-- Every assigned batch meets all four of its limits, with no rounding, at a height that its plot
-  allows. That's stated of the counted minutes themselves, with the clearance and the wading depth.
-  It's their average that meets a limit: one year may not, and holes in the records can skew it.
+- Every assigned batch meets all its limits, with no rounding, at a height that its plot allows.
+  That's stated of the counted minutes themselves, with the clearance and the wading depth.
+  For time submerged and minutes per year, it's their average that meets a limit, and one year may
+  not. Holes in the records can skew any figure.
 - No other height on a batch's plot that meets its limits is nearer its ideal.
 - A plot is only ruled out for a target if none of its heights meets the limits.
 - A plot has a conflict just when no height there meets the limits, and every limit or pair that's
   to blame is found.
 - A limit that's out of reach is met at no height there, and its figure is the strictest bound that
-  a table would meet. Two that clash are met just on opposite sides of the heights that are named.
+  a table would meet, or else no table there gets a visit. Two that clash are met just on opposite
+  sides of the heights that are named.
 
 **Checked on every run,** by checks that are proved to miss nothing. If one failed, the program would
 stop with exit code 101 before it printed a result. That they never fail is only tested.
 - No minute is counted twice, however the files were shared between the cores.
+- The worst cases are found from all the counted minutes, in order of time.
 - No plot receives more bags than it holds.
 - Each batch is placed in full, or else has no bags placed and is listed once as turned away.
 - A batch is only turned away if it can't fit. No way of placing the earlier accepted batches, on any
@@ -154,6 +211,7 @@ stop with exit code 101 before it printed a result. That they never fail is only
   to the next. The fast ways to read a file, and reading it in pieces, give the same minutes or the
   same first mistake as reading it a line at a time.
 - Giving each batch the target for its age, and refusing a plot or a batch that's listed twice.
+- Reading the limits on the worst cases, and refusing one that's blank, negative or misspelt.
 - Refusing an option that's given twice, and the exit code for lost output.
 - Which months and hours are warned of, and which heights get a row.
 - The warnings of still water, against a look at every minute, from a pipe and from a file on one
@@ -162,8 +220,10 @@ stop with exit code 101 before it printed a result. That they never fail is only
 - All the room that's reported can really be had, no bystander is blamed, and the plan is the nearest
   to the ideals. These are compared with trying every way on small farms, and with a general
   network-flow library on larger ones.
-- The printed text, including when wading is named as the cause of a conflict.
+- The printed text, including the order of conflicts, and when wading is named as the cause of one.
 - The whole program, against a separate count in test/plain.py. Every figure in the rows of `heights`
   matches at every centimetre up to 9 m, on twenty years of files, on three at every minute, and on
   two that are full of holes. That count uses the same formulas for the sun, and checks them against
   NOAA's to a minute. A plan of 2,000 batches is checked against it too, for its limits and refusals.
+- The printed worst cases, against a look at every minute in test/worst.py, from a pipe and from a
+  file on one core or several. So are the figures and the conflicts in a plan with 300 sets of limits.
