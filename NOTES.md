@@ -1,10 +1,11 @@
 # Notes
 
 ## Open questions about the spec
-- In what order should pairs of limits come? "The new limits follow the old" is taken as an order of
-  the limits. Pairs go by the limit that needs a lower table and then by the other, as they did. So
-  the least time submerged against the wait comes before the yearly heat against workable minutes,
-  though the second pair has only old limits.
+- What if the notch that's nearer the ideal breaks one of the batch's limits? The ticket for
+  `--leg-step` says to round to it, but rule 4 says that a batch meets all its limits, and I kept that
+  rule. So the legs go to the nearest notch that meets them all. If no notch does, the plot doesn't
+  suit the batch, even if a height between two notches would. The batch goes to another plot, or is
+  turned away with its conflicts.
 
 ## Rules that must always hold
 1. The minute counts, the worst year, the hot spell and the wait are exactly what I'd get by checking
@@ -23,6 +24,9 @@
    shorter.
 10. A misspelt limit isn't dropped: the targets are refused if they have an unknown column that begins
     with `max_` or `min_`, in any case.
+11. Every table in a plan has its legs on one of its plot's notches: `min_legs_m`, and each whole
+    `--leg-step` above that, as far as `max_legs_m`.
+12. A row's figures are exactly those of the height in that row.
 
 ## Other rules that a user would notice
 - An option that takes a value is refused if it's given twice, even with the same value, in either
@@ -66,6 +70,10 @@
   way an accent was typed. Each has at most a billion bags, and only a plot may have none.
 - In the farm's three files, columns may be in any order, and extra ones are ignored, apart from
   misspelt limits. A limit's name in upper case counts as misspelt. A row can be at most 1 MiB.
-- Of equally good heights, the lowest is used. Of batches with the same target, the earlier get the
-  better plots. Nothing tries to keep a batch on one plot.
+- Of equally good notches on a plot, the lowest is used, however far down it is. Of batches with the
+  same target, the earlier get the better plots. Nothing tries to keep a batch on one plot.
+- A plot's conflicts are those of its notches: its highest table is its top notch, and the heights
+  that two limits need are notches. Conflicts "on any plot" are to the centimetre, whatever the step.
+- Pairs of limits that conflict go by the limit that needs a lower table, and then by the other. The
+  limits on the worst cases follow those on averages.
 - The room that's reported for a batch is what the earlier batches left. Later ones may then take it.
