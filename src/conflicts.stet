@@ -10,7 +10,7 @@ pub type Conflict =
   // No height meets this limit, even by itself. `best` is the nearest that any comes, or none
   // if no height gets a visit.
   | out_of_reach(limit: Limit, best: Int?)
-  // One limit is only met up to a height, and the other only from a greater one.
+  // One limit is only met up to a notch, and the other only from a higher one.
   | clash(lower: Limit, up_to: Height, higher: Limit, from: Height)
 
 // Each limit cuts off the heights either above or below some point. So if no height meets them all,
@@ -91,7 +91,9 @@ spec fn is_real(conflict: Conflict, tables: Tables, target: Target, tally: Tally
     :out_of_reach(limit, best) => is_best(best, limit, tables, tally)
       and every height: Height { not meets(limit, height, tables, target, tally) }
     :clash(lower, up_to, higher, from) => {
-      tables.lowest <= up_to < from <= tables.highest
+      tables.has(up_to)
+        and tables.has(from)
+        and up_to < from
         and needs(lower, tables.lowest, up_to, tables, target, tally)
         and needs(higher, from, tables.highest, tables, target, tally)
     }
@@ -105,7 +107,7 @@ spec fn is_best(best: Int?, limit: Limit, tables: Tables, tally: Tally) -> Bool 
 
   easiest = if limit.wants_lower { tables.lowest } else { tables.highest }
   limit.is_strictest(best, tables.counts(tally, easiest), tally.minutes) and every height: Height {
-    if tables.lowest <= height <= tables.highest {
+    if tables.has(height) {
       counts = tables.counts(tally, height)
       match best {
         some(bound) => not limit.allows(limit.stricter(bound), counts, tally.minutes)
@@ -136,11 +138,10 @@ spec fn clashes(lower: Limit, higher: Limit, tables: Tables, reach: Reach) -> Bo
 
 // The tables can be set to this height, and it meets this limit.
 spec fn meets(limit: Limit, height: Height, tables: Tables, target: Target, tally: Tally) -> Bool {
-  tables.lowest <= height <= tables.highest
-    and limit.holds(target, tables.counts(tally, height), tally.minutes)
+  tables.has(height) and limit.holds(target, tables.counts(tally, height), tally.minutes)
 }
 
-// Just the heights from `low` to `high` meet the limit.
+// Just the notches from `low` to `high` meet the limit.
 spec fn needs(
   limit: Limit,
   low: Int,
@@ -150,6 +151,6 @@ spec fn needs(
   tally: Tally,
 ) -> Bool {
   every height: Height {
-    meets(limit, height, tables, target, tally) == (low <= height <= high)
+    meets(limit, height, tables, target, tally) == (tables.has(height) and low <= height <= high)
   }
 }

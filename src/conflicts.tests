@@ -15,6 +15,13 @@ test "heat and access pull in opposite directions" {
   expect find(tables, Reach.of(target, even_tide())) == [:clash(:max_hot, 450, :min_work, 451)]
 }
 
+test "limits that only leave heights between two notches clash, at those notches" {
+  reach = Reach.of(Target { ..no_limits, min_submerged: 49.1, max_submerged: 49.9 }, even_tide())
+  expect find(tables, reach).is_empty()
+  expect find(Tables { ..tables, step: 10 }, reach)
+    == [:clash(:min_submerged, 500, :max_submerged, 510)]
+}
+
 test "a limit that the plot can't reach is blamed alone, with the best that it offers" {
   target = Target { ..no_limits, min_submerged: 60.1, min_work: 289_278 }
   expect find(tables, Reach.of(target, even_tide())) == [:out_of_reach(:min_submerged, 600)]
@@ -37,6 +44,7 @@ test "single limits come before pairs, and the worst cases follow the averages" 
 
 // On the even tide, each of these is the height at which a limit starts to bite.
 type Near = Int where 495 <= it <= 505
+type SmallStep = Int where 1 <= it <= 4
 
 test "there's a conflict just when no height fits, and each one is real" (
   feeding: Near,
@@ -45,13 +53,16 @@ test "there's a conflict just when no height fits, and each one is real" (
   access: Near,
   wading_level: Near,
   ends: (Near, Near),
+  step: SmallStep,
   year: Near?,
   spell: Near?,
   visit: Near,
   needs_visit: Bool,
 ) {
   tide = even_tide(visit)
-  plot = Tables { lowest: min(ends.0, ends.1), highest: max(ends.0, ends.1), wading_level }
+  lowest = min(ends.0, ends.1)
+  highest = lowest + (ends.0 - ends.1).abs() / step * step
+  plot = Tables { lowest, highest, step, wading_level }
   target = Target {
     ..no_limits,
     min_submerged: Share(Percent.units(1000 - feeding)),
@@ -67,7 +78,7 @@ test "there's a conflict just when no height fits, and each one is real" (
 
   found = find(plot, Reach.of(target, tide))
   expect found.is_empty() == (Reach.of(target, tide).best_height(plot) is not none)
-  for height in plot.lowest..=plot.highest {
+  for height in lowest..=highest by step {
     met = Limit.all.filter(limit => limit.is_met(target, plot.counts(tide, height), 1000))
     for conflict in found {
       match conflict {

@@ -2,7 +2,9 @@
 import ./farm { Plot, Target }
 import ./tally { Counts, Tally }
 import ./timeline { Worst }
-import ./units { Depth, Height, highest_height, lowest_height, tenths_of_a_day, year_minutes }
+import ./units {
+  Depth, Height, LegStep, highest_height, lowest_height, tenths_of_a_day, year_minutes,
+}
 
 // Each limit is easier to meet with a lower table, or else with a higher one.
 pub table Limit | wants_lower: Bool | is_minimum: Bool {
@@ -57,12 +59,34 @@ pub fn Limit.is_met(self, target: Target, counts: Counts, minutes: Size) -> Bool
   if @is_minimum { achieved >= bound } else { achieved <= bound }
 }
 
-// The heights to choose from, and the highest water at which the farmer can get to them.
-pub data Tables { lowest: Height, highest: Height, wading_level: Int }
-  where lowest <= highest, lowest_height <= wading_level <= 2 * highest_height
+// The heights to choose from, which are notches a step apart, and the highest water at which the
+// farmer can get to them.
+pub data Tables { lowest: Height, highest: Height, step: LegStep = 1, wading_level: Int }
+  where lowest <= highest,
+    (highest - lowest) % step == 0,
+    lowest_height <= wading_level <= 2 * highest_height
 
 pub fn Tables.on(plot: Plot, wade: Depth) -> Tables {
   Tables { lowest: plot.lowest, highest: plot.highest, wading_level: plot.ground + wade }
+}
+
+// The tables can be set to this height.
+pub spec fn Tables.has(self, height: Int) -> Bool {
+  @lowest <= height <= @highest and (height - @lowest) % @step == 0
+}
+
+// The highest notch that's at or below this height.
+fn Tables.round_down(self, height: Height) -> Height {
+  require @lowest <= height <= @highest
+
+  height - (height - @lowest) % @step
+}
+
+// The lowest notch that's at or above this height.
+fn Tables.round_up(self, height: Height) -> Height {
+  require @lowest <= height <= @highest
+
+  height + (@highest - height) % @step
 }
 
 pub fn Tables.counts(self, tally: Tally, height: Height) -> Counts {
@@ -132,8 +156,7 @@ pub spec fn is_within(target: Target, counts: Counts, minutes: Int) -> Bool {
 
 // The tables can be set to this height, and it's within every limit.
 pub spec fn fits(tables: Tables, target: Target, tally: Tally, height: Height) -> Bool {
-  tables.lowest <= height <= tables.highest
-    and is_within(target, tables.counts(tally, height), tally.minutes)
+  tables.has(height) and is_within(target, tables.counts(tally, height), tally.minutes)
 }
 
 // How far the time submerged is from the ideal, in thousandths of a minute.
@@ -232,8 +255,12 @@ fn nearest_to_ideal(target: Target, tally: Tally) -> Height {
   ideal = target.ideal_submerged.units * tally.minutes
   above = min(first_height(height => 1000 * tally.at(height).submerged <= ideal), highest_height)
   below = max(above - 1, lowest_height)
-  nearest = if miss(target, tally, below) <= miss(target, tally, above) { below } else { above }
-  lowest_like(nearest, lowest_height, tally)
+  lowest_like(nearer(below, above, target, tally), lowest_height, 1, tally)
+}
+
+// Whichever is nearer to the ideal, or the lower if they're as near.
+fn nearer(below: Height, above: Height, target: Target, tally: Tally) -> Height {
+  if miss(target, tally, below) <= miss(target, tally, above) { below } else { above }
 }
 
 // The first height that passes a test which all the higher ones pass too, or else one past the
@@ -252,14 +279,15 @@ inline fn first_height(passes: fn(Height) -> Bool) -> Int {
   low
 }
 
-// The lowest height from `floor` up that's submerged just as long as this one.
-fn lowest_like(height: Height, floor: Height, tally: Tally) -> Height {
+// Goes down in steps, to the lowest height from `floor` up that's submerged just as long as this
+// one.
+fn lowest_like(height: Height, floor: Height, step: LegStep, tally: Tally) -> Height {
   require floor <= height
   claim floor <= result <= height and tally.at(result).submerged == tally.at(height).submerged
 
   var lowest = height
-  while lowest > floor and tally.at(lowest - 1).submerged == tally.at(height).submerged {
-    lowest -= 1
+  while lowest - step >= floor and tally.at(lowest - step).submerged == tally.at(height).submerged {
+    lowest -= step
   }
 
   lowest
@@ -268,9 +296,9 @@ fn lowest_like(height: Height, floor: Height, tally: Tally) -> Height {
 // The highest of the tables that meets a limit that wants lower ones, or else the lowest that does.
 pub inline fn Reach.furthest(self, limit: Limit, tables: Tables) -> Height? {
   claim never panics
-  claim if result is some(end) { tables.lowest <= end <= tables.highest }
+  claim if result is some(end) { tables.has(end) }
   claim every height: Height {
-    if tables.lowest <= height <= tables.highest {
+    if tables.has(height) {
       limit.holds(@target, tables.counts(@tally, height), @tally.minutes)
         == (result is some(end) and if limit.wants_lower { height <= end } else { height >= end })
     }
@@ -278,15 +306,15 @@ pub inline fn Reach.furthest(self, limit: Limit, tables: Tables) -> Height? {
 
   end = @ends[Int(limit)]
   if limit.wants_lower {
-    return if end >= tables.lowest { min(end, tables.highest) } else { none }
+    return if end >= tables.lowest { tables.round_down(min(end, tables.highest)) } else { none }
   }
 
   if end > tables.highest { return none }
   if limit is :min_work | :max_wait and end > tables.wading_level + @tally.clearance { return none }
-  max(end, tables.lowest)
+  tables.round_up(max(end, tables.lowest))
 }
 
-// Of the heights that meet every limit, returns the lowest that's nearest to the ideal.
+// Of the notches that meet every limit, returns the lowest that's nearest to the ideal.
 pub fn Reach.best_height(self, tables: Tables) -> Height? {
   claim is_best_below(tables.highest + 1, result, tables, @target, @tally)
 
@@ -296,7 +324,10 @@ pub fn Reach.best_height(self, tables: Tables) -> Height? {
   low = max(try @furthest(:max_submerged, tables), access)
   high = min(try @furthest(:min_submerged, tables), heat)
   if low > high { return none }
-  if @ideal > high { lowest_like(high, low, @tally) } else { max(@ideal, low) }
+
+  wanted = min(max(@ideal, low), high)
+  nearest = nearer(tables.round_down(wanted), tables.round_up(wanted), @target, @tally)
+  lowest_like(nearest, low, tables.step, @tally)
 }
 
 // `best` fits, and no height below `end` that fits is nearer the ideal. It's none if none fits.

@@ -2,7 +2,7 @@ import random
 import ./farm { Minutes, Plot, Share, Target, Wait, WorstLimits }
 import ./fixtures { even_tide, no_limits }
 import ./tally { Bins, Counts, Stretch, Tally }
-import ./units { Days, Height, Level, Percent, Visit }
+import ./units { Days, Height, LegStep, Level, Percent, Visit }
 
 fn best_between(lowest: Height, highest: Height, target: Target) -> Height? {
   Reach.of(target, even_tide()).best_height(Tables { lowest, highest, wading_level: 1000 })
@@ -27,6 +27,27 @@ test "a limit can be met exactly" {
   expect best_between(400, 600, Target { ..no_limits, max_hot: 236_681 }) == 449
   expect best_between(400, 600, Target { ..no_limits, min_work: 289_278 }) == 550
   expect best_between(400, 600, Target { ..no_limits, min_work: 289_279 }) == 551
+}
+
+// The notches are at 400, 410 and so on to 600.
+fn best_notch(target: Target) -> Height? {
+  Reach.of(target, even_tide())
+    .best_height(Tables { lowest: 400, highest: 600, step: 10, wading_level: 1000 })
+}
+
+test "the best notch is the nearer to the ideal, or the lower if they're as near" {
+  expect best_notch(Target { ..no_limits, ideal_submerged: 49.6 }) == 500
+  expect best_notch(Target { ..no_limits, ideal_submerged: 49.5 }) == 500
+  expect best_notch(Target { ..no_limits, ideal_submerged: 49.4 }) == 510
+}
+
+test "rounding to a notch never breaks a limit" {
+  expect best_notch(Target { ..no_limits, ideal_submerged: 49.9, max_submerged: 49.9 }) == 510
+  expect best_notch(Target { ..no_limits, ideal_submerged: 49.1, min_submerged: 49.1 }) == 500
+
+  // Only heights from 501 to 509 would do.
+  narrow = Target { ..no_limits, min_submerged: 49.1, ideal_submerged: 49.5, max_submerged: 49.9 }
+  expect best_notch(narrow) is none
 }
 
 fn best_within(max_worst: WorstLimits, visit: Visit = 60, wading_level: Int = 1000) -> Height? {
@@ -65,10 +86,10 @@ test "one hot minute in a century breaks a limit of none" {
   expect not Limit.max_hot.is_met(Target { ..no_limits, max_hot: 0 }, counts, 52_596_000)
 }
 
-// The plain version tries every height.
+// The plain version tries every notch.
 fn plain_best_height(tables: Tables, target: Target, tally: Tally) -> Height? {
   var best: Height? = none
-  for height in tables.lowest..=tables.highest {
+  for height in tables.lowest..=tables.highest by tables.step {
     counts = tables.counts(tally, height)
     if not Limit.all.all(limit => limit.is_met(target, counts, tally.minutes)) { continue }
     if best is some(rival) and miss(target, tally, rival) <= miss(target, tally, height) {
@@ -120,15 +141,23 @@ test "it finds the plain version's heights, even at the ends of the shore" (seed
     }
 
     lowest = bottom + rng.below(21)
-    highest = lowest + rng.below(bottom + 21 - lowest)
-    tables = Tables { lowest, highest, wading_level: bottom + rng.below(25) }
+    step = LegStep([1, 1, 2, 3, 5, 10][rng.below(6)])
+    notches =
+      List.filled_by(1 + rng.below(bottom + 21 - lowest) / step, at => Height(lowest + step * at))
+    tables = Tables {
+      lowest,
+      highest: notches[notches.size - 1],
+      step,
+      wading_level: bottom + rng.below(25),
+    }
+
     reach = Reach.of(target, tally)
     expect reach.best_height(tables) == plain_best_height(tables, target, tally)
 
     for limit in Limit.all {
-      met = List
-        .filled_by(highest - lowest + 1, at => Height(lowest + at))
-        .filter(height => limit.is_met(target, tables.counts(tally, height), tally.minutes))
+      met = notches.filter(
+        height => limit.is_met(target, tables.counts(tally, height), tally.minutes)
+      )
       expect reach.furthest(limit, tables) == if limit.wants_lower { met.max() } else { met.min() }
     }
   }

@@ -20,6 +20,9 @@ pub type Height = Int where lowest_height <= it <= highest_height
 // A distance up or down, in centimetres.
 pub type Depth = Int where 0 <= it <= highest_height
 
+// The distance between the notches on a table's legs, in centimetres.
+pub type LegStep = Int where 1 <= it <= 100
+
 // Heights and depths as people write them.
 pub type Metres = Decimal(2)
 pub type HeightInMetres = Metres where -30 <= it <= 30, "has to be from -30 to 30 m"
