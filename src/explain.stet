@@ -2,7 +2,7 @@
 import printf
 import ./admission { Bottleneck, Shortage }
 import ./conflicts { Conflict }
-import ./farm { Farm, Plot, Target }
+import ./farm { Farm, Target }
 import ./limits { Limit, Reach, Tables }
 import ./plan { Plan }
 import ./tally { Tally }
@@ -68,10 +68,11 @@ fn reasons_for(reach: Reach, farm: Farm, names: [Text]) -> Reasons {
 
   wading = ", wading in up to {in_metres(farm.wade)} m"
   for at, plot in farm.plots {
-    for conflict in conflicts.find(Tables.on(plot, farm.wade), reach) {
+    tables = Tables.on(plot, farm.wade)
+    for conflict in conflicts.find(tables, reach) {
       text.add("  On {names[at]}: ")
       describe(edit text, conflict, demands)
-      if is_too_deep(conflict, plot, reach) { text.add(wading) }
+      if is_too_deep(conflict, tables, reach) { text.add(wading) }
       text.add(".\n")
     }
   }
@@ -81,10 +82,10 @@ fn reasons_for(reach: Reach, farm: Farm, names: [Text]) -> Reasons {
 
 // The plot would give enough time to work, or visits often enough, if the farmer could wade out to
 // it.
-fn is_too_deep(conflict: Conflict, plot: Plot, reach: Reach) -> Bool {
+fn is_too_deep(conflict: Conflict, tables: Tables, reach: Reach) -> Bool {
   conflict is :out_of_reach(limit, _)
     and limit is :min_work | :max_wait
-    and limit.is_met(reach.target, reach.tally.at(plot.highest), reach.tally.minutes)
+    and limit.is_met(reach.target, reach.tally.at(tables.highest), reach.tally.minutes)
 }
 
 // A bottleneck's plots, and the batches that have been accepted on them so far.

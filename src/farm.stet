@@ -2,7 +2,8 @@
 import csv
 import unicode
 import ./units {
-  Days, Depth, DepthInMetres, Height, HeightInMetres, Percent, highest_height, year_minutes,
+  Days, Depth, DepthInMetres, Height, HeightInMetres, LegStep, Percent, highest_height,
+  year_minutes,
 }
 
 // The solver carries bags in 32 bits, and needs a number that's larger than any count.
@@ -18,9 +19,15 @@ pub type Wait = Days where it >= 0, "can't be negative"
 type Months = Int where it >= 0, "can't be negative"
 type Name = Text where not unicode.trim(it).is_empty(), "can't be blank"
 
-// Its tables can be set to any height from `lowest` to `highest`.
-pub data Plot { name: Text, ground: Height, lowest: Height, highest: Height, capacity: Bags }
-  where ground <= lowest <= highest
+// Its tables can be set to `lowest`, and to each whole step above that, as far as `highest`.
+pub data Plot {
+  name: Text,
+  ground: Height,
+  lowest: Height,
+  highest: Height,
+  step: LegStep = 1,
+  capacity: Bags,
+} where ground <= lowest <= highest
 
 // What oysters of some ages need. Every range includes both its ends.
 pub data Target {
@@ -83,7 +90,7 @@ data BatchRow { batch: Name, age_months: Months, bags: Bags }
 
 BatchRow is csv.Csv
 
-pub fn parse_plots(text: Str) -> List<Plot> {
+pub fn parse_plots(text: Str, step: LegStep = 1) -> List<Plot> {
   var plots = List<Plot>(), names = Set<Text>()
   for (line, row) in rows<PlotRow>(text) {
     if not names.add(name_key(row.plot)) {
@@ -97,7 +104,7 @@ pub fn parse_plots(text: Str) -> List<Plot> {
     if highest > highest_height { fail at(line, "the tables would be above 30 m") }
 
     lowest = ground + row.min_legs_m.units
-    plots.push(Plot { name: row.plot, ground, lowest, highest, capacity: row.bags })
+    plots.push(Plot { name: row.plot, ground, lowest, highest, step, capacity: row.bags })
   }
 
   plots

@@ -67,7 +67,13 @@ pub data Tables { lowest: Height, highest: Height, step: LegStep = 1, wading_lev
     lowest_height <= wading_level <= 2 * highest_height
 
 pub fn Tables.on(plot: Plot, wade: Depth) -> Tables {
-  Tables { lowest: plot.lowest, highest: plot.highest, wading_level: plot.ground + wade }
+  top_notch = plot.highest - (plot.highest - plot.lowest) % plot.step
+  Tables {
+    lowest: plot.lowest,
+    highest: top_notch,
+    step: plot.step,
+    wading_level: plot.ground + wade,
+  }
 }
 
 // The tables can be set to this height.

@@ -49,13 +49,14 @@ Rows is cli.Cli {
 }
 
 data Sheets {
-  plots: cli.File,             // the surveyed plots
-  targets: cli.File,           // the limits for each range of ages
-  batches: cli.File,           // the batches, with the most important first
-  wade: DepthInMetres = 0.80,  // the deepest water that the farmer can work in
+  plots: cli.File,                   // the surveyed plots
+  targets: cli.File,                 // the limits for each range of ages
+  batches: cli.File,                 // the batches, with the most important first
+  wade: DepthInMetres = 0.80,        // the deepest water that the farmer can work in
+  leg_step: LegStepInMetres = 0.01,  // the distance between the notches on the tables' legs
 }
 
-Sheets is cli.Cli { wade as "--wade METRES" }
+Sheets is cli.Cli { wade as "--wade METRES", leg_step as "--leg-step METRES" }
 
 type Degrees = Decimal(2)
 type Celsius = Degrees where -90 <= it <= 60, "has to be from -90 to 60"
@@ -65,6 +66,7 @@ type VisitLength = Duration
   where 1m <= it <= 24h and it == it.round_down(1m), "has to be whole minutes from 1m to 24h"
 
 type Step = Metres where 0.01 <= it <= 30, "has to be from 0.01 to 30 m"
+type LegStepInMetres = Metres where 0.01 <= it <= 1, "has to be from 0.01 to 1.00 m"
 
 const exit_not_placed: u8 = 1
 const exit_bad_input: u8 = 2
@@ -77,7 +79,7 @@ fn read_sheet<T: Owned>(file: cli.File, parse: fn(Str) -> T fails BadSheet) -> T
 }
 
 fn read_farm(sheets: Sheets) -> Farm {
-  plots = read_sheet(sheets.plots, farm.parse_plots)
+  plots = read_sheet(sheets.plots, text => farm.parse_plots(text, sheets.leg_step.units))
   targets = read_sheet(sheets.targets, farm.parse_targets)
   batches = read_sheet(sheets.batches, text => farm.parse_batches(text, targets))
   Farm { plots, targets, batches, wade: sheets.wade.units }

@@ -89,7 +89,7 @@ spec fn is_at_best_height(placed: Placement, farm: Farm, tally: Tally) -> Bool {
   is_nearest(plot, placed.height, target, farm.wade, tally)
 }
 
-// No height on the plot that suits the target is nearer to its ideal than this one.
+// No notch on the plot that suits the target is nearer to its ideal than this one.
 spec fn is_nearest(plot: Plot, height: Height, target: Target, wade: Depth, tally: Tally) -> Bool {
   opaque
 
@@ -109,6 +109,7 @@ spec fn suits(plot: Plot, height: Height, target: Target, wade: Depth, tally: Ta
   submerged = plain.submerged(minutes, height)
   workable = plain.workable_on_foot(minutes, height, tally.clearance, plot.ground, wade)
   plot.lowest <= height <= plot.highest
+    and (height - plot.lowest) % plot.step == 0
     and 1000 * submerged >= target.min_submerged.units * minutes.size
     and 1000 * submerged <= target.max_submerged.units * minutes.size
     and 525_960 * plain.hot_dry(minutes, height) <= target.max_hot * minutes.size
@@ -131,7 +132,7 @@ spec fn is_never_worse(most: WorstLimits, height: Height, wading_level: Int, tal
     })
 }
 
-// Returns the height that's nearest to the ideal, or none if no height suits the target.
+// Returns the notch that's nearest to the ideal, or none if no notch suits the target.
 fn height_on(plot: Plot, wade: Depth, reach: Reach) -> Height? {
   claim if result is some(height) { suits(plot, height, reach.target, wade, reach.tally) }
   claim if result is some(height) { is_nearest(plot, height, reach.target, wade, reach.tally) }

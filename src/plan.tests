@@ -1,9 +1,9 @@
 import ./farm { Bags, Batch, Farm, Plot, Share, Target }
 import ./fixtures { even_tide, no_limits }
-import ./units { Height, Percent }
+import ./units { Height, LegStep, Percent }
 
-fn plot(ground: Height, capacity: Bags) -> Plot {
-  Plot { name: "", ground, lowest: ground + 40, highest: ground + 80, capacity }
+fn plot(ground: Height, capacity: Bags, step: LegStep = 1) -> Plot {
+  Plot { name: "", ground, lowest: ground + 40, highest: ground + 80, step, capacity }
 }
 
 fn batch(target: Size, bags: Bags) -> Batch { Batch { name: "", age_months: 0, bags, target } }
@@ -41,12 +41,18 @@ fn is_good(site: Plot, height: Height, target: Target, wade: Int) -> Bool {
     and 525_960 * min(height, site.ground + wade) >= 1000 * target.min_work
 }
 
+fn notches(site: Plot) -> List<Height> {
+  var heights = List<Height>()
+  for height in site.lowest..=site.highest by site.step { heights.push(height) }
+  heights
+}
+
 // The room on the plots that suit any of these targets.
 fn room_for(targets: [Target], farm: Farm) -> Int {
   var room = 0
   for site in farm.plots {
-    heights = List.filled_by(site.highest - site.lowest + 1, at => Height(site.lowest + at))
-    if heights.any(height => targets.any(target => is_good(site, height, target, farm.wade))) {
+    if notches(site)
+        .any(height => targets.any(target => is_good(site, height, target, farm.wade))) {
       room += site.capacity
     }
   }
@@ -70,9 +76,10 @@ test "any plan keeps within every limit and every plot, and loses or refuses no 
   young: [Tenth; 4],
   old_stock: [Tenth; 4],
   wade: Tenth,
+  step: LegStep,
 ) {
   farm = Farm {
-    plots: plots.map(((ground, room)) => plot(100 * ground, 2 * room)),
+    plots: plots.map(((ground, room)) => plot(100 * ground, 2 * room, step)),
     targets: [target_of(young), target_of(old_stock)],
     batches: orders.map(((is_old, extra)) => batch(Int(is_old), 1 + extra)),
     wade: 10 * wade,
@@ -82,7 +89,7 @@ test "any plan keeps within every limit and every plot, and loses or refuses no 
   for placed in plan.placements {
     site = farm.plots[placed.plot]
     target = farm.targets[farm.batches[placed.batch].target]
-    expect site.lowest <= placed.height <= site.highest
+    expect notches(site).has(placed.height)
     expect target.min_submerged.units <= 1000 - placed.height <= target.max_submerged.units
     expect 525_960 * placed.height <= 1000 * target.max_hot
     expect 525_960 * min(placed.height, site.ground + farm.wade) >= 1000 * target.min_work
