@@ -67,6 +67,11 @@ pub data Tables { lowest: Height, highest: Height, step: LegStep = 1, wading_lev
     lowest_height <= wading_level <= 2 * highest_height
 
 pub fn Tables.on(plot: Plot, wade: Depth) -> Tables {
+  claim every height: Height {
+    result.has(height)
+      == (plot.lowest <= height <= plot.highest and (height - plot.lowest) % plot.step == 0)
+  }
+
   top_notch = plot.highest - (plot.highest - plot.lowest) % plot.step
   Tables {
     lowest: plot.lowest,
@@ -78,12 +83,20 @@ pub fn Tables.on(plot: Plot, wade: Depth) -> Tables {
 
 // The tables can be set to this height.
 pub spec fn Tables.has(self, height: Int) -> Bool {
+  opaque
+
+  claim if result { @lowest <= height <= @highest }
+
   @lowest <= height <= @highest and (height - @lowest) % @step == 0
 }
 
 // The highest notch that's at or below this height.
 fn Tables.round_down(self, height: Height) -> Height {
   require @lowest <= height <= @highest
+  claim @has(result) and result <= height
+  claim every notch: Height {
+    if @has(notch) and notch <= height { notch <= result }
+  }
 
   height - (height - @lowest) % @step
 }
@@ -91,6 +104,10 @@ fn Tables.round_down(self, height: Height) -> Height {
 // The lowest notch that's at or above this height.
 fn Tables.round_up(self, height: Height) -> Height {
   require @lowest <= height <= @highest
+  claim @has(result) and result >= height
+  claim every notch: Height {
+    if @has(notch) and notch >= height { notch >= result }
+  }
 
   height + (@highest - height) % @step
 }
@@ -189,6 +206,9 @@ pub type Reach {
   claim every height: Height {
     off_ideal(@target, @tally, @ideal) <= off_ideal(@target, @tally, height)
   }
+  claim every height in lowest_height..@ideal {
+    off_ideal(@target, @tally, @ideal) < off_ideal(@target, @tally, height)
+  }
 
 // The limit is met at just the heights on its own side of `end`, including that one.
 spec fn is_end(end: Int, limit: Limit, target: Target, tally: Tally) -> Bool {
@@ -258,6 +278,10 @@ fn nearest_to_ideal(target: Target, tally: Tally) -> Height {
     off_ideal(target, tally, result) <= off_ideal(target, tally, height)
   }
 
+  claim every height in lowest_height..result {
+    off_ideal(target, tally, result) < off_ideal(target, tally, height)
+  }
+
   ideal = target.ideal_submerged.units * tally.minutes
   above = min(first_height(height => 1000 * tally.at(height).submerged <= ideal), highest_height)
   below = max(above - 1, lowest_height)
@@ -290,9 +314,13 @@ inline fn first_height(passes: fn(Height) -> Bool) -> Int {
 fn lowest_like(height: Height, floor: Height, step: LegStep, tally: Tally) -> Height {
   require floor <= height
   claim floor <= result <= height and tally.at(result).submerged == tally.at(height).submerged
+  claim (height - result) % step == 0
+  claim result - step < floor or tally.at(result - step).submerged > tally.at(height).submerged
 
   var lowest = height
   while lowest - step >= floor and tally.at(lowest - step).submerged == tally.at(height).submerged {
+    invariant floor <= lowest <= height and (height - lowest) % step == 0
+
     lowest -= step
   }
 
@@ -323,17 +351,59 @@ pub inline fn Reach.furthest(self, limit: Limit, tables: Tables) -> Height? {
 // Of the notches that meet every limit, returns the lowest that's nearest to the ideal.
 pub fn Reach.best_height(self, tables: Tables) -> Height? {
   claim is_best_below(tables.highest + 1, result, tables, @target, @tally)
+  claim if result is some(chosen) { is_lowest_so_near(chosen, tables, @target, @tally) }
 
   access = max(try @furthest(:min_work, tables), try @furthest(:max_wait, tables))
   worst_heat = min(try @furthest(:max_hot_year, tables), try @furthest(:max_hot_spell, tables))
   heat = min(try @furthest(:max_hot, tables), worst_heat)
   low = max(try @furthest(:max_submerged, tables), access)
   high = min(try @furthest(:min_submerged, tables), heat)
-  if low > high { return none }
+  prove every height: Height {
+    fits(tables, @target, @tally, height) == (tables.has(height) and low <= height <= high)
+  }
+
+  if low > high { none } else { @nearest_notch(low, high, tables) }
+}
+
+// Of the notches from `low` to `high`, returns the lowest that's nearest to the ideal.
+fn Reach.nearest_notch(self, low: Height, high: Height, tables: Tables) -> Height {
+  proved require tables.has(low) and tables.has(high) and low <= high
+  claim tables.has(result) and low <= result <= high
+  claim every other: Height {
+    if tables.has(other) and low <= other <= high {
+      off_ideal(@target, @tally, result) <= off_ideal(@target, @tally, other)
+    }
+  }
+
+  claim every other: Height {
+    if tables.has(other) and low <= other < result {
+      off_ideal(@target, @tally, result) < off_ideal(@target, @tally, other)
+    }
+  }
 
   wanted = min(max(@ideal, low), high)
   nearest = nearer(tables.round_down(wanted), tables.round_up(wanted), @target, @tally)
-  lowest_like(nearest, low, tables.step, @tally)
+  lowest = lowest_like(nearest, low, tables.step, @tally)
+  prove tables.has(lowest)
+  prove every other: Height {
+    if tables.has(other) and other < lowest { other <= lowest - tables.step }
+  }
+
+  lowest
+}
+
+// Every lower notch that fits is further from the ideal.
+pub spec fn is_lowest_so_near(
+  chosen: Height,
+  tables: Tables,
+  target: Target,
+  tally: Tally,
+) -> Bool {
+  every other: Height {
+    if other < chosen and fits(tables, target, tally, other) {
+      off_ideal(target, tally, chosen) < off_ideal(target, tally, other)
+    }
+  }
 }
 
 // `best` fits, and no height below `end` that fits is nearer the ideal. It's none if none fits.

@@ -89,13 +89,14 @@ spec fn is_at_best_height(placed: Placement, farm: Farm, tally: Tally) -> Bool {
   is_nearest(plot, placed.height, target, farm.wade, tally)
 }
 
-// No notch on the plot that suits the target is nearer to its ideal than this one.
+// No notch on the plot that suits the target is nearer to its ideal, and no lower one is as near.
 spec fn is_nearest(plot: Plot, height: Height, target: Target, wade: Depth, tally: Tally) -> Bool {
   opaque
 
   every other: Height {
     if suits(plot, other, target, wade, tally) {
-      limits.off_ideal(target, tally, height) <= limits.off_ideal(target, tally, other)
+      gain = limits.off_ideal(target, tally, other) - limits.off_ideal(target, tally, height)
+      if other < height { gain > 0 } else { gain >= 0 }
     }
   }
 }
