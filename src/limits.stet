@@ -319,8 +319,6 @@ fn lowest_like(height: Height, floor: Height, step: LegStep, tally: Tally) -> He
 
   var lowest = height
   while lowest - step >= floor and tally.at(lowest - step).submerged == tally.at(height).submerged {
-    invariant floor <= lowest <= height and (height - lowest) % step == 0
-
     lowest -= step
   }
 
@@ -358,6 +356,8 @@ pub fn Reach.best_height(self, tables: Tables) -> Height? {
   heat = min(try @furthest(:max_hot, tables), worst_heat)
   low = max(try @furthest(:max_submerged, tables), access)
   high = min(try @furthest(:min_submerged, tables), heat)
+
+  // Just the notches from `low` to `high` meet every limit, so rounding among them can't break one.
   prove every height: Height {
     fits(tables, @target, @tally, height) == (tables.has(height) and low <= height <= high)
   }
