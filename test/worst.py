@@ -98,14 +98,14 @@ def conflicts(limits, heights, ground):
         for at in (0, 1) if met[at] and met[2] and met[at][-1] < met[2][0]]
 
 
-def check_plan():
+def check_plan(step):
     """Each batch has its own target, and there's room for it on any plot that suits it."""
-    plots = {f"p{ground}": (ground, range(ground + legs, ground + legs + 31))
+    plots = {f"p{ground}": (ground, range(ground + legs, ground + legs + 31, step))
              for ground, legs in [(-30, 90), (-10, 60), (30, 120), (70, 40), (130, 50), (210, 90)]}
     targets = [[rng.choice([inf, max(figures(rng.randrange(60, 340))[at] - rng.randrange(2), 0)]) for at in range(3)]
                for _ in range(300)]
     Path("plots.csv").write_text("plot,ground_m,min_legs_m,max_legs_m,bags\n" + "".join(
-        f"{name},{ground / 100},{(heights[0] - ground) / 100},{(heights[-1] - ground) / 100},1000\n"
+        f"{name},{ground / 100},{(heights[0] - ground) / 100},{(heights.stop - 1 - ground) / 100},1000\n"
         for name, (ground, heights) in plots.items()))
     Path("targets.csv").write_text(
         "from_months,to_months,min_submerged_pct,ideal_submerged_pct,max_submerged_pct,max_hot_min_per_year,"
@@ -115,9 +115,10 @@ def check_plan():
     Path("batches.csv").write_text("batch,age_months,bags\n" + "".join(f"{age},{age},1\n" for age in range(300)))
 
     sheets = [f"--{name}={name}.csv" for name in ("plots", "targets", "batches")]
-    _, placements, _, _, *refusals = run(["plan", *sheets], 1, WARNINGS).split("\n\n")
+    _, placements, _, _, *refusals = run(["plan", *sheets, f"--leg-step={step / 100}"], 1, WARNINGS).split("\n\n")
     rows = [line.split() for line in placements.splitlines()[1:]]
     for batch, plot, _, height, *rest in rows:
+        assert round(100 * float(height)) in plots[plot][1], (batch, height)
         found = figures(round(100 * float(height)), plots[plot][0])
         assert rest[4:] == printed(*found), (batch, rest)
         assert all(figure <= limit for figure, limit in zip(found, targets[int(batch)])), batch
@@ -138,7 +139,8 @@ def check_plan():
 for visit in 1, 200, 1440:
     check_heights(visit, step=0.1)
 arguments, expected = check_heights(60, step=0.01)
-check_plan()
+for step in 1, 8, 20:
+    check_plan(step)
 
 for cores in "1", "3":
     assert run(arguments, 0, WARNINGS, env={**os.environ, "STET_CORES": cores}) == expected

@@ -43,7 +43,7 @@ def plain_shortages(holds, suitors, bags, target_of):
     return shortages
 
 
-def check_large_farm(count, wade):
+def check_large_farm(count, wade, step=10):
     """500 plots and 2,000 batches, which is more than they hold. Lengths are in millimetres."""
     holds = {f"p{at}": 200 + at * 37 % 900 for at in range(500)}
     grounds = {name: 1000 + at * 7 % 280 * 10 for at, name in enumerate(holds)}
@@ -57,14 +57,19 @@ def check_large_farm(count, wade):
     targets = [list(map(int, line.split(","))) for line in Path("targets.csv").read_text().splitlines()[1:]]
     target_of = {name: at for name in bags for at, target in enumerate(targets) if target[0] <= ages[name] <= target[1]}
 
-    _, placements, _, _, *refusals = plan(".", 1, f"--wade={wade / 1000}").split("\n\n")
+    notches = range(400, 1001, step)
+    options = [f"--wade={wade / 1000}"] + ([f"--leg-step={step / 1000}"] if step != 10 else [])
+    _, placements, _, _, *refusals = plan(".", 1, *options).split("\n\n")
     on_plot, of_batch = Counter(), Counter()
     for batch, plot, placed, height, legs, *rates in map(str.split, placements.splitlines()[1:]):
         on_plot[plot] += int(placed)
         of_batch[batch] += int(placed)
         top, ground = round(1000 * float(height)), grounds[plot]
         assert 400 <= top - ground == round(1000 * float(legs)) <= 1000, (batch, plot)
-        assert suits(count, targets[target_of[batch]], top, ground, wade), (batch, plot)
+        target = targets[target_of[batch]]
+        suitable = [ground + legs for legs in notches if suits(count, target, ground + legs, ground, wade)]
+        best = min(suitable, key=lambda each: abs(100 * count.submerged(each) - target[3] * count.minutes))
+        assert top == best, (batch, plot)
         assert rates == count.rates(top, workable(count, top, ground, wade)), (batch, plot)
 
     refused = {text.split()[2]: int(re.search(r"room for (\d+) of", text)[1]) for text in refusals}
@@ -73,7 +78,7 @@ def check_large_farm(count, wade):
     assert all(of_batch[name] == (0 if name in refused else bags[name]) for name in bags)
 
     suitors = {plot: {at for at, target in enumerate(targets)
-                      if any(suits(count, target, ground + legs, ground, wade) for legs in range(400, 1001, 10))}
+                      if any(suits(count, target, ground + legs, ground, wade) for legs in notches)}
                for plot, ground in grounds.items()}
     assert refused == plain_shortages(holds, suitors, bags, target_of)
 
@@ -85,3 +90,5 @@ count.check_daylight_share()
 assert "Placed 3 of 4 batches." in plan(EXAMPLE, 1)
 check_large_farm(count, wade=800)
 check_large_farm(count, wade=450)
+check_large_farm(count, wade=800, step=100)
+check_large_farm(count, wade=450, step=250)
