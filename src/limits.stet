@@ -72,7 +72,7 @@ pub fn Tables.on(plot: Plot, wade: Depth) -> Tables {
       == (plot.lowest <= height <= plot.highest and (height - plot.lowest) % plot.step == 0)
   }
 
-  top_notch = plot.highest - (plot.highest - plot.lowest) % plot.step
+  top_notch = plot.highest - left_over(plot.highest - plot.lowest, plot.step)
   Tables {
     lowest: plot.lowest,
     highest: top_notch,
@@ -98,7 +98,7 @@ fn Tables.round_down(self, height: Height) -> Height {
     if @has(notch) and notch <= height { notch <= result }
   }
 
-  height - (height - @lowest) % @step
+  height - left_over(height - @lowest, @step)
 }
 
 // The lowest notch that's at or above this height.
@@ -109,7 +109,15 @@ fn Tables.round_up(self, height: Height) -> Height {
     if @has(notch) and notch >= height { notch >= result }
   }
 
-  height + (@highest - height) % @step
+  height + left_over(@highest - height, @step)
+}
+
+// What's left of a distance after whole steps. The default step is spared the division, since it's
+// done for each limit of each target on each plot.
+inline fn left_over(distance: Size, step: LegStep) -> Int {
+  claim result == distance % step
+
+  if step > 1 { distance % step } else { 0 }
 }
 
 pub fn Tables.counts(self, tally: Tally, height: Height) -> Counts {
