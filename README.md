@@ -98,6 +98,32 @@ Now spat-26 goes 20 cm lower, and Le Chenal no longer suits half-grown-25:
       On Le Chenal: it needs at most 16.0 days between visits, but the highest table gets 24.8.
       ...
 
+## Legs that adjust in notches
+
+`plan` sets legs to the centimetre, unless `--leg-step` gives the distance between their notches, in
+whole centimetres from 0.01 to 1.00 m. A plot's notches are its `min_legs_m` and each whole step above
+that, as far as its `max_legs_m`.
+
+    ./oysters plan $records --plots example/plots.csv --targets example/targets.csv --batches example/batches.csv --leg-step 0.10
+
+Penfoul's legs of 0.77 and 0.42 m become 0.80 and 0.40, and every figure is for the rounded height:
+
+    batch          plot       bags  height_m  legs_m  submerged_pct  hot_min_per_year  work_min_per_year
+    spat-26        Penfoul    1400      2.70    0.80           77.3               689              54745
+    half-grown-25  Penfoul     600      2.30    0.40           85.4               478              33884
+    ...
+
+A batch gets the notch whose time submerged is nearest its ideal, or the lowest of those that are as
+near. Plots are compared at their notches too.
+
+**Rounding never breaks a limit.** A notch that would is passed over, even if it's nearer the ideal.
+With example/worst_targets.csv, spat-26 goes down from 2.47 to 2.40 m, since 2.50 would be too hot. If
+no notch on a plot meets every limit, the batch goes elsewhere or is turned away, so a longer step can
+place fewer batches. A plot's conflicts are then about its notches. Its highest table is its top notch,
+and a line like this one means that only heights between two notches would do:
+
+    On Penfoul: at least 77.5% submerged needs 2.60 m or lower, but at most 79.0% submerged needs 2.70 m or higher.
+
 ## The files
 
 All are CSV in UTF-8, with a header. Semicolons with decimal commas work too. Water and ground have
@@ -183,17 +209,18 @@ take each day's sunrise and sunset as given.
   as none is given two levels. Printing a warning for each is only tested.
 
 **Proved of the planning,** up to the plan and the conflicts that are handed over for printing:
-- Every assigned batch meets all its limits, with no rounding, at a height that its plot allows.
+- Every assigned batch meets all its limits, with no rounding, on one of its plot's notches.
   That's stated of the counted minutes themselves, with the clearance and the wading depth.
   For time submerged and minutes per year, it's their average that meets a limit, and one year may
   not. Holes in the records can skew any figure.
-- No other height on a batch's plot that meets its limits is nearer its ideal.
-- A plot is only ruled out for a target if none of its heights meets the limits.
-- A plot has a conflict just when no height there meets the limits, and every limit or pair that's
+- No other notch on a batch's plot that meets its limits is nearer its ideal, and no lower one is as
+  near.
+- A plot is only ruled out for a target if none of its notches meets the limits.
+- A plot has a conflict just when no notch there meets the limits, and every limit or pair that's
   to blame is found.
-- A limit that's out of reach is met at no height there, and its figure is the strictest bound that
+- A limit that's out of reach is met at no notch there, and its figure is the strictest bound that
   a table would meet, or else no table there gets a visit. Two that clash are met just on opposite
-  sides of the heights that are named.
+  sides of the notches that are named.
 
 **Checked on every run,** by checks that are proved to miss nothing. If one failed, the program would
 stop with exit code 101 before it printed a result. That they never fail is only tested.
@@ -202,7 +229,7 @@ stop with exit code 101 before it printed a result. That they never fail is only
 - No plot receives more bags than it holds.
 - Each batch is placed in full, or else has no bags placed and is listed once as turned away.
 - A batch is only turned away if it can't fit. No way of placing the earlier accepted batches, on any
-  plots and at any heights that meet their limits, leaves it more room than is reported.
+  plots and at any notches that meet their limits, leaves it more room than is reported.
 - That batch and the rivals that are blamed can only use the plots that are named, and the room is
   what those plots hold less what the rivals need.
 
@@ -212,6 +239,7 @@ stop with exit code 101 before it printed a result. That they never fail is only
   same first mistake as reading it a line at a time.
 - Giving each batch the target for its age, and refusing a plot or a batch that's listed twice.
 - Reading the limits on the worst cases, and refusing one that's blank, negative or misspelt.
+- Reading `--leg-step` and giving it to each plot, and printing the figures of each row's own height.
 - Refusing an option that's given twice, and the exit code for lost output.
 - Which months and hours are warned of, and which heights get a row.
 - The warnings of still water, against a look at every minute, from a pipe and from a file on one
@@ -224,6 +252,8 @@ stop with exit code 101 before it printed a result. That they never fail is only
 - The whole program, against a separate count in test/plain.py. Every figure in the rows of `heights`
   matches at every centimetre up to 9 m, on twenty years of files, on three at every minute, and on
   two that are full of holes. That count uses the same formulas for the sun, and checks them against
-  NOAA's to a minute. A plan of 2,000 batches is checked against it too, for its limits and refusals.
+  NOAA's to a minute. A plan of 2,000 batches is checked against it too, for its heights, figures
+  and refusals, at steps of 1, 10 and 25 cm.
 - The printed worst cases, against a look at every minute in test/worst.py, from a pipe and from a
-  file on one core or several. So are the figures and the conflicts in a plan with 300 sets of limits.
+  file on one core or several. So are the figures and the conflicts in a plan with 300 sets of limits,
+  at steps of 1, 8 and 20 cm.
