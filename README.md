@@ -187,40 +187,46 @@ print the same.
 
 ## What's proved and what's tested
 
-The plain version that the proofs refer to is in src/plain.stet, src/plain_series.stet and
-src/plain_worst.stet.
+The proofs compare the program with a plain version that checks each minute against each height. It's
+in src/plain.stet, src/plain_series.stet and src/plain_worst.stet.
 
-**Proved of the counting,** a stage at a time. The proofs start at the readings that were parsed, and
-take each day's sunrise and sunset as given.
-- Readings in order of time give each measured minute once, with its value on the line between them,
-  and no minute in a hole. Where two parts of a file are joined, the gap between them is bridged by
-  the same rule.
-- Of the water's minutes, just those that have a temperature are counted, each with its own level,
-  heat and light. They're the same minutes that the summary and the warning are worked out from, and
-  there's at least one.
-- At every height, the submerged, hot dry and workable counts are exactly those of checking each
-  counted minute, with the clearance and any wading depth.
-- So are the worst year, the hot spell and the wait, taking the library's calendar as given. No hot dry
-  minutes in a row are longer than the spell, and no minutes without a visit are longer than the wait.
+Three gaps apply to all the proofs and checks below:
+- They cover each stage by itself. Reading the files and the options, and passing them from one stage
+  to the next, is only tested.
+- They stop before printing. Working out what's printed from the proved counts and plan is only
+  tested. That includes a row's legs and figures, the totals of bags, and which conflicts and earlier
+  batches are listed.
+- They speak only of the minutes that were counted. A hole or a faulty gauge or thermometer can skew
+  any figure, so a batch can meet a limit in the records and break it on the shore.
+
+**Proved of the counting,** taking sunrise, sunset and the calendar as given:
+- Each minute at a reading, or between two that are close enough, gets one value, on the straight line
+  between them. A minute in a hole gets none. The same holds where two parts of a file meet.
+- The minutes that are counted are just those with both a level and a temperature, each with its own
+  level, heat and light. The summary and the warnings about months and hours use those same minutes.
+- At every height, the submerged, hot dry and workable counts are exactly the plain version's, with
+  the clearance and any wading depth.
+- So are the worst year, the hot spell and the wait. No hot spell or wait in the counted minutes is
+  longer than its figure.
 - Raising a table never increases its time underwater, never lowers its worst year or its hot spell,
   and never lengthens its wait.
-- Every still stretch in the water's minutes is found just once, in order of time and with its true
-  ends, and nothing shorter is. That holds however the minutes are shared between the cores, so long
-  as none is given two levels. Printing a warning for each is only tested.
+- Every stretch of still water is found just once, in order of time and with its true ends, and
+  nothing shorter than a day is. That holds on any number of cores, so long as no minute is given two
+  levels.
 
-**Proved of the planning,** up to the plan and the conflicts that are handed over for printing:
-- Every assigned batch meets all its limits, with no rounding, on one of its plot's notches.
-  That's stated of the counted minutes themselves, with the clearance and the wading depth.
-  For time submerged and minutes per year, it's their average that meets a limit, and one year may
-  not. Holes in the records can skew any figure.
-- No other notch on a batch's plot that meets its limits is nearer its ideal, and no lower one is as
-  near.
-- A plot is only ruled out for a target if none of its notches meets the limits.
-- A plot has a conflict just when no notch there meets the limits, and every limit or pair that's
-  to blame is found.
-- A limit that's out of reach is met at no notch there, and its figure is the strictest bound that
-  a table would meet, or else no table there gets a visit. Two that clash are met just on opposite
-  sides of the notches that are named.
+**Proved of the planning:**
+- Every assigned batch is on one of its plot's notches, and meets all its limits there, with no
+  rounding. For time submerged and minutes per year, it's the average that meets the limit, and one
+  year may not.
+- Of the plot's notches that meet those limits, the batch gets the one that's nearest its ideal, or the
+  lowest of those that are as near. That it gets the best plot is only tested.
+- A plot is only ruled out for a batch if none of its notches meets the limits.
+- A plot has a conflict just when it's ruled out, and every limit or pair of limits that's to blame is
+  found. Not all are printed: if a batch has conflicts "on any plot", just those are shown.
+- When a limit is out of reach, no notch on the plot meets it. The figure that's given is the best that
+  any notch gets, rounded against the limit, and "no visit" means that none gets one.
+- When two limits clash, one is met just at the notches up to the first height that's named, and the
+  other just at those from the second height up.
 
 **Checked on every run,** by checks that are proved to miss nothing. If one failed, the program would
 stop with exit code 101 before it printed a result. That they never fail is only tested.
@@ -228,10 +234,10 @@ stop with exit code 101 before it printed a result. That they never fail is only
 - The worst cases are found from all the counted minutes, in order of time.
 - No plot receives more bags than it holds.
 - Each batch is placed in full, or else has no bags placed and is listed once as turned away.
-- A batch is only turned away if it can't fit. No way of placing the earlier accepted batches, on any
-  plots and at any notches that meet their limits, leaves it more room than is reported.
-- That batch and the rivals that are blamed can only use the plots that are named, and the room is
-  what those plots hold less what the rivals need.
+- A batch is only turned away if it can't fit beside the earlier accepted batches. However those were
+  moved among the plots and notches that suit them, it would have no more room than is reported.
+- That batch and the earlier ones that it competes with can only use the plots that are named. Its room
+  is what those plots hold, less what those batches need.
 
 **Only tested:**
 - Parsing the files, cutting them into pieces, and passing the pieces and the options from one stage
