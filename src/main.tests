@@ -891,6 +891,54 @@ test "a conflict's highest table is the top notch, even in blaming the wading" w
   })
 }
 
+// Plans on the rising tide, with any of the farm's sheets in place of the usual ones.
+fn plan_sheets(sheets: [(Str, Str)]) -> CommandResult {
+  write_file("water", rising_tide)
+  write_file("air", "time,air_c\n2024-07-01T12:00:00Z,30\n2024-07-01T13:39:00Z,30\n")
+  write_file("plots", "plot,ground_m,min_legs_m,max_legs_m,bags\nPenfoul,1.90,0.40,0.90,1000\n")
+  write_file("targets", "{target_header}0,11,0,57,100,525960,0\n")
+  write_file("batches", "batch,age_months,bags\nspat,3,100\n")
+  for (name, text) in sheets { write_file(name, text) }
+
+  run_command(plan_command)
+}
+
+test "a limit under the output's heading is refused, and isn't dropped" with scenarios {
+  sheet = "{target_header.trim()},worst_year_hot_min\n0,11,0,57,100,525960,0,35\n"
+  with_tool(() => {
+    expect plan_sheets([("targets", sheet)])
+      == refusal("targets: line 1: worst_year_hot_min: there's no limit with this name")
+  })
+}
+
+test "notes, extra columns and quotes within a line don't change a plan" with scenarios {
+  plot_sheet =
+    "plot,ground_m,min_legs_m,max_legs_m,bags,surveyed\nAr Roc’h,1.90,0.40,0.90,1000,2023\n"
+  target_sheet = "{target_header.trim()},Notes on heat,max_worst_year_hot_min,\n"
+    + "0,11,0,57,100,525960,0,\"spat, first summer\",35,\n"
+  batch_sheet =
+    "batch,age_months,bags,source\na,6,100,hatchery\nb,6,200,\"\"\"\"\nc,6,300,\"\"\"\"\n"
+  expected = """
+    Counted 100 minutes from 2024-07-01 to 2024-07-01, leaving out 0 in gaps.
+
+    batch  plot      bags  height_m  legs_m  submerged_pct  hot_min_per_year  work_min_per_year  worst_year_hot_min  hot_spell_min  wait_days
+    a      Ar Roc’h   100      2.35    0.45           65.0            184086             131490                  35             35      never
+    b      Ar Roc’h   200      2.35    0.45           65.0            184086             131490                  35             35      never
+    c      Ar Roc’h   300      2.35    0.45           65.0            184086             131490                  35             35      never
+
+    plot      bags  holds
+    Ar Roc’h   600   1000
+
+    Placed 3 of 3 batches.
+
+    """
+  with_tool(() => {
+    result =
+      plan_sheets([("plots", plot_sheet), ("targets", target_sheet), ("batches", batch_sheet)])
+    expect result.exit_code == 0 and result.stdout == expected
+  })
+}
+
 test "a reader that goes away ends the tool with 141" with scenarios {
   with_tool(() => {
     process = start_command("heights {records}")
