@@ -181,6 +181,56 @@ test "a misspelt limit is named even if it takes the place of one that's needed"
   }
 }
 
+// Makes up to three slips in a heading. Each cuts a few letters, puts something in their place or
+// both.
+fn mistyped(edit rng: random.Rng, heading: Str) -> Text {
+  slips: List<Text> = [
+    "",
+    "",
+    " ",
+    "-",
+    "_",
+    "M",
+    "s",
+    "imum",
+    "é",
+    "\u{a0}",
+    "\u{200b}",
+    "\u{feff}",
+  ]
+  var letters = heading.char_list().map(letter => "{letter}")
+  for _ in 0..rng.below(4) {
+    at = rng.below(2) * rng.below(letters.size + 1)
+    letters.remove_range(at, min(at + one_of(edit rng, [0, 1, 4]), letters.size))
+    letters.insert(at, one_of(edit rng, slips))
+  }
+
+  letters.join("")
+}
+
+test "however a limit's heading is typed, the limit is used or the heading is named" (seed: u64) {
+  var rng = random.new(seed)
+  for (column, limits) in [
+    ("max_worst_year_hot_min", WorstLimits { hot_year: 7 }),
+    ("max_hot_spell_min", WorstLimits { hot_spell: 7 }),
+    ("max_wait_days", WorstLimits { wait: 7 }),
+  ] {
+    heading = mistyped(edit rng, column)
+    sheet = one_of(edit rng, [
+      target_with(heading, "7"),
+      target_with("note,{heading},", "x,7,"),
+      "\u{feff}{heading},{target_header}7,0,99,0,50,100,525960,0\n",
+    ]).replace(",", one_of(edit rng, [",", ";"]))
+    if heading.trim() == column {
+      expect worst_limits(sheet) == limits
+    } else {
+      expect parse_targets(sheet) fails BadSheet {
+        message: "line 1: {heading.trim()}: there's no limit with this name",
+      }
+    }
+  }
+}
+
 test "other extra columns are ignored, and so are any in the other sheets" {
   expect worst_limits(target_with("minimum,max,tide_max_m,wait_days", "a,b,c,d")) is none
   expect parse_plots("{plot_header.trim()},max_load\na,1,0,1,5,x").size == 1
