@@ -22,8 +22,7 @@
 8. Every file that I name is read, or the run is refused.
 9. I'm warned of every still stretch of a day or more, just once, with its true ends, and of nothing
    shorter.
-10. A misspelt limit isn't dropped: the targets are refused if they have an unknown column that begins
-    with `max_` or `min_`, in any case.
+10. Every limit in my targets is used, or the run is refused.
 11. Every table in a plan has its legs on one of its plot's notches: `min_legs_m`, and each whole
     `--leg-step` above that, as far as `max_legs_m`.
 12. A row's figures are exactly those of the height in that row.
@@ -68,8 +67,8 @@
   later gives way.
 - Plots' names are unique, and so are batches', whatever their case, the width of their spaces or the
   way an accent was typed. Each has at most a billion bags, and only a plot may have none.
-- In the farm's three files, columns may be in any order, and extra ones are ignored, apart from
-  misspelt limits. A limit's name in upper case counts as misspelt. A row can be at most 1 MiB.
+- In the farm's three files, columns may be in any order. A limit's name in upper case is an unknown
+  column, and only the first unknown one is named. A row can be at most 1 MiB.
 - Of equally good notches on a plot, the lowest is used, however far down it is. Of batches with the
   same target, the earlier get the better plots. Nothing tries to keep a batch on one plot.
 - A plot's conflicts are those of its notches: its highest table is its top notch, and the heights

@@ -137,8 +137,9 @@ to be measured from the same datum.
 | `--targets` | `from_months,to_months,min_submerged_pct,ideal_submerged_pct,max_submerged_pct,max_hot_min_per_year,min_work_min_per_year`, and any of `max_worst_year_hot_min,max_hot_spell_min,max_wait_days` |
 | `--batches` | `batch,age_months,bags`, with the most important first |
 
-Extra columns are ignored. But one in the targets that begins with `max_` or `min_`, in any case, is
-refused, since it may be a misspelt limit.
+Extra columns in the plots and the batches are ignored. In the targets, any unknown column is refused,
+since it may be meant as a limit. Only one whose heading is blank or begins with `note`, in any case,
+is ignored there, whatever it holds.
 
 Each option takes one file or value, and is refused if it's given twice. To join yearly files into
 one, name them in order of time, and keep just the first one's header:
@@ -244,7 +245,8 @@ stop with exit code 101 before it printed a result. That they never fail is only
   to the next. The fast ways to read a file, and reading it in pieces, give the same minutes or the
   same first mistake as reading it a line at a time.
 - Giving each batch the target for its age, and refusing a plot or a batch that's listed twice.
-- Reading the limits on the worst cases, and refusing one that's blank, negative or misspelt.
+- Reading the limits on the worst cases, and refusing one that's blank or negative, or an unknown
+  column in the targets.
 - Reading `--leg-step` and giving it to each plot, and printing the figures of each row's own height.
 - Refusing an option that's given twice, and the exit code for lost output.
 - Which months and hours are warned of, and which heights get a row.

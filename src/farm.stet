@@ -134,7 +134,7 @@ fn target_rows(text: Str) -> List<(Int, Target)> {
     + csv.column_names<WaitCell>()
   columns = csv.column_names<TargetRow>() + worst_columns
   header = Header.find(text, columns)
-  if header.names.first_where(name => looks_like_limit(name) and not columns.has(name))
+  if header.names.first_where(name => not columns.has(name) and not is_for_notes(name))
       is some(name) {
     fail at(header.line, "{name}: there's no limit with this name")
   }
@@ -161,9 +161,10 @@ fn target_rows(text: Str) -> List<(Int, Target)> {
   })
 }
 
-fn looks_like_limit(column: Str) -> Bool {
-  name = unicode.trim(column).lower_ascii()
-  name.starts_with("max_") or name.starts_with("min_")
+// The targets may ignore only these columns, since any other could be meant as a limit.
+fn is_for_notes(heading: Str) -> Bool {
+  name = unicode.trim(heading).lower_ascii()
+  name.is_empty() or name.starts_with("note")
 }
 
 // Returns none if the sheet has no such column, or the row sets no limit.

@@ -160,7 +160,7 @@ test limit_mistake {
   "max_wait_days,max_wait_days", "none,1" => "line 1: two columns have the same name"
 }
 
-test "an unknown column that looks like a limit is refused by name" {
+test "an unknown column in the targets is refused by name" {
   name = each(
     "max_wait_day",
     "MAX_WAIT_DAYS",
@@ -168,6 +168,12 @@ test "an unknown column that looks like a limit is refused by name" {
     "max_",
     "min_submerged",
     "\u{a0}max_wait_days",
+    "minimum",
+    "max",
+    "tide_max_m",
+    "wait_days",
+    "not",
+    "my notes",
   )
   sheet = target_with("note, {name}", "x,{each("", "none", "5")}").replace(",", each(",", ";"))
   expect parse_targets(sheet) fails BadSheet {
@@ -231,8 +237,9 @@ test "however a limit's heading is typed, the limit is used or the heading is na
   }
 }
 
-test "other extra columns are ignored, and so are any in the other sheets" {
-  expect worst_limits(target_with("minimum,max,tide_max_m,wait_days", "a,b,c,d")) is none
+test "the targets' notes and blank headings are ignored, as is any extra in the other sheets" {
+  heading = each("", " ", "\u{a0}", "note", " NOTES", "Note on max_wait_days")
+  expect worst_limits(target_with("{heading},{heading}", "a,5")) is none
   expect parse_plots("{plot_header.trim()},max_load\na,1,0,1,5,x").size == 1
   expect parse_batches("{batch_header.trim()},min_size\na,1,5,x", parse_targets(two_targets)).size
     == 1
