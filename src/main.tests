@@ -911,6 +911,14 @@ test "a limit under the output's heading is refused, and isn't dropped" with sce
   })
 }
 
+test "ditto marks in the notes can't swallow a batch" with scenarios {
+  sheet = "batch,age_months,bags,note\na,6,100,hatchery\nb,6,200,\"\nc,6,300,\"\n"
+  with_tool(() => {
+    expect plan_sheets([("batches", sheet)])
+      == refusal("batches: line 3: a quote isn't closed before the end of the line")
+  })
+}
+
 test "notes, extra columns and quotes within a line don't change a plan" with scenarios {
   plot_sheet =
     "plot,ground_m,min_legs_m,max_legs_m,bags,surveyed\nAr Roc’h,1.90,0.40,0.90,1000,2023\n"
