@@ -55,6 +55,56 @@ test "no extra column, and no order of columns, changes what a sheet says" (seed
     == [Plot { name: "Île Verte", ground: 210, lowest: 210, highest: 310, capacity: 500 }]
 }
 
+type Sheet = plots | targets | batches
+
+// A header, and then rows that are all valid together.
+fn Sheet.line(self, number: Int) -> Text {
+  match self {
+    :plots => if number == 0 { plot_header.trim() } else { "p{number},1,0,1,5" }
+    :targets => if number == 0 { target_header.trim() } else { "{number},{number},0,50,100,0,0" }
+    :batches => if number == 0 { batch_header.trim() } else { "b{number},1,5" }
+  }
+}
+
+fn Sheet.count_rows(self, text: Str) -> Int {
+  match self {
+    :plots => parse_plots(text).size
+    :targets => parse_targets(text).size
+    :batches => parse_batches(text, parse_targets(two_targets)).size
+  }
+}
+
+test "every line of a sheet is a row, or the first that runs on is refused" (
+  sheet: Sheet,
+  seed: u64,
+) {
+  var rng = random.new(seed)
+  whole: List<Text> = ["note", "\"note, \"\"dry\"\"\"", "\"\"", ""]
+  running_on: List<Text> = [
+    "\"", "\"note", "\"note\"\"", "\"\n\"", "\"note\r\n\nmore\"", "\"note\rmore\"",
+  ]
+  ending = one_of(edit rng, ["\n", "\r\n"])
+  row_count = 1 + rng.below(5)
+
+  var text = "", first_bad_line: Int? = none
+  for number in 0..=row_count {
+    text.add(ending.repeat(rng.below(2)))
+    runs_on = rng.below(4) == 0
+    if runs_on and first_bad_line is none { first_bad_line = text.count("\n") + 1 }
+    note = one_of(edit rng, if runs_on { running_on } else { whole })
+    text.add("{sheet.line(number)},{note}{ending}")
+  }
+
+  if rng.below(2) == 0 { text = text.replace(",", ";") }
+  if first_bad_line is some(line) {
+    expect sheet.count_rows(text) fails BadSheet {
+      message: "line {line}: a quote isn't closed before the end of the line",
+    }
+  } else {
+    expect sheet.count_rows(text) == row_count
+  }
+}
+
 test "a column that's needed can't be there twice" {
   expect parse_batches(
     "batch,age_months,bags,bags\na,1,5,6",
