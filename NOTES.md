@@ -15,7 +15,8 @@
 3. No plot receives more bags than it holds.
 4. Every batch that's assigned meets all its limits, at a height that its plot's tables can be set
    to.
-5. No bag goes missing: a batch is placed in full, or I'm told that it wasn't.
+5. No bag goes missing: every batch that I list is placed in full, or I'm told that it wasn't, or the
+   run is refused.
 6. A batch is only turned away if it really can't fit, and every conflict that I'm shown is real.
 7. A hole in the records is never counted as if it had been measured, and a minute that has both a
    level and a temperature is counted just once.
@@ -68,7 +69,8 @@
 - Plots' names are unique, and so are batches', whatever their case, the width of their spaces or the
   way an accent was typed. Each has at most a billion bags, and only a plot may have none.
 - In the farm's three files, columns may be in any order. A limit's name in upper case is an unknown
-  column, and only the first unknown one is named. A row can be at most 1 MiB.
+  column, and only the first unknown one is named. A row can be at most 1 MiB. A CR by itself in a
+  quoted cell counts as running onto another line.
 - Of equally good notches on a plot, the lowest is used, however far down it is. Of batches with the
   same target, the earlier get the better plots. Nothing tries to keep a batch on one plot.
 - A plot's conflicts are those of its notches: its highest table is its top notch, and the heights

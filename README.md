@@ -141,6 +141,10 @@ Extra columns in the plots and the batches are ignored. In the targets, any unkn
 since it may be meant as a limit. Only one whose heading is blank or begins with `note`, in any case,
 is ignored there, whatever it holds.
 
+In those three files, a cell that runs onto another line is refused, even in a header or an ignored
+column, since a stray `"` could hide a row. Quoted cells within one line are fine, so a ditto mark is
+written `""""`, as a spreadsheet saves it.
+
 Each option takes one file or value, and is refused if it's given twice. To join yearly files into
 one, name them in order of time, and keep just the first one's header:
 
@@ -244,6 +248,7 @@ stop with exit code 101 before it printed a result. That they never fail is only
 - Parsing the files, cutting them into pieces, and passing the pieces and the options from one stage
   to the next. The fast ways to read a file, and reading it in pieces, give the same minutes or the
   same first mistake as reading it a line at a time.
+- Reading every line of the farm's files as a row, or refusing the first whose cell runs on.
 - Giving each batch the target for its age, and refusing a plot or a batch that's listed twice.
 - Reading the limits on the worst cases, and refusing one that's blank or negative, or an unknown
   column in the targets.

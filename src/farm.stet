@@ -202,20 +202,28 @@ fn at(line: Int, problem: Str) -> BadSheet { BadSheet { message: "line {line}: {
 
 fn unreadable(line: Int, kind: csv.ErrorKind) -> BadSheet { at(line, "{kind.message()}") }
 
+// For some editors, a CR by itself ends a line.
+fn has_line_break(text: Str) -> Bool { text.has('\n') or text.has('\r') }
+
 // A sheet's first row, as it reads with this separator. It has no names if it can't be read so.
 data Header { separator: csv.Separator, line: Int, names: List<Text> }
 
 fn Header.read(text: Str, separator: csv.Separator) -> Header {
   var reader = csv.reader(text, separator)
-  has_row = reader.next() catch _ { false }
+  has_row = (reader.next() catch _ { false }) and not reader.row.any(cell => has_line_break(cell))
   names: List<Text> = if has_row { reader.row.map(name => Text(name.trim())) } else { [] }
   Header { separator, line: reader.line, names }
 }
 
 // The separator is the one that finds the columns, since an extra heading may contain the other.
+// If neither can read the header, the commoner one will say best what's wrong with it.
 fn Header.find(text: Str, columns: [Text]) -> Header {
   header = [Header.read(text, ','), Header.read(text, ';')].max_by(
-    each => (columns.count(column => each.names.has(column)), each.names.size)
+    each => (
+      columns.count(column => each.names.has(column)),
+      each.names.size,
+      if each.names.is_empty() { text.bytes.count(byte => byte == each.separator) } else { 0 },
+    )
   ) else panic("there are two")
 
   // Only extra columns may share a name.
@@ -255,14 +263,16 @@ fn read_rows<Row: Owned>(
   var found = List<(Int, Row)>()
   for line in text.split_inclusive('\n') {
     match reader.add_line(line) {
-      :need_input => {}
       :invalid(kind) => fail unreadable(reader.error_line(), kind)
+      // CSV lets a quoted cell run onto other lines, but two stray quotes would then hide rows.
+      _ if reader.is_mid_row() or has_line_break(line.trim_end()) =>
+        fail at(reader.line, "a quote isn't closed before the end of the line")
+      :need_input => {}
       :row if reader.row.all(cell => cell.is_blank()) => {}
       :row => found.push((reader.line, read(reader)))
     }
   }
 
-  if reader.end() is :invalid(kind) { fail unreadable(reader.error_line(), kind) }
   if found.is_empty() {
     fail BadSheet { message: "expected a header and at least one row" }
   }

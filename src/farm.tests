@@ -19,19 +19,19 @@ test "a plot's tables stand on its ground" {
     == [Plot { name: "Île Verte", ground: 210, lowest: 250, highest: 295, capacity: 500 }]
 }
 
-test "extra columns may share a heading, or have a semicolon or a line break in one" {
+test "extra columns may share a heading, or have a semicolon or a comma in one" {
   text = each(
     "batch,age_months,bags,note,note\na,1,5,x,y",
     "batch,age_months,bags,origin; size\na,1,5,x",
-    "\"sorted\non\";batch;age_months;bags\nx;a;1;5",
+    "\"sorted, on\";batch;age_months;bags\nx;a;1;5",
   )
   expect parse_batches(text, parse_targets(two_targets))
     == [Batch { name: "a", age_months: 1, bags: 5, target: 1 }]
 }
 
-// Anything that a person might put in a column of their own.
+// Anything that a person might put in a column of their own, on one line.
 fn any_note(edit rng: random.Rng) -> Text {
-  parts: List<Text> = ["note", "é", "1,5", ",", ";", " ", "\"", "\n", "\r\n", ";bags;", ",plot,"]
+  parts: List<Text> = ["note", "é", "1,5", ",", ";", " ", "\"", ";bags;", ",plot,"]
   List.filled_by(rng.below(4), _ => one_of(edit rng, parts)).join("")
 }
 
@@ -140,18 +140,20 @@ fn plot_mistake(lines: Str) -> Text {
 }
 
 test plot_mistake {
-  ""                            => "expected a header and at least one row"
-  "a,1,0,1,5\n\na,2,0,1,5"      => "line 4: there's already a plot called a"
-  "a,1,0.6,0.5,5"               => "line 2: min_legs_m is above max_legs_m"
-  "a,29.5,0,0.51,5"             => "line 2: the tables would be above 30 m"
-  "a,29.5,0,0.5,0"              => "none"
-  "a,1,-1,1,5"                  => "line 2: min_legs_m: has to be from 0 to 30 m"
-  "a,1.005,0,1,5"               => "line 2: ground_m: must be a number with at most 2 decimal places"
-  "a,1,0,1,-5"                  => "line 2: bags: has to be from 0 to a billion"
-  " ,1,0,1,5"                   => "line 2: plot: can't be blank"
-  "a,1,0,1,5\n\"b,1,0,1,5\nc"   => "line 3: a quote isn't closed"
-  "\"a\nb\",1,0,1,5\nc,1,1,0,5" => "line 4: min_legs_m is above max_legs_m"
-  "a,1,0,1"                     => "line 2: a row has a different number of cells than the header"
+  ""                             => "expected a header and at least one row"
+  "a,1,0,1,5\n\na,2,0,1,5"       => "line 4: there's already a plot called a"
+  "a,1,0.6,0.5,5"                => "line 2: min_legs_m is above max_legs_m"
+  "a,29.5,0,0.51,5"              => "line 2: the tables would be above 30 m"
+  "a,29.5,0,0.5,0"               => "none"
+  "a,1,-1,1,5"                   => "line 2: min_legs_m: has to be from 0 to 30 m"
+  "a,1.005,0,1,5"                => "line 2: ground_m: must be a number with at most 2 decimal places"
+  "a,1,0,1,-5"                   => "line 2: bags: has to be from 0 to a billion"
+  " ,1,0,1,5"                    => "line 2: plot: can't be blank"
+  "a,1,0,1,5\n\"b,1,0,1,5\nc"    => "line 3: a quote isn't closed before the end of the line"
+  "\"a\nb\",1,0,1,5\nc,1,1,0,5"  => "line 2: a quote isn't closed before the end of the line"
+  "a,1,0,1,\"5"                  => "line 2: a quote isn't closed before the end of the line"
+  "a 5\",1,0,1,5\nb 6\",1,0,1,5" => "line 2: an unquoted cell contains a quote"
+  "a,1,0,1"                      => "line 2: a row has a different number of cells than the header"
 }
 
 fn target_mistake(line: Str) -> Text {
