@@ -919,6 +919,26 @@ test "ditto marks in the notes can't swallow a batch" with scenarios {
   })
 }
 
+test "a curly apostrophe doesn't let a plot be filled twice" with scenarios {
+  sheet = """
+    plot,ground_m,min_legs_m,max_legs_m,bags
+    Ar Roc'h,1.90,0.40,0.90,60
+    Ar Roc’h,1.90,0.40,0.90,60
+    """
+  with_tool(() => {
+    expect plan_sheets([("plots", sheet)])
+      == refusal("plots: line 3: there's already a plot called Ar Roc’h")
+  })
+}
+
+test "invisible characters don't let a batch be placed twice" with scenarios {
+  again = "nais\u{ad}sain\u{200b}"
+  with_tool(() => {
+    expect plan_sheets([("batches", "batch,age_months,bags\nnaissain,3,100\n{again},3,100\n")])
+      == refusal("batches: line 3: there's already a batch called {again}")
+  })
+}
+
 test "notes, extra columns and quotes within a line don't change a plan" with scenarios {
   plot_sheet =
     "plot,ground_m,min_legs_m,max_legs_m,bags,surveyed\nAr Roc’h,1.90,0.40,0.90,1000,2023\n"
