@@ -320,6 +320,47 @@ test "a name can't be repeated or left blank by typing it another way" {
   expect plot_mistake("\u{a0},1,0,1,5") == "line 2: plot: can't be blank"
 }
 
+// Types a name in one of the ways that count as the same.
+fn retyped(edit rng: random.Rng, name: Str) -> Text {
+  invisible = "\u{ad}\u{200b}\u{200c}\u{200d}\u{2060}\u{feff}".char_list()
+  var typed = ""
+  for letter in " {name} ".chars {
+    ways: List<Text> = match letter {
+      '\'' => ["'", "\u{2018}", "\u{2019}", "\u{2bc}"]
+      ' ' => [" ", "  ", "\u{a0}"]
+      'è' => ["è", "È", "e\u{300}"]
+      else => ["{letter}", "{letter}".upper_ascii()]
+    }
+
+    for part in one_of(edit rng, ways).chars {
+      if rng.below(3) == 0 { typed.push_char(one_of(edit rng, invisible)) }
+      typed.push_char(part)
+    }
+  }
+
+  typed.trim()
+}
+
+test "two names are the same just if they're ways of typing one name" (seed: u64) {
+  var rng = random.new(seed)
+  names: List<Text> = ["roc'h è", "roch è", "roc''h è", "roc`h è", "roc′h è", "roc'hè", "roc'h-è"]
+  for name in names {
+    other = one_of(edit rng, [name, one_of(edit rng, names)])
+    (first, second) = (retyped(edit rng, name), retyped(edit rng, other))
+    plot_rows = "{first},1,0,1,5\n{second},1,0,1,5"
+    batch_rows = "{first},1,5\n{second},1,5"
+    if name == other {
+      expect plot_mistake(plot_rows) == "line 3: there's already a plot called {second}"
+      expect batch_mistake(batch_rows) == "line 3: there's already a batch called {second}"
+    } else {
+      expect parse_plots(plot_header + plot_rows).map(plot => plot.name) == [first, second]
+      expect parse_batches(batch_header + batch_rows, parse_targets(two_targets))
+          .map(batch => batch.name)
+        == [first, second]
+    }
+  }
+}
+
 test "names that differ by an accent or a space are different" {
   expect plot_mistake("Pré 1,1,0,1,5\nPre 1,1,0,1,5\nPré1,1,0,1,5") == "none"
 }
