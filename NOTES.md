@@ -66,8 +66,7 @@
 - A batch keeps its age's target for the whole plan, even if it's a month from the next range.
 - A batch may be split between plots. When there isn't room for every batch, the one that's listed
   later gives way.
-- Plots' names are unique, and so are batches', whatever their case, the width of their spaces or the
-  way an accent was typed. Each has at most a billion bags, and only a plot may have none.
+- A plot or a batch has at most a billion bags, and only a plot may have none.
 - In the farm's three files, columns may be in any order. A limit's name in upper case is an unknown
   column, and only the first unknown one is named. A row can be at most 1 MiB. A CR by itself in a
   quoted cell counts as running onto another line.

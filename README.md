@@ -145,6 +145,12 @@ In those three files, a cell that runs onto another line is refused, even in a h
 column, since a stray `"` could hide a row. Quoted cells within one line are fine, so a ditto mark is
 written `""""`, as a spreadsheet saves it.
 
+A plot or a batch that's listed twice is refused. Names are the same whatever their case, the width of
+their spaces or the way an accent was typed. U+2018, U+2019 and U+02BC count as the straight apostrophe,
+so `Ar Roc’h` is `Ar Roc'h`, and the invisible U+00AD, U+200B to U+200D, U+2060 and U+FEFF are ignored.
+**Other names that look alike stay different,** such as `Ar Roc´h`, or one with a zero for an O. Names
+are printed as they were typed.
+
 Each option takes one file or value, and is refused if it's given twice. To join yearly files into
 one, name them in order of time, and keep just the first one's header:
 

@@ -361,6 +361,10 @@ test "two names are the same just if they're ways of typing one name" (seed: u64
   }
 }
 
+test "a letter that's spelt with an apostrophe is the same with any of them" {
+  expect plot_mistake("ŉ,1,0,1,5\n{each("'", "’", "ʼ")}n,1,0,1,5").contains("already")
+}
+
 test "names that differ by an accent or a space are different" {
   expect plot_mistake("Pré 1,1,0,1,5\nPre 1,1,0,1,5\nPré1,1,0,1,5") == "none"
 }
