@@ -273,6 +273,49 @@ test "plan warns of still water too, but a run that's refused prints only its er
   })
 }
 
+fn still_air_warning(temperature: Str, first: Str, last: Str) -> Text {
+  "oysters: warning: the air stays at {temperature} °C from {first}Z to {last}Z, "
+    + "so the thermometer may have failed\n"
+}
+
+test "a day of still air is warned of in UTC, though a minute less isn't" with scenarios {
+  temperatures = """
+    time;air_c
+    2024-07-01T00:00:00+02:00;-9,9
+    2024-07-01T23:58:00+02:00;-9,9
+    2024-07-03T00:00:00+02:00;-9,9
+    2024-07-03T23:59:00+02:00;-9,90
+    2024-07-04T00:00:00+02:00;17,5
+    """
+  with_tool(() => {
+    write_file("water", rising_tide.replace("07-01", "07-03"))
+    write_file("air", temperatures)
+    expect_still("--air-gap 24h", "2.50 50 0 40 50.0 0 210384", [
+      still_air_warning("-9.90", "2024-07-02T22:00", "2024-07-03T21:59"),
+    ])
+  })
+}
+
+test "both commands warn of still air after still water, unless they're refused" with scenarios {
+  command = "{each("heights {records}", plan_command)} {long_gaps}"
+  with_tool(() => {
+    expected = run_command(command)
+    write_file("water", "{water}\n2024-07-09T00:00:00Z,0\n2024-07-10T00:00:00Z,0\n")
+    write_file("air", "{air}\n2024-07-05T00:00:00Z,0.0\n2024-07-06T00:00:00Z,0.0\n")
+    result = run_command(command)
+    expect (result.exit_code, result.stdout) == (expected.exit_code, expected.stdout)
+    expect result.stderr.starts_with(
+      still_warning("0.000", "2024-07-09T00:00", "2024-07-10T00:00")
+        + still_air_warning("0.00", "2024-07-05T00:00", "2024-07-06T00:00")
+        + only_a_july_noon
+    )
+
+    write_file("water", "time,level_m\n")
+    expect run_command(command)
+      == refusal("no minute has both a water level and an air temperature")
+  })
+}
+
 test "records may have a byte-order mark, CR LF and very long lines" with scenarios {
   with_tool(() => {
     expected = run_command("heights {records}")
