@@ -42,17 +42,22 @@ def by_minute(path, scale, max_gap):
             start, first = end, last
 
 
-def still_warnings(water_gap):
-    """Looks at every minute of water.csv. Minutes in a row have the same number less their place."""
-    warnings = []
-    minutes = enumerate(by_minute("water.csv", 1000, water_gap))
-    for (_, level), stretch in groupby(minutes, lambda each: (each[1][0] - each[0], each[1][1])):
+def still_stretches(path, scale, max_gap):
+    """Looks at every minute. Minutes in a row have the same number less their place."""
+    minutes = enumerate(by_minute(path, scale, max_gap))
+    for (_, value), stretch in groupby(minutes, lambda each: (each[1][0] - each[0], each[1][1])):
         numbers = [minute for _, (minute, _) in stretch]
         if len(numbers) >= 1440:
             first, last = (datetime(1970, 1, 1) + timedelta(minutes=numbers[at]) for at in (0, -1))
-            warnings.append(f"oysters: warning: the water stays at {level / 1000:.3f} m from {first:%Y-%m-%dT%H:%MZ} "
-                            f"to {last:%Y-%m-%dT%H:%MZ}, so the gauge may have failed")
-    return warnings
+            yield value / scale, f"from {first:%Y-%m-%dT%H:%MZ} to {last:%Y-%m-%dT%H:%MZ}"
+
+
+def still_warnings(water_gap, air_gap):
+    water = [f"oysters: warning: the water stays at {level:.3f} m {when}, so the gauge may have failed"
+             for level, when in still_stretches("water.csv", 1000, water_gap)]
+    air = [f"oysters: warning: the air stays at {celsius:.2f} °C {when}, so the thermometer may have failed"
+           for celsius, when in still_stretches("air.csv", 100, air_gap)]
+    return water + air
 
 
 def sun_times(day, declination, minutes_fast):
