@@ -34,18 +34,18 @@ pub proof fn consecutive(points: [Point], first: Int, minute: Int) {
   if points.size > 0 { consecutive(points[..points.size - 1], first, minute) }
 }
 
-// The water is known at this minute, and has this level.
-pub spec fn is_at(water: [Point], minute: Int, level: Int) -> Bool {
-  water.has(Point { minute, value: level })
+// This minute is known, and has this value.
+pub spec fn is_at(points: [Point], minute: Int, value: Int) -> Bool {
+  points.has(Point { minute, value })
 }
 
-pub spec fn stays_at(water: [Point], first: Int, end: Int, level: Int) -> Bool {
-  every minute in first..end { is_at(water, minute, level) }
+pub spec fn stays_at(points: [Point], first: Int, end: Int, value: Int) -> Bool {
+  every minute in first..end { is_at(points, minute, value) }
 }
 
-pub spec fn has_one_level_a_minute(water: [Point]) -> Bool {
-  every one in water {
-    every other in water {
+pub spec fn has_one_value_a_minute(points: [Point]) -> Bool {
+  every one in points {
+    every other in points {
       if one.minute == other.minute { one.value == other.value }
     }
   }

@@ -110,7 +110,7 @@ pub fn Record.of(take counters: List<Counter>) -> Record? {
     are_lined_up(result?.bins.added else [], water, air, site)
   }
 
-  claim if result is some(record) and plain.has_one_level_a_minute(water) {
+  claim if result is some(record) and plain.has_one_value_a_minute(water) {
     still.are_stretches_of(record.still_water, water)
   }
 

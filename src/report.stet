@@ -18,7 +18,7 @@ pub fn summary(coverage: Coverage, tally: Tally) -> Text {
 type ToTheMillimetre = Decimal(3)
 
 pub fn still_warning(stretch: Flat) -> Text {
-  "the water stays at {ToTheMillimetre.units(stretch.level)} m "
+  "the water stays at {ToTheMillimetre.units(stretch.value)} m "
     + "from {in_utc(stretch.first)} to {in_utc(stretch.end - 1)}, so the gauge may have failed"
 }
 

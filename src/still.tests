@@ -1,16 +1,16 @@
 import random
 import ./made_up { one_of }
 import ./series { Run }
-import ./units { Level }
+import ./units { Sample }
 
-// Makes up runs of levels that stay the same for a moment or for about a day, with holes between.
+// Makes up runs of values that stay the same for a moment or for about a day, with holes between.
 fn any_runs(edit rng: random.Rng) -> List<Run> {
   var runs = List<Run>(), first_minute = -rng.below(2) * rng.below(3000)
   for _ in 0..rng.below(4) {
-    var values = List<Level>()
+    var values = List<Sample>()
     for _ in 0..1 + rng.below(7) {
       minutes = one_of(edit rng, [1, 1, 2, 719, 720, 1438, 1439, 1440, 1441, 2880])
-      values.grow_by(minutes, Level(rng.below(3) - 1))
+      values.grow_by(minutes, Sample(rng.below(3) - 1))
     }
 
     runs.push(Run { first_minute, values })
@@ -25,9 +25,9 @@ fn plain_stretches(runs: [Run]) -> List<Flat> {
   var found = List<Flat>()
   for run in runs {
     var first = run.first_minute
-    for same in run.values.chunks_by(level => level) {
+    for same in run.values.chunks_by(value => value) {
       if same.size >= 1440 {
-        found.push(Flat { first, end: first + same.size, level: same[0] })
+        found.push(Flat { first, end: first + same.size, value: same[0] })
       }
 
       first += same.size
@@ -38,7 +38,7 @@ fn plain_stretches(runs: [Run]) -> List<Flat> {
 }
 
 // Each watch stands for a core.
-test "the stretches are a plain look's, however the levels are cut up and shared out" (seed: u64) {
+test "the stretches are a plain look's, however the values are cut up and shared out" (seed: u64) {
   var rng = random.new(seed), pieces = List<Run>()
   runs = any_runs(edit rng)
   for run in runs {
@@ -65,10 +65,10 @@ test "the stretches are a plain look's, however the levels are cut up and shared
 test "of a tide that comes in order, only the two ends are held, even if it's full of holes" {
   (size, hole) = (each(1, 100, 4096), each(0, 1, 600))
   var watch = Watch.new(), minute = 0
-  for piece in List.filled_by(10_000, at => Level(at)).chunks(size) {
+  for piece in List.filled_by(10_000, at => Sample(at)).chunks(size) {
     watch.add(minute, piece)
     minute += piece.size + hole
   }
 
-  expect watch.kept == [Flat { first: 0, end: 1, level: 0 }] and watch.latest?.level == 9999
+  expect watch.kept == [Flat { first: 0, end: 1, value: 0 }] and watch.latest?.value == 9999
 }

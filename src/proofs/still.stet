@@ -1,57 +1,57 @@
 // What a watch has seen, and why its long flats, once they're joined, are the still stretches.
 part of still
 
-proof fn are_seen(before: [Point], first: Int, levels: [Level]) {
-  spec points = plain.by_minute(first, levels)
-  claim every minute in first..first + levels.size {
-    plain.is_at(before + points, minute, levels[minute - first])
+proof fn are_seen(before: [Point], first: Int, values: [Sample]) {
+  spec points = plain.by_minute(first, values)
+  claim every minute in first..first + values.size {
+    plain.is_at(before + points, minute, values[minute - first])
   }
 }
 
-spec fn has_every_still_day(flats: [Flat], water: [Point]) -> Bool {
-  every first: Int, level: Int, minute: Int {
-    if plain.stays_at(water, first, first + 1440, level) and first <= minute < first + 1440 {
-      covers(flats, minute, level)
+spec fn has_every_still_day(flats: [Flat], points: [Point]) -> Bool {
+  every first: Int, value: Int, minute: Int {
+    if plain.stays_at(points, first, first + 1440, value) and first <= minute < first + 1440 {
+      covers(flats, minute, value)
     }
   }
 }
 
-proof fn long_ones_are_stretches(flats: [Flat], water: [Point]) {
+proof fn long_ones_are_stretches(flats: [Flat], points: [Point]) {
   require are_apart(flats)
-  require every flat in flats { plain.stays_at(water, flat.first, flat.end, flat.level) }
+  require every flat in flats { plain.stays_at(points, flat.first, flat.end, flat.value) }
 
   spec long = flats.filter(flat => flat.end - flat.first >= 1440)
-  claim if has_every_still_day(flats, water) { are_stretches_of(long, water) }
+  claim if has_every_still_day(flats, points) { are_stretches_of(long, points) }
 
-  if has_every_still_day(flats, water) {
+  if has_every_still_day(flats, points) {
     prove every flat in flats {
       if flat.end - flat.first >= 1440 {
-        plain.stays_at(water, flat.first, flat.end, flat.level)
-          and not plain.is_at(water, flat.first - 1, flat.level)
-          and not plain.is_at(water, flat.end, flat.level)
+        plain.stays_at(points, flat.first, flat.end, flat.value)
+          and not plain.is_at(points, flat.first - 1, flat.value)
+          and not plain.is_at(points, flat.end, flat.value)
       }
     } by {
-      if flat.end - flat.first >= 1440 { has_true_ends(flats, flat, water) }
+      if flat.end - flat.first >= 1440 { has_true_ends(flats, flat, points) }
     }
 
-    prove every first: Int, level: Int {
-      if plain.stays_at(water, first, first + 1440, level) { covers(long, first, level) }
+    prove every first: Int, value: Int {
+      if plain.stays_at(points, first, first + 1440, value) { covers(long, first, value) }
     } by {
-      if plain.stays_at(water, first, first + 1440, level) {
-        day_is_in_a_long_one(flats, first, level)
+      if plain.stays_at(points, first, first + 1440, value) {
+        day_is_in_a_long_one(flats, first, value)
       }
     }
   }
 }
 
-proof fn still_days_may_be_still(water: [Point]) {
-  require plain.has_one_level_a_minute(water)
-  claim every first: Int, level: Int {
-    if plain.stays_at(water, first, first + 1440, level) { may_be_still(water, first, level) }
+proof fn still_days_may_be_still(points: [Point]) {
+  require plain.has_one_value_a_minute(points)
+  claim every first: Int, value: Int {
+    if plain.stays_at(points, first, first + 1440, value) { may_be_still(points, first, value) }
   } by {
-    if plain.stays_at(water, first, first + 1440, level) {
-      prove every point in water {
-        if first <= point.minute < first + 1440 { plain.is_at(water, point.minute, level) }
+    if plain.stays_at(points, first, first + 1440, value) {
+      prove every point in points {
+        if first <= point.minute < first + 1440 { plain.is_at(points, point.minute, value) }
       }
     }
   }
@@ -59,31 +59,32 @@ proof fn still_days_may_be_still(water: [Point]) {
 
 proof fn is_whole(flats: [Flat], flat: Flat) {
   require are_apart(flats), flats.has(flat)
-  claim not covers(flats, flat.first - 1, flat.level) and not covers(flats, flat.end, flat.level)
+  claim not covers(flats, flat.first - 1, flat.value) and not covers(flats, flat.end, flat.value)
 }
 
 // With one more minute at either end, there'd be a still day that the flats don't cover.
-proof fn has_true_ends(flats: [Flat], flat: Flat, water: [Point]) {
+proof fn has_true_ends(flats: [Flat], flat: Flat, points: [Point]) {
   require are_apart(flats), flats.has(flat), flat.end - flat.first >= 1440
-  require has_every_still_day(flats, water), plain.stays_at(water, flat.first, flat.end, flat.level)
-  claim not plain.is_at(water, flat.first - 1, flat.level)
-  claim not plain.is_at(water, flat.end, flat.level)
+  require has_every_still_day(flats, points),
+    plain.stays_at(points, flat.first, flat.end, flat.value)
+  claim not plain.is_at(points, flat.first - 1, flat.value)
+  claim not plain.is_at(points, flat.end, flat.value)
 
   is_whole(flats, flat)
-  if plain.is_at(water, flat.first - 1, flat.level) {
-    prove plain.stays_at(water, flat.first - 1, flat.end, flat.level)
+  if plain.is_at(points, flat.first - 1, flat.value) {
+    prove plain.stays_at(points, flat.first - 1, flat.end, flat.value)
   }
 
-  if plain.is_at(water, flat.end, flat.level) {
-    prove plain.stays_at(water, flat.first, flat.end + 1, flat.level)
+  if plain.is_at(points, flat.end, flat.value) {
+    prove plain.stays_at(points, flat.first, flat.end + 1, flat.value)
   }
 }
 
-proof fn day_is_in_a_long_one(flats: [Flat], first: Int, level: Int) {
-  require are_apart(flats), every minute in first..first + 1440 { covers(flats, minute, level) }
-  claim covers(flats.filter(flat => flat.end - flat.first >= 1440), first, level)
+proof fn day_is_in_a_long_one(flats: [Flat], first: Int, value: Int) {
+  require are_apart(flats), every minute in first..first + 1440 { covers(flats, minute, value) }
+  claim covers(flats.filter(flat => flat.end - flat.first >= 1440), first, value)
 
-  if flats.first_where(each => each.first <= first < each.end and each.level == level)
+  if flats.first_where(each => each.first <= first < each.end and each.value == value)
       is some(flat) {
     is_whole(flats, flat)
   }
