@@ -21,8 +21,8 @@
 7. A hole in the records is never counted as if it had been measured, and a minute that has both a
    level and a temperature is counted just once.
 8. Every file that I name is read, or the run is refused.
-9. I'm warned of every still stretch of a day or more, just once, with its true ends, and of nothing
-   shorter.
+9. I'm warned of every stretch of still water or still air of a day or more, just once, with its true
+   ends, and of nothing shorter, from a pipe or a file, on any number of cores.
 10. Every limit in my targets is used, or the run is refused.
 11. Every table in a plan has its legs on one of its plot's notches: `min_legs_m`, and each whole
     `--leg-step` above that, as far as `max_legs_m`.
@@ -46,12 +46,13 @@
   those on the worst year, the hot spell and the wait guard against one bad summer or one long wait.
 - Uneven records get a warning, and don't stop a plan. One names each month that has under three
   quarters of the best month's coverage. Another does the same for the hours of the day, in UTC.
-  Neither changes the figures or the exit code. Holes that follow the heat or the tide may pass
-  unwarned.
-- Still water counts measured and interpolated minutes alike, and a hole in the water or a different
-  level ends it. Each stretch gets one line on standard error, with its level and its first and last
-  minutes in UTC. These come in order of time, before the other warnings, and change neither the
-  figures nor the exit code. A run that's refused prints only its error.
+  Holes that follow the heat or the tide may pass unwarned.
+- Still water and still air count measured and interpolated minutes alike, and a hole in their own
+  record or a different value ends them. Each stretch gets one line, with its value and its first and
+  last minutes in UTC. The water's come first and then the air's, each in order of time, before the
+  other warnings.
+- Warnings go to standard error, and change neither the figures nor the exit code. A run that's
+  refused prints only its error.
 - Short low tides count in the workable minutes, even if they're too short for a visit. Both can be
   on any day of the week.
 - A run that the records' start, their end or a hole cuts short is only a visit if what's left is long

@@ -169,6 +169,10 @@ They need the same separator, and each needs its header on its first line.
   row, whether or not they have a temperature. Each such stretch gets a warning, since the gauge may
   have failed, but it's still counted. So if your gauge writes a marker such as 0.000 or -9.999, leave
   those values empty. Markers that last less than a day are counted as levels, unannounced.
+- The air is **still** likewise, when it has the same temperature, to the hundredth, at 1,440 or more
+  minutes in a row, whether or not they have a level. A hole in the air ends a stretch. Each gets a
+  warning, since the thermometer may have failed, and is still counted. Air that sticks for under a
+  day gets no warning, even if it does so every afternoon.
 - A table is **submerged** when the water is above its top, and **hot and dry** when it isn't and the
   air is at least 28 °C (`--hot`). It's **workable** from sunrise to sunset while the water is at
   least 0.10 m below its top (`--clearance`). In a plan, the water on the plot also has to be at most
@@ -221,9 +225,9 @@ Three gaps apply to all the proofs and checks below:
   longer than its figure.
 - Raising a table never increases its time underwater, never lowers its worst year or its hot spell,
   and never lengthens its wait.
-- Every stretch of still water is found just once, in order of time and with its true ends, and
-  nothing shorter than a day is. That holds on any number of cores, so long as no minute is given two
-  levels.
+- Every stretch of still water or still air is found just once, in order of time and with its true
+  ends, and nothing shorter than a day is. That holds on any number of cores, so long as no minute is
+  given two levels or two temperatures.
 
 **Proved of the planning:**
 - Every assigned batch is on one of its plot's notches, and meets all its limits there, with no
@@ -261,8 +265,8 @@ stop with exit code 101 before it printed a result. That they never fail is only
 - Reading `--leg-step` and giving it to each plot, and printing the figures of each row's own height.
 - Refusing an option that's given twice, and the exit code for lost output.
 - Which months and hours are warned of, and which heights get a row.
-- The warnings of still water, against a look at every minute, from a pipe and from a file on one
-  core or several.
+- The warnings of still water and still air, against a look at every minute, from a pipe and from a
+  file on one core or several.
 - Sunrise and sunset, against an almanac and against other formulas.
 - All the room that's reported can really be had, no bystander is blamed, and the plan is the nearest
   to the ideals. These are compared with trying every way on small farms, and with a general

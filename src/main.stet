@@ -9,7 +9,7 @@ import ./record_files { BadInput, Source }
 import ./report
 import ./sun { Latitude, Longitude, Site }
 import ./tally { Tally }
-import ./units { DepthInMetres, HeightInMetres, Metres }
+import ./units { Degrees, DepthInMetres, HeightInMetres, Metres }
 
 // Tallies years of water levels against the heights of oyster tables, and plans where batches go.
 data Options {
@@ -58,7 +58,6 @@ data Sheets {
 
 Sheets is cli.Cli { wade as "--wade METRES", leg_step as "--leg-step METRES" }
 
-type Degrees = Decimal(2)
 type Celsius = Degrees where -90 <= it <= 60, "has to be from -90 to 60"
 type GapLength = Duration where 0s <= it <= 24h, "has to be from 0s to 24h"
 
@@ -99,9 +98,10 @@ fn count_records(options: Options, with_worst: Bool) -> Counted {
 
   coverage = record.coverage()
   counts = record.bins.add_up(options.clearance.units)
-  for warning in record.still_water.map(report.still_warning) + report.warnings(coverage) {
-    io.print_error("oysters: warning: {warning}")
-  }
+  warnings = record.still_water.map(report.still_water_warning)
+    + record.still_air.map(report.still_air_warning)
+    + report.warnings(coverage)
+  for warning in warnings { io.print_error("oysters: warning: {warning}") }
 
   Counted { tally: counts, summary: report.summary(coverage, counts) }
 }

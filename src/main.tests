@@ -190,6 +190,7 @@ test "a day of a station's marker is warned of, and still counted" with scenario
     write_file("air", "time,air_c\n2024-07-01T00:00:00Z,20\n2024-07-02T00:00:00Z,20\n")
     expect_still("--water-gap 24h --air-gap 24h", "2.50 0 0 961 0.0 0 351005", [
       still_warning("-9.999", "2024-07-01T00:00", "2024-07-01T23:59"),
+      still_air_warning("20.00", "2024-07-01T00:00", "2024-07-02T00:00"),
     ])
   })
 }

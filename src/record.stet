@@ -2,11 +2,12 @@
 part proofs/record
 
 import time
+import ./flats { ByMinute, Flat }
 import ./plain { Minute, Point }
 import ./weather { Air }
 import ./series { Run, Sink, Steady }
 import ./spans { Span, SpanSet, Spell }
-import ./still { Flat, Watch }
+import ./still { Watch }
 import ./sun { Day, Site }
 import ./tally { Bins, Stretch }
 import ./units { Level, Visit }
@@ -16,6 +17,7 @@ pub type Record {
   pub readonly covered: SpanSet,
   pub readonly bins: Bins,
   pub readonly still_water: List<Flat>,  // This includes minutes that have no temperature.
+  pub readonly still_air: List<Flat>,    // And this includes those that have no level.
 }
   claim @bins.added.size > 0 and @bins.added.size == spans.total(@covered.spans)
   // Each minute in the spans is in the bins just once, and no other is there at all.
@@ -114,6 +116,9 @@ pub fn Record.of(take counters: List<Counter>) -> Record? {
     still.are_stretches_of(record.still_water, water)
   }
 
+  claim if result is some(record) { record.still_air == air.still }
+
+  still_air = copy counters[0].air.still
   var bins = Bins.new(), counted = List<Span>(), watch = Watch.new()
   for done, counter in take counters {
     invariant match_up(counted, bins.added) and (done > 0 or bins.added == [])
@@ -130,7 +135,7 @@ pub fn Record.of(take counters: List<Counter>) -> Record? {
   }
 
   if bins.minutes == 0 { return none }
-  Record { covered: SpanSet.of(counted), bins, still_water: watch.stretches() }
+  Record { covered: SpanSet.of(counted), bins, still_water: watch.stretches(), still_air }
 }
 
 fn Counter.count_waiting(edit self) {
@@ -191,7 +196,7 @@ pub fn Counter.count(edit self, first_minute: Int, levels: [Level]) {
     first = end
   }
 
-  @watch.add(first_minute, levels)
+  @watch.add(ByMinute { first_minute, values: levels })
 }
 
 // How much of the calendar the record covers, in UTC.

@@ -1,13 +1,13 @@
 // Words the results.
 import time
 import ./farm { Farm }
+import ./flats { Flat }
 import ./limits { Limit, Tables }
 import ./plan { Plan }
 import ./record { Coverage, date_of }
-import ./still { Flat }
 import ./tables { Name, Table }
 import ./tally { Counts, Tally }
-import ./units { Days, Height, Percent, highest_height, in_metres, lowest_height }
+import ./units { Days, Degrees, Height, Percent, highest_height, in_metres, lowest_height }
 
 // What the counts are based on.
 pub fn summary(coverage: Coverage, tally: Tally) -> Text {
@@ -17,10 +17,17 @@ pub fn summary(coverage: Coverage, tally: Tally) -> Text {
 
 type ToTheMillimetre = Decimal(3)
 
-pub fn still_warning(stretch: Flat) -> Text {
-  "the water stays at {ToTheMillimetre.units(stretch.value)} m "
-    + "from {in_utc(stretch.first)} to {in_utc(stretch.end - 1)}, so the gauge may have failed"
+pub fn still_water_warning(stretch: Flat) -> Text {
+  "the water stays at {ToTheMillimetre.units(stretch.value)} m {ends(stretch)}, "
+    + "so the gauge may have failed"
 }
+
+pub fn still_air_warning(stretch: Flat) -> Text {
+  "the air stays at {Degrees.units(stretch.value)} °C {ends(stretch)}, "
+    + "so the thermometer may have failed"
+}
+
+fn ends(stretch: Flat) -> Text { "from {in_utc(stretch.first)} to {in_utc(stretch.end - 1)}" }
 
 fn in_utc(minute: Int) -> Text { "{date_of(minute)}T{clock(minute.floor_mod(1440))}Z" }
 

@@ -1,15 +1,12 @@
 // Finds where a record is still, which is the sign of a gauge or a thermometer that has failed.
 part proofs/still
 
+import ./flats { Flat, Flats }
 import ./plain { Point }
-import ./units { Sample }
+import ./spans { Span }
 
 // A record is still when it has the same value for this many minutes in a row.
 const still_minutes = 1440
-
-// The minutes from `first` up to `end`, which isn't included, all have this value. The claims speak
-// of the minute before `first`, so there has to be one.
-pub data Flat { first: Int, end: Int, value: Sample } where Int.min_value() < first < end
 
 // These are the still stretches: each of them once and in order, with its true ends, and
 // nothing shorter.
@@ -80,28 +77,34 @@ pub fn Watch.new() -> Watch {
   Watch {}
 }
 
-pub fn Watch.add(edit self, first_minute: Int, values: [Sample]) {
-  claim @seen == old @seen + plain.by_minute(first_minute, values)
+pub fn Watch.add(edit self, source: any Flats) {
+  claim @seen == old @seen + source.points()
 
-  var at: Size = 0
-  while at < values.size { at += @add_some(first_minute + at, values[at..]) }
+  all = source.minutes()
+  var minute = all.first
+  while minute < all.end {
+    invariant all.first <= minute <= all.end
+    invariant @seen == old @seen + source.points()[..minute - all.first]
+
+    minute = @add_some(source, all, minute)
+  }
 }
 
-// Takes at least one of the values, and returns how many.
-inline fn Watch.add_some(edit self, minute: Int, values: [Sample]) -> Size {
-  require not values.is_empty()
-  claim 0 < result <= values.size and @seen == old @seen + plain.by_minute(minute, values[..result])
+// Takes at least this minute, and returns the next.
+inline fn Watch.add_some(edit self, source: any Flats, all: Span, minute: Int) -> Int {
+  proved require flats.are_in_a_row(source.points(), all) and all.first <= minute < all.end
+  claim minute < result <= all.end
+  claim @seen == old @seen + source.points()[minute - all.first..result - all.first]
 
-  value = values[0]
-  var flat = Flat { first: minute, end: minute + 1, value }
+  var flat = Flat { ..source.flat_at(minute), first: minute }
   match @latest {
-    some(latest) if latest.value == value and latest.end == minute => flat.first = latest.first
-    some(latest) if latest.value != value and 0 <= minute - latest.end < still_minutes => {
+    some(latest) if latest.value == flat.value and latest.end == minute => flat.first = latest.first
+    some(latest) if latest.value != flat.value and 0 <= minute - latest.end < still_minutes => {
       is_short = @floor is some(floor) and minute - floor < still_minutes
       if not is_short { @kept.push(latest) }
 
       // A flat that ends within a day of the latest is short too, so a moving tide is skipped.
-      flat = last_flat(minute, values.first_items(latest.end + still_minutes - minute))
+      flat = last_flat(source, minute, min(all.end, latest.end + still_minutes))
       @floor = if flat.first > minute { flat.first } else { latest.end }
     }
 
@@ -112,27 +115,36 @@ inline fn Watch.add_some(edit self, minute: Int, values: [Sample]) -> Size {
   }
 
   @latest = flat
-  @seen = proof_only(@seen + plain.by_minute(minute, values[..flat.end - minute]))
+  prove plain.is_at(source.points(), flat.end - 1, flat.value)
+  @seen = proof_only(@seen + source.points()[minute - all.first..flat.end - all.first])
 
   // What was forgotten lies between changes of value that have been seen, within a day.
-  proof are_seen(old @seen, minute, values[..flat.end - minute])
+  proof are_seen(old @seen, source.points(), all, minute, flat.end)
   prove if old @latest is some(latest) { plain.is_at(@seen, latest.end - 1, latest.value) }
 
-  flat.end - minute
+  flat.end
 }
 
-// The flat that these values end with.
-fn last_flat(first_minute: Int, values: [Sample]) -> Flat {
-  require not values.is_empty()
-  claim first_minute <= result.first and result.end == first_minute + values.size
-  claim every at in result.first - first_minute..values.size { values[at] == result.value }
-  claim result.first == first_minute or values[result.first - first_minute - 1] != result.value
+// The whole of the flat that the minutes from `first` up to `end` finish with.
+fn last_flat(source: any Flats, first: Int, end: Int) -> Flat {
+  require first < end
+  claim first <= result.first and result.end == end
+  claim plain.stays_at(source.points(), result.first, end, result.value)
+  claim result.first == first or any point in source.points() {
+    point.minute == result.first - 1 and point.value != result.value
+  }
 
-  value = values[values.size - 1]
-  var start = values.size - 1
-  while start > 0 and values[start - 1] == value { start -= 1 }
+  last = source.flat_at(end - 1)
+  var start = last.first
+  while start > first {
+    invariant start < end and plain.stays_at(source.points(), start, end, last.value)
 
-  Flat { first: first_minute + start, end: first_minute + values.size, value }
+    before = source.flat_at(start - 1)
+    if before.value != last.value { break }
+    start = before.first
+  }
+
+  Flat { first: max(start, first), end, value: last.value }
 }
 
 // Takes on what another part of the same file has seen.

@@ -1,6 +1,7 @@
 import random
+import ./flats { Bridged, ByMinute, Flat }
 import ./made_up { one_of }
-import ./series { Run }
+import ./series { Run, Steady }
 import ./units { Sample }
 
 // Makes up runs of values that stay the same for a moment or for about a day, with holes between.
@@ -54,7 +55,7 @@ test "the stretches are a plain look's, however the values are cut up and shared
   var watches = List.filled(1 + rng.below(3), Watch.new()), whole = Watch.new()
   for piece in pieces {
     core = rng.below(watches.size)
-    watches[core].add(piece.first_minute, piece.values)
+    watches[core].add(ByMinute { first_minute: piece.first_minute, values: piece.values })
   }
 
   for watch in watches { whole.add_all(watch) }
@@ -62,11 +63,34 @@ test "the stretches are a plain look's, however the values are cut up and shared
   expect whole.stretches() == plain_stretches(runs)
 }
 
+// The readings needn't be on a minute, and a slow change holds each value for a long time.
+test "the stretches between readings are a plain look's, at any spacing" (seed: u64) {
+  var rng = random.new(seed), watch = Watch.new()
+  var second = -rng.below(200_000), value = Sample(0)
+  var run = Run { first_minute: second.floor_div(60) + 1, values: [] }
+  for _ in 0..1 + rng.below(6) {
+    step = one_of(edit rng, [20, 97, 600, 3600, 43_200, 86_340, 86_400])
+    var values: List<Sample> = [value]
+    for _ in 0..1 + rng.below(4) {
+      value += one_of(edit rng, [Sample(0), 1, -1, 2, -700])
+      seconds = one_of(edit rng, [1, 43_200, 86_280, 86_340, 86_400])
+      values.grow_by(seconds.ceil_div(step), value)
+    }
+
+    readings = Steady { first: second, step, values }
+    watch.add(Bridged { readings })
+    run.add(readings)
+    second += step * (values.size - 1)
+  }
+
+  expect watch.stretches() == plain_stretches([run])
+}
+
 test "of a tide that comes in order, only the two ends are held, even if it's full of holes" {
   (size, hole) = (each(1, 100, 4096), each(0, 1, 600))
   var watch = Watch.new(), minute = 0
   for piece in List.filled_by(10_000, at => Sample(at)).chunks(size) {
-    watch.add(minute, piece)
+    watch.add(ByMinute { first_minute: minute, values: piece })
     minute += piece.size + hole
   }
 

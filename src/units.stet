@@ -10,6 +10,9 @@ pub type Level = Sample
 // An air temperature in hundredths of a degree Celsius.
 pub type Temperature = Sample
 
+// A temperature as people write it.
+pub type Degrees = Decimal(2)
+
 pub const lowest_height = -3000
 pub const highest_height = 3000
 pub const height_count = highest_height - lowest_height + 1

@@ -1,13 +1,16 @@
-// Keeps all that the counts need of the air: which minutes have a temperature, and which are hot.
+// Keeps all that's needed of the air: which minutes have a temperature, which are hot, and where
+// it's still.
 part proofs/weather
 
+import ./flats { Bridged, Flat }
 import ./plain { Point }
 import ./plain_series
 import ./series { Bridge, Sink, Steady }
 import ./spans { Span, SpanSet }
+import ./still { Watch }
 import ./units { Temperature }
 
-pub data Air { known: SpanSet, hot: SpanSet }
+pub data Air { known: SpanSet, hot: SpanSet, still: List<Flat> }
 
 // A sink for temperatures. It may be given the pieces of a file in any order.
 pub type AirPart {
@@ -15,6 +18,7 @@ pub type AirPart {
   temperatures: ProofOnly<List<Point>> = proof_only([]),
   pub readonly known: List<Span> = [],
   pub readonly hot: List<Span> = [],
+  watch: Watch = Watch.new(),
 }
   claim every minute: Int {
     spans.times(@known, minute) == plain.times_given(@temperatures, minute)
@@ -22,6 +26,7 @@ pub type AirPart {
   claim every minute: Int {
     spans.times(@hot, minute) == plain.times_at_least(@temperatures, minute, @threshold)
   }
+  claim @watch.seen == @temperatures
   claim every method { @threshold == old @threshold }
 
 pub fn AirPart.new(threshold: Temperature) -> AirPart {
@@ -45,9 +50,22 @@ pub fn Air.join(parts: [AirPart]) -> Air {
     parts_add_up(parts, minute)
   }
 
+  spec temperatures = parts.flat_map(part => part.given())
+  claim if plain.has_one_value_a_minute(temperatures) {
+    still.are_stretches_of(result.still, temperatures)
+  }
+
+  var watch = Watch.new()
+  for done, part in parts {
+    invariant watch.seen == parts[..done].flat_map(each => each.given())
+
+    watch.add_all(part.watch)
+  }
+
   Air {
     known: SpanSet.of(parts.flat_map(part => part.known)),
     hot: SpanSet.of(parts.flat_map(part => part.hot)),
+    still: watch.stretches(),
   }
 }
 
@@ -77,6 +95,7 @@ pub AirPart is Sink {
       }
     }
 
+    @watch.add(Bridged { readings })
     @temperatures = proof_only(@temperatures + readings.points())
   }
 }

@@ -2,15 +2,21 @@
 """Plans for the worst cases on 500 plots, with thirty years of levels at every minute."""
 import time
 from datetime import date, timedelta
+from itertools import groupby
 from pathlib import Path
 
 from plain import EXAMPLE, run
 
 FIRST, END = date(2001, 1, 1), date(2031, 1, 1)
+DAYS = [FIRST + timedelta(number) for number in range((END - FIRST).days)]
 
 
 def lines(cell_at):
     return "".join(f"DAYT{minute // 60:02}:{minute % 60:02}:00Z,{cell_at(minute)}\n" for minute in range(1440))
+
+
+def celsius(day):
+    return 30 if day.year == 2024 or day.month == 7 else 10
 
 
 # The water is at 1 m from 11:00 to 13:59, and otherwise jumps about above 4 m. It doesn't go out for
@@ -20,12 +26,17 @@ no_tide = lines(lambda minute: f"{4 + minute / 1000:.3f}")
 with open("water.csv", "w") as water, open("air.csv", "w") as air:
     water.write("time,level_m\n")
     air.write("time,air_c\n")
-    for day in (FIRST + timedelta(number) for number in range((END - FIRST).days)):
+    for day in DAYS:
         water.write((no_tide if date(2020, 3, 1) <= day <= date(2020, 3, 20) else tide).replace("DAY", str(day)))
-        air.writelines(f"{day}T{hour:02}:00:00Z,{30 if day.year == 2024 or day.month == 7 else 10}\n" for hour in range(24))
+        air.writelines(f"{day}T{hour:02}:00:00Z,{celsius(day)}\n" for hour in range(24))
 
 # That wait is 21 days less three hours.
 WORST = [str(366 * 180), "180", "20.9"]
+
+# The air only moves in the hour before each change.
+STILL = [f"oysters: warning: the air stays at {value}.00 °C from {days[0]}T00:00Z to {days[-1]}T23:00Z, "
+         "so the thermometer may have failed"
+         for value, days in ((value, list(group)) for value, group in groupby(DAYS, celsius))]
 
 Path("plots.csv").write_text("plot,ground_m,min_legs_m,max_legs_m,bags\n" + "".join(
     f"p{at},{1 + at % 200 / 100:.2f},0.4,1,4\n" for at in range(500)))
@@ -35,7 +46,7 @@ Path("targets.csv").write_text((EXAMPLE / "targets.csv").read_text().splitlines(
 Path("batches.csv").write_text("batch,age_months,bags\n" + "".join(f"b{at},1,1\n" for at in range(2000)))
 
 start = time.perf_counter()
-output = run(["plan", *(f"--{name}={name}.csv" for name in ("plots", "targets", "batches"))], 0)
+output = run(["plan", *(f"--{name}={name}.csv" for name in ("plots", "targets", "batches"))], 0, STILL)
 seconds = time.perf_counter() - start
 rows = output.split("\n\n")[1].splitlines()[1:]
 assert len(rows) == 2000 and all(row.split()[-3:] == WORST for row in rows), rows[0]

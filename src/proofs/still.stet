@@ -1,10 +1,12 @@
 // What a watch has seen, and why its long flats, once they're joined, are the still stretches.
 part of still
 
-proof fn are_seen(before: [Point], first: Int, values: [Sample]) {
-  spec points = plain.by_minute(first, values)
-  claim every minute in first..first + values.size {
-    plain.is_at(before + points, minute, values[minute - first])
+proof fn are_seen(before: [Point], points: [Point], all: Span, first: Int, end: Int) {
+  require flats.are_in_a_row(points, all), all.first <= first <= end <= all.end
+  claim every minute: Int, value: Int {
+    if first <= minute < end and plain.is_at(points, minute, value) {
+      plain.is_at(before + points[first - all.first..end - all.first], minute, value)
+    }
   }
 }
 
