@@ -317,6 +317,62 @@ test "both commands warn of still air after still water, unless they're refused"
   })
 }
 
+fn unused_warning(counted: Str, all: Str, first: Str, last: Str) -> Text {
+  "oysters: warning: the figures use only {counted} of the {all} minutes from {first} to {last}, "
+    + "so they may miss the worst heat\n"
+}
+
+test "water that goes unused for want of air is warned of last" with scenarios {
+  levels = """
+    time,level_m
+    2024-07-01T00:00:00Z,6.000
+    2024-07-01T12:00:00Z,2.000
+    2024-07-02T00:00:00Z,6.000
+    2024-07-02T12:00:00Z,2.000
+    2024-07-03T00:00:00Z,6.000
+    2024-07-03T12:00:00Z,2.000
+    2024-07-03T23:59:00Z,6.000
+    """
+  temperatures = """
+    time,air_c
+    2024-06-30T12:00:00Z,
+    2024-07-02T00:00:00Z,16
+    2024-07-02T12:00:00Z,24
+    2024-07-02T23:59:00Z,16
+    """
+  with_tool(() => {
+    write_file("water", levels)
+    write_file("air", temperatures)
+    options = "--water-gap 12h --air-gap 12h --from 2.5 --to 2.5"
+    expect worst_rows(options) == ["2.50 1259 0 145 87.4 0 52961 0 0 0.5"]
+    expect run_command("heights {records} --worst {options}").stderr
+      .ends_with(unused_warning("1,440", "4,320", "2024-07-01", "2024-07-03"))
+  })
+}
+
+test "levels that are too far apart to be bridged are warned of, by both commands" with scenarios {
+  levels = """
+    time,level_m
+    2024-07-01T11:00:00Z,2.400
+    2024-07-01T12:10:00Z,2.000
+    2024-07-01T13:20:00Z,2.400
+    2024-07-01T14:30:00Z,3.200
+    """
+  temperatures = """
+    time,air_c
+    2024-07-01T10:00:00Z,29
+    2024-07-01T13:00:00Z,32
+    2024-07-01T15:00:00Z,30
+    """
+  with_tool(() => {
+    write_file("water", levels)
+    write_file("air", temperatures)
+    expect worst_rows("--from 2.5 --to 2.5") == ["2.50 1 3 3 25.0 394470 394470 3 1 never"]
+    expect run_command(each("heights {records} --worst", plan_command)).stderr
+      .ends_with(unused_warning("4", "301", "2024-07-01", "2024-07-01"))
+  })
+}
+
 test "records may have a byte-order mark, CR LF and very long lines" with scenarios {
   with_tool(() => {
     expected = run_command("heights {records}")
