@@ -1,6 +1,8 @@
 // These tests run the real main on a simulated machine.
+import random
 import time
 import server/scenarios { CommandResult, run_command, start_command, write_file }
+import ./made_up { one_of }
 
 // The tide falls a centimetre a minute from 5 m to 3 m, in 201 minutes that are all in daylight.
 const water = """
@@ -370,6 +372,48 @@ test "levels that are too far apart to be bridged are warned of, by both command
     expect worst_rows("--from 2.5 --to 2.5") == ["2.50 1 3 3 25.0 394470 394470 3 1 never"]
     expect run_command(each("heights {records} --worst", plan_command)).stderr
       .ends_with(unused_warning("4", "301", "2024-07-01", "2024-07-01"))
+  })
+}
+
+// Makes up a record of a few minutes around the start of 1970, and returns the minutes that have a
+// value. None is bridged to the next, so one that's between two minutes gives neither.
+fn any_minutes(edit rng: random.Rng, file: Str, column: Str) -> List<Int> {
+  var text = "time,{column}\n", known = List<Int>()
+  for minute in -rng.below(9)..rng.below(9) {
+    (second, cell) = one_of(edit rng, [(30, "1"), (0, "")] + List.filled(16, (0, "1")))
+    text.add("{time.format(Moment.from_seconds(60 * minute + second))},{cell}\n")
+    if second == 0 and cell == "1" { known.push(minute) }
+  }
+
+  write_file(file, text)
+  known
+}
+
+test "there's a warning just if under three quarters of both records' span is counted" (seed: u64)
+    with scenarios {
+  with_tool(() => {
+    var rng = random.new(seed)
+    levels = any_minutes(edit rng, "water", "level_m")
+    temperatures = any_minutes(edit rng, "air", "air_c")
+    result = run_command("heights {records} --water-gap 0s --air-gap 0s")
+
+    counted = levels.count(minute => temperatures.has(minute))
+    if counted == 0 {
+      expect result == refusal("no minute has both a water level and an air temperature")
+      return
+    }
+
+    either = (levels + temperatures).sorted()
+    (first, last) = (either[0], either[either.size - 1])
+    all = last - first + 1
+    dates = [first, last].map(minute => if minute < 0 { "1969-12-31" } else { "1970-01-01" })
+    expect result.exit_code == 0
+    expect result.stderr.cut_text("UTC, so the yearly figures may mislead\n").1
+      == if F64(counted) < 0.75 * F64(all) {
+        unused_warning("{counted}", "{all}", dates[0], dates[1])
+      } else {
+        ""
+      }
   })
 }
 

@@ -3,10 +3,10 @@ import calendar
 import csv
 import os
 import subprocess
-from collections import defaultdict
+from collections import defaultdict, deque
 from datetime import date, datetime, timedelta
 from functools import cache
-from itertools import groupby
+from itertools import chain, groupby
 from math import acos, asin, ceil, cos, degrees, inf, radians, sin, tan
 from pathlib import Path
 
@@ -42,22 +42,29 @@ def by_minute(path, scale, max_gap):
             start, first = end, last
 
 
-def still_stretches(path, scale, max_gap):
+def still_stretches(minutes, scale):
     """Looks at every minute. Minutes in a row have the same number less their place."""
-    minutes = enumerate(by_minute(path, scale, max_gap))
-    for (_, value), stretch in groupby(minutes, lambda each: (each[1][0] - each[0], each[1][1])):
+    for (_, value), stretch in groupby(enumerate(minutes), lambda each: (each[1][0] - each[0], each[1][1])):
         numbers = [minute for _, (minute, _) in stretch]
         if len(numbers) >= 1440:
             first, last = (datetime(1970, 1, 1) + timedelta(minutes=numbers[at]) for at in (0, -1))
             yield value / scale, f"from {first:%Y-%m-%dT%H:%MZ} to {last:%Y-%m-%dT%H:%MZ}"
 
 
-def still_warnings(water_gap, air_gap):
+def still_warnings(levels, temperatures):
     water = [f"oysters: warning: the water stays at {level:.3f} m {when}, so the gauge may have failed"
-             for level, when in still_stretches("water.csv", 1000, water_gap)]
+             for level, when in still_stretches(levels, 1000)]
     air = [f"oysters: warning: the air stays at {celsius:.2f} °C {when}, so the thermometer may have failed"
-           for celsius, when in still_stretches("air.csv", 100, air_gap)]
+           for celsius, when in still_stretches(temperatures, 100)]
     return water + air
+
+
+def unused_warnings(counted, first, last):
+    """The ends are the first and last minutes that have a level or a temperature."""
+    dates = [date(1970, 1, 1) + timedelta(minute // 1440) for minute in (first, last)]
+    warning = (f"oysters: warning: the figures use only {counted:,} of the {last + 1 - first:,} minutes "
+               f"from {dates[0]} to {dates[1]}, so they may miss the worst heat")
+    return [warning] if counted < 0.75 * (last + 1 - first) else []
 
 
 def sun_times(day, declination, minutes_fast):
@@ -106,9 +113,10 @@ class Count:
     def __init__(self, water_gap=3600, air_gap=10800):
         levels, hot, lit, days = (defaultdict(int) for _ in range(4))
         first = day = None
-        air = by_minute("air.csv", 100, air_gap)
+        self.earliest, self.latest = inf, -inf
+        air = self.noting_ends(by_minute("air.csv", 100, air_gap))
         air_minute, temperature = next(air)
-        for minute, level in by_minute("water.csv", 1000, water_gap):
+        for minute, level in self.noting_ends(by_minute("water.csv", 1000, water_gap)):
             while air_minute < minute:
                 air_minute, temperature = next(air, (inf, None))
             if air_minute != minute:
@@ -124,9 +132,17 @@ class Count:
                 hot[level] += 1
             if sunrise <= minute < sunset:
                 lit[level] += 1
+        deque(air, maxlen=0)  # It may go on after the water.
         self.levels, self.hot, self.lit, self.days = levels, hot, lit, days
         self.minutes = sum(levels.values())
         self.missing = last + 1 - first - self.minutes
+
+    def noting_ends(self, minutes):
+        first = next(minutes)
+        self.earliest = min(self.earliest, first[0])
+        for last in chain([first], minutes):
+            yield last
+        self.latest = max(self.latest, last[0])
 
     @cache
     def submerged(self, top):
@@ -153,7 +169,7 @@ class Count:
             covered[day.month - 1] += minutes / calendar.monthrange(day.year, day.month)[1]
         thin = ", ".join(calendar.month_name[at + 1] for at in range(12) if covered[at] < 0.75 * max(covered))
         warning = f"oysters: warning: the records have little or nothing for {thin}, so the yearly figures may mislead"
-        return [warning] if thin else []
+        return ([warning] if thin else []) + unused_warnings(self.minutes, self.earliest, self.latest)
 
     def check_every_height(self, *options, clearance=100):
         """Checks every figure that `heights` prints."""

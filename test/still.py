@@ -6,7 +6,7 @@ import subprocess
 from collections import namedtuple
 from datetime import datetime, timedelta
 
-from plain import Count, run, still_warnings
+from plain import Count, by_minute, run, still_warnings, unused_warnings
 
 rng = random.Random(14)
 
@@ -36,16 +36,18 @@ def write(sensor, lines, lengths):
 
 def check(sensor, gap):
     """Returns how many stretches there are."""
-    still = still_warnings(gap, gap)
+    levels, temperatures = list(by_minute("water.csv", 1000, gap)), list(by_minute("air.csv", 100, gap))
+    still = still_warnings(levels, temperatures)
+    warnings = still + THIN + unused_warnings(1, levels[0][0], max(levels[-1][0], temperatures[-1][0]))
     heights = ["heights", f"--water-gap={gap}s", f"--air-gap={gap}s"]
-    expected = run(heights, 0, still + THIN)
+    expected = run(heights, 0, warnings)
     for cores in "1", "2", "3":
-        assert run(heights, 0, still + THIN, env={**os.environ, "STET_CORES": cores}) == expected
+        assert run(heights, 0, warnings, env={**os.environ, "STET_CORES": cores}) == expected
 
     os.rename(sensor.path, "readings")
     os.mkfifo(sensor.path)
     with subprocess.Popen(["timeout", "60", "cp", "readings", sensor.path]):
-        assert run(heights, 0, still + THIN) == expected
+        assert run(heights, 0, warnings) == expected
     os.replace("readings", sensor.path)
     return len(still)
 
