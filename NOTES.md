@@ -27,6 +27,8 @@
 11. Every table in a plan has its legs on one of its plot's notches: `min_legs_m`, and each whole
     `--leg-step` above that, as far as `max_legs_m`.
 12. A row's figures are exactly those of the height in that row.
+13. I'm warned if under three quarters of the minutes are counted, from the first that has a level or
+    a temperature to the last that has either.
 
 ## Other rules that a user would notice
 - An option that takes a value is refused if it's given twice, even with the same value, in either

@@ -165,6 +165,11 @@ They need the same separator, and each needs its header on its first line.
   those minutes, and there's a warning if some months or hours of the day have far fewer than the
   others. Holes that follow the heat or the tide may pass unwarned: a thermometer that drops out from
   28 °C can make every table look safe from the heat.
+- Take the span from the first minute that has a level or a temperature to the last that has either.
+  If under three quarters of its minutes count, whatever the reason, the last warning says how many
+  do, since the figures may miss the worst heat. Ten years of water with one of air get it, but eight
+  of air don't, even if the other two were the hottest. The summary's gaps are only those between the
+  first and last counted minutes.
 - The water is **still** when it has the same level, to the millimetre, at 1,440 or more minutes in a
   row, whether or not they have a temperature. Each such stretch gets a warning, since the gauge may
   have failed, but it's still counted. So if your gauge writes a marker such as 0.000 or -9.999, leave
@@ -264,7 +269,7 @@ stop with exit code 101 before it printed a result. That they never fail is only
   column in the targets.
 - Reading `--leg-step` and giving it to each plot, and printing the figures of each row's own height.
 - Refusing an option that's given twice, and the exit code for lost output.
-- Which months and hours are warned of, and which heights get a row.
+- Which months and hours are warned of, when too few minutes are said to count, and which heights get a row.
 - The warnings of still water and still air, against a look at every minute, from a pipe and from a
   file on one core or several.
 - Sunrise and sunset, against an almanac and against other formulas.

@@ -98,9 +98,13 @@ fn count_records(options: Options, with_worst: Bool) -> Counted {
 
   coverage = record.coverage()
   counts = record.bins.add_up(options.clearance.units)
-  warnings = record.still_water.map(report.still_water_warning)
+  var warnings = record.still_water.map(report.still_water_warning)
     + record.still_air.map(report.still_air_warning)
     + report.warnings(coverage)
+  if record.uses_too_little() {
+    warnings.push(report.unused_warning(counts.minutes, record.span))
+  }
+
   for warning in warnings { io.print_error("oysters: warning: {warning}") }
 
   Counted { tally: counts, summary: report.summary(coverage, counts) }

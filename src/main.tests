@@ -45,6 +45,9 @@ const only_a_july_noon =
     + "oysters: warning: the records have little or nothing for 00:00 to 10:00, 13:00 to 24:00 UTC, "
     + "so the yearly figures may mislead\n"
 
+// The air goes on for longer than the water.
+const usual_warnings = only_a_july_noon + unused_warning("201", "361", "2024-07-01", "2024-07-01")
+
 fn with_tool(scene: fn()) {
   scenarios.run(
     main,
@@ -89,7 +92,7 @@ test "heights goes from always submerged to never" with scenarios {
     """
   with_tool(() => {
     expect run_command("heights {records} --step 0.5")
-      == CommandResult { stdout: expected, stderr: only_a_july_noon }
+      == CommandResult { stdout: expected, stderr: usual_warnings }
   })
 }
 
@@ -158,6 +161,7 @@ test "a station that only reports by day is warned of" with scenarios {
     expect run_command("heights {records}").stderr
       == "oysters: warning: the records have little or nothing for 00:00 to 06:00, "
         + "18:00 to 24:00 UTC, so the yearly figures may mislead\n"
+        + unused_warning("263,165", "525,541", "1970-01-01", "1970-12-31")
   })
 }
 
@@ -178,12 +182,12 @@ fn still_warning(level: Str, first: Str, last: Str) -> Text {
     + "so the gauge may have failed\n"
 }
 
-// Checks the row for 2.50 m, and that these warnings come just before those of thin records.
-fn expect_still(options: Str, row: Str, warnings: [Text]) {
+// Checks the row for 2.50 m, and which warnings come before and after those of thin records.
+fn expect_still(options: Str, row: Str, warnings: [Text], last_warning: Str = "") {
   result = run_command("heights {records} --from 2.5 --to 2.5 {options}")
   expect result.exit_code == 0 and result.stdout.lines()[3].words().list().join(" ") == row
   expect result.stderr.cut_text("oysters: warning: the records have").0 == warnings.join("")
-  expect result.stderr.ends_with("so the yearly figures may mislead\n")
+  expect result.stderr.ends_with("so the yearly figures may mislead\n{last_warning}")
 }
 
 test "a day of a station's marker is warned of, and still counted" with scenarios {
@@ -210,9 +214,12 @@ test "still water is given in UTC, with the minutes that have no temperature" wi
   with_tool(() => {
     write_file("water", levels)
     write_file("air", "time,air_c\n2024-07-02T04:00:00Z,20\n2024-07-02T07:00:00Z,20\n")
-    expect_still("--water-gap 12h", "2.50 23 0 75 19.0 0 326008", [
-      still_warning("0.000", "2024-06-30T23:00", "2024-07-02T05:00"),
-    ])
+    expect_still(
+      "--water-gap 12h",
+      "2.50 23 0 75 19.0 0 326008",
+      [still_warning("0.000", "2024-06-30T23:00", "2024-07-02T05:00")],
+      unused_warning("121", "1,981", "2024-06-30", "2024-07-02"),
+    )
   })
 }
 
@@ -227,9 +234,12 @@ test "a hole ends still water, and 1,439 minutes get no warning" with scenarios 
   with_tool(() => {
     write_file("water", levels)
     write_file("air", "time,air_c\n2024-07-03T10:00:00Z,20\n2024-07-03T12:00:00Z,20\n")
-    expect_still("--water-gap 24h", "2.50 121 0 0 100.0 0 0", [
-      still_warning("3.100", "2024-07-03T00:00", "2024-07-04T00:00"),
-    ])
+    expect_still(
+      "--water-gap 24h",
+      "2.50 121 0 0 100.0 0 0",
+      [still_warning("3.100", "2024-07-03T00:00", "2024-07-04T00:00")],
+      unused_warning("121", "4,321", "2024-07-01", "2024-07-04"),
+    )
   })
 }
 
@@ -244,10 +254,15 @@ test "a millimetre ends still water" with scenarios {
   with_tool(() => {
     write_file("water", levels)
     write_file("air", "time,air_c\n2024-07-01T23:00:00Z,29\n2024-07-02T01:00:00Z,29\n")
-    expect_still("--water-gap 24h", "2.50 61 60 0 50.4 260807 0", [
-      still_warning("2.500", "2024-07-01T00:00", "2024-07-01T23:59"),
-      still_warning("2.501", "2024-07-02T00:00", "2024-07-02T23:59"),
-    ])
+    expect_still(
+      "--water-gap 24h",
+      "2.50 61 60 0 50.4 260807 0",
+      [
+        still_warning("2.500", "2024-07-01T00:00", "2024-07-01T23:59"),
+        still_warning("2.501", "2024-07-02T00:00", "2024-07-02T23:59"),
+      ],
+      unused_warning("121", "2,880", "2024-07-01", "2024-07-02"),
+    )
   })
 }
 
@@ -259,7 +274,12 @@ test "plan warns of still water too, but a run that's refused prints only its er
     write_file("water", dead)
     command = "{plan_command} --water-gap 24h"
     warning = still_warning("0.000", "2024-07-05T00:00", "2024-07-06T00:00")
-    expect run_command(command) == CommandResult { ..expected, stderr: warning + expected.stderr }
+    expect run_command(command) == CommandResult {
+      ..expected,
+      stderr: warning
+        + only_a_july_noon
+        + unused_warning("201", "6,661", "2024-07-01", "2024-07-06"),
+    }
 
     (file, text, message) = each(
       (
@@ -293,9 +313,12 @@ test "a day of still air is warned of in UTC, though a minute less isn't" with s
   with_tool(() => {
     write_file("water", rising_tide.replace("07-01", "07-03"))
     write_file("air", temperatures)
-    expect_still("--air-gap 24h", "2.50 50 0 40 50.0 0 210384", [
-      still_air_warning("-9.90", "2024-07-02T22:00", "2024-07-03T21:59"),
-    ])
+    expect_still(
+      "--air-gap 24h",
+      "2.50 50 0 40 50.0 0 210384",
+      [still_air_warning("-9.90", "2024-07-02T22:00", "2024-07-03T21:59")],
+      unused_warning("100", "4,321", "2024-06-30", "2024-07-03"),
+    )
   })
 }
 
@@ -305,13 +328,11 @@ test "both commands warn of still air after still water, unless they're refused"
     expected = run_command(command)
     write_file("water", "{water}\n2024-07-09T00:00:00Z,0\n2024-07-10T00:00:00Z,0\n")
     write_file("air", "{air}\n2024-07-05T00:00:00Z,0.0\n2024-07-06T00:00:00Z,0.0\n")
-    result = run_command(command)
-    expect (result.exit_code, result.stdout) == (expected.exit_code, expected.stdout)
-    expect result.stderr.starts_with(
-      still_warning("0.000", "2024-07-09T00:00", "2024-07-10T00:00")
-        + still_air_warning("0.00", "2024-07-05T00:00", "2024-07-06T00:00")
-        + only_a_july_noon
-    )
+    warnings = still_warning("0.000", "2024-07-09T00:00", "2024-07-10T00:00")
+      + still_air_warning("0.00", "2024-07-05T00:00", "2024-07-06T00:00")
+      + only_a_july_noon
+      + unused_warning("201", "12,421", "2024-07-01", "2024-07-10")
+    expect run_command(command) == CommandResult { ..expected, stderr: warnings }
 
     write_file("water", "time,level_m\n")
     expect run_command(command)
@@ -559,7 +580,7 @@ test "plan places every batch that fits" with scenarios {
 
     """
   with_tool(() => {
-    expect run_command(plan_command) == CommandResult { stdout: expected, stderr: only_a_july_noon }
+    expect run_command(plan_command) == CommandResult { stdout: expected, stderr: usual_warnings }
   })
 }
 

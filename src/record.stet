@@ -15,6 +15,7 @@ import ./units { Level, Visit }
 // The minutes that count, and their levels. There's at least one.
 pub type Record {
   pub readonly covered: SpanSet,
+  pub readonly span: Span,  // From the first minute with a level or a temperature to the last.
   pub readonly bins: Bins,
   pub readonly still_water: List<Flat>,  // This includes minutes that have no temperature.
   pub readonly still_air: List<Flat>,    // And this includes those that have no level.
@@ -43,6 +44,7 @@ pub type Counter {
   passed: ProofOnly<List<Point>>,  // All the levels that came before those.
   bins: Bins,
   spans: List<Span> = [],
+  extent: Span? = none,  // From the first level to the last, even if they have no temperature.
   watch: Watch = Watch.new(),
 
   // The latest of each that was needed.
@@ -119,6 +121,7 @@ pub fn Record.of(take counters: List<Counter>) -> Record? {
   claim if result is some(record) { record.still_air == air.still }
 
   still_air = copy counters[0].air.still
+  var span = counters[0].air.known.extent() else return none
   var bins = Bins.new(), counted = List<Span>(), watch = Watch.new()
   for done, counter in take counters {
     invariant match_up(counted, bins.added) and (done > 0 or bins.added == [])
@@ -131,11 +134,12 @@ pub fn Record.of(take counters: List<Counter>) -> Record? {
     part.count_waiting()
     counted.extend(part.spans)
     if done == 0 { bins = take part.bins } else { bins.add_all(part.bins) }
+    span = spans.around(part.extent, span)
     watch.add_all(take part.watch)
   }
 
   if bins.minutes == 0 { return none }
-  Record { covered: SpanSet.of(counted), bins, still_water: watch.stretches(), still_air }
+  Record { covered: SpanSet.of(counted), span, bins, still_water: watch.stretches(), still_air }
 }
 
 fn Counter.count_waiting(edit self) {
@@ -196,6 +200,10 @@ pub fn Counter.count(edit self, first_minute: Int, levels: [Level]) {
     first = end
   }
 
+  if first_minute < last_end {
+    @extent = spans.around(@extent, Span { first: first_minute, end: last_end })
+  }
+
   @watch.add(ByMinute { first_minute, values: levels })
 }
 
@@ -219,6 +227,9 @@ pub fn Record.coverage(self) -> Coverage {
     thin_hours: @thin_hours(),
   }
 }
+
+// The worst heat may well be in the minutes that weren't counted, whatever the reason.
+pub fn Record.uses_too_little(self) -> Bool { 4 * @bins.minutes < 3 * (@span.end - @span.first) }
 
 pub fn date_of(minute: Int) -> time.Date { time.Date.from_day_number(minute.floor_div(1440)) }
 

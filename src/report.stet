@@ -5,6 +5,7 @@ import ./flats { Flat }
 import ./limits { Limit, Tables }
 import ./plan { Plan }
 import ./record { Coverage, date_of }
+import ./spans { Span }
 import ./tables { Name, Table }
 import ./tally { Counts, Tally }
 import ./units { Days, Degrees, Height, Percent, highest_height, in_metres, lowest_height }
@@ -42,6 +43,11 @@ pub fn warnings(coverage: Coverage) -> List<Text> {
   missed.map(
     part => "the records have little or nothing for {part}, so the yearly figures may mislead"
   )
+}
+
+pub fn unused_warning(counted: Size, span: Span) -> Text {
+  "the figures use only {counted.with_commas()} of the {(span.end - span.first).with_commas()} minutes "
+    + "from {date_of(span.first)} to {date_of(span.end - 1)}, so they may miss the worst heat"
 }
 
 fn clock(minute: Int) -> Text { "{(minute / 60).zero_pad(2)}:{(minute % 60).zero_pad(2)}" }

@@ -25,6 +25,12 @@ pub inline fn add(edit spans: List<Span>, span: Span) {
   }
 }
 
+// The shortest span that has both.
+pub fn around(maybe: Span?, span: Span) -> Span {
+  other = maybe else return span
+  Span { first: min(other.first, span.first), end: max(other.end, span.end) }
+}
+
 pub type SpanSet { pub readonly spans: List<Span> }
   claim is_in_order(@spans)
 
@@ -59,6 +65,11 @@ pub fn SpanSet.of(take parts: List<Span>) -> SpanSet {
 
   prove every minute: Int { times(joined, minute) <= 1 }
   SpanSet { spans: joined }
+}
+
+// From its first minute to its last, if it has any.
+pub fn SpanSet.extent(self) -> Span? {
+  Span { first: (try @spans.first()).first, end: @spans[@spans.size - 1].end }
 }
 
 // Consecutive minutes that are all in a set, or all outside it.
