@@ -233,6 +233,8 @@ Three gaps apply to all the proofs and checks below:
 - Every stretch of still water or still air is found just once, in order of time and with its true
   ends, and nothing shorter than a day is. That holds on any number of cores, so long as no minute is
   given two levels or two temperatures.
+- The span that the counted minutes are compared with goes from the first minute that has a level or
+  a temperature to the last that has either. The comparison itself is only tested.
 
 **Proved of the planning:**
 - Every assigned batch is on one of its plot's notches, and meets all its limits there, with no

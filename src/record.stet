@@ -36,6 +36,19 @@ pub spec fn are_lined_up(minutes: [Minute], water: [Point], air: Air, site: Site
     }
 }
 
+// It goes from the first minute that has a level or a temperature to the last that has either.
+pub spec fn is_span_of(span: Span, water: [Point], air: Air) -> Bool {
+  has_either(span.first, water, air)
+    and has_either(span.end - 1, water, air)
+    and every minute: Int {
+      if has_either(minute, water, air) { span.first <= minute < span.end }
+    }
+}
+
+spec fn has_either(minute: Int, water: [Point], air: Air) -> Bool {
+  water.any(point => point.minute == minute) or air.known.has(minute)
+}
+
 // A sink for water levels, which counts them as they come.
 pub type Counter {
   pub readonly air: Frozen<Air>,
@@ -56,12 +69,20 @@ pub type Counter {
   claim are_lined_up(@bins.added, @passed, @air, @site)
   claim match_up(@spans, @bins.added)
   claim @watch.seen == @passed
+  claim is_extent_of(@extent, @passed)
   claim every method { @air == old @air and identical(@site, old @site) }
 
 spec fn match_up(counted: [Span], minutes: [Minute]) -> Bool {
   minutes.size == spans.total(counted) and every number: Int {
     plain.times_counted(minutes, number) == spans.times(counted, number)
   }
+}
+
+spec fn is_extent_of(extent: Span?, water: [Point]) -> Bool {
+  span = extent else return water.is_empty()
+  water.any(point => point.minute == span.first)
+    and water.any(point => point.minute == span.end - 1)
+    and every point in water { span.first <= point.minute < span.end }
 }
 
 const max_waiting = 4096
@@ -119,6 +140,7 @@ pub fn Record.of(take counters: List<Counter>) -> Record? {
   }
 
   claim if result is some(record) { record.still_air == air.still }
+  claim if result is some(record) { is_span_of(record.span, water, air) }
 
   still_air = copy counters[0].air.still
   var span = counters[0].air.known.extent() else return none
@@ -126,6 +148,7 @@ pub fn Record.of(take counters: List<Counter>) -> Record? {
   for done, counter in take counters {
     invariant match_up(counted, bins.added) and (done > 0 or bins.added == [])
     invariant watch.seen == (old counters)[..done].flat_map(each => each.given())
+    invariant is_span_of(span, watch.seen, air)
     invariant if every each in old counters { each.air == air and identical(each.site, site) } {
       are_lined_up(bins.added, (old counters)[..done].flat_map(each => each.given()), air, site)
     }
