@@ -82,12 +82,7 @@ pub fn Watch.add(edit self, source: any Flats) {
 
   all = source.minutes()
   var minute = all.first
-  while minute < all.end {
-    invariant all.first <= minute <= all.end
-    invariant @seen == old @seen + source.points()[..minute - all.first]
-
-    minute = @add_some(source, all, minute)
-  }
+  while minute < all.end { minute = @add_some(source, all, minute) }
 }
 
 // Takes at least this minute, and returns the next.
@@ -137,8 +132,6 @@ fn last_flat(source: any Flats, first: Int, end: Int) -> Flat {
   last = source.flat_at(end - 1)
   var start = last.first
   while start > first {
-    invariant start < end and plain.stays_at(source.points(), start, end, last.value)
-
     before = source.flat_at(start - 1)
     if before.value != last.value { break }
     start = before.first

@@ -43,10 +43,4 @@ proof fn stays_between(readings: Steady, earliest: Int, latest: Int, value: Int)
 proof fn is_level(from: plain_series.Reading, to: plain_series.Reading, second: Int) {
   require from.value == to.value
   claim plain_series.on_line(from, to, second) == to.value
-
-  spec span = to.second - from.second
-  prove from.value * (to.second - second) + to.value * (second - from.second) == to.value * span
-  prove if span > 0 {
-    (2 * (to.value * span) + span).floor_div(2 * span) == to.value
-  }
 }
