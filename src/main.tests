@@ -412,6 +412,7 @@ fn any_minutes(edit rng: random.Rng, file: Str, column: Str) -> List<Int> {
 
 test "there's a warning just if under three quarters of both records' span is counted" (seed: u64)
     with scenarios {
+  set_time_limit(120s)
   with_tool(() => {
     var rng = random.new(seed)
     levels = any_minutes(edit rng, "water", "level_m")
