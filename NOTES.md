@@ -1,11 +1,7 @@
 # Notes
 
 ## Open questions about the spec
-- What if the notch that's nearer the ideal breaks one of the batch's limits? The ticket for
-  `--leg-step` says to round to it, but rule 4 says that a batch meets all its limits, and I kept that
-  rule. So the legs go to the nearest notch that meets them all. If no notch does, the plot doesn't
-  suit the batch, even if a height between two notches would. The batch goes to another plot, or is
-  turned away with its conflicts.
+None.
 
 ## Rules that must always hold
 1. The minute counts, the worst year, the hot spell and the wait are exactly what I'd get by checking
@@ -14,7 +10,7 @@
    and never lengthens its wait.
 3. No plot receives more bags than it holds.
 4. Every batch that's assigned meets all its limits, at a height that its plot's tables can be set
-   to.
+   to. Limits come before rounding, so a plot where no notch meets them all doesn't suit the batch.
 5. No bag goes missing: every batch that I list is placed in full, or I'm told that it wasn't, or the
    run is refused.
 6. A batch is only turned away if it really can't fit, and every conflict that I'm shown is real.

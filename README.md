@@ -271,7 +271,8 @@ stop with exit code 101 before it printed a result. That they never fail is only
   column in the targets.
 - Reading `--leg-step` and giving it to each plot, and printing the figures of each row's own height.
 - Refusing an option that's given twice, and the exit code for lost output.
-- Which months and hours are warned of, when too few minutes are said to count, and which heights get a row.
+- Which months and hours are warned of, when too few minutes are said to count, and which heights
+  get a row.
 - The warnings of still water and still air, against a look at every minute, from a pipe and from a
   file on one core or several.
 - Sunrise and sunset, against an almanac and against other formulas.
