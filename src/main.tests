@@ -4,39 +4,61 @@ import time
 import server/scenarios { CommandResult, run_command, start_command, write_file }
 import ./made_up { one_of }
 
-// The tide falls a centimetre a minute from 5 m to 3 m, in 201 minutes that are all in daylight.
-const water = """
-  time,level_m
-  2024-07-01T10:00:00Z,5.000
-  2024-07-01T11:00:00Z,4.400
-  2024-07-01T12:00:00Z,3.800
-  2024-07-01T13:00:00Z,3.200
-  2024-07-01T13:20:00Z,3.000
-  """
+// What the five files hold.
+data Files { water: Text, air: Text, plots: Text, targets: Text, batches: Text }
 
-// It's 28 degrees or more from noon, when the water is at 3.80 m.
-const air = """
-  time,air_c
-  2024-07-01T11:00:00+02:00,19
-  2024-07-01T14:00:00+02:00,28
-  2024-07-01T17:00:00+02:00,31
-  """
-
-const plots = """
-  plot,ground_m,min_legs_m,max_legs_m,bags
-  Le Bas,3.00,0.40,0.80,100
-  Le Haut,3.90,0.40,0.80,60
-  """
+const plot_header = "plot,ground_m,min_legs_m,max_legs_m,bags\n"
+const batch_header = "batch,age_months,bags\n"
 
 const target_header = "from_months,to_months,min_submerged_pct,ideal_submerged_pct,"
   + "max_submerged_pct,max_hot_min_per_year,min_work_min_per_year\n"
 
-const targets = target_header + "0,11,60,75,100,150000,100000\n12,48,0,25,70,525960,0\n"
-const batches = "batch,age_months,bags\nspat,4,70\nmarket,30,80\n"
+// The tide falls a centimetre a minute from 5 m to 3 m, in 201 minutes that are all in daylight.
+// It's 28 degrees or more from noon, when the water is at 3.80 m.
+const falling_tide = Files {
+  water: """
+    time,level_m
+    2024-07-01T10:00:00Z,5.000
+    2024-07-01T11:00:00Z,4.400
+    2024-07-01T12:00:00Z,3.800
+    2024-07-01T13:00:00Z,3.200
+    2024-07-01T13:20:00Z,3.000
+    """,
+  air: """
+    time,air_c
+    2024-07-01T11:00:00+02:00,19
+    2024-07-01T14:00:00+02:00,28
+    2024-07-01T17:00:00+02:00,31
+    """,
+  plots: plot_header + "Le Bas,3.00,0.40,0.80,100\nLe Haut,3.90,0.40,0.80,60",
+  targets: target_header + "0,11,60,75,100,150000,100000\n12,48,0,25,70,525960,0\n",
+  batches: batch_header + "spat,4,70\nmarket,30,80\n",
+}
+
+// In 100 hot minutes of daylight, a table at h cm is submerged for 300 - h.
+const rising_tide = Files {
+  water: """
+    time,level_m
+    2024-07-01T12:00:00Z,2.010
+    2024-07-01T12:50:00Z,2.510
+    2024-07-01T13:39:00Z,3.000
+    """,
+  air: "time,air_c\n2024-07-01T12:00:00Z,30\n2024-07-01T13:39:00Z,30\n",
+  plots: plot_header + "Penfoul,1.90,0.40,0.90,500\n",
+  targets: target_header + "0,11,0,57,100,525960,0\n",
+  batches: batch_header + "spat,3,100\n",
+}
 
 const records = "--water water --air air --latitude 48.39 --longitude -4.49"
 
 const plan_command = "plan {records} --plots plots --targets targets --batches batches"
+
+const long_gaps = "--water-gap 24h --air-gap 24h"
+
+fn unused_warning(counted: Str, all: Str, first: Str, last: Str) -> Text {
+  "oysters: warning: the figures use only {counted} of the {all} minutes from {first} to {last}, "
+    + "so they may miss the worst heat\n"
+}
 
 const only_a_july_noon =
   "oysters: warning: the records have little or nothing for January, February, "
@@ -48,19 +70,23 @@ const only_a_july_noon =
 // The air goes on for longer than the water.
 const usual_warnings = only_a_july_noon + unused_warning("201", "361", "2024-07-01", "2024-07-01")
 
+fn Files.by_name(self) -> List<(Str, [u8])> {
+  [
+    ("water", @water),
+    ("air", @air),
+    ("plots", @plots),
+    ("targets", @targets),
+    ("batches", @batches),
+  ]
+}
+
+// Starts the scene with the falling tide's files.
 fn with_tool(scene: fn()) {
-  scenarios.run(
-    main,
-    autostart: false,
-    files: [
-      ("water", water),
-      ("air", air),
-      ("plots", plots),
-      ("targets", targets),
-      ("batches", batches),
-    ],
-    scene,
-  )
+  scenarios.run(main, autostart: false, files: falling_tide.by_name(), scene)
+}
+
+fn write_files(files: Files) {
+  for (name, text) in files.by_name() { write_file(name, text) }
 }
 
 // Puts these options in place of those with the same names, since none may be given twice.
@@ -71,6 +97,25 @@ fn changed(command: Str, options: Str) -> Text {
   }
 
   "{words.join(" ")} {options}"
+}
+
+fn heights(options: Str = "") -> CommandResult {
+  run_command(changed("heights {records}", options))
+}
+
+fn plan_on(files: Files, options: Str = "") -> CommandResult {
+  write_files(files)
+  run_command("{plan_command} {options}")
+}
+
+// The rows of a successful run's first table, with one space between cells.
+fn rows(result: CommandResult, columns: Size? = none) -> List<Text> {
+  expect result.exit_code == 0
+  table = result.stdout.split_text("\n\n").get(1) else panic("a table follows the summary")
+  table.lines()[1..].map(line => {
+    cells = line.words().list()
+    cells[..columns else cells.size].join(" ")
+  })
 }
 
 fn refusal(message: Str) -> CommandResult {
@@ -91,29 +136,24 @@ test "heights goes from always submerged to never" with scenarios {
 
     """
   with_tool(() => {
-    expect run_command("heights {records} --step 0.5")
-      == CommandResult { stdout: expected, stderr: usual_warnings }
+    expect heights("--step 0.5") == CommandResult { stdout: expected, stderr: usual_warnings }
   })
-}
-
-// The heights command's rows, with just their heights and counts.
-fn counted_rows(options: Str) -> List<Text> {
-  lines = run_command(changed("heights {records}", options)).stdout.lines()
-  lines[3..].map(line => line.words().list()[..4].join(" "))
 }
 
 test "options choose the rows, and what's hot or workable" with scenarios {
   with_tool(() => {
-    expect counted_rows("--from 3.99 --to 4 --step 0.01") == ["3.99 101 81 90", "4.00 100 81 91"]
-    expect counted_rows("--from 4 --to 4 --hot 29 --clearance 0") == ["4.00 100 21 101"]
-    expect counted_rows("--from 30") == ["30.00 0 81 201"]
-    expect counted_rows("--to -30") == ["-30.00 201 0 0"]
+    expect rows(heights("--from 3.99 --to 4 --step 0.01"), columns: 4)
+      == ["3.99 101 81 90", "4.00 100 81 91"]
+    expect rows(heights("--from 4 --to 4 --hot 29 --clearance 0"), columns: 4)
+      == ["4.00 100 21 101"]
+    expect rows(heights("--from 30"), columns: 4) == ["30.00 0 81 201"]
+    expect rows(heights("--to -30"), columns: 4) == ["-30.00 201 0 0"]
   })
 }
 
 test "heights reaches the highest water from a start that's between steps" with scenarios {
   with_tool(() => {
-    expect counted_rows("--from 3.5 --step 1")
+    expect rows(heights("--from 3.5 --step 1"), columns: 4)
       == ["3.50 150 51 41", "4.50 50 81 141", "5.50 0 81 201"]
   })
 }
@@ -122,22 +162,22 @@ test "without --to, the last row is the first that's never submerged" with scena
   start = each("", "--from -0.01", "--from 3.33", "--from 4.99", "--from 5", "--from 7")
   step = each("0.07", "0.5", "3", "20")
   with_tool(() => {
-    rows = counted_rows("{start} --step {step}")
-    expect rows.find_where(row => row.words().get(1) == "0") == rows.size - 1
+    found = rows(heights("{start} --step {step}"))
+    expect found.find_where(row => row.words().get(1) == "0") == found.size - 1
   })
 }
 
 test "the farm's position decides the daylight" with scenarios {
   with_tool(() => {
-    expect counted_rows("--from 6 --longitude 180") == ["6.00 0 81 0"]
+    expect rows(heights("--from 6 --longitude 180"), columns: 4) == ["6.00 0 81 0"]
   })
 }
 
 test "a gap that's too long is left out, and the summary says so" with scenarios {
   with_tool(() => {
-    expect run_command("heights {records} --water-gap 59m").stdout
+    expect heights("--water-gap 59m").stdout
       .starts_with("Counted 24 minutes from 2024-07-01 to 2024-07-01, leaving out 177 in gaps.")
-    expect run_command("heights {records} --air-gap 2h").stdout.starts_with("Counted 1 minute ")
+    expect heights("--air-gap 2h").stdout.starts_with("Counted 1 minute ")
   })
 }
 
@@ -158,7 +198,7 @@ test "a station that only reports by day is warned of" with scenarios {
   with_tool(() => {
     write_file("water", hourly_year("level_m", [4, 5], _ => true))
     write_file("air", hourly_year("air_c", [20], hour => 6 <= hour % 24 <= 18))
-    expect run_command("heights {records}").stderr
+    expect heights().stderr
       == "oysters: warning: the records have little or nothing for 00:00 to 06:00, "
         + "18:00 to 24:00 UTC, so the yearly figures may mislead\n"
         + unused_warning("263,165", "525,541", "1970-01-01", "1970-12-31")
@@ -171,7 +211,7 @@ test "holes at one time of day can't skew a yearly figure by a third unannounced
   with_tool(() => {
     write_file("water", hourly_year("level_m", [4, 5], _ => true))
     write_file("air", hourly_year("air_c", [20], hour => (hour + period - start) % period >= hours))
-    result = run_command("heights {records} --from 9")
+    result = heights("--from 9")
     workable = result.stdout.words().last()?.to_int() else panic("a row ends with a number")
     expect result.stderr.contains("little or nothing") or 178_000 < workable < 358_000
   })
@@ -182,10 +222,15 @@ fn still_warning(level: Str, first: Str, last: Str) -> Text {
     + "so the gauge may have failed\n"
 }
 
+fn still_air_warning(temperature: Str, first: Str, last: Str) -> Text {
+  "oysters: warning: the air stays at {temperature} °C from {first}Z to {last}Z, "
+    + "so the thermometer may have failed\n"
+}
+
 // Checks the row for 2.50 m, and which warnings come before and after those of thin records.
 fn expect_still(options: Str, row: Str, warnings: [Text], last_warning: Str = "") {
-  result = run_command("heights {records} --from 2.5 --to 2.5 {options}")
-  expect result.exit_code == 0 and result.stdout.lines()[3].words().list().join(" ") == row
+  result = heights("--from 2.5 --to 2.5 {options}")
+  expect rows(result) == [row]
   expect result.stderr.cut_text("oysters: warning: the records have").0 == warnings.join("")
   expect result.stderr.ends_with("so the yearly figures may mislead\n{last_warning}")
 }
@@ -270,7 +315,7 @@ test "plan warns of still water too, but a run that's refused prints only its er
     with scenarios {
   with_tool(() => {
     expected = run_command(plan_command)
-    dead = "{water}\n2024-07-05T00:00:00Z,0\n2024-07-06T00:00:00Z,0\n"
+    dead = "{falling_tide.water}\n2024-07-05T00:00:00Z,0\n2024-07-06T00:00:00Z,0\n"
     write_file("water", dead)
     command = "{plan_command} --water-gap 24h"
     warning = still_warning("0.000", "2024-07-05T00:00", "2024-07-06T00:00")
@@ -289,16 +334,15 @@ test "plan warns of still water too, but a run that's refused prints only its er
       ),
       ("air", "time,air_c\n", "no minute has both a water level and an air temperature"),
       ("air", "x", "air: line 1: expected the header time,air_c"),
-      ("batches", "{batches}old,60,5", "batches: line 4: no target covers an age of 60 months"),
+      (
+        "batches",
+        "{falling_tide.batches}old,60,5",
+        "batches: line 4: no target covers an age of 60 months",
+      ),
     )
     write_file(file, text)
     expect run_command(command) == refusal(message)
   })
-}
-
-fn still_air_warning(temperature: Str, first: Str, last: Str) -> Text {
-  "oysters: warning: the air stays at {temperature} °C from {first}Z to {last}Z, "
-    + "so the thermometer may have failed\n"
 }
 
 test "a day of still air is warned of in UTC, though a minute less isn't" with scenarios {
@@ -311,7 +355,7 @@ test "a day of still air is warned of in UTC, though a minute less isn't" with s
     2024-07-04T00:00:00+02:00;17,5
     """
   with_tool(() => {
-    write_file("water", rising_tide.replace("07-01", "07-03"))
+    write_file("water", rising_tide.water.replace("07-01", "07-03"))
     write_file("air", temperatures)
     expect_still(
       "--air-gap 24h",
@@ -326,8 +370,8 @@ test "both commands warn of still air after still water, unless they're refused"
   command = "{each("heights {records}", plan_command)} {long_gaps}"
   with_tool(() => {
     expected = run_command(command)
-    write_file("water", "{water}\n2024-07-09T00:00:00Z,0\n2024-07-10T00:00:00Z,0\n")
-    write_file("air", "{air}\n2024-07-05T00:00:00Z,0.0\n2024-07-06T00:00:00Z,0.0\n")
+    write_file("water", "{falling_tide.water}\n2024-07-09T00:00:00Z,0\n2024-07-10T00:00:00Z,0\n")
+    write_file("air", "{falling_tide.air}\n2024-07-05T00:00:00Z,0.0\n2024-07-06T00:00:00Z,0.0\n")
     warnings = still_warning("0.000", "2024-07-09T00:00", "2024-07-10T00:00")
       + still_air_warning("0.00", "2024-07-05T00:00", "2024-07-06T00:00")
       + only_a_july_noon
@@ -338,11 +382,6 @@ test "both commands warn of still air after still water, unless they're refused"
     expect run_command(command)
       == refusal("no minute has both a water level and an air temperature")
   })
-}
-
-fn unused_warning(counted: Str, all: Str, first: Str, last: Str) -> Text {
-  "oysters: warning: the figures use only {counted} of the {all} minutes from {first} to {last}, "
-    + "so they may miss the worst heat\n"
 }
 
 test "water that goes unused for want of air is warned of last" with scenarios {
@@ -367,8 +406,8 @@ test "water that goes unused for want of air is warned of last" with scenarios {
     write_file("water", levels)
     write_file("air", temperatures)
     options = "--water-gap 12h --air-gap 12h --from 2.5 --to 2.5"
-    expect worst_rows(options) == ["2.50 1259 0 145 87.4 0 52961 0 0 0.5"]
-    expect run_command("heights {records} --worst {options}").stderr
+    expect rows(heights("--worst {options}")) == ["2.50 1259 0 145 87.4 0 52961 0 0 0.5"]
+    expect heights("--worst {options}").stderr
       .ends_with(unused_warning("1,440", "4,320", "2024-07-01", "2024-07-03"))
   })
 }
@@ -390,7 +429,8 @@ test "levels that are too far apart to be bridged are warned of, by both command
   with_tool(() => {
     write_file("water", levels)
     write_file("air", temperatures)
-    expect worst_rows("--from 2.5 --to 2.5") == ["2.50 1 3 3 25.0 394470 394470 3 1 never"]
+    expect rows(heights("--worst --from 2.5 --to 2.5"))
+      == ["2.50 1 3 3 25.0 394470 394470 3 1 never"]
     expect run_command(each("heights {records} --worst", plan_command)).stderr
       .ends_with(unused_warning("4", "301", "2024-07-01", "2024-07-01"))
   })
@@ -417,7 +457,7 @@ test "there's a warning just if under three quarters of both records' span is co
     var rng = random.new(seed)
     levels = any_minutes(edit rng, "water", "level_m")
     temperatures = any_minutes(edit rng, "air", "air_c")
-    result = run_command("heights {records} --water-gap 0s --air-gap 0s")
+    result = heights("--water-gap 0s --air-gap 0s")
 
     counted = levels.count(minute => temperatures.has(minute))
     if counted == 0 {
@@ -441,30 +481,30 @@ test "there's a warning just if under three quarters of both records' span is co
 
 test "records may have a byte-order mark, CR LF and very long lines" with scenarios {
   with_tool(() => {
-    expected = run_command("heights {records}")
+    expected = heights()
     long_line = "#".repeat(each(1, 4096, 200_000))
-    write_file("water", "\u{feff}{water.replace("\n", "\r\n{long_line}\r\n")}{each("", "\r\n")}")
-    expect run_command("heights {records}") == expected
+    write_file(
+      "water",
+      "\u{feff}{falling_tide.water.replace("\n", "\r\n{long_line}\r\n")}{each("", "\r\n")}",
+    )
+    expect heights() == expected
   })
 }
 
 test "a mistake in the records names its file and line" with scenarios {
   with_tool(() => {
-    expect run_command(changed("heights {records}", "--air gone"))
-      == refusal("gone: no such file or folder")
-    expect run_command(changed("heights {records}", "--water air"))
-      == refusal("air: line 1: expected the header time,level_m")
+    expect heights("--air gone") == refusal("gone: no such file or folder")
+    expect heights("--water air") == refusal("air: line 1: expected the header time,level_m")
 
-    expect run_command(changed("heights {records}", "--water plots --air {each("gone", "plots")}"))
+    expect heights("--water plots --air {each("gone", "plots")}")
       == refusal("plots: line 1: expected the header time,level_m")
 
     write_file("air", "time,air_c\n2024-07-01T10:00:00Z,-99.9\n")
-    expect run_command("heights {records}")
+    expect heights()
       == refusal("air: line 2: the value is outside -90 to 60 °C (leave a missing value empty)")
 
     write_file("air", each("", "time,air_c\n2023-07-01T10:00:00Z,20\n"))
-    expect run_command("heights {records}")
-      == refusal("no minute has both a water level and an air temperature")
+    expect heights() == refusal("no minute has both a water level and an air temperature")
   })
 }
 
@@ -475,8 +515,8 @@ test "a line that can't be trusted is refused, and says why" with scenarios {
     ("2024-07-01T15:20:00+02:00,3", "the time isn't later than the one before it"),
   )
   with_tool(() => {
-    write_file("water", "{water}\n{line}\n")
-    expect run_command("heights {records}") == refusal("water: line 7: {problem}")
+    write_file("water", "{falling_tide.water}\n{line}\n")
+    expect heights() == refusal("water: line 7: {problem}")
   })
 }
 
@@ -500,7 +540,7 @@ test "an option that's out of range is refused" with scenarios {
     "--from 4 --to 3",
   )
   with_tool(() => {
-    result = run_command(changed("heights {records}", option))
+    result = heights(option)
     expect result.exit_code == 2 and result.stdout == ""
     expect result.stderr.contains(option.cut(' ').0) and not result.stderr.contains("twice")
   })
@@ -508,7 +548,7 @@ test "an option that's out of range is refused" with scenarios {
 
 test "a second file for an option is refused, and doesn't replace the first" with scenarios {
   with_tool(() => {
-    write_file("later", water.replace("07-01", "07-02"))
+    write_file("later", falling_tide.water.replace("07-01", "07-02"))
     expect run_command("heights --water later {records}")
       == refusal("--water was given twice (see --help)")
 
@@ -617,33 +657,40 @@ test "a mistake in the farm's files names its file and line" with scenarios {
 }
 
 // Four low tides at noon, to 2, 3, 4 and 2.5 m, each in the heat of the day.
-const four_tides = """
-  time,level_m
-  2024-07-01T00:00:00Z,6.000
-  2024-07-01T12:00:00Z,2.000
-  2024-07-02T00:00:00Z,6.000
-  2024-07-02T12:00:00Z,3.000
-  2024-07-03T00:00:00Z,6.000
-  2024-07-03T12:00:00Z,4.000
-  2024-07-04T00:00:00Z,6.000
-  2024-07-04T12:00:00Z,2.500
-  2024-07-05T00:00:00Z,6.000
-  """
-
-const four_hot_days = """
-  time,air_c
-  2024-07-01T00:00:00Z,16
-  2024-07-01T12:00:00Z,32
-  2024-07-02T00:00:00Z,16
-  2024-07-02T12:00:00Z,32
-  2024-07-03T00:00:00Z,16
-  2024-07-03T12:00:00Z,32
-  2024-07-04T00:00:00Z,16
-  2024-07-04T12:00:00Z,32
-  2024-07-05T00:00:00Z,16
-  """
-
-const long_gaps = "--water-gap 24h --air-gap 24h"
+const four_tides = Files {
+  water: """
+    time,level_m
+    2024-07-01T00:00:00Z,6.000
+    2024-07-01T12:00:00Z,2.000
+    2024-07-02T00:00:00Z,6.000
+    2024-07-02T12:00:00Z,3.000
+    2024-07-03T00:00:00Z,6.000
+    2024-07-03T12:00:00Z,4.000
+    2024-07-04T00:00:00Z,6.000
+    2024-07-04T12:00:00Z,2.500
+    2024-07-05T00:00:00Z,6.000
+    """,
+  air: """
+    time,air_c
+    2024-07-01T00:00:00Z,16
+    2024-07-01T12:00:00Z,32
+    2024-07-02T00:00:00Z,16
+    2024-07-02T12:00:00Z,32
+    2024-07-03T00:00:00Z,16
+    2024-07-03T12:00:00Z,32
+    2024-07-04T00:00:00Z,16
+    2024-07-04T12:00:00Z,32
+    2024-07-05T00:00:00Z,16
+    """,
+  plots: plot_header + "Penfoul,2.50,0.20,1.20,100",
+  targets: """
+    from_months,to_months,min_submerged_pct,ideal_submerged_pct,max_submerged_pct,max_hot_min_per_year,min_work_min_per_year,max_wait_days,max_hot_spell_min
+    0,11,0,80,100,525960,0,none,299
+    12,23,0,95,100,525960,0,2.0,none
+    24,35,0,90,100,525960,0,none,none
+    """,
+  batches: batch_header + "spat,6,30\nhalf-grown,18,30\nmarket,30,30\n",
+}
 
 test "--worst adds the worst year, the hot spell and the wait" with scenarios {
   expected = """
@@ -659,16 +706,10 @@ test "--worst adds the worst year, the hot spell and the wait" with scenarios {
 
     """
   with_tool(() => {
-    write_file("water", four_tides)
-    write_file("air", four_hot_days)
-    result = run_command("heights {records} {long_gaps} --worst --from 2 --to 4.5 --step 0.5")
+    write_files(four_tides)
+    result = heights("{long_gaps} --worst --from 2 --to 4.5 --step 0.5")
     expect result.exit_code == 0 and result.stdout == expected
   })
-}
-
-fn worst_rows(options: Str) -> List<Text> {
-  lines = run_command(changed("heights {records} --worst", options)).stdout.lines()
-  lines[3..].map(line => line.words().list().join(" "))
 }
 
 test "a spell goes on into the new year, until the air cools" with scenarios {
@@ -690,7 +731,9 @@ test "a spell goes on into the new year, until the air cools" with scenarios {
   with_tool(() => {
     write_file("water", levels)
     write_file("air", temperatures)
-    expect worst_rows("{long_gaps} --latitude -42.8 --longitude 147.5 --from 2 --to 3 --step 1")
+    expect rows(
+      heights("--worst {long_gaps} --latitude -42.8 --longitude 147.5 --from 2 --to 3 --step 1")
+    )
       == [
         "2.00 60 240 241 19.9 419371 421117 120 150 0.1",
         "3.00 0 300 241 0.0 524213 421117 180 150 0.1",
@@ -731,7 +774,7 @@ test "a hole in either record ends a spell and a run, but not a wait" with scena
   with_tool(() => {
     write_file("water", levels)
     write_file("air", temperatures)
-    expect worst_rows("--water-gap 4h --air-gap 1h --from 3 --to 3")
+    expect rows(heights("--worst --water-gap 4h --air-gap 1h --from 3 --to 3"))
       == ["3.00 420 90 211 66.6 75019 175875 90 50 0.4"]
   })
 }
@@ -755,14 +798,15 @@ test "a run has to last for --visit, though a shorter one is still workable" wit
   with_tool(() => {
     write_file("water", levels)
     write_file("air", temperatures)
-    expect worst_rows("{long_gaps} --visit 90m --from 2.1 --to 2.2")
+    expect rows(heights("--worst {long_gaps} --visit 90m --from 2.1 --to 2.2"))
       == ["2.10 391 0 89 81.3 0 97319 0 0 never", "2.20 391 0 90 81.3 0 98412 0 0 0.2"]
   })
 }
 
 test "a visit is an hour unless it's given, and alone it changes nothing" with scenarios {
   with_tool(() => {
-    expect worst_rows("--from 3.68 --to 3.69 --step 0.01").map(row => row.cut_last(' ').1 else "")
+    expect rows(heights("--worst --from 3.68 --to 3.69 --step 0.01"))
+        .map(row => row.cut_last(' ').1 else "")
       == ["never", "0.1"]
     command = each("heights {records}", plan_command)
     expect run_command("{command} --visit {each("1m", "120s", "1.5h", "24h")}")
@@ -785,26 +829,6 @@ test "--worst adds the same columns to a plan, where wading applies" with scenar
   })
 }
 
-const three_ages = "batch,age_months,bags\nspat,6,30\nhalf-grown,18,30\nmarket,30,30\n"
-
-const spell_and_wait = """
-  from_months,to_months,min_submerged_pct,ideal_submerged_pct,max_submerged_pct,max_hot_min_per_year,min_work_min_per_year,max_wait_days,max_hot_spell_min
-  0,11,0,80,100,525960,0,none,299
-  12,23,0,95,100,525960,0,2.0,none
-  24,35,0,90,100,525960,0,none,none
-  """
-
-fn plan_four_tides(plot_rows: Str, target_sheet: Str) -> CommandResult {
-  write_file("water", four_tides)
-  write_file("air", four_hot_days)
-  write_file("plots", "plot,ground_m,min_legs_m,max_legs_m,bags\n{plot_rows}")
-  write_file("targets", target_sheet)
-  write_file("batches", three_ages)
-  run_command("{plan_command} {long_gaps}")
-}
-
-const penfoul = "Penfoul,2.50,0.20,1.20,100"
-
 test "a limit on the spell lowers a table, and one on the wait raises it" with scenarios {
   expected = """
     Counted 5,761 minutes from 2024-07-01 to 2024-07-05, leaving out 0 in gaps.
@@ -821,18 +845,18 @@ test "a limit on the spell lowers a table, and one on the wait raises it" with s
 
     """
   with_tool(() => {
-    result = plan_four_tides(penfoul, spell_and_wait)
+    result = plan_on(four_tides, long_gaps)
     expect result.exit_code == 0 and result.stdout == expected
   })
 }
 
 test "conflicts name the limits on the worst cases" with scenarios {
-  three_plots = """
+  plots = plot_header + """
     Le Chenal,1.10,0.40,0.80,100
     Penfoul,2.20,0.40,1.20,100
     La Greve,3.60,0.50,0.50,100
     """
-  strict = """
+  targets = """
     from_months,to_months,min_submerged_pct,ideal_submerged_pct,max_submerged_pct,max_hot_min_per_year,min_work_min_per_year,max_worst_year_hot_min,max_hot_spell_min,max_wait_days
     0,11,0,90,100,525960,0,none,none,none
     12,23,0,90,100,525960,0,1000,none,2.0
@@ -863,7 +887,7 @@ test "conflicts name the limits on the worst cases" with scenarios {
 
     """
   with_tool(() => {
-    result = plan_four_tides(three_plots, strict)
+    result = plan_on(Files { ..four_tides, plots, targets }, long_gaps)
     expect result.exit_code == 1 and result.stdout == expected
   })
 }
@@ -872,69 +896,50 @@ test "a column for a worst case shows all three, even if it sets no limit" with 
   column = each("max_worst_year_hot_min", "max_hot_spell_min", "max_wait_days")
   with_tool(() => {
     expected = run_command("{plan_command} --worst")
-    write_file("targets", targets.replace("0\n", "0,none\n").replace("year\n", "year,{column}\n"))
+    write_file(
+      "targets",
+      falling_tide.targets.replace("0\n", "0,none\n").replace("year\n", "year,{column}\n"),
+    )
     expect run_command(plan_command) == expected
   })
 }
 
 test "a blank limit on a worst case is refused" with scenarios {
+  targets = four_tides.targets.replace("none,299", ",299")
   with_tool(() => {
-    expect plan_four_tides(penfoul, spell_and_wait.replace("none,299", ",299")) == refusal(
+    expect plan_on(Files { ..four_tides, targets }, long_gaps) == refusal(
       "targets: line 2: max_wait_days: is empty, but must be a number with at most 1 decimal places (write none for no limit)"
     )
   })
 }
 
 test "a misspelt limit is refused, and isn't dropped" with scenarios {
+  targets = four_tides.targets.replace("max_wait_days", "max_wait_day")
   with_tool(() => {
-    expect plan_four_tides(penfoul, spell_and_wait.replace("max_wait_days", "max_wait_day"))
+    expect plan_on(Files { ..four_tides, targets }, long_gaps)
       == refusal("targets: line 1: max_wait_day: there's no limit with this name")
   })
 }
 
-// In 100 hot minutes of daylight, a table at h cm is submerged for 300 - h.
-const rising_tide = """
-  time,level_m
-  2024-07-01T12:00:00Z,2.010
-  2024-07-01T12:50:00Z,2.510
-  2024-07-01T13:39:00Z,3.000
-  """
-
-const forty_to_ninety = "Penfoul,1.90,0.40,0.90,500"
-
-// Plans up to three batches of 100 bags. Each has its own target, given without its ages.
-fn plan_notches(
-  plot_rows: Str,
-  limits: [Str],
-  options: Str,
-  levels: Str = rising_tide,
-) -> CommandResult {
-  var target_sheet = target_header, batch_sheet = "batch,age_months,bags\n"
+// The rising tide with up to three batches of 100 bags. Each has its own target, given without its
+// ages.
+fn with_targets(limits: [Text]) -> Files {
+  var targets = target_header, batches = Text(batch_header)
   for at, row in limits {
-    target_sheet.add("{12 * at},{12 * at + 11},{row}\n")
-    batch_sheet.add("{["spat", "half-grown", "market"][at]},{12 * at + 3},100\n")
+    targets.add("{12 * at},{12 * at + 11},{row}\n")
+    batches.add("{["spat", "half-grown", "market"][at]},{12 * at + 3},100\n")
   }
 
-  write_file("water", levels)
-  write_file("air", "time,air_c\n2024-07-01T12:00:00Z,30\n2024-07-01T13:39:00Z,30\n")
-  write_file("plots", "plot,ground_m,min_legs_m,max_legs_m,bags\n{plot_rows}")
-  write_file("targets", target_sheet)
-  write_file("batches", batch_sheet)
-  run_command("{plan_command} {options}")
+  Files { ..rising_tide, targets, batches }
 }
 
-// The rows of a plan whose targets have ideals but no limits, with one space between cells.
-fn notched_rows(
-  plot_rows: Str,
-  ideals: [Int],
-  options: Str,
-  levels: Str = rising_tide,
-) -> List<Text> {
-  limits = ideals.map(ideal => "0,{ideal},100,525960,0")
-  result = plan_notches(plot_rows, limits, options, levels)
-  expect result.exit_code == 0
-  result.stdout.lines()[3..3 + ideals.size].map(line => line.words().list().join(" "))
+// The same, for targets that have ideals but no limits.
+fn with_ideals(ideals: [Int]) -> Files {
+  with_targets(ideals.map(ideal => "0,{ideal},100,525960,0"))
 }
+
+// Its notches are at 2.27, 2.37 and so on, if they're 10 cm apart.
+const uneven_legs = plot_header + "Penfoul,1.92,0.35,0.83,500"
 
 test "--leg-step rounds the legs to the notch that's nearer the ideal" with scenarios {
   expected = """
@@ -952,27 +957,27 @@ test "--leg-step rounds the legs to the notch that's nearer the ideal" with scen
 
     """
   with_tool(() => {
-    limits = [57, 43, 30].map(ideal => "0,{ideal},100,525960,0")
-    result = plan_notches(forty_to_ninety, limits, "--leg-step 0.10")
+    result = plan_on(with_ideals([57, 43, 30]), "--leg-step 0.10")
     expect result.exit_code == 0 and result.stdout == expected
   })
 }
 
 test "notches start at the shortest legs, and stop short of the longest" with scenarios {
   with_tool(() => {
-    expect notched_rows("Penfoul,1.92,0.35,0.83,500", [90, 55, 20], "--leg-step 0.10") == [
+    files = Files { ..with_ideals([90, 55, 20]), plots: uneven_legs }
+    expect rows(plan_on(files, "--leg-step 0.10")) == [
       "spat Penfoul 100 2.27 0.35 73.0 142010 89413",
       "half-grown Penfoul 100 2.47 0.55 53.0 247202 194605",
       "market Penfoul 100 2.67 0.75 33.0 352394 299797",
     ]
-    expect notched_rows(forty_to_ninety, [40], "--leg-step 1.00")
+    expect rows(plan_on(with_ideals([40]), "--leg-step 1.00"))
       == ["spat Penfoul 100 2.30 0.40 70.0 157788 105192"]
   })
 }
 
 test "a tie goes to the lower notch, and the worst cases are that notch's" with scenarios {
   with_tool(() => {
-    expect notched_rows(forty_to_ninety, [55], "--worst --visit 20m --leg-step 0.10")
+    expect rows(plan_on(with_ideals([55]), "--worst --visit 20m --leg-step 0.10"))
       == ["spat Penfoul 100 2.40 0.50 60.0 210384 157788 40 40 0.1"]
   })
 }
@@ -987,22 +992,22 @@ test "a notch is nearer by its time submerged, and not by its height" with scena
     2024-07-01T13:39:00Z,3.000
     """
   with_tool(() => {
-    expect notched_rows(forty_to_ninety, [55], "--leg-step 0.10", lingering_tide)
+    expect rows(plan_on(Files { ..with_ideals([55]), water: lingering_tide }, "--leg-step 0.10"))
       == ["spat Penfoul 100 2.50 0.60 30.0 368172 47336"]
   })
 }
 
 test "plots are compared at their notches" with scenarios {
-  two_plots = "Penfoul,1.90,0.40,0.55,500\nChenal,2.03,0.45,0.80,500"
+  plots = plot_header + "Penfoul,1.90,0.40,0.55,500\nChenal,2.03,0.45,0.80,500"
   with_tool(() => {
-    expect notched_rows(two_plots, [55], "--leg-step 0.10")
+    expect rows(plan_on(Files { ..with_ideals([55]), plots }, "--leg-step 0.10"))
       == ["spat Chenal 100 2.48 0.45 52.0 252461 199864"]
   })
 }
 
 test "the step is a centimetre unless it's given" with scenarios {
   with_tool(() => {
-    expect notched_rows(forty_to_ninety, [57, 48], each("", "--leg-step 0.01")) == [
+    expect rows(plan_on(with_ideals([57, 48]), each("", "--leg-step 0.01"))) == [
       "spat Penfoul 100 2.43 0.53 57.0 226163 173566",
       "half-grown Penfoul 100 2.52 0.62 48.0 273500 220903",
     ]
@@ -1021,7 +1026,7 @@ test "a step has to be whole centimetres up to a metre, and only plan takes one"
 
 test "the nearer notch is passed over if it breaks a limit" with scenarios {
   with_tool(() => {
-    result = plan_notches(forty_to_ninety, ["0,57,59,525960,0"], "--leg-step 0.10")
+    result = plan_on(with_targets(["0,57,59,525960,0"]), "--leg-step 0.10")
     expect result.exit_code == 0 and result.stdout.contains(" 2.50    0.60           50.0 ")
   })
 }
@@ -1034,12 +1039,12 @@ test "a batch whose limits are only met between notches is turned away, or moves
 
     """
   with_tool(() => {
-    narrow = "53,55,57,525960,0"
-    refused = plan_notches(forty_to_ninety, [narrow], "--leg-step 0.10")
+    narrow = with_targets(["53,55,57,525960,0"])
+    refused = plan_on(narrow, "--leg-step 0.10")
     expect refused.exit_code == 1 and refused.stdout.ends_with(reasons)
 
-    moved =
-      plan_notches("{forty_to_ninety}\nChenal,2.07,0.40,0.90,500", [narrow], "--leg-step 0.10")
+    plots = narrow.plots + "Chenal,2.07,0.40,0.90,500"
+    moved = plan_on(Files { ..narrow, plots }, "--leg-step 0.10")
     expect moved.exit_code == 0 and moved.stdout.contains("Chenal   100      2.47 ")
   })
 }
@@ -1048,31 +1053,16 @@ test "a batch whose limits are only met between notches is turned away, or moves
 test "a conflict's highest table is the top notch, even in blaming the wading" with scenarios {
   (needed, ending) = each((299_797, ", wading in up to 0.30 m."), (299_798, "."))
   with_tool(() => {
-    result = plan_notches(
-      "Penfoul,1.92,0.35,0.83,500",
-      ["0,50,100,525960,{needed}"],
-      "--leg-step 0.10 --wade 0.3",
-    )
+    files = Files { ..with_targets(["0,50,100,525960,{needed}"]), plots: uneven_legs }
+    result = plan_on(files, "--leg-step 0.10 --wade 0.3")
     expect result.stdout.ends_with("but the highest table gets 115,711{ending}\n")
   })
-}
-
-// Plans on the rising tide, with any of the farm's sheets in place of the usual ones.
-fn plan_sheets(sheets: [(Str, Str)]) -> CommandResult {
-  write_file("water", rising_tide)
-  write_file("air", "time,air_c\n2024-07-01T12:00:00Z,30\n2024-07-01T13:39:00Z,30\n")
-  write_file("plots", "plot,ground_m,min_legs_m,max_legs_m,bags\nPenfoul,1.90,0.40,0.90,1000\n")
-  write_file("targets", "{target_header}0,11,0,57,100,525960,0\n")
-  write_file("batches", "batch,age_months,bags\nspat,3,100\n")
-  for (name, text) in sheets { write_file(name, text) }
-
-  run_command(plan_command)
 }
 
 test "a limit under the output's heading is refused, and isn't dropped" with scenarios {
   sheet = "{target_header.trim()},worst_year_hot_min\n0,11,0,57,100,525960,0,35\n"
   with_tool(() => {
-    expect plan_sheets([("targets", sheet)])
+    expect plan_on(Files { ..rising_tide, targets: sheet })
       == refusal("targets: line 1: worst_year_hot_min: there's no limit with this name")
   })
 }
@@ -1080,7 +1070,7 @@ test "a limit under the output's heading is refused, and isn't dropped" with sce
 test "ditto marks in the notes can't swallow a batch" with scenarios {
   sheet = "batch,age_months,bags,note\na,6,100,hatchery\nb,6,200,\"\nc,6,300,\"\n"
   with_tool(() => {
-    expect plan_sheets([("batches", sheet)])
+    expect plan_on(Files { ..rising_tide, batches: sheet })
       == refusal("batches: line 3: a quote isn't closed before the end of the line")
   })
 }
@@ -1092,26 +1082,25 @@ test "a curly apostrophe doesn't let a plot be filled twice" with scenarios {
     Ar Roc’h,1.90,0.40,0.90,60
     """
   with_tool(() => {
-    expect plan_sheets([("plots", sheet)])
+    expect plan_on(Files { ..rising_tide, plots: sheet })
       == refusal("plots: line 3: there's already a plot called Ar Roc’h")
   })
 }
 
 test "invisible characters don't let a batch be placed twice" with scenarios {
   again = "nais\u{ad}sain\u{200b}"
+  batches = batch_header + "naissain,3,100\n{again},3,100\n"
   with_tool(() => {
-    expect plan_sheets([("batches", "batch,age_months,bags\nnaissain,3,100\n{again},3,100\n")])
+    expect plan_on(Files { ..rising_tide, batches })
       == refusal("batches: line 3: there's already a batch called {again}")
   })
 }
 
 test "notes, extra columns and quotes within a line don't change a plan" with scenarios {
-  plot_sheet =
-    "plot,ground_m,min_legs_m,max_legs_m,bags,surveyed\nAr Roc’h,1.90,0.40,0.90,1000,2023\n"
-  target_sheet = "{target_header.trim()},Notes on heat,max_worst_year_hot_min,\n"
+  plots = "plot,ground_m,min_legs_m,max_legs_m,bags,surveyed\nAr Roc’h,1.90,0.40,0.90,1000,2023\n"
+  targets = "{target_header.trim()},Notes on heat,max_worst_year_hot_min,\n"
     + "0,11,0,57,100,525960,0,\"spat, first summer\",35,\n"
-  batch_sheet =
-    "batch,age_months,bags,source\na,6,100,hatchery\nb,6,200,\"\"\"\"\nc,6,300,\"\"\"\"\n"
+  batches = "batch,age_months,bags,source\na,6,100,hatchery\nb,6,200,\"\"\"\"\nc,6,300,\"\"\"\"\n"
   expected = """
     Counted 100 minutes from 2024-07-01 to 2024-07-01, leaving out 0 in gaps.
 
@@ -1127,8 +1116,7 @@ test "notes, extra columns and quotes within a line don't change a plan" with sc
 
     """
   with_tool(() => {
-    result =
-      plan_sheets([("plots", plot_sheet), ("targets", target_sheet), ("batches", batch_sheet)])
+    result = plan_on(Files { ..rising_tide, plots, targets, batches })
     expect result.exit_code == 0 and result.stdout == expected
   })
 }
