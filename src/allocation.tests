@@ -1,8 +1,8 @@
 import graph { Network }
 import random
 import ./farm { Bags, Batch }
+import ./fixtures { batch }
 
-fn batch(target: Size, bags: Bags) -> Batch { Batch { name: "", age_months: 0, bags, target } }
 fn choice(target: Size, plot: Size, cost: u32) -> Choice { Choice { target, plot, cost } }
 
 // A shortage with its own plots and rivals, as the farmer is shown it.

@@ -3,7 +3,7 @@ import ./fixtures { even_tide, no_limits }
 import ./plan
 import ./units { Visit }
 
-fn batch(name: Str, bags: Bags) -> Batch { Batch { name, age_months: 18, bags, target: 0 } }
+fn named(name: Str, bags: Bags) -> Batch { Batch { name, age_months: 18, bags, target: 0 } }
 
 // The lines about the last batch that's turned away.
 fn explained(target: Target, batches: [Batch], visit: Visit? = none) -> List<Text> {
@@ -34,7 +34,7 @@ fn explained(target: Target, batches: [Batch], visit: Visit? = none) -> List<Tex
 
 test "limits that clash at every height are blamed once" {
   target = Target { ..no_limits, max_hot: 236_682, min_work: 289_278 }
-  expect explained(target, [batch("a", 1)]) == [
+  expect explained(target, [named("a", 1)]) == [
     "Not placed: a (1 bag, 18 months old)",
     "  On any plot: at most 236,682 hot min/year needs 4.50 m or lower, "
       + "but at least 289,278 workable min/year needs 5.50 m or higher.",
@@ -43,7 +43,7 @@ test "limits that clash at every height are blamed once" {
 
 test "each plot says which limit it misses, and by how much" {
   target = Target { ..no_limits, min_submerged: 45, max_submerged: 55 }
-  expect explained(target, [batch("a", 5)])[1..] == [
+  expect explained(target, [named("a", 5)])[1..] == [
     "  No plot suits it.",
     "  On Low: it needs at most 55.0% submerged, but the highest table gets 58.0%.",
     "  On High: it needs at least 45.0% submerged, but the lowest table gets 36.0%.",
@@ -51,7 +51,7 @@ test "each plot says which limit it misses, and by how much" {
 }
 
 test "a full plot names the batches on it, and wading is blamed only if it's the cause" {
-  expect explained(Target { ..no_limits, min_work: 210_000 }, [batch("a", 30), batch("b", 30)]) == [
+  expect explained(Target { ..no_limits, min_work: 210_000 }, [named("a", 30), named("b", 30)]) == [
     "Not placed: b (30 bags, 18 months old)",
     "  There's room for 20 of its bags.",
     "  It competes with earlier batches, which need 30: a.",
@@ -59,12 +59,12 @@ test "a full plot names the batches on it, and wading is blamed only if it's the
     "  On Low: it needs at least 210,000 workable min/year, "
       + "but the highest table gets 199,864, wading in up to 0.80 m.",
   ]
-  expect explained(Target { ..no_limits, min_work: 230_000 }, [batch("a", 51)])[3]
+  expect explained(Target { ..no_limits, min_work: 230_000 }, [named("a", 51)])[3]
     == "  On Low: it needs at least 230,000 workable min/year, but the highest table gets 199,864."
 }
 
 fn explained_worst(max_worst: WorstLimits, visit: Visit) -> List<Text> {
-  explained(Target { ..no_limits, max_worst }, [batch("a", 2000)], visit)
+  explained(Target { ..no_limits, max_worst }, [named("a", 2000)], visit)
     .filter(line => line.starts_with("  On "))
 }
 
@@ -94,16 +94,16 @@ test "a wait that no table on the shore could meet is blamed once" {
 }
 
 test "a batch can be too large for the whole farm" {
-  expect explained(no_limits, [batch("a", 1051)])[1..]
+  expect explained(no_limits, [named("a", 1051)])[1..]
     == ["  There's room for 1,050 of its bags.", "  The plots that suit it hold 1,050: Low, High."]
 }
 
 test "a name can't send codes to the terminal" {
-  expect not explained(no_limits, [batch("a\u{1b}[2J", 2000)])[0].contains("\u{1b}")
+  expect not explained(no_limits, [named("a\u{1b}[2J", 2000)])[0].contains("\u{1b}")
 }
 
 test "each batch is only shown the rivals that came before it" {
-  batches = [batch("a", 1000), batch("b", 60), batch("c", 40), batch("d", 11), batch("e", 10)]
+  batches = [named("a", 1000), named("b", 60), named("c", 40), named("d", 11), named("e", 10)]
   expect explained(no_limits, batches[..2])[2]
     == "  It competes with earlier batches, which need 1,000: a."
   expect explained(no_limits, batches)[2]

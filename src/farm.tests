@@ -1,12 +1,7 @@
 import csv
 import random
+import ./fixtures { batch_header, plot_header, target_header }
 import ./made_up { one_of }
-
-const plot_header = "plot,ground_m,min_legs_m,max_legs_m,bags\n"
-const batch_header = "batch,age_months,bags\n"
-
-const target_header = "from_months,to_months,min_submerged_pct,ideal_submerged_pct,"
-  + "max_submerged_pct,max_hot_min_per_year,min_work_min_per_year\n"
 
 const two_targets = target_header + "12,23,50,60,70,900,20000\n0,11,60,75.5,90,300,30000\n"
 

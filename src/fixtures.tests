@@ -1,5 +1,6 @@
-// A shore that's easy to work out by hand.
-import ./farm { Target }
+// What several modules' tests share, such as a shore that's easy to work out by hand.
+import ./farm { Bags, Batch, Target }
+import ./sun { Site }
 import ./tally { Bins, Stretch, Tally }
 import ./units { Level, Visit }
 
@@ -22,3 +23,13 @@ pub const no_limits = Target {
   max_hot: 525_960,
   min_work: 0,
 }
+
+pub fn batch(target: Size, bags: Bags) -> Batch { Batch { name: "", age_months: 0, bags, target } }
+
+pub const brest = Site { latitude: 48.39, longitude: -4.49 }
+
+pub const plot_header = "plot,ground_m,min_legs_m,max_legs_m,bags\n"
+pub const batch_header = "batch,age_months,bags\n"
+
+pub const target_header = "from_months,to_months,min_submerged_pct,ideal_submerged_pct,"
+  + "max_submerged_pct,max_hot_min_per_year,min_work_min_per_year\n"

@@ -2,16 +2,11 @@
 import random
 import time
 import server/scenarios { CommandResult, run_command, start_command, write_file }
+import ./fixtures { batch_header, plot_header, target_header }
 import ./made_up { one_of }
 
 // What the five files hold.
 data Files { water: Text, air: Text, plots: Text, targets: Text, batches: Text }
-
-const plot_header = "plot,ground_m,min_legs_m,max_legs_m,bags\n"
-const batch_header = "batch,age_months,bags\n"
-
-const target_header = "from_months,to_months,min_submerged_pct,ideal_submerged_pct,"
-  + "max_submerged_pct,max_hot_min_per_year,min_work_min_per_year\n"
 
 // The tide falls a centimetre a minute from 5 m to 3 m, in 201 minutes that are all in daylight.
 // It's 28 degrees or more from noon, when the water is at 3.80 m.

@@ -1,12 +1,10 @@
-import ./farm { Bags, Batch, Farm, Plot, Share, Target }
-import ./fixtures { even_tide, no_limits }
+import ./farm { Bags, Farm, Plot, Share, Target }
+import ./fixtures { batch, even_tide, no_limits }
 import ./units { Height, LegStep, Percent }
 
 fn plot(ground: Height, capacity: Bags, step: LegStep = 1) -> Plot {
   Plot { name: "", ground, lowest: ground + 40, highest: ground + 80, step, capacity }
 }
-
-fn batch(target: Size, bags: Bags) -> Batch { Batch { name: "", age_months: 0, bags, target } }
 
 test "young oysters go low to feed, and old ones high to harden" {
   farm = Farm {

@@ -1,12 +1,10 @@
 import random
 import time
+import ./fixtures { brest }
 import ./weather { Air, AirPart }
 import ./series { Reading, Run, Series, Sink, Steady }
-import ./sun { Site }
 import ./tally { Bins, Counts, Stretch }
 import ./units { Sample }
-
-const brest = Site { latitude: 48.39, longitude: -4.49 }
 
 // Gives the sink a reading for each minute.
 fn replay(runs: [Run], edit sink: any Sink) {

@@ -1,6 +1,5 @@
 import ./cheapest { Choice }
-
-fn batch(target: Size, bags: Bags) -> Batch { Batch { name: "", age_months: 0, bags, target } }
+import ./fixtures { batch }
 
 // Target 0 suits plots 0 and 1, target 1 just plot 1, and target 2 plots 0 and 2.
 fn accepts(shortages: [Shortage], plots: [Size], rivals: [Size]) -> Bool {

@@ -1,6 +1,6 @@
 import time
+import ./fixtures { brest }
 
-const brest = Site { latitude: 48.39, longitude: -4.49 }
 const tromso = Site { latitude: 69.65, longitude: 18.96 }
 
 fn Site.light_at(self, minute: Int) -> Light { @day_at(minute).light_at(minute) }
