@@ -1,9 +1,7 @@
 // Legs that adjust in notches, with --leg-step.
 import server/scenarios { run_command }
 import ../fixtures { plot_header }
-import ../main {
-  Files, heights, plan_command, plan_on, records, rows, with_ideals, with_targets, with_tool,
-}
+import ../main { Files, plan_command, plan_on, records, rows, with_ideals, with_targets, with_tool }
 
 // Its notches are at 2.27, 2.37 and so on, if they're 10 cm apart.
 const uneven_legs = plot_header + "Penfoul,1.92,0.35,0.83,500"
