@@ -96,6 +96,28 @@ test "the nearer notch is passed over if it breaks a limit" with scenarios {
   })
 }
 
+test "a limit on the heat rounds the legs down, and one on the feeding rounds them up"
+    with scenarios {
+  files = with_targets(["0,52,100,257000,0", "0,57,59,525960,0"])
+  expected = """
+    Counted 100 minutes from 2024-07-01 to 2024-07-01, leaving out 0 in gaps.
+
+    batch       plot     bags  height_m  legs_m  submerged_pct  hot_min_per_year  work_min_per_year
+    spat        Penfoul   100      2.40    0.50           60.0            210384             157788
+    half-grown  Penfoul   100      2.50    0.60           50.0            262980             210384
+
+    plot     bags  holds
+    Penfoul   200    500
+
+    Placed 2 of 2 batches.
+
+    """
+  with_tool(() => {
+    result = plan_on(files, "--leg-step 0.10")
+    expect result.exit_code == 0 and result.stdout == expected
+  })
+}
+
 test "a batch whose limits are only met between notches is turned away, or moves" with scenarios {
   reasons = """
     Not placed: spat (100 bags, 3 months old)
@@ -111,6 +133,30 @@ test "a batch whose limits are only met between notches is turned away, or moves
     plots = narrow.plots + "Chenal,2.07,0.40,0.90,500"
     moved = plan_on(Files { ..narrow, plots }, "--leg-step 0.10")
     expect moved.exit_code == 0 and moved.stdout.contains("Chenal   100      2.47 ")
+  })
+}
+
+test "a batch that no notch suits doesn't hold up a later one" with scenarios {
+  files = with_targets(["53,55,57,525960,0", "0,40,100,525960,0"])
+  expected = """
+    Counted 100 minutes from 2024-07-01 to 2024-07-01, leaving out 0 in gaps.
+
+    batch       plot     bags  height_m  legs_m  submerged_pct  hot_min_per_year  work_min_per_year
+    half-grown  Penfoul   100      2.60    0.70           40.0            315576             262980
+
+    plot     bags  holds
+    Penfoul   100    500
+
+    Placed 1 of 2 batches.
+
+    Not placed: spat (100 bags, 3 months old)
+      No plot suits it.
+      On Penfoul: at least 53.0% submerged needs 2.40 m or lower, but at most 57.0% submerged needs 2.50 m or higher.
+
+    """
+  with_tool(() => {
+    result = plan_on(files, "--leg-step 0.10")
+    expect result.exit_code == 1 and result.stdout == expected
   })
 }
 

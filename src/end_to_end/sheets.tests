@@ -19,6 +19,14 @@ test "a mistake in the farm's files names its file and line" with scenarios {
   })
 }
 
+test "a batch that's a month older than the last target is refused" with scenarios {
+  batches = batch_header + "spat,3,100\nmarket,12,100\n"
+  with_tool(() => {
+    expect plan_on(Files { ..rising_tide, batches })
+      == refusal("batches: line 3: no target covers an age of 12 months")
+  })
+}
+
 test "a blank limit on a worst case is refused" with scenarios {
   targets = four_tides.targets.replace("none,299", ",299")
   with_tool(() => {
