@@ -2,7 +2,7 @@
 part proofs/conflicts
 
 import ./farm { Target }
-import ./limits { Limit, Reach, Tables }
+import ./limits { Limit, Reach, Notches }
 import ./tally { Tally }
 import ./units { Height }
 
@@ -15,35 +15,38 @@ pub type Conflict =
 
 // Each limit cuts off the heights either above or below some point. So if no height meets them all,
 // either one limit or a pair is to blame, and this returns each such limit and pair.
-pub fn find(tables: Tables, reach: Reach) -> List<Conflict> {
-  claim every conflict in result { is_real(conflict, tables, reach.target, reach.tally) }
+pub fn find(notches: Notches, reach: Reach) -> List<Conflict> {
+  claim every conflict in result { is_real(conflict, notches, reach.target, reach.tally) }
 
   // A plot is never ruled out without a reason, nor blamed if it suits.
   claim result.is_empty()
-    == any height: Height { limits.fits(tables, reach.target, reach.tally, height) }
+    == any height: Height { limits.fits(notches, reach.target, reach.tally, height) }
 
   // Nothing that's to blame is left out.
   claim every limit: Limit {
-    if reach.furthest(limit, tables) is none { blames(result, limit) }
+    if reach.furthest(limit, notches) is none { blames(result, limit) }
   }
 
   claim every lower: Limit {
     every higher: Limit {
-      if clashes(lower, higher, tables, reach) { blames_both(result, lower, higher) }
+      if clashes(lower, higher, notches, reach) { blames_both(result, lower, higher) }
     }
   }
 
   var found = List<Conflict>()
   var ceilings = List<(Limit, Height)>(), floors = List<(Limit, Height)>()
   for at, limit in Limit.all {
-    invariant every end in ceilings { end.0.wants_lower and reach.furthest(end.0, tables) == end.1 }
+    invariant every end in ceilings {
+      end.0.wants_lower and reach.furthest(end.0, notches) == end.1
+    }
+
     invariant every end in floors {
-      not end.0.wants_lower and reach.furthest(end.0, tables) == end.1
+      not end.0.wants_lower and reach.furthest(end.0, notches) == end.1
     }
 
     invariant every done: Limit {
       if Int(done) < at {
-        if reach.furthest(done, tables) is some(height) {
+        if reach.furthest(done, notches) is some(height) {
           if done.wants_lower { ceilings.has((done, height)) } else { floors.has((done, height)) }
         } else {
           blames(found, done)
@@ -51,10 +54,10 @@ pub fn find(tables: Tables, reach: Reach) -> List<Conflict> {
       }
     }
 
-    if reach.furthest(limit, tables) is some(height) {
+    if reach.furthest(limit, notches) is some(height) {
       if limit.wants_lower { ceilings.push((limit, height)) } else { floors.push((limit, height)) }
     } else {
-      found.push(:out_of_reach(limit, best_on(tables, limit, reach.tally)))
+      found.push(:out_of_reach(limit, best_on(notches, limit, reach.tally)))
     }
   }
 
@@ -74,41 +77,41 @@ pub fn find(tables: Tables, reach: Reach) -> List<Conflict> {
     }
   }
 
-  proof empty_if_one_fits(found, tables, reach)
+  proof empty_if_one_fits(found, notches, reach)
   found
 }
 
-fn best_on(tables: Tables, limit: Limit, tally: Tally) -> Int? {
+fn best_on(notches: Notches, limit: Limit, tally: Tally) -> Int? {
   require tally.minutes > 0
-  claim is_best(result, limit, tables, tally)
+  claim is_best(result, limit, notches, tally)
 
-  easiest = if limit.wants_lower { tables.lowest } else { tables.highest }
-  limit.achieved(tables.counts(tally, easiest), tally.minutes)
+  easiest = if limit.wants_lower { notches.bottom } else { notches.top }
+  limit.achieved(notches.counts(tally, easiest), tally.minutes)
 }
 
-spec fn is_real(conflict: Conflict, tables: Tables, target: Target, tally: Tally) -> Bool {
+spec fn is_real(conflict: Conflict, notches: Notches, target: Target, tally: Tally) -> Bool {
   match conflict {
-    :out_of_reach(limit, best) => is_best(best, limit, tables, tally)
-      and every height: Height { not meets(limit, height, tables, target, tally) }
+    :out_of_reach(limit, best) => is_best(best, limit, notches, tally)
+      and every height: Height { not meets(limit, height, notches, target, tally) }
     :clash(lower, up_to, higher, from) => {
-      tables.has(up_to)
-        and tables.has(from)
+      notches.has(up_to)
+        and notches.has(from)
         and up_to < from
-        and needs(lower, tables.lowest, up_to, tables, target, tally)
-        and needs(higher, from, tables.highest, tables, target, tally)
+        and needs(lower, notches.bottom, up_to, notches, target, tally)
+        and needs(higher, from, notches.top, notches, target, tally)
     }
   }
 }
 
 // The lowest or the highest table would meet the limit if its bound were `best`, and no table would
 // if it were any stricter. If there's no best, no table would meet any bound.
-spec fn is_best(best: Int?, limit: Limit, tables: Tables, tally: Tally) -> Bool {
+spec fn is_best(best: Int?, limit: Limit, notches: Notches, tally: Tally) -> Bool {
   opaque
 
-  easiest = if limit.wants_lower { tables.lowest } else { tables.highest }
-  limit.is_strictest(best, tables.counts(tally, easiest), tally.minutes) and every height: Height {
-    if tables.has(height) {
-      counts = tables.counts(tally, height)
+  easiest = if limit.wants_lower { notches.bottom } else { notches.top }
+  limit.is_strictest(best, notches.counts(tally, easiest), tally.minutes) and every height: Height {
+    if notches.has(height) {
+      counts = notches.counts(tally, height)
       match best {
         some(bound) => not limit.allows(limit.stricter(bound), counts, tally.minutes)
         none => limit.is_strictest(none, counts, tally.minutes)
@@ -127,18 +130,24 @@ spec fn blames_both(conflicts: [Conflict], lower: Limit, higher: Limit) -> Bool 
   }
 }
 
-// Each is met on the tables, but never at the same height.
-spec fn clashes(lower: Limit, higher: Limit, tables: Tables, reach: Reach) -> Bool {
+// Each is met at some notch, but never at the same one.
+spec fn clashes(lower: Limit, higher: Limit, notches: Notches, reach: Reach) -> Bool {
   lower.wants_lower
     and not higher.wants_lower
-    and reach.furthest(lower, tables) is some(up_to)
-    and reach.furthest(higher, tables) is some(from)
+    and reach.furthest(lower, notches) is some(up_to)
+    and reach.furthest(higher, notches) is some(from)
     and up_to < from
 }
 
 // The tables can be set to this height, and it meets this limit.
-spec fn meets(limit: Limit, height: Height, tables: Tables, target: Target, tally: Tally) -> Bool {
-  tables.has(height) and limit.holds(target, tables.counts(tally, height), tally.minutes)
+spec fn meets(
+  limit: Limit,
+  height: Height,
+  notches: Notches,
+  target: Target,
+  tally: Tally,
+) -> Bool {
+  notches.has(height) and limit.holds(target, notches.counts(tally, height), tally.minutes)
 }
 
 // Just the notches from `low` to `high` meet the limit.
@@ -146,11 +155,11 @@ spec fn needs(
   limit: Limit,
   low: Int,
   high: Int,
-  tables: Tables,
+  notches: Notches,
   target: Target,
   tally: Tally,
 ) -> Bool {
   every height: Height {
-    meets(limit, height, tables, target, tally) == (tables.has(height) and low <= height <= high)
+    meets(limit, height, notches, target, tally) == (notches.has(height) and low <= height <= high)
   }
 }

@@ -3,21 +3,26 @@ import printf
 import ./admission { Bottleneck, Shortage }
 import ./conflicts { Conflict }
 import ./farm { Farm, Target }
-import ./limits { Limit, Reach, Tables }
+import ./limits { Limit, Reach, Notches }
 import ./plan { Plan }
 import ./tally { Tally }
 import ./units { Days, Height, Percent, highest_height, in_metres, lowest_height }
 
-const any_table = Tables {
-  lowest: lowest_height,
-  highest: highest_height,
+const whole_shore = Notches {
+  bottom: lowest_height,
+  top: highest_height,
   wading_level: highest_height,
 }
 
 // A target that's called hopeless on any plot really is.
-pub proof fn any_table_is_easiest(tables: Tables, target: Target, tally: Tally, height: Height) {
-  require limits.fits(tables, target, tally, height)
-  claim limits.fits(any_table, target, tally, height)
+pub proof fn whole_shore_is_easiest(
+  notches: Notches,
+  target: Target,
+  tally: Tally,
+  height: Height,
+) {
+  require limits.fits(notches, target, tally, height)
+  claim limits.fits(whole_shore, target, tally, height)
 }
 
 // Passes `add` a paragraph for each batch that was turned away, each after a blank line. On a large
@@ -58,7 +63,7 @@ data Reasons { is_hopeless: Bool, text: Text }
 fn reasons_for(reach: Reach, farm: Farm, names: [Text]) -> Reasons {
   demands = Limit.all.map(limit => demand(limit, reach.target))
   var text = ""
-  for conflict in conflicts.find(any_table, reach) {
+  for conflict in conflicts.find(whole_shore, reach) {
     text.add("  On any plot: ")
     describe(edit text, conflict, demands)
     text.add(".\n")
@@ -68,11 +73,11 @@ fn reasons_for(reach: Reach, farm: Farm, names: [Text]) -> Reasons {
 
   wading = ", wading in up to {in_metres(farm.wade)} m"
   for at, plot in farm.plots {
-    tables = Tables.on(plot, farm.wade)
-    for conflict in conflicts.find(tables, reach) {
+    notches = Notches.on(plot, farm.wade)
+    for conflict in conflicts.find(notches, reach) {
       text.add("  On {names[at]}: ")
       describe(edit text, conflict, demands)
-      if is_too_deep(conflict, tables, reach) { text.add(wading) }
+      if is_too_deep(conflict, notches, reach) { text.add(wading) }
       text.add(".\n")
     }
   }
@@ -82,10 +87,10 @@ fn reasons_for(reach: Reach, farm: Farm, names: [Text]) -> Reasons {
 
 // The plot would give enough time to work, or visits often enough, if the farmer could wade out to
 // it.
-fn is_too_deep(conflict: Conflict, tables: Tables, reach: Reach) -> Bool {
+fn is_too_deep(conflict: Conflict, notches: Notches, reach: Reach) -> Bool {
   conflict is :out_of_reach(limit, _)
     and limit is :min_work | :max_wait
-    and limit.is_met(reach.target, reach.tally.at(tables.highest), reach.tally.minutes)
+    and limit.is_met(reach.target, reach.tally.at(notches.top), reach.tally.minutes)
 }
 
 // A bottleneck's plots, and the batches that have been accepted on them so far.

@@ -9,8 +9,8 @@ fn named(name: Str, bags: Bags) -> Batch { Batch { name, age_months: 18, bags, t
 fn explained(target: Target, batches: [Batch], visit: Visit? = none) -> List<Text> {
   farm = Farm {
     plots: [
-      Plot { name: "Low", ground: 300, lowest: 340, highest: 420, capacity: 1000 },
-      Plot { name: "High", ground: 600, lowest: 640, highest: 680, capacity: 50 },
+      Plot { name: "Low", ground: 300, on_min_legs: 340, on_max_legs: 420, capacity: 1000 },
+      Plot { name: "High", ground: 600, on_min_legs: 640, on_max_legs: 680, capacity: 50 },
     ],
     targets: [target],
     batches,

@@ -19,15 +19,16 @@ pub type Wait = Days where it >= 0, "can't be negative"
 type Months = Int where it >= 0, "can't be negative"
 type Name = Text where not unicode.trim(it).is_empty(), "can't be blank"
 
-// Its tables can be set to `lowest`, and to each whole step above that, as far as `highest`.
+// `on_min_legs` and `on_max_legs` are the heights of a table on its shortest and longest legs. It
+// can be set to the first, and to each whole step above that, so it may stop short of the second.
 pub data Plot {
   name: Text,
   ground: Height,
-  lowest: Height,
-  highest: Height,
+  on_min_legs: Height,
+  on_max_legs: Height,
   step: LegStep = 1,
   capacity: Bags,
-} where ground <= lowest <= highest
+} where ground <= on_min_legs <= on_max_legs
 
 // What oysters of some ages need. Every range includes both its ends.
 pub data Target {
@@ -100,11 +101,11 @@ pub fn parse_plots(text: Str, step: LegStep = 1) -> List<Plot> {
     if row.min_legs_m > row.max_legs_m { fail at(line, "min_legs_m is above max_legs_m") }
 
     ground = row.ground_m.units
-    highest = ground + row.max_legs_m.units
-    if highest > highest_height { fail at(line, "the tables would be above 30 m") }
+    on_max_legs = ground + row.max_legs_m.units
+    if on_max_legs > highest_height { fail at(line, "the tables would be above 30 m") }
 
-    lowest = ground + row.min_legs_m.units
-    plots.push(Plot { name: row.plot, ground, lowest, highest, step, capacity: row.bags })
+    on_min_legs = ground + row.min_legs_m.units
+    plots.push(Plot { name: row.plot, ground, on_min_legs, on_max_legs, step, capacity: row.bags })
   }
 
   plots

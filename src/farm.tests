@@ -11,7 +11,7 @@ test "a plot's tables stand on its ground" {
     "\u{feff}bags;plot;note;ground_m;min_legs_m;max_legs_m\r\n500;Île Verte;mud;2,1;0,4;0,85\r\n",
   )
   expect parse_plots(text)
-    == [Plot { name: "Île Verte", ground: 210, lowest: 250, highest: 295, capacity: 500 }]
+    == [Plot { name: "Île Verte", ground: 210, on_min_legs: 250, on_max_legs: 295, capacity: 500 }]
 }
 
 test "extra columns may share a heading, or have a semicolon or a comma in one" {
@@ -47,7 +47,7 @@ test "no extra column, and no order of columns, changes what a sheet says" (seed
   sheet.write_row(columns.map(column => column.0))
   sheet.write_row(columns.map(column => column.1))
   expect parse_plots(sheet.take_text())
-    == [Plot { name: "Île Verte", ground: 210, lowest: 210, highest: 310, capacity: 500 }]
+    == [Plot { name: "Île Verte", ground: 210, on_min_legs: 210, on_max_legs: 310, capacity: 500 }]
 }
 
 type Sheet = plots | targets | batches

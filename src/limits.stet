@@ -61,55 +61,51 @@ pub fn Limit.is_met(self, target: Target, counts: Counts, minutes: Size) -> Bool
 
 // The heights to choose from, which are notches a step apart, and the highest water at which the
 // farmer can get to them.
-pub data Tables { lowest: Height, highest: Height, step: LegStep = 1, wading_level: Int }
-  where lowest <= highest,
-    (highest - lowest) % step == 0,
+pub data Notches { bottom: Height, top: Height, step: LegStep = 1, wading_level: Int }
+  where bottom <= top,
+    (top - bottom) % step == 0,
     lowest_height <= wading_level <= 2 * highest_height
 
-pub fn Tables.on(plot: Plot, wade: Depth) -> Tables {
+pub fn Notches.on(plot: Plot, wade: Depth) -> Notches {
   claim every height: Height {
     result.has(height)
-      == (plot.lowest <= height <= plot.highest and (height - plot.lowest) % plot.step == 0)
+      == (plot.on_min_legs <= height <= plot.on_max_legs
+        and (height - plot.on_min_legs) % plot.step == 0)
   }
 
-  top_notch = plot.highest - left_over(plot.highest - plot.lowest, plot.step)
-  Tables {
-    lowest: plot.lowest,
-    highest: top_notch,
-    step: plot.step,
-    wading_level: plot.ground + wade,
-  }
+  top = plot.on_max_legs - left_over(plot.on_max_legs - plot.on_min_legs, plot.step)
+  Notches { bottom: plot.on_min_legs, top, step: plot.step, wading_level: plot.ground + wade }
 }
 
 // The tables can be set to this height.
-pub spec fn Tables.has(self, height: Int) -> Bool {
+pub spec fn Notches.has(self, height: Int) -> Bool {
   opaque
 
-  claim if result { @lowest <= height <= @highest }
+  claim if result { @bottom <= height <= @top }
 
-  @lowest <= height <= @highest and (height - @lowest) % @step == 0
+  @bottom <= height <= @top and (height - @bottom) % @step == 0
 }
 
 // The highest notch that's at or below this height.
-fn Tables.round_down(self, height: Height) -> Height {
-  require @lowest <= height <= @highest
+fn Notches.round_down(self, height: Height) -> Height {
+  require @bottom <= height <= @top
   claim @has(result) and result <= height
   claim every notch: Height {
     if @has(notch) and notch <= height { notch <= result }
   }
 
-  height - left_over(height - @lowest, @step)
+  height - left_over(height - @bottom, @step)
 }
 
 // The lowest notch that's at or above this height.
-fn Tables.round_up(self, height: Height) -> Height {
-  require @lowest <= height <= @highest
+fn Notches.round_up(self, height: Height) -> Height {
+  require @bottom <= height <= @top
   claim @has(result) and result >= height
   claim every notch: Height {
     if @has(notch) and notch >= height { notch >= result }
   }
 
-  height + left_over(@highest - height, @step)
+  height + left_over(@top - height, @step)
 }
 
 // What's left of a distance after whole steps. The default step is spared the division, since it's
@@ -120,7 +116,7 @@ inline fn left_over(distance: Size, step: LegStep) -> Int {
   if step > 1 { distance % step } else { 0 }
 }
 
-pub fn Tables.counts(self, tally: Tally, height: Height) -> Counts {
+pub fn Notches.counts(self, tally: Tally, height: Height) -> Counts {
   claim never panics
 
   tally.when_wading(height, @wading_level)
@@ -186,8 +182,8 @@ pub spec fn is_within(target: Target, counts: Counts, minutes: Int) -> Bool {
 }
 
 // The tables can be set to this height, and it's within every limit.
-pub spec fn fits(tables: Tables, target: Target, tally: Tally, height: Height) -> Bool {
-  tables.has(height) and is_within(target, tables.counts(tally, height), tally.minutes)
+pub spec fn fits(notches: Notches, target: Target, tally: Tally, height: Height) -> Bool {
+  notches.has(height) and is_within(target, notches.counts(tally, height), tally.minutes)
 }
 
 // How far the time submerged is from the ideal, in thousandths of a minute.
@@ -333,68 +329,71 @@ fn lowest_like(height: Height, floor: Height, step: LegStep, tally: Tally) -> He
   lowest
 }
 
-// The highest of the tables that meets a limit that wants lower ones, or else the lowest that does.
-pub inline fn Reach.furthest(self, limit: Limit, tables: Tables) -> Height? {
+// The highest notch that meets a limit that wants lower tables, or else the lowest that meets it.
+pub inline fn Reach.furthest(self, limit: Limit, notches: Notches) -> Height? {
   claim never panics
-  claim if result is some(end) { tables.has(end) }
+  claim if result is some(end) { notches.has(end) }
   claim every height: Height {
-    if tables.has(height) {
-      limit.holds(@target, tables.counts(@tally, height), @tally.minutes)
+    if notches.has(height) {
+      limit.holds(@target, notches.counts(@tally, height), @tally.minutes)
         == (result is some(end) and if limit.wants_lower { height <= end } else { height >= end })
     }
   }
 
   end = @ends[Int(limit)]
   if limit.wants_lower {
-    return if end >= tables.lowest { tables.round_down(min(end, tables.highest)) } else { none }
+    return if end >= notches.bottom { notches.round_down(min(end, notches.top)) } else { none }
   }
 
-  if end > tables.highest { return none }
-  if limit is :min_work | :max_wait and end > tables.wading_level + @tally.clearance { return none }
-  tables.round_up(max(end, tables.lowest))
+  if end > notches.top { return none }
+  if limit is :min_work | :max_wait and end > notches.wading_level + @tally.clearance {
+    return none
+  }
+
+  notches.round_up(max(end, notches.bottom))
 }
 
 // Of the notches that meet every limit, returns the lowest that's nearest to the ideal.
-pub fn Reach.best_height(self, tables: Tables) -> Height? {
-  claim is_best_below(tables.highest + 1, result, tables, @target, @tally)
-  claim if result is some(chosen) { is_lowest_so_near(chosen, tables, @target, @tally) }
+pub fn Reach.best_height(self, notches: Notches) -> Height? {
+  claim is_best_below(notches.top + 1, result, notches, @target, @tally)
+  claim if result is some(chosen) { is_lowest_so_near(chosen, notches, @target, @tally) }
 
-  access = max(try @furthest(:min_work, tables), try @furthest(:max_wait, tables))
-  worst_heat = min(try @furthest(:max_hot_year, tables), try @furthest(:max_hot_spell, tables))
-  heat = min(try @furthest(:max_hot, tables), worst_heat)
-  low = max(try @furthest(:max_submerged, tables), access)
-  high = min(try @furthest(:min_submerged, tables), heat)
+  access = max(try @furthest(:min_work, notches), try @furthest(:max_wait, notches))
+  worst_heat = min(try @furthest(:max_hot_year, notches), try @furthest(:max_hot_spell, notches))
+  heat = min(try @furthest(:max_hot, notches), worst_heat)
+  low = max(try @furthest(:max_submerged, notches), access)
+  high = min(try @furthest(:min_submerged, notches), heat)
 
   // Just the notches from `low` to `high` meet every limit, so rounding among them can't break one.
   prove every height: Height {
-    fits(tables, @target, @tally, height) == (tables.has(height) and low <= height <= high)
+    fits(notches, @target, @tally, height) == (notches.has(height) and low <= height <= high)
   }
 
-  if low > high { none } else { @nearest_notch(low, high, tables) }
+  if low > high { none } else { @nearest_notch(low, high, notches) }
 }
 
 // Of the notches from `low` to `high`, returns the lowest that's nearest to the ideal.
-fn Reach.nearest_notch(self, low: Height, high: Height, tables: Tables) -> Height {
-  proved require tables.has(low) and tables.has(high) and low <= high
-  claim tables.has(result) and low <= result <= high
+fn Reach.nearest_notch(self, low: Height, high: Height, notches: Notches) -> Height {
+  proved require notches.has(low) and notches.has(high) and low <= high
+  claim notches.has(result) and low <= result <= high
   claim every other: Height {
-    if tables.has(other) and low <= other <= high {
+    if notches.has(other) and low <= other <= high {
       off_ideal(@target, @tally, result) <= off_ideal(@target, @tally, other)
     }
   }
 
   claim every other: Height {
-    if tables.has(other) and low <= other < result {
+    if notches.has(other) and low <= other < result {
       off_ideal(@target, @tally, result) < off_ideal(@target, @tally, other)
     }
   }
 
   wanted = min(max(@ideal, low), high)
-  nearest = nearer(tables.round_down(wanted), tables.round_up(wanted), @target, @tally)
-  lowest = lowest_like(nearest, low, tables.step, @tally)
-  prove tables.has(lowest)
+  nearest = nearer(notches.round_down(wanted), notches.round_up(wanted), @target, @tally)
+  lowest = lowest_like(nearest, low, notches.step, @tally)
+  prove notches.has(lowest)
   prove every other: Height {
-    if tables.has(other) and other < lowest { other <= lowest - tables.step }
+    if notches.has(other) and other < lowest { other <= lowest - notches.step }
   }
 
   lowest
@@ -403,12 +402,12 @@ fn Reach.nearest_notch(self, low: Height, high: Height, tables: Tables) -> Heigh
 // Every lower notch that fits is further from the ideal.
 pub spec fn is_lowest_so_near(
   chosen: Height,
-  tables: Tables,
+  notches: Notches,
   target: Target,
   tally: Tally,
 ) -> Bool {
   every other: Height {
-    if other < chosen and fits(tables, target, tally, other) {
+    if other < chosen and fits(notches, target, tally, other) {
       off_ideal(target, tally, chosen) < off_ideal(target, tally, other)
     }
   }
@@ -418,12 +417,12 @@ pub spec fn is_lowest_so_near(
 pub spec fn is_best_below(
   end: Int,
   best: Height?,
-  tables: Tables,
+  notches: Notches,
   target: Target,
   tally: Tally,
 ) -> Bool {
-  (if best is some(chosen) { fits(tables, target, tally, chosen) }) and every other: Height {
-    if other < end and fits(tables, target, tally, other) {
+  (if best is some(chosen) { fits(notches, target, tally, chosen) }) and every other: Height {
+    if other < end and fits(notches, target, tally, other) {
       best is some(chosen) and off_ideal(target, tally, chosen) <= off_ideal(target, tally, other)
     }
   }

@@ -4,8 +4,8 @@ import ./fixtures { even_tide, no_limits }
 import ./tally { Bins, Counts, Stretch, Tally }
 import ./units { Days, Height, LegStep, Level, Percent, Visit }
 
-fn best_between(lowest: Height, highest: Height, target: Target) -> Height? {
-  Reach.of(target, even_tide()).best_height(Tables { lowest, highest, wading_level: 1000 })
+fn best_between(bottom: Height, top: Height, target: Target) -> Height? {
+  Reach.of(target, even_tide()).best_height(Notches { bottom, top, wading_level: 1000 })
 }
 
 test "the best height is the nearest to the ideal that the plot allows" {
@@ -32,7 +32,7 @@ test "a limit can be met exactly" {
 // The notches are at 400, 410 and so on to 600.
 fn best_notch(target: Target) -> Height? {
   Reach.of(target, even_tide())
-    .best_height(Tables { lowest: 400, highest: 600, step: 10, wading_level: 1000 })
+    .best_height(Notches { bottom: 400, top: 600, step: 10, wading_level: 1000 })
 }
 
 test "the best notch is the nearer to the ideal, or the lower if they're as near" {
@@ -52,7 +52,7 @@ test "rounding to a notch never breaks a limit" {
 
 fn best_within(max_worst: WorstLimits, visit: Visit = 60, wading_level: Int = 1000) -> Height? {
   Reach.of(Target { ..no_limits, max_worst }, even_tide(visit))
-    .best_height(Tables { lowest: 400, highest: 600, wading_level })
+    .best_height(Notches { bottom: 400, top: 600, wading_level })
 }
 
 test "a limit on a worst case can be met exactly" {
@@ -75,10 +75,10 @@ test "a table with no visit meets no limit on the wait, however long" {
 }
 
 test "long legs don't help if the farmer can't wade out to them" {
-  plot = Plot { name: "deep", ground: 450, lowest: 500, highest: 600, capacity: 1 }
+  plot = Plot { name: "deep", ground: 450, on_min_legs: 500, on_max_legs: 600, capacity: 1 }
   target = Target { ..no_limits, min_work: 289_278 }
-  expect Reach.of(target, even_tide()).best_height(Tables.on(plot, 100)) == 550
-  expect Reach.of(target, even_tide()).best_height(Tables.on(plot, 99)) is none
+  expect Reach.of(target, even_tide()).best_height(Notches.on(plot, 100)) == 550
+  expect Reach.of(target, even_tide()).best_height(Notches.on(plot, 99)) is none
 }
 
 test "one hot minute in a century breaks a limit of none" {
@@ -87,10 +87,10 @@ test "one hot minute in a century breaks a limit of none" {
 }
 
 // The plain version tries every notch.
-fn plain_best_height(tables: Tables, target: Target, tally: Tally) -> Height? {
+fn plain_best_height(notches: Notches, target: Target, tally: Tally) -> Height? {
   var best: Height? = none
-  for height in tables.lowest..=tables.highest by tables.step {
-    counts = tables.counts(tally, height)
+  for height in notches.bottom..=notches.top by notches.step {
+    counts = notches.counts(tally, height)
     if not Limit.all.all(limit => limit.is_met(target, counts, tally.minutes)) { continue }
     if best is some(rival) and miss(target, tally, rival) <= miss(target, tally, height) {
       continue
@@ -142,23 +142,23 @@ test "it finds the plain version's heights, even at the ends of the shore" (seed
 
     lowest = bottom + rng.below(21)
     step = LegStep([1, 1, 2, 3, 5, 10][rng.below(6)])
-    notches =
+    heights =
       List.filled_by(1 + rng.below(bottom + 21 - lowest) / step, at => Height(lowest + step * at))
-    tables = Tables {
-      lowest,
-      highest: notches[notches.size - 1],
+    notches = Notches {
+      bottom: lowest,
+      top: heights[heights.size - 1],
       step,
       wading_level: bottom + rng.below(25),
     }
 
     reach = Reach.of(target, tally)
-    expect reach.best_height(tables) == plain_best_height(tables, target, tally)
+    expect reach.best_height(notches) == plain_best_height(notches, target, tally)
 
     for limit in Limit.all {
-      met = notches.filter(
-        height => limit.is_met(target, tables.counts(tally, height), tally.minutes)
+      met = heights.filter(
+        height => limit.is_met(target, notches.counts(tally, height), tally.minutes)
       )
-      expect reach.furthest(limit, tables) == if limit.wants_lower { met.max() } else { met.min() }
+      expect reach.furthest(limit, notches) == if limit.wants_lower { met.max() } else { met.min() }
     }
   }
 }

@@ -5,7 +5,7 @@ import ./admission { Bottleneck, Shortage }
 import ./allocation { Problem }
 import ./cheapest { Choice }
 import ./farm { Bags, Batch, Farm, Plot, Target, WorstLimits }
-import ./limits { Reach, Tables }
+import ./limits { Reach, Notches }
 import ./plain
 import ./plain_worst
 import ./shortages { adds_up, is_turned_away, turned_away }
@@ -109,8 +109,8 @@ spec fn suits(plot: Plot, height: Height, target: Target, wade: Depth, tally: Ta
   minutes = tally.counted
   submerged = plain.submerged(minutes, height)
   workable = plain.workable_on_foot(minutes, height, tally.clearance, plot.ground, wade)
-  plot.lowest <= height <= plot.highest
-    and (height - plot.lowest) % plot.step == 0
+  plot.on_min_legs <= height <= plot.on_max_legs
+    and (height - plot.on_min_legs) % plot.step == 0
     and 1000 * submerged >= target.min_submerged.units * minutes.size
     and 1000 * submerged <= target.max_submerged.units * minutes.size
     and 525_960 * plain.hot_dry(minutes, height) <= target.max_hot * minutes.size
@@ -143,12 +143,12 @@ fn height_on(plot: Plot, wade: Depth, reach: Reach) -> Height? {
 
   prove every height: Height {
     suits(plot, height, reach.target, wade, reach.tally)
-      == limits.fits(Tables.on(plot, wade), reach.target, reach.tally, height)
+      == limits.fits(Notches.on(plot, wade), reach.target, reach.tally, height)
   } by {
     wading_is_plain(reach.tally, height, plot.ground, wade)
   }
 
-  reach.best_height(Tables.on(plot, wade))
+  reach.best_height(Notches.on(plot, wade))
 }
 
 // No way of placing the earlier accepted batches, at any heights that meet their limits, leaves

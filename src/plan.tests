@@ -3,7 +3,7 @@ import ./fixtures { batch, even_tide, no_limits }
 import ./units { Height, LegStep, Percent }
 
 fn plot(ground: Height, capacity: Bags, step: LegStep = 1) -> Plot {
-  Plot { name: "", ground, lowest: ground + 40, highest: ground + 80, step, capacity }
+  Plot { name: "", ground, on_min_legs: ground + 40, on_max_legs: ground + 80, step, capacity }
 }
 
 test "young oysters go low to feed, and old ones high to harden" {
@@ -41,7 +41,7 @@ fn is_good(site: Plot, height: Height, target: Target, wade: Int) -> Bool {
 
 fn notches(site: Plot) -> List<Height> {
   var heights = List<Height>()
-  for height in site.lowest..=site.highest by site.step { heights.push(height) }
+  for height in site.on_min_legs..=site.on_max_legs by site.step { heights.push(height) }
   heights
 }
 

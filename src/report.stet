@@ -2,7 +2,7 @@
 import time
 import ./farm { Farm }
 import ./flats { Flat }
-import ./limits { Limit, Tables }
+import ./limits { Limit, Notches }
 import ./plan { Plan }
 import ./record { Coverage, date_of }
 import ./spans { Span }
@@ -98,7 +98,7 @@ pub fn placements(farm: Farm, plan: Plan, tally: Tally) -> Table {
     table.add_int(placed.bags)
     table.add_decimal(in_metres(placed.height))
     table.add_decimal(in_metres(placed.height - plot.ground))
-    add_figures(edit table, Tables.on(plot, farm.wade).counts(tally, placed.height), tally.minutes)
+    add_figures(edit table, Notches.on(plot, farm.wade).counts(tally, placed.height), tally.minutes)
   }
 
   table
