@@ -2,7 +2,9 @@
 part proofs/conflicts
 
 import ./farm { Target }
-import ./limits { Limit, Reach, Notches }
+import ./limits { Limit }
+import ./notches { Notches }
+import ./search { Reach }
 import ./tally { Tally }
 import ./units { Height }
 
@@ -20,7 +22,7 @@ pub fn find(notches: Notches, reach: Reach) -> List<Conflict> {
 
   // A plot is never ruled out without a reason, nor blamed if it suits.
   claim result.is_empty()
-    == any height: Height { limits.fits(notches, reach.target, reach.tally, height) }
+    == any height: Height { search.fits(notches, reach.target, reach.tally, height) }
 
   // Nothing that's to blame is left out.
   claim every limit: Limit {

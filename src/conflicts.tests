@@ -1,38 +1,37 @@
 import ./farm { Share, Target, WorstLimits }
 import ./fixtures { even_tide, no_limits }
-import ./limits { Limit, Reach, Notches }
 import ./units { Percent }
 
-const notches = Notches { bottom: 400, top: 600, wading_level: 1000 }
+const four_to_six = Notches { bottom: 400, top: 600, wading_level: 1000 }
 
 test "limits that leave even one height don't conflict" {
   target = Target { ..no_limits, max_hot: 236_682, min_work: 236_682 }
-  expect find(notches, Reach.of(target, even_tide())).is_empty()
+  expect find(four_to_six, Reach.of(target, even_tide())).is_empty()
 }
 
 test "heat and access pull in opposite directions" {
   target = Target { ..no_limits, max_hot: 236_682, min_work: 236_683 }
-  expect find(notches, Reach.of(target, even_tide())) == [:clash(:max_hot, 450, :min_work, 451)]
+  expect find(four_to_six, Reach.of(target, even_tide())) == [:clash(:max_hot, 450, :min_work, 451)]
 }
 
 test "limits that only leave heights between two notches clash, at those notches" {
   reach = Reach.of(Target { ..no_limits, min_submerged: 49.1, max_submerged: 49.9 }, even_tide())
-  expect find(notches, reach).is_empty()
-  expect find(Notches { ..notches, step: 10 }, reach)
+  expect find(four_to_six, reach).is_empty()
+  expect find(Notches { ..four_to_six, step: 10 }, reach)
     == [:clash(:min_submerged, 500, :max_submerged, 510)]
 }
 
 test "a limit that the plot can't reach is blamed alone, with the best that it offers" {
   target = Target { ..no_limits, min_submerged: 60.1, min_work: 289_278 }
-  expect find(notches, Reach.of(target, even_tide())) == [:out_of_reach(:min_submerged, 600)]
-  expect find(Notches { ..notches, wading_level: 450 }, Reach.of(target, even_tide()))
+  expect find(four_to_six, Reach.of(target, even_tide())) == [:out_of_reach(:min_submerged, 600)]
+  expect find(Notches { ..four_to_six, wading_level: 450 }, Reach.of(target, even_tide()))
     == [:out_of_reach(:min_submerged, 600), :out_of_reach(:min_work, 236_682)]
 }
 
 test "single limits come before pairs, and the worst cases follow the averages" {
   max_worst = WorstLimits { hot_year: 399, hot_spell: 410, wait: 0.3 }
   target = Target { ..no_limits, max_submerged: 39, max_hot: 236_682, min_work: 289_278, max_worst }
-  expect find(notches, Reach.of(target, even_tide(60))) == [
+  expect find(four_to_six, Reach.of(target, even_tide(60))) == [
     :out_of_reach(:max_submerged, 400),
     :out_of_reach(:max_hot_year, 400),
     :clash(:max_hot, 450, :min_work, 550),

@@ -3,8 +3,10 @@ import printf
 import ./admission { Bottleneck, Shortage }
 import ./conflicts { Conflict }
 import ./farm { Farm, Target }
-import ./limits { Limit, Reach, Notches }
+import ./limits { Limit }
+import ./notches { Notches }
 import ./plan { Plan }
+import ./search { Reach }
 import ./tally { Tally }
 import ./units { Days, Height, Percent, highest_height, in_metres, lowest_height }
 
@@ -21,8 +23,8 @@ pub proof fn whole_shore_is_easiest(
   tally: Tally,
   height: Height,
 ) {
-  require limits.fits(notches, target, tally, height)
-  claim limits.fits(whole_shore, target, tally, height)
+  require search.fits(notches, target, tally, height)
+  claim search.fits(whole_shore, target, tally, height)
 }
 
 // Passes `add` a paragraph for each batch that was turned away, each after a blank line. On a large

@@ -5,9 +5,10 @@ import ./admission { Bottleneck, Shortage }
 import ./allocation { Problem }
 import ./cheapest { Choice }
 import ./farm { Bags, Batch, Farm, Plot, Target, WorstLimits }
-import ./limits { Reach, Notches }
+import ./notches { Notches }
 import ./plain
 import ./plain_worst
+import ./search { Reach }
 import ./shortages { adds_up, is_turned_away, turned_away }
 import ./tally { Tally, wading_is_plain }
 import ./units { Depth, Height }
@@ -95,7 +96,7 @@ spec fn is_nearest(plot: Plot, height: Height, target: Target, wade: Depth, tall
 
   every other: Height {
     if suits(plot, other, target, wade, tally) {
-      gain = limits.off_ideal(target, tally, other) - limits.off_ideal(target, tally, height)
+      gain = search.off_ideal(target, tally, other) - search.off_ideal(target, tally, height)
       if other < height { gain > 0 } else { gain >= 0 }
     }
   }
@@ -143,7 +144,7 @@ fn height_on(plot: Plot, wade: Depth, reach: Reach) -> Height? {
 
   prove every height: Height {
     suits(plot, height, reach.target, wade, reach.tally)
-      == limits.fits(Notches.on(plot, wade), reach.target, reach.tally, height)
+      == search.fits(Notches.on(plot, wade), reach.target, reach.tally, height)
   } by {
     wading_is_plain(reach.tally, height, plot.ground, wade)
   }
@@ -287,7 +288,7 @@ fn find_options(farm: Farm, tally: Tally) -> List<Option> {
       height = height_on(plot, farm.wade, reach) else continue
 
       // A bag costs its distance from the ideal time submerged, in millionths of all the time.
-      cost = u32(1000 * limits.miss(target, tally, height) / tally.minutes)
+      cost = u32(1000 * search.miss(target, tally, height) / tally.minutes)
       options.push(Option { choice: Choice { target: target_at, plot: plot_at, cost }, height })
     }
   }

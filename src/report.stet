@@ -2,7 +2,8 @@
 import time
 import ./farm { Farm }
 import ./flats { Flat }
-import ./limits { Limit, Notches }
+import ./limits { Limit }
+import ./notches { Notches }
 import ./plan { Plan }
 import ./record { Coverage, date_of }
 import ./spans { Span }

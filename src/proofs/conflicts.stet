@@ -14,13 +14,13 @@ proof fn empty_if_one_fits(found: [Conflict], notches: Notches, reach: Reach) {
   }
 
   claim found.is_empty()
-    == any height: Height { limits.fits(notches, reach.target, reach.tally, height) }
+    == any height: Height { search.fits(notches, reach.target, reach.tally, height) }
 
   if found.is_empty() {
     spec access =
       max(reach.furthest(:min_work, notches) else 0, reach.furthest(:max_wait, notches) else 0)
     spec low = max(reach.furthest(:max_submerged, notches) else 0, access)
-    prove limits.fits(notches, reach.target, reach.tally, low)
+    prove search.fits(notches, reach.target, reach.tally, low)
   } else {
     prove is_real(found[0], notches, reach.target, reach.tally)
   }
