@@ -57,32 +57,23 @@ pub fn Limit.is_met(self, target: Target, counts: Counts, minutes: Size) -> Bool
   if @is_minimum { achieved >= bound } else { achieved <= bound }
 }
 
-// The limit as the farmer states it, with no rounding. Percentages are in tenths.
+// The limit as the farmer states it. This is what `is_met` is checked against, so it reads the
+// target for itself, and doesn't call `bound`.
 pub spec fn Limit.holds(self, target: Target, counts: Counts, minutes: Int) -> Bool {
-  match self {
-    :min_submerged => 1000 * counts.submerged >= target.min_submerged.units * minutes
-    :max_submerged => 1000 * counts.submerged <= target.max_submerged.units * minutes
-    :max_hot => 525_960 * counts.hot_dry <= target.max_hot * minutes
-    :min_work => 525_960 * counts.workable >= target.min_work * minutes
-    :max_hot_year => if target.max_worst?.hot_year is some(most) {
-      @allows(most, counts, minutes)
-    } else {
-      true
-    }
-    :max_hot_spell => if target.max_worst?.hot_spell is some(most) {
-      @allows(most, counts, minutes)
-    } else {
-      true
-    }
-    :max_wait => if target.max_worst?.wait is some(most) {
-      @allows(most.units, counts, minutes)
-    } else {
-      true
-    }
+  stated: Int? = match self {
+    :min_submerged => target.min_submerged.units
+    :max_submerged => target.max_submerged.units
+    :max_hot => target.max_hot
+    :min_work => target.min_work
+    :max_hot_year => target.max_worst?.hot_year
+    :max_hot_spell => target.max_worst?.hot_spell
+    :max_wait => target.max_worst?.wait?.units
   }
+
+  if stated is some(bound) { @allows(bound, counts, minutes) } else { true }
 }
 
-// The limit would hold if its bound were this one.
+// The counts are within this bound, with no rounding. Percentages and days are in tenths.
 pub spec fn Limit.allows(self, bound: Int, counts: Counts, minutes: Int) -> Bool {
   match self {
     :min_submerged => 1000 * counts.submerged >= bound * minutes

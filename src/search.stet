@@ -179,7 +179,7 @@ pub inline fn Reach.furthest(self, limit: Limit, notches: Notches) -> Height? {
 
 // Of the notches that meet every limit, returns the lowest that's nearest to the ideal.
 pub fn Reach.best_height(self, notches: Notches) -> Height? {
-  claim is_best_below(notches.top + 1, result, notches, @target, @tally)
+  claim is_nearest_fit(result, notches, @target, @tally)
   claim if result is some(chosen) { is_lowest_so_near(chosen, notches, @target, @tally) }
 
   access = max(try @furthest(:min_work, notches), try @furthest(:max_wait, notches))
@@ -237,16 +237,10 @@ pub spec fn is_lowest_so_near(
   }
 }
 
-// `best` fits, and no height below `end` that fits is nearer the ideal. It's none if none fits.
-pub spec fn is_best_below(
-  end: Int,
-  best: Height?,
-  notches: Notches,
-  target: Target,
-  tally: Tally,
-) -> Bool {
+// `best` fits, and no notch that fits is nearer the ideal. It's none if none fits.
+pub spec fn is_nearest_fit(best: Height?, notches: Notches, target: Target, tally: Tally) -> Bool {
   (if best is some(chosen) { fits(notches, target, tally, chosen) }) and every other: Height {
-    if other < end and fits(notches, target, tally, other) {
+    if fits(notches, target, tally, other) {
       best is some(chosen) and off_ideal(target, tally, chosen) <= off_ideal(target, tally, other)
     }
   }
