@@ -1,7 +1,7 @@
 // What several modules' tests share, such as a shore that's easy to work out by hand.
 import ./farm { Bags, Batch, Target }
 import ./sun { Site }
-import ./tally { Bins, Stretch, Tally }
+import ./tally { Bins, Segment, Tally }
 import ./units { Level, Visit }
 
 // The water spends one minute at each centimetre from 1 to 1,000, always in hot daylight. So a
@@ -10,7 +10,7 @@ import ./units { Level, Visit }
 pub fn even_tide(visit: Visit? = none) -> Tally {
   levels = List.filled_by(1000, minute => Level(10 * (minute + 1)))
   var bins = Bins.new(visit)
-  bins.add(Stretch { first_minute: 0, levels, is_hot: true, is_daylight: true })
+  bins.add(Segment { first_minute: 0, levels, is_hot: true, is_daylight: true })
   bins.add_up(clearance: 0)
 }
 

@@ -2,14 +2,14 @@
 part proofs/record
 
 import time
-import ./flats { ByMinute, Flat }
+import ./flats { ByMinute }
 import ./plain { Minute, Point }
 import ./weather { Air }
 import ./series { Run, Sink, Steady }
 import ./spans { Span, SpanSet, Spell }
-import ./still { Watch }
+import ./still { Stretch, Watch }
 import ./sun { Day, Site }
-import ./tally { Bins, Stretch }
+import ./tally { Bins, Segment }
 import ./units { Level, Visit }
 
 // The minutes that count, and their levels. There's at least one.
@@ -17,8 +17,8 @@ pub type Record {
   pub readonly covered: SpanSet,
   pub readonly span: Span,  // From the first minute with a level or a temperature to the last.
   pub readonly bins: Bins,
-  pub readonly still_water: List<Flat>,  // This includes minutes that have no temperature.
-  pub readonly still_air: List<Flat>,    // And this includes those that have no level.
+  pub readonly still_water: List<Stretch>,  // This includes minutes that have no temperature.
+  pub readonly still_air: List<Stretch>,    // And this includes those that have no level.
 }
   claim @bins.added.size > 0 and @bins.added.size == spans.total(@covered.spans)
   // Each minute in the spans is in the bins just once, and no other is there at all.
@@ -195,23 +195,23 @@ pub fn Counter.count(edit self, first_minute: Int, levels: [Level]) {
       light = @day.light_at(first)
       @heat.move_to(first, @air.hot)
       end = min(end, min(@heat.end, light.until))
-      stretch = Stretch {
+      segment = Segment {
         first_minute: first,
         levels: levels[first - first_minute..end - first_minute],
         is_hot: @heat.is_inside,
         is_daylight: light.is_daylight,
       }
 
-      proof one_more_stretch(
+      proof one_more_segment(
         @bins.added,
         @passed,
-        stretch,
+        segment,
         points[first - first_minute..end - first_minute],
         @air,
         @site,
       )
-      proof each_once(stretch)
-      @bins.add(stretch)
+      proof each_once(segment)
+      @bins.add(segment)
       spans.add(edit @spans, Span { first, end })
     } else {
       prove points[first - first_minute..end - first_minute].filter(

@@ -3,7 +3,7 @@ import time
 import ./fixtures { brest }
 import ./weather { Air, AirPart }
 import ./series { Reading, Run, Series, Sink, Steady }
-import ./tally { Bins, Counts, Stretch }
+import ./tally { Bins, Counts, Segment }
 import ./units { Sample }
 
 // Gives the sink a reading for each minute.
@@ -53,7 +53,7 @@ test "just the minutes that both have are counted, each with its own light" (a: 
   for minute in -1000..5200 {
     if not has_minute(water, minute) or not has_minute(air, minute) { continue }
     spans.add(edit counted, Span { first: minute, end: minute + 1 })
-    bins.add(Stretch {
+    bins.add(Segment {
       first_minute: minute,
       levels: [Sample(level_at(minute))],
       is_hot: temperature_at(minute) >= 0,

@@ -1,12 +1,12 @@
 // Words the results.
 import time
 import ./farm { Farm }
-import ./flats { Flat }
 import ./limits { Limit }
 import ./notches { Notches }
 import ./plan { Plan }
 import ./record { Coverage, date_of }
 import ./spans { Span }
+import ./still { Stretch }
 import ./tables { Name, Table }
 import ./tally { Counts, Tally }
 import ./units { Days, Degrees, Height, Percent, highest_height, in_metres, lowest_height }
@@ -19,17 +19,17 @@ pub fn summary(coverage: Coverage, tally: Tally) -> Text {
 
 type ToTheMillimetre = Decimal(3)
 
-pub fn still_water_warning(stretch: Flat) -> Text {
+pub fn still_water_warning(stretch: Stretch) -> Text {
   "the water stays at {ToTheMillimetre.units(stretch.value)} m {ends(stretch)}, "
     + "so the gauge may have failed"
 }
 
-pub fn still_air_warning(stretch: Flat) -> Text {
+pub fn still_air_warning(stretch: Stretch) -> Text {
   "the air stays at {Degrees.units(stretch.value)} °C {ends(stretch)}, "
     + "so the thermometer may have failed"
 }
 
-fn ends(stretch: Flat) -> Text { "from {in_utc(stretch.first)} to {in_utc(stretch.end - 1)}" }
+fn ends(stretch: Stretch) -> Text { "from {in_utc(stretch.first)} to {in_utc(stretch.end - 1)}" }
 
 fn in_utc(minute: Int) -> Text { "{date_of(minute)}T{clock(minute.floor_mod(1440))}Z" }
 

@@ -1,7 +1,7 @@
 import random
 import ./farm { Minutes, Plot, Share, Target, Wait, WorstLimits }
 import ./fixtures { even_tide, no_limits }
-import ./tally { Bins, Stretch, Tally }
+import ./tally { Bins, Segment, Tally }
 import ./units { Days, Height, LegStep, Level, Percent, Visit }
 
 fn best_between(bottom: Height, top: Height, target: Target) -> Height? {
@@ -109,7 +109,7 @@ test "it finds the plain version's heights, even at the ends of the shore" (seed
   bottom = [lowest_height, 400, highest_height - 20][rng.below(3)]
   for at in 0..1 + rng.below(10) {
     levels = List.filled(100, Level(10 * bottom + rng.below(201)))
-    bins.add(Stretch {
+    bins.add(Segment {
       first_minute: 100 * at - 300,
       levels,
       is_hot: rng.below(2) == 0,

@@ -8,9 +8,12 @@ import ./spans { Span }
 // A record is still when it has the same value for this many minutes in a row.
 const still_minutes = 1440
 
+// A still stretch is a whole flat that lasts that long. Other flats may be shorter, or only parts.
+pub type Stretch = Flat
+
 // These are the still stretches: each of them once and in order, with its true ends, and
 // nothing shorter.
-pub spec fn are_stretches_of(found: [Flat], points: [Point]) -> Bool {
+pub spec fn are_stretches_of(found: [Stretch], points: [Point]) -> Bool {
   are_apart(found)
     and every flat in found {
       flat.end - flat.first >= 1440
@@ -150,7 +153,7 @@ pub fn Watch.add_all(edit self, take other: Watch) {
 }
 
 // Each whole still stretch, in order of time. No minute may have come twice.
-pub fn Watch.stretches(take self) -> List<Flat> {
+pub fn Watch.stretches(take self) -> List<Stretch> {
   claim if plain.has_one_value_a_minute(old @seen) { are_stretches_of(result, old @seen) }
 
   spec points = @seen

@@ -22,13 +22,13 @@ fn any_runs(edit rng: random.Rng) -> List<Run> {
 }
 
 // Looks at every minute.
-fn plain_stretches(runs: [Run]) -> List<Flat> {
-  var found = List<Flat>()
+fn plain_stretches(runs: [Run]) -> List<Stretch> {
+  var found = List<Stretch>()
   for run in runs {
     var first = run.first_minute
     for same in run.values.chunks_by(value => value) {
       if same.size >= 1440 {
-        found.push(Flat { first, end: first + same.size, value: same[0] })
+        found.push(Stretch { first, end: first + same.size, value: same[0] })
       }
 
       first += same.size

@@ -11,9 +11,9 @@ import ./timeline { Timeline, Worst }
 import ./units { Depth, Height, Level, Visit, height_count, highest_height, lowest_height }
 
 // Consecutive minutes that are all hot or all mild, and all in daylight or all in the dark.
-pub data Stretch { first_minute: Int, levels: [Level], is_hot: Bool, is_daylight: Bool }
+pub data Segment { first_minute: Int, levels: [Level], is_hot: Bool, is_daylight: Bool }
 
-pub spec fn Stretch.minutes(self) -> [Minute] {
+pub spec fn Segment.minutes(self) -> [Minute] {
   plain.by_minute(@first_minute, @levels).map(point => {
     Minute { number: point.minute, level: point.value, is_hot: @is_hot, is_daylight: @is_daylight }
   })
@@ -168,21 +168,21 @@ pub fn Bins.new(visit: Visit? = none) -> Bins {
   }
 }
 
-pub fn Bins.add(edit self, stretch: Stretch) {
-  claim @added == old @added + stretch.minutes()
+pub fn Bins.add(edit self, segment: Segment) {
+  claim @added == old @added + segment.minutes()
 
-  start = row_start(stretch.is_hot, stretch.is_daylight)
-  add_to_row(stretch.levels, edit @counts[start..start + height_count])
-  if edit @timeline is some(timeline) { add_in_order(stretch, edit timeline) }
-  @minutes += stretch.levels.size
-  @added = proof_only(@added + stretch.minutes())
+  start = row_start(segment.is_hot, segment.is_daylight)
+  add_to_row(segment.levels, edit @counts[start..start + height_count])
+  if edit @timeline is some(timeline) { add_in_order(segment, edit timeline) }
+  @minutes += segment.levels.size
+  @added = proof_only(@added + segment.minutes())
 }
 
-fn add_in_order(stretch: Stretch, edit timeline: Timeline) {
-  claim timeline.added == old timeline.added + stretch.minutes()
+fn add_in_order(segment: Segment, edit timeline: Timeline) {
+  claim timeline.added == old timeline.added + segment.minutes()
 
-  for at, level in stretch.levels {
-    timeline.add(stretch.first_minute + at, level, stretch.is_hot, stretch.is_daylight)
+  for at, level in segment.levels {
+    timeline.add(segment.first_minute + at, level, segment.is_hot, segment.is_daylight)
   }
 }
 

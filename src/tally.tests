@@ -7,13 +7,13 @@ data Minutes { levels: [Level], air: [Temperature], is_daylight: Bool }
 data Thresholds { hot: Temperature, clearance: Depth }
 
 // Cuts the minutes wherever the air crosses the threshold, and tallies them.
-fn count(stretches: [Minutes], thresholds: Thresholds) -> Tally {
+fn count(segments: [Minutes], thresholds: Thresholds) -> Tally {
   var bins = Bins.new()
-  for Minutes { levels, air, is_daylight } in stretches {
+  for Minutes { levels, air, is_daylight } in segments {
     var start: Size = 0
     for spell in air.chunks_by(temperature => temperature >= thresholds.hot) {
       is_hot = spell[0] >= thresholds.hot
-      bins.add(Stretch {
+      bins.add(Segment {
         first_minute: 0,
         levels: levels[start..start + spell.size],
         is_hot,
@@ -28,14 +28,14 @@ fn count(stretches: [Minutes], thresholds: Thresholds) -> Tally {
 }
 
 // The plain version checks each minute against one height.
-fn plain_counts(stretches: [Minutes], thresholds: Thresholds, height: Height) -> Counts {
+fn plain_counts(segments: [Minutes], thresholds: Thresholds, height: Height) -> Counts {
   var counts = Counts { submerged: 0, hot_dry: 0, workable: 0 }
-  for stretch in stretches {
-    for minute, level in stretch.levels {
+  for segment in segments {
+    for minute, level in segment.levels {
       is_submerged = level > 10 * height
       if is_submerged { counts.submerged += 1 }
-      if not is_submerged and stretch.air[minute] >= thresholds.hot { counts.hot_dry += 1 }
-      if stretch.is_daylight and level <= 10 * (height - thresholds.clearance) {
+      if not is_submerged and segment.air[minute] >= thresholds.hot { counts.hot_dry += 1 }
+      if segment.is_daylight and level <= 10 * (height - thresholds.clearance) {
         counts.workable += 1
       }
     }
@@ -87,11 +87,11 @@ test "wading and clearance each rule out their own minutes" {
 test "the extreme levels match the plain version at every height" {
   levels: List<Level> = [-30_000, -29_999, -11, -10, -9, -1, 0, 1, 29_991, 30_000]
   air: List<Temperature> = [30_000, -30_000, 0, 1, -1, 2800, 2799, 0, 0, 2800]
-  stretches = [Minutes { levels, air, is_daylight: true }]
+  segments = [Minutes { levels, air, is_daylight: true }]
   thresholds = Thresholds { hot: each(-30_000, 2800), clearance: each(0, 7, 3000) }
-  tally = count(stretches, thresholds)
+  tally = count(segments, thresholds)
   for height in lowest_height..=highest_height {
-    expect tally.at(height) == plain_counts(stretches, thresholds, height)
+    expect tally.at(height) == plain_counts(segments, thresholds, height)
   }
 }
 
@@ -104,37 +104,37 @@ test "any minutes match the plain version" (
   levels = minutes.map(minute => minute.0)
   air = minutes.map(minute => minute.1)
   cut = Int(dusk) % (minutes.size + 1)
-  stretches = [
+  segments = [
     Minutes { levels: levels[..cut], air: air[..cut], is_daylight: true },
     Minutes { levels: levels[cut..], air: air[cut..], is_daylight: false },
   ]
-  tally = count(stretches, thresholds)
+  tally = count(segments, thresholds)
   expect tally.minutes == minutes.size
-  expect tally.at(height) == plain_counts(stretches, thresholds, height)
+  expect tally.at(height) == plain_counts(segments, thresholds, height)
 
   // A count changes at the heights beside each level, which a generated height seldom hits.
   for level in levels {
     for near in Int(level) / 10 - 1..=Int(level) / 10 + 1 {
       for offset in [0, thresholds.clearance] {
         other = Height.of(near + offset) else continue
-        expect tally.at(other) == plain_counts(stretches, thresholds, other)
+        expect tally.at(other) == plain_counts(segments, thresholds, other)
       }
     }
   }
 }
 
-test "stretches that end around a vector or a block match the plain version" {
+test "segments that end around a vector or a block match the plain version" {
   size = each(0, 1, 15, 16, 17, 63, 64, 65, 1023, 1024, 1025, 2048, 2500)
   var rng = random.new(u64(size))
   levels = List.filled_by(size, _ => Level(rng.below(400) - 200))
-  spread = each(1, 10)  // With just one temperature, a stretch isn't cut.
+  spread = each(1, 10)  // With just one temperature, a segment isn't cut.
   air = List.filled_by(size, _ => Temperature(2795 + rng.below(spread)))
-  stretches = [
+  segments = [
     Minutes { levels, air, is_daylight: true },
     Minutes { levels: levels[size / 3..], air: air[size / 3..], is_daylight: false },
   ]
-  tally = count(stretches, usual)
+  tally = count(segments, usual)
   for height in -22..=32 {
-    expect tally.at(height) == plain_counts(stretches, usual, height)
+    expect tally.at(height) == plain_counts(segments, usual, height)
   }
 }

@@ -2,15 +2,15 @@
 // it's still.
 part proofs/weather
 
-import ./flats { Bridged, Flat }
+import ./flats { Bridged }
 import ./plain { Point }
 import ./plain_series
 import ./series { Bridge, Sink, Steady }
 import ./spans { Span, SpanSet }
-import ./still { Watch }
+import ./still { Stretch, Watch }
 import ./units { Temperature }
 
-pub data Air { known: SpanSet, hot: SpanSet, still: List<Flat> }
+pub data Air { known: SpanSet, hot: SpanSet, still: List<Stretch> }
 
 // A sink for temperatures. It may be given the pieces of a file in any order.
 pub type AirPart {
