@@ -10,6 +10,7 @@ import ./report
 import ./sun { Latitude, Longitude, Site }
 import ./tally { Tally }
 import ./units { Degrees, DepthInMetres, HeightInMetres, Metres }
+import ./warnings
 
 // Tallies years of water levels against the heights of oyster tables, and plans where batches go.
 data Options {
@@ -96,18 +97,9 @@ fn count_records(options: Options, with_worst: Bool) -> Counted {
     if with_worst { options.visit / 1m } else { none },
   ) else fail BadInput { message: "no minute has both a water level and an air temperature" }
 
-  coverage = record.coverage()
-  counts = record.bins.add_up(options.clearance.units)
-  var warnings = record.still_water.map(report.still_water_warning)
-    + record.still_air.map(report.still_air_warning)
-    + report.warnings(coverage)
-  if record.uses_too_little() {
-    warnings.push(report.unused_warning(counts.minutes, record.span))
-  }
+  for warning in warnings.about(record) { io.print_error("oysters: warning: {warning}") }
 
-  for warning in warnings { io.print_error("oysters: warning: {warning}") }
-
-  Counted { tally: counts, summary: report.summary(coverage, counts) }
+  Counted { tally: record.bins.add_up(options.clearance.units), summary: report.summary(record) }
 }
 
 // A file or a pipe takes a long output fastest in large writes of one size.

@@ -1,7 +1,6 @@
 // Lines up the water, the air and the sun. Only minutes with both a level and a temperature count.
 part proofs/record
 
-import time
 import ./flats { ByMinute }
 import ./plain { Minute, Point }
 import ./weather { Air }
@@ -228,80 +227,4 @@ pub fn Counter.count(edit self, first_minute: Int, levels: [Level]) {
   }
 
   @watch.add(ByMinute { first_minute, values: levels })
-}
-
-// How much of the calendar the record covers, in UTC.
-pub data Coverage {
-  first: time.Date,
-  last: time.Date,
-  missing_minutes: Size,  // Those between the first minute and the last that don't count.
-  thin_months: List<time.Month>,
-  thin_hours: List<Span>,  // In minutes from midnight.
-}
-
-pub fn Record.coverage(self) -> Coverage {
-  all = @covered.spans
-  (first, end) = (all[0].first, all[all.size - 1].end)
-  Coverage {
-    first: date_of(first),
-    last: date_of(end - 1),
-    missing_minutes: end - first - @bins.minutes,
-    thin_months: @thin_months(),
-    thin_hours: @thin_hours(),
-  }
-}
-
-// The worst heat may well be in the minutes that weren't counted, whatever the reason.
-pub fn Record.uses_too_little(self) -> Bool { 4 * @bins.minutes < 3 * (@span.end - @span.first) }
-
-pub fn date_of(minute: Int) -> time.Date { time.Date.from_day_number(minute.floor_div(1440)) }
-
-// Yearly figures lean away from a part of the year or the day that has under three quarters of the
-// best part's coverage.
-fn is_thin(share: F64, all: [F64]) -> Bool { all.any(other => share < 0.75 * other) }
-
-// A record with no summer would make every table look safe from the heat.
-fn Record.thin_months(self) -> List<time.Month> {
-  var covered = [0.0; 12]  // How many times over each month was recorded.
-  for span in @covered.spans {
-    var minute = span.first
-    while minute < span.end {
-      date = date_of(minute)
-      days = time.days_in_month(date.year, date.month)
-      end = min(1440 * (date.day_number() - date.day + 1 + days), span.end)
-      covered[date.month - 1] += F64(end - minute) / F64(1440 * days)
-      minute = end
-    }
-  }
-
-  var thin = List<time.Month>()
-  for at, share in covered {
-    if is_thin(share, covered) { thin.push(at + 1) }
-  }
-
-  thin
-}
-
-// So would one with no afternoons, and one with no nights would double the time to work.
-fn Record.thin_hours(self) -> List<Span> {
-  var covered = [0.0; 24]  // How many minutes were recorded in each hour of the day.
-  for span in @covered.spans {
-    for hour in 0..24 {
-      covered[hour] += F64(minutes_in_hour(hour, span.end) - minutes_in_hour(hour, span.first))
-    }
-  }
-
-  var thin = List<Span>()
-  for hour, share in covered {
-    if is_thin(share, covered) {
-      spans.add(edit thin, Span { first: 60 * hour, end: 60 * hour + 60 })
-    }
-  }
-
-  thin
-}
-
-// How many minutes fall in this hour of the day, from 1970 up to `end`. It's negative before then.
-fn minutes_in_hour(hour: Int, end: Int) -> Int {
-  60 * end.floor_div(1440) + (end.floor_mod(1440) - 60 * hour).clamp(0, 60)
 }

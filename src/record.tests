@@ -16,7 +16,7 @@ fn replay(runs: [Run], edit sink: any Sink) {
   }
 }
 
-fn record_of(water: [Run], temperatures: [Run]) -> Record? {
+pub fn record_of(water: [Run], temperatures: [Run]) -> Record? {
   var air = AirPart.new(0)
   replay(temperatures, edit air)
   var counter = Counter.new(Frozen.of(Air.join([air])), brest)
@@ -24,7 +24,7 @@ fn record_of(water: [Run], temperatures: [Run]) -> Record? {
   Record.of([counter])
 }
 
-fn runs_of(gaps_and_sizes: [(u8, u8)], value_at: fn(Int) -> Int) -> List<Run> {
+pub fn runs_of(gaps_and_sizes: [(u8, u8)], value_at: fn(Int) -> Int) -> List<Run> {
   var runs = List<Run>(), first_minute = -1000
   for (gap, size) in gaps_and_sizes {
     first_minute += gap
@@ -36,14 +36,14 @@ fn runs_of(gaps_and_sizes: [(u8, u8)], value_at: fn(Int) -> Int) -> List<Run> {
   runs
 }
 
-type Layout = List<(u8, u8)> where it.size <= 6
+pub type Layout = List<(u8, u8)> where it.size <= 6
 
 fn has_minute(runs: [Run], minute: Int) -> Bool {
   runs.any(run => run.first_minute <= minute < run.first_minute + run.values.size)
 }
 
 // For four days each minute has a bin of its own, so that a slip in lining them up shows.
-fn level_at(minute: Int) -> Int { 10 * (minute.floor_mod(6000) - 3000) }
+pub fn level_at(minute: Int) -> Int { 10 * (minute.floor_mod(6000) - 3000) }
 fn temperature_at(minute: Int) -> Int { minute.floor_mod(97) - 50 }
 
 test "just the minutes that both have are counted, each with its own light" (a: Layout, b: Layout) {
@@ -116,42 +116,9 @@ fn all_counts(bins: Bins) -> (Size, List<Counts>) {
   (tally.minutes, List.filled_by(6001, at => tally.at(at - 3000)))
 }
 
-fn date(text: Str) -> time.Date { time.Date.parse(text) else panic("that's a date") }
-
-fn days_from(first: Str, days: Int) -> Run {
-  Run { first_minute: 1440 * date(first).day_number(), values: List.filled(1440 * days, Sample(0)) }
-}
-
-test "a year with no summer is noticed" {
-  water = [days_from("2023-01-01", 365)]
-  air = [days_from("2023-01-01", 181), days_from("2023-08-22", 140)]
-  expect record_of(water, air)?.coverage() == Coverage {
-    first: date("2023-01-01"),
-    last: date("2023-12-31"),
-    missing_minutes: 52 * 1440,
-    thin_months: [7, 8],
-    thin_hours: [],
-  }
-}
-
-test "a whole year has no thin month, wherever it starts" {
-  runs = [days_from(each("2023-01-01", "2024-02-17"), 366)]
-  expect record_of(runs, runs)?.coverage().thin_months.size == 0
-}
-
-test "the thin hours are those of counting each minute, before 1970 and after" (layout: Layout) {
-  runs = [days_from("1969-12-27", 2)] + runs_of(layout, level_at)
-  var counts = [0; 24]
-  for run in runs {
-    for minute in run.first_minute..run.end_minute() { counts[minute.floor_mod(1440) / 60] += 1 }
-  }
-
-  record = record_of(runs, runs) else panic("it has two days")
-  thin = record.coverage().thin_hours
-  for hour, count in counts {
-    expect thin.any(span => span.first <= 60 * hour < span.end)
-      == counts.any(other => 4 * count < 3 * other)
-  }
+pub fn days_from(first: Str, days: Int) -> Run {
+  date = time.Date.parse(first) else panic("that's a date")
+  Run { first_minute: 1440 * date.day_number(), values: List.filled(1440 * days, Sample(0)) }
 }
 
 test "records of different years have nothing in common" {

@@ -1,57 +1,21 @@
 // Words the results.
-import time
 import ./farm { Farm }
 import ./limits { Limit }
 import ./notches { Notches }
 import ./plan { Plan }
-import ./record { Coverage, date_of }
+import ./record { Record }
 import ./spans { Span }
-import ./still { Stretch }
 import ./tables { Name, Table }
 import ./tally { Counts, Tally }
-import ./units { Days, Degrees, Height, Percent, highest_height, in_metres, lowest_height }
+import ./units { Days, Height, Percent, date_of, highest_height, in_metres, lowest_height }
 
-// What the counts are based on.
-pub fn summary(coverage: Coverage, tally: Tally) -> Text {
-  "Counted {tally.minutes.with_noun("minute")} from {coverage.first} to {coverage.last}, "
-    + "leaving out {coverage.missing_minutes.with_commas()} in gaps.\n"
+// What the counts are based on. The gaps are those between the first counted minute and the last.
+pub fn summary(record: Record) -> Text {
+  Span { first, end } = record.covered.extent() else panic("a record has a minute")
+  counted = record.bins.minutes
+  "Counted {counted.with_noun("minute")} from {date_of(first)} to {date_of(end - 1)}, "
+    + "leaving out {(end - first - counted).with_commas()} in gaps.\n"
 }
-
-type ToTheMillimetre = Decimal(3)
-
-pub fn still_water_warning(stretch: Stretch) -> Text {
-  "the water stays at {ToTheMillimetre.units(stretch.value)} m {ends(stretch)}, "
-    + "so the gauge may have failed"
-}
-
-pub fn still_air_warning(stretch: Stretch) -> Text {
-  "the air stays at {Degrees.units(stretch.value)} °C {ends(stretch)}, "
-    + "so the thermometer may have failed"
-}
-
-fn ends(stretch: Stretch) -> Text { "from {in_utc(stretch.first)} to {in_utc(stretch.end - 1)}" }
-
-fn in_utc(minute: Int) -> Text { "{date_of(minute)}T{clock(minute.floor_mod(1440))}Z" }
-
-// One for the months that the records mostly miss, and one for the times of day.
-pub fn warnings(coverage: Coverage) -> List<Text> {
-  months = coverage.thin_months.map(month => time.month_names[month - 1]).join(", ")
-  hours = coverage.thin_hours.map(span => "{clock(span.first)} to {clock(span.end)}").join(", ")
-
-  var missed = List<Text>()
-  if not months.is_empty() { missed.push(months) }
-  if not hours.is_empty() { missed.push("{hours} UTC") }
-  missed.map(
-    part => "the records have little or nothing for {part}, so the yearly figures may mislead"
-  )
-}
-
-pub fn unused_warning(counted: Size, span: Span) -> Text {
-  "the figures use only {counted.with_commas()} of the {(span.end - span.first).with_commas()} minutes "
-    + "from {date_of(span.first)} to {date_of(span.end - 1)}, so they may miss the worst heat"
-}
-
-fn clock(minute: Int) -> Text { "{(minute / 60).zero_pad(2)}:{(minute % 60).zero_pad(2)}" }
 
 // A missing end is taken from the water, so that the rows go from always to never submerged.
 pub fn heights(tally: Tally, from: Height?, to: Height?, step: Int) -> Table {

@@ -1,5 +1,6 @@
 // The quantities that the program measures. Levels and heights are above the same datum, which is
 // usually the chart datum.
+import time
 
 // A measurement that fits a 16-bit vector lane.
 pub type Sample = i16 where -30_000 <= it <= 30_000
@@ -39,6 +40,9 @@ pub type Days = Decimal(1)
 
 // Rounds up.
 pub fn tenths_of_a_day(minutes: Size) -> Size { minutes.ceil_div(144) }
+
+// Minutes count from the start of 1970, and dates are in UTC.
+pub fn date_of(minute: Int) -> time.Date { time.Date.from_day_number(minute.floor_div(1440)) }
 
 // A year of 365.25 days.
 pub const year_minutes = 525_960
