@@ -1,6 +1,7 @@
 // The farmer's plots, targets and batches, and the CSV files that they come from.
 import csv
 import unicode
+import ./names { NameSet }
 import ./units {
   Days, Depth, DepthInMetres, Height, HeightInMetres, LegStep, Percent, highest_height,
   year_minutes,
@@ -92,12 +93,9 @@ data BatchRow { batch: Name, age_months: Months, bags: Bags }
 BatchRow is csv.Csv
 
 pub fn parse_plots(text: Str, step: LegStep = 1) -> List<Plot> {
-  var plots = List<Plot>(), names = Set<Text>()
+  var plots = List<Plot>(), listed = NameSet.new()
   for (line, row) in rows<PlotRow>(text) {
-    if not names.add(name_key(row.plot)) {
-      fail at(line, "there's already a plot called {row.plot}")
-    }
-
+    list_once(edit listed, row.plot, "plot", line)
     if row.min_legs_m > row.max_legs_m { fail at(line, "min_legs_m is above max_legs_m") }
 
     ground = row.ground_m.units
@@ -180,12 +178,9 @@ fn Header.limit<Cell: csv.Csv + Owned>(self, reader: csv.LineReader) -> Cell? {
 fn Target.covers(self, age_months: Int) -> Bool { @from_months <= age_months <= @to_months }
 
 pub fn parse_batches(text: Str, targets: [Target]) -> List<Batch> {
-  var batches = List<Batch>(), names = Set<Text>()
+  var batches = List<Batch>(), listed = NameSet.new()
   for (line, row) in rows<BatchRow>(text) {
-    if not names.add(name_key(row.batch)) {
-      fail at(line, "there's already a batch called {row.batch}")
-    }
-
+    list_once(edit listed, row.batch, "batch", line)
     if row.bags == 0 { fail at(line, "a batch needs at least one bag") }
     target = targets.find_where(each => each.covers(row.age_months))
       else fail at(line, "no target covers an age of {row.age_months.with_noun("month")}")
@@ -196,26 +191,9 @@ pub fn parse_batches(text: Str, targets: [Target]) -> List<Batch> {
   batches
 }
 
-// Names are the same if they only differ in case, in spacing, in invisible characters, or in how an
-// accent or an apostrophe was typed.
-fn name_key(name: Str) -> Text {
-  // Invisible characters go first, since one may split a run of spaces, or a letter from its
-  // accent.
-  var visible = "", key = ""
-  for letter in name.chars {
-    if not is_invisible(letter) { visible.push_char(letter) }
-  }
-
-  // Apostrophes go last, since the library spells ŉ with one.
-  for letter in unicode.name_key(unicode.words(visible).join(" ")).chars {
-    key.push_char(if letter is '\u{2018}' | '\u{2019}' | '\u{2bc}' { '\'' } else { letter })
-  }
-
-  key
-}
-
-fn is_invisible(letter: Char) -> Bool {
-  letter is '\u{ad}' | '\u{200b}'..='\u{200d}' | '\u{2060}' | '\u{feff}'
+// A name that's listed twice would let a plot be filled twice, or a batch be placed twice.
+fn list_once(edit listed: NameSet, name: Str, kind: Str, line: Int) {
+  if not listed.add(name) { fail at(line, "there's already a {kind} called {name}") }
 }
 
 fn at(line: Int, problem: Str) -> BadSheet { BadSheet { message: "line {line}: {problem}" } }
