@@ -50,10 +50,10 @@ test "no extra column, and no order of columns, changes what a sheet says" (seed
     == [Plot { name: "Île Verte", ground: 210, on_min_legs: 210, on_max_legs: 310, capacity: 500 }]
 }
 
-type Sheet = plots | targets | batches
+type Kind = plots | targets | batches
 
 // A header, and then rows that are all valid together.
-fn Sheet.line(self, number: Int) -> Text {
+fn Kind.line(self, number: Int) -> Text {
   match self {
     :plots => if number == 0 { plot_header.trim() } else { "p{number},1,0,1,5" }
     :targets => if number == 0 { target_header.trim() } else { "{number},{number},0,50,100,0,0" }
@@ -61,7 +61,7 @@ fn Sheet.line(self, number: Int) -> Text {
   }
 }
 
-fn Sheet.count_rows(self, text: Str) -> Int {
+fn Kind.count_rows(self, text: Str) -> Int {
   match self {
     :plots => parse_plots(text).size
     :targets => parse_targets(text).size
@@ -70,7 +70,7 @@ fn Sheet.count_rows(self, text: Str) -> Int {
 }
 
 test "every line of a sheet is a row, or the first that runs on is refused" (
-  sheet: Sheet,
+  sheet: Kind,
   seed: u64,
 ) {
   var rng = random.new(seed)

@@ -3,10 +3,11 @@ import cli
 import io
 import system
 import ./explain
-import ./farm { BadSheet, Farm }
+import ./farm { Farm }
 import ./plan
 import ./record_files { BadInput, Source }
 import ./report
+import ./sheets { BadSheet }
 import ./sun { Latitude, Longitude, Site }
 import ./tally { Tally }
 import ./units { Degrees, DepthInMetres, HeightInMetres, Metres }
