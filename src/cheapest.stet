@@ -13,8 +13,12 @@ pub data Choice { target: Size, plot: Size, cost: u32 }
 // An accepted batch.
 pub data Order { target: Size, bags: Bags }
 
-// The search takes the square of the number of targets, so past this the library is faster.
+// `find_distances` keeps a bit for each target in a u64, so this can't be raised. Little would be
+// gained, since the search takes the square of the number of targets, and the library is then
+// faster.
 const max_targets = 64
+
+claim max_targets <= 64
 
 // Returns the bags on each choice. The orders have to fit.
 pub fn flows(
@@ -59,8 +63,13 @@ fn library_flows(
   flow.edge_flows[..choices.size].map(bags => Bags(bags))
 }
 
-// A path's length is its cost times this, plus its number of swaps.
-const cost_unit = max_targets
+// A shortest path meets each target at most once.
+const max_swaps = max_targets - 1
+
+// A path's length is its cost times this, plus its number of swaps. It has to be more than any such
+// number, so that swaps only break ties in cost, and `send` can read them back as the remainder.
+const cost_unit = max_swaps + 1
+
 const no_path = 1 << 60
 
 // One target's bags on the choice `enter` take the place of another's on `leave`.
@@ -121,7 +130,8 @@ fn Solver.new(
 // distance ever shrinks, so it settles the targets in order of how much theirs have grown.
 fn Solver.find_distances(edit self) {
   count = @distances.size
-  var found = [no_path; max_targets], unsettled: u64 = 0
+  var found = [no_path; max_targets]
+  var unsettled: u64 = 0  // A bit for each target.
   for target in 0..count {
     edit open = @open[target]
     while open.last() is some(at) and @room[@choices[at].plot] == 0 { _ = open.pop() }

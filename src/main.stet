@@ -4,6 +4,7 @@ import io
 import system
 import ./explain
 import ./farm { Farm }
+import ./farm_files
 import ./plan
 import ./record_files { BadInput, Source }
 import ./report
@@ -80,9 +81,9 @@ fn read_sheet<T: Owned>(file: cli.File, parse: fn(Str) -> T fails BadSheet) -> T
 }
 
 fn read_farm(sheets: Sheets) -> Farm {
-  plots = read_sheet(sheets.plots, text => farm.parse_plots(text, sheets.leg_step.units))
-  targets = read_sheet(sheets.targets, farm.parse_targets)
-  batches = read_sheet(sheets.batches, text => farm.parse_batches(text, targets))
+  plots = read_sheet(sheets.plots, text => farm_files.parse_plots(text, sheets.leg_step.units))
+  targets = read_sheet(sheets.targets, farm_files.parse_targets)
+  batches = read_sheet(sheets.batches, text => farm_files.parse_batches(text, targets))
   Farm { plots, targets, batches, wade: sheets.wade.units }
 }
 
