@@ -2,11 +2,11 @@
 """Checks records that are full of holes against a plain count, however they're read."""
 import os
 import random
-import subprocess
 from datetime import datetime, timedelta
 from math import sin
 
-from plain import Count, run
+from harness import check_however_read
+from plain import Count
 
 rng = random.Random(7)
 
@@ -34,14 +34,4 @@ assert min(map(os.path.getsize, ["water.csv", "air.csv"])) > 4 << 20  # So they'
 Count(water_gap=0, air_gap=600).check_every_height("--water-gap=0s", "--air-gap=10m")
 count = Count()
 count.check_every_height()
-
-heights = ["heights", "--step", "0.01"]
-expected = run(heights, 0, count.warnings())
-for cores in "1", "3":
-    assert run(heights, 0, count.warnings(), env={**os.environ, "STET_CORES": cores}) == expected
-
-# Water from a pipe is kept in memory, and counted afterwards.
-os.rename("water.csv", "levels")
-os.mkfifo("water.csv")
-with subprocess.Popen(["timeout", "60", "cp", "levels", "water.csv"]):
-    assert run(heights, 0, count.warnings()) == expected
+check_however_read(["heights", "--step", "0.01"], count.warnings())

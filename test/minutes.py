@@ -5,7 +5,8 @@ import sys
 from datetime import datetime, timedelta, timezone
 from pathlib import Path
 
-from plain import EXAMPLE, Count, run
+from harness import EXAMPLE, run
+from plain import Count
 
 
 def check_french_form():
@@ -26,5 +27,5 @@ subprocess.run([sys.executable, EXAMPLE / "make_records.py", "3", "1"], check=Tr
 count = Count()
 count.check_every_height()
 count.check_daylight_share()
-count.check_every_height(clearance=370)
+count.check_every_height(clearance=37)
 check_french_form()

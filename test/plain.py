@@ -1,27 +1,15 @@
 """A plain count of water.csv and air.csv, for the scripts to check the built program against."""
 import calendar
 import csv
-import os
-import subprocess
 from collections import defaultdict, deque
 from datetime import date, datetime, timedelta
 from functools import cache
 from itertools import chain, groupby
 from math import acos, asin, ceil, cos, degrees, inf, radians, sin, tan
-from pathlib import Path
 
-EXAMPLE = Path(__file__).resolve().parent.parent / "example"
-LATITUDE, LONGITUDE = 48.39, -4.49
-RECORDS = f"--water water.csv --air air.csv --latitude {LATITUDE} --longitude {LONGITUDE}".split()
+from harness import LATITUDE, LONGITUDE, centimetres, metres, run
+
 YEAR = 525960
-
-
-def run(arguments, exit_code, warnings=(), **options):
-    done = subprocess.run([os.environ["PROGRAM"], *arguments, *RECORDS], capture_output=True, text=True, **options)
-    # A development build's runtime says so when it skips a library's slow check.
-    errors = [line for line in done.stderr.splitlines() if not line.startswith("note: Testing a `require`")]
-    assert (done.returncode, errors) == (exit_code, list(warnings)), (arguments, done.returncode, errors)
-    return done.stdout
 
 
 def by_minute(path, scale, max_gap):
@@ -108,7 +96,7 @@ def daylight(day):
 
 
 class Count:
-    """Levels, heights and depths are all in millimetres."""
+    """Heights and depths are in centimetres, and levels in millimetres."""
 
     def __init__(self, water_gap=3600, air_gap=10800):
         levels, hot, lit, days = (defaultdict(int) for _ in range(4))
@@ -146,15 +134,15 @@ class Count:
 
     @cache
     def submerged(self, top):
-        return sum(count for level, count in self.levels.items() if level > top)
+        return sum(count for level, count in self.levels.items() if level > 10 * top)
 
     @cache
     def hot_dry(self, top):
-        return sum(count for level, count in self.hot.items() if level <= top)
+        return sum(count for level, count in self.hot.items() if level <= 10 * top)
 
     @cache
     def lit_up_to(self, highest):
-        return sum(count for level, count in self.lit.items() if level <= highest)
+        return sum(count for level, count in self.lit.items() if level <= 10 * highest)
 
     def rates(self, top, workable):
         """The last three columns of a row."""
@@ -171,15 +159,15 @@ class Count:
         warning = f"oysters: warning: the records have little or nothing for {thin}, so the yearly figures may mislead"
         return ([warning] if thin else []) + unused_warnings(self.minutes, self.earliest, self.latest)
 
-    def check_every_height(self, *options, clearance=100):
+    def check_every_height(self, *options, clearance=10):
         """Checks every figure that `heights` prints."""
-        arguments = ["heights", "--step", "0.01", "--to", "9", f"--clearance={clearance / 1000}", *options]
+        arguments = ["heights", "--step", "0.01", "--to", "9", f"--clearance={metres(clearance)}", *options]
         summary, _, _, *rows = run(arguments, 0, self.warnings()).splitlines()
         assert summary.startswith(f"Counted {self.minutes:,} minutes "), summary
         assert summary.endswith(f" leaving out {self.missing:,} in gaps."), summary
         assert len(rows) > 600
         for height, *figures in map(str.split, rows):
-            top = round(float(height) * 1000)
+            top = centimetres(height)
             workable = self.lit_up_to(top - clearance)
             counts = [str(self.submerged(top)), str(self.hot_dry(top)), str(workable)]
             assert figures == counts + self.rates(top, workable), (height, figures, counts)

@@ -2,11 +2,11 @@
 """Checks the warnings of still water and air against a look at every minute, however they're read."""
 import os
 import random
-import subprocess
 from collections import namedtuple
 from datetime import datetime, timedelta
 
-from plain import Count, by_minute, run, still_warnings, unused_warnings
+from harness import check_however_read
+from plain import Count, by_minute, still_warnings, unused_warnings
 
 rng = random.Random(14)
 
@@ -39,16 +39,7 @@ def check(sensor, gap):
     levels, temperatures = list(by_minute("water.csv", 1000, gap)), list(by_minute("air.csv", 100, gap))
     still = still_warnings(levels, temperatures)
     warnings = still + THIN + unused_warnings(1, levels[0][0], max(levels[-1][0], temperatures[-1][0]))
-    heights = ["heights", f"--water-gap={gap}s", f"--air-gap={gap}s"]
-    expected = run(heights, 0, warnings)
-    for cores in "1", "2", "3":
-        assert run(heights, 0, warnings, env={**os.environ, "STET_CORES": cores}) == expected
-
-    os.rename(sensor.path, "readings")
-    os.mkfifo(sensor.path)
-    with subprocess.Popen(["timeout", "60", "cp", "readings", sensor.path]):
-        assert run(heights, 0, warnings) == expected
-    os.replace("readings", sensor.path)
+    check_however_read(["heights", f"--water-gap={gap}s", f"--air-gap={gap}s"], warnings, piped=sensor.path)
     return len(still)
 
 

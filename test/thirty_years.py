@@ -3,9 +3,8 @@
 import time
 from datetime import date, timedelta
 from itertools import groupby
-from pathlib import Path
 
-from plain import EXAMPLE, run
+from harness import plan, write_farm
 
 FIRST, END = date(2001, 1, 1), date(2031, 1, 1)
 DAYS = [FIRST + timedelta(number) for number in range((END - FIRST).days)]
@@ -38,15 +37,12 @@ STILL = [f"oysters: warning: the air stays at {value}.00 °C from {days[0]}T00:0
          "so the thermometer may have failed"
          for value, days in ((value, list(group)) for value, group in groupby(DAYS, celsius))]
 
-Path("plots.csv").write_text("plot,ground_m,min_legs_m,max_legs_m,bags\n" + "".join(
-    f"p{at},{1 + at % 200 / 100:.2f},0.4,1,4\n" for at in range(500)))
-Path("targets.csv").write_text((EXAMPLE / "targets.csv").read_text().splitlines()[0]
-                               + ",max_worst_year_hot_min,max_hot_spell_min,max_wait_days\n"
-                               + f"0,99,0,50,100,525960,0,{','.join(WORST)}\n")
-Path("batches.csv").write_text("batch,age_months,bags\n" + "".join(f"b{at},1,1\n" for at in range(2000)))
+write_farm(plots=[(f"p{at}", 100 + at % 200, 40, 100, 4) for at in range(500)],
+           targets=[(0, 99, 0, 50, 100, 525960, 0, *WORST)],
+           batches=[(f"b{at}", 1, 1) for at in range(2000)])
 
 start = time.perf_counter()
-output = run(["plan", *(f"--{name}={name}.csv" for name in ("plots", "targets", "batches"))], 0, STILL)
+output = plan(0, STILL)
 seconds = time.perf_counter() - start
 rows = output.split("\n\n")[1].splitlines()[1:]
 assert len(rows) == 2000 and all(row.split()[-3:] == WORST for row in rows), rows[0]

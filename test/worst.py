@@ -3,14 +3,13 @@
 import os
 import random
 import re
-import subprocess
 from collections import Counter
 from datetime import date, datetime, timedelta
 from functools import cache
 from math import inf, sin
-from pathlib import Path
 
-from plain import Count, by_minute, daylight, run
+from harness import centimetres, check_however_read, metres, plan, run, write_farm
+from plain import Count, by_minute, daylight
 
 rng = random.Random(17)
 CLEARANCE, WADE = 10, 80  # Heights are in centimetres, and levels in millimetres.
@@ -72,14 +71,13 @@ def printed(year, spell, tenths):
 
 
 def check_heights(visit, step):
-    """Returns the arguments and the output."""
-    arguments = ["heights", "--worst", f"--visit={visit}m", f"--step={step}", "--to=3.8"]
-    output = run(arguments, 0, WARNINGS)
-    rows = [line.split() for line in output.splitlines()[3:]]
-    assert len(rows) > 3 / step
+    """Returns the arguments."""
+    arguments = ["heights", "--worst", f"--visit={visit}m", f"--step={metres(step)}", "--to=3.8"]
+    rows = [line.split() for line in run(arguments, 0, WARNINGS).splitlines()[3:]]
+    assert len(rows) > 300 / step
     for row in rows:
-        assert row[7:] == printed(*figures(round(100 * float(row[0])), visit=visit)), (visit, row)
-    return arguments, output
+        assert row[7:] == printed(*figures(centimetres(row[0]), visit=visit)), (visit, row)
+    return arguments
 
 
 def conflicts(limits, heights, ground):
@@ -98,28 +96,25 @@ def conflicts(limits, heights, ground):
         for at in (0, 1) if met[at] and met[2] and met[at][-1] < met[2][0]]
 
 
-def check_plan(step):
+def check_plan(leg_step):
     """Each batch has its own target, and there's room for it on any plot that suits it."""
-    plots = {f"p{ground}": (ground, range(ground + legs, ground + legs + 31, step))
+    plots = {f"p{ground}": (ground, range(ground + legs, ground + legs + 31, leg_step))
              for ground, legs in [(-30, 90), (-10, 60), (30, 120), (70, 40), (130, 50), (210, 90)]}
     targets = [[rng.choice([inf, max(figures(rng.randrange(60, 340))[at] - rng.randrange(2), 0)]) for at in range(3)]
                for _ in range(300)]
-    Path("plots.csv").write_text("plot,ground_m,min_legs_m,max_legs_m,bags\n" + "".join(
-        f"{name},{ground / 100},{(heights[0] - ground) / 100},{(heights.stop - 1 - ground) / 100},1000\n"
-        for name, (ground, heights) in plots.items()))
-    Path("targets.csv").write_text(
-        "from_months,to_months,min_submerged_pct,ideal_submerged_pct,max_submerged_pct,max_hot_min_per_year,"
-        "min_work_min_per_year,max_worst_year_hot_min,max_hot_spell_min,max_wait_days\n" + "".join(
-            f"{age},{age},0,{rng.randrange(101)},100,525960,0,{year},{spell},{tenths / 10}\n".replace("inf", "none")
-            for age, (year, spell, tenths) in enumerate(targets)))
-    Path("batches.csv").write_text("batch,age_months,bags\n" + "".join(f"{age},{age},1\n" for age in range(300)))
+    write_farm(
+        plots=[(name, ground, heights[0] - ground, heights.stop - 1 - ground, 1000)
+               for name, (ground, heights) in plots.items()],
+        targets=[(age, age, 0, rng.randrange(101), 100, 525960, 0,
+                  *("none" if limit == inf else limit for limit in (year, spell, tenths / 10)))
+                 for age, (year, spell, tenths) in enumerate(targets)],
+        batches=[(age, age, 1) for age in range(300)])
 
-    sheets = [f"--{name}={name}.csv" for name in ("plots", "targets", "batches")]
-    _, placements, _, _, *refusals = run(["plan", *sheets, f"--leg-step={step / 100}"], 1, WARNINGS).split("\n\n")
+    _, placements, _, _, *refusals = plan(1, WARNINGS, leg_step=leg_step).split("\n\n")
     rows = [line.split() for line in placements.splitlines()[1:]]
     for batch, plot, _, height, *rest in rows:
-        assert round(100 * float(height)) in plots[plot][1], (batch, height)
-        found = figures(round(100 * float(height)), plots[plot][0])
+        assert centimetres(height) in plots[plot][1], (batch, height)
+        found = figures(centimetres(height), plots[plot][0])
         assert rest[4:] == printed(*found), (batch, rest)
         assert all(figure <= limit for figure, limit in zip(found, targets[int(batch)])), batch
 
@@ -137,15 +132,7 @@ def check_plan(step):
 
 
 for visit in 1, 200, 1440:
-    check_heights(visit, step=0.1)
-arguments, expected = check_heights(60, step=0.01)
-for step in 1, 8, 20:
-    check_plan(step)
-
-for cores in "1", "3":
-    assert run(arguments, 0, WARNINGS, env={**os.environ, "STET_CORES": cores}) == expected
-
-os.rename("water.csv", "levels")
-os.mkfifo("water.csv")
-with subprocess.Popen(["timeout", "60", "cp", "levels", "water.csv"]):
-    assert run(arguments, 0, WARNINGS) == expected
+    check_heights(visit, step=10)
+check_however_read(check_heights(60, step=1), WARNINGS)
+for leg_step in 1, 8, 20:
+    check_plan(leg_step)

@@ -5,18 +5,13 @@ import subprocess
 import sys
 from collections import Counter
 from itertools import combinations
-from pathlib import Path
 
-from plain import EXAMPLE, YEAR, Count, run
-
-
-def plan(folder, exit_code, *options):
-    sheets = [f"--{name}={folder}/{name}.csv" for name in ("plots", "targets", "batches")]
-    return run(["plan", *sheets, *options], exit_code)
+from harness import EXAMPLE, centimetres, plan, write_farm
+from plain import YEAR, Count
 
 
 def workable(count, top, ground, wade):
-    return count.lit_up_to(min(top - 100, ground + wade))
+    return count.lit_up_to(min(top - 10, ground + wade))
 
 
 def suits(count, target, top, ground, wade):
@@ -43,29 +38,26 @@ def plain_shortages(holds, suitors, bags, target_of):
     return shortages
 
 
-def check_large_farm(count, wade, step=10):
-    """500 plots and 2,000 batches, which is more than they hold. Lengths are in millimetres."""
+def check_large_farm(count, wade, leg_step=None):
+    """500 plots and 2,000 batches, which is more than they hold. Lengths are in centimetres."""
     holds = {f"p{at}": 200 + at * 37 % 900 for at in range(500)}
-    grounds = {name: 1000 + at * 7 % 280 * 10 for at, name in enumerate(holds)}
+    grounds = {name: 100 + at * 7 % 280 for at, name in enumerate(holds)}
     bags = {f"b{at}": 20 + at * 53 % 300 for at in range(2000)}
     ages = {name: at * 11 % 49 for at, name in enumerate(bags)}
-    Path("targets.csv").write_text((EXAMPLE / "targets.csv").read_text())
-    Path("plots.csv").write_text("plot,ground_m,min_legs_m,max_legs_m,bags\n" + "".join(
-        f"{name},{grounds[name] / 1000:.2f},0.4,1,{holds[name]}\n" for name in holds))
-    Path("batches.csv").write_text("batch,age_months,bags\n" + "".join(
-        f"{name},{ages[name]},{bags[name]}\n" for name in bags))
-    targets = [list(map(int, line.split(","))) for line in Path("targets.csv").read_text().splitlines()[1:]]
+    targets = [list(map(int, line.split(","))) for line in (EXAMPLE / "targets.csv").read_text().splitlines()[1:]]
+    write_farm(plots=[(name, grounds[name], 40, 100, holds[name]) for name in holds],
+               targets=targets,
+               batches=[(name, ages[name], bags[name]) for name in bags])
     target_of = {name: at for name in bags for at, target in enumerate(targets) if target[0] <= ages[name] <= target[1]}
 
-    notches = range(400, 1001, step)
-    options = [f"--wade={wade / 1000}"] + ([f"--leg-step={step / 1000}"] if step != 10 else [])
-    _, placements, _, _, *refusals = plan(".", 1, *options).split("\n\n")
+    notches = range(40, 101, leg_step or 1)
+    _, placements, _, _, *refusals = plan(1, wade=wade, leg_step=leg_step).split("\n\n")
     on_plot, of_batch = Counter(), Counter()
     for batch, plot, placed, height, legs, *rates in map(str.split, placements.splitlines()[1:]):
         on_plot[plot] += int(placed)
         of_batch[batch] += int(placed)
-        top, ground = round(1000 * float(height)), grounds[plot]
-        assert 400 <= top - ground == round(1000 * float(legs)) <= 1000, (batch, plot)
+        top, ground = centimetres(height), grounds[plot]
+        assert 40 <= top - ground == centimetres(legs) <= 100, (batch, plot)
         target = targets[target_of[batch]]
         suitable = [ground + legs for legs in notches if suits(count, target, ground + legs, ground, wade)]
         best = min(suitable, key=lambda each: abs(100 * count.submerged(each) - target[3] * count.minutes))
@@ -87,8 +79,8 @@ subprocess.run([sys.executable, EXAMPLE / "make_records.py", "20"], check=True)
 count = Count()
 count.check_every_height()
 count.check_daylight_share()
-assert "Placed 3 of 4 batches." in plan(EXAMPLE, 1)
-check_large_farm(count, wade=800)
-check_large_farm(count, wade=450)
-check_large_farm(count, wade=800, step=100)
-check_large_farm(count, wade=450, step=250)
+assert "Placed 3 of 4 batches." in plan(1, folder=EXAMPLE)
+check_large_farm(count, wade=80)
+check_large_farm(count, wade=45)
+check_large_farm(count, wade=80, leg_step=10)
+check_large_farm(count, wade=45, leg_step=25)
