@@ -26,7 +26,7 @@
   -30 to 30 m or a temperature outside -90 to 60 °C is refused, since it's most likely a station's
   marker for a missing value.
 - A time needs `Z` or an offset. One that repeats or goes back is refused, and fractions of a second
-  are dropped.
+  are dropped. A leap second that's followed by midnight counts as a repeat.
 - Blank lines and lines that start with `#` are skipped. So is a line with a valid time and no value,
   even if it's out of order. A last line that was cut short counts if it can be read.
 - Interpolation is a straight line, so hourly levels shave up to about 3% of the tide's amplitude off
@@ -62,6 +62,8 @@
 
 ### The plan
 - A batch keeps its age's target for the whole plan, even if it's a month from the next range.
+- An earlier batch may be moved to a worse plot to let a later one in.
+- Plots are compared to a millionth of the time, so two that are closer count as equally good.
 - Of batches with the same target, the earlier get the better plots. Nothing tries to keep a batch on
   one plot.
 - Conflicts "on any plot" are to the centimetre, whatever the step.
@@ -72,3 +74,4 @@
 ### The command line
 - An option that takes a value is refused if it's given twice, even with the same value, in either
   form, and before or after the command.
+- A lost warning doesn't exit with 3. Only lost standard output does.

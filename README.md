@@ -186,6 +186,16 @@ They need the same separator, and each needs its header on its first line.
   be split between plots, and one plot can have tables at several heights. The accepted bags go as
   near to their ideal time submerged as they can, in total.
 
+## What can mislead you
+
+- Hourly levels can understate a low table's heat and work by about 10%, and air at every third hour
+  shaves the worst year.
+- A gauge that dries out at low water leads to tables that are too high.
+- The warning about months also comes when whole months are covered unevenly, as in thirteen months
+  with no hole.
+- `#` doesn't take out a plot or a batch, but becomes part of its name.
+- Write no comma in a number of bags. Before an empty extra column, `1,400` can be read as one bag.
+
 ## Speed
 
 Vector code checks and reads lines that are a minute apart, and finds each minute's lowest dry
