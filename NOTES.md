@@ -33,9 +33,15 @@
   high and low water. A gap option can be at most 24 hours.
 
 ### The farm's files
-- Columns may be in any order, and a row can be at most 1 MiB. A CR by itself in a quoted cell counts
-  as running onto another line.
-- A limit's name in upper case is an unknown column, and only the first unknown one is named.
+- Columns may be in any order, and a row can be at most 1 MiB.
+- A cell that runs onto another line is refused, even in a header or an ignored column, since a stray
+  `"` could hide a row. So is a CR by itself in a quoted cell. A ditto mark is written `""""`.
+- In the targets, a heading may begin with `note` in any case, but a limit's name in upper case is an
+  unknown column. Only the first unknown one is named.
+- Names are the same whatever their case, the width of their spaces or the way an accent was typed.
+  U+2018, U+2019 and U+02BC count as the straight apostrophe, and the invisible U+00AD, U+200B to
+  U+200D, U+2060 and U+FEFF are ignored. Other names that look alike stay different. Names are printed
+  as they were typed.
 - Ages and limits include both their ends. Targets' ages can't overlap, and every batch needs a target.
 - No limit may be blank. For no limit on an average, write 0, 100 or 525960. For no limit on a worst
   case, write `none`, in lower case. Limits on the worst cases have no upper bound.
@@ -44,9 +50,14 @@
 ### The figures
 - Table heights are whole centimetres from -30 to 30 m.
 - A year is 365.25 days. Yearly hot minutes are rounded up, and workable minutes down.
-- A visit can be on any day of the week. A run that the records' start, their end or a hole cuts short
-  is only a visit if what's left is long enough. A wait is 0.0 days if every counted minute is in a
-  visit. Days are printed without commas.
+- The summary's gaps are only those between the first and last counted minutes.
+- The worst year is in UTC, and a part year isn't scaled up. A hot spell can cross a new year.
+- A visit can be on any day of the week. A hole ends a hot spell or a run of workable minutes. A run
+  that a hole or either end of the records cuts short is only a visit if what's left is long enough.
+- A wait may be before the first visit or after the last, and a hole neither ends it nor adds to it.
+  It's rounded up to a tenth of a day, and is 0.0 if every counted minute is in a visit. Days are
+  printed without commas, and `never` meets only a limit of `none`.
+- `plan` shows the worst cases if the targets have a column for any of them, even one that's all `none`.
 - `heights` goes from the lowest water to the highest in steps of 0.10 m, unless it's told otherwise.
   It knows no ground, so its workable minutes and its waits ignore the wading depth.
 
@@ -54,9 +65,9 @@
 - Warnings go to standard error, and change neither the figures nor the exit code. A run that's
   refused prints only its error. They come in this order: still water, still air, thin months, thin
   hours, and too few minutes counted.
-- Still water and still air count measured and interpolated minutes alike, and a hole in their own
-  record or a different value ends them. Each stretch gets one line, in order of time, with its value
-  and its first and last minutes in UTC.
+- Water or air is still when 1,440 or more minutes in a row have the same rounded value, measured or
+  interpolated, whatever the other record has. A hole in its own record ends a stretch. Each gets one
+  line, in order of time, with its value and its first and last minutes in UTC.
 - A month or an hour of the day, in UTC, is thin if it has under three quarters of the best one's
   coverage. One warning names all such months, and another all such hours.
 
@@ -66,7 +77,9 @@
 - Plots are compared to a millionth of the time, so two that are closer count as equally good.
 - Of batches with the same target, the earlier get the better plots. Nothing tries to keep a batch on
   one plot.
-- Conflicts "on any plot" are to the centimetre, whatever the step.
+- Of equally good notches on a plot, the lowest is used. Plots are compared at their notches too.
+- If a batch has conflicts "on any plot", just those are shown. They're to the centimetre, whatever the
+  step, while a plot's highest table is its top notch.
 - Pairs of limits that conflict go by the limit that needs a lower table, and then by the other. The
   limits on the worst cases follow those on averages.
 - The room that's reported for a batch is what the earlier batches left. Later ones may then take it.
@@ -74,4 +87,5 @@
 ### The command line
 - An option that takes a value is refused if it's given twice, even with the same value, in either
   form, and before or after the command.
-- A lost warning doesn't exit with 3. Only lost standard output does.
+- `--visit` is in whole minutes from 1m to 24h, and `--leg-step` in whole centimetres from 0.01 to 1.00 m.
+- Losing the help exits with 3, as losing the figures does, but a lost warning doesn't.
